@@ -1,0 +1,79 @@
+fn summary(log: Str) -> List<Text> {
+  read_log(log).messages.map(it => {
+    "{Moment.from_ms(it.at * 1000)} {it.author}|{it.body}".replace(".000Z", "Z")
+  })
+}
+
+test "the usual ways to write a message all read alike" {
+  for line in [
+    "[2019-03-04 21:15] <ana> hola: qué tal",
+    "2019-03-04 21:15:00 <@ana> hola: qué tal",
+    "2019-03-04T21:15:00.000Z ana: hola: qué tal",
+    "2019-03-04 21:15:00\tana\thola: qué tal",
+    "4/3/19, 21:15 - ana: hola: qué tal",
+    "04.03.2019 9:15 PM - ana: hola: qué tal",
+    "\u{200e}[4/3/19, 9:15:00\u{202f}p.\u{a0}m.] ana: hola: qué tal",
+    "--- Day changed Mon Mar 04 2019\n21:15 < ana> hola: qué tal",
+    "Session Start: Mon Mar 04 20:00:00 2019\r\n[21:15] <ana> hola: qué tal\r\n",
+    "=== 2019-03-04 ===\n(21:15:00) ana: hola: qué tal",
+  ] {
+    expect summary(line) == ["2019-03-04T21:15:00Z ana|hola: qué tal"]
+  }
+}
+
+test "one date that needs it puts the month first for the whole log" {
+  expect summary("3/4/19, 12:05 AM - Ana: a\n3/25/19, 12:05 PM - Ana: b")
+    == ["2019-03-04T00:05:00Z Ana|a", "2019-03-25T12:05:00Z Ana|b"]
+}
+
+test "a log with no dates passes midnight, but not when a clock is put back a minute" {
+  expect summary("23:58 amalia: a\n23:57 <bo> b\n00:02 <bo> c")
+    == ["1970-01-01T23:58:00Z amalia|a", "1970-01-01T23:57:00Z bo|b", "1970-01-02T00:02:00Z bo|c"]
+}
+
+test "notices are counted and left out, and an action is a message" {
+  log = """
+    My club's log
+    [21:00] * ana has joined #club
+    21:01 -!- bo [bo@10.0.0.2] has joined #club
+    [21:02] *** Topic is: cables
+    [21:03] * ana waves
+    """
+  expect summary(log) == ["1970-01-01T21:03:00Z ana|* ana waves"]
+  expect read_log(log).skipped_lines == 4
+}
+
+test "a name may be decorated with the marks that a notice uses" {
+  expect read_log("[21:00] <-=Neo=-> hola\n[21:01]\t-->\tbo has joined").messages
+      .map(it => it.author)
+    == ["-=Neo=-"]
+}
+
+test "a message runs on over lines that only look like stamps" {
+  first = "4/3/19, 21:15 - Ana: the plan\n\n10:30 meeting: bring cables\n5/3/19"
+  reading = read_log("{first}\n\n4/3/19, 21:16 - Bo: ok")
+  expect reading.messages.map(it => it.source) == [first, "4/3/19, 21:16 - Bo: ok"]
+  expect summary("[21:15] <ana> when?\n10:30 suits me")
+    == ["1970-01-01T21:15:00Z ana|when?\n10:30 suits me"]
+}
+
+test "a message on a date that doesn't exist is kept, on the day before it in the log" {
+  expect summary("2019-02-28 10:00 ana: a\n2019-02-30 11:00 bo: b")[1]
+    == "2019-02-28T11:00:00Z bo|b"
+}
+
+test "every message keeps its own lines exactly, whatever is said" (said: List<(Text, Text)>) {
+  sources = said.map(((first, second)) => {
+    "[2019-03-04 21:15] <ana> {first.replace("\n", " ")}.\n  > {second.replace("\n", " ")}."
+  })
+
+  expect read_log(sources.join("\n")).messages.map(it => it.source) == sources
+}
+
+test "any text can be read, and no line goes uncounted" (pieces: List<(u8, Text)>) {
+  starts = ["", "[21:15] ", "4/3/19, 9:15 p. m. - ", "23:59 <", "9999-12-31 00:00 a: ", "* "]
+  log = pieces.map(((pick, text)) => "{starts[pick % starts.size]}{text}.").join("\n")
+  reading = read_log(log)
+  kept = reading.messages.sum(it => it.source.lines().count(line => not line.is_blank()))
+  expect kept + reading.skipped_lines == log.lines().count(line => not line.is_blank())
+}

@@ -1,0 +1,125 @@
+// Reads the dates and times that chat programs write.
+import scan { Scanner }
+import time
+import ./message { hour, minute }
+
+// A date's three numbers, in the order they were written. What 4/3/19 means depends on the whole
+// log.
+pub data WrittenDate { first: Int, second: Int, third: Int }
+
+// The start of a line, and then what follows it.
+pub data Stamp { date: WrittenDate?, time_of_day: Int, is_bracketed: Bool, rest: Str }
+
+const digits = ascii_set("0123456789")
+const zone_marks = ascii_set("0123456789:.+-Z")
+const after_date = ascii_set(" ,T\t")
+const rule_marks = ascii_set(" -=*[]#")
+
+// Phones put these in a stamp, where they can't be seen.
+const left_to_right_mark = "\u{200e}"
+const spaces: [Str; 3] = [" ", "\u{a0}", "\u{202f}"]
+
+const months: [Str; 12] = [
+  "Jan", "Feb", "Mar", "Apr", "May", "Jun", "Jul", "Aug", "Sep", "Oct", "Nov", "Dec",
+]
+
+// Reads a start such as "[21:15]", "2019-03-04 21:15:02" or "4/3/19, 9:15 p. m. -".
+pub fn read_stamp(line: Str) -> Stamp? {
+  var scanner = scan.new(line.trim_prefix(left_to_right_mark))
+  is_bracketed = scanner.eat("[") or scanner.eat("(")
+  date = eat_date(edit scanner)
+  if date is not none { scanner.skip_while(after_date) }
+  time_of_day = try eat_time(edit scanner)
+  if is_bracketed and not (scanner.eat("]") or scanner.eat(")")) { return none }
+
+  rest = line.last_bytes(scanner.remaining()).trim_start().trim_prefix("- ")
+  Stamp { date, time_of_day, is_bracketed, rest }
+}
+
+// Reads a line that's only a date, such as "--- 2019-03-04 ---".
+pub fn read_date_line(line: Str) -> WrittenDate? {
+  var scanner = scan.new(line.trim_chars(rule_marks))
+  date = try eat_date(edit scanner)
+  if scanner.is_at_end() { date } else { none }
+}
+
+// Finds the date in a line such as "Session Start: Mon Mar 04 21:00:00 2019".
+pub fn find_named_date(line: Str) -> WrittenDate? {
+  words = line.words().list()
+  at = try words.find_where(word => months.has(word))
+  WrittenDate {
+    first: try (try words.last()).to_int(),
+    second: 1 + (try months.find(words[at])),
+    third: try (try words.get(at + 1)).to_int(),
+  }
+}
+
+// Whether the month has to come first for this to be a date at all.
+pub fn WrittenDate.needs_month_first(self) -> Bool { @first <= 12 and @second > 12 }
+
+// Counts from 1970, and is none for a date that doesn't exist or is before then.
+pub fn WrittenDate.day_number(self, is_month_first: Bool) -> Int? {
+  year = if @third < 100 { 2000 + @third } else { @third }
+  date = try if @first > 31 {
+    time.Date.of(@first, @second, @third)
+  } else if is_month_first {
+    time.Date.of(year, @first, @second)
+  } else {
+    time.Date.of(year, @second, @first)
+  }
+
+  if date.year < 1970 { none } else { date.day_number() }
+}
+
+// Leaves the scanner where it was if there's no date.
+fn eat_date(edit scanner: Scanner) -> WrittenDate? {
+  var ahead = copy scanner
+  first = try eat_number(edit ahead)
+  if not eat_date_mark(edit ahead) { return none }
+  second = try eat_number(edit ahead)
+  if not eat_date_mark(edit ahead) { return none }
+  third = try eat_number(edit ahead)
+  scanner = ahead
+  WrittenDate { first, second, third }
+}
+
+fn eat_date_mark(edit scanner: Scanner) -> Bool {
+  scanner.eat("-") or scanner.eat("/") or scanner.eat(".")
+}
+
+fn eat_time(edit scanner: Scanner) -> Int? {
+  var hours = try eat_number(edit scanner)
+  if not scanner.eat(":") { return none }
+  minutes = try eat_number(edit scanner)
+  seconds = if scanner.eat(":") { eat_number(edit scanner) else 0 } else { 0 }
+  if hours > 23 or minutes > 59 or seconds > 59 { return none }
+
+  scanner.skip_while(zone_marks)
+  if eat_half_of_day(edit scanner) is some(start) { hours = start + hours % 12 }
+  hours * hour + minutes * minute + seconds
+}
+
+// Reads "AM" or "p. m.", and returns the hour at which that half of the day starts.
+fn eat_half_of_day(edit scanner: Scanner) -> Int? {
+  var ahead = copy scanner
+  eat_space(edit ahead)
+  is_morning = ahead.eat("a") or ahead.eat("A")
+  if not (is_morning or ahead.eat("p") or ahead.eat("P")) { return none }
+  if ahead.eat(".") { eat_space(edit ahead) }
+  if not (ahead.eat("m") or ahead.eat("M")) { return none }
+  _ = ahead.eat(".")
+
+  // In "9:15 amalia: hola", those letters begin a name.
+  if ahead.peek_byte() is not none | some(' ' | '\t' | ']' | ')') { return none }
+  scanner = ahead
+  if is_morning { 0 } else { 12 }
+}
+
+fn eat_space(edit scanner: Scanner) {
+  for space in spaces { _ = scanner.eat(space) }
+}
+
+fn eat_number(edit scanner: Scanner) -> Int? {
+  written = scanner.eat_while(digits)
+  if written.size > 4 { none } else { written.to_int() }
+}
