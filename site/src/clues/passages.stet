@@ -1,0 +1,81 @@
+// Tells what a message quotes from what its author is saying.
+import ../log/reader
+import ../log/stamps
+import ./words
+
+// A quoted line, such as "> hola", is surely a quotation. Words in quotation marks may not be.
+pub data Passage { text: Str, is_line: Bool }
+
+const marks: [(Str, Str); 3] = [("«", "»"), ("“", "”"), ("\"", "\"")]
+const line_marks = ascii_set("> ")
+
+// Where a message is one line, these part the quotation from the reply.
+const separators: [Str; 5] = [" <- ", " <-- ", " << ", " | ", " -- "]
+
+pub fn quoted_in(body: Str) -> List<Passage> {
+  var lines = List<Passage>(), marked = List<Passage>()
+  for line in body.lines() {
+    (quoted, own) = part_line(line)
+    if quoted is some(text) { lines.push(Passage { text, is_line: true }) }
+    for text in between_marks(own) { marked.push(Passage { text, is_line: false }) }
+  }
+
+  lines + marked
+}
+
+pub fn without_quoted_lines(body: Str) -> Text {
+  body.lines().map(line => Text(part_line(line).1)).join("\n").trim()
+}
+
+// A question mark doesn't count in a quotation, or in a web address.
+pub fn is_question(body: Str) -> Bool {
+  if not (body.has('?') or body.contains("¿")) { return false }
+
+  var own = without_quoted_lines(body)
+  for text in between_marks(body) { own = own.replace(text, "") }
+  own.words().any(word => not is_address(word) and (word.has('?') or word.contains("¿")))
+}
+
+fn is_address(word: Str) -> Bool { word.has('/') and word.has('=') and not word.ends_with("?") }
+
+// Returns the line's quotation, if it has one, and the rest of it.
+fn part_line(line: Str) -> (Str?, Str) {
+  if not is_quoted_line(line.trim_start()) { return (none, line) }
+
+  text = line.trim_start_chars(line_marks)
+  for separator in separators {
+    if text.cut_text(separator) is (quoted, some(own)) { return (quoted, own) }
+  }
+
+  (text, "")
+}
+
+// Either it has a ">", though not as ">:(" or ">2 GB" do, or it's a line pasted from the log.
+fn is_quoted_line(line: Str) -> Bool {
+  if line.strip_prefix(">") is some(rest) {
+    first = rest.first_chars(1).char_list().first() else return false
+    return first is ' ' | '>' | '<' | '[' | '¿' | '¡'
+      or (words.is_in_word(first) and not first.is_digit())
+  }
+
+  if line.starts_with("<") { return reader.read_speech(line) is not none }
+  line.starts_with("[") and reader.read_speech(stamps.read_stamp(line)?.rest else "") is not none
+}
+
+fn between_marks(text: Str) -> List<Str> {
+  var found = List<Str>()
+  for (opening, closing) in marks {
+    var rest = text
+    while rest.cut_text(opening).1 is some(opened)
+        and opened.cut_text(closing) is (inside, some(after)) {
+      if not inside.is_blank() { found.push(inside) }
+      rest = after
+    }
+  }
+
+  found
+}
+
+expect is_question("¿alguien tiene un cable") and is_question("> it broke\nwhich one?")
+expect not is_question("> which one? <- the red") and not is_question("«which one?» the red")
+expect not is_question("it's at club.cu/get?file=7") and is_question("is it 5/8=0.6?")

@@ -1,0 +1,61 @@
+const earlier = """
+  [2019-03-04 21:00] <ana> ¿Alguien tiene un módem viejo para el club?
+  [2019-03-04 21:01] <bo> the red cable is loose
+  [2019-03-04 21:02] <cy> I think the red cable is fine
+  [2019-03-04 21:03] <di> me too
+  """
+
+fn quoted_by(body: Str, date: Str = "2019-03-04") -> Int? {
+  find_all(reader.read_log("{earlier}\n[{date} 22:00] <ed> {body}").messages)[4]
+}
+
+test "a quotation is found however it's marked, without regard to case or accents" {
+  for body in [
+    "> alguien tiene un modem\nyo", ">¿Alguien tiene un módem vie... <- yo", "«un modem viejo» yo",
+    "yo: “UN MÓDEM VIEJO”", `"un modem viejo" yo`, "<ana> un módem viejo << yo",
+    "[21:00] <ana> un módem viejo | yo",
+  ] {
+    expect quoted_by(body) == 0
+  }
+}
+
+test "of two who said it, it's the later, unless the quotation names the other" {
+  expect quoted_by("> the red cable") == 2
+  expect quoted_by("> bo: the red cable") == 1
+}
+
+test "a pasted line's time tells two of one person's messages apart" {
+  log =
+    "[21:00] <bo> try again\n[21:09] <bo> try again\n[21:10] <cy> > [21:00] <bo> try again <- why"
+  expect find_all(reader.read_log(log).messages) == [none, none, 0]
+}
+
+test "words that nobody said, or only part of a word, quote nothing" {
+  expect quoted_by("> the blue cable") is none and quoted_by("> he red cab") is none
+  expect quoted_by(">:( the red cable") is none and quoted_by(`"" >`) is none
+}
+
+test "a word or two in quotation marks counts only if it's a whole message" {
+  expect quoted_by(`the "red cable" again`) is none
+  expect quoted_by(`"me too" is no help`) == 3
+}
+
+test "years later, a quoted line or a long passage still counts, but a short phrase doesn't" {
+  expect quoted_by("> un módem viejo", date: "2022-01-01") == 0
+  expect quoted_by("«tiene un módem viejo para el club»", date: "2022-01-01") == 0
+  expect quoted_by("«un módem viejo»", date: "2022-01-01") is none
+}
+
+test "quoting what was already quoted leads to its author" {
+  log = "{earlier}\n[2019-03-04 22:00] <ed> «cable is loose» no\n[2019-03-04 22:01] <fe> «cable is loose» yes"
+  expect find_all(reader.read_log(log).messages)[4..] == [1, 1]
+}
+
+test "only an earlier message is ever quoted" (said: List<(u8, Text)>) {
+  forms = ["one two three", "> one two three", "«one two three»", "<a> ", ">", "\""]
+  messages = said.map(((pick, text)) => {
+    Message { at: 0, author: "a", body: "{forms[pick % forms.size]} {text}", source: "" }
+  })
+
+  for message, quoted in find_all(messages) { expect (quoted else -1) < message }
+}
