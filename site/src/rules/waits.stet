@@ -1,0 +1,145 @@
+// Who took each message up, and how long that took.
+import ../log/message { Message }
+import ./links { Link }
+
+// A message is taken up by a reply from someone else, either to it or to what its author added
+// under it. So talking to oneself never answers a question.
+spec fn takes_up(reply: Int, message: Int, messages: [Message], linked: [Link]) -> Bool {
+  0 <= message < reply < min(messages.size, linked.size)
+    and messages[reply].author != messages[message].author
+    and hangs_under(reply, message, messages, linked)
+}
+
+// Whether a chain of replies leads up from `reply` to `message`, through its author's own messages.
+spec fn hangs_under(reply: Int, message: Int, messages: [Message], linked: [Link]) -> Bool {
+  decreases max(reply, 0)
+
+  if not (0 <= message < reply < min(messages.size, linked.size)) { return false }
+  parent = linked[reply].parent else return false
+  if parent == message { return true }
+  message < parent < reply
+    and messages[parent].author == messages[message].author
+    and hangs_under(parent, message, messages, linked)
+}
+
+spec fn points_backward(linked: [Link]) -> Bool {
+  every message, link in linked {
+    if link.parent is some(parent) { 0 <= parent < message }
+  }
+}
+
+// For each message, the first that takes it up.
+pub fn first_answers(messages: [Message], linked: [Link]) -> List<Int?> {
+  proved require messages.size == linked.size
+  proved require points_backward(linked)
+  claim result.size == messages.size
+
+  // An answer is a real one.
+  claim every message, found in result {
+    if found is some(answer) { takes_up(answer, message, messages, linked) }
+  }
+
+  // No answer is missed, and none came sooner.
+  claim every message, found in result {
+    every reply in 0..messages.size {
+      if takes_up(reply, message, messages, linked) { found is some(answer) and answer <= reply }
+    }
+  }
+
+  var answers = List<Int?>.filled(messages.size, none)
+  for reply in 0..messages.size {
+    invariant are_first(answers, reply, messages, linked)
+
+    record_reply(edit answers, reply, messages, linked)
+  }
+
+  answers
+}
+
+// Whether these are the first answers that the log has before `end`.
+spec fn are_first(answers: [Int?], end: Int, messages: [Message], linked: [Link]) -> Bool {
+  answers.size == messages.size
+    and (every message, found in answers {
+      if found is some(answer) { answer < end and takes_up(answer, message, messages, linked) }
+    })
+    and every message, found in answers {
+      every reply in 0..end {
+        if takes_up(reply, message, messages, linked) { found is some(answer) and answer <= reply }
+      }
+    }
+}
+
+// Walks up through the asker's own messages. Once one has an answer already, so have those above
+// it.
+fn record_reply(edit answers: [Int?], reply: Int, messages: [Message], linked: [Link]) {
+  proved require 0 <= reply < messages.size == linked.size and points_backward(linked)
+  proved require are_first(answers, reply, messages, linked)
+  claim are_first(answers, reply + 1, messages, linked)
+
+  var waiting = linked[reply].parent else return
+  asker = messages[waiting].author
+  if messages[reply].author == asker { return }
+
+  while answers[waiting] is none {
+    invariant takes_up(reply, waiting, messages, linked) and messages[waiting].author == asker
+    invariant every message, found in answers {
+      if message > waiting
+          and (old answers)[message] is none
+          and takes_up(reply, message, messages, linked) {
+        found == reply
+      } else {
+        found == (old answers)[message]
+      }
+    }
+
+    invariant every message in 0..waiting {
+      takes_up(reply, message, messages, linked)
+        == (messages[message].author == asker and hangs_under(waiting, message, messages, linked))
+    }
+
+    answers[waiting] = reply
+    above = linked[waiting].parent else return
+    if messages[above].author != asker { return }
+    waiting = above
+  }
+
+  spec earlier = answers[waiting] else 0
+  prove every message in 0..waiting {
+    if takes_up(reply, message, messages, linked) { takes_up(earlier, message, messages, linked) }
+  } by {
+    chains_join(earlier, waiting, message, messages, linked)
+  }
+}
+
+proof fn chains_join(low: Int, middle: Int, top: Int, messages: [Message], linked: [Link]) {
+  decreases max(low, 0)
+  claim if hangs_under(low, middle, messages, linked)
+      and hangs_under(middle, top, messages, linked)
+      and messages[middle].author == messages[top].author {
+    hangs_under(low, top, messages, linked)
+  }
+
+  if 0 <= low < linked.size and linked[low].parent is some(parent) and 0 <= parent < low {
+    chains_join(parent, middle, top, messages, linked)
+  }
+}
+
+// In seconds. It's none if the log dates the reply first, as it does after a clock is put back.
+pub fn wait_between(asked: Message, reply: Message) -> Int? {
+  claim if result is some(seconds) {
+    seconds >= 0 and asked.at + seconds == reply.at
+  } else {
+    reply.at < asked.at
+  }
+
+  if reply.at < asked.at { none } else { reply.at - asked.at }
+}
+
+// Of an even number, it's halfway between the middle two.
+pub fn median(waits: [Int]) -> Int? {
+  if waits.is_empty() { return none }
+  sorted = waits.sorted()
+  (sorted[(sorted.size - 1) / 2] + sorted[sorted.size / 2]) / 2
+}
+
+expect median([]) is none and median([900, 5, 60]) == 60 and median([900, 10, 5, 60]) == 35
