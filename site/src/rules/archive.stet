@@ -1,0 +1,90 @@
+// A log with all that's been worked out about it.
+import ../clues/guesses
+import ../clues/passages
+import ../clues/quotations
+import ../log/clock
+import ../log/message { Message, Seconds }
+import ../log/reader
+import ./links { Correction, Evidence, Guess }
+import ./threads { Threads }
+import ./waits
+
+// The part that's slow to work out, and that corrections don't change. Each list is by message.
+pub type Chat {
+  pub readonly messages: List<Message>,
+  pub readonly times: List<Seconds>,  // Where the strip puts each one. These never go back.
+  pub readonly is_question: List<Bool>,
+  pub readonly quoted: List<Int?>,
+  pub readonly guessed: List<Guess?>,
+}
+  claim @quoted.size == @messages.size and @guessed.size == @messages.size
+
+pub fn Chat.new(take messages: List<Message>) -> Chat {
+  quoted = quotations.find_all(messages)
+  Chat {
+    times: clock.steady(messages.map(message => message.at)),
+    is_question: messages.map(message => passages.is_question(message.body)),
+    guessed: guesses.guess_all(messages, quoted),
+    quoted,
+    messages,
+  }
+}
+
+pub fn Chat.read(log: Str) -> Chat { Chat(reader.read_log(log).messages) }
+
+pub type Archive {
+  pub readonly chat: Frozen<Chat>,
+  pub readonly threads: Threads,
+  pub readonly answers: List<Int?>,  // For each message, the first that takes it up.
+}
+  claim @threads.links.size == @chat.messages.size and @answers.size == @chat.messages.size
+
+pub fn Archive.new(chat: Frozen<Chat>, corrections: Map<Int, Correction>) -> Archive {
+  // Each message is judged by its own correction, its own quotation and its own guess.
+  claim every message, link in result.threads.links {
+    link == links.choose(message, Evidence {
+      correction: corrections.get(message),
+      quoted: chat.quoted[message],
+      guess: chat.guessed[message],
+    })
+  }
+
+  var evidence = List<Evidence>()
+  for message in 0..chat.messages.size {
+    evidence.push(Evidence {
+      correction: corrections.get(message),
+      quoted: chat.quoted[message],
+      guess: chat.guessed[message],
+    })
+  }
+
+  threads = Threads(evidence)
+  Archive { chat, answers: waits.first_answers(chat.messages, threads.links), threads }
+}
+
+pub fn Archive.message(self, message: Int) -> read Message { @chat.messages[message] }
+
+pub fn Archive.parent(self, message: Int) -> Int? { @threads.links[message].parent }
+
+// The message that began this one's conversation.
+pub fn Archive.root(self, message: Int) -> Int { @threads.around(message)[0] }
+
+pub fn Archive.is_unanswered(self, message: Int) -> Bool {
+  @chat.is_question[message] and @answers[message] is none
+}
+
+// How long a question waited for its answer.
+pub fn Archive.time_to_answer(self, message: Int) -> Int? {
+  if not @chat.is_question[message] { return none }
+  waits.wait_between(@message(message), @message(try @answers[message]))
+}
+
+// How long after its parent a reply came.
+pub fn Archive.wait_for(self, reply: Int) -> Int? {
+  waits.wait_between(@message(try @parent(reply)), @message(reply))
+}
+
+// Following up one's own message keeps nobody waiting.
+pub fn Archive.replies_to_another(self, reply: Int) -> Bool {
+  @parent(reply) is some(parent) and @message(parent).author != @message(reply).author
+}
