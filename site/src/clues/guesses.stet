@@ -22,7 +22,7 @@ const open_question_weight = 0.5
 // The score that the best candidate needs. Below it, the message starts a conversation.
 const bar_for_remark = 1.0
 const bar_for_question = 1.7
-const bar_for_room = 2.9
+const bar_for_room = 3.6
 
 // The room as it stood before the message that's being placed.
 type Room {

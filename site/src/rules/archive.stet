@@ -49,14 +49,11 @@ pub fn Archive.new(chat: Frozen<Chat>, corrections: Map<Int, Correction>) -> Arc
     })
   }
 
-  var evidence = List<Evidence>()
-  for message in 0..chat.messages.size {
-    evidence.push(Evidence {
-      correction: corrections.get(message),
-      quoted: chat.quoted[message],
-      guess: chat.guessed[message],
-    })
-  }
+  evidence = List.filled_by(chat.messages.size, message => Evidence {
+    correction: corrections.get(message),
+    quoted: chat.quoted[message],
+    guess: chat.guessed[message],
+  })
 
   threads = Threads(evidence)
   Archive { chat, answers: waits.first_answers(chat.messages, threads.links), threads }
