@@ -1,0 +1,19 @@
+.strip {
+  position: relative;
+  flex: 1;
+  min-height: 0;
+  overflow: clip;
+  container: strip / size;
+  touch-action: none;
+  user-select: none;
+  cursor: grab;
+  outline-offset: -2px;
+}
+
+.strip:active { cursor: grabbing; }
+.at-band { cursor: zoom-in; }
+
+svg { position: absolute; inset: 0; width: 100%; height: 100%; }
+
+.zoom { display: flex; align-items: center; gap: 0.75rem; }
+.zoom input { width: 8rem; min-width: 0; }

@@ -1,0 +1,72 @@
+// The strip itself, with its gestures and its zoom controls.
+import page
+import extra/gestures
+import ../state/viewport
+import ../strip/frame { Level }
+import ./band { BandBars, BandFigures }
+
+pub view Strip() {
+  var pointers = gestures.Pointers.new()
+
+  task measure {
+    await page.watch_rect("#strip", found => {
+      if found is some(box) and box.height > 0.0 { viewport.resize(box.width, box.height) }
+    })
+  }
+
+  fn press_key(event: KeyEvent) {
+    motion = gestures.key(event, viewport.layout.width, viewport.frame.height) else return
+    event.prevent_default()
+    viewport.follow(motion)
+  }
+
+  fn tap(y: F64) {
+    if viewport.level == :band { viewport.zoom_to(:braid, y) }
+  }
+
+  <div
+    id="strip"
+    class="strip at-{viewport.level.name}"
+    role="group"
+    aria-label="The strip"
+    tabindex="0"
+    on.pointerdown={if event.button == 0 { @pointers.press(event) }}
+    on.pointermove={if @pointers.move(event) is some(motion) { viewport.follow(motion) }}
+    on.pointerup={if @pointers.lift(event) { tap(event.y) }}
+    on.pointercancel={@pointers.cancel(event)}
+    on.wheel.prevent={viewport.follow(gestures.wheel(event))}
+    on.keydown={press_key(event)}
+  >
+    <svg aria-hidden="true">
+      if viewport.frame.braidedness < 1.0 { <BandBars/> }
+    </svg>
+    if viewport.level == :band { <BandFigures/> }
+  </div>
+}
+
+pub view ZoomControls() {
+  // The slider counts from 0 to 100, however deep this log's zoom goes.
+  least = viewport.frame.least_depth
+  percent = (100.0 * (1.0 - viewport.frame.depth / least)).round()
+
+  <div class="zoom">
+    <div class="segmented" role="group" aria-label="Detail">
+      for level in Level.all {
+        <button
+          aria-pressed={viewport.level == level}
+          on.click={viewport.zoom_to(level, viewport.frame.height / 2.0)}
+        >
+          {level.label}
+        </button>
+      }
+    </div>
+    <input
+      type="range"
+      aria-label="Zoom"
+      min="0"
+      max="100"
+      value={percent}
+      on.input={viewport.set_depth(least * (1.0 - value / 100.0))}
+    />
+  </div>
+}
