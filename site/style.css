@@ -16,20 +16,21 @@
   --unanswered-text: light-dark(#bd2a14, #ff8d79);
 }
 
+/* Each conversation has one of these colors. */
+.strand-0 { --strand: light-dark(#0d8792, #3cc0cb); }
+.strand-1 { --strand: light-dark(#c98200, #f0b23e); }
+.strand-2 { --strand: light-dark(#b03f8c, #e986c6); }
+.strand-3 { --strand: light-dark(#3d63cf, #86a4f8); }
+.strand-4 { --strand: light-dark(#5c8f1f, #9ccb58); }
+.strand-5 { --strand: light-dark(#8a5a36, #c99e78); }
+.strand-6 { --strand: light-dark(#7a52c7, #b79af2); }
+.strand-7 { --strand: light-dark(#4d6675, #a3b8c4); }
+
 body { margin: 0; }
 
 .app { display: flex; flex-direction: column; height: 100dvh; }
 
-.masthead {
-  display: flex;
-  align-items: center;
-  gap: 0.75rem;
-  padding: 0.6rem 1rem;
-  border-bottom: 1px solid var(--border);
-}
-
-.masthead h1 { margin: 0; font-size: 1.4rem; white-space: nowrap; }
-.masthead p { margin: 0; color: var(--muted-foreground); }
+.busy { display: flex; flex: 1; align-items: center; justify-content: center; gap: 0.6rem; margin: 0; }
 
 .stage { display: flex; flex: 1; flex-direction: column; min-height: 0; height: 100%; background: var(--paper); }
 

@@ -1,12 +1,36 @@
 import site
+import widgets/dialog
+import widgets/toasts
+import widgets/tooltips
 import ./state/library
+import ./state/opening
+import ./views/masthead { Masthead }
+import ./views/open_dialog { OpenDialog }
 import ./views/strip { Strip, ZoomControls }
 
+// The page works from whatever folder it's copied to.
 const config = site.Config { base: "./" }
 
 view Page() {
-  <div class="app">
-    <header class="masthead"><h1>"Untangle the Club Chat"</h1><p>{library.name}</p></header>
-    <main class="stage"><div class="toolbar"><ZoomControls/></div><Strip/></main>
+  <div
+    class="app"
+    on.paste={
+      if not event.in_text_field and not event.text.is_blank() {
+        event.prevent_default()
+        open_dialog.paste(event.text)
+      }
+    }
+    on.drop={open_dialog.attach(event.files)}
+  >
+    <Masthead/>
+    if opening.is_busy or library.chat.messages.is_empty() {
+      <p class="busy" role="status"><span class="spinner"></span>"Untangling…"</p>
+    } else {
+      <main class="stage"><div class="toolbar"><ZoomControls/></div><Strip/></main>
+    }
+    <OpenDialog/>
+    <dialog.ConfirmDialog/>
+    <toasts.ToastList/>
+    <tooltips.Tooltips/>
   </div>
 }

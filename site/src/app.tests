@@ -1,8 +1,11 @@
-import test_tabs { css, open_tab, wait }
+import test_tabs { css, open_tab }
+import ./helpers { settle }
 
 with test_tabs
 
-test "the page opens on the whole sample" {
+test "a first visit shows the sample, and says that it's made up" {
+  set_time_limit(120s)
   tab = open_tab("/")
-  expect tab.texts(css(".period b"))[..2] == ["From Jul 2016", "From Oct 2016"]
+  settle(tab)
+  expect tab.texts(css(".source")) == ["A made-up sample · 2 Sep 2016 to 1 Dec 2019"]
 }

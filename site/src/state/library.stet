@@ -1,8 +1,15 @@
 // The log that's open.
 import ../rules/archive { Archive, Chat }
-import ../sample/sample
 
-pub var chat: Frozen<Chat> = Frozen.of(Chat.read(sample.log()))
-pub var name = "Sample club"
+// It's empty only until the first log has been read.
+pub var chat: Frozen<Chat> = Frozen.of(Chat([]))
+
+// It's none for the sample.
+pub var name: Text? = none
 
 pub live archive = Frozen.of(Archive(@chat, Map()))
+
+pub fn show(take chat: Chat, name: Text?) {
+  @chat = Frozen.of(chat)
+  @name = name
+}

@@ -49,3 +49,8 @@ action glide(from: Camera, to_depth: F64) {
     done = ramp(await Window.next_frame(), started, started + glide_ms)
   }
 }
+
+pub fn start_over() {
+  glide.stop()
+  @camera = Camera { depth: Level.band.depth }
+}

@@ -1,0 +1,44 @@
+import test_tabs { BrowserTab, becomes_true, css, open_blank_tab, wait }
+
+// The page tests' answers are worked out by hand from this log. It has five conversations:
+//   the modem    0, 2, 4, 6   Ana's question is answered after 3 minutes, and Cy's after 30 seconds
+//   the printer  1, 3, 5      Bo's question is answered after 10 minutes
+//   the ladder   7            nobody answers
+//   the switch   8, 9         Di only talks to herself, so nobody answers
+//   the scanner  10, 11       answered 15 hours later
+pub const club: List<Text> = [
+  "[2019-03-04 21:00:00] <Ana> does anyone have a spare módem?",
+  "[2019-03-04 21:01:00] <Bo> anyone know why the printer jams?",
+  "[2019-03-04 21:03:00] <Cy> Ana: I have one, is 56k enough?",
+  "[2019-03-04 21:03:10] <Bo> the printer is an  Epson",
+  "[2019-03-04 21:03:30] <Ana> Cy: plenty, gracias",
+  "[2019-03-04 21:11:00] <Di> Ana: «why the printer jams» clean the roller\n  with a damp cloth",
+  "[2019-03-04 21:12:30] <Cy> > plenty, gracias <- come by at six",
+  "[2019-03-05 18:00:00] <Eva> hello, who has a long ladder?",
+  "[2019-04-10 20:00:00] <Di> anyone selling a switch?",
+  "[2019-04-10 20:01:00] <Di> an eight port switch would do",
+  "[2019-06-01 19:00:00] <Bo> does anybody own a scanner?",
+  "[2019-06-02 10:00:00] <Ana> Bo: the library lends a scanner",
+]
+
+pub fn settle(tab: BrowserTab) {
+  expect becomes_true(20s, () => tab.is_visible(css("#strip")))
+  wait(1s)
+}
+
+// Opens the page as if this log had been kept from an earlier visit, which skips the long sample.
+pub fn open_with(log: [Text], width: Int = 1400, height: Int = 900) -> BrowserTab {
+  tab = open_blank_tab()
+  tab.resize(width, height)
+  tab.set_reduced_motion(true)
+  tab.visit("/")
+  tab.store_file("untangle.log", log.join("\n").bytes)
+  tab.reload()
+  settle(tab)
+  tab
+}
+
+pub fn zoom(tab: BrowserTab, level: Str) {
+  tab.click(level)
+  wait(100ms)
+}

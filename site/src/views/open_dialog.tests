@@ -1,0 +1,76 @@
+import test_tabs { css, role }
+import ../helpers { club, open_with, settle }
+
+with test_tabs
+
+const other_log =
+  "[21:00] * Fe has joined\n[21:05] <Fe> hola\n[21:03] <Gus> hola Fe\n[21:06] <Fe> ¿y?"
+
+test "a typed log is described, opened, and still there after a reload" {
+  tab = open_with(club)
+  tab.click("Open a log")
+  tab.type("The log", other_log)
+  expect tab.texts(css(".verdict")) == [
+    "3 messages from 2 people, Day 1. Left out: 1 line that nobody said, such as notices. "
+      + "Dated out of order, but kept in place: 1 message.",
+  ]
+
+  tab.click("Untangle")
+  settle(tab)
+  tab.reload()
+  settle(tab)
+  expect tab.texts(css(".source")) == ["Pasted log · Day 1"]
+}
+
+test "text that isn't a log can't be opened, and cancelling keeps both the old log and the typing" {
+  tab = open_with(club)
+  tab.click("Open a log")
+  expect tab.is_disabled("Untangle")
+  tab.type("The log", "rice, beans, plantains")
+  expect tab.is_disabled("Untangle") and tab.has_text(css(".verdict"), "No messages found.")
+  tab.click("Cancel")
+  expect tab.has_text(css(".source"), "4 Mar 2019 to 2 Jun 2019")
+  tab.click("Open a log")
+  expect tab.value("The log") == "rice, beans, plantains"
+}
+
+test "pasting on the page offers to open it, and a long paste stays out of the field" {
+  tab = open_with(club)
+  tab.paste(css("#strip"), other_log)
+  expect tab.value("The log") == other_log
+  tab.paste("The log", "[21:00] <Fe> hola\n".repeat(4000))
+  expect tab.texts(css(".verdict")) == ["4,000 messages from 1 person, Day 1."]
+  tab.click("Remove")
+  expect tab.value("The log") == other_log
+}
+
+test "dropped files are joined by name, whatever their encoding" {
+  tab = open_with(club)
+  tab.add_file("2.log", "text/plain", "2020-02-01 10:00 <Iñigo> b".bytes)
+  tab.add_file("1.log", "text/plain", concat(["2020-01-01 10:00 <I", [0xf1], "igo> a"]))
+  tab.drop_files(css("#strip"), ["2.log", "1.log"])
+  expect test_tabs.becomes_true(5s, () => tab.is_visible("2 files"))
+  expect tab.texts(css(".verdict")) == ["2 messages from 1 person, 1 Jan 2020 to 1 Feb 2020."]
+}
+
+test "a log is forgotten only after a yes" {
+  set_time_limit(120s)
+  tab = open_with(club)
+  tab.click("Forget this log")
+  tab.click("Cancel")
+  expect tab.stored_file("untangle.log") is not none
+  tab.click("Forget this log")
+  tab.click("Forget it")
+  expect test_tabs.becomes_true(20s, () => tab.has_text(css(".source"), "A made-up sample"))
+  expect tab.stored_file("untangle.log") is none
+}
+
+test "a log that the browser can't keep is shown all the same, with a warning" {
+  tab = open_with(club)
+  tab.set_storage_full(true)
+  tab.paste(css("#strip"), other_log)
+  tab.click("Untangle")
+  settle(tab)
+  expect tab.texts(css(".source")) == ["Pasted log · Day 1"]
+  expect tab.has_text(css(".toast"), "wouldn't keep the log")
+}
