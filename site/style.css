@@ -25,6 +25,7 @@
 .strand-5 { --strand: light-dark(#8a5a36, #c99e78); }
 .strand-6 { --strand: light-dark(#7a52c7, #b79af2); }
 .strand-7 { --strand: light-dark(#4d6675, #a3b8c4); }
+[class*="strand-"] { --strand-text: color-mix(in oklab, var(--strand) 72%, var(--foreground)); }
 
 body { margin: 0; }
 

@@ -3,13 +3,17 @@ import extra/gestures { Motion }
 import ../strip/frame { Camera, Frame, Level, mix, ramp }
 import ../strip/layout { Layout }
 import ../strip/track { Track }
+import ../strip/scene { Scene }
+import ../strip/weave { Weave }
 import ./library
 
 const glide_ms = 650.0
 
 var width = 900.0
 var height = 600.0
-var camera = Camera { depth: Level.band.depth }
+var camera = Camera {}
+
+var pointed: Int? = none  // The message under the pointer.
 
 pub live layout = Layout(@width)
 live setting = @layout.setting()
@@ -18,12 +22,20 @@ pub live track =
   Frozen.of(Track(library.chat, List.filled_by(library.chat.messages.size, i => i), @setting))
 
 pub live frame = Frame(@track, @camera, @height)
+live weave = Frozen.of(Weave(@track.shown, library.archive.threads))
+pub live scene = Scene { archive: library.archive, weave: @weave, frame: @frame, layout: @layout }
+
+pub live pointed_conversation =
+  @pointed.map(message => library.archive.threads.conversation_of[message])
+
 pub live level = @frame.level()
 
 pub fn resize(new_width: F64, new_height: F64) {
   @width = new_width
   @height = new_height
 }
+
+pub fn point_at(message: Int?) { @pointed = message }
 
 pub fn follow(motion: Motion) {
   glide.stop()
@@ -50,7 +62,9 @@ action glide(from: Camera, to_depth: F64) {
   }
 }
 
+// A log opens at its busiest day, where there is most to untangle.
 pub fn start_over() {
   glide.stop()
-  @camera = Camera { depth: Level.band.depth }
+  @pointed = none
+  @camera = Camera { place: F64(@track.busiest_day()) }
 }

@@ -7,14 +7,14 @@ import ./track { Track }
 // Depth is the zoom in doublings, and is 0 at full size.
 pub table Level | label: Str | depth: F64 {
   band          | "Band"     | -64.0
-  braid         | "Braids"   | -1.5
+  braid         | "Braids"   | -1.6
   lines         | "Lines"    | 0.0
 }
 
 // The clock gives way to the rows between the first two depths. The braids move aside between the
 // last two, to make room for the lines.
-const clock_until = -5.4
-const rows_from = -4.2
+const clock_until = -4.7
+const rows_from = -3.7
 const wide_braids_until = -1.3
 const lines_from = -0.5
 

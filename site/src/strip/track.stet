@@ -49,6 +49,12 @@ pub fn Track.place_of(self, message: Int) -> Int {
   min(@shown.partition_point(other => other < message), @shown.size - 1)
 }
 
+// The place where the day with the most messages begins.
+pub fn Track.busiest_day(self) -> Int {
+  days = @times.chunks_by(at => at / day)
+  @place_from((days.max_by(times => times.size) else return 0)[0])
+}
+
 // Wraps at spaces as a browser does, and breaks a word that's longer than a line.
 fn line_count(text: Str, columns: Int) -> Int {
   if text.size <= columns and not text.has('\n') { return 1 }

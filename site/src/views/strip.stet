@@ -3,7 +3,14 @@ import page
 import extra/gestures
 import ../state/viewport
 import ../strip/frame { Level }
+import ../strip/scene { Point }
+import ./braids { Labels, Strands, Ticks }
 import ./band { BandBars, BandFigures }
+
+fn message_at(event: PointerEvent) -> Int? {
+  if viewport.level == :band { return none }
+  viewport.scene.message(try viewport.scene.bead_near(Point { x: event.x, y: event.y }))
+}
 
 pub view Strip() {
   var pointers = gestures.Pointers.new()
@@ -33,14 +40,17 @@ pub view Strip() {
     on.pointerdown={if event.button == 0 { @pointers.press(event) }}
     on.pointermove={if @pointers.move(event) is some(motion) { viewport.follow(motion) }}
     on.pointerup={if @pointers.lift(event) { tap(event.y) }}
+    on.pointerleave={viewport.point_at(none)}
     on.pointercancel={@pointers.cancel(event)}
     on.wheel.prevent={viewport.follow(gestures.wheel(event))}
     on.keydown={press_key(event)}
   >
-    <svg aria-hidden="true">
+    <svg aria-hidden="true" on.pointermove={viewport.point_at(message_at(event))}>
       if viewport.frame.braidedness < 1.0 { <BandBars/> }
+      if viewport.frame.braidedness > 0.0 { <Strands/> }
     </svg>
     if viewport.level == :band { <BandFigures/> }
+    if viewport.level == :braid { <Ticks/><Labels/> }
   </div>
 }
 
