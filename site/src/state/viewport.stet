@@ -13,7 +13,7 @@ var width = 900.0
 var height = 600.0
 var camera = Camera {}
 
-var pointed: Int? = none  // The message under the pointer.
+pub var pointed: Int? = none  // The message under the pointer.
 
 pub live layout = Layout(@width)
 live setting = @layout.setting()

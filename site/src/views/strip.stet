@@ -5,6 +5,7 @@ import ../state/viewport
 import ../strip/frame { Level }
 import ../strip/scene { Point }
 import ./braids { Labels, Strands, Ticks }
+import ./lines { Lines }
 import ./band { BandBars, BandFigures }
 
 fn message_at(event: PointerEvent) -> Int? {
@@ -40,6 +41,7 @@ pub view Strip() {
     on.pointerdown={if event.button == 0 { @pointers.press(event) }}
     on.pointermove={if @pointers.move(event) is some(motion) { viewport.follow(motion) }}
     on.pointerup={if @pointers.lift(event) { tap(event.y) }}
+    on.dblclick={if viewport.level == :braid { viewport.zoom_to(:lines, event.y) }}
     on.pointerleave={viewport.point_at(none)}
     on.pointercancel={@pointers.cancel(event)}
     on.wheel.prevent={viewport.follow(gestures.wheel(event))}
@@ -51,6 +53,7 @@ pub view Strip() {
     </svg>
     if viewport.level == :band { <BandFigures/> }
     if viewport.level == :braid { <Ticks/><Labels/> }
+    if viewport.level == :lines { <Lines/> }
   </div>
 }
 

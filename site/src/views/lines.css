@@ -1,0 +1,86 @@
+/* strip/track.stet and strip/layout.stet rely on the heights and widths here. */
+.lines { animation: appear 0.25s; }
+
+.place { position: absolute; right: 0.5rem; height: 0; transform-origin: 0 0; }
+
+h3 {
+  position: absolute;
+  inset: -44px 0 auto;
+  display: flex;
+  align-items: center;
+  gap: 0.75rem;
+  margin: 0;
+  padding-left: 6px;
+  font: 600 12px/24px var(--font-sans);
+  letter-spacing: 0;
+}
+
+h3::after { content: ""; flex: 1; border-top: 1px solid var(--hairline); }
+
+.line {
+  position: relative;
+  top: -14.5px;
+  display: grid;
+  grid-template-columns: 78px calc(var(--columns) * 7.9px) minmax(0, 1fr);
+  gap: 0 10px;
+  align-items: start;
+  padding: 5px 4px;
+  border-radius: 5px;
+  line-height: 19px;
+}
+
+.line.lit { background: color-mix(in oklab, var(--strand) 11%, transparent); }
+.line.parent { box-shadow: inset 0 0 0 1px var(--strand); }
+
+time { position: absolute; top: 5px; left: -138px; color: var(--muted-foreground); font-size: 11px; }
+
+b {
+  overflow: hidden;
+  color: var(--strand-text);
+  font-size: 13px;
+  font-weight: 600;
+  text-align: right;
+  text-overflow: ellipsis;
+  white-space: nowrap;
+}
+
+.words {
+  display: block;
+  min-height: 19px;
+  padding: 0;
+  border: 0;
+  background: none;
+  font: 13px/19px var(--font-log);
+  text-align: left;
+  white-space: pre-wrap;
+  overflow-wrap: anywhere;
+  tab-size: 1;
+  cursor: pointer;
+}
+
+.open .words { color: var(--unanswered-text); }
+
+.link-chip {
+  display: flex;
+  align-items: center;
+  justify-self: end;
+  gap: 4px;
+  width: 152px;
+  height: 19px;
+  min-height: 0;
+  padding: 0 5px;
+  border-radius: 4px;
+  color: var(--muted-foreground);
+  font-size: 11.5px;
+  white-space: nowrap;
+}
+
+.link-chip :global(svg) { flex: none; width: 12px; height: 12px; }
+.link-chip.corrected, .link-chip.quoted { color: var(--foreground); }
+.whom { overflow: hidden; text-overflow: ellipsis; }
+.after { margin-left: auto; font-variant-numeric: tabular-nums; }
+
+.stacked .line { grid-template-columns: auto auto 1fr; column-gap: 6px; }
+.stacked time { position: static; order: 1; }
+.stacked .link-chip { order: 2; width: auto; max-width: 152px; }
+.stacked .words { order: 3; grid-column: 1 / -1; width: calc(var(--columns) * 7.9px); }

@@ -1,0 +1,75 @@
+// The strip up close: each message in full, beside its bead.
+import icons { Icon }
+import ../rules/grounds { Grounds }
+import ../state/library
+import ../state/viewport
+import ../wording
+
+pub view Lines() {
+  scene = viewport.scene
+  left = scene.layout.rows_left()
+
+  <div
+    class="lines"
+    class.stacked={scene.layout.is_narrow}
+    style.--columns={scene.layout.setting().columns}
+  >
+    for place in scene.places() key scene.message(place) {
+      at = scene.frame.track.times[place]
+      <div
+        class="place strand-{scene.weave.strand(place).color}"
+        style.top="{scene.frame.y(place)}px"
+        style.left="{left}px"
+        style.scale={scene.frame.scale}
+      >
+        if scene.frame.track.starts_day(place) { <h3>{wording.long_date(at)}</h3> }
+        <Line message={scene.message(place)}/>
+      </div>
+    }
+  </div>
+}
+
+view Line(message: Int) {
+  archive = library.archive
+  said = archive.message(message)
+  pointed = viewport.pointed
+
+  <div
+    class="line"
+    class.lit={viewport.pointed_conversation == archive.threads.conversation_of[message]}
+    class.parent={pointed is some(reply) and archive.parent(reply) == message}
+    class.open={archive.is_unanswered(message)}
+    on.pointerenter={viewport.point_at(message)}
+  >
+    <time>{wording.clock(said.at)}</time>
+    <b>{said.author}</b>
+    <button class="plain words">{said.body}</button>
+    <LinkChip message={message}/>
+  </div>
+}
+
+view LinkChip(message: Int) {
+  archive = library.archive
+  why = grounds.of_link(archive, message)
+
+  <span class="link-chip {why.name}" data-tip={grounds.explain(archive, message)}>
+    <GroundsIcon why={why}/>
+    if archive.parent(message) is some(parent) {
+      <span class="whom">{archive.message(parent).author}</span>
+      if archive.wait_for(message) is some(wait) { <span class="after">{wording.wait(wait)}</span> }
+    } else {
+      <span class="whom">"starts"</span>
+    }
+  </span>
+}
+
+pub view GroundsIcon(why: Grounds) {
+  match why {
+    :corrected => <Icon name={icons.pencil}/>
+    :quoted => <Icon name={icons.quote}/>
+    :named => <Icon name={icons.at_sign}/>
+    :worded => <Icon name={icons.whole_word}/>
+    :timed => <Icon name={icons.clock}/>
+    :unlinked => <Icon name={icons.sprout}/>
+  }
+}

@@ -1,0 +1,53 @@
+import test_tabs { css }
+import ../helpers { club, open_with, zoom }
+
+with test_tabs
+
+test "each line shows whom it replies to, after how long, and why" {
+  tab = open_with(club)
+  zoom(tab, "Lines")
+  expect tab.texts(css(".line b"))[..7] == ["Ana", "Bo", "Cy", "Bo", "Ana", "Di", "Cy"]
+  expect tab.texts(css(".line time"))[5..8] == ["21:11", "21:12", "18:00"]
+  expect tab.texts(css(".whom"))[..8]
+    == ["starts", "starts", "Ana", "Bo", "Cy", "Bo", "Ana", "starts"]
+  expect tab.texts(css(".after"))
+    == ["3 min", "2 min 10 s", "30 s", "10 min", "9 min", "1 min", "15 h"]
+  expect tab.texts(css(".open .words"))
+    == ["hello, who has a long ladder?", "anyone selling a switch?"]
+
+  expect tab.attribute(css(".line .link-chip", showing: "10 min"), "data-tip") == "Quotes it"
+  expect tab.attribute(css(".line .link-chip", showing: "2 min 10 s"), "data-tip")
+    == "A guess, from rare words: printer"
+  expect tab.attribute(css(".line .link-chip", showing: "15 h"), "data-tip")
+    == "A guess, from a name and rare words: scanner"
+}
+
+test "pointing at a line marks its conversation, and the line that it replies to" {
+  tab = open_with(club)
+  zoom(tab, "Lines")
+  tab.hover(css(".words", showing: "clean the roller"))
+  expect tab.texts(css(".line.lit b")) == ["Bo", "Bo", "Di"]
+  expect tab.texts(css(".line.parent .words")) == ["anyone know why the printer jams?"]
+}
+
+test "long messages wrap without running into each other" {
+  width = each(390, 1400)
+  bodies = [
+    "palabra ".repeat(30),
+    "x".repeat(200),
+    "😀😀 ".repeat(20),
+    "a\n\n   b\tc",
+    "WWWW, ".repeat(25),
+    "end",
+  ]
+  tab = open_with(
+    bodies.map(body => "[21:00] <UnNombreMuyMuyMuyLargo> {body}"),
+    width: width,
+    height: 2000,
+  )
+  zoom(tab, "Lines")
+  rows = tab.bounding_boxes(css(".line"))
+  expect rows.size == 6
+  for i in 1..6 { expect rows[i - 1].y + rows[i - 1].height <= rows[i].y + 0.5 }
+  for box in tab.bounding_boxes(css(".words")) { expect box.x + box.width <= F64(width) }
+}
