@@ -33,14 +33,48 @@ body { margin: 0; }
 
 .busy { display: flex; flex: 1; align-items: center; justify-content: center; gap: 0.6rem; margin: 0; }
 
-.stage { display: flex; flex: 1; flex-direction: column; min-height: 0; height: 100%; background: var(--paper); }
+main { flex: 1; min-height: 0; }
 
-.toolbar {
+.panel {
   display: flex;
-  align-items: center;
+  flex-direction: column;
   gap: 1rem;
-  padding: 0.5rem 1rem;
-  border-bottom: 1px solid var(--hairline);
+  height: 100%;
+  padding: 1rem;
+  overflow-y: auto;
+  box-sizing: border-box;
 }
+
+.panel > * { flex: none; margin: 0; }
+.panel h2 { font-size: 1.2rem; line-height: 1.25; }
+.panel h3 { margin: 0 0 0.4rem; font: 600 0.93rem var(--font-sans); letter-spacing: 0; }
+
+.figures { display: grid; grid-template-columns: 1fr 1fr; gap: 0.6rem 1rem; }
+.figures dt { color: var(--muted-foreground); font-size: 12px; }
+.figures dd { margin: 0; font: 600 1.4rem/1.2 var(--font-heading); white-space: nowrap; }
+.figures .open { color: var(--unanswered-text); }
+
+/* A row of a bar chart: a name, a bar and a number. */
+.bar-row {
+  display: grid;
+  grid-template-columns: 9.5rem 1fr 4.6rem;
+  align-items: center;
+  gap: 0.5rem;
+  width: 100%;
+  height: 26px;
+  min-height: 0;
+  padding: 0 0.35rem;
+  border-radius: 5px;
+  font-size: 12.5px;
+  text-align: left;
+  white-space: nowrap;
+}
+
+.bar-row:hover, .bar-row[aria-pressed="true"] { background: var(--muted); }
+.bar-row > :first-child { overflow: hidden; text-overflow: ellipsis; }
+.bar-row > :last-child { font-variant-numeric: tabular-nums; text-align: right; }
+.bar-row .bar { height: 10px; border-radius: 2px; background: var(--strand, var(--activity)); }
+
+.stage { display: flex; flex-direction: column; container: stage / inline-size; height: 100%; background: var(--paper); }
 
 @keyframes appear { from { opacity: 0; } }

@@ -4,9 +4,10 @@ import widgets/toasts
 import widgets/tooltips
 import ./state/library
 import ./state/opening
+import ./state/viewport
 import ./views/masthead { Masthead }
 import ./views/open_dialog { OpenDialog }
-import ./views/strip { Strip, ZoomControls }
+import ./views/workspace { Workspace }
 
 // The page works from whatever folder it's copied to.
 const config = site.Config { base: "./" }
@@ -20,13 +21,14 @@ view Page() {
         open_dialog.paste(event.text)
       }
     }
+    on.keydown.escape={viewport.show_all()}
     on.drop={open_dialog.attach(event.files)}
   >
     <Masthead/>
     if opening.is_busy or library.chat.messages.is_empty() {
       <p class="busy" role="status"><span class="spinner"></span>"Untangling…"</p>
     } else {
-      <main class="stage"><div class="toolbar"><ZoomControls/></div><Strip/></main>
+      <Workspace/>
     }
     <OpenDialog/>
     <dialog.ConfirmDialog/>

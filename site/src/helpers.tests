@@ -27,16 +27,25 @@ pub fn settle(tab: BrowserTab) {
 }
 
 // Opens the page as if this log had been kept from an earlier visit, which skips the long sample.
-pub fn open_with(log: [Text], width: Int = 1400, height: Int = 900) -> BrowserTab {
+pub fn open_with(
+  log: [Text],
+  width: Int = 1400,
+  height: Int = 900,
+  has_touch: Bool = false,
+) -> BrowserTab {
   tab = open_blank_tab()
   tab.resize(width, height)
   tab.set_reduced_motion(true)
+  if has_touch { tab.add_touch_screen() }
   tab.visit("/")
   tab.store_file("untangle.log", log.join("\n").bytes)
   tab.reload()
   settle(tab)
   tab
 }
+
+// Selects a conversation by some words of its label.
+pub fn select(tab: BrowserTab, words: Str) { tab.click(css(".label", showing: words)) }
 
 pub fn zoom(tab: BrowserTab, level: Str) {
   tab.click(level)

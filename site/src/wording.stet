@@ -20,6 +20,8 @@ pub fn wait(seconds: Int) -> Text {
   "{(seconds / day).with_commas()} days"
 }
 
+pub fn wait_if_known(seconds: Int?) -> Text { seconds.map(wait) else "–" }
+
 fn with_rest(start: Str, rest: Int, unit: Str) -> Text {
   if rest == 0 { start } else { "{start} {rest} {unit}" }
 }

@@ -80,8 +80,3 @@ pub fn Archive.time_to_answer(self, message: Int) -> Int? {
 pub fn Archive.wait_for(self, reply: Int) -> Int? {
   waits.wait_between(@message(try @parent(reply)), @message(reply))
 }
-
-// Following up one's own message keeps nobody waiting.
-pub fn Archive.replies_to_another(self, reply: Int) -> Bool {
-  @parent(reply) is some(parent) and @message(parent).author != @message(reply).author
-}

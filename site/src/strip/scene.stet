@@ -57,6 +57,11 @@ pub fn Scene.bead_near(self, point: Point) -> Int? {
   if distances[nearest] <= pointing_reach { first + nearest } else { none }
 }
 
+// Where the labels or the lines begin.
+pub fn Scene.braid_right(self) -> F64 {
+  if @frame.level() == :lines { @layout.rows_left() } else { @layout.labels_left() }
+}
+
 pub fn Scene.places(self) -> List<Int> {
   (first, last) = @frame.reach()
   List.filled_by(last + 1 - first, i => first + i)
@@ -75,6 +80,22 @@ pub fn Scene.threads(self) -> List<Thread> {
 
     Thread { strand: number, conversation: strand.conversation, color: strand.color, cord, beads }
   })
+}
+
+// In place of a cord, a conversation on its own has a path from each reply to its parent. One that
+// passes other messages bows out around them.
+pub fn Scene.reply_paths(self) -> Text {
+  (first, last) = @frame.reach()
+  var paths = ""
+  for place in first..@frame.track.shown.size {
+    parent = @frame.track.place_of(@archive.parent(@message(place)) else continue)
+    if parent > last { continue }
+    (start, end) = (@bead(parent), @bead(place))
+    bow = start.x - @layout.gutter_half_width * min(0.55 * F64(place - parent - 1).sqrt(), 1.6)
+    paths.add("M{start.svg()}C{bow} {start.y} {bow} {end.y} {end.svg()}")
+  }
+
+  paths
 }
 
 // Each end leans toward the next point along, so that the cord has no corners.

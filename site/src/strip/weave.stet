@@ -27,6 +27,12 @@ pub fn Weave.new(shown: [Int], threads: Threads) -> Weave {
   weave
 }
 
+// One conversation on its own runs straight. It keeps the color that it had in the braid.
+pub fn Weave.of_one(count: Int, like: Strand) -> Weave {
+  strand = Strand { ..like, first: 0, last: count - 1, lanes: List.filled(count, outer_lane / 2.0) }
+  Weave { strands: [strand], strand_at: List.filled(count, 0) }
+}
+
 fn cut_into_strands(shown: [Int], threads: Threads) -> Weave {
   var weave = Weave {}, latest = Map<Int, Int>()
   for place, message in shown {

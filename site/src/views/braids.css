@@ -7,7 +7,7 @@ path { fill: none; stroke: var(--strand); stroke-linecap: round; }
 .has-lit .thread:not(.lit) { opacity: 0.35; }
 
 .unanswered circle { fill: var(--unanswered); stroke: var(--paper); stroke-width: 2; }
-.unanswered text { fill: var(--paper); font: bold 11px var(--font-sans); text-anchor: middle; }
+.unanswered text { fill: var(--paper); font: bold 11px var(--font-sans); text-anchor: middle; pointer-events: none; }
 
 .label {
   position: absolute;

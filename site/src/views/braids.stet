@@ -26,8 +26,12 @@ pub view Strands() {
     }
     for thread in threads {
       <g class="thread strand-{thread.color}" class.lit={lit == thread.conversation}>
-        <path class="casing" d={thread.cord} stroke-width={thickness * 2.0}/>
-        <path class="cord" d={thread.cord} stroke-width={thickness}/>
+        if viewport.selected is none {
+          <path class="casing" d={thread.cord} stroke-width={thickness * 2.0}/>
+          <path class="cord" d={thread.cord} stroke-width={thickness}/>
+        } else {
+          <path class="cord" d={scene.reply_paths()} stroke-width={thickness}/>
+        }
       </g>
     }
     for thread in threads {
@@ -64,6 +68,7 @@ pub view Labels() {
       class.lit={viewport.pointed_conversation == archive.threads.conversation_of[label.message]}
       style.top="{label.y}px"
       style.left="{viewport.layout.labels_left()}px"
+      on.click={viewport.select(label.message)}
       on.pointerenter={viewport.point_at(label.message)}
     >
       <b>

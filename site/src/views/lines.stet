@@ -33,17 +33,22 @@ view Line(message: Int) {
   archive = library.archive
   said = archive.message(message)
   pointed = viewport.pointed
+  is_lit = if viewport.selected is none {
+    viewport.pointed_conversation == archive.threads.conversation_of[message]
+  } else {
+    (pointed else viewport.marked) == message
+  }
 
   <div
     class="line"
-    class.lit={viewport.pointed_conversation == archive.threads.conversation_of[message]}
+    class.lit={is_lit}
     class.parent={pointed is some(reply) and archive.parent(reply) == message}
     class.open={archive.is_unanswered(message)}
     on.pointerenter={viewport.point_at(message)}
   >
     <time>{wording.clock(said.at)}</time>
     <b>{said.author}</b>
-    <button class="plain words">{said.body}</button>
+    <button class="plain words" on.click={viewport.select(message)}>{said.body}</button>
     <LinkChip message={message}/>
   </div>
 }

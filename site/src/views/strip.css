@@ -14,6 +14,3 @@
 .at-band { cursor: zoom-in; }
 
 svg { position: absolute; inset: 0; width: 100%; height: 100%; }
-
-.zoom { display: flex; align-items: center; gap: 0.75rem; }
-.zoom input { width: 8rem; min-width: 0; }

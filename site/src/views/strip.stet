@@ -1,8 +1,7 @@
-// The strip itself, with its gestures and its zoom controls.
+// The strip itself and its gestures.
 import page
 import extra/gestures
 import ../state/viewport
-import ../strip/frame { Level }
 import ../strip/scene { Point }
 import ./braids { Labels, Strands, Ticks }
 import ./lines { Lines }
@@ -28,8 +27,11 @@ pub view Strip() {
     viewport.follow(motion)
   }
 
-  fn tap(y: F64) {
-    if viewport.level == :band { viewport.zoom_to(:braid, y) }
+  fn tap(event: PointerEvent) {
+    if viewport.level == :band { return viewport.zoom_to(:braid, event.y) }
+    if event.x < viewport.scene.braid_right() and message_at(event) is some(message) {
+      viewport.select(message)
+    }
   }
 
   <div
@@ -40,7 +42,7 @@ pub view Strip() {
     tabindex="0"
     on.pointerdown={if event.button == 0 { @pointers.press(event) }}
     on.pointermove={if @pointers.move(event) is some(motion) { viewport.follow(motion) }}
-    on.pointerup={if @pointers.lift(event) { tap(event.y) }}
+    on.pointerup={if @pointers.lift(event) { tap(event) }}
     on.dblclick={if viewport.level == :braid { viewport.zoom_to(:lines, event.y) }}
     on.pointerleave={viewport.point_at(none)}
     on.pointercancel={@pointers.cancel(event)}
@@ -54,32 +56,5 @@ pub view Strip() {
     if viewport.level == :band { <BandFigures/> }
     if viewport.level == :braid { <Ticks/><Labels/> }
     if viewport.level == :lines { <Lines/> }
-  </div>
-}
-
-pub view ZoomControls() {
-  // The slider counts from 0 to 100, however deep this log's zoom goes.
-  least = viewport.frame.least_depth
-  percent = (100.0 * (1.0 - viewport.frame.depth / least)).round()
-
-  <div class="zoom">
-    <div class="segmented" role="group" aria-label="Detail">
-      for level in Level.all {
-        <button
-          aria-pressed={viewport.level == level}
-          on.click={viewport.zoom_to(level, viewport.frame.height / 2.0)}
-        >
-          {level.label}
-        </button>
-      }
-    </div>
-    <input
-      type="range"
-      aria-label="Zoom"
-      min="0"
-      max="100"
-      value={percent}
-      on.input={viewport.set_depth(least * (1.0 - value / 100.0))}
-    />
   </div>
 }

@@ -1,0 +1,60 @@
+// The controls above the strip.
+import icons { Icon }
+import ../state/viewport
+import ../strip/frame { Level }
+import ../wording
+
+live hint = match viewport.level {
+  :band => "Click the band to zoom in there."
+  :braid => "Click a strand to read it alone. Ctrl and the wheel zoom."
+  :lines => if viewport.selected is none {
+    "Click a line to hide the other conversations."
+  } else {
+    "The other conversations are hidden."
+  }
+}
+
+pub view Toolbar() {
+  frame = viewport.frame
+
+  <div class="toolbar">
+    if viewport.selected is not none {
+      <button on.click={viewport.show_all()}><Icon name={icons.arrow_left}/>"Show all"</button>
+    }
+    <ZoomControls/>
+    <p class="hint">{@hint}</p>
+    <p class="in-sight">
+      {wording.dates(
+        frame.track.times[frame.place_near(0.0)],
+        frame.track.times[frame.place_near(frame.height)],
+      )}
+    </p>
+  </div>
+}
+
+view ZoomControls() {
+  // The slider counts from 0 to 100, however deep this log's zoom goes.
+  least = viewport.frame.least_depth
+  percent = (100.0 * (1.0 - viewport.frame.depth / least)).round()
+
+  <div class="zoom">
+    <div class="segmented" role="group" aria-label="Detail">
+      for level in Level.all {
+        <button
+          aria-pressed={viewport.level == level}
+          on.click={viewport.zoom_to(level, viewport.frame.height / 2.0)}
+        >
+          {level.label}
+        </button>
+      }
+    </div>
+    <input
+      type="range"
+      aria-label="Zoom"
+      min="0"
+      max="100"
+      value={percent}
+      on.input={viewport.set_depth(least * (1.0 - value / 100.0))}
+    />
+  </div>
+}
