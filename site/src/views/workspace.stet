@@ -1,6 +1,7 @@
 // The strip and the panel, side by side, or one above the other in a narrow window.
 import extra/panes { Pane, Panes }
 import ../state/viewport
+import ./archive_panel { ArchivePanel }
 import ./conversation_panel { ConversationPanel }
 import ./strip { Strip }
 import ./toolbar { Toolbar }
@@ -35,6 +36,8 @@ pub view Workspace() {
           <div class="stage"><Toolbar/><Strip/></div>
         } else if viewport.selected is some(chosen) {
           <ConversationPanel chosen={chosen}/>
+        } else {
+          <ArchivePanel/>
         }
       }
     </Panes>
