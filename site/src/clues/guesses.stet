@@ -98,10 +98,13 @@ fn Room.score(self, candidate: Int, message: Int) -> F64 {
   (earlier, reply) = (@said[candidate], @said[message])
   gap = (reply.at - earlier.at).abs()
   timing = timing_weight * fade(gap, 3 * minute) * fade(message - candidate - 1, 6)
-  timing
+  score = timing
     + @name_score(candidate, reply) * fade(gap, 12 * hour)
     + word_score(earlier, reply) * fade(gap, 3 * hour)
     + @turn_score(candidate, reply) * fade(gap, 20 * minute)
+
+  // Someone who calls a person by name is seldom answering anyone else.
+  if reply.named.is_empty() or reply.named.has(earlier.person) { score } else { score / 2.0 }
 }
 
 // This is 1 at no distance, and a half at `half`.

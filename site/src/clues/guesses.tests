@@ -17,7 +17,12 @@ test "a name sends a reply past a nearer message" {
     == Guess { parent: 0, has_name: true }
 }
 
-test "a rare word does too, in the plural or without its accent" {
+test "a name beats having just been spoken to by someone else" {
+  log = "{two_questions}\n[21:20] <Will> cy: ¿vienes?\n[21:20] <cy> ana: limpia el rodillo"
+  expect parents("[20:59] <cy> buenas\n{log}")[4] == 1
+}
+
+test "a rare word ties two messages, even in the plural or without its accent" {
   expect guesses_for("{two_questions}\n[21:02] <cy> esas IMPRESORAS son así")[2]
     == Guess { parent: 0, shared_words: ["impresoras"] }
 }

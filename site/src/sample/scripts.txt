@@ -208,7 +208,7 @@ B: $A: add -preset veryfast, it comes out a little bigger
 A: veryfast it is. the {quinceañera|graduation|baseball final} fits now
 
 A: does anyone know why a new {64|128|256} GB stick loses everything past the first few files?
-B: $A: bought on the street? it's a fake, a small chip that lies about its size
+B: $A: if it came from the street it's a fake, a small chip that lies about its size
 C: $A: test it with h2testw, it shows the real size
 A: h2testw says {3.7|7.4|1.9} GB real
 B: make a partition just under the real size and it's safe to use
