@@ -5,6 +5,7 @@ import widgets/tooltips
 import ./state/library
 import ./state/opening
 import ./state/viewport
+import ./views/link_dialog { LinkDialog }
 import ./views/masthead { Masthead }
 import ./views/open_dialog { OpenDialog }
 import ./views/workspace { Workspace }
@@ -31,6 +32,7 @@ view Page() {
       <Workspace/>
     }
     <OpenDialog/>
+    <LinkDialog/>
     <dialog.ConfirmDialog/>
     <toasts.ToastList/>
     <tooltips.Tooltips/>

@@ -47,6 +47,17 @@ pub fn open_with(
 // Selects a conversation by some words of its label.
 pub fn select(tab: BrowserTab, words: Str) { tab.click(css(".label", showing: words)) }
 
+// Opens the dialog for the link of the line that has these words.
+pub fn edit_link(tab: BrowserTab, words: Str) {
+  row = tab.texts(css(".words")).find_where(text => text.contains(words)) else panic("no such line")
+  tab.click(css(".place:nth-child({row + 1} of .place) .link-chip"))
+}
+
+pub fn relink(tab: BrowserTab, words: Str, parent_words: Str) {
+  edit_link(tab, words)
+  tab.click(css(".candidate", showing: parent_words))
+}
+
 pub fn zoom(tab: BrowserTab, level: Str) {
   tab.click(level)
   wait(100ms)

@@ -1,5 +1,7 @@
-// The log that's open.
+// The log that's open, and the corrections that this browser holds.
+import storage
 import ../rules/archive { Archive, Chat }
+import ../rules/notebook { Entry, Fingerprints, Notebook }
 import ../rules/search { Index }
 
 // It's empty only until the first log has been read.
@@ -7,10 +9,14 @@ pub var chat: Frozen<Chat> = Frozen.of(Chat([]))
 
 // It's none for the sample.
 pub var name: Text? = none
-
 pub var logs_shown = 0
 
-pub live archive = Frozen.of(Archive(@chat, Map()))
+live saved = storage.slot("untangle.corrections", Notebook { replies_to: Map() }, area: :unsent)
+
+pub live notebook = @saved.value
+pub live fingerprints = Frozen.of(Fingerprints(@chat.messages))
+pub live corrections = @notebook.corrections(@fingerprints)
+pub live archive = Frozen.of(Archive(@chat, @corrections))
 pub live index = Frozen.of(Index(@chat.messages))
 
 pub fn show(take chat: Chat, name: Text?) {
@@ -18,3 +24,5 @@ pub fn show(take chat: Chat, name: Text?) {
   @name = name
   @logs_shown += 1
 }
+
+pub fn write(fingerprint: Text, entry: Entry) { @saved.change(it => it.write(fingerprint, entry)) }

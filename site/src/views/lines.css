@@ -63,6 +63,7 @@ b {
 .link-chip {
   display: flex;
   align-items: center;
+  justify-content: start;
   justify-self: end;
   gap: 4px;
   width: 152px;
@@ -75,6 +76,8 @@ b {
   white-space: nowrap;
 }
 
+.line:hover .link-chip { background: var(--background); box-shadow: 0 0 0 1px var(--border); }
+.line .link-chip:hover { box-shadow: 0 0 0 1px var(--strand); color: var(--foreground); cursor: pointer; }
 .link-chip :global(svg) { flex: none; width: 12px; height: 12px; }
 .link-chip.corrected, .link-chip.quoted { color: var(--foreground); }
 .whom { overflow: hidden; text-overflow: ellipsis; }

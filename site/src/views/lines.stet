@@ -4,6 +4,7 @@ import ../rules/grounds { Grounds }
 import ../state/library
 import ../state/viewport
 import ../wording
+import ./link_dialog
 
 pub view Lines() {
   scene = viewport.scene
@@ -55,9 +56,15 @@ view Line(message: Int) {
 
 view LinkChip(message: Int) {
   archive = library.archive
+  said = archive.message(message)
   why = grounds.of_link(archive, message)
 
-  <span class="link-chip {why.name}" data-tip={grounds.explain(archive, message)}>
+  <button
+    class="plain link-chip {why.name}"
+    aria-label="Correct the link of {said.author}'s message at {wording.clock(said.at)}"
+    data-tip={grounds.explain(archive, message)}
+    on.click={link_dialog.begin(message)}
+  >
     <GroundsIcon why={why}/>
     if archive.parent(message) is some(parent) {
       <span class="whom">{archive.message(parent).author}</span>
@@ -65,10 +72,10 @@ view LinkChip(message: Int) {
     } else {
       <span class="whom">"starts"</span>
     }
-  </span>
+  </button>
 }
 
-pub view GroundsIcon(why: Grounds) {
+view GroundsIcon(why: Grounds) {
   match why {
     :corrected => <Icon name={icons.pencil}/>
     :quoted => <Icon name={icons.quote}/>

@@ -7,11 +7,8 @@ import ../wording
 live hint = match viewport.level {
   :band => "Click the band to zoom in there."
   :braid => "Click a strand to read it alone. Ctrl and the wheel zoom."
-  :lines => if viewport.selected is none {
-    "Click a line to hide the other conversations."
-  } else {
-    "The other conversations are hidden."
-  }
+  :lines if viewport.selected is none => "Click a line to hide the other conversations."
+  :lines => "Click a link on the right to correct it."
 }
 
 pub view Toolbar() {

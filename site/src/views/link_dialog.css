@@ -1,0 +1,36 @@
+.link-dialog { display: flex; flex-direction: column; gap: 0.75rem; width: min(46rem, 100vw - 1rem); max-width: none; }
+.link-dialog > * { flex: none; margin: 0; }
+
+blockquote { padding: 0.2rem 0.75rem; border-left: 4px solid var(--strand); color: inherit; overflow-wrap: anywhere; }
+blockquote p { margin: 0; }
+b { color: var(--strand-text); font-weight: 600; }
+small { color: var(--muted-foreground); white-space: nowrap; }
+blockquote small { white-space: normal; }
+
+ul { height: min(24rem, 40dvh); padding: 0; overflow-y: auto; list-style: none; }
+li { margin: 0; }
+.nothing { padding: 0.5rem; }
+
+.candidate {
+  display: flex;
+  align-items: baseline;
+  gap: 0.6rem;
+  width: 100%;
+  padding: 0.45rem 0.5rem;
+  border-left: 3px solid var(--strand);
+  border-radius: 0;
+  font-size: 13px;
+  text-align: left;
+  white-space: normal;
+}
+
+.candidate:hover { background: color-mix(in oklab, var(--strand) 12%, transparent); }
+.candidate b { flex: none; width: 4.8rem; overflow: hidden; text-overflow: ellipsis; white-space: nowrap; }
+.body { flex: 1; min-width: 0; overflow-wrap: anywhere; }
+
+footer { display: flex; flex-wrap: wrap; justify-content: start; gap: 0.5rem; }
+
+@media (width < 40rem) {
+  .candidate { flex-wrap: wrap; row-gap: 0; }
+  .body { flex-basis: 100%; order: 1; }
+}

@@ -1,0 +1,97 @@
+import test_tabs { css, open_tab, wait }
+import ../helpers { club, edit_link, open_with, relink, select, settle, zoom }
+
+with test_tabs
+
+test "only earlier messages are offered, however they're searched for" {
+  tab = open_with(club)
+  zoom(tab, "Lines")
+  edit_link(tab, "Epson")
+  expect tab.texts(css(".candidate b")) == ["Cy", "Bo", "Ana"]
+  expect tab.has_text(css(".candidate", showing: "Linked now"), "printer jams")
+  expect tab.texts(css(".now"))
+    == ["Linked now to Bo: “anyone know why the printer jams?” (A guess, from rare words: printer)"]
+  tab.type("Search earlier messages", "printer")
+  expect tab.texts(css(".candidate .body")) == ["anyone know why the printer jams?"]
+  tab.type("Search earlier messages", "scanner")
+  expect tab.is_visible("No earlier message has those words.")
+  tab.click("Cancel")
+  edit_link(tab, "spare")
+  expect tab.is_visible("Nothing comes before this message.")
+}
+
+test "a correction outranks a quotation, changes the figures, and outlasts a reload" {
+  tab = open_with(club)
+  zoom(tab, "Lines")
+  relink(tab, "clean the roller", "spare módem")
+  expect tab.has_text(css(".toast"), "Di's message replies to Ana, in another conversation.")
+  expect tab.texts(css(".corrected span")) == ["Ana", "11 min"]
+  expect tab.texts(css(".figures dd")) == ["12", "5", "3 min", "3 of 6"]
+
+  tab.reload()
+  settle(tab)
+  select(tab, "módem")
+  tab.click("Save as text")
+  wait(1s)
+  expect tab.downloads()[0].text() == [0, 2, 4, 5, 6].map(i => "{club[i]}\n").join("")
+
+  edit_link(tab, "clean the roller")
+  tab.click("Let the page decide")
+  expect tab.texts(css(".line b")) == ["Ana", "Cy", "Ana", "Cy"]
+}
+
+test "a message that's split off takes its replies along, and Undo brings them back" {
+  tab = open_with(club)
+  select(tab, "módem")
+  edit_link(tab, "Cy: plenty")
+  tab.click("It starts a conversation")
+  expect tab.texts(css(".line b")) == ["Ana", "Cy"]
+  expect tab.texts(css(".left-open")) == ["Ana: I have one, is 56k enough?"]
+  tab.click("Undo")
+  expect tab.texts(css(".line b")) == ["Ana", "Cy", "Ana", "Cy"]
+}
+
+test "linking a conversation's first message shows the two that it joins" {
+  tab = open_with(club)
+  select(tab, "switch")
+  relink(tab, "anyone selling", "ladder")
+  expect tab.texts(css(".line b")) == ["Eva", "Di", "Di"]
+  expect tab.texts(css(".figures dd")) == ["3", "36 days", "36 days", "36 days"]
+}
+
+test "an old Undo doesn't wipe out a newer correction" {
+  tab = open_with(club)
+  zoom(tab, "Lines")
+  relink(tab, "clean the roller", "spare módem")
+  relink(tab, "clean the roller", "56k")
+
+  // The newest toast comes first.
+  tab.click(css(".toast:last-of-type button", text: "Undo"))
+  expect tab.has_text(css(".toasts"), "changed again since")
+  expect tab.texts(css(".corrected .whom")) == ["Cy"]
+}
+
+test "Escape closes the dialog, and keeps the selection and the link" {
+  tab = open_with(club)
+  select(tab, "printer")
+  edit_link(tab, "Epson")
+  tab.press("escape")
+  expect tab.count(css("dialog")) == 0
+    and tab.is_visible("Show all")
+    and tab.count(css(".corrected")) == 0
+}
+
+test "two tabs keep each other's corrections" {
+  first = open_with(club)
+  second = open_tab("/")
+  second.resize(1400, 900)
+  settle(second)
+  select(first, "printer")
+  select(second, "módem")
+  relink(first, "Epson", "spare módem")
+  relink(second, "come by at six", "56k")
+  first.reload()
+  settle(first)
+  select(first, "módem")
+  expect first.texts(css(".corrected .whom")) == ["Ana", "Cy"]
+}
