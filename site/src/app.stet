@@ -5,6 +5,7 @@ import widgets/tooltips
 import ./state/library
 import ./state/opening
 import ./state/viewport
+import ./views/corrections_dialog { CorrectionsDialog }
 import ./views/link_dialog { LinkDialog }
 import ./views/masthead { Masthead }
 import ./views/open_dialog { OpenDialog }
@@ -33,6 +34,7 @@ view Page() {
     }
     <OpenDialog/>
     <LinkDialog/>
+    <CorrectionsDialog/>
     <dialog.ConfirmDialog/>
     <toasts.ToastList/>
     <tooltips.Tooltips/>

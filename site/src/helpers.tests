@@ -31,9 +31,9 @@ pub fn open_with(
   log: [Text],
   width: Int = 1400,
   height: Int = 900,
-  has_touch: Bool = false,
+  has_touch: Bool = false, browser: Str = "tab",
 ) -> BrowserTab {
-  tab = open_blank_tab()
+  tab = open_blank_tab(browser: browser)
   tab.resize(width, height)
   tab.set_reduced_motion(true)
   if has_touch { tab.add_touch_screen() }

@@ -68,3 +68,21 @@ pub fn Notebook.write(edit self, fingerprint: Str, entry: Entry) {
     :written(parent) => @replies_to[fingerprint] = parent
   }
 }
+
+// Takes up another member's corrections. Where the two disagree, this notebook's stands.
+pub fn Notebook.take_in(edit self, other: Notebook) {
+  claim every fingerprint: Text {
+    @entry(fingerprint) == if old @entry(fingerprint) == :blank { other.entry(fingerprint) } else { old @entry(fingerprint) }
+  }
+
+  for fingerprint, parent in other.replies_to {
+    if not @replies_to.has(fingerprint) { @replies_to[fingerprint] = parent }
+  }
+}
+
+// Just the part that's about one log, to pass on.
+pub fn Notebook.about(self, prints: Fingerprints) -> Notebook {
+  var part = copy self
+  part.replies_to.retain((fingerprint, _) => prints.message_with.has(fingerprint))
+  part
+}

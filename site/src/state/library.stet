@@ -26,3 +26,5 @@ pub fn show(take chat: Chat, name: Text?) {
 }
 
 pub fn write(fingerprint: Text, entry: Entry) { @saved.change(it => it.write(fingerprint, entry)) }
+
+pub fn take_in(other: Notebook) { @saved.change(it => it.take_in(other)) }

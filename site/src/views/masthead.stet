@@ -2,6 +2,7 @@ import icons { Icon }
 import ../state/library
 import ../state/opening
 import ../wording
+import ./corrections_dialog
 import ./open_dialog
 
 pub view Masthead() {
@@ -30,6 +31,10 @@ pub view Masthead() {
         <Icon name={icons.x}/>
       </button>
     }
+    <button aria-label="Corrections" on.click={corrections_dialog.begin()}>
+      <Icon name={icons.pencil}/><span class="wide-only">"Corrections"</span>
+      if not library.corrections.is_empty() { <span class="badge primary">{library.corrections.size.with_commas()}</span> }
+    </button>
     <button class="primary" on.click={open_dialog.begin()}>
       <Icon name={icons.clipboard_paste}/>"Open a log"
     </button>

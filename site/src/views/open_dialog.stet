@@ -7,6 +7,7 @@ import ../log/decoding
 import ../log/reader { Reading }
 import ../state/opening
 import ../wording
+import ./corrections_dialog
 
 // A text field crawls with years of chat in it, so a file or a long paste is held apart.
 data Attachment { name: Text, log: Text }
@@ -58,6 +59,7 @@ pub action attach(files: List<File>) {
     parts.push(decoding.decode(bytes))
   }
 
+  if parts.size == 1 and corrections_dialog.take_in(parts[0]) { return close() }
   name = if files.size == 1 { Files.name(files[0]) } else { "{files.size} files" }
   @attached = Attachment { name, log: parts.join("\n") }
 }
