@@ -21,6 +21,11 @@ pub const club: List<Text> = [
   "[2019-06-02 10:00:00] <Ana> Bo: the library lends a scanner",
 ]
 
+// Three hundred questions, on the first 25 days of each month of 2019.
+pub fn long_log() -> List<Text> {
+  List.filled_by(300, n => "2019-{1 + n / 25}-{1 + n % 25} 20:00 <P{n % 7}> anyone got part {n}?")
+}
+
 pub fn settle(tab: BrowserTab) {
   expect becomes_true(20s, () => tab.is_visible(css("#strip")))
   wait(1s)
@@ -31,7 +36,8 @@ pub fn open_with(
   log: [Text],
   width: Int = 1400,
   height: Int = 900,
-  has_touch: Bool = false, browser: Str = "tab",
+  has_touch: Bool = false,
+  browser: Str = "tab",
 ) -> BrowserTab {
   tab = open_blank_tab(browser: browser)
   tab.resize(width, height)

@@ -72,7 +72,12 @@ pub fn Notebook.write(edit self, fingerprint: Str, entry: Entry) {
 // Takes up another member's corrections. Where the two disagree, this notebook's stands.
 pub fn Notebook.take_in(edit self, other: Notebook) {
   claim every fingerprint: Text {
-    @entry(fingerprint) == if old @entry(fingerprint) == :blank { other.entry(fingerprint) } else { old @entry(fingerprint) }
+    @entry(fingerprint)
+      == if old @entry(fingerprint) == :blank {
+        other.entry(fingerprint)
+      } else {
+        old @entry(fingerprint)
+      }
   }
 
   for fingerprint, parent in other.replies_to {

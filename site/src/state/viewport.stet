@@ -85,6 +85,13 @@ fn view_of(message: Int) -> Camera {
   Camera { place: F64(message), y: @height / 3.0 }
 }
 
+// Shows the whole room at the message nearest to a time, as braids unless it's lines already.
+pub fn go_to(at: Int) {
+  depth = if @selected is none and @level != :band { @frame.depth } else { Level.braid.depth }
+  show_all()
+  look(Camera { place: F64(@track.place_nearest(at)), y: @height / 3.0, depth })
+}
+
 pub fn follow(motion: Motion) {
   look(@frame.moved(motion.y - motion.dy, motion.dy, motion.scale))
 }

@@ -102,7 +102,13 @@ pub fn Frame.place_above(self, y: F64) -> Int {
   low
 }
 
-pub fn Frame.place_near(self, y: F64) -> Int { @held_at(y).place.round().to_int_clamped(0) }
+// The times of the first and last messages in sight. If none is, they're of the two on either side.
+pub fn Frame.times_in_sight(self) -> (Int, Int) {
+  above = @place_above(0.0)
+  first = if @y(above) < 0.0 { min(above + 1, @track.shown.size - 1) } else { above }
+  last = @place_above(@height)
+  (@track.times[min(first, last)], @track.times[max(first, last)])
+}
 
 // The first and last places that are in sight, and one beyond at each end if there is one.
 pub fn Frame.reach(self) -> (Int, Int) {

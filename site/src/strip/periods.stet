@@ -41,22 +41,33 @@ pub fn Period.around(self, at: Int) -> (Int, Int) {
   }
 }
 
+// When each period starts, after `first` and up to `last`.
+pub fn Period.starts_between(self, first: Int, last: Int) -> List<Int> {
+  var starts = List<Int>(), next = @around(first).1
+  while next <= last {
+    starts.push(next)
+    next = @around(next).1
+  }
+
+  starts
+}
+
 // Months are counted from the year 0, and times stay between 1970 and the end of 9999.
 fn start_of_month(month: Int) -> Int {
   date = time.Date.of(month / 12, month % 12 + 1, 1) else return time.max_millis / 1000 + 1
   max(date.day_number() * day, 0)
 }
 
-pub fn Period.name(self, start: Int) -> Text {
+pub fn Period.name_of_start(self, start: Int) -> Text {
   match self {
-    :seconds(count) if count < day => wording.moment(start)
-    :seconds(count) if count == day => wording.date(start)
-    :seconds(_) => "From {wording.date(start)}"
-    :months(1) => wording.month(start)
-    :months(3) => "From {wording.month(start)}"
-    :months(12) => wording.year(start)
-    :months(_) => "From {wording.year(start)}"
+    :seconds(count) => if count < day { wording.moment(start) } else { wording.date(start) }
+    :months(count) => if count < 12 { wording.month(start) } else { wording.year(start) }
   }
+}
+
+pub fn Period.name(self, start: Int) -> Text {
+  is_named_by_start = self == :seconds(day) or self is :months(1 | 12)
+  if is_named_by_start { @name_of_start(start) } else { "From {@name_of_start(start)}" }
 }
 
 // A period in which nobody spoke has no tally.

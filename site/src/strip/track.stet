@@ -44,6 +44,11 @@ pub fn Track.starts_day(self, place: Int) -> Bool {
 // The first place at or after a time, which is one past the end if there's none.
 pub fn Track.place_from(self, at: Int) -> Int { @times.partition_point(time => time < at) }
 
+pub fn Track.place_nearest(self, at: Int) -> Int {
+  after = min(@place_from(at), @times.size - 1)
+  if after > 0 and at - @times[after - 1] < @times[after] - at { after - 1 } else { after }
+}
+
 // The place of a message, or of the nearest one that's shown.
 pub fn Track.place_of(self, message: Int) -> Int {
   min(@shown.partition_point(other => other < message), @shown.size - 1)

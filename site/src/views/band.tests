@@ -18,7 +18,7 @@ test "the band counts each period's messages, waits and unanswered questions" {
 test "each day's bar is as wide as the day was busy, and as far down as it was late" {
   tab = open_with(club)
   zoom(tab, "Band")
-  drawn = tab.bounding_boxes(css("rect.activity"))
+  drawn = tab.bounding_boxes(css("#strip .activity"))
   each = drawn[1].width
   expect drawn.map(bar => (bar.width / each).round()) == [7.0, 1.0, 2.0, 1.0, 1.0]
   a_day = drawn[1].y - drawn[0].y

@@ -33,7 +33,9 @@ pub view Masthead() {
     }
     <button aria-label="Corrections" on.click={corrections_dialog.begin()}>
       <Icon name={icons.pencil}/><span class="wide-only">"Corrections"</span>
-      if not library.corrections.is_empty() { <span class="badge primary">{library.corrections.size.with_commas()}</span> }
+      if not library.corrections.is_empty() {
+        <span class="badge primary">{library.corrections.size.with_commas()}</span>
+      }
     </button>
     <button class="primary" on.click={open_dialog.begin()}>
       <Icon name={icons.clipboard_paste}/>"Open a log"

@@ -1,12 +1,7 @@
 import test_tabs { BrowserTab, css, wait }
-import ../helpers { club, open_with, select }
+import ../helpers { club, long_log, open_with, select }
 
 with test_tabs
-
-// Three hundred questions, a day apart.
-fn long_log() -> List<Text> {
-  List.filled_by(300, n => "2019-{1 + n / 25}-{1 + n % 25} 20:00 <P{n % 7}> anyone got part {n}?")
-}
 
 fn level(tab: BrowserTab) -> List<Text> { tab.texts(css(".segmented [aria-pressed=true]")) }
 
@@ -17,13 +12,15 @@ fn top_of(tab: BrowserTab, words: Str) -> F64 {
 test "zooming in turns the band into braids, and then into lines" {
   tab = open_with(long_log())
   tab.press_in(css("#strip"), "0")
-  expect level(tab) == ["Band"] and tab.count(css(".cord")) == 0 and tab.count(css(".activity")) > 0
+  expect level(tab) == ["Band"]
+    and tab.count(css(".cord")) == 0
+    and tab.count(css("#strip .activity")) > 0
 
   tab.point_at(css("#strip"), 200.0, 400.0)
   tab.pointer_down()
   tab.pointer_up()
   wait(100ms)
-  expect level(tab) == ["Braids"] and tab.count(css(".activity")) == 0
+  expect level(tab) == ["Braids"] and tab.count(css("#strip .activity")) == 0
   expect tab.count(css(".label")) > 10 and tab.count(css(".line")) == 0
 
   tab.press("+")

@@ -12,7 +12,7 @@ live hint = match viewport.level {
 }
 
 pub view Toolbar() {
-  frame = viewport.frame
+  (from, to) = viewport.frame.times_in_sight()
 
   <div class="toolbar">
     if viewport.selected is not none {
@@ -20,12 +20,7 @@ pub view Toolbar() {
     }
     <ZoomControls/>
     <p class="hint">{@hint}</p>
-    <p class="in-sight">
-      {wording.dates(
-        frame.track.times[frame.place_near(0.0)],
-        frame.track.times[frame.place_near(frame.height)],
-      )}
-    </p>
+    <p class="in-sight">{wording.dates(from, to)}</p>
   </div>
 }
 

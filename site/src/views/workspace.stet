@@ -3,6 +3,7 @@ import extra/panes { Pane, Panes }
 import ../state/viewport
 import ./archive_panel { ArchivePanel }
 import ./conversation_panel { ConversationPanel }
+import ./overview { Overview }
 import ./strip { Strip }
 import ./toolbar { Toolbar }
 
@@ -33,7 +34,7 @@ pub view Workspace() {
     >
       view pane(index) {
         if index == 0 {
-          <div class="stage"><Toolbar/><Strip/></div>
+          <div class="stage"><Overview/><Toolbar/><Strip/></div>
         } else if viewport.selected is some(chosen) {
           <ConversationPanel chosen={chosen}/>
         } else {
