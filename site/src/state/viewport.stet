@@ -8,6 +8,7 @@ import ../strip/weave { Weave }
 import ./library
 
 const glide_ms = 650.0
+const coast_ms = 325.0
 
 var width = 900.0
 var height = 600.0
@@ -96,23 +97,58 @@ pub fn follow(motion: Motion) {
   look(@frame.moved(motion.y - motion.dy, motion.dy, motion.scale))
 }
 
-pub fn set_depth(depth: F64) { look(Camera { ..@frame.held_at(@height / 2.0), depth }) }
+pub fn set_depth(depth: F64) { look(Camera { ..center_of_interest(), depth }) }
 
-pub fn zoom_to(level: Level, y: F64) { glide(@frame.held_at(y), level.depth) }
+pub fn zoom_to(level: Level) {
+  from = center_of_interest()
+  glide(from, Camera { ..from, y: @height / 2.0, depth: level.depth })
+}
+
+pub fn zoom_in_at(y: F64, level: Level) {
+  from = @frame.held_at(y)
+  glide(from, Camera { ..from, depth: level.depth })
+}
+
+// With the whole log in sight, its middle means nothing. Zooming in returns to where the member was.
+fn center_of_interest() -> Camera {
+  if @frame.depth > @frame.least_depth { return @frame.held_at(@height / 2.0) }
+  Camera { place: @camera.place, y: @frame.y_between(@camera.place), depth: @frame.depth }
+}
+
+pub fn scroll(distance: F64) { look(@frame.moved(@height / 2.0, distance, 1.0)) }
+
+// Carries on after a flick, and slows to a stop. The speed is in pixels a millisecond.
+pub action coast(speed: F64) {
+  restart if running
+
+  var last_frame = await Window.next_frame(), left = speed
+  while left.abs() > 0.02 {
+    now = await Window.next_frame()
+    elapsed = min(now - last_frame, 50.0)
+    @camera = @frame.moved(@height / 2.0, left * elapsed, 1.0)
+    (last_frame, left) = (now, left * (-elapsed / coast_ms).exp())
+  }
+}
+
+fn hold_still() {
+  glide.stop()
+  coast.stop()
+}
 
 fn look(camera: Camera) {
-  glide.stop()
+  hold_still()
   @camera = camera
 }
 
-action glide(from: Camera, to_depth: F64) {
+action glide(from: Camera, to: Camera) {
   restart if running
 
-  depth = max(to_depth, @frame.least_depth)
+  coast.stop()
+  depth = max(to.depth, @frame.least_depth)
   started = await Window.next_frame()
   var done = if Window.matches_media("(prefers-reduced-motion: reduce)") { 1.0 } else { 0.0 }
   loop {
-    @camera = Camera { ..from, depth: mix(from.depth, depth, done) }
+    @camera = Camera { ..from, y: mix(from.y, to.y, done), depth: mix(from.depth, depth, done) }
     if done >= 1.0 { return }
     done = ramp(await Window.next_frame(), started, started + glide_ms)
   }

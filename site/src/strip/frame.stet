@@ -85,7 +85,7 @@ pub fn Frame.y_at_time(self, at: Int) -> F64 {
   @blend(at, @track.tops.get(@track.place_from(at)) else @track.length)
 }
 
-fn Frame.y_between(self, place: F64) -> F64 {
+pub fn Frame.y_between(self, place: F64) -> F64 {
   last = @track.shown.size - 1
   before = place.to_int_clamped(0, last)
   mix(@y(before), @y(min(before + 1, last)), (place - F64(before)).clamp(0.0, 1.0))

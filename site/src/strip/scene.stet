@@ -48,13 +48,20 @@ pub fn Point.svg(self) -> Text { "{@x.round_to(1)} {@y.round_to(1)}" }
 
 pub fn Scene.message(self, place: Int) -> Int { @frame.track.shown[place] }
 
-// The place whose bead is nearest to a point, if any is close.
-pub fn Scene.bead_near(self, point: Point) -> Int? {
-  (first, last) =
-    (@frame.place_above(point.y - pointing_reach), @frame.place_above(point.y + pointing_reach))
-  distances = List.filled_by(last + 1 - first, i => @bead(first + i).distance_to(point))
-  nearest = try distances.find_min_by(distance => distance)
-  if distances[nearest] <= pointing_reach { first + nearest } else { none }
+// The message that a point on a strand stands for, which is the strand's nearest to it.
+pub fn Scene.message_near(self, point: Point) -> Int? {
+  above = @frame.place_above(point.y - pointing_reach)
+  below = @frame.place_above(point.y + pointing_reach)
+  var nearest: Int? = none, least = pointing_reach
+  for number in @weave.strands_between(above, below) {
+    strand = @weave.strands[number]
+    for place in max(above, strand.first)..=min(below, strand.last) {
+      distance = @point(strand, place).distance_to(point)
+      if distance < least { (nearest, least) = (@weave.bead_nearest(number, place), distance) }
+    }
+  }
+
+  @message(try nearest)
 }
 
 // Where the labels or the lines begin.

@@ -101,6 +101,17 @@ fn smooth(edit lanes: [F64]) {
 
 pub fn Weave.strand(self, place: Int) -> read Strand { @strands[@strand_at[place]] }
 
+// The nearest place that has one of this strand's own messages.
+pub fn Weave.bead_nearest(self, strand: Int, place: Int) -> Int {
+  for distance in 0..=longest_silence {
+    for other in [place - distance, place + distance] {
+      if @strand_at.get(other) == strand { return other }
+    }
+  }
+
+  panic("the strand doesn't run through this place")
+}
+
 // A place beyond either end has the lane of that end.
 pub fn Strand.lane(self, place: Int) -> F64 { @lanes[place.clamp(@first, @last) - @first] }
 

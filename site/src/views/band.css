@@ -12,7 +12,7 @@
   border-top: 1px solid var(--hairline);
   color: var(--muted-foreground);
   font-size: 12px;
-  line-height: 26px;
+  line-height: 24px;
   white-space: nowrap;
   pointer-events: none;
   animation: appear 0.25s;
@@ -21,7 +21,12 @@
 .period b { color: var(--foreground); font-weight: 600; }
 .open { color: var(--unanswered-text); text-align: right; }
 
-@container strip (width < 860px) {
+@container strip (width < 940px) {
   .period { grid-template-columns: 1fr auto; }
-  .wait, .count { display: none; }
+  .wait { order: 1; }
+  .count { order: 2; text-align: right; }
+}
+
+@container strip (width < 520px) {
+  .wait, .count { grid-column: 1 / -1; text-align: left; }
 }

@@ -5,6 +5,9 @@ import ../strip/frame { Frame }
 import ../strip/periods { Tally }
 import ../wording
 
+// A period shows as many whole lines of figures as it has room for. band.css has the same height.
+const figures_line = 24.0
+
 live bar_period = periods.spanning(3.0, viewport.frame.pixels_a_second)
 live bars = periods.tally(library.archive, viewport.track, @bar_period)
 live busiest = @bars.map(bar => bar.messages).max() else 1
@@ -43,7 +46,7 @@ pub view BandFigures() {
     <div
       class="period"
       style.top="{top}px"
-      style.max-height="{frame.y_at_time(row.end) - top}px"
+      style.max-height="{((frame.y_at_time(row.end) - top) / figures_line).floor() * figures_line}px"
       style.padding-left="{viewport.layout.labels_left()}px"
     >
       <b>{@row_period.name(row.start)}</b>

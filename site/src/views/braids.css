@@ -64,7 +64,8 @@ path { fill: none; stroke: var(--strand); stroke-linecap: round; }
 .day { font-weight: 600; translate: 0 -23px; }
 
 @container strip (width < 720px) {
-  .outcome, .label b { display: none; }
-  .label { padding: 0 0.25rem; right: 0.25rem; }
+  .outcome, .answer, .label b { display: none; }
+  .label { right: 0.25rem; align-items: start; height: auto; padding: 4px; line-height: 16px; translate: 0 -12px; }
+  .roomy .opening { display: -webkit-box; white-space: normal; -webkit-box-orient: vertical; -webkit-line-clamp: 2; }
   .day, .time { padding-left: 0.5rem; }
 }

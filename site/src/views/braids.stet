@@ -66,6 +66,7 @@ pub view Labels() {
     <button
       class="plain label strand-{label.color}"
       class.lit={viewport.pointed_conversation == archive.threads.conversation_of[label.message]}
+      class.roomy={label.has_room}
       style.top="{label.y}px"
       style.left="{viewport.layout.labels_left()}px"
       on.click={viewport.select(label.message)}

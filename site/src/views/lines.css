@@ -83,7 +83,9 @@ b {
 .whom { overflow: hidden; text-overflow: ellipsis; }
 .after { margin-left: auto; font-variant-numeric: tabular-nums; }
 
-.stacked .line { grid-template-columns: auto auto 1fr; column-gap: 6px; }
+.stacked .line { display: flex; flex-wrap: wrap; column-gap: 6px; }
+.stacked b { max-width: 28%; }
 .stacked time { position: static; order: 1; }
-.stacked .link-chip { order: 2; width: auto; max-width: 152px; }
-.stacked .words { order: 3; grid-column: 1 / -1; width: calc(var(--columns) * 7.9px); }
+.stacked .link-chip { order: 2; flex: 1 1 0; justify-content: end; min-width: 0; overflow: hidden; }
+.stacked .after { margin-left: 4px; }
+.stacked .words { order: 3; flex: none; width: calc(var(--columns) * 7.9px); }

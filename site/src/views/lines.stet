@@ -30,6 +30,12 @@ pub view Lines() {
   </div>
 }
 
+// The keys go on working for the strip, as they do after a click on a label.
+fn open(message: Int) {
+  viewport.select(message)
+  Window.focus("strip")
+}
+
 view Line(message: Int) {
   archive = library.archive
   said = archive.message(message)
@@ -49,7 +55,7 @@ view Line(message: Int) {
   >
     <time>{wording.clock(said.at)}</time>
     <b>{said.author}</b>
-    <button class="plain words" on.click={viewport.select(message)}>{said.body}</button>
+    <button class="plain words" on.click={open(message)}>{said.body}</button>
     <LinkChip message={message}/>
   </div>
 }

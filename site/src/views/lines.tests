@@ -47,7 +47,7 @@ test "long messages wrap without running into each other" {
   )
   zoom(tab, "Lines")
   rows = tab.bounding_boxes(css(".line"))
-  expect rows.size == 6
+  expect rows.size == 6 and tab.bounding_boxes(css(".line b"))[0].width > 60.0
   for i in 1..6 { expect rows[i - 1].y + rows[i - 1].height <= rows[i].y + 0.5 }
   for box in tab.bounding_boxes(css(".words")) { expect box.x + box.width <= F64(width) }
 }

@@ -14,6 +14,7 @@ li { margin: 0; }
 .candidate {
   display: flex;
   align-items: baseline;
+  justify-content: start;
   gap: 0.6rem;
   width: 100%;
   padding: 0.45rem 0.5rem;

@@ -26,5 +26,6 @@ button { flex: none; }
 
 @media (width < 40rem) {
   .masthead { gap: 0.4rem; padding: 0.4rem 0.6rem; }
+  .source { display: -webkit-box; font-size: 12px; line-height: 1.15; white-space: normal; overflow-wrap: anywhere; -webkit-box-orient: vertical; -webkit-line-clamp: 2; }
   h1 { width: 5.6em; font-size: 1rem; line-height: 1.05; white-space: normal; }
 }

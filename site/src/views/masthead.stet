@@ -37,8 +37,8 @@ pub view Masthead() {
         <span class="badge primary">{library.corrections.size.with_commas()}</span>
       }
     </button>
-    <button class="primary" on.click={open_dialog.begin()}>
-      <Icon name={icons.clipboard_paste}/>"Open a log"
+    <button class="primary" aria-label="Open a log" on.click={open_dialog.begin()}>
+      <Icon name={icons.clipboard_paste}/><span>"Open"<span class="wide-only">" a log"</span></span>
     </button>
   </header>
 }

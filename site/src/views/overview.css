@@ -3,7 +3,6 @@
 
 svg { position: absolute; inset: 12px 0 0; width: 100%; height: 40px; }
 .activity { fill: var(--activity); opacity: 0.55; }
-.unanswered { fill: var(--unanswered); }
 
 span {
   position: absolute;

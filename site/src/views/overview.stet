@@ -16,18 +16,16 @@ live name_period = periods.spanning(110.0, @pixels_a_second)
 
 live tallies = periods.tally(library.archive, viewport.whole_track, @bar_period)
 live busiest = F64(@tallies.map(tally => tally.messages).max() else 1)
-live activity = @tallies.map(tally => bar(tally, tally.messages)).join("")
-live unanswered = @tallies.map(tally => bar(tally, tally.unanswered)).join("")
+live activity = @tallies.map(tally => bar(tally)).join("")
 live named_times = @name_period.starts_between(@first, @last)
 
 // From 0 at the first message to 1 at the last.
 fn part_at(at: Int) -> F64 { (F64(at - @first) / @span).clamp(0.0, 1.0) }
 
-fn bar(tally: Tally, count: Int) -> Text {
-  if count == 0 { return "" }
+fn bar(tally: Tally) -> Text {
   width = 0.8 * across * F64(tally.end - tally.start) / @span
   left = min(across * part_at(tally.start), across - width)
-  "M{left.round_to(1)} {tall}v-{(tall * F64(count) / @busiest).round_to(1)}h{width.round_to(1)}V{tall}z"
+  "M{left.round_to(1)} {tall}v-{(tall * F64(tally.messages) / @busiest).round_to(1)}h{width.round_to(1)}V{tall}z"
 }
 
 pub view Overview() {
@@ -53,7 +51,6 @@ pub view Overview() {
     >
       <svg viewBox="0 0 {across} {tall}" preserveAspectRatio="none">
         <path class="activity" d={@activity}/>
-        <path class="unanswered" d={@unanswered}/>
       </svg>
       for start in @named_times {
         <span style.left="{100.0 * part_at(start)}%">{@name_period.name_of_start(start)}</span>

@@ -10,6 +10,7 @@
   outline-offset: -2px;
 }
 
+.on-strand { cursor: pointer; }
 .strip:active { cursor: grabbing; }
 .at-band { cursor: zoom-in; }
 

@@ -3,17 +3,16 @@ import page
 import extra/gestures
 import ../state/viewport
 import ../strip/scene { Point }
+import ./band { BandBars, BandFigures }
 import ./braids { Labels, Strands, Ticks }
 import ./lines { Lines }
-import ./band { BandBars, BandFigures }
 
-fn message_at(event: PointerEvent) -> Int? {
-  if viewport.level == :band { return none }
-  viewport.scene.message(try viewport.scene.bead_near(Point { x: event.x, y: event.y }))
-}
+// No strip is longer than this many pixels.
+const all_the_way = 1.0e12
 
 pub view Strip() {
   var pointers = gestures.Pointers.new()
+  var flick = gestures.Flick.new()
 
   task measure {
     await page.watch_rect("#strip", found => {
@@ -21,31 +20,41 @@ pub view Strip() {
     })
   }
 
-  fn press_key(event: KeyEvent) {
-    motion = gestures.key(event, viewport.layout.width, viewport.frame.height) else return
-    event.prevent_default()
+  fn press(event: PointerEvent) {
+    if event.button != 0 { return }
+    viewport.coast.stop()
+    @flick = gestures.Flick.new()
+    @pointers.press(event)
+  }
+
+  fn move(event: PointerEvent) {
+    motion = @pointers.move(event) else return
+    @flick.add(motion, event.time_stamp)
     viewport.follow(motion)
   }
 
-  fn tap(event: PointerEvent) {
-    if viewport.level == :band { return viewport.zoom_to(:braid, event.y) }
-    if event.x < viewport.scene.braid_right() and message_at(event) is some(message) {
-      viewport.select(message)
+  fn lift(event: PointerEvent) {
+    if @pointers.lift(event) { return tap(event) }
+    if event.touch
+        and @pointers.count() == 0
+        and @flick.speed(event.time_stamp) is some((_, down)) {
+      viewport.coast(down)
     }
   }
 
   <div
     id="strip"
     class="strip at-{viewport.level.name}"
+    class.on-strand={viewport.pointed is not none}
     role="group"
-    aria-label="The strip"
+    aria-label="The strip. The arrow keys move along it, and plus and minus zoom."
     tabindex="0"
-    on.pointerdown={if event.button == 0 { @pointers.press(event) }}
-    on.pointermove={if @pointers.move(event) is some(motion) { viewport.follow(motion) }}
-    on.pointerup={if @pointers.lift(event) { tap(event) }}
-    on.dblclick={if viewport.level == :braid { viewport.zoom_to(:lines, event.y) }}
-    on.pointerleave={viewport.point_at(none)}
+    on.pointerdown={press(event)}
+    on.pointermove={move(event)}
+    on.pointerup={lift(event)}
     on.pointercancel={@pointers.cancel(event)}
+    on.pointerleave={viewport.point_at(none)}
+    on.dblclick={if viewport.level == :braid { viewport.zoom_in_at(event.y, :lines) }}
     on.wheel.prevent={viewport.follow(gestures.wheel(event))}
     on.keydown={press_key(event)}
   >
@@ -53,8 +62,33 @@ pub view Strip() {
       if viewport.frame.braidedness < 1.0 { <BandBars/> }
       if viewport.frame.braidedness > 0.0 { <Strands/> }
     </svg>
-    if viewport.level == :band { <BandFigures/> }
-    if viewport.level == :braid { <Ticks/><Labels/> }
-    if viewport.level == :lines { <Lines/> }
+    match viewport.level {
+      :band => <BandFigures/>
+      :braid => { <Ticks/><Labels/> }
+      :lines => <Lines/>
+    }
   </div>
+}
+
+fn message_at(event: PointerEvent) -> Int? {
+  if viewport.level == :band or event.x >= viewport.scene.braid_right() { return none }
+  viewport.scene.message_near(Point { x: event.x, y: event.y })
+}
+
+fn tap(event: PointerEvent) {
+  if viewport.level == :band { return viewport.zoom_in_at(event.y, :braid) }
+  if message_at(event) is some(message) { viewport.select(message) }
+}
+
+fn press_key(event: KeyEvent) {
+  height = viewport.frame.height
+  match event.key {
+    "PageUp" => viewport.scroll(0.9 * height)
+    "PageDown" => viewport.scroll(-0.9 * height)
+    "Home" => viewport.scroll(all_the_way)
+    "End" => viewport.scroll(-all_the_way)
+    else => viewport.follow(gestures.key(event, viewport.layout.width, height) else return)
+  }
+
+  event.prevent_default()
 }

@@ -1,5 +1,5 @@
 import test_tabs { BrowserTab, css, wait }
-import ../helpers { club, long_log, open_with, select }
+import ../helpers { club, long_log, open_with, select, zoom }
 
 with test_tabs
 
@@ -50,6 +50,36 @@ test "clicking a bead selects its conversation" {
   tab.pointer_down()
   tab.pointer_up()
   expect tab.texts(css("aside h2")) == ["anyone selling a switch?"]
+}
+
+test "clicking a strand between its beads selects it too" {
+  asides = List.filled_by(8, n => "[21:0{n}] <P{n}> hello, anyone got part {n}?")
+  tab = open_with(
+    [Text("[21:00] <Ana> red or blue?")].list() + asides + [Text("[21:09] <Bo> > red or blue")]
+  )
+  box = tab.bounding_box(css(".thread:nth-child(1 of .thread) .cord"))
+  strip = tab.bounding_box(css("#strip"))
+  tab.point_at(css("#strip"), box.x + box.width / 2.0 - strip.x, box.y + box.height / 2.0 - strip.y)
+  tab.pointer_down()
+  tab.pointer_up()
+  expect tab.texts(css("aside h2")) == ["red or blue?"]
+}
+
+test "the keys and the wheel move along the strip, and a trip to the band keeps the place" {
+  tab = open_with(long_log())
+  tab.press_in(css("#strip"), "end")
+  expect tab.has_text(css(".in-sight"), "to 25 Dec 2019")
+  tab.press("pageup")
+  there = tab.texts(css(".in-sight"))
+  expect there[0].ends_with("Nov 2019")
+  zoom(tab, "Band")
+  zoom(tab, "Braids")
+  expect tab.texts(css(".in-sight")) == there
+
+  tab.press_in(css("#strip"), "home")
+  before = top_of(tab, "part 12?")
+  tab.scroll_by(css("#strip"), 0.0, 50.0)
+  expect top_of(tab, "part 12?") == before - 50.0
 }
 
 test "a pinch zooms, and one that's interrupted leaves no finger behind" {

@@ -5,8 +5,8 @@ import ../strip/frame { Level }
 import ../wording
 
 live hint = match viewport.level {
-  :band => "Click the band to zoom in there."
-  :braid => "Click a strand to read it alone. Ctrl and the wheel zoom."
+  :band => "Click the band to zoom in, or pinch, or hold Ctrl and scroll."
+  :braid => "Each strand is a conversation. Click one to read it."
   :lines if viewport.selected is none => "Click a line to hide the other conversations."
   :lines => "Click a link on the right to correct it."
 }
@@ -34,7 +34,7 @@ view ZoomControls() {
       for level in Level.all {
         <button
           aria-pressed={viewport.level == level}
-          on.click={viewport.zoom_to(level, viewport.frame.height / 2.0)}
+          on.click={viewport.zoom_to(level)}
         >
           {level.label}
         </button>
