@@ -21,3 +21,29 @@ test "the page fits a phone at every zoom, and with a conversation open" {
   expect not tab.overflows_horizontally(css("html"))
   expect tab.bounding_box(css("aside")).y >= tab.bounding_box(css("#strip")).y + 300.0
 }
+
+test "a log of one message can be seen at every zoom" {
+  tab = open_with(["[9999-12-31 23:59:59] <Ana> ¿hay alguien?"])
+  zoom(tab, "Band")
+  expect tab.bounding_box(css("#strip .activity")).overlaps(tab.bounding_box(css("#strip")))
+  zoom(tab, "Braids")
+  expect tab.texts(css(".label .outcome")) == ["no answer"]
+  zoom(tab, "Lines")
+  expect tab.texts(css(".words")) == ["¿hay alguien?"]
+}
+
+test "a stray date doesn't stretch the strip, or move its message" {
+  tab = open_with(
+    club[..3].list()
+      + [Text("[2000-01-01 00:00:05] <Bo> the printer is an Epson")]
+      + club[4..].list()
+  )
+  expect tab.has_text(css(".source"), "4 Mar 2019 to 2 Jun 2019")
+  zoom(tab, "Lines")
+  expect tab.texts(css(".line time"))[2..5] == ["21:03", "00:00", "21:03"]
+}
+
+test "clicking about at random breaks nothing" {
+  set_time_limit(180s)
+  open_with(club).run_random_steps(60)
+}

@@ -55,6 +55,12 @@ test "two pairs who talk across each other are kept apart" {
   expect parents(log) == [none, none, 0, 1, 2, 3, 4]
 }
 
+test "long pastes with thousands of words in common are compared quickly" {
+  paste = List.filled_by(3000, n => "w{n}").join(" ")
+  expect parents("[21:00] <ana> {paste}\n[22:00] <bo> {paste}\n[22:30] <cy> {paste}")
+    == [none, 0, 1]
+}
+
 test "a guess only points backward, even when the clock doesn't go forward" (
   said: List<(u16, Bool, Text)>,
 ) {

@@ -1,5 +1,5 @@
 // Finds the earlier message that a message quotes.
-import ../log/message { Message, day }
+import ../log/message { Message, day, minute }
 import ../log/reader
 import ../log/stamps
 import ./passages { Passage }
@@ -9,6 +9,9 @@ import ./words
 // quotation, and a short phrase is one only if it was said lately.
 const fewest_marked_words = 3
 const fewest_timeless_words = 6
+
+// The most words that a quoted line can have, if the reply follows it with nothing in between.
+const longest_unparted = 40
 
 // What has been said so far. `said` has each message's own words, with a space on each side of
 // each.
@@ -61,25 +64,41 @@ fn Memory.source_of(self, passage: Passage, messages: [Message]) -> Int? {
   })
 }
 
-// A quoted line may say whose it was, and when, as "[21:15] <ana> hola" does.
 fn Memory.source_of_line(self, line: Str, messages: [Message]) -> Int? {
-  stamp = stamps.read_stamp(line)
-  speech = reader.read_speech(stamp?.rest else line)
-    else return @latest_with(quoted_words(line), _ => true)
+  if @source_by_name(line, messages) is some(source) { return source }
+  @source_of_words(quoted_words(line), _ => true)
+}
 
+// A quoted line may say whose it was, and when, as "[21:15] <ana> hola" does.
+fn Memory.source_by_name(self, line: Str, messages: [Message]) -> Int? {
+  stamp = stamps.read_stamp(line)
+  speech = try reader.read_speech(stamp?.rest else line)
   quoted = quoted_words(speech.body)
   name = words.call_name(speech.author)
   if stamp is some(when) {
-    exact = @latest_with(quoted, earlier => {
+    exact = @source_of_words(quoted, earlier => {
       messages[earlier].author == speech.author
-        and messages[earlier].at % day / 60 == when.time_of_day / 60
+        and messages[earlier].at % day / minute == when.time_of_day / minute
     })
 
     if exact is not none { return exact }
   }
 
-  by_name = @latest_with(quoted, earlier => words.call_name(messages[earlier].author) == name)
-  if by_name is not none { by_name } else { @latest_with(quoted_words(line), _ => true) }
+  @source_of_words(quoted, earlier => words.call_name(messages[earlier].author) == name)
+}
+
+// Nothing may mark where the quotation stops and the reply begins. So if nobody said all of these
+// words, look for a message that ends with the first of them.
+fn Memory.source_of_words(self, quoted: [Text], fits: fn(Int) -> Bool) -> Int? {
+  if @latest_with(quoted, fits) is some(source) { return source }
+  for count in reverse fewest_marked_words..min(quoted.size, longest_unparted) {
+    ending = spaced(quoted[..count])
+    found =
+      @latest_with(quoted[..count], earlier => @said[earlier].ends_with(ending) and fits(earlier))
+    if found is not none { return found }
+  }
+
+  none
 }
 
 // A quotation that trails off may have been cut in the middle of its last word.

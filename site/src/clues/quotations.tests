@@ -19,6 +19,12 @@ test "a quotation is found however it's marked, without regard to case or accent
   }
 }
 
+test "a reply may run straight on from a quoted line, if that quotes a message to its end" {
+  expect quoted_by("> the red cable is loose so push it in") == 1
+  expect quoted_by("<bo> cable is loose so push it in") == 1
+  expect quoted_by("> the red cable is on fire") is none
+}
+
 test "of two who said it, it's the later, unless the quotation names the other" {
   expect quoted_by("> the red cable") == 2
   expect quoted_by("> bo: the red cable") == 1

@@ -24,6 +24,9 @@ const room_words: [Str; 14] = [
 // In a short log every word is in a large share of the messages, so it's judged as a longer one.
 const shortest_log = 400
 
+// Comparing every word of two long pastes would take minutes, and their openings say enough.
+const most_terms = 40
+
 type People { numbers: Map<Text, Int> = Map(), called: Map<Text, List<Int>> = Map() }
 
 pub fn of_all(messages: [Message]) -> List<Traits> {
@@ -62,7 +65,7 @@ fn traits_of(message: Message, person: Int, people: People) -> Traits {
       for other in called {
         if other != person { named.push_unique(other) }
       }
-    } else if words.stem(word) is some(stem) {
+    } else if terms.size < most_terms and words.stem(word) is some(stem) {
       terms[stem] = Term { stem, word, rarity: 0.0 }
     }
   }

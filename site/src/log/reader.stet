@@ -19,6 +19,7 @@ type Reader {
   blank_lines: Text = "",  // These join the message only if more of it follows them.
 }
 
+const last_day = 2_932_896  // 31 December 9999.
 const longest_name = 64
 const rank_marks = ascii_set(" @+%~&")
 const notice_marks = ascii_set("*-<=>!")
@@ -88,7 +89,7 @@ fn Reader.set_clock(edit self, stamp: Stamp) {
     @start_day(date)
   } else if stamp.time_of_day < @time_of_day - 5 * minute {
     // A smaller step back is only a clock being put right.
-    @day_number += 1
+    @day_number = min(@day_number + 1, last_day)
   }
 
   @time_of_day = stamp.time_of_day
@@ -117,7 +118,14 @@ pub fn read_speech(text: Str) -> Speech? {
 
   if text.cut('\t') is (name, some(body)) and not name.has(':') { return spoken(name, body) }
   (name, some(body)) = text.cut(':') else return none
-  if body.is_empty() or body[0].is_space() { spoken(name, body) } else { none }
+
+  // With no space after it, the colon may be in a notice's web address or time.
+  first = body.get(0) else ' '
+  if first.is_space() or not (name.has(' ') or first is '/' | '0'..='9') {
+    spoken(name, body)
+  } else {
+    none
+  }
 }
 
 fn spoken(name: Str, body: Str) -> Speech? {

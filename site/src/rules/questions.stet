@@ -35,6 +35,14 @@ pub fn all(archive: Archive) -> List<Int> {
 
 // The latest come first.
 pub fn with_outcome(archive: Archive, wanted: Outcome) -> List<Int> {
+  // The list of unanswered questions leaves none out, and has none that was answered.
+  claim if wanted == :unanswered {
+    every message in 0..min(archive.chat.is_question.size, archive.answers.size) {
+      result.has(message)
+        == (archive.chat.is_question[message] and archive.answers[message] is none)
+    }
+  }
+
   all(archive).filter(question => outcome(archive, question) == wanted).reversed()
 }
 

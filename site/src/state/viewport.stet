@@ -109,7 +109,8 @@ pub fn zoom_in_at(y: F64, level: Level) {
   glide(from, Camera { ..from, depth: level.depth })
 }
 
-// With the whole log in sight, its middle means nothing. Zooming in returns to where the member was.
+// With the whole log in sight, its middle means nothing. Zooming in returns to where the member
+// was.
 fn center_of_interest() -> Camera {
   if @frame.depth > @frame.least_depth { return @frame.held_at(@height / 2.0) }
   Camera { place: @camera.place, y: @frame.y_between(@camera.place), depth: @frame.depth }

@@ -57,7 +57,9 @@ pub fn Scene.message_near(self, point: Point) -> Int? {
     strand = @weave.strands[number]
     for place in max(above, strand.first)..=min(below, strand.last) {
       distance = @point(strand, place).distance_to(point)
-      if distance < least { (nearest, least) = (@weave.bead_nearest(number, place), distance) }
+      if distance < least {
+        (nearest, least) = (@weave.bead_nearest(number, place), distance)
+      }
     }
   }
 

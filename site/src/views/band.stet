@@ -27,7 +27,7 @@ pub view BandBars() {
 
   <g class="band" opacity={1.0 - frame.braidedness}>
     for bar in in_sight(@bars, frame) {
-      top = frame.y_at_time(bar.start)
+      top = max(frame.y_at_time(bar.start), 0.0)
       height = ((frame.y_at_time(bar.end) - top) * 0.78).clamp(1.0, 24.0)
       (whole, core) = (F64(bar.messages) * each_message, F64(bar.unanswered) * each_message)
       <rect class="activity" x={middle - whole / 2.0} y={top} width={whole} height={height} rx="2"/>

@@ -32,10 +32,7 @@ view ZoomControls() {
   <div class="zoom">
     <div class="segmented" role="group" aria-label="Detail">
       for level in Level.all {
-        <button
-          aria-pressed={viewport.level == level}
-          on.click={viewport.zoom_to(level)}
-        >
+        <button aria-pressed={viewport.level == level} on.click={viewport.zoom_to(level)}>
           {level.label}
         </button>
       }
