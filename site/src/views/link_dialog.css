@@ -5,27 +5,26 @@ blockquote { padding: 0.2rem 0.75rem; border-left: 4px solid var(--strand); colo
 blockquote p { margin: 0; }
 b { color: var(--strand-text); font-weight: 600; }
 small { color: var(--muted-foreground); white-space: nowrap; }
-blockquote small { white-space: normal; }
+blockquote small, .earlier > small { white-space: normal; }
 
-ul { height: min(24rem, 40dvh); padding: 0; overflow-y: auto; list-style: none; }
-li { margin: 0; }
-.nothing { padding: 0.5rem; }
+.earlier :global(input) { width: 100%; }
+.earlier :global([role="listbox"]) { box-sizing: border-box; height: min(24rem, 40dvh); max-height: none; margin: 0.5rem 0 0.25rem; overflow-y: auto; }
+.earlier :global([role="option"]) { flex: none; padding: 0; border-radius: 0; }
 
 .candidate {
   display: flex;
   align-items: baseline;
   justify-content: start;
   gap: 0.6rem;
-  width: 100%;
+  flex: 1;
+  min-width: 0;
   padding: 0.45rem 0.5rem;
   border-left: 3px solid var(--strand);
-  border-radius: 0;
   font-size: 13px;
-  text-align: left;
   white-space: normal;
+  cursor: pointer;
 }
 
-.candidate:hover { background: color-mix(in oklab, var(--strand) 12%, transparent); }
 .candidate b { flex: none; width: 4.8rem; overflow: hidden; text-overflow: ellipsis; white-space: nowrap; }
 .body { flex: 1; min-width: 0; overflow-wrap: anywhere; }
 

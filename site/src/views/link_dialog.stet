@@ -1,4 +1,5 @@
 // Asks what a message really replies to. Only earlier messages are on offer.
+import widgets/combobox
 import widgets/dialog
 import ../rules/grounds
 import ../rules/links { Correction }
@@ -6,6 +7,8 @@ import ../state/correcting
 import ../state/library
 import ../state/viewport
 import ../wording
+
+const most_listed = 100
 
 var correcting_message: Int? = none
 
@@ -25,8 +28,6 @@ pub view LinkDialog() {
 }
 
 view Chooser(message: Int, on.close) {
-  var typed = ""
-  live earlier = library.index.find(@typed, message)
   said = library.archive.message(message)
 
   fn choose(correction: Correction?) {
@@ -46,30 +47,11 @@ view Chooser(message: Int, on.close) {
         "({grounds.explain(library.archive, message)})"
       </small>
     </blockquote>
-    <input
-      type="search"
-      aria-label="Search earlier messages"
-      placeholder="Search earlier messages"
-      value={edit @typed}
-    />
-    <ul aria-label="Earlier messages, the latest first">
-      for candidate in @earlier row_height 36 {
-        <Candidate
-          candidate={candidate}
-          message={message}
-          on.click={choose(some(:replies_to(candidate)))}
-        />
-      }
-      if @earlier.is_empty() {
-        <li class="muted nothing">
-          if message == 0 {
-            "Nothing comes before this message."
-          } else {
-            "No earlier message has those words."
-          }
-        </li>
-      }
-    </ul>
+    if message == 0 {
+      <p class="muted">"Nothing comes before this message."</p>
+    } else {
+      <EarlierMessages message={message} on.pick={choose(some(:replies_to(value)))}/>
+    }
     <footer>
       <button on.click={choose(some(:starts_conversation))}>"It starts a conversation"</button>
       if library.corrections.has(message) {
@@ -80,22 +62,42 @@ view Chooser(message: Int, on.close) {
   </dialog.Dialog>
 }
 
-view Candidate(candidate: Int, message: Int, on.click) {
+view EarlierMessages(message: Int, on.pick: Int) {
+  var typed = ""
+  live earlier = library.index.find(@typed, message)
+
+  <div class="earlier">
+    <combobox.Combobox
+      aria-label="Search earlier messages"
+      placeholder="Search earlier messages"
+      mode={:always_open}
+      text={@typed}
+      options={@earlier.first_items(most_listed)}
+      no_options="No earlier message has those words."
+      on.input={@typed = value}
+      on.pick={on.pick(value)}
+    >
+      view row(candidate) { <Candidate candidate={candidate} message={message}/> }
+    </combobox.Combobox>
+    if @earlier.size > most_listed {
+      <small>
+        "These are the latest {most_listed} of {@earlier.size.with_commas()}. Search to reach the rest."
+      </small>
+    }
+  </div>
+}
+
+view Candidate(candidate: Int, message: Int) {
   archive = library.archive
   said = archive.message(candidate)
   is_same_day = wording.date(said.at) == wording.date(archive.message(message).at)
 
-  <li>
-    <button
-      class="plain candidate strand-{viewport.whole_weave.strand(candidate).color}"
-      on.click={on.click()}
-    >
-      <b>{said.author}</b>
-      <span class="body">{said.body.first_chars(200)}</span>
-      if archive.parent(message) == candidate { <span class="badge primary">"Linked now"</span> }
-      <small>
-        if is_same_day { {wording.clock(said.at)} } else { {wording.moment(said.at)} }
-      </small>
-    </button>
-  </li>
+  <div class="candidate strand-{viewport.whole_weave.strand(candidate).color}">
+    <b>{said.author}</b>
+    <span class="body">{said.body.first_chars(200)}</span>
+    if archive.parent(message) == candidate { <span class="badge primary">"Linked now"</span> }
+    <small>
+      if is_same_day { {wording.clock(said.at)} } else { {wording.moment(said.at)} }
+    </small>
+  </div>
 }

@@ -71,6 +71,16 @@ test "an old Undo doesn't wipe out a newer correction" {
   expect tab.texts(css(".corrected .whom")) == ["Cy"]
 }
 
+test "a link can be corrected with the keys alone" {
+  tab = open_with(club)
+  select(tab, "printer")
+  tab.press_in("Correct the link of Di's message at 21:11", "enter")
+  tab.type("Search earlier messages", "ana")
+  tab.press("down")
+  tab.press("enter")
+  expect tab.has_text(css(".toast"), "Di's message replies to Cy")
+}
+
 test "Escape closes the dialog, and keeps the selection and the link" {
   tab = open_with(club)
   select(tab, "printer")
