@@ -8,8 +8,16 @@ small { color: var(--muted-foreground); white-space: nowrap; }
 blockquote small, .earlier > small { white-space: normal; }
 
 .earlier :global(input) { width: 100%; }
-.earlier :global([role="listbox"]) { box-sizing: border-box; height: min(24rem, 40dvh); max-height: none; margin: 0.5rem 0 0.25rem; overflow-y: auto; }
-.earlier :global([role="option"]) { flex: none; padding: 0; border-radius: 0; }
+.earlier :global([role="listbox"]) {
+  grid-auto-rows: max-content;
+  box-sizing: border-box;
+  height: min(24rem, 40dvh);
+  max-height: none;
+  margin: 0.5rem 0 0.25rem;
+  overflow-y: auto;
+}
+
+.earlier :global([role="option"]) { padding: 0; border-radius: 0; }
 
 .candidate {
   display: flex;

@@ -81,6 +81,15 @@ test "a link can be corrected with the keys alone" {
   expect tab.has_text(css(".toast"), "Di's message replies to Cy")
 }
 
+test "on a phone, the earlier messages wrap without running into each other" {
+  tab = open_with(club, width: 360, height: 740)
+  select(tab, "scanner")
+  edit_link(tab, "library lends")
+  rows = tab.bounding_boxes(css(".candidate"))
+  expect rows.size == 11
+  for i in 1..11 { expect rows[i - 1].y + rows[i - 1].height <= rows[i].y + 0.5 }
+}
+
 test "Escape closes the dialog, and keeps the selection and the link" {
   tab = open_with(club)
   select(tab, "printer")
