@@ -1,0 +1,101 @@
+#!/usr/bin/env python3
+"""Opens the packed page from a disk, as a member would, and gives it 150,000 messages."""
+import datetime
+import json
+import os
+import shutil
+import subprocess
+import sys
+import tempfile
+import time
+from pathlib import Path
+
+EVENINGS = 3000
+CONVERSATIONS_AN_EVENING = 16
+
+
+class Chromium:
+    """Drives one tab, through the pipes that Chromium expects on descriptors 3 and 4."""
+
+    def __init__(self, program, folder):
+        self.process = subprocess.Popen(
+            ["sh", "-c", 'exec "$@" 3<&0 4>&1 </dev/null >/dev/null 2>&1', "sh", program, "--headless",
+             "--no-sandbox", "--remote-debugging-pipe", "--window-size=1400,900",
+             f"--user-data-dir={folder}/profile"],
+            stdin=subprocess.PIPE, stdout=subprocess.PIPE)
+        self.calls, self.session = 0, {}
+        target = self.call("Target.createTarget", url="about:blank")
+        self.session = self.call("Target.attachToTarget", flatten=True, **target)
+
+    def call(self, method, **params):
+        self.calls += 1
+        request = {"id": self.calls, "method": method, "params": params, **self.session}
+        self.process.stdin.write(json.dumps(request).encode() + b"\0")
+        self.process.stdin.flush()
+        while True:
+            reply = json.loads(b"".join(iter(lambda: self.process.stdout.read(1) or b"\0", b"\0")))
+            if reply.get("id") == self.calls:
+                return reply["result"]
+
+    def run(self, expression):
+        return self.call("Runtime.evaluate", expression=expression)["result"]
+
+    def wait_for(self, expression):
+        deadline = time.monotonic() + 60
+        while not self.run(f"Boolean({expression})").get("value"):
+            assert time.monotonic() < deadline, f"this never came true: {expression}"
+            time.sleep(0.1)
+
+    def close(self):
+        self.process.terminate()
+        self.process.wait()
+
+
+def write_log(path):
+    """Each evening has overlapping conversations of three messages, and two unanswered questions."""
+    lines = []
+    for evening in range(EVENINGS):
+        start = datetime.datetime(2012, 1, 1, 19) + datetime.timedelta(days=evening)
+        said = [(0, "Eva", "hello, anyone there?"), (14000, "Fe", "hello, is anybody awake?")]
+        for n in range(CONVERSATIONS_AN_EVENING):
+            at, question = 3600 + 50 * n, f"what fits socket {evening} {n}"
+            said += [(at, f"Asker{n}", f"anyone know {question}?"),
+                     (at + 90, f"Helper{n}", f"«{question}» try adapter {evening} {n}"),
+                     (at + 120, f"Asker{n}", f"> try adapter {evening} {n} <- gracias")]
+        lines += [f"[{start + datetime.timedelta(seconds=at)}] <{who}> {words}"
+                  for at, who, words in sorted(said)]
+    path.write_text("\n".join(lines), encoding="utf-8")
+
+
+def check(browser, folder):
+    write_log(folder / "club.log")
+    subprocess.run([sys.executable, "pack.py", os.environ["SITE"], folder / "page.html"], check=True)
+    browser.call("Page.navigate", url=(folder / "page.html").as_uri())
+    browser.wait_for("document.querySelector('.label')")
+
+    browser.run("document.querySelector('[aria-label=\"Open a log\"]').click()")
+    browser.wait_for("document.querySelector('input[type=file]')")
+    field = browser.run("document.querySelector('input[type=file]')")["objectId"]
+    browser.call("DOM.setFileInputFiles", objectId=field, files=[str(folder / "club.log")])
+    browser.wait_for("document.querySelector('.verdict').textContent")
+    browser.run("document.querySelector('dialog .primary').click()")
+    browser.wait_for("document.body.textContent.includes('Jan 2012') && document.querySelector('.label')")
+
+    figures = browser.run("[...document.querySelectorAll('.figures dd')].map(it => it.textContent).join('|')")
+    assert figures["value"] == "150,000|54,000|1 min 30 s|6,000 of 54,000", figures
+
+
+def main():
+    program = os.environ.get("CHROME_PATH") or shutil.which("chromium") or shutil.which("google-chrome")
+    if not program:
+        return Path(os.environ["SKIP_FILE"]).write_text("Chromium isn't installed.")
+
+    with tempfile.TemporaryDirectory(ignore_cleanup_errors=True) as folder:
+        browser = Chromium(program, folder)
+        try:
+            check(browser, Path(folder))
+        finally:
+            browser.close()
+
+
+main()
