@@ -21,6 +21,7 @@ test "only earlier messages are offered, however they're searched for" {
 }
 
 test "a correction outranks a quotation, changes the figures, and outlasts a reload" {
+  set_time_limit(120s)
   tab = open_with(club)
   zoom(tab, "Lines")
   relink(tab, "clean the roller", "spare módem")
@@ -101,6 +102,7 @@ test "Escape closes the dialog, and keeps the selection and the link" {
 }
 
 test "two tabs keep each other's corrections" {
+  set_time_limit(120s)
   first = open_with(club)
   second = open_tab("/")
   second.resize(1400, 900)

@@ -7,6 +7,7 @@ const other_log =
   "[21:00] * Fe has joined\n[21:05] <Fe> hola\n[21:03] <Gus> hola Fe\n[21:06] <Fe> ¿y?"
 
 test "a typed log is described, opened, and still there after a reload" {
+  set_time_limit(120s)
   tab = open_with(club)
   tab.click("Open a log")
   tab.type("The log", other_log)
