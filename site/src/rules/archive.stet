@@ -40,6 +40,9 @@ pub type Archive {
   claim @threads.links.size == @chat.messages.size and @answers.size == @chat.messages.size
 
 pub fn Archive.new(chat: Frozen<Chat>, corrections: Map<Int, Correction>) -> Archive {
+  // The answers come from the links as corrected.
+  claim result.answers == waits.first_answers(chat.messages, result.threads.links)
+
   // Each message is judged by its own correction, its own quotation and its own guess.
   claim every message, link in result.threads.links {
     link == links.choose(message, Evidence {

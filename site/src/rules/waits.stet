@@ -48,6 +48,7 @@ pub fn first_answers(messages: [Message], linked: [Link]) -> List<Int?> {
 
   var answers = List<Int?>.filled(messages.size, none)
   for reply in 0..messages.size {
+    // Each turn takes one more message of the log into account.
     invariant are_first(answers, reply, messages, linked)
 
     record_reply(edit answers, reply, messages, linked)
