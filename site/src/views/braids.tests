@@ -38,3 +38,8 @@ test "pointing at a label lights its strand, until the pointer leaves" {
   tab.hover(css("h1"))
   expect tab.count(css(".lit")) == 0
 }
+
+test "under a label is the first answer, and not the last word" {
+  tab = open_with([club[0], club[2], club[4], club[6]])
+  expect tab.texts(css(".answer")) == ["↳ Cy Ana: I have one, is 56k enough?"]
+}

@@ -59,3 +59,18 @@ test "a file that isn't corrections changes nothing" {
     () => tab.is_visible("other.json isn't a file of corrections from this page."),
   )
 }
+
+test "the saved file has this log's corrections, and none that were made to another" {
+  tab = open_with(club)
+  tab.add_file("theirs.json", "application/json", `{"replies_to": {"another-log": null}}`.bytes)
+  tab.drop_files(css("#strip"), ["theirs.json"])
+  expect becomes_true(5s, () => tab.is_visible("Close"))
+  tab.click("Close")
+  zoom(tab, "Lines")
+  relink(tab, "Epson", "spare módem")
+  tab.click("Corrections")
+  tab.click("Save to a file")
+  wait(1s)
+  passed_on = json.decode<Notebook>(tab.downloads()[0].body).replies_to
+  expect passed_on.size == 1 and not passed_on.has("another-log")
+}
