@@ -18,8 +18,18 @@ pub type Chat {
   pub readonly guessed: List<Guess?>,
 }
   claim @quoted.size == @messages.size and @guessed.size == @messages.size
+  claim @times.size == @messages.size and @is_question.size == @messages.size
 
 pub fn Chat.new(take messages: List<Message>) -> Chat {
+  // No message is dropped, moved or reworded, and each keeps what was found out about it.
+  claim result.messages == old messages
+  claim result.quoted == quotations.find_all(old messages)
+  claim every number, message in result.messages {
+    result.is_question[number] == passages.is_question(message.body)
+  }
+
+  claim every i in 1..result.times.size { result.times[i - 1] <= result.times[i] }
+
   quoted = quotations.find_all(messages)
   Chat {
     times: clock.steady(messages.map(message => message.at)),
@@ -30,7 +40,11 @@ pub fn Chat.new(take messages: List<Message>) -> Chat {
   }
 }
 
-pub fn Chat.read(log: Str) -> Chat { Chat(reader.read_log(log).messages) }
+pub fn Chat.read(log: Str) -> Chat {
+  claim result.messages == reader.read_log(log).messages
+
+  Chat(reader.read_log(log).messages)
+}
 
 pub type Archive {
   pub readonly chat: Frozen<Chat>,
@@ -40,6 +54,8 @@ pub type Archive {
   claim @threads.links.size == @chat.messages.size and @answers.size == @chat.messages.size
 
 pub fn Archive.new(chat: Frozen<Chat>, corrections: Map<Int, Correction>) -> Archive {
+  claim identical(result.chat, chat)
+
   // The answers come from the links as corrected.
   claim result.answers == waits.first_answers(chat.messages, result.threads.links)
 
