@@ -91,11 +91,25 @@ pub fn Archive.is_unanswered(self, message: Int) -> Bool {
 
 // How long a question waited for its answer.
 pub fn Archive.time_to_answer(self, message: Int) -> Int? {
+  require 0 <= message < @chat.messages.size
+  claim result
+    == if @chat.is_question[message] { @seconds_between(message, @answers[message]) } else { none }
+
   if not @chat.is_question[message] { return none }
   waits.wait_between(@message(message), @message(try @answers[message]))
 }
 
 // How long after its parent a reply came.
 pub fn Archive.wait_for(self, reply: Int) -> Int? {
+  require 0 <= reply < @chat.messages.size
+  claim result == @seconds_between(@threads.links[reply].parent, reply)
+
   waits.wait_between(@message(try @parent(reply)), @message(reply))
+}
+
+// By the log's own stamps, and not by where the strip puts them. It's none if either message is
+// missing, or if they're dated the wrong way round.
+pub spec fn Archive.seconds_between(self, first: Int?, second: Int?) -> Int? {
+  seconds = (try @chat.messages.get(try second)).at - (try @chat.messages.get(try first)).at
+  if seconds >= 0 { seconds } else { none }
 }

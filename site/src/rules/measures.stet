@@ -15,7 +15,46 @@ pub data Measures {
   unanswered: List<Int>,
 }
 
+spec fn is_to_another(archive: Archive, message: Int) -> Bool {
+  0 <= message < archive.chat.messages.size
+    and archive.threads.links[message].parent is some(parent)
+    and archive.chat.messages[parent].author != archive.chat.messages[message].author
+}
+
+spec fn is_true_to_log(row: Reply, archive: Archive) -> Bool {
+  0 <= row.message < archive.chat.messages.size
+    and archive.threads.links[row.message].parent is some(parent)
+    and row.author == archive.chat.messages[row.message].author
+    and row.to == archive.chat.messages[parent].author
+    and row.wait == archive.seconds_between(parent, row.message)
+}
+
 pub fn of_conversation(archive: Archive, message: Int) -> Measures {
+  require 0 <= message < archive.chat.messages.size
+  spec listed = archive.threads.members[archive.threads.conversation_of[message]]
+  claim result.size == listed.size
+  claim listed.has(result.root) and archive.threads.links[result.root].parent is none
+
+  // Each reply from one person to another is there once, in the log's order, with its own wait.
+  claim result.replies.map(it => it.message)
+    == listed.filter(member => is_to_another(archive, member))
+  claim every it in result.replies { is_true_to_log(it, archive) }
+
+  // The two figures are of just those waits.
+  claim waits.is_median(result.median_wait, result.replies.filter_map(it => it.wait))
+  claim every it in result.replies {
+    if it.wait is some(wait) { result.longest_wait is some(longest) and wait <= longest }
+  }
+
+  claim result.longest_wait is none or any it in result.replies { it.wait == result.longest_wait }
+
+  claim result.unanswered
+    == listed.filter(member => archive.chat.is_question[member] and archive.answers[member] is none)
+  claim every name: Text {
+    result.people.count_of(name)
+      == Int(any member in listed { archive.chat.messages[member].author == name })
+  }
+
   members = archive.threads.around(message)
   replies = members.filter_map(member => reply(archive, member))
   measured = replies.filter_map(it => it.wait)

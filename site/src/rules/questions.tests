@@ -14,3 +14,20 @@ test "a wait on a boundary goes in the longer group" {
   expect [-1, 0, 59, 60, 299, 300, 3599, 3600].map(outcome_after)
     == [:misdated, :at_once, :at_once, :soon, :soon, :in_an_hour, :in_an_hour, :late]
 }
+
+test "the median leaves out remarks, unanswered questions and answers that are dated too soon" {
+  log = """
+    2019-03-04 21:00 <ana> why one?
+    2019-03-04 21:02 <bo> > why one
+    2019-03-04 22:00 <ana> just a remark
+    2019-03-04 23:00 <bo> > just a remark
+    2019-03-05 21:00 <ana> why two?
+    2000-01-01 00:00 <bo> > why two
+    2019-03-06 21:00 <ana> why three?
+    2019-03-06 21:10 <bo> > why three
+    2019-04-01 21:00 <ana> why four?
+    """
+  archive = Archive(Frozen.of(Chat.read(log)), Map())
+  expect median_wait(archive) == 360
+  expect grouped(archive) == [[], [0], [6], [], [4], [8]]
+}

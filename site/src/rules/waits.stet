@@ -136,8 +136,24 @@ pub fn wait_between(asked: Message, reply: Message) -> Int? {
   if reply.at < asked.at { none } else { reply.at - asked.at }
 }
 
-// Of an even number, it's halfway between the middle two.
+// Of an even number, it's halfway between the middle two, to a whole second.
+pub spec fn is_median(middle: Int?, waits: [Int]) -> Bool {
+  if waits.size == 0 { return middle is none }
+  in_order = waits.sorted()
+  half = waits.size / 2
+  middle
+    == if waits.size % 2 == 1 { in_order[half] } else { (in_order[half - 1] + in_order[half]) / 2 }
+}
+
 pub fn median(waits: [Int]) -> Int? {
+  claim is_median(result, waits)
+
+  // No more than half waited less, and no more than half waited longer, however far out they are.
+  claim if result is some(middle) {
+    2 * waits.count(wait => wait < middle) <= waits.size
+      and 2 * waits.count(wait => wait > middle) <= waits.size
+  }
+
   if waits.is_empty() { return none }
   sorted = waits.sorted()
   (sorted[(sorted.size - 1) / 2] + sorted[sorted.size / 2]) / 2

@@ -9,7 +9,7 @@ var typed = ""
 var chosen = Outcome.unanswered
 var last_opened: Int? = none
 
-live groups = Outcome.all.map(outcome => questions.with_outcome(library.archive, outcome))
+live groups = questions.grouped(library.archive)
 live median_wait = questions.median_wait(library.archive)
 live is_searching = not @typed.is_blank()
 
