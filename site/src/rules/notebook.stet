@@ -1,29 +1,12 @@
 // Members' corrections, in a form that outlasts one copy of the log. Next month's copy will be
 // longer and may start later, so a message is known here by a fingerprint and not by its number.
-import fnv
 import json { Json }
-import ../log/message { Message }
+import ./fingerprints { Fingerprints }
 import ./links { Correction }
 
 // For each corrected message, the one that it replies to, or none if it starts a conversation.
 pub data Notebook { replies_to: Map<Text, Text?> }
 pub Notebook is Json
-
-pub type Fingerprints { pub readonly of_message: List<Text>, message_with: Map<Text, Int> }
-
-// The same line can be sent twice in a minute, so repeats are numbered.
-pub fn Fingerprints.new(messages: [Message]) -> Fingerprints {
-  var repeats = Map<Text, Int>(), prints = Fingerprints { of_message: [], message_with: Map() }
-  for number, message in messages {
-    line = "{message.at}-{fnv.hash_32(message.source.trim())}"
-    repeats.get_or_insert(line, 0) += 1
-    fingerprint = "{line}-{repeats[line]}"
-    prints.message_with[fingerprint] = number
-    prints.of_message.push(fingerprint)
-  }
-
-  prints
-}
 
 // The corrections that are about this log. If a message's parent isn't above it in this copy, the
 // message starts a conversation, since a member has said that it replies to nothing else.
@@ -32,12 +15,41 @@ pub fn Notebook.corrections(self, prints: Fingerprints) -> Map<Int, Correction> 
     if correction is :replies_to(parent) { 0 <= parent < message }
   }
 
+  // None is dropped or made up, and each goes to the message that it was written for.
+  claim every message, _ in result { 0 <= message < prints.of_message.size }
+  claim every message, fingerprint in prints.of_message {
+    result.has(message) == @replies_to.has(fingerprint)
+  }
+
+  // Its parent is the one that was written, whenever this copy has that above it.
+  claim every message, fingerprint in prints.of_message {
+    every parent in 0..message {
+      (result.get(message) == some(Correction.replies_to(parent)))
+        == (@entry(fingerprint) == :written(prints.of_message[parent]))
+    }
+  }
+
   var found = Map<Int, Correction>()
   for fingerprint, target in @replies_to {
+    invariant every message, _ in found { 0 <= message < prints.of_message.size }
+    invariant every message, own in prints.of_message {
+      found.has(message) == (@replies_to.has(own) and not _rest.has(own))
+    }
+
+    invariant every message, correction in found {
+      every parent in 0..message {
+        (correction == :replies_to(parent))
+          == (@entry(prints.of_message[message]) == :written(prints.of_message[parent]))
+      }
+    }
+
     message = prints.message_with.get(fingerprint) else continue
-    found[message] = match prints.message_with.get(target else "") {
-      some(parent) if 0 <= parent < message => :replies_to(parent)
-      else => :starts_conversation
+    found[message] = if target is some(wanted)
+        and prints.message_with.get(wanted) is some(parent)
+        and parent < message {
+      :replies_to(parent)
+    } else {
+      :starts_conversation
     }
   }
 

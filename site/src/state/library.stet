@@ -1,7 +1,8 @@
 // The log that's open, and the corrections that this browser holds.
 import storage
 import ../rules/archive { Archive, Chat }
-import ../rules/notebook { Entry, Fingerprints, Notebook }
+import ../rules/fingerprints { Fingerprints }
+import ../rules/notebook { Entry, Notebook }
 import ../rules/search { Index }
 
 // It's empty only until the first log has been read.

@@ -1,0 +1,113 @@
+// Names each message in a way that holds in another copy of the log. Members' browsers and files
+// have these names in them, so a change to how they're spelled would lose their corrections.
+import fnv
+import ../log/message { Message }
+
+pub type Fingerprints {
+  pub readonly of_message: List<Text>,
+  pub readonly message_with: Map<Text, Int>,
+}
+  // Each leads back to its own message, and nothing else leads to any.
+  claim every message, fingerprint in @of_message { @message_with.get(fingerprint) == message }
+  claim every fingerprint, message in @message_with { @of_message.get(message) == fingerprint }
+
+pub fn Fingerprints.new(messages: [Message]) -> Fingerprints {
+  claim result.of_message.size == messages.size
+  claim every number, fingerprint in result.of_message { fingerprint == spelled(messages, number) }
+
+  // No two messages share one, even if they're the same line or their hashes collide.
+  claim every later in 0..messages.size {
+    every earlier in 0..later { result.of_message[earlier] != result.of_message[later] }
+  }
+
+  var repeats = Map<Text, Int>(), of_message = List<Text>(), message_with = Map<Text, Int>()
+  for number, message in messages {
+    invariant every line: Text {
+      (repeats.get(line) else 0) == copies(line, messages[..number])
+    }
+
+    invariant of_message.size == number
+    invariant every earlier, given in of_message { given == spelled(messages, earlier) }
+    invariant every earlier, given in of_message { message_with.get(given) == earlier }
+    invariant every given, earlier in message_with { of_message.get(earlier) == given }
+
+    line = "{message.at}-{fnv.hash_32(message.source.trim())}"
+    repeats.get_or_insert(line, 0) += 1
+    fingerprint = "{line}-{repeats[line]}"
+    prove every earlier in 0..number { of_message[earlier] != fingerprint } by {
+      never_alike(messages, earlier, number)
+    }
+
+    message_with[fingerprint] = number
+    of_message.push(fingerprint)
+  }
+
+  Fingerprints { of_message, message_with }
+}
+
+// A message's time and a hash of its text. The same line can be sent twice in a minute, so repeats
+// are numbered, and nothing else in the log comes into it.
+spec fn spelled(messages: [Message], number: Int) -> [u8] {
+  message = messages.get(number) else return []
+  line = line_of(message)
+  line + "-" + decimal(copies(line, messages[..number]) + 1)
+}
+
+spec fn line_of(message: Message) -> [u8] {
+  decimal(message.at) + "-" + decimal(fnv.hash_32(message.source.trim()))
+}
+
+spec fn copies(line: [u8], messages: [Message]) -> Int {
+  messages.count(message => line_of(message) == line)
+}
+
+proof fn never_alike(messages: [Message], earlier: Int, later: Int) {
+  require 0 <= earlier < later < messages.size
+  claim spelled(messages, earlier) != spelled(messages, later)
+
+  (first, second) = (line_of(messages[earlier]), line_of(messages[later]))
+  splits_one_way(
+    first,
+    copies(first, messages[..earlier]) + 1,
+    second,
+    copies(second, messages[..later]) + 1,
+  )
+}
+
+proof fn splits_one_way(line: [u8], repeat: Int, other_line: [u8], other_repeat: Int) {
+  require repeat >= 0 and other_repeat >= 0
+  claim if line + "-" + decimal(repeat) == other_line + "-" + decimal(other_repeat) {
+    line == other_line and repeat == other_repeat
+  }
+
+  prove (line + "-" + decimal(repeat))[line.size] == '-'
+  prove (other_line + "-" + decimal(other_repeat))[other_line.size] == '-'
+
+  decimal_back(repeat)
+  decimal_back(other_repeat)
+}
+
+// A message has the same fingerprint in a copy that starts sooner or ends later, unless the added
+// start has a repeat of it with the same time.
+pub proof fn survives_in_a_longer_copy(
+  before: [Message],
+  shared_part: [Message],
+  after: [Message],
+  number: Int,
+) {
+  require 0 <= number < shared_part.size
+  require every message in before { message.at != shared_part[number].at }
+  claim spelled(before + shared_part + after, before.size + number) == spelled(shared_part, number)
+
+  prove (before + shared_part + after)[..before.size + number] == before + shared_part[..number]
+  prove every message in before { line_of(message) != line_of(shared_part[number]) } by {
+    splits_one_way(
+      decimal(message.at),
+      fnv.hash_32(message.source.trim()),
+      decimal(shared_part[number].at),
+      fnv.hash_32(shared_part[number].source.trim()),
+    )
+    decimal_back(message.at)
+    decimal_back(shared_part[number].at)
+  }
+}
