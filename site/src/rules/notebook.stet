@@ -1,8 +1,9 @@
 // Members' corrections, in a form that outlasts one copy of the log. Next month's copy will be
 // longer and may start later, so a message is known here by a fingerprint and not by its number.
 import json { Json }
+import ./archive { Archive, Chat }
 import ./fingerprints { Fingerprints }
-import ./links { Correction }
+import ./links { Correction, Link }
 
 // For each corrected message, the one that it replies to, or none if it starts a conversation.
 pub data Notebook { replies_to: Map<Text, Text?> }
@@ -60,6 +61,8 @@ pub fn Notebook.corrections(self, prints: Fingerprints) -> Map<Int, Correction> 
 pub type Entry = blank | written(parent: Text?)
 
 pub fn Entry.of(correction: Correction?, prints: Fingerprints) -> Entry {
+  claim (result == :blank) == (correction is none)
+
   match correction {
     none => :blank
     some(:starts_conversation) => :written(none)
@@ -97,9 +100,44 @@ pub fn Notebook.take_in(edit self, other: Notebook) {
   }
 }
 
-// Just the part that's about one log, to pass on.
+// Just the part that's about one log.
 pub fn Notebook.about(self, prints: Fingerprints) -> Notebook {
+  claim every fingerprint: Text {
+    result.entry(fingerprint)
+      == if prints.of_message.has(fingerprint) { @entry(fingerprint) } else { :blank }
+  }
+
   var part = copy self
   part.replies_to.retain((fingerprint, _) => prints.message_with.has(fingerprint))
   part
+}
+
+// The file to pass on. Whoever reads it gets every correction about this log, and no others.
+pub fn Notebook.file_about(self, prints: Fingerprints) -> Text {
+  claim from_file(result) is some(passed_on) and every fingerprint: Text {
+    passed_on.entry(fingerprint)
+      == if prints.of_message.has(fingerprint) { @entry(fingerprint) } else { :blank }
+  }
+
+  json.encode(@about(prints))
+}
+
+// Is none if the text isn't a file of corrections.
+pub fn from_file(text: Str) -> Notebook? { json.try_decode<Notebook>(text) }
+
+// The whole way from what a member chose to the link that's shown, past any quotation or guess.
+pub proof fn a_correction_decides(
+  notebook: Notebook,
+  chat: Frozen<Chat>,
+  prints: Fingerprints,
+  message: Int,
+  chosen: Correction,
+) {
+  require 0 <= message < chat.messages.size == prints.of_message.size
+  require if chosen is :replies_to(parent) { 0 <= parent < message }
+  require notebook.entry(prints.of_message[message]) == Entry.of(chosen, prints)
+  claim Archive(chat, notebook.corrections(prints)).threads.links[message] == Link {
+    parent: if chosen is :replies_to(parent) { parent } else { none },
+    reason: :corrected,
+  }
 }

@@ -34,3 +34,33 @@ test "a correction does nothing to another log" {
     .corrections(prints_of(lines.map(line => line.replace("2019", "2020"))))
     .is_empty()
 }
+
+type Few = Int where 0 <= it < 4
+
+test "corrections passed on by file mean the same in a longer copy, however often its lines repeat" (
+  said: List<(Few, Few?)>,
+  added: Few,
+) {
+  log = said.map(((words, _)) => "2019-03-04 21:0{words % 2} <ana> ok {words}")
+  prints = prints_of(log)
+  var notebook = Notebook { replies_to: Map() }, expected = Map<Int, Correction>()
+  for message, (_, chosen) in said {
+    back = chosen else continue
+    is_reply = 0 < back <= message
+    correction: Correction = if is_reply {
+      :replies_to(message - back)
+    } else {
+      :starts_conversation
+    }
+
+    notebook.write(prints.of_message[message], Entry.of(correction, prints))
+    expected[added + message] = if is_reply {
+      :replies_to(added + message - back)
+    } else {
+      :starts_conversation
+    }
+  }
+
+  longer = List.filled(added, Text("2019-03-03 21:00 <ana> ok 0")) + log + log
+  expect from_file(notebook.file_about(prints))?.corrections(prints_of(longer)) == expected
+}

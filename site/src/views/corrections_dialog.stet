@@ -1,6 +1,5 @@
 // Lists this log's corrections, and passes them to and from other members as a file.
 import icons { Icon }
-import json
 import uploads
 import widgets/dialog
 import ../rules/notebook { Notebook }
@@ -18,7 +17,7 @@ pub fn begin() { (@is_open, @report) = (true, "") }
 
 // Returns false, and does nothing, if the text isn't a file of corrections.
 pub fn take_in(text: Str) -> Bool {
-  theirs = json.try_decode<Notebook>(text) else return false
+  theirs = notebook.from_file(text) else return false
   @report = describe(theirs, library.notebook)
   @is_open = true
   library.take_in(theirs)
@@ -52,7 +51,7 @@ action read_file(file: File) {
 }
 
 fn save_file() {
-  text = json.encode(library.notebook.about(library.fingerprints))
+  text = library.notebook.file_about(library.fingerprints)
   Files.download(Files.from_bytes("corrections.json", "application/json", text))
 }
 

@@ -1,3 +1,4 @@
+import json
 import test_tabs { becomes_true, css, wait }
 import ../helpers { club, edit_link, open_with, relink, zoom }
 
