@@ -1,7 +1,9 @@
 // Names each message in a way that holds in another copy of the log. Members' browsers and files
 // have these names in them, so a change to how they're spelled would lose their corrections.
 import fnv
-import ../log/message { Message }
+import time
+import ../log/message { Message, Seconds, day }
+import ../log/stamps
 
 pub type Fingerprints {
   pub readonly of_message: List<Text>,
@@ -43,6 +45,27 @@ pub fn Fingerprints.new(messages: [Message]) -> Fingerprints {
   }
 
   Fingerprints { of_message, message_with }
+}
+
+// A copy that stops on 3/12/19 reads 3/4/19 as April, and one that goes on to 3/25/19 reads it as
+// March. This is the fingerprint as this copy spells it, if it's of one of these messages.
+pub fn Fingerprints.respell(self, fingerprint: Str, messages: [Message]) -> Text {
+  claim result == fingerprint or (@message_with.has(result) and not @message_with.has(fingerprint))
+
+  if @message_with.has(fingerprint) { return fingerprint }
+  swapped = with_day_and_month_swapped(fingerprint) else return fingerprint
+  message = @message_with.get(swapped) else return fingerprint
+
+  // Unless the date is part of the text that was hashed, it's the same words on another day.
+  if stamps.read_stamp(messages[message].source)?.date is none { fingerprint } else { swapped }
+}
+
+fn with_day_and_month_swapped(fingerprint: Str) -> Text? {
+  (start, some(rest)) = fingerprint.cut('-') else return none
+  at = try Seconds.of(try start.to_int())
+  date = time.date(try Moment.checked_from_ms(at * 1000))
+  swapped = try time.Date.of(date.year, date.day, date.month)
+  "{swapped.day_number() * day + at % day}-{rest}"
 }
 
 // A message's time and a hash of its text. The same line can be sent twice in a minute, so repeats

@@ -1,6 +1,7 @@
 // Members' corrections, in a form that outlasts one copy of the log. Next month's copy will be
 // longer and may start later, so a message is known here by a fingerprint and not by its number.
 import json { Json }
+import ../log/message { Message }
 import ./archive { Archive, Chat }
 import ./fingerprints { Fingerprints }
 import ./links { Correction, Link }
@@ -98,6 +99,42 @@ pub fn Notebook.take_in(edit self, other: Notebook) {
   for fingerprint, parent in other.replies_to {
     if not @replies_to.has(fingerprint) { @replies_to[fingerprint] = parent }
   }
+}
+
+// The same corrections, in this copy's spelling. If a message has one in each spelling, the one
+// that was made to this copy stands.
+pub fn Notebook.respelled(self, prints: Fingerprints, messages: [Message]) -> Notebook {
+  // None is lost, and none is made up.
+  claim every fingerprint, _ in result.replies_to {
+    any written, _ in @replies_to { prints.respell(written, messages) == fingerprint }
+  }
+
+  claim every fingerprint, _ in @replies_to {
+    result.replies_to.has(prints.respell(fingerprint, messages))
+  }
+
+  // One that's about this copy, and names a message in it or none, is left just as it was.
+  claim every fingerprint, parent in @replies_to {
+    if prints.message_with.has(fingerprint) and prints.message_with.has(parent else fingerprint) {
+      result.entry(fingerprint) == :written(parent)
+    }
+  }
+
+  var replies_to = Map<Text, Text?>()
+  for fingerprint, parent in @replies_to {
+    invariant every written, _ in @replies_to {
+      _rest.has(written)
+        or replies_to.has(prints.respell(written, messages))
+        or _rest.has(prints.respell(written, messages))
+    }
+
+    here = prints.respell(fingerprint, messages)
+    if here == fingerprint or not @replies_to.has(here) {
+      replies_to[here] = parent.map(it => prints.respell(it, messages))
+    }
+  }
+
+  Notebook { replies_to }
 }
 
 // Just the part that's about one log.

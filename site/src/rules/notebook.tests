@@ -64,3 +64,32 @@ test "corrections passed on by file mean the same in a longer copy, however ofte
   longer = List.filled(added, Text("2019-03-03 21:00 <ana> ok 0")) + log + log
   expect from_file(notebook.file_about(prints))?.corrections(prints_of(longer)) == expected
 }
+
+// The corrections that one log gets, after its second message was linked to its first in another.
+fn carried_over(from: Str, to: Str) -> List<(Int, Correction)> {
+  there = Fingerprints(reader.read_log(from).messages)
+  var notebook = Notebook { replies_to: Map() }
+  notebook.write(there.of_message[1], Entry.of(some(:replies_to(0)), there))
+
+  messages = reader.read_log(to).messages
+  here = Fingerprints(messages)
+  notebook.respelled(here, messages).corrections(here).map((message, it) => (message, it))
+}
+
+test "a correction holds when only the longer copy shows that the month comes first" {
+  short = "3/4/19, 9:00 PM - Ana: why?\n3/5/19, 9:00 PM - Bo: because"
+  long = "{short}\n3/25/19, 9:00 PM - Cy: hola"
+  expect carried_over(short, long) == [(1, :replies_to(0))]
+  expect carried_over(long, short) == [(1, :replies_to(0))]
+}
+
+test "a correction for 4 March does nothing to the same lines on 3 April" {
+  said = "[21:00] <ana> hola\n[21:01] <bo> hola"
+  expect carried_over("--- 2019-03-04 ---\n{said}", "--- 2019-04-03 ---\n{said}").is_empty()
+}
+
+test "any fingerprint in a file can be respelled" (at: Int, rest: Text) {
+  messages = reader.read_log(lines.join("\n")).messages
+  fingerprint = "{each(at, 0, 1 << 40, 253_402_300_800)}-x{rest}"
+  expect Fingerprints(messages).respell(fingerprint, messages) == fingerprint
+}

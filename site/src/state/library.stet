@@ -14,8 +14,8 @@ pub var logs_shown = 0
 
 live saved = storage.slot("untangle.corrections", Notebook { replies_to: Map() }, area: :unsent)
 
-pub live notebook = @saved.value
 pub live fingerprints = Frozen.of(Fingerprints(@chat.messages))
+pub live notebook = @saved.value.respelled(@fingerprints, @chat.messages)
 pub live corrections = @notebook.corrections(@fingerprints)
 pub live archive = Frozen.of(Archive(@chat, @corrections))
 pub live index = Frozen.of(Index(@chat.messages))
@@ -26,6 +26,16 @@ pub fn show(take chat: Chat, name: Text?) {
   @logs_shown += 1
 }
 
-pub fn write(fingerprint: Text, entry: Entry) { @saved.change(it => it.write(fingerprint, entry)) }
+pub fn write(fingerprint: Text, entry: Entry) { change(it => it.write(fingerprint, entry)) }
 
-pub fn take_in(other: Notebook) { @saved.change(it => it.take_in(other)) }
+// Takes a notebook that's been respelled for the open log.
+pub fn take_in(other: Notebook) { change(it => it.take_in(other)) }
+
+// What's saved is respelled first, or a removed correction would live on in its other spelling.
+fn change(make_change: pure fn(edit Notebook)) {
+  (prints, open_chat) = (@fingerprints, @chat)
+  @saved.change(it => {
+    it = it.respelled(prints, open_chat.messages)
+    make_change(edit it)
+  })
+}

@@ -17,7 +17,8 @@ pub fn begin() { (@is_open, @report) = (true, "") }
 
 // Returns false, and does nothing, if the text isn't a file of corrections.
 pub fn take_in(text: Str) -> Bool {
-  theirs = notebook.from_file(text) else return false
+  as_written = notebook.from_file(text) else return false
+  theirs = as_written.respelled(library.fingerprints, library.chat.messages)
   @report = describe(theirs, library.notebook)
   @is_open = true
   library.take_in(theirs)

@@ -75,3 +75,28 @@ test "the saved file has this log's corrections, and none that were made to anot
   passed_on = json.decode<Notebook>(tab.downloads()[0].body).replies_to
   expect passed_on.size == 1 and not passed_on.has("another-log")
 }
+
+test "corrections stay, and can be removed, once a longer copy shows that the month comes first" {
+  set_time_limit(120s)
+  short: List<Text> = ["3/4/19, 9:00 PM - Ana: any cables?", "3/5/19, 9:00 PM - Bo: in the drawer"]
+  tab = open_with(short)
+  zoom(tab, "Lines")
+  relink(tab, "drawer", "cables")
+  tab.click("Corrections")
+  tab.click("Save to a file")
+  wait(1s)
+  tab.add_file("corrections.json", "application/json", tab.downloads()[0].body)
+  tab.click("Close")
+
+  tab.paste(css("#strip"), (short + ["3/25/19, 9:00 PM - Cy: hola"]).join("\n"))
+  tab.click("Untangle")
+  helpers.settle(tab)
+  tab.click("Corrections")
+  expect tab.texts(css("dialog li small")) == ["5 Mar 2019, 21:00 · replies to Ana: any cables?"]
+  tab.click("Remove")
+  expect tab.count(css("dialog li")) == 0
+
+  tab.type("Add from a file", "corrections.json")
+  expect becomes_true(5s, () => tab.is_visible("Added 1 correction."))
+  expect tab.texts(css("dialog li small")) == ["5 Mar 2019, 21:00 · replies to Ana: any cables?"]
+}
