@@ -16,7 +16,8 @@ type Reader {
   day_number: Int = 0,
   time_of_day: Int = 0,
   is_in_message: Bool = false,
-  blank_lines: Text = "",  // These join the message only if more of it follows them.
+  is_stamp_set_off: Bool = false,  // Whether that message's stamp has brackets or a dash.
+  blank_lines: Text = "",          // These join the message only if more of it follows them.
 }
 
 const last_day = 2_932_896  // 31 December 9999.
@@ -35,19 +36,27 @@ const comings_and_goings: [Str; 8] = [
 ]
 
 pub fn read_log(log: Str) -> Reading {
-  lines = log.lines()
+  lines = lines_of(log)
   found = lines.map(stamps.read_stamp)
   var reader = Reader { habits: habits_of(found) }
   for i, line in lines { reader.read_line(line, found[i]) }
   reader.reading
 }
 
+// Files that were joined end to end have byte order marks in the middle, which would hide a stamp.
+fn lines_of(log: Str) -> List<Str> { log.lines().map(line => line.trim_prefix("\u{feff}")) }
+
 fn habits_of(found: [Stamp?]) -> Habits {
-  dates = found.filter_map(stamp => (try stamp).date)
-  Habits {
-    has_dated_lines: 2 * dates.size >= max(1, found.count(stamp => stamp is not none)),
-    is_month_first: dates.any(date => date.needs_month_first()),
+  // Only lines that someone speaks in have a say, since any line may begin with a date or a time.
+  var dated = 0, undated = 0, is_month_first = false
+  for line in found {
+    stamp = line else continue
+    if stamp.date is some(date) and date.needs_month_first() { is_month_first = true }
+    if read_speech(stamp.rest) is none { continue }
+    if stamp.date is none { undated += 1 } else { dated += 1 }
   }
+
+  Habits { has_dated_lines: dated >= max(1, undated), is_month_first }
 }
 
 fn Reader.read_line(edit self, line: Str, found: Stamp?) {
@@ -59,6 +68,7 @@ fn Reader.read_line(edit self, line: Str, found: Stamp?) {
     at = @day_number * day + @time_of_day
     @reading.messages.push(Message { at, author: speech.author, body: speech.body, source: line })
     @is_in_message = true
+    @is_stamp_set_off = stamp.is_bracketed or stamp.has_dash
   } else if session_lines.any(start => line.starts_with(start)) {
     if stamps.find_named_date(line) is some(date) { @start_day(date) }
     @skip()
@@ -75,10 +85,15 @@ fn Reader.read_line(edit self, line: Str, found: Stamp?) {
   @blank_lines = ""
 }
 
-// A message can have a line such as "10:30 suits me", and that mustn't be mistaken for a stamp.
+// A message can have a line such as "10:30 suits me", and that mustn't be mistaken for a stamp. Nor
+// must "5/3/19 10:30 at the club", if the message's own stamp shows that a notice wouldn't be so
+// bare.
 fn Reader.believes(self, stamp: Stamp) -> Bool {
-  if stamp.date is not none { return true }
-  if @habits.has_dated_lines { return false }
+  if stamp.date is none and @habits.has_dated_lines { return false }
+  if stamp.date is not none and (stamp.has_dash or not (@is_in_message and @is_stamp_set_off)) {
+    return true
+  }
+
   stamp.is_bracketed
     or read_speech(stamp.rest) is not none
     or notice_marks.has(stamp.rest.get(0) else ' ')

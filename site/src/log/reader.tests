@@ -58,6 +58,19 @@ test "a message runs on over lines that only look like stamps" {
     == ["1970-01-01T21:15:00Z ana|when?\n10:30 suits me"]
 }
 
+test "a line that begins with a date and a time doesn't cut its message short" {
+  first = "4/3/19, 21:15 - Ana: the plan\n5/3/19 10:30 at the club\nbring cables"
+  reading = read_log("{first}\n4/3/19, 21:16 - Bo left")
+  expect reading.messages.map(it => it.source) == [first] and reading.skipped_lines == 1
+  expect summary("[21:15] <ana> plan\n5/3/19 10:30 at the club")
+    == ["1970-01-01T21:15:00Z ana|plan\n5/3/19 10:30 at the club"]
+}
+
+test "the first message of a file that was joined on isn't taken for more of the one before" {
+  expect summary("\u{feff}[21:15] <ana> a\r\n\u{feff}[21:16] <bo> b")
+    == ["1970-01-01T21:15:00Z ana|a", "1970-01-01T21:16:00Z bo|b"]
+}
+
 test "a message on a date that doesn't exist is kept, on the day before it in the log" {
   expect summary("2019-02-28 10:00 ana: a\n2019-02-30 11:00 bo: b")[1]
     == "2019-02-28T11:00:00Z bo|b"

@@ -1,0 +1,127 @@
+// Writes logs as each chat program would, and expects to read back just what was said.
+import ./decoding
+import ./message { Message, day, hour, minute }
+import ./reader
+
+table Form  | start: Str                                     | notice: Str                                 | is_dated: Bool {
+  bracketed | "[2019-03-DD HH:MM] <NAME> "                   | "[2019-03-DD HH:MM] *** NAME has joined"    | true
+  ranked    | "2019-03-DD HH:MM:00 <@NAME> "                 | "2019-03-DD HH:MM:00 -!- NAME has quit"     | true
+  iso       | "2019-03-DDTHH:MM:00.000Z NAME: "              | "2019-03-DDTHH:MM:00.000Z NAME has joined"  | true
+  tabbed    | "2019-03-DD HH:MM:00\tNAME\t"                  | "2019-03-DD HH:MM:00\t-->\tNAME has joined" | true
+  android   | "DD/3/19, HH:MM - NAME: "                      | "DD/3/19, HH:MM - NAME joined"              | true
+  american  | "3/DD/19, hh:MM XM - NAME: "                   | "3/DD/19, hh:MM XM - NAME left"             | true
+  iphone    | "\u{200e}[DD/3/19, hh:MM:00\u{202f}XM] NAME: " | "[DD/3/19, hh:MM:00 XM] NAME left"          | true
+  mirc      | "[HH:MM] <NAME> "                              | "[HH:MM] * NAME has joined #club"           | false
+  irssi     | "HH:MM < NAME> "                               | "HH:MM -!- NAME has quit"                   | false
+  pidgin    | "(HH:MM:00) NAME: "                            | "(HH:MM:00) NAME entered the room."         | false
+}
+
+table Person | called: Str {
+  ana        | "ana"
+  yoan       | "Yoan_88"
+  chino      | "El Ñato"
+}
+
+// The lines that a message may go on with.
+type More =
+  | words(Text)
+  | after_a_gap(Text)
+  | quotation(Text)
+  | starts_with_a_time
+  | starts_with_a_date
+
+data Said {
+  who: Person,
+  at_minute: u16,
+  words: Text,
+  more: List<More>,
+  has_notice_first: Bool,
+  is_new_file: Bool,  // Files that were joined end to end keep their byte order marks.
+}
+
+// The dates are from 13 March 2019 on, so that each shows whether the month comes first.
+fn time_of(said: Said) -> Int { 17_968 * day + Int(said.at_minute) * minute % (15 * day) }
+
+fn fill_in(pattern: Str, said: Said) -> Text {
+  at = time_of(said)
+  hours = at % day / hour
+  pattern
+    .replace("XM", if hours < 12 { "AM" } else { "PM" })
+    .replace("DD", "{13 + at / day - 17_968}")
+    .replace("HH", hours.zero_pad(2))
+    .replace("hh", "{(hours + 11) % 12 + 1}")
+    .replace("MM", (at % hour / minute).zero_pad(2))
+    .replace("NAME", said.who.called)
+}
+
+fn on_one_line(words: Str) -> Text { "y {words.replace("\n", " ").replace("\r", " ")} " }
+
+fn body_of(said: Said, form: Form) -> Text {
+  lines = said.more.map(more => match more {
+    :words(words) => "\n{on_one_line(words)}"
+    :after_a_gap(words) => "\n\n \t\n  {on_one_line(words)}"
+    :quotation(words) => "\n> [21:15] <bo> {on_one_line(words)}"
+    :starts_with_a_time => "\n10:30 me viene bien"
+
+    // Where stamps are bare, this can't be told from a notice.
+    :starts_with_a_date if form is :ranked | :iso | :tabbed | :irssi => ""
+    :starts_with_a_date => "\n20/3/19 10:30 en el club"
+  })
+
+  on_one_line(said.words) + lines.join("")
+}
+
+fn write_log(chat: [Said], form: Form) -> Text {
+  var log = ""
+  for said in chat {
+    if said.is_new_file { log.add("\n\u{feff}") }
+    if not form.is_dated { log.add(fill_in("--- Day changed Wed Mar DD 2019\n", said)) }
+    if said.has_notice_first { log.add("{fill_in(form.notice, said)}\n") }
+    log.add("{fill_in(form.start, said)}{body_of(said, form)}\n")
+  }
+
+  log
+}
+
+fn expect_read_back(log: Str, chat: [Said], form: Form) {
+  reading = reader.read_log(log)
+  expect reading.messages == chat.map(said => Message {
+    at: time_of(said),
+    author: said.who.called,
+    body: body_of(said, form),
+    source: fill_in(form.start, said) + body_of(said, form),
+  })
+
+  expect reading.skipped_lines
+    == chat.sum(said => Int(said.has_notice_first) + Int(not form.is_dated))
+}
+
+test "every form of log is read back word for word and in order, with LF, CR LF or both" (
+  chat: List<Said>,
+  has_cr: List<Bool>,
+) {
+  for form in Form.all {
+    log = write_log(chat, form)
+    expect_read_back(log, chat, form)
+    expect_read_back(log.replace("\n", "\r\n"), chat, form)
+
+    var mixed = ""
+    for i, line in log.split('\n').list() {
+      if i > 0 {
+        mixed.add(if has_cr.get(i) == true { "\r\n" } else { "\n" })
+      }
+
+      mixed.add(line)
+    }
+
+    expect_read_back(mixed, chat, form)
+  }
+}
+
+test "a log is read back from UTF-8 or UTF-16" (chat: List<Said>, form: Form) {
+  log = "\u{feff}" + write_log(chat, form).replace("\n", "\r\n")
+  var utf16 = List<u8>()
+  for unit in log.to_utf16() { utf16.put_le16(unit) }
+  expect_read_back(decoding.decode(log.bytes), chat, form)
+  expect_read_back(decoding.decode(utf16), chat, form)
+}
