@@ -3,7 +3,13 @@ import ./message { Message, day, minute }
 import ./stamps { Stamp, WrittenDate }
 
 // Skipped lines are those that are in no message, such as "Ana has joined". Blank ones don't count.
-pub data Reading { messages: List<Message> = [], skipped_lines: Int = 0 }
+pub data Reading {
+  messages: List<Message> = [],
+  skipped_lines: Int = 0,
+  spans: ProofOnly<List<Span>> = proof_only([]),  // For each message, the lines that it came from.
+}
+
+pub data Span { from: Int, to: Int }
 
 pub data Speech { author: Str, body: Str }
 
@@ -36,15 +42,31 @@ const comings_and_goings: [Str; 8] = [
 ]
 
 pub fn read_log(log: Str) -> Reading {
-  lines = lines_of(log)
+  spec own_lines = log.lines().map(line => line.trim_prefix("\u{feff}"))
+  claim keeps_wording_and_order(result, own_lines, own_lines.size)
+  claim counts_what_it_leaves_out(result, own_lines, own_lines.size)
+  claim starts_where_someone_speaks(
+    result,
+    own_lines,
+    own_lines.map(stamps.read_stamp),
+    own_lines.size,
+    habits_of(own_lines.map(stamps.read_stamp)),
+  )
+  claim cuts_nothing_short(result, own_lines, own_lines.map(stamps.read_stamp), own_lines.size)
+
+  // Where files were joined end to end, a byte order mark would hide a stamp.
+  lines = log.lines().map(line => line.trim_prefix("\u{feff}"))
   found = lines.map(stamps.read_stamp)
-  var reader = Reader { habits: habits_of(found) }
-  for i, line in lines { reader.read_line(line, found[i]) }
+  habits = habits_of(found)
+  var reader = Reader { habits }
+  for i in 0..lines.size {
+    invariant reader.has_read(lines, found, i) and reader.habits == habits
+
+    reader.read_line(lines, found, i)
+  }
+
   reader.reading
 }
-
-// Files that were joined end to end have byte order marks in the middle, which would hide a stamp.
-fn lines_of(log: Str) -> List<Str> { log.lines().map(line => line.trim_prefix("\u{feff}")) }
 
 fn habits_of(found: [Stamp?]) -> Habits {
   // Only lines that someone speaks in have a say, since any line may begin with a date or a time.
@@ -59,14 +81,24 @@ fn habits_of(found: [Stamp?]) -> Habits {
   Habits { has_dated_lines: dated >= max(1, undated), is_month_first }
 }
 
-fn Reader.read_line(edit self, line: Str, found: Stamp?) {
+fn Reader.read_line(edit self, lines: [Str], found: [Stamp?], number: Int) {
+  proved require 0 <= number < lines.size == found.size and @has_read(lines, found, number)
+  claim @habits == old @habits
+  claim keeps_wording_and_order(@reading, lines, number + 1)
+  claim counts_what_it_leaves_out(@reading, lines, number + 1)
+  claim starts_where_someone_speaks(@reading, lines, found, number + 1, @habits)
+  claim cuts_nothing_short(@reading, lines, found, number + 1)
+  claim @knows_its_place(lines, number + 1)
+
+  line = lines[number]
   if line.is_blank() { return @blank_lines.add("\n{line}") }
 
-  if found is some(stamp) and @believes(stamp) {
+  if found[number] is some(stamp) and @believes(stamp) {
     @set_clock(stamp)
     speech = read_speech(stamp.rest) else return @skip()
     at = @day_number * day + @time_of_day
     @reading.messages.push(Message { at, author: speech.author, body: speech.body, source: line })
+    @reading.spans = proof_only(@reading.spans + [Span { from: number, to: number + 1 }])
     @is_in_message = true
     @is_stamp_set_off = stamp.is_bracketed or stamp.has_dash
   } else if session_lines.any(start => line.starts_with(start)) {
@@ -78,6 +110,13 @@ fn Reader.read_line(edit self, line: Str, found: Stamp?) {
   } else if @is_in_message and edit @reading.messages.last() is some(last) {
     last.body.add("{@blank_lines}\n{line}")
     last.source.add("{@blank_lines}\n{line}")
+    spec latest = @reading.spans.size - 1
+    @reading.spans = proof_only(
+      @reading.spans.with_item_at(latest, Span {
+        from: @reading.spans[latest].from,
+        to: number + 1,
+      })
+    )
   } else {
     @skip()
   }
@@ -148,4 +187,75 @@ fn spoken(name: Str, body: Str) -> Speech? {
   is_notice = author.cut(' ').0.trim_chars(notice_marks).is_empty()
   if is_notice or author.size > longest_name { return none }
   Speech { author, body: body.trim_start() }
+}
+
+// Each message's text is a run of the log's lines, unchanged. The runs come in the log's order, and
+// never overlap. Here and below, only the lines before `end` have been read.
+spec fn keeps_wording_and_order(reading: Reading, lines: [Str], end: Int) -> Bool {
+  reading.spans.size == reading.messages.size
+    and (every i, span in reading.spans {
+      0 <= span.from < span.to <= end <= lines.size
+        and reading.messages[i].source == lines[span.from..span.to].join("\n")
+    })
+    and every i in 1..reading.spans.size { reading.spans[i - 1].to <= reading.spans[i].from }
+}
+
+// Every line that isn't blank is either in a message or in the count that members are shown.
+spec fn counts_what_it_leaves_out(reading: Reading, lines: [Str], end: Int) -> Bool {
+  reading.skipped_lines + reading.spans.sum(span => written_between(lines, span.from, span.to))
+    == written_between(lines, 0, end)
+}
+
+spec fn written_between(lines: [Str], from: Int, to: Int) -> Int {
+  if 0 <= from <= to <= lines.size { lines[from..to].count(line => not line.is_blank()) } else { 0 }
+}
+
+// A message starts at each line that has a stamp and a speaker, and nowhere else. In a log whose
+// lines are dated, the stamp needs a date too.
+spec fn starts_where_someone_speaks(
+  reading: Reading,
+  lines: [Str],
+  found: [Stamp?],
+  end: Int,
+  habits: Habits,
+) -> Bool {
+  every i in 0..min(end, min(lines.size, found.size)) {
+    (any span in reading.spans { span.from == i })
+      == (not lines[i].is_blank()
+        and found[i] is some(stamp)
+        and read_speech(stamp.rest) is not none
+        and (stamp.date is not none or not habits.has_dated_lines))
+  }
+}
+
+// A message goes on until a line that has a stamp, or that starts a session or a day.
+spec fn cuts_nothing_short(reading: Reading, lines: [Str], found: [Stamp?], end: Int) -> Bool {
+  every span in reading.spans {
+    every next in max(span.to, 0)..min(end, min(lines.size, found.size)) {
+      if not lines[next].is_blank() and written_between(lines, span.to, next) == 0 {
+        found[next] is not none
+          or session_lines.any(start => lines[next].starts_with(start))
+          or stamps.read_date_line(lines[next]) is not none
+      }
+    }
+  }
+}
+
+spec fn Reader.has_read(self, lines: [Str], found: [Stamp?], end: Int) -> Bool {
+  keeps_wording_and_order(@reading, lines, end)
+    and counts_what_it_leaves_out(@reading, lines, end)
+    and starts_where_someone_speaks(@reading, lines, found, end, @habits)
+    and cuts_nothing_short(@reading, lines, found, end)
+    and @knows_its_place(lines, end)
+}
+
+// Only the last message can still be open, and then just blank lines have come since.
+spec fn Reader.knows_its_place(self, lines: [Str], end: Int) -> Bool {
+  (every i, span in @reading.spans {
+    (written_between(lines, span.to, end) == 0) == (@is_in_message and i == @reading.spans.size - 1)
+  })
+    and if @is_in_message {
+      @reading.spans.last() is some(span)
+        and lines[span.from..end].join("\n") == lines[span.from..span.to].join("\n") + @blank_lines
+    }
 }

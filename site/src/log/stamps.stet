@@ -8,7 +8,13 @@ import ./message { hour, minute }
 pub data WrittenDate { first: Int, second: Int, third: Int }
 
 // The start of a line, and then what follows it.
-pub data Stamp { date: WrittenDate?, time_of_day: Int, is_bracketed: Bool, has_dash: Bool, rest: Str }
+pub data Stamp {
+  date: WrittenDate?,
+  time_of_day: Int,
+  is_bracketed: Bool,
+  has_dash: Bool,
+  rest: Str,
+}
 
 const digits = ascii_set("0123456789")
 const zone_marks = ascii_set("0123456789:.+-Z")
@@ -33,7 +39,13 @@ pub fn read_stamp(line: Str) -> Stamp? {
   if is_bracketed and not (scanner.eat("]") or scanner.eat(")")) { return none }
 
   rest = line.last_bytes(scanner.remaining()).trim_start()
-  Stamp { date, time_of_day, is_bracketed, has_dash: rest.starts_with("- "), rest: rest.trim_prefix("- ") }
+  Stamp {
+    date,
+    time_of_day,
+    is_bracketed,
+    has_dash: rest.starts_with("- "),
+    rest: rest.trim_prefix("- "),
+  }
 }
 
 // Reads a line that's only a date, such as "--- 2019-03-04 ---".
