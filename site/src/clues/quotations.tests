@@ -1,3 +1,5 @@
+import ../log/reader
+
 const earlier = """
   [2019-03-04 21:00] <ana> ¿Alguien tiene un módem viejo para el club?
   [2019-03-04 21:01] <bo> the red cable is loose
