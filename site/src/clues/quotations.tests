@@ -59,6 +59,24 @@ test "quoting what was already quoted leads to its author" {
   expect find_all(reader.read_log(log).messages)[4..] == [1, 1]
 }
 
+// What the last of some more messages quotes.
+fn quoted_after(more: [Str]) -> Int? {
+  lines = more.map(line => "[2019-03-04 22:00] {line}")
+  find_all(reader.read_log("{earlier}\n{lines.join("\n")}").messages)[3 + more.size]
+}
+
+test "a message can be quoted together with a quotation that's in it" {
+  reply = "<ed> no, «cable is loose» is wrong"
+  expect quoted_after([reply, "<fe> > no, «cable is loose» is wrong"]) == 4
+  expect quoted_after([reply, "<fe> > [22:00] {reply}\nwhy?"]) == 4
+}
+
+test "a reply that ran straight on from a quoted line can be quoted in its turn" {
+  reply = "<ed> > the red cable is loose so push it in"
+  expect quoted_after([reply, "<fe> > so push it in"]) == 4
+  expect quoted_after([reply, "<fe> > cable is loose"]) == 1
+}
+
 test "only an earlier message is ever quoted" (said: List<(u8, Text)>) {
   forms = ["one two three", "> one two three", "«one two three»", "<a> ", ">", "\""]
   messages = said.map(((pick, text)) => {

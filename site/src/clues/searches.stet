@@ -26,6 +26,8 @@ pub data Search {
 }
 
 // The likeliest comes first.
+pub fn of_message(body: Str) -> List<Search> { passages.quoted_in(body).flat_map(of_passage) }
+
 pub fn of_passage(passage: Passage) -> List<Search> {
   quoted = quoted_words(passage.text)
   if passage.is_line { return by_name(passage.text) + of_line(quoted, :anyone) }
