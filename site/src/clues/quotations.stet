@@ -1,19 +1,24 @@
 // Finds the earlier message that a message quotes.
-import ../log/message { Message, day, minute }
+import ../log/message { Message }
+import ./memory { Memory }
 import ./passages
-import ./searches { Place, Search }
+import ./searches { Search }
 import ./words
-
-// A message's words, with a space on each side of each. `own` leaves out what it quotes.
-data Said { all: Text, own: Text }
-
-// What has been said so far.
-type Memory { said: List<Said> = [], messages_with: Map<Text, List<Int>> = Map() }
 
 // For each message, the latest earlier one that has the words it quotes.
 pub fn find_all(messages: [Message]) -> List<Int?> {
-  var memory = Memory {}, found = List<Int?>()
-  for message in messages {
+  claim result.size == messages.size
+  claim every quoting, found in result {
+    is_outcome(found, searches.of_message(messages[quoting].body), messages, quoting)
+  }
+
+  var memory = Memory(), found = List<Int?>()
+  for number, message in messages {
+    invariant found.size == number and memory.size() == number and memory.is_true_to(messages)
+    invariant every quoting, source in found {
+      is_outcome(source, searches.of_message(messages[quoting].body), messages, quoting)
+    }
+
     found.push(memory.first_found(searches.of_message(message.body), messages))
     memory.remember(memory.words_of(message.body, messages))
   }
@@ -21,77 +26,54 @@ pub fn find_all(messages: [Message]) -> List<Int?> {
   found
 }
 
-fn spaced(said: [Text]) -> Text { " {said.join(" ")} " }
-
-fn Memory.words_of(self, body: Str, messages: [Message]) -> Said {
-  all = spaced(words.split(body))
-  quoted = passages.quoted_in(body)
-  if quoted.is_empty() { return Said { all, own: all } }
-
-  var own = spaced(words.split(passages.without_quoted_lines(body)))
-  for passage in quoted {
-    if not passage.is_line and @first_found(searches.of_passage(passage), messages) is not none {
-      own = own.replace(spaced(words.split(passage.text)), " | ")
+// A link comes from the first search that finds anything, and there's none only if they all fail.
+pub spec fn is_outcome(found: Int?, wanted: [Search], messages: [Message], quoting: Int) -> Bool {
+  match found {
+    none => every search in wanted { finds_nothing(search, messages, quoting) }
+    some(source) => any used, search in wanted {
+      is_source(source, search, messages, quoting)
+        and every sooner in 0..used { finds_nothing(wanted[sooner], messages, quoting) }
     }
   }
-
-  Said { all, own }
 }
 
-fn Memory.remember(edit self, take said: Said) {
-  for word in said.all.split(' ') {
-    edit holders = @messages_with.get_or_insert(word, [])
-    if holders.last() != @said.size { holders.push(@said.size) }
-  }
-
-  @said.push(said)
+pub spec fn finds_nothing(search: Search, messages: [Message], quoting: Int) -> Bool {
+  every earlier in 0..quoting { not fits(earlier, search, messages, quoting) }
 }
 
-fn Memory.first_found(self, wanted: [Search], messages: [Message]) -> Int? {
-  for search in wanted {
-    if @latest(search, messages) is some(source) { return source }
-  }
-
-  none
-}
-
-// Whoever quotes some words means their author, and not someone who quoted them since. A message
-// that has them only with a quotation of its own is meant if nobody else said them.
-fn Memory.latest(self, search: Search, messages: [Message]) -> Int? {
-  rarest = try search.words.min_by(word => @messages_with.get(word)?.size else 0)
-  holders = try @messages_with.get(rarest)
-  phrase = spaced(search.words)
-  var quoter: Int? = none
-  for _, earlier in reverse holders {
-    said = @said[earlier]
-    if not said.all.contains(phrase) { continue }
-    is_own = is_placed(phrase, search.place, said.own)
-    if not is_own and (quoter is not none or not is_placed(phrase, search.place, said.all)) {
-      continue
+// The source is earlier, and has the words. A later one is passed over only if it has a quotation
+// in it, since the words may not be its own.
+pub spec fn is_source(source: Int, search: Search, messages: [Message], quoting: Int) -> Bool {
+  0 <= source < quoting < messages.size
+    and all_words(messages[source]).contains(phrase_of(search))
+    and is_allowed(messages[source], search, messages[quoting])
+    and every later in source + 1..quoting {
+      if fits(later, search, messages, quoting) {
+        passages.quoted_in(messages[later].body).size > 0
+      }
     }
-
-    if not could_be_meant(messages[earlier], search, messages[@said.size]) { continue }
-    if is_own { return earlier }
-    quoter = earlier
-  }
-
-  quoter
 }
 
-fn is_placed(phrase: Str, place: Place, said: Str) -> Bool {
-  match place {
-    :anywhere => said.contains(phrase)
-    :at_end => said.ends_with(phrase)
-    :alone => said == phrase
-  }
+pub spec fn fits(earlier: Int, search: Search, messages: [Message], quoting: Int) -> Bool {
+  0 <= earlier < quoting < messages.size
+    and has_in_place(all_words(messages[earlier]), search)
+    and is_allowed(messages[earlier], search, messages[quoting])
 }
 
-fn could_be_meant(earlier: Message, search: Search, quoting: Message) -> Bool {
-  if search.is_recent and quoting.at - earlier.at > day { return false }
-  match search.speaker {
-    :anyone => true
-    :called(name) => words.call_name(earlier.author) == name
-    :stamped(author, minute_of_day) =>
-      earlier.author == author and earlier.at % day / minute == minute_of_day
-  }
+pub spec fn all_words(message: Message) -> [u8] { " " + words.split(message.body).join(" ") + " " }
+
+pub spec fn phrase_of(search: Search) -> [u8] { " " + search.words.join(" ") + " " }
+
+pub spec fn has_in_place(said: [u8], search: Search) -> Bool {
+  said.contains(phrase_of(search))
+    and (search.place != :at_end or said.ends_with(phrase_of(search)))
+    and (search.place != :alone or said == phrase_of(search))
+}
+
+pub spec fn is_allowed(earlier: Message, search: Search, quoting: Message) -> Bool {
+  (not search.is_recent or quoting.at <= earlier.at + 24 * 60 * 60)
+    and (if search.speaker is :called(name) { words.call_name(earlier.author) == name })
+    and if search.speaker is :stamped(author, minute_of_day) {
+      earlier.author == author and earlier.at / 60 % (24 * 60) == minute_of_day
+    }
 }

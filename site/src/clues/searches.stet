@@ -33,11 +33,13 @@ pub fn of_passage(passage: Passage) -> List<Search> {
   if passage.is_line { return by_name(passage.text) + of_line(quoted, :anyone) }
   if quoted.is_empty() { return [] }
 
-  [Search {
-    place: if quoted.size < fewest_marked_words { :alone } else { :anywhere },
-    is_recent: quoted.size < fewest_timeless_words,
-    words: quoted,
-  }]
+  [
+    Search {
+      place: if quoted.size < fewest_marked_words { :alone } else { :anywhere },
+      is_recent: quoted.size < fewest_timeless_words,
+      words: quoted,
+    },
+  ]
 }
 
 // A quoted line may say whose it was, and when, as "[21:15] <ana> hola" does.

@@ -1,0 +1,221 @@
+// Remembers the words of each message, and searches them. quotations.stet says what has to be
+// found.
+import ../log/message { Message, day, minute }
+import ./passages
+import ./quotations {
+  all_words, finds_nothing, fits, has_in_place, is_allowed, is_outcome, is_source, phrase_of,
+}
+import ./searches { Place, Search }
+import ./words
+
+// A message's words, with a space on each side of each. `own` leaves out what it quotes.
+pub data Said { all: Text, own: Text }
+
+// What has been said so far.
+pub type Memory { said: List<Said> = [], messages_with: Map<Text, List<Int>> = Map() }
+  claim is_index(@messages_with, @said.size)
+  // No message is missing from under any of its words.
+  claim every message, it in @said {
+    every word in it.all.bytes.parts(' ') { is_listed(@messages_with, word, message) }
+  }
+
+pub fn Memory.new() -> Memory { Memory {} }
+
+fn spaced(said: [Text]) -> Text { " {said.join(" ")} " }
+
+pub fn Memory.words_of(self, body: Str, messages: [Message]) -> Said {
+  proved require @said.size < messages.size and @is_true_to(messages)
+  claim result.all == " " + words.split(body).join(" ") + " "
+  claim result.own == result.all or passages.quoted_in(body).size > 0
+
+  all = spaced(words.split(body))
+  quoted = passages.quoted_in(body)
+  if quoted.is_empty() { return Said { all, own: all } }
+
+  var own = spaced(words.split(passages.without_quoted_lines(body)))
+  for passage in quoted {
+    if not passage.is_line and @first_found(searches.of_passage(passage), messages) is not none {
+      own = own.replace(spaced(words.split(passage.text)), " | ")
+    }
+  }
+
+  Said { all, own }
+}
+
+pub fn Memory.remember(edit self, take said: Said) {
+  claim @said == old @said + [old said]
+
+  list_under_words(edit @messages_with, said.all, @said.size)
+  @said.push(said)
+}
+
+fn list_under_words(edit messages_with: Map<Text, List<Int>>, all: Str, message: Size) {
+  proved require is_index(messages_with, message)
+  claim is_index(messages_with, message + 1)
+  claim every word in all.bytes.parts(' ') { is_listed(messages_with, word, message) }
+  claim every word, holders in old messages_with {
+    messages_with.get(word) is some(now) and every earlier in holders { now.has(earlier) }
+  }
+
+  for word in all.split(' ') {
+    edit holders = messages_with.get_or_insert(word, [])
+    if holders.last() != message { holders.push(message) }
+  }
+}
+
+pub fn Memory.first_found(self, wanted: [Search], messages: [Message]) -> Int? {
+  proved require @said.size < messages.size and @is_true_to(messages)
+  claim is_outcome(result, wanted, messages, @said.size)
+
+  for search in wanted {
+    if @latest(search, messages) is some(source) { return source }
+  }
+
+  none
+}
+
+// Whoever quotes some words means their author, and not someone who quoted them since. A message
+// that has them only with a quotation of its own is meant if nobody else said them.
+fn Memory.latest(self, search: Search, messages: [Message]) -> Int? {
+  proved require @said.size < messages.size and @is_true_to(messages)
+  claim result is not none or finds_nothing(search, messages, @said.size)
+  claim if result is some(source) { is_source(source, search, messages, @said.size) }
+
+  // It's the latest who said them, or if nobody did, the latest who has them.
+  claim every earlier in 0..@said.size {
+    if @is_author(earlier, search, messages) {
+      result is some(source) and earlier <= source and @is_author(source, search, messages)
+    }
+  }
+
+  claim if result is some(source) and not @is_author(source, search, messages) {
+    every later in source + 1..@said.size { not fits(later, search, messages, @said.size) }
+  }
+
+  joined = search.words.join(" ")
+  phrase = " {joined} "
+  holders = @candidates(joined)
+  var quoter: Int? = none
+  for at, earlier in reverse holders {
+    invariant every i in at..holders.size { not @is_author(holders[i], search, messages) }
+    invariant if quoter is some(kept) {
+      fits(kept, search, messages, @said.size) and every i in 0..at { holders[i] < kept }
+    }
+
+    invariant every i in at..holders.size {
+      if fits(holders[i], search, messages, @said.size) {
+        quoter is some(kept) and holders[i] <= kept
+      }
+    }
+
+    match @part_in(earlier, search, phrase, messages) {
+      :author => return earlier
+      :quoter => if quoter is none { quoter = earlier }
+      :nothing => {}
+    }
+  }
+
+  quoter
+}
+
+// What a message has to do with the words that are searched for.
+type Part = author | quoter | nothing
+
+fn Memory.part_in(self, earlier: Int, search: Search, phrase: Str, messages: [Message]) -> Part {
+  proved require 0 <= earlier < @said.size < messages.size and @is_true_to(messages)
+  proved require phrase == phrase_of(search)
+  claim (result == :author) == @is_author(earlier, search, messages)
+  claim result == :author or (result == :quoter) == fits(earlier, search, messages, @said.size)
+
+  said = @said[earlier]
+  if not said.all.contains(phrase) { return :nothing }
+  is_own = is_placed(phrase, search.place, said.own)
+  if not (is_own or is_placed(phrase, search.place, said.all)) { return :nothing }
+  if not could_be_meant(messages[earlier], search, messages[@said.size]) { return :nothing }
+  if is_own { :author } else { :quoter }
+}
+
+// The messages with the rarest of these words, which include all those with the whole phrase.
+fn Memory.candidates(self, joined: Str) -> [Int] {
+  claim every i, message in result {
+    0 <= message < @said.size and every j in 0..i { result[j] < message }
+  }
+
+  claim every message, it in @said {
+    if it.all.bytes.contains(" " + joined + " ") { result.has(message) }
+  }
+
+  parts = joined.split(' ').list()
+  rarest = parts.min_by(word => @messages_with.get(word)?.size else 0)
+    else panic("a split has at least one part")
+  prove every it in @said {
+    if it.all.bytes.contains(" " + joined + " ") { it.all.bytes.parts(' ').has(rarest) }
+  } by {
+    has_each_word(it.all, joined)
+  }
+
+  @messages_with.get(rarest) else []
+}
+
+fn is_placed(phrase: Str, place: Place, said: Str) -> Bool {
+  match place {
+    :anywhere => said.contains(phrase)
+    :at_end => said.ends_with(phrase)
+    :alone => said == phrase
+  }
+}
+
+fn could_be_meant(earlier: Message, search: Search, quoting: Message) -> Bool {
+  claim result == is_allowed(earlier, search, quoting)
+
+  if search.is_recent and quoting.at - earlier.at > day { return false }
+  match search.speaker {
+    :anyone => true
+    :called(name) => words.call_name(earlier.author) == name
+    :stamped(author, minute_of_day) =>
+      earlier.author == author and earlier.at % day / minute == minute_of_day
+  }
+}
+
+spec fn is_index(messages_with: Map<Text, List<Int>>, end: Int) -> Bool {
+  every _, holders in messages_with {
+    every i, message in holders {
+      0 <= message < end and every j in 0..i { holders[j] < message }
+    }
+  }
+}
+
+spec fn is_listed(messages_with: Map<Text, List<Int>>, word: [u8], message: Int) -> Bool {
+  any known, holders in messages_with { known == word and holders.has(message) }
+}
+
+pub spec fn Memory.size(self) -> Int { @said.size }
+
+pub spec fn Memory.is_true_to(self, messages: [Message]) -> Bool {
+  @said.size <= messages.size and every message, it in @said { it.is_of(messages[message]) }
+}
+
+spec fn Memory.is_author(self, earlier: Int, search: Search, messages: [Message]) -> Bool {
+  0 <= earlier < @said.size < messages.size
+    and @said[earlier].all.bytes.contains(phrase_of(search))
+    and has_in_place(@said[earlier].own, search)
+    and is_allowed(messages[earlier], search, messages[@said.size])
+}
+
+spec fn Said.is_of(self, message: Message) -> Bool {
+  @all == all_words(message) and (@own == @all or passages.quoted_in(message.body).size > 0)
+}
+
+proof fn has_each_word(said: [u8], joined: [u8]) {
+  claim if said.contains(" " + joined + " ") {
+    every word in joined.parts(' ') { said.parts(' ').has(word) }
+  }
+
+  if range_list(0, said.size + 1).first_where(at => appears_at(said, " " + joined + " ", at))
+      is some(at) {
+    (before, after) = (said[..at], said[at + joined.size + 2..])
+    prove said == before + [' '] + (joined + [' '] + after)
+    parts_join(before, ' ', joined + [' '] + after)
+    parts_join(joined, ' ', after)
+  }
+}
