@@ -77,3 +77,16 @@ pub spec fn is_allowed(earlier: Message, search: Search, quoting: Message) -> Bo
       earlier.author == author and earlier.at / 60 % (24 * 60) == minute_of_day
     }
 }
+
+pub proof fn a_fit_is_found(
+  found: Int?,
+  wanted: [Search],
+  search: Search,
+  messages: [Message],
+  earlier: Int,
+  quoting: Int,
+) {
+  require is_outcome(found, wanted, messages, quoting)
+  require wanted.has(search) and fits(earlier, search, messages, quoting)
+  claim found is some(source) and 0 <= source < quoting
+}

@@ -1,7 +1,8 @@
 // A log with all that's been worked out about it.
 import ../clues/guesses
-import ../clues/passages
+import ../clues/passages { Passage }
 import ../clues/quotations
+import ../clues/searches
 import ../log/clock
 import ../log/message { Message, Seconds }
 import ../log/reader
@@ -76,6 +77,30 @@ pub fn Archive.new(chat: Frozen<Chat>, corrections: Map<Int, Correction>) -> Arc
 
   threads = Threads(evidence)
   Archive { chat, answers: waits.first_answers(chat.messages, threads.links), threads }
+}
+
+// The harm to rule out: a member quotes words that were said, and the page goes by a guess.
+pub proof fn a_quotation_is_never_left_to_a_guess(
+  chat: Frozen<Chat>,
+  corrections: Map<Int, Correction>,
+  quoting: Int,
+  passage: Passage,
+  earlier: Int,
+) {
+  require chat.quoted == quotations.find_all(chat.messages)
+  require 0 <= earlier < quoting < chat.messages.size and not corrections.has(quoting)
+  require passages.quoted_in(chat.messages[quoting].body).has(passage)
+    and searches.is_explicit(passage)
+  require quotations.all_words(chat.messages[earlier])
+    .contains(" " + searches.quoted_words(passage.text).join(" ") + " ")
+
+  // It doesn't run out of memory.
+  require searches.of_message(chat.messages[quoting].body) returns _
+  claim Archive(chat, corrections).threads.links[quoting].reason == :quoted
+
+  wanted = searches.of_message(chat.messages[quoting].body)
+  plain = searches.Search { words: searches.quoted_words(passage.text) }
+  quotations.a_fit_is_found(chat.quoted[quoting], wanted, plain, chat.messages, earlier, quoting)
 }
 
 pub fn Archive.message(self, message: Int) -> read Message { @chat.messages[message] }
