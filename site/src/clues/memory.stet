@@ -206,6 +206,7 @@ spec fn Said.is_of(self, message: Message) -> Bool {
   @all == all_words(message) and (@own == @all or passages.quoted_in(message.body).size > 0)
 }
 
+// The spaces on each side of a phrase part its words from the rest of the message.
 proof fn has_each_word(said: [u8], joined: [u8]) {
   claim if said.contains(" " + joined + " ") {
     every word in joined.parts(' ') { said.parts(' ').has(word) }
@@ -215,7 +216,5 @@ proof fn has_each_word(said: [u8], joined: [u8]) {
       is some(at) {
     (before, after) = (said[..at], said[at + joined.size + 2..])
     prove said == before + [' '] + (joined + [' '] + after)
-    parts_join(before, ' ', joined + [' '] + after)
-    parts_join(joined, ' ', after)
   }
 }

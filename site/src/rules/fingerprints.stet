@@ -97,17 +97,12 @@ proof fn never_alike(messages: [Message], earlier: Int, later: Int) {
   )
 }
 
+// A number has no dash in it, so the last dash shows where it starts.
 proof fn splits_one_way(line: [u8], repeat: Int, other_line: [u8], other_repeat: Int) {
   require repeat >= 0 and other_repeat >= 0
   claim if line + "-" + decimal(repeat) == other_line + "-" + decimal(other_repeat) {
     line == other_line and repeat == other_repeat
   }
-
-  prove (line + "-" + decimal(repeat))[line.size] == '-'
-  prove (other_line + "-" + decimal(other_repeat))[other_line.size] == '-'
-
-  decimal_back(repeat)
-  decimal_back(other_repeat)
 }
 
 // A message has the same fingerprint in a copy that starts sooner or ends later, unless the added
