@@ -5,7 +5,7 @@ import ./passages
 import ./quotations {
   all_words, finds_nothing, fits, has_in_place, is_allowed, is_outcome, is_source, phrase_of,
 }
-import ./searches { Place, Search }
+import ./searches { Place, Search, Speaker }
 import ./words
 
 // A message's words, with a space on each side of each. `own` leaves out what it quotes.
@@ -23,7 +23,7 @@ pub fn Memory.new() -> Memory { Memory {} }
 
 fn spaced(said: [Text]) -> Text { " {said.join(" ")} " }
 
-pub fn Memory.words_of(self, body: Str, messages: [Message]) -> Said {
+pub fn Memory.words_of(self, body: Str, has_source: Bool, messages: [Message]) -> Said {
   proved require @said.size < messages.size and @is_true_to(messages)
   claim result.all == " " + words.split(body).join(" ") + " "
   claim result.own == result.all or passages.quoted_in(body).size > 0
@@ -34,7 +34,10 @@ pub fn Memory.words_of(self, body: Str, messages: [Message]) -> Said {
 
   var own = spaced(words.split(passages.without_quoted_lines(body)))
   for passage in quoted {
-    if not passage.is_line and @first_found(searches.of_passage(passage), messages) is not none {
+    if passage.is_line or not has_source { continue }
+
+    // Words in quotation marks that nobody said before are this message's own.
+    if quoted.size == 1 or @first_found(searches.of_passage(passage), messages) is not none {
       own = own.replace(spaced(words.split(passage.text)), " | ")
     }
   }
@@ -127,11 +130,16 @@ fn Memory.part_in(self, earlier: Int, search: Search, phrase: Str, messages: [Me
   claim (result == :author) == @is_author(earlier, search, messages)
   claim result == :author or (result == :quoter) == fits(earlier, search, messages, @said.size)
 
+  // This runs for years of messages, so the cheapest tests come first.
+  if search.is_recent and messages[@said.size].at - messages[earlier].at > day { return :nothing }
   said = @said[earlier]
-  if not said.all.contains(phrase) { return :nothing }
+  if search.place == :anywhere and not said.all.contains(phrase) { return :nothing }
   is_own = is_placed(phrase, search.place, said.own)
   if not (is_own or is_placed(phrase, search.place, said.all)) { return :nothing }
-  if not could_be_meant(messages[earlier], search, messages[@said.size]) { return :nothing }
+  if not (said.all.contains(phrase) and is_by(messages[earlier], search.speaker)) {
+    return :nothing
+  }
+
   if is_own { :author } else { :quoter }
 }
 
@@ -165,15 +173,12 @@ fn is_placed(phrase: Str, place: Place, said: Str) -> Bool {
   }
 }
 
-fn could_be_meant(earlier: Message, search: Search, quoting: Message) -> Bool {
-  claim result == is_allowed(earlier, search, quoting)
-
-  if search.is_recent and quoting.at - earlier.at > day { return false }
-  match search.speaker {
+fn is_by(message: Message, speaker: Speaker) -> Bool {
+  match speaker {
     :anyone => true
-    :called(name) => words.call_name(earlier.author) == name
+    :called(name) => words.call_name(message.author) == name
     :stamped(author, minute_of_day) =>
-      earlier.author == author and earlier.at % day / minute == minute_of_day
+      message.author == author and message.at % day / minute == minute_of_day
   }
 }
 

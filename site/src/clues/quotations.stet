@@ -19,8 +19,9 @@ pub fn find_all(messages: [Message]) -> List<Int?> {
       is_outcome(source, searches.of_message(messages[quoting].body), messages, quoting)
     }
 
-    found.push(memory.first_found(searches.of_message(message.body), messages))
-    memory.remember(memory.words_of(message.body, messages))
+    quoted = memory.first_found(searches.of_message(message.body), messages)
+    memory.remember(memory.words_of(message.body, quoted is not none, messages))
+    found.push(quoted)
   }
 
   found
