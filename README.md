@@ -37,7 +37,7 @@ runs out of memory. The files are in site/src.
 |-|-|-|
 | Every message belongs to exactly one conversation, which is the one that it replies into. A message that replies to nothing starts one. | rules/threads | |
 | A message can reply only to an earlier one. | rules/links, threads | |
-| A message starts at each line with a stamp and a speaker, and goes on until a line with a stamp, a session or a date. Its text is those lines of the log, unchanged and in order. Any other line that isn't blank is counted as left out. | log/reader, rules/archive | Decoding a file, recognizing those kinds of line, deciding whether stamps need dates, and taking the time, the name and the words from a message's text. |
+| A message starts at each line with a stamp and a speaker, and only a line with a stamp, a session or a date can end it. Its text is those lines of the log, in order, and unchanged apart from line ends and byte order marks. Any other line that isn't blank is counted as left out. | log/reader, rules/archive | Decoding a file, recognizing those kinds of line, keeping notices out of messages, deciding whether stamps need dates, and taking the time, the name and the words from a message's text. |
 | A saved conversation is that text for each of its messages, in the log's order, and nothing else. | rules/transcript | Handing it to the browser. |
 | A quotation outranks any guess. If an earlier message has the words of a quoted line, or six or more in quotation marks, no guess is used. | rules/links, archive | Telling which parts of a message are quotations, and splitting text into words. |
 | A quotation links to a message that has the quoted words, or the first three or more if the reply runs on. It's the latest such message, except that one with a quotation in it gives way to the words' author. | clues/searches, quotations, memory | Which of a message's words are its own, and the order in which a name, a time and a run-on are tried. |
