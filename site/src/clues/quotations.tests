@@ -85,3 +85,8 @@ test "only an earlier message is ever quoted" (said: List<(u8, Text)>) {
 
   for message, quoted in find_all(messages) { expect (quoted else -1) < message }
 }
+
+test "a photo in a WhatsApp export doesn't quote the photo before it" {
+  log = "4/3/19, 21:15 - Ana: <Media omitted>\n4/3/21, 21:15 - Cy: <Media omitted>"
+  expect find_all(reader.read_log(log).messages) == [none, none]
+}
