@@ -58,8 +58,14 @@ fn is_quoted_line(line: Str) -> Bool {
       or (words.is_in_word(first) and not first.is_digit())
   }
 
-  if line.starts_with("<") { return reader.read_speech(line) is not none }
-  line.starts_with("[") and reader.read_speech(stamps.read_stamp(line)?.rest else "") is not none
+  if line.starts_with("<") { return is_spoken(line) }
+  line.starts_with("[") and is_spoken(stamps.read_stamp(line)?.rest else "")
+}
+
+// It has a name and then words, which "<Media omitted>" and "<b>hola</b>" don't.
+fn is_spoken(text: Str) -> Bool {
+  speech = reader.read_speech(text) else return false
+  not (speech.body.is_blank() or speech.body.contains("</{speech.author}>"))
 }
 
 fn between_marks(text: Str) -> List<Str> {
