@@ -90,3 +90,8 @@ test "a photo in a WhatsApp export doesn't quote the photo before it" {
   log = "4/3/19, 21:15 - Ana: <Media omitted>\n4/3/21, 21:15 - Cy: <Media omitted>"
   expect find_all(reader.read_log(log).messages) == [none, none]
 }
+
+test "a line pasted from a log whose stamps have no square brackets is a quotation" {
+  expect quoted_by("21:01 <bo> the red cable <- push it in") == 1
+  expect quoted_by("4/3/19, 21:01 - bo: the red cable\npush it in") == 1
+}
