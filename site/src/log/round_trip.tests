@@ -1,4 +1,5 @@
 // Writes logs as each chat program would, and expects to read back just what was said.
+import ../clues/quotations
 import ./decoding
 import ./message { Message, day, hour, minute }
 import ./reader
@@ -124,4 +125,15 @@ test "a log is read back from UTF-8 or UTF-16" (chat: List<Said>, form: Form) {
   for unit in log.to_utf16() { utf16.put_le16(unit) }
   expect_read_back(decoding.decode(log.bytes), chat, form)
   expect_read_back(decoding.decode(utf16), chat, form)
+}
+
+test "a line of any form of log can be pasted to quote it" (said: Said, other: Said) {
+  for form in Form.all {
+    // Someone else says the same words later, so only the pasted name and time lead to the first.
+    line = "{fill_in(form.start, said)}who has a modem"
+    echo = Said { ..other, who: if said.who == :ana { :yoan } else { :ana } }
+    start = fill_in(form.start, echo)
+    log = "{line}\n{start}who has a modem\n{start}{line} <- me"
+    expect quotations.find_all(reader.read_log(log).messages) == [none, none, 0]
+  }
 }
