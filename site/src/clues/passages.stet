@@ -59,7 +59,13 @@ fn is_quoted_line(line: Str) -> Bool {
   }
 
   if line.starts_with("<") { return is_spoken(line) }
-  line.starts_with("[") and is_spoken(stamps.read_stamp(line)?.rest else "")
+  stamp = stamps.read_stamp(line) else return false
+
+  // People type "10:30 meeting: bring cables", but only a program writes a stamp in these ways.
+  is_from_a_log = stamp.is_bracketed
+    or stamp.rest.starts_with("<")
+    or (stamp.date is not none and (stamp.has_dash or stamp.has_seconds))
+  is_from_a_log and is_spoken(stamp.rest)
 }
 
 // It has a name and then words, which "<Media omitted>" and "<b>hola</b>" don't.

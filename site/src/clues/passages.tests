@@ -16,6 +16,8 @@ table Lookalike | pattern: Str {
   amount        | ">2 GB WORDS"
   subject       | "[aviso] WORDS: WORDS"
   appointment   | "10:30 WORDS: WORDS"
+  agenda        | "10:30 - WORDS: WORDS"
+  dated_plan    | "5/3/19 10:30 WORDS: WORDS"
 }
 
 test "a message in which nobody quotes is all its author's own" (lines: List<(Lookalike, Phrase)>) {

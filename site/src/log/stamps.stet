@@ -11,6 +11,7 @@ pub data WrittenDate { first: Int, second: Int, third: Int }
 pub data Stamp {
   date: WrittenDate?,
   time_of_day: Int,
+  has_seconds: Bool,
   is_bracketed: Bool,
   has_dash: Bool,
   rest: Str,
@@ -35,13 +36,14 @@ pub fn read_stamp(line: Str) -> Stamp? {
   is_bracketed = scanner.eat("[") or scanner.eat("(")
   date = eat_date(edit scanner)
   if date is not none { scanner.skip_while(after_date) }
-  time_of_day = try eat_time(edit scanner)
+  (time_of_day, has_seconds) = try eat_time(edit scanner)
   if is_bracketed and not (scanner.eat("]") or scanner.eat(")")) { return none }
 
   rest = line.last_bytes(scanner.remaining()).trim_start()
   Stamp {
     date,
     time_of_day,
+    has_seconds,
     is_bracketed,
     has_dash: rest.starts_with("- "),
     rest: rest.trim_prefix("- "),
@@ -99,16 +101,18 @@ fn eat_date_mark(edit scanner: Scanner) -> Bool {
   scanner.eat("-") or scanner.eat("/") or scanner.eat(".")
 }
 
-fn eat_time(edit scanner: Scanner) -> Int? {
+// Returns the time of day, and whether it was written with its seconds.
+fn eat_time(edit scanner: Scanner) -> (Int, Bool)? {
   var hours = try eat_number(edit scanner)
   if not scanner.eat(":") { return none }
   minutes = try eat_number(edit scanner)
-  seconds = if scanner.eat(":") { eat_number(edit scanner) else 0 } else { 0 }
+  written_seconds = if scanner.eat(":") { eat_number(edit scanner) } else { none }
+  seconds = written_seconds else 0
   if hours > 23 or minutes > 59 or seconds > 59 { return none }
 
   scanner.skip_while(zone_marks)
   if eat_half_of_day(edit scanner) is some(start) { hours = start + hours % 12 }
-  hours * hour + minutes * minute + seconds
+  (hours * hour + minutes * minute + seconds, written_seconds is not none)
 }
 
 // Reads "AM" or "p. m.", and returns the hour at which that half of the day starts.
