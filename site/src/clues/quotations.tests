@@ -60,7 +60,7 @@ test "quoting what was already quoted leads to its author" {
 }
 
 // What the last of some more messages quotes.
-fn quoted_after(more: [Str]) -> Int? {
+fn quoted_after(more: [Text]) -> Int? {
   lines = more.map(line => "[2019-03-04 22:00] {line}")
   find_all(reader.read_log("{earlier}\n{lines.join("\n")}").messages)[3 + more.size]
 }
@@ -94,4 +94,10 @@ test "a photo in a WhatsApp export doesn't quote the photo before it" {
 test "a line pasted from a log whose stamps have no square brackets is a quotation" {
   expect quoted_by("21:01 <bo> the red cable <- push it in") == 1
   expect quoted_by("4/3/19, 21:01 - bo: the red cable\npush it in") == 1
+}
+
+test "a quotation of several lines leads to the message that has them all" {
+  said: List<Text> = ["<ed> hola\nwho has a modem?", "<fe> hola"]
+  expect quoted_after(said + ["<gus> > hola\n> who has a modem?\nI do"]) == 4
+  expect quoted_after(said + ["<gus> «hola\nwho has a modem?» I do"]) == 4
 }
