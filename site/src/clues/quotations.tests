@@ -101,3 +101,23 @@ test "a quotation of several lines leads to the message that has them all" {
   expect quoted_after(said + ["<gus> > hola\n> who has a modem?\nI do"]) == 4
   expect quoted_after(said + ["<gus> «hola\nwho has a modem?» I do"]) == 4
 }
+
+type Line = hola | gracias | blank
+type Lines = List<Line> where it.size <= 4
+
+test "a message that's quoted whole is found, whichever of its lines others have said" (
+  chat: List<Lines>,
+) {
+  bodies = List.filled_by(chat.size, number => {
+    lines = chat[number].map(line => if line == :blank { "\n" } else { "{line.name}\n" })
+    "{lines.join("")}see part {number}"
+  })
+
+  for number, body in bodies {
+    for quoting in ["> {body.replace("\n", "\n> ")}\nyes", "«{body}» yes"] {
+      messages =
+        (bodies + [quoting]).map(it => Message { at: 0, author: "a", body: it, source: "" })
+      expect find_all(messages)[chat.size] == number
+    }
+  }
+}
