@@ -4,7 +4,7 @@ import ../log/stamps
 import ./words
 
 // A quoted line, such as "> hola", is surely a quotation. Words in quotation marks may not be.
-pub data Passage { text: Str, is_line: Bool }
+pub data Passage { text: Text, is_line: Bool }
 
 const marks: [(Str, Str); 3] = [("«", "»"), ("“", "”"), ("\"", "\"")]
 const line_marks = ascii_set("> ")
@@ -13,14 +13,14 @@ const line_marks = ascii_set("> ")
 const separators: [Str; 5] = [" <- ", " <-- ", " << ", " | ", " -- "]
 
 pub fn quoted_in(body: Str) -> List<Passage> {
-  var lines = List<Passage>(), marked = List<Passage>()
-  for line in body.lines() {
-    (quoted, own) = part_line(line)
-    if quoted is some(text) { lines.push(Passage { text, is_line: true }) }
-    for text in between_marks(own) { marked.push(Passage { text, is_line: false }) }
-  }
+  var lines = body.lines().filter_map(line => part_line(line).0.map(text => Text(text)))
 
-  lines + marked
+  // They're most likely from one message, and any one of them, such as "hola", may be in others.
+  if lines.size > 1 { lines.insert(0, lines.join("\n")) }
+
+  own = without_quoted_lines(body)
+  lines.map(text => Passage { text, is_line: true })
+    + between_marks(own).map(text => Passage { text, is_line: false })
 }
 
 pub fn without_quoted_lines(body: Str) -> Text {
