@@ -31,3 +31,15 @@ test "the median leaves out remarks, unanswered questions and answers that are d
   expect median_wait(archive) == 360
   expect grouped(archive) == [[], [0], [6], [], [4], [8]]
 }
+
+// Whether the page takes this for a question, after Ana has said that the red cable is loose.
+fn is_asked(body: Str) -> Bool {
+  Chat.read("[21:00] <ana> the red cable is loose\n[21:01] <bo> {body}").is_question[1]
+}
+
+test "a question is known by its author's own question mark" {
+  expect is_asked(`what does "?" mean?`)
+  expect is_asked(`a 3.5" drive, who wants it? also a 17" screen`)
+  expect is_asked("> the red cable is loose which end?")
+  expect not is_asked("see http://club.cu/foro?12")
+}
