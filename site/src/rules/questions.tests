@@ -43,3 +43,32 @@ test "a question is known by its author's own question mark" {
   expect is_asked("> the red cable is loose which end?")
   expect not is_asked("see http://club.cu/foro?12")
 }
+
+table Part      | text: Str                    | asks: Bool {
+  remark        | "it works"                   | false
+  question      | "why?"                       | true
+  opened        | "¿por qué"                   | true
+  quoted        | "«why?»"                     | false
+  straight      | `"why?"`                     | false
+  curled        | "“?”"                        | false
+  inches        | `17" screen`                 | false
+  address       | "http://club.cu/foro?12"     | false
+  short_address | "club.cu/get?file=7"         | false
+  about_address | "is it at www.club.cu/foro?" | true
+}
+
+table Opening | text: Str {
+  bare        | ""
+  line_above  | "> why is it loose?\n"
+  parted      | "> why is it loose? <- "
+  run_on      | "> why is it loose? "
+  named       | "<ana> why is it loose? "
+}
+
+test "a message is a question if any part of it asks, whatever it quotes" (parts: List<Part>) {
+  own = parts.map(part => Text(part.text)).join(" ")
+  for opening in Opening.all {
+    chat = Chat.read("[21:00] <ana> why is it loose?\n[21:01] <bo> {opening.text}{own}")
+    expect chat.is_question == [true, parts.any(part => part.asks)]
+  }
+}
