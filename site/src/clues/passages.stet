@@ -19,24 +19,46 @@ pub fn quoted_in(body: Str) -> List<Passage> {
   if lines.size > 1 { lines.insert(0, lines.join("\n")) }
 
   own = without_quoted_lines(body)
+  marked = marks.flat_map(((opening, closing)) => between(own, opening, closing))
   lines.map(text => Passage { text, is_line: true })
-    + between_marks(own).map(text => Passage { text, is_line: false })
+    + marked.map(text => Passage { text, is_line: false })
 }
 
 pub fn without_quoted_lines(body: Str) -> Text {
   body.lines().map(line => Text(part_line(line).1)).join("\n").trim()
 }
 
-// A question mark doesn't count in a quotation, or in a web address.
-pub fn is_question(body: Str) -> Bool {
+// `source` is the message that this one quotes, if there is one.
+pub fn is_question(body: Str, source: Str? = none) -> Bool {
   if not (body.has('?') or body.contains("¿")) { return false }
 
-  var own = without_quoted_lines(body)
-  for text in between_marks(body) { own = own.replace(text, "") }
-  own.words().any(word => not is_address(word) and (word.has('?') or word.contains("¿")))
+  // Where a reply runs straight on from a quoted line, any marks that its source lacks are its own.
+  own = without_quoted_lines(body)
+  if own.is_empty() and not body.has('\n') and source is some(quoted) {
+    return question_marks(body) > question_marks(quoted)
+  }
+
+  question_marks(own) > 0
 }
 
-fn is_address(word: Str) -> Bool { word.has('/') and word.has('=') and not word.ends_with("?") }
+// One doesn't count in quotation marks, or in a web address.
+fn question_marks(text: Str) -> Int {
+  var own = Text(text)
+  for (opening, closing) in marks {
+    for inside in between(text, opening, closing) {
+      own = own.replace("{opening}{inside}{closing}", " ")
+    }
+  }
+
+  own.words().list().sum(word => {
+    word.count("¿") + if is_address(word) { 0 } else { word.count("?") }
+  })
+}
+
+fn is_address(word: Str) -> Bool {
+  not word.ends_with("?")
+    and (word.contains("://") or word.starts_with("www.") or (word.has('/') and word.has('=')))
+}
 
 // Returns the line's quotation, if it has one, and the rest of it.
 fn part_line(line: Str) -> (Str?, Str) {
@@ -74,15 +96,16 @@ fn is_spoken(text: Str) -> Bool {
   not (speech.body.is_blank() or speech.body.contains("</{speech.author}>"))
 }
 
-fn between_marks(text: Str) -> List<Str> {
-  var found = List<Str>()
-  for (opening, closing) in marks {
-    var rest = text
-    while rest.cut_text(opening).1 is some(opened)
-        and opened.cut_text(closing) is (inside, some(after)) {
-      if not inside.is_blank() { found.push(inside) }
-      rest = after
-    }
+fn between(text: Str, opening: Str, closing: Str) -> List<Str> {
+  var found = List<Str>(), rest = text
+  while rest.cut_text(opening) is (before, some(opened)) {
+    rest = opened
+    is_inches = opening == "\"" and (before.bytes.last() else ' ').is_digit()
+    if is_inches { continue }
+
+    (inside, some(after)) = opened.cut_text(closing) else break
+    if not inside.is_blank() { found.push(inside) }
+    rest = after
   }
 
   found

@@ -25,8 +25,8 @@ pub fn Chat.new(take messages: List<Message>) -> Chat {
   // No message is dropped, moved or reworded, and each keeps what was found out about it.
   claim result.messages == old messages
   claim result.quoted == quotations.find_all(old messages)
-  claim every number, message in result.messages {
-    result.is_question[number] == passages.is_question(message.body)
+  claim every number in 0..result.messages.size {
+    result.is_question[number] == asks(number, result.messages, result.quoted)
   }
 
   claim every i in 1..result.times.size { result.times[i - 1] <= result.times[i] }
@@ -34,11 +34,16 @@ pub fn Chat.new(take messages: List<Message>) -> Chat {
   quoted = quotations.find_all(messages)
   Chat {
     times: clock.steady(messages.map(message => message.at)),
-    is_question: messages.map(message => passages.is_question(message.body)),
+    is_question: List.filled_by(messages.size, number => asks(number, messages, quoted)),
     guessed: guesses.guess_all(messages, quoted),
     quoted,
     messages,
   }
+}
+
+fn asks(number: Int, messages: [Message], quoted: [Int?]) -> Bool {
+  source = quoted[number] else return passages.is_question(messages[number].body)
+  passages.is_question(messages[number].body, source: messages[source].body)
 }
 
 pub fn Chat.read(log: Str) -> Chat {
