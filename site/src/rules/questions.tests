@@ -72,3 +72,14 @@ test "a message is a question if any part of it asks, whatever it quotes" (parts
     expect chat.is_question == [true, parts.any(part => part.asks)]
   }
 }
+
+test "a question from an hour when the clock said 2000 didn't wait nineteen years" {
+  log = """
+    2019-03-04 21:00 <ana> the power is going
+    2019-03-04 21:01 <ana> there it goes
+    2000-01-01 00:01 <bo> who has a modem?
+    2019-03-04 21:30 <cy> > who has a modem <- me
+    """
+  archive = Archive(Frozen.of(Chat.read(log)), Map())
+  expect outcome(archive, 2) == :misdated and archive.wait_for(3) is none
+}
