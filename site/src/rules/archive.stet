@@ -4,7 +4,7 @@ import ../clues/passages { Passage }
 import ../clues/quotations
 import ../clues/searches
 import ../log/clock
-import ../log/message { Message, Seconds }
+import ../log/message { Message, Seconds, day }
 import ../log/reader
 import ./links { Correction, Evidence, Guess }
 import ./threads { Threads }
@@ -20,6 +20,9 @@ pub type Chat {
 }
   claim @quoted.size == @messages.size and @guessed.size == @messages.size
   claim @times.size == @messages.size and @is_question.size == @messages.size
+  claim every later in 0..@times.size {
+    every earlier in 0..later { @times[earlier] <= @times[later] }
+  }
 
 pub fn Chat.new(take messages: List<Message>) -> Chat {
   // No message is dropped, moved or reworded, and each keeps what was found out about it.
@@ -28,8 +31,6 @@ pub fn Chat.new(take messages: List<Message>) -> Chat {
   claim every number in 0..result.messages.size {
     result.is_question[number] == asks(number, result.messages, result.quoted)
   }
-
-  claim every i in 1..result.times.size { result.times[i - 1] <= result.times[i] }
 
   quoted = quotations.find_all(messages)
   Chat {
@@ -124,6 +125,7 @@ pub fn Archive.time_to_answer(self, message: Int) -> Int? {
   require 0 <= message < @chat.messages.size
   claim result
     == if @chat.is_question[message] { @seconds_between(message, @answers[message]) } else { none }
+  claim @is_within_log(result)
 
   if not @chat.is_question[message] { return none }
   waits.wait_between(@message(message), @message(try @answers[message]))
@@ -133,6 +135,7 @@ pub fn Archive.time_to_answer(self, message: Int) -> Int? {
 pub fn Archive.wait_for(self, reply: Int) -> Int? {
   require 0 <= reply < @chat.messages.size
   claim result == @seconds_between(@threads.links[reply].parent, reply)
+  claim @is_within_log(result)
 
   waits.wait_between(@message(try @parent(reply)), @message(reply))
 }
@@ -142,4 +145,15 @@ pub fn Archive.wait_for(self, reply: Int) -> Int? {
 pub spec fn Archive.seconds_between(self, first: Int?, second: Int?) -> Int? {
   seconds = (try @chat.messages.get(try second)).at - (try @chat.messages.get(try first)).at
   if seconds >= 0 { seconds } else { none }
+}
+
+// The harm to rule out: a stray date makes someone seem to have waited longer than the log lasts.
+spec fn Archive.is_within_log(self, wait: Int?) -> Bool {
+  if wait is some(seconds)
+      and @chat.times.first() is some(first)
+      and @chat.times.last() is some(last) {
+    seconds <= last - first + day
+  } else {
+    true
+  }
 }
