@@ -128,7 +128,7 @@ pub fn Archive.time_to_answer(self, message: Int) -> Int? {
   claim @is_within_log(result)
 
   if not @chat.is_question[message] { return none }
-  waits.wait_between(@message(message), @message(try @answers[message]))
+  @wait_between(message, try @answers[message])
 }
 
 // How long after its parent a reply came.
@@ -137,14 +137,22 @@ pub fn Archive.wait_for(self, reply: Int) -> Int? {
   claim result == @seconds_between(@threads.links[reply].parent, reply)
   claim @is_within_log(result)
 
-  waits.wait_between(@message(try @parent(reply)), @message(reply))
+  @wait_between(try @parent(reply), reply)
+}
+
+// The strip goes by the dates that can be believed. If the stamps are much further apart than it
+// has them, one is a stray.
+fn Archive.wait_between(self, first: Int, second: Int) -> Int? {
+  wait = try waits.wait_between(@message(first), @message(second))
+  if wait > @chat.times[second] - @chat.times[first] + day { none } else { wait }
 }
 
 // By the log's own stamps, and not by where the strip puts them. It's none if either message is
-// missing, or if they're dated the wrong way round.
+// missing, if they're dated the wrong way round, or if a stray date adds more than a day.
 pub spec fn Archive.seconds_between(self, first: Int?, second: Int?) -> Int? {
   seconds = (try @chat.messages.get(try second)).at - (try @chat.messages.get(try first)).at
-  if seconds >= 0 { seconds } else { none }
+  on_strip = (try @chat.times.get(try second)) - (try @chat.times.get(try first))
+  if 0 <= seconds <= on_strip + 24 * 60 * 60 { seconds } else { none }
 }
 
 // The harm to rule out: a stray date makes someone seem to have waited longer than the log lasts.

@@ -2,7 +2,7 @@
 import ./archive { Archive }
 import ./waits
 
-// `wait` is none if the log dates the reply before what it replies to.
+// `wait` is none if the log's clock was wrong for the reply, or for what it replies to.
 pub data Reply { key message: Int, author: Text, to: Text, wait: Int? }
 
 pub data Measures {

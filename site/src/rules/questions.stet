@@ -8,7 +8,7 @@ pub table Outcome | label: Str          | heading: Str {
   soon            | "1 to 5 minutes"    | "Answered in 1 to 5 minutes"
   in_an_hour      | "5 to 60 minutes"   | "Answered in 5 to 60 minutes"
   late            | "An hour or more"   | "Answered after an hour or more"
-  misdated        | "Clock was wrong"   | "Answered, but dated after the answer"
+  misdated        | "Clock was wrong"   | "Answered, but with a wrong date"
   unanswered      | "Nobody took it up" | "Questions that nobody took up"
 }
 
@@ -115,7 +115,7 @@ proof fn groups_add_up(archive: Archive, end: Int) {
   if end > 0 { groups_add_up(archive, end - 1) }
 }
 
-// A question with no answer, or with one that's dated before it, has no wait to count.
+// A question with no answer, or where a clock was wrong, has no wait to count.
 pub fn median_wait(archive: Archive) -> Int? {
   claim waits.is_median(
     result,
