@@ -91,3 +91,18 @@ test "any text can be read, and no line goes uncounted" (pieces: List<(u8, Text)
   kept = reading.messages.sum(it => it.source.lines().count(line => not line.is_blank()))
   expect kept + reading.skipped_lines == log.lines().count(line => not line.is_blank())
 }
+
+test "a date that a member typed month first doesn't turn the log's own dates round" {
+  expect summary("4/3/19, 21:15 - Ana: a\n3/25/19 10:30 at the club\n25/3/19, 21:15 - Bo: b")
+    == ["2019-03-04T21:15:00Z Ana|a\n3/25/19 10:30 at the club", "2019-03-25T21:15:00Z Bo|b"]
+}
+
+test "dates on lines of their own can show that the month comes first" {
+  expect summary("--- 3/4/19 ---\n[21:15] <ana> a\n--- 3/25/19 ---\n[21:15] <bo> b")
+    == ["2019-03-04T21:15:00Z ana|a", "2019-03-25T21:15:00Z bo|b"]
+}
+
+test "the year 99 comes before the year 00" {
+  expect summary("31/12/99 21:15 ana: a\n1/1/00 21:15 bo: b")
+    == ["1999-12-31T21:15:00Z ana|a", "2000-01-01T21:15:00Z bo|b"]
+}
