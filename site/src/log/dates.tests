@@ -1,0 +1,41 @@
+// Writes dates from eighty years in each order, and expects the same days back.
+import time
+import ./message { day, hour }
+import ./reader
+
+type Order = day_first | month_first | year_first
+type Place = in_stamp | on_own_line
+
+// Days since 1970, from 1985 to 2065.
+type Day = Int where 5479 <= it <= 34_699
+
+fn written(number: Int, order: Order) -> Text {
+  date = time.Date.from_day_number(number)
+  year = (date.year % 100).zero_pad(2)
+  match order {
+    :day_first => "{date.day}/{date.month}/{year}"
+    :month_first => "{date.month}/{date.day}/{year}"
+    :year_first => "{date}"
+  }
+}
+
+test "every message gets its own day, whatever date a member types" (
+  drawn: List<Day>,
+  typed: Day,
+  typed_order: Order,
+) {
+  // 25 and 26 March 2019 show which way round the log is.
+  days = drawn.map(it => Int(it)) + [17_980, 17_981]
+  for order in Order.all {
+    for place in Place.all {
+      lines = days.map(number => match place {
+        :in_stamp => "{written(number, order)}, 21:00 - Ana: hola"
+        :on_own_line => "--- {written(number, order)} ---\n[21:00] <ana> hola"
+      })
+
+      log = "{lines.join("\n")}\n{written(typed, typed_order)} 10:30 at the club"
+      expect reader.read_log(log).messages.map(it => Int(it.at))
+        == days.map(number => number * day + 21 * hour)
+    }
+  }
+}
