@@ -50,14 +50,14 @@ pub fn read_log(log: Str) -> Reading {
     own_lines,
     own_lines.map(stamps.read_stamp),
     own_lines.size,
-    habits_of(own_lines.map(stamps.read_stamp)),
+    habits_of(own_lines, own_lines.map(stamps.read_stamp)),
   )
   claim cuts_nothing_short(result, own_lines, own_lines.map(stamps.read_stamp), own_lines.size)
 
   // Where files were joined end to end, a byte order mark would hide a stamp.
   lines = log.lines().map(line => line.trim_prefix("\u{feff}"))
   found = lines.map(stamps.read_stamp)
-  habits = habits_of(found)
+  habits = habits_of(lines, found)
   var reader = Reader { habits }
   for i in 0..lines.size {
     invariant reader.has_read(lines, found, i) and reader.habits == habits
@@ -68,17 +68,23 @@ pub fn read_log(log: Str) -> Reading {
   reader.reading
 }
 
-fn habits_of(found: [Stamp?]) -> Habits {
-  // Only lines that someone speaks in have a say, since any line may begin with a date or a time.
-  var dated = 0, undated = 0, is_month_first = false
+fn habits_of(lines: [Str], found: [Stamp?]) -> Habits {
+  // Any line may begin with a date or a time, so a bare stamp has a say only if someone speaks.
+  var dated = 0, undated = 0, dates = List<WrittenDate>()
   for line in found {
     stamp = line else continue
-    if stamp.date is some(date) and date.needs_month_first() { is_month_first = true }
-    if read_speech(stamp.rest) is none { continue }
+    is_spoken = read_speech(stamp.rest) is not none
+    if stamp.date is some(date) and (is_spoken or stamp.is_bracketed or stamp.has_dash) {
+      dates.push(date)
+    }
+
+    if not is_spoken { continue }
     if stamp.date is none { undated += 1 } else { dated += 1 }
   }
 
-  Habits { has_dated_lines: dated >= max(1, undated), is_month_first }
+  has_dated_lines = dated >= max(1, undated)
+  if not has_dated_lines { dates.append(lines.filter_map(stamps.read_date_line)) }
+  Habits { has_dated_lines, is_month_first: stamps.are_month_first(dates) }
 }
 
 fn Reader.read_line(edit self, lines: [Str], found: [Stamp?], number: Int) {

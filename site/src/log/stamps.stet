@@ -68,12 +68,20 @@ pub fn find_named_date(line: Str) -> WrittenDate? {
   }
 }
 
-// Whether the month has to come first for this to be a date at all.
-pub fn WrittenDate.needs_month_first(self) -> Bool { @first <= 12 and @second > 12 }
+// Whether more of these are dates at all with the month first than with the day first.
+pub fn are_month_first(dates: [WrittenDate]) -> Bool {
+  dates.count(date => date.day_number(true) is not none)
+    > dates.count(date => date.day_number(false) is not none)
+}
 
 // Counts from 1970, and is none for a date that doesn't exist or is before then.
 pub fn WrittenDate.day_number(self, is_month_first: Bool) -> Int? {
-  year = if @third < 100 { 2000 + @third } else { @third }
+  year = match @third {
+    0..=69 => 2000 + @third
+    70..=99 => 1900 + @third
+    else => @third
+  }
+
   date = try if @first > 31 {
     time.Date.of(@first, @second, @third)
   } else if is_month_first {

@@ -1,13 +1,13 @@
 // Names each message in a way that holds in another copy of the log. Members' browsers and files
 // have these names in them, so a change to how they're spelled would lose their corrections.
 import fnv
-import time
 import ../log/message { Message, Seconds, day }
 import ../log/stamps
 
 pub type Fingerprints {
   pub readonly of_message: List<Text>,
   pub readonly message_with: Map<Text, Int>,
+  read_as: Map<(Int, Int), Seconds>,  // From a time of day and a hash to the time in this copy.
 }
   // Each leads back to its own message, and nothing else leads to any.
   claim every message, fingerprint in @of_message { @message_with.get(fingerprint) == message }
@@ -44,7 +44,11 @@ pub fn Fingerprints.new(messages: [Message]) -> Fingerprints {
     of_message.push(fingerprint)
   }
 
-  Fingerprints { of_message, message_with }
+  read_as = Map.of(messages, message => {
+    ((message.at % day, Int(fnv.hash_32(message.source.trim()))), message.at)
+  })
+
+  Fingerprints { of_message, message_with, read_as }
 }
 
 // A copy that stops on 3/12/19 reads 3/4/19 as April, and one that goes on to 3/25/19 reads it as
@@ -53,19 +57,17 @@ pub fn Fingerprints.respell(self, fingerprint: Str, messages: [Message]) -> Text
   claim result == fingerprint or (@message_with.has(result) and not @message_with.has(fingerprint))
 
   if @message_with.has(fingerprint) { return fingerprint }
-  swapped = with_day_and_month_swapped(fingerprint) else return fingerprint
-  message = @message_with.get(swapped) else return fingerprint
+  redated = @redate(fingerprint) else return fingerprint
+  message = @message_with.get(redated) else return fingerprint
 
   // Unless the date is part of the text that was hashed, it's the same words on another day.
-  if stamps.read_stamp(messages[message].source)?.date is none { fingerprint } else { swapped }
+  if stamps.read_stamp(messages[message].source)?.date is none { fingerprint } else { redated }
 }
 
-fn with_day_and_month_swapped(fingerprint: Str) -> Text? {
-  (start, some(rest)) = fingerprint.cut('-') else return none
-  at = try Seconds.of(try start.to_int())
-  date = time.date(try Moment.checked_from_ms(at * 1000))
-  swapped = try time.Date.of(date.year, date.day, date.month)
-  "{swapped.day_number() * day + at % day}-{rest}"
+fn Fingerprints.redate(self, fingerprint: Str) -> Text? {
+  [at, hash, repeat] = fingerprint.split_text("-") else return none
+  here = try @read_as.get(((try at.to_int()) % day, try hash.to_int()))
+  "{here}-{hash}-{repeat}"
 }
 
 // A message's time and a hash of its text. The same line can be sent twice in a minute, so repeats

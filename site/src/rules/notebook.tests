@@ -83,6 +83,18 @@ test "a correction holds when only the longer copy shows that the month comes fi
   expect carried_over(long, short) == [(1, :replies_to(0))]
 }
 
+test "a correction holds whichever day its message's date was read as" (days: u16) {
+  messages = reader.read_log(lines.join("\n")).messages
+  misread = messages.map(it => Message { ..it, at: it.at % 86_400 + Int(days) * 86_400 })
+  there = Fingerprints(misread)
+  var notebook = Notebook { replies_to: Map() }
+  notebook.write(there.of_message[2], Entry.of(some(:replies_to(0)), there))
+
+  here = Fingerprints(messages)
+  expect notebook.respelled(here, messages).corrections(here)
+    == Map.of([2], it => (it, Correction.replies_to(0)))
+}
+
 test "a correction for 4 March does nothing to the same lines on 3 April" {
   said = "[21:00] <ana> hola\n[21:01] <bo> hola"
   expect carried_over("--- 2019-03-04 ---\n{said}", "--- 2019-04-03 ---\n{said}").is_empty()
