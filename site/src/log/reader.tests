@@ -106,3 +106,28 @@ test "the year 99 comes before the year 00" {
   expect summary("31/12/99 21:15 ana: a\n1/1/00 21:15 bo: b")
     == ["1999-12-31T21:15:00Z ana|a", "2000-01-01T21:15:00Z bo|b"]
 }
+
+test "the years before a club's logs had dates on each line aren't left out" {
+  log = """
+    Session Start: Sun Mar 04 20:00:00 2018
+    [21:00] <ana> a
+    [2019-03-04 21:00] <bo> b
+    [2019-03-04 21:01] <bo> c
+    """
+  expect summary(log)
+    == ["2018-03-04T21:00:00Z ana|a", "2019-03-04T21:00:00Z bo|b", "2019-03-04T21:01:00Z bo|c"]
+}
+
+test "a line that a member typed or pasted stays in the message, though it has a stamp" {
+  for (first, second) in [
+    ("[21:00] <ana> plan\n10:30 meeting: bring cables", "[21:01] <bo> ok"),
+    ("4/3/19, 21:15 - Ana: plan\n5/3/19 10:30 reunión: cables", "4/3/19, 21:16 - Bo: ok"),
+    ("4/3/19, 21:15 - Ana: look\n[1/3/19, 10:30:00] Cy: hola", "4/3/19, 21:16 - Bo: ok"),
+    (
+      "2019-03-04 21:15 ana: plan\n5/3/19 10:30 at the club\nbring cables",
+      "2019-03-04 21:16 bo: ok",
+    ),
+  ] {
+    expect read_log("{first}\n{second}").messages.map(it => it.source) == [first, second]
+  }
+}
