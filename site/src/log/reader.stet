@@ -52,6 +52,7 @@ pub fn read_log(log: Str) -> Reading {
     own_lines.size,
     habits_of(own_lines, own_lines.map(stamps.read_stamp)),
   )
+  claim leaves_out_no_speaker(result, own_lines, own_lines.map(stamps.read_stamp), own_lines.size)
   claim cuts_nothing_short(result, own_lines, own_lines.map(stamps.read_stamp), own_lines.size)
 
   // Where files were joined end to end, a byte order mark would hide a stamp.
@@ -231,6 +232,15 @@ spec fn starts_where_someone_speaks(
         and found[i] is some(stamp)
         and read_speech(stamp.rest) is not none
         and (stamp.date is not none or not habits.has_dated_lines))
+  }
+}
+
+// The harm to rule out: what someone said is counted as a notice.
+spec fn leaves_out_no_speaker(reading: Reading, lines: [Str], found: [Stamp?], end: Int) -> Bool {
+  every i in 0..min(end, min(lines.size, found.size)) {
+    if not lines[i].is_blank() and found[i] is some(stamp) and read_speech(stamp.rest) is not none {
+      any span in reading.spans { span.from <= i < span.to }
+    }
   }
 }
 

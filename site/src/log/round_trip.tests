@@ -64,8 +64,8 @@ fn body_of(said: Said, form: Form) -> Text {
     :quotation(words) => "\n> [21:15] <bo> {on_one_line(words)}"
     :starts_with_a_time => "\n10:30 me viene bien"
 
-    // Where stamps are bare, this can't be told from a notice.
-    :starts_with_a_date if form is :ranked | :iso | :tabbed | :irssi => ""
+    // Where stamps are a bare time, this can't be told from a notice.
+    :starts_with_a_date if form is :irssi => ""
     :starts_with_a_date => "\n20/3/19 10:30 en el club"
   })
 
@@ -84,15 +84,18 @@ fn write_log(chat: [Said], form: Form) -> Text {
   log
 }
 
-fn expect_read_back(log: Str, chat: [Said], form: Form) {
-  reading = reader.read_log(log)
-  expect reading.messages == chat.map(said => Message {
+fn messages_of(chat: [Said], form: Form) -> List<Message> {
+  chat.map(said => Message {
     at: time_of(said),
     author: said.who.called,
     body: body_of(said, form),
     source: fill_in(form.start, said) + body_of(said, form),
   })
+}
 
+fn expect_read_back(log: Str, chat: [Said], form: Form) {
+  reading = reader.read_log(log)
+  expect reading.messages == messages_of(chat, form)
   expect reading.skipped_lines
     == chat.sum(said => Int(said.has_notice_first) + Int(not form.is_dated))
 }
@@ -117,6 +120,35 @@ test "every form of log is read back word for word and in order, with LF, CR LF 
 
     expect_read_back(mixed, chat, form)
   }
+}
+
+test "a log that changes from one form to another is read back too" (
+  earlier: List<Said>,
+  later: List<Said>,
+  before: Form,
+  after: Form,
+) {
+  // Both orders of day and month can't be in one log.
+  if [before, after].has(:american) and before != after { return }
+
+  log = write_log(earlier, before) + write_log(later, after)
+  expect reader.read_log(log).messages == messages_of(earlier, before) + messages_of(later, after)
+}
+
+test "a line with a plainer stamp than its message's is more of that message" (
+  chat: List<(Said, Bool)>,
+  form: Form,
+) {
+  if form is :irssi { return }
+  is_set_off = form is not :ranked | :iso | :tabbed
+  var sources = List<Text>()
+  for (said, is_dated) in chat {
+    start = fill_in(form.start, said)
+    date = if is_dated and form.is_dated and is_set_off { "20/3/19 " } else { "" }
+    sources.extend(["{start}plan\n{date}10:30 reunión: cables\ny más", "{start}ok"])
+  }
+
+  expect reader.read_log(sources.join("\n")).messages.map(it => it.source) == sources
 }
 
 test "a log is read back from UTF-8 or UTF-16" (chat: List<Said>, form: Form) {
