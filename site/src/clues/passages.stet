@@ -84,9 +84,10 @@ fn is_quoted_line(line: Str) -> Bool {
   stamp = stamps.read_stamp(line) else return false
 
   // People type "10:30 meeting: bring cables", but only a program writes a stamp in these ways.
-  is_from_a_log = stamp.is_bracketed
+  style = stamp.style
+  is_from_a_log = style.is_bracketed
     or stamp.rest.starts_with("<")
-    or (stamp.date is not none and (stamp.has_dash or stamp.has_seconds))
+    or (style.has_date and (style.has_dash or style.has_seconds))
   is_from_a_log and is_spoken(stamp.rest)
 }
 

@@ -1,6 +1,6 @@
 // Turns the text of a log into its messages, in the order that the log has them.
 import ./message { Message, day, minute }
-import ./stamps { Stamp, WrittenDate }
+import ./stamps { Stamp, Style, WrittenDate }
 
 // Skipped lines are those that are in no message, such as "Ana has joined". Blank ones don't count.
 pub data Reading {
@@ -13,21 +13,26 @@ pub data Span { from: Int, to: Int }
 
 pub data Speech { author: Str, body: Str }
 
-// How a log writes its dates, which no single line can settle.
-data Habits { has_dated_lines: Bool, is_month_first: Bool }
+// How a log writes its stamps, which no single line can settle.
+data Habits { usual_style: Style?, is_month_first: Bool }
 
 type Reader {
   habits: Habits,
   reading: Reading = Reading {},
   day_number: Int = 0,
   time_of_day: Int = 0,
-  is_in_message: Bool = false,
-  is_stamp_set_off: Bool = false,  // Whether that message's stamp has brackets or a dash.
-  blank_lines: Text = "",          // These join the message only if more of it follows them.
+  open_style: Style? = none,  // That of the last message's stamp, until that message ends.
+  blank_lines: Text = "",     // These join the message only if more of it follows them.
 }
 
 const last_day = 2_932_896  // 31 December 9999.
 const longest_name = 64
+
+// Any more stamped lines than these in a row are no paste, but the log going on in another style.
+// A member may paste a whole screen of some program's timed output.
+const longest_dated_paste = 20
+const longest_undated_paste = 1000
+
 const rank_marks = ascii_set(" @+%~&")
 const notice_marks = ascii_set("*-<=>!")
 
@@ -71,21 +76,20 @@ pub fn read_log(log: Str) -> Reading {
 
 fn habits_of(lines: [Str], found: [Stamp?]) -> Habits {
   // Any line may begin with a date or a time, so a bare stamp has a say only if someone speaks.
-  var dated = 0, undated = 0, dates = List<WrittenDate>()
+  var uses = Map<Style, Int>(), dates = List<WrittenDate>()
   for line in found {
     stamp = line else continue
     is_spoken = read_speech(stamp.rest) is not none
-    if stamp.date is some(date) and (is_spoken or stamp.is_bracketed or stamp.has_dash) {
+    if is_spoken { uses.get_or_insert(stamp.style, 0) += 1 }
+    if stamp.date is some(date)
+        and (is_spoken or stamp.style.is_bracketed or stamp.style.has_dash) {
       dates.push(date)
     }
-
-    if not is_spoken { continue }
-    if stamp.date is none { undated += 1 } else { dated += 1 }
   }
 
-  has_dated_lines = dated >= max(1, undated)
-  if not has_dated_lines { dates.append(lines.filter_map(stamps.read_date_line)) }
-  Habits { has_dated_lines, is_month_first: stamps.are_month_first(dates) }
+  usual_style = uses.keys().max_by(style => uses[style])
+  if usual_style?.has_date != true { dates.append(lines.filter_map(stamps.read_date_line)) }
+  Habits { usual_style, is_month_first: stamps.are_month_first(dates) }
 }
 
 fn Reader.read_line(edit self, lines: [Str], found: [Stamp?], number: Int) {
@@ -95,26 +99,27 @@ fn Reader.read_line(edit self, lines: [Str], found: [Stamp?], number: Int) {
   claim counts_what_it_leaves_out(@reading, lines, number + 1)
   claim starts_where_someone_speaks(@reading, lines, found, number + 1, @habits)
   claim cuts_nothing_short(@reading, lines, found, number + 1)
-  claim @knows_its_place(lines, number + 1)
+  claim @knows_its_place(lines, found, number + 1)
 
   line = lines[number]
   if line.is_blank() { return @blank_lines.add("\n{line}") }
 
-  if found[number] is some(stamp) and @believes(stamp) {
+  if found[number] is some(stamp) and @believes(stamp, found[number + 1..]) {
     @set_clock(stamp)
     speech = read_speech(stamp.rest) else return @skip()
     at = @day_number * day + @time_of_day
     @reading.messages.push(Message { at, author: speech.author, body: speech.body, source: line })
     @reading.spans = proof_only(@reading.spans + [Span { from: number, to: number + 1 }])
-    @is_in_message = true
-    @is_stamp_set_off = stamp.is_bracketed or stamp.has_dash
-  } else if session_lines.any(start => line.starts_with(start)) {
+    @open_style = stamp.style
+  } else if found[number] is none and session_lines.any(start => line.starts_with(start)) {
     if stamps.find_named_date(line) is some(date) { @start_day(date) }
     @skip()
-  } else if not @habits.has_dated_lines and stamps.read_date_line(line) is some(date) {
+  } else if found[number] is none
+      and @heeds_date_lines()
+      and stamps.read_date_line(line) is some(date) {
     @start_day(date)
     @skip()
-  } else if @is_in_message and edit @reading.messages.last() is some(last) {
+  } else if @open_style is not none and edit @reading.messages.last() is some(last) {
     last.body.add("{@blank_lines}\n{line}")
     last.source.add("{@blank_lines}\n{line}")
     spec latest = @reading.spans.size - 1
@@ -131,18 +136,58 @@ fn Reader.read_line(edit self, lines: [Str], found: [Stamp?], number: Int) {
   @blank_lines = ""
 }
 
-// A message can have a line such as "10:30 suits me", and that mustn't be mistaken for a stamp. Nor
-// must "5/3/19 10:30 at the club", if the message's own stamp shows that a notice wouldn't be so
-// bare.
-fn Reader.believes(self, stamp: Stamp) -> Bool {
-  if stamp.date is none and @habits.has_dated_lines { return false }
-  if stamp.date is not none and (stamp.has_dash or not (@is_in_message and @is_stamp_set_off)) {
-    return true
+// A message can have a line such as "10:30 suits me" or "5/3/19 10:30 meeting: bring cables", and
+// that mustn't be mistaken for a stamp. `later` has the stamps of the lines below.
+fn Reader.believes(self, stamp: Stamp, later: [Stamp?]) -> Bool {
+  claim result
+    or read_speech(stamp.rest) is none
+    or (@open_style is some(around) and could_be_typed(stamp.style, around, @habits))
+
+  style = stamp.style
+  if @open_style is some(around)
+      and could_be_typed(style, around, @habits)
+      and is_soon_over(style, around, later) {
+    return false
   }
 
-  stamp.is_bracketed
-    or read_speech(stamp.rest) is not none
-    or notice_marks.has(stamp.rest.get(0) else ' ')
+  if read_speech(stamp.rest) is not none { return true }
+
+  // It's either a notice, or more of the message.
+  if style.is_bracketed or notice_marks.has(stamp.rest.get(0) else ' ') { return true }
+  style.has_date
+    and (style.has_dash or (@open_style else style) == style or next_speaker_style(later) == style)
+}
+
+fn could_be_typed(style: Style, around: Style, habits: Habits) -> Bool {
+  style.is_plainer_than(around) and habits.usual_style != style
+}
+
+// Whether the log goes back to the style `around` before a paste would have ended. At the end of
+// the log there's no telling, and a stamp is doubted only if it has lost its date.
+fn is_soon_over(style: Style, around: Style, later: [Stamp?]) -> Bool {
+  has_lost_date = around.has_date and not style.has_date
+  var left = if has_lost_date { longest_undated_paste } else { longest_dated_paste }
+  for line in later {
+    stamp = line else continue
+    if stamp.style == around { return true }
+    left -= 1
+    if left == 0 { return false }
+  }
+
+  has_lost_date
+}
+
+fn next_speaker_style(later: [Stamp?]) -> Style? {
+  for line in later {
+    if line is some(stamp) and read_speech(stamp.rest) is not none { return stamp.style }
+  }
+
+  none
+}
+
+// A date by itself starts a day, unless it's in a message of a log that dates each line.
+fn Reader.heeds_date_lines(self) -> Bool {
+  not (@open_style?.has_date == true and @habits.usual_style?.has_date == true)
 }
 
 fn Reader.set_clock(edit self, stamp: Stamp) {
@@ -163,7 +208,7 @@ fn Reader.start_day(edit self, date: WrittenDate) {
 
 fn Reader.skip(edit self) {
   @reading.skipped_lines += 1
-  @is_in_message = false
+  @open_style = none
 }
 
 // Reads "<ana> hola", "ana: hola", "* ana waves", or a name and its words with a tab between them.
@@ -217,8 +262,8 @@ spec fn written_between(lines: [Str], from: Int, to: Int) -> Int {
   if 0 <= from <= to <= lines.size { lines[from..to].count(line => not line.is_blank()) } else { 0 }
 }
 
-// A message starts at each line that has a stamp and a speaker, and nowhere else. In a log whose
-// lines are dated, the stamp needs a date too.
+// A message starts only at a line that has a stamp and a speaker. Each such line starts one, unless
+// it's inside a message, and its stamp is plainer than that one's and isn't in the usual style.
 spec fn starts_where_someone_speaks(
   reading: Reading,
   lines: [Str],
@@ -227,11 +272,16 @@ spec fn starts_where_someone_speaks(
   habits: Habits,
 ) -> Bool {
   every i in 0..min(end, min(lines.size, found.size)) {
-    (any span in reading.spans { span.from == i })
-      == (not lines[i].is_blank()
-        and found[i] is some(stamp)
-        and read_speech(stamp.rest) is not none
-        and (stamp.date is not none or not habits.has_dated_lines))
+    if not lines[i].is_blank() and found[i] is some(stamp) and read_speech(stamp.rest) is not none {
+      any span in reading.spans {
+        span.from == i
+          or (0 <= span.from < i < span.to
+            and found[span.from] is some(around)
+            and could_be_typed(stamp.style, around.style, habits))
+      }
+    } else {
+      every span in reading.spans { span.from != i }
+    }
   }
 }
 
@@ -262,16 +312,19 @@ spec fn Reader.has_read(self, lines: [Str], found: [Stamp?], end: Int) -> Bool {
     and counts_what_it_leaves_out(@reading, lines, end)
     and starts_where_someone_speaks(@reading, lines, found, end, @habits)
     and cuts_nothing_short(@reading, lines, found, end)
-    and @knows_its_place(lines, end)
+    and @knows_its_place(lines, found, end)
 }
 
 // Only the last message can still be open, and then just blank lines have come since.
-spec fn Reader.knows_its_place(self, lines: [Str], end: Int) -> Bool {
+spec fn Reader.knows_its_place(self, lines: [Str], found: [Stamp?], end: Int) -> Bool {
   (every i, span in @reading.spans {
-    (written_between(lines, span.to, end) == 0) == (@is_in_message and i == @reading.spans.size - 1)
+    (written_between(lines, span.to, end) == 0)
+      == (@open_style is not none and i == @reading.spans.size - 1)
   })
-    and if @is_in_message {
+    and if @open_style is some(style) {
       @reading.spans.last() is some(span)
+        and found.get(span.from) is some(some(stamp))
+        and stamp.style == style
         and lines[span.from..end].join("\n") == lines[span.from..span.to].join("\n") + @blank_lines
     }
 }

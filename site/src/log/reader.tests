@@ -131,3 +131,11 @@ test "a line that a member typed or pasted stays in the message, though it has a
     expect read_log("{first}\n{second}").messages.map(it => it.source) == [first, second]
   }
 }
+
+test "a long run of plainer stamps is the log itself, and a short one is a paste" {
+  around = "[2019-03-04 21:00] <ana> a\n".repeat(1001)
+  for (line, longest) in [("2019-03-04 21:01 <bo> b\n", 20), ("[21:01] <bo> b\n", 1000)] {
+    expect read_log(around + line.repeat(longest) + around).messages.size == 2002
+    expect read_log(around + line.repeat(longest + 1) + around).messages.size == 2003 + longest
+  }
+}

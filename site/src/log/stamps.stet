@@ -7,15 +7,17 @@ import ./message { hour, minute }
 // log.
 pub data WrittenDate { first: Int, second: Int, third: Int }
 
-// The start of a line, and then what follows it.
-pub data Stamp {
-  date: WrittenDate?,
-  time_of_day: Int,
+// How a stamp is written. One program writes all of its stamps in one style.
+pub data Style {
+  has_date: Bool,
+  is_year_first: Bool,
   has_seconds: Bool,
   is_bracketed: Bool,
   has_dash: Bool,
-  rest: Str,
 }
+
+// The start of a line, and then what follows it.
+pub data Stamp { date: WrittenDate?, time_of_day: Int, style: Style, rest: Str }
 
 const digits = ascii_set("0123456789")
 const zone_marks = ascii_set("0123456789:.+-Z")
@@ -40,14 +42,22 @@ pub fn read_stamp(line: Str) -> Stamp? {
   if is_bracketed and not (scanner.eat("]") or scanner.eat(")")) { return none }
 
   rest = line.last_bytes(scanner.remaining()).trim_start()
-  Stamp {
-    date,
-    time_of_day,
+  style = Style {
+    has_date: date is not none,
+    is_year_first: (date?.first else 0) > 31,
     has_seconds,
     is_bracketed,
     has_dash: rest.starts_with("- "),
-    rest: rest.trim_prefix("- "),
   }
+
+  Stamp { date, time_of_day, style, rest: rest.trim_prefix("- ") }
+}
+
+// Whether it lacks a date, brackets or a dash that the other has.
+pub fn Style.is_plainer_than(self, other: Style) -> Bool {
+  (other.has_date and not @has_date)
+    or (other.is_bracketed and not @is_bracketed)
+    or (other.has_dash and not @has_dash)
 }
 
 // Reads a line that's only a date, such as "--- 2019-03-04 ---".
