@@ -139,3 +139,15 @@ test "a long run of plainer stamps is the log itself, and a short one is a paste
     expect read_log(around + line.repeat(longest + 1) + around).messages.size == 2003 + longest
   }
 }
+
+test "a notice isn't a message for having a star or a colon in it" {
+  for notice in [
+    "[21:00] * bo (bo@club.cu) Quit (Ping timeout)",
+    "(21:00:00) bo left the room (quit: Ping timeout).",
+    `4/3/19, 21:15 - Bo changed the subject from "Club" to "Club: cables"`,
+  ] {
+    expect summary(notice) == []
+  }
+
+  expect summary("[21:00] * ana has left the modem on the desk").size == 1
+}
