@@ -1,0 +1,88 @@
+// The reader's claims take read_speech's word for who is speaking. These are the lines that chat
+// programs write by themselves, and those that they write for a member.
+import ./reader
+
+table Person | called: Str {
+  ana        | "ana"
+  yoan       | "Yoan_88"
+  nato       | "Ñato"
+}
+
+// What a member may put in a topic, a parting message or a message.
+table Piece | text: Str {
+  word      | "cables"
+  label     | "Club:"
+  address   | "http://club.cu"
+  aside     | "(56k)"
+  question  | "¿quién?"
+}
+
+const notices: List<Text> = [
+  "* NAME (a@club.cu) has joined #club",
+  "* NAME has left #club (WORDS)",
+  "* NAME has left",
+  "* NAME has quit IRC (WORDS)",
+  "* NAME (a@club.cu) Quit (WORDS)",
+  "* Quits: NAME (WORDS)",
+  "* NAME was kicked by bo (WORDS)",
+  "* NAME changes topic to 'WORDS'",
+  "* NAME sets mode: +o bo",
+  "* NAME is now known as bo",
+  "* Now talking in #club",
+  "* Topic is 'WORDS'",
+  "* Set by NAME on Mon Mar 04 21:00:00",
+  "* Disconnected",
+  "*\tNAME has quit (WORDS)",
+  "*** NAME has joined",
+  "-!- Topic for #club: WORDS",
+  "<--\tNAME has quit (WORDS)",
+  "NAME left the room (quit: WORDS).",
+  "NAME has set the topic to: WORDS",
+  "The topic for #club is: WORDS",
+  `NAME changed the subject from "Club" to "WORDS"`,
+  "NAME creó el grupo “WORDS”",
+]
+
+const messages: List<Text> = [
+  "<NAME> WORDS",
+  "<NAME> bo has left #club (WORDS)",
+  "NAME: WORDS",
+  `NAME: bo changed the topic to "WORDS"`,
+  "NAME\tWORDS",
+  "* NAME brings WORDS",
+  "*\tNAME brings WORDS",
+  "* NAME has left some WORDS",
+  "* NAME has joined two WORDS",
+]
+
+fn authors(line: Str, name: Str, pieces: [Piece]) -> List<Text> {
+  words = pieces.map(piece => Text(piece.text)).join(" ")
+  log = "[21:00] {line.replace("NAME", name).replace("WORDS", words)}"
+  reader.read_log(log).messages.map(it => it.author)
+}
+
+test "a notice is nobody's message, and a message is its author's, whatever its words" (
+  who: Person,
+  pieces: List<Piece>,
+) {
+  for line in notices {
+    expect (line, authors(line, who.called, pieces)) == (line, [])
+  }
+
+  for line in messages {
+    expect (line, authors(line, who.called, pieces)) == (line, [who.called])
+  }
+}
+
+test "a name from a phone's contacts can have brackets or quotation marks" (pieces: List<Piece>) {
+  for name in ["Ana (club)", `Juan "El Chino"`, "Juan “El Chino”"] {
+    for line in ["NAME: WORDS", `NAME: "WORDS"`, "NAME: “WORDS”"] {
+      expect authors(line, name, pieces) == [name]
+    }
+  }
+}
+
+test "the line that ends an XChat session isn't more of the last message" {
+  log = "21:15:02 <ana>\thola\n**** ENDING LOGGING AT Mon Mar  4 22:00:00 2019"
+  expect reader.read_log(log).messages.map(it => it.body) == ["hola"]
+}
