@@ -1,5 +1,5 @@
 // Tells what a message quotes from what its author is saying.
-import ../log/reader
+import ../log/speech { read_speech }
 import ../log/stamps
 import ./words
 
@@ -93,8 +93,8 @@ fn is_quoted_line(line: Str) -> Bool {
 
 // It has a name and then words, which "<Media omitted>" and "<b>hola</b>" don't.
 fn is_spoken(text: Str) -> Bool {
-  speech = reader.read_speech(text) else return false
-  not (speech.body.is_blank() or speech.body.contains("</{speech.author}>"))
+  said = read_speech(text) else return false
+  not (said.body.is_blank() or said.body.contains("</{said.author}>"))
 }
 
 fn between(text: Str, opening: Str, closing: Str) -> List<Str> {

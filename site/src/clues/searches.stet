@@ -1,6 +1,6 @@
 // What to look for among the earlier messages, to find the one that a passage quotes.
 import ../log/message { minute }
-import ../log/reader
+import ../log/speech { read_speech }
 import ../log/stamps
 import ./passages { Passage }
 import ./words
@@ -50,9 +50,8 @@ pub spec fn is_taken_from(search: Search, passage: Passage) -> Bool {
   opens(search, quoted_words(passage.text))
     or (passage.is_line
       and search.speaker != :anyone
-      and reader.read_speech(stamps.read_stamp(passage.text)?.rest else passage.text)
-        is some(speech)
-      and opens(search, quoted_words(speech.body)))
+      and read_speech(stamps.read_stamp(passage.text)?.rest else passage.text) is some(said)
+      and opens(search, quoted_words(said.body)))
 }
 
 // It has all of the words, or at least the first three if they have to end a message.
@@ -94,11 +93,11 @@ pub fn of_passage(passage: Passage) -> List<Search> {
 // A quoted line may say whose it was, and when, as "[21:15] <ana> hola" does.
 fn by_name(line: Str) -> List<Search> {
   stamp = stamps.read_stamp(line)
-  speech = reader.read_speech(stamp?.rest else line) else return []
-  quoted = quoted_words(speech.body)
-  named = of_line(quoted, :called(words.call_name(speech.author)))
+  said = read_speech(stamp?.rest else line) else return []
+  quoted = quoted_words(said.body)
+  named = of_line(quoted, :called(words.call_name(said.author)))
   when = stamp else return named
-  of_line(quoted, :stamped(speech.author, when.time_of_day / minute)) + named
+  of_line(quoted, :stamped(said.author, when.time_of_day / minute)) + named
 }
 
 // Nothing may mark where the quotation stops and the reply begins. So if nobody said all of these

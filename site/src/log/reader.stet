@@ -1,5 +1,6 @@
 // Turns the text of a log into its messages, in the order that the log has them.
 import ./message { Message, day, minute }
+import ./speech { notice_marks, read_speech }
 import ./stamps { Stamp, Style, WrittenDate }
 
 // Skipped lines are those that are in no message, such as "Ana has joined". Blank ones don't count.
@@ -10,8 +11,6 @@ pub data Reading {
 }
 
 pub data Span { from: Int, to: Int }
-
-pub data Speech { author: Str, body: Str }
 
 // How a log writes its stamps, which no single line can settle.
 data Habits { usual_style: Style?, is_month_first: Bool }
@@ -26,24 +25,15 @@ type Reader {
 }
 
 const last_day = 2_932_896  // 31 December 9999.
-const longest_name = 64
 
 // Any more stamped lines than these in a row are no paste, but the log going on in another style.
 // A member may paste a whole screen of some program's timed output.
 const longest_dated_paste = 20
 const longest_undated_paste = 1000
 
-const rank_marks = ascii_set(" @+%~&")
-const notice_marks = ascii_set("*-<=>!")
-
-const session_lines: [Str; 8] = [
+const session_lines: [Str; 9] = [
   "--- Day changed", "--- Log opened", "--- Log closed", "Session Start:", "Session Close:",
-  "Session Time:", "Session Ident:", "**** BEGIN LOGGING",
-]
-
-const comings_and_goings: [Str; 8] = [
-  "has joined", "has left", "has quit", "sets mode", "is now known as", "Joins:", "Parts:",
-  "Quits:",
+  "Session Time:", "Session Ident:", "**** BEGIN LOGGING", "**** ENDING LOGGING",
 ]
 
 pub fn read_log(log: Str) -> Reading {
@@ -106,9 +96,9 @@ fn Reader.read_line(edit self, lines: [Str], found: [Stamp?], number: Int) {
 
   if found[number] is some(stamp) and @believes(stamp, found[number + 1..]) {
     @set_clock(stamp)
-    speech = read_speech(stamp.rest) else return @skip()
+    said = read_speech(stamp.rest) else return @skip()
     at = @day_number * day + @time_of_day
-    @reading.messages.push(Message { at, author: speech.author, body: speech.body, source: line })
+    @reading.messages.push(Message { at, author: said.author, body: said.body, source: line })
     @reading.spans = proof_only(@reading.spans + [Span { from: number, to: number + 1 }])
     @open_style = stamp.style
   } else if found[number] is none and session_lines.any(start => line.starts_with(start)) {
@@ -209,36 +199,6 @@ fn Reader.start_day(edit self, date: WrittenDate) {
 fn Reader.skip(edit self) {
   @reading.skipped_lines += 1
   @open_style = none
-}
-
-// Reads "<ana> hola", "ana: hola", "* ana waves", or a name and its words with a tab between them.
-pub fn read_speech(text: Str) -> Speech? {
-  if text.strip_prefix("* ") is some(action) {
-    if comings_and_goings.any(words => action.contains(words)) { return none }
-    return spoken(action.trim_start().cut(' ').0, text)
-  }
-
-  if text.strip_prefix("<") is some(inside) and inside.cut('>') is (name, some(body)) {
-    return spoken(name, body)
-  }
-
-  if text.cut('\t') is (name, some(body)) and not name.has(':') { return spoken(name, body) }
-  (name, some(body)) = text.cut(':') else return none
-
-  // With no space after it, the colon may be in a notice's web address or time.
-  first = body.get(0) else ' '
-  if first.is_space() or not (name.has(' ') or first is '/' | '0'..='9') {
-    spoken(name, body)
-  } else {
-    none
-  }
-}
-
-fn spoken(name: Str, body: Str) -> Speech? {
-  author = name.trim_chars(rank_marks)
-  is_notice = author.cut(' ').0.trim_chars(notice_marks).is_empty()
-  if is_notice or author.size > longest_name { return none }
-  Speech { author, body: body.trim_start() }
 }
 
 // Each message's text is a run of the log's lines, unchanged. The runs come in the log's order, and
