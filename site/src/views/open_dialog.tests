@@ -75,3 +75,15 @@ test "a log that the browser can't keep is shown all the same, with a warning" {
   expect tab.texts(css(".source")) == ["Pasted log · Day 1"]
   expect tab.has_text(css(".toast"), "wouldn't keep the log")
 }
+
+test "a log whose lines end in a bare CR is read line by line, pasted or dropped" {
+  tab = open_with(club)
+  lines = "[21:00] <Fe> hola\r[21:01] <Gus> hola Fe\r"
+  tab.paste(css("#strip"), lines.repeat(2000))
+  expect tab.has_text(css(".verdict"), "4,000 messages from 2 people")
+  tab.click("Cancel")
+  tab.add_file("old.log", "text/plain", lines.bytes)
+  tab.drop_files(css("#strip"), ["old.log"])
+  expect test_tabs.becomes_true(5s, () => tab.is_visible("old.log"))
+  expect tab.texts(css(".verdict")) == ["2 messages from 2 people, Day 1."]
+}
