@@ -151,8 +151,8 @@ test "a line with a plainer stamp than its message's is more of that message" (
   expect reader.read_log(sources.join("\n")).messages.map(it => it.source) == sources
 }
 
-test "a log is read back from UTF-8 or UTF-16" (chat: List<Said>, form: Form) {
-  log = "\u{feff}" + write_log(chat, form).replace("\n", "\r\n")
+test "a log is read back from UTF-8 or UTF-16, with any line ends" (chat: List<Said>, form: Form) {
+  log = "\u{feff}" + write_log(chat, form).replace("\n", each("\r\n", "\n", "\r"))
   var utf16 = List<u8>()
   for unit in log.to_utf16() { utf16.put_le16(unit) }
   expect_read_back(decoding.decode(log.bytes), chat, form)
