@@ -4,7 +4,15 @@
 // Where Windows-1252 differs from Latin-1, which is from 128 to 159.
 const windows_extras: List<Char> = "€?‚ƒ„…†‡ˆ‰Š‹Œ?Ž??‘’“”•–—˜™š›œ?žŸ".char_list()
 
-pub fn decode(bytes: [u8]) -> Text {
+pub fn decode(bytes: [u8]) -> Text { with_line_feeds(decode_characters(bytes)) }
+
+// Old Macs end a line with a bare CR. In a log that mostly has LFs, a stray one is left as it is.
+pub fn with_line_feeds(take text: Text) -> Text {
+  if text.count("\r") - text.count("\r\n") <= text.count("\n") { return text }
+  text.replace("\r\n", "\n").replace("\r", "\n")
+}
+
+fn decode_characters(bytes: [u8]) -> Text {
   if bytes.starts_with([0xff, 0xfe]) {
     return Text.from_utf16(bytes[2..].chunks(2).filter_map(pair => pair.le16(0)))
   }

@@ -30,7 +30,8 @@ live reading = reader.read_log(@log)
 
 pub fn begin() { @is_open = true }
 
-pub fn paste(text: Str) {
+pub fn paste(pasted: Str) {
+  text = decoding.with_line_feeds(pasted)
   @is_open = true
   @problem = ""
   @attached = if text.size > longest_typed {
