@@ -87,3 +87,22 @@ test "a log whose lines end in a bare CR is read line by line, pasted or dropped
   expect test_tabs.becomes_true(5s, () => tab.is_visible("old.log"))
   expect tab.texts(css(".verdict")) == ["2 messages from 2 people, Day 1."]
 }
+
+test "a file for each month is read in the months' order, without its title or the corrections" {
+  tab = open_with(club)
+  tab.add_file("enero.log", "text/plain", "Club\n2020-01-31 23:00 <Fe> who has a modem?".bytes)
+  tab.add_file("abril.log", "text/plain", "Club\n2020-04-01 10:00 <Gus> > who has a modem".bytes)
+  tab.add_file("mine.json", "application/json", `{"replies_to": {}}`.bytes)
+  tab.drop_files(css("#strip"), ["enero.log", "abril.log", "mine.json"])
+  expect test_tabs.becomes_true(5s, () => tab.is_visible(css(".attachment")))
+  expect tab.texts(css(".verdict")) == [
+    "2 messages from 2 people, 31 Jan 2020 to 1 Apr 2020. "
+      + "Left out: 2 lines that nobody said, such as notices. "
+      + "Add the corrections in mine.json once the log is open.",
+  ]
+
+  tab.click("Untangle")
+  settle(tab)
+  helpers.select(tab, "modem")
+  expect tab.texts(css(".words")) == ["who has a modem?", "> who has a modem"]
+}
