@@ -1,6 +1,7 @@
 // Writes logs as each chat program would, and expects to read back just what was said.
 import ../clues/quotations
 import ./decoding
+import ./files { LogFile }
 import ./message { Message, day, hour, minute }
 import ./reader
 
@@ -157,6 +158,39 @@ test "a log is read back from UTF-8 or UTF-16, with any line ends" (chat: List<S
   for unit in log.to_utf16() { utf16.put_le16(unit) }
   expect_read_back(decoding.decode(log.bytes), chat, form)
   expect_read_back(decoding.decode(utf16), chat, form)
+}
+
+data DayFile { name: Text, form: Form, has_title: Bool, chat: List<Said> }
+type DayFiles = List<DayFile> where it.size <= 15
+
+test "a file for each day is read back in the days' order, whatever its name and form" (
+  drawn: DayFiles,
+  is_american: Bool,
+) {
+  var given = List<LogFile>(), expected = List<Message>()
+  for number, file in drawn {
+    form = if is_american {
+      Form.american
+    } else if file.form == :american {
+      :android
+    } else {
+      file.form
+    }
+
+    chat =
+      file.chat.map(said => Said { ..said, at_minute: u16(number * 1440) + said.at_minute % 1440 })
+    title = if file.has_title { "\nThe club's log\n" } else { "" }
+    given.insert(0, LogFile { name: file.name, text: title + write_log(chat, form) })
+    expected.extend(messages_of(chat, form))
+  }
+
+  expect reader.read_log(files.join(given)).messages == expected
+}
+
+test "files with no dates are read in the order of their numbers" (numbers: List<u16>) {
+  given = numbers.map(n => LogFile { name: "club {n}.log", text: "[21:00] <ana> {n}" })
+  expect reader.read_log(files.join(given)).messages.map(it => it.body)
+    == numbers.sorted().map(n => "{n}")
 }
 
 test "a line of any form of log can be pasted to quote it" (said: Said, other: Said) {

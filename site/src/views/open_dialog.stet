@@ -4,6 +4,7 @@ import uploads
 import widgets/dialog
 import ../log/clock
 import ../log/decoding
+import ../log/files { LogFile }
 import ../log/reader { Reading }
 import ../state/opening
 import ../wording
@@ -43,26 +44,25 @@ pub fn paste(pasted: Str) {
   if @attached is none { @typed = text }
 }
 
-// Several files, such as one for each month, are joined in the order of their names.
-pub action attach(files: List<File>) {
+pub action attach(chosen: List<File>) {
   restart if running
 
-  if files.is_empty() { return }
+  if chosen.is_empty() { return }
   @is_open = true
   @problem = ""
-  var parts = List<Text>()
-  for file in files.sorted_by(it => Files.name(it)) {
+  var parts = List<LogFile>()
+  for file in chosen {
     bytes = await Files.read_bytes(file) else {
       @problem = "{Files.name(file)} couldn't be read. Is the memory stick still in?"
       return
     }
 
-    parts.push(decoding.decode(bytes))
+    parts.push(LogFile { name: Files.name(file), text: decoding.decode(bytes) })
   }
 
-  if parts.size == 1 and corrections_dialog.take_in(parts[0]) { return close() }
-  name = if files.size == 1 { Files.name(files[0]) } else { "{files.size} files" }
-  @attached = Attachment { name, log: parts.join("\n") }
+  if parts.size == 1 and corrections_dialog.take_in(parts[0].text) { return close() }
+  name = if parts.size == 1 { parts[0].name } else { "{parts.size} files" }
+  @attached = Attachment { name, log: files.join(parts) }
 }
 
 fn close() {
