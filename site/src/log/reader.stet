@@ -48,20 +48,41 @@ pub fn read_log(log: Str) -> Reading {
     habits_of(own_lines, own_lines.map(stamps.read_stamp)),
   )
   claim leaves_out_no_speaker(result, own_lines, own_lines.map(stamps.read_stamp), own_lines.size)
-  claim cuts_nothing_short(result, own_lines, own_lines.map(stamps.read_stamp), own_lines.size)
+  claim cuts_nothing_short(
+    result,
+    own_lines,
+    own_lines.map(stamps.read_stamp),
+    log.lines().map(starts_file),
+    own_lines.size,
+  )
 
   // Where files were joined end to end, a byte order mark would hide a stamp.
+  is_first = log.lines().map(starts_file)
   lines = log.lines().map(line => line.trim_prefix("\u{feff}"))
   found = lines.map(stamps.read_stamp)
   habits = habits_of(lines, found)
   var reader = Reader { habits }
   for i in 0..lines.size {
-    invariant reader.has_read(lines, found, i) and reader.habits == habits
+    invariant reader.has_read(lines, found, is_first, i) and reader.habits == habits
 
-    reader.read_line(lines, found, i)
+    reader.read_line(lines, found, is_first, i)
   }
 
   reader.reading
+}
+
+fn starts_file(line: Str) -> Bool { line.starts_with("\u{feff}") }
+
+fn is_session_line(line: Str) -> Bool { session_lines.any(start => line.starts_with(start)) }
+
+// Every date that a log gives to a message, a session or a day.
+pub fn dates_in(log: Str) -> List<WrittenDate> {
+  lines = log.lines().map(line => line.trim_prefix("\u{feff}"))
+  lines.filter_map(line => match stamps.read_stamp(line) {
+    some(stamp) => if read_speech(stamp.rest) is none { none } else { stamp.date }
+    none if is_session_line(line) => stamps.find_named_date(line)
+    none => stamps.read_date_line(line)
+  })
 }
 
 fn habits_of(lines: [Str], found: [Stamp?]) -> Habits {
@@ -82,17 +103,19 @@ fn habits_of(lines: [Str], found: [Stamp?]) -> Habits {
   Habits { usual_style, is_month_first: stamps.are_month_first(dates) }
 }
 
-fn Reader.read_line(edit self, lines: [Str], found: [Stamp?], number: Int) {
-  proved require 0 <= number < lines.size == found.size and @has_read(lines, found, number)
+fn Reader.read_line(edit self, lines: [Str], found: [Stamp?], is_first: [Bool], number: Int) {
+  proved require 0 <= number < lines.size == found.size and is_first.size == lines.size
+  proved require @has_read(lines, found, is_first, number)
   claim @habits == old @habits
   claim keeps_wording_and_order(@reading, lines, number + 1)
   claim counts_what_it_leaves_out(@reading, lines, number + 1)
   claim starts_where_someone_speaks(@reading, lines, found, number + 1, @habits)
-  claim cuts_nothing_short(@reading, lines, found, number + 1)
+  claim cuts_nothing_short(@reading, lines, found, is_first, number + 1)
   claim @knows_its_place(lines, found, number + 1)
 
   line = lines[number]
   if line.is_blank() { return @blank_lines.add("\n{line}") }
+  if is_first[number] { @open_style = none }
 
   if found[number] is some(stamp) and @believes(stamp, found[number + 1..]) {
     @set_clock(stamp)
@@ -101,7 +124,7 @@ fn Reader.read_line(edit self, lines: [Str], found: [Stamp?], number: Int) {
     @reading.messages.push(Message { at, author: said.author, body: said.body, source: line })
     @reading.spans = proof_only(@reading.spans + [Span { from: number, to: number + 1 }])
     @open_style = stamp.style
-  } else if found[number] is none and session_lines.any(start => line.starts_with(start)) {
+  } else if found[number] is none and is_session_line(line) {
     if stamps.find_named_date(line) is some(date) { @start_day(date) }
     @skip()
   } else if found[number] is none
@@ -254,24 +277,31 @@ spec fn leaves_out_no_speaker(reading: Reading, lines: [Str], found: [Stamp?], e
   }
 }
 
-// A message goes on until a line that has a stamp, or that starts a session or a day.
-spec fn cuts_nothing_short(reading: Reading, lines: [Str], found: [Stamp?], end: Int) -> Bool {
+// A message goes on until a line that has a stamp, or that starts a file, a session or a day.
+spec fn cuts_nothing_short(
+  reading: Reading,
+  lines: [Str],
+  found: [Stamp?],
+  is_first: [Bool],
+  end: Int,
+) -> Bool {
   every span in reading.spans {
     every next in max(span.to, 0)..min(end, min(lines.size, found.size)) {
       if not lines[next].is_blank() and written_between(lines, span.to, next) == 0 {
         found[next] is not none
-          or session_lines.any(start => lines[next].starts_with(start))
+          or is_first.get(next) == true
+          or is_session_line(lines[next])
           or stamps.read_date_line(lines[next]) is not none
       }
     }
   }
 }
 
-spec fn Reader.has_read(self, lines: [Str], found: [Stamp?], end: Int) -> Bool {
+spec fn Reader.has_read(self, lines: [Str], found: [Stamp?], is_first: [Bool], end: Int) -> Bool {
   keeps_wording_and_order(@reading, lines, end)
     and counts_what_it_leaves_out(@reading, lines, end)
     and starts_where_someone_speaks(@reading, lines, found, end, @habits)
-    and cuts_nothing_short(@reading, lines, found, end)
+    and cuts_nothing_short(@reading, lines, found, is_first, end)
     and @knows_its_place(lines, found, end)
 }
 

@@ -187,6 +187,11 @@ test "a file for each day is read back in the days' order, whatever its name and
   expect reader.read_log(files.join(given)).messages == expected
 }
 
+test "a file may begin with blank lines and a byte order mark of its own" {
+  given = ["2", "1"].map(n => LogFile { name: n, text: "\n\u{feff}2019-03-0{n} 21:00 <ana> {n}" })
+  expect reader.read_log(files.join(given)).messages.map(it => it.body) == ["1", "2"]
+}
+
 test "files with no dates are read in the order of their numbers" (numbers: List<u16>) {
   given = numbers.map(n => LogFile { name: "club {n}.log", text: "[21:00] <ana> {n}" })
   expect reader.read_log(files.join(given)).messages.map(it => it.body)

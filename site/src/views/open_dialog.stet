@@ -6,12 +6,14 @@ import ../log/clock
 import ../log/decoding
 import ../log/files { LogFile }
 import ../log/reader { Reading }
+import ../rules/notebook
 import ../state/opening
 import ../wording
 import ./corrections_dialog
 
 // A text field crawls with years of chat in it, so a file or a long paste is held apart.
-data Attachment { name: Text, log: Text }
+// `set_apart` has the names of any files of corrections that came with it.
+data Attachment { name: Text, log: Text, set_apart: List<Text> = [] }
 
 const longest_typed = 50_000
 const pasted_name = "Pasted log"
@@ -62,8 +64,14 @@ pub action attach(chosen: List<File>) {
 
   if parts.size == 1 and corrections_dialog.take_in(parts[0].text) { return close() }
   name = if parts.size == 1 { parts[0].name } else { "{parts.size} files" }
-  @attached = Attachment { name, log: files.join(parts) }
+  @attached = Attachment {
+    name,
+    log: files.join(parts.filter(part => not is_corrections(part))),
+    set_apart: parts.filter(is_corrections).map(part => part.name),
+  }
 }
+
+fn is_corrections(file: LogFile) -> Bool { notebook.from_file(file.text) is not none }
 
 fn close() {
   attach.stop()
@@ -91,6 +99,9 @@ pub view OpenDialog() {
             <span class="danger">{@problem}</span>
           } else if not @log.is_blank() {
             {verdict(@reading)}
+          }
+          if @attached is some(attachment) and not attachment.set_apart.is_empty() {
+            " Add the corrections in {attachment.set_apart.join(" and ")} once the log is open."
           }
         </p>
         <footer>
