@@ -44,3 +44,10 @@ test "no gesture loses the track or puts it out of order" (
     for place in 0..gaps.size { expect frame.y(place) <= frame.y(place + 1) }
   }
 }
+
+test "a log that's all from one moment can't be dragged off the band" {
+  track = track_with(List.filled(1000, u16(0)))
+  band = Frame(track, Camera { depth: -4.7 }, 300.0)
+  dragged = Frame(track, band.moved(0.0, -500.0, 1.0), 300.0)
+  expect dragged.level() == :band and dragged.y(1000) == margin
+}
