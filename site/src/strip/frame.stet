@@ -41,7 +41,8 @@ pub fn Frame.new(track: Frozen<Track>, camera: Camera, height: F64) -> Frame {
   least_depth = min(fit.log2(), clock_until)
   depth = camera.depth.clamp(least_depth, 0.0)
   scale = max(depth.exp2(), min(fit, 1.0))
-  seconds = max(track.times[track.times.size - 1] - track.times[0], 1)
+  end = track.times[track.times.size - 1]
+  seconds = max(end - track.times[0], 1)
   var frame = Frame {
     track,
     height,
@@ -53,7 +54,7 @@ pub fn Frame.new(track: Frozen<Track>, camera: Camera, height: F64) -> Frame {
     scrolled: 0.0,
   }
 
-  length = frame.blend(track.times[0] + seconds, track.length)
+  length = frame.blend(end, track.length)
   wanted = frame.y_between(camera.place) - camera.y
   frame.scrolled = wanted.clamp(-margin, max(length - room, 0.0) - margin)
   frame
