@@ -121,3 +121,8 @@ test "a message that's quoted whole is found, whichever of its lines others have
     }
   }
 }
+
+test "a quoted command isn't cut at its pipe when the reply is on the next line" {
+  said: List<Text> = ["<ed> does ls | more work?", "<fe> what does ls do"]
+  expect quoted_after(said + ["<gus> > does ls | more work?\nyes"]) == 4
+}
