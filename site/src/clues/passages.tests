@@ -24,3 +24,22 @@ test "a message in which nobody quotes is all its author's own" (lines: List<(Lo
   body = lines.map(((line, phrase)) => line.pattern.replace("WORDS", written(phrase))).join("\n")
   expect quoted_in(body).is_empty() and without_quoted_lines(body) == body
 }
+
+// What a command, a program or a sentence may have between its words.
+table Joint | text: Str {
+  space     | " "
+  pipe      | " | "
+  dashes    | " -- "
+  shift     | " << "
+}
+
+test "a quoted line is kept whole if the reply has a line of its own" (
+  start: Phrase,
+  more: List<(Joint, Phrase)>,
+  reply: Phrase,
+) {
+  text = written(start) + more.map(((joint, phrase)) => joint.text + written(phrase)).join("")
+  body = each("> {text}\n{written(reply)}", "{written(reply)}\n> {text}")
+  expect quoted_in(body) == [Passage { text, is_line: true }]
+  expect without_quoted_lines(body) == written(reply)
+}
