@@ -9,11 +9,13 @@ pub data Passage { text: Text, is_line: Bool }
 const marks: [(Str, Str); 3] = [("«", "»"), ("“", "”"), ("\"", "\"")]
 const line_marks = ascii_set("> ")
 
-// Where a message is one line, these part the quotation from the reply.
-const separators: [Str; 5] = [" <- ", " <-- ", " << ", " | ", " -- "]
+// These part a quoted line from the reply. The second kind are common in commands too, so they
+// only do that if the reply has no line of its own.
+const arrows: [Str; 2] = [" <- ", " <-- "]
+const other_separators: [Str; 3] = [" << ", " | ", " -- "]
 
 pub fn quoted_in(body: Str) -> List<Passage> {
-  var lines = body.lines().filter_map(line => part_line(line).0.map(text => Text(text)))
+  var lines = part_lines(body).filter_map(line => line.0.map(text => Text(text)))
 
   // They're most likely from one message, and any one of them, such as "hola", may be in others.
   if lines.size > 1 { lines.insert(0, lines.join("\n")) }
@@ -25,7 +27,7 @@ pub fn quoted_in(body: Str) -> List<Passage> {
 }
 
 pub fn without_quoted_lines(body: Str) -> Text {
-  body.lines().map(line => Text(part_line(line).1)).join("\n").trim()
+  part_lines(body).map(line => Text(line.1)).join("\n").trim()
 }
 
 // `source` is the message that this one quotes, if there is one.
@@ -60,16 +62,31 @@ fn is_address(word: Str) -> Bool {
     and (word.contains("://") or word.starts_with("www.") or (word.has('/') and word.has('=')))
 }
 
-// Returns the line's quotation, if it has one, and the rest of it.
-fn part_line(line: Str) -> (Str?, Str) {
+// Returns each line's quotation, if it has one, and the rest of it.
+fn part_lines(body: Str) -> List<(Str?, Str)> {
+  lines = body.lines()
+  has_own_line = lines.any(line => not (line.is_blank() or is_quoted_line(line.trim_start())))
+  lines.map(line => part_line(line, has_own_line))
+}
+
+fn part_line(line: Str, has_own_line: Bool) -> (Str?, Str) {
   if not is_quoted_line(line.trim_start()) { return (none, line) }
 
   text = line.trim_start_chars(line_marks)
-  for separator in separators {
-    if text.cut_text(separator) is (quoted, some(own)) { return (quoted, own) }
+  if cut_at_any(text, arrows) is some((quoted, own)) { return (quoted, own) }
+  if not has_own_line and cut_at_any(text, other_separators) is some((quoted, own)) {
+    return (quoted, own)
   }
 
   (text, "")
+}
+
+fn cut_at_any(text: Str, separators: [Str]) -> (Str, Str)? {
+  for separator in separators {
+    if text.cut_text(separator) is (before, some(after)) { return (before, after) }
+  }
+
+  none
 }
 
 // Either it has a ">", though not as ">:(" or ">2 GB" do, or it's a line pasted from the log.
