@@ -190,8 +190,9 @@ fn is_soon_over(style: Style, around: Style, later: [Stamp?]) -> Bool {
   has_lost_date
 }
 
+// It looks only a little way ahead, since it's asked about each line of a long paste.
 fn next_speaker_style(later: [Stamp?]) -> Style? {
-  for line in later {
+  for line in later.first_items(longest_dated_paste) {
     if line is some(stamp) and read_speech(stamp.rest) is not none { return stamp.style }
   }
 
