@@ -6,16 +6,32 @@ the log never leaves the computer.
 
 It's written in Stet, whose pages are experimental. It has only been tried in Chromium.
 
-## An open question
+## Open questions
 
-How should corrections travel between copies of a log that has times but no dates at all? Its days
-are counted from its first line, so they only carry over to a copy that starts on the same day. In
-any other they're set aside, unless it has the very same line at that time on the same day's number.
+- **How should corrections travel between copies of a log that has no dates at all?** Its days are
+  counted from its first line, so they only carry over to a copy that starts on the same day. In any
+  other they're set aside, unless it has the very same line at that time on the same day's number.
+  Matching by the time and the words alone would carry them over, but could put one on the wrong
+  "ok". The same goes for two copies that read a line such as "--- 3/4/19 ---" differently.
+- **Should a `>` line link to a message that only quoted those words too?** It does, however old
+  that is, so two members who paste "> ipconfig" years apart are in one conversation. If it didn't,
+  a reply that ran on from a quoted line couldn't be quoted in its turn.
+- **Are "ana", "Ana" and "ana_" one person?** They're three, so one can answer another's question.
+  Merging them would be right for IRC, and wrong for two contacts with the same first name.
+- **Should files that overlap be merged?** A message that's in two of them is read twice. Dropping
+  repeats could also drop a line that really was sent twice in a minute.
+- **Does the club have logs with stamps such as "Mar 04 21:15:02" (XChat) or "[21:15, 4/3/2019]"
+  (copied from WhatsApp Web)?** Neither is read, and the page says that it found no messages.
+- **What should win where a line could be either the log's or a member's?** The log does. So these
+  end the message that they're in: a line that's stamped just as the log's are, and in a log without
+  dates on its stamps, one that's only a date, even "2.6.18". In such a log, a clock that's put back
+  more than five minutes starts a new day.
 
 ## Using it
 
-- **Open a log** by pasting it or dropping its files. IRC logs, WhatsApp exports and any lines that
-  begin with a time and a name will do, in Spanish or English. Until then it shows a made-up sample.
+- **Open a log** by pasting it or dropping its files. Most IRC logs, WhatsApp exports and other lines
+  that begin with a time and a name will do, in Spanish or English. Until then it shows a made-up
+  sample.
 - **Zoom** from a band of activity to braided conversations, and then to lines. Use the buttons, a
   pinch, Ctrl with the wheel, or + and −. Drag, scroll or press the overview to move along.
 - **Click a conversation** to hide the rest, see its waits, and save or copy it as text.
@@ -37,16 +53,16 @@ runs out of memory. The files are in site/src.
 |-|-|-|
 | Every message belongs to exactly one conversation, which is the one that it replies into. A message that replies to nothing starts one. | rules/threads | |
 | A message can reply only to an earlier one. | rules/links, threads | |
-| A message starts at each line with a stamp and a speaker, and only a line with a stamp, a session or a date can end it. Its text is those lines of the log, in order, and unchanged apart from line ends and byte order marks. Any other line that isn't blank is counted as left out. | log/reader, rules/archive | Decoding a file, recognizing those kinds of line, keeping notices out of messages, deciding whether stamps need dates, and taking the time, the name and the words from a message's text. |
+| A message starts only at a line with a stamp and a speaker, and no such line is left out. It starts a message unless it's inside one, with a stamp that's plainer than that one's and isn't in the log's usual style. Only a line with a stamp, a session, a date or a byte order mark can end a message. Its text is those lines of the log, in order, and unchanged apart from line ends and byte order marks. Any other line that isn't blank is counted as left out. | log/reader, rules/archive | Decoding and joining files, recognizing those kinds of line, keeping notices out of messages, telling a paste from a change of style, and taking the time, the name and the words from a message's text. |
 | A saved conversation is that text for each of its messages, in the log's order, and nothing else. | rules/transcript | Handing it to the browser. |
 | A quotation outranks any guess. If an earlier message has the words of a quoted line, or six or more in quotation marks, no guess is used. | rules/links, archive | Telling which parts of a message are quotations, and splitting text into words. |
 | A quotation links to a message that has the quoted words, or the first three or more if the reply runs on. It's the latest such message, except that one with a quotation in it gives way to the words' author. | clues/searches, quotations, memory | Which of a message's words are its own, and the order in which a name, a time and a run-on are tried. |
 | A member's correction outranks both. Each one reaches the message with its fingerprint and no other, with the parent that was chosen if that's above it. | rules/notebook, links | Keeping corrections in the browser, and Undo. |
-| No two messages of a log share a fingerprint. A message keeps its own in a longer copy that gives it the same time and text, unless the added start has a message with that time. | rules/fingerprints | Matching them between copies that read 3/4/19 differently. |
+| No two messages of a log share a fingerprint. A message keeps its own in a longer copy that gives it the same time and text, unless the added start has a message with that time. | rules/fingerprints | Matching them between copies that read a date differently. |
 | The file of corrections reads back with every one that's about this log, and no others. Writing one correction changes no other, and adding a file never overwrites your own. | rules/notebook | The counts that are shown when a file is added. The browser's JSON parser is trusted. |
-| A message's answer is the first reply from someone else, to it or to what its author added under it. None is missed, and nobody answers themselves. | rules/waits | |
+| A message's answer is the first reply from someone else, to it or to what its author added under it. None is missed, and nobody answers themselves under the same name. | rules/waits | |
 | Every question is in exactly one group of waits, which is the one that its label describes. The unanswered list has just those with no answer, and the median is that of the measured waits. | rules/questions, waits | Telling a question from a remark. |
-| A conversation's figures list each reply from one person to another once, with the wait between their stamps. Its median and its longest wait are of just those. | rules/measures, waits | |
+| A conversation's figures list each reply from one person to another once, with the wait between their stamps unless a clock was wrong. Its median and its longest wait are of just those. No wait is over a day longer than the whole strip. | rules/measures, waits, archive | Deciding which dates are strays. |
 
 These are only tested too:
 
@@ -55,8 +71,9 @@ These are only tested too:
   tests compare with answers worked out by hand;
 - the search, the strip and the controls.
 
-Generated logs in ten forms are written out and read back, with LF and CR LF line ends. The
-quotations that are found in generated chats are compared with those of a slow finder.
+Generated logs in ten forms are written out and read back, with each kind of line end, mixed with
+each other, and dealt out into files. The quotations that are found in generated chats are compared
+with those of a slow finder.
 test/years_of_chat.py opens the packed page from disk with 150,000 messages, which takes a few seconds.
 
 **Guesses can be wrong.** At least 98% of the sample's links stay within the right conversation, but
@@ -64,20 +81,29 @@ the sample and the guesser have one author. It hasn't been tried on a real club'
 
 ## Where the brief was silent
 
-- **Earlier** means higher in the log, whatever the clock says. A reply that's dated before its
-  question is an answer with no measured wait, and a stray date doesn't move its message.
+- **Earlier** means higher in the log, whatever the clock says. A stray date doesn't move its
+  message. A reply has no measured wait if it's dated before its question, or if a stray date would
+  add more than a day. A wrong date at the very start or end of a log can pass for a true one.
 - **A quotation** is a line that begins with `>`, or a line pasted from the log, or words in «», “”
   or "". It links to the latest message that said those words, or if nobody said them as their own,
-  to the latest that has them at all. Quotation marks also go round titles and error messages, so
-  fewer than six words in them reach back only a day, and fewer than three count only if they're a
-  whole message.
+  to the latest that has them at all. Several quoted lines are looked for together first. Quotation
+  marks also go round titles and error messages, so fewer than six words in them reach back only a
+  day, and fewer than three count only if they're a whole message.
+- **A pasted line** needs a `<name>`, or a stamp that a person wouldn't type: one in brackets, or a
+  date with seconds or a dash. So "10:30 meeting: bring cables" quotes nothing.
 - **A question** has a `?` or a `¿` of its own, outside quotations and web addresses.
 - **A correction** moves one link, and the replies under it follow. If its parent isn't earlier in
   this copy of the log, the message starts a conversation.
-- **4/3/19** is in March, unless another date in the log needs the month first.
+- **4/3/19** is in March, unless more of the log's own dates need the month first than the day. The
+  years 70 to 99 are in the last century.
+- **Several files** are joined in the order of their dates, or of their names if one has no dates.
+- **A stamp inside a message** is taken as typed or pasted if it lacks the date, the brackets or the
+  dash that the message's has, and isn't in the log's usual style. But more than 20 in a row, or
+  1,000 that lack the date, are the log going on in another style, as they are in a new file or
+  session.
 - **Notices,** such as "Ana has joined", aren't messages. The page counts them before it opens a log.
-  A line such as "5/3/19 10:30 at the club" is more of the message above if that one's stamp has
-  brackets or a dash. Where stamps are bare too, it's taken for a notice.
+  Those that look like speech, such as "* Ana Quit (Ping timeout)", are known from a list of what
+  common programs write, mostly in English. Any others are read as messages.
 - **A saved file** is UTF-8 with LF line ends and no byte order marks at the starts of lines, and has
   the conversation's date in its name.
 - **The controls are in English.**
