@@ -106,3 +106,58 @@ test "a file for each month is read in the months' order, without its title or t
   helpers.select(tab, "modem")
   expect tab.texts(css(".words")) == ["who has a modem?", "> who has a modem"]
 }
+
+const one_copy: List<Text> = [
+  "[2019-03-04 21:15] <Ana> alguien tiene un cable?",
+  "[2019-03-04 21:16] <Bo> ok",
+  "[2019-03-04 21:16] <Bo> ok",
+  "[2019-03-04 21:30] <Cy> Ana: yo tengo",
+]
+
+const other_copy: List<Text> = [
+  "[2019-03-04 21:16] <Bo> ok",
+  "[2019-03-04 21:16] <Bo> ok",
+  "[2019-03-04 21:20] <Di> buenas",
+  "[2019-03-04 21:30] <Cy> Ana: yo tengo",
+  "[2019-03-04 21:31] <Ana> Cy: gracias",
+]
+
+fn drop_copies(tab: test_tabs.BrowserTab, first: [Text], second: [Text]) {
+  tab.add_file("a.log", "text/plain", first.join("\n").bytes)
+  tab.add_file("b.log", "text/plain", second.join("\n").bytes)
+  tab.drop_files(css("#strip"), ["a.log", "b.log"])
+  expect test_tabs.becomes_true(5s, () => tab.is_visible("2 files"))
+}
+
+test "copies that overlap are merged, whatever their names, and still are after a reload" {
+  set_time_limit(120s)
+  tab = open_with(club)
+  for (first, second) in [(one_copy, other_copy), (other_copy, one_copy)] {
+    drop_copies(tab, first, second)
+    expect tab.texts(css(".verdict"))
+      == ["6 messages from 4 people, 4 Mar 2019. Left out: 3 repeats of what another file has."]
+    tab.click("Untangle")
+    settle(tab)
+    tab.reload()
+    settle(tab)
+    helpers.zoom(tab, "Lines")
+    expect tab.texts(css(".line b")) == ["Ana", "Bo", "Bo", "Di", "Cy", "Ana"]
+  }
+}
+
+test "a correction made on one copy holds when it's opened with another, and is saved once" {
+  set_time_limit(120s)
+  tab = open_with(other_copy)
+  helpers.zoom(tab, "Lines")
+  helpers.relink(tab, "yo tengo", "buenas")
+  drop_copies(tab, one_copy, other_copy)
+  tab.click("Untangle")
+  settle(tab)
+  helpers.zoom(tab, "Lines")
+  expect tab.texts(css(".corrected span")) == ["Di", "10 min"]
+  tab.click(css(".words", showing: "buenas"))
+  tab.click("Save as text")
+  test_tabs.wait(1s)
+  expect tab.downloads()[0].text() == other_copy[2..].join("\n") + "\n"
+  expect tab.texts(css(".figures dd"))[0] == "3"
+}
