@@ -208,3 +208,16 @@ test "a line of any form of log can be pasted to quote it" (said: Said, other: S
     expect quotations.find_all(reader.read_log(log).messages) == [none, none, 0]
   }
 }
+
+test "a dated file and a copy of it read as it does alone, however it begins and ends" (
+  chat: List<Said>,
+  form: Form,
+  start: Said,
+  ends_with_paste: Bool,
+) {
+  undated = "{fill_in(Form.mirc.start, start)}hola\n"
+  pasted = if ends_with_paste { "20/3/19 10:30 reunión: cables" } else { "" }
+  text = each("", undated) + write_log([start].list() + chat, form) + pasted
+  given = ["a", "b"].map(name => LogFile { name, text })
+  expect reader.read_log(files.join(given)).messages == reader.read_log(text).messages
+}
