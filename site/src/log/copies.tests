@@ -1,6 +1,5 @@
 // Opens drawn copies of a chat together. There are few minutes and words, so that lines repeat.
 import ./files { LogFile }
-import ./reader
 
 type Minute = Int where 0 <= it < 4
 
@@ -19,7 +18,7 @@ fn line_of(said: Said) -> Text { "[2019-03-04 21:0{said.minute}] <Bo> {said.word
 // The lines that the page reads from these files, which are named in this order.
 fn opened(copies: [List<Text>]) -> List<Text> {
   given = List.filled_by(copies.size, n => LogFile { name: "{n}", text: copies[n].join("\n") })
-  reader.read_log(files.join(given)).messages.map(it => it.source)
+  files.read(files.texts(given)).messages.map(it => it.source)
 }
 
 fn is_in_order(part: [Text], whole: [Text]) -> Bool {
@@ -74,4 +73,21 @@ test "the copy that starts soonest keeps its order, whatever the others say" (
 ) {
   lines = [Text("[2019-03-04 20:00] <Ana> buenas")].list() + soonest.map(line_of)
   expect is_in_order(lines, opened(others.map(it => it.map(line_of)) + [lines]))
+}
+
+fn read(texts: [Str]) -> List<Text> {
+  files.read(texts.map(text => Text(text))).messages.map(it => {
+    "{Moment.from_ms(it.at * 1000)}".first_bytes(16) + " {it.body}"
+  })
+}
+
+test "one file can show that the month comes first in another" {
+  expect read(["3/4/19, 21:00 - Ana: a", "3/25/19, 21:00 - Ana: b"])
+    == ["2019-03-04T21:00 a", "2019-03-25T21:00 b"]
+}
+
+test "until its first date, a file goes on from the one before" {
+  first = "--- 2019-03-04 ---\n[21:00] <ana> a"
+  second = "[22:00] <bo> b\n--- 2019-03-05 ---\n[09:00] <cy> c"
+  expect read([second, first]) == ["2019-03-04T21:00 a", "2019-03-04T22:00 b", "2019-03-05T09:00 c"]
 }

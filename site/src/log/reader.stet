@@ -1,5 +1,5 @@
 // Turns the text of a log into its messages, in the order that the log has them.
-import ./message { Message, day, minute }
+import ./message { Message, Seconds, day, minute }
 import ./speech { notice_marks, read_speech }
 import ./stamps { Stamp, Style, WrittenDate }
 
@@ -8,18 +8,26 @@ pub data Reading {
   messages: List<Message> = [],
   skipped_lines: Int = 0,
   spans: ProofOnly<List<Span>> = proof_only([]),  // For each message, the lines that it came from.
+  first_date: WrittenDate? = none,
+  own_dates: List<WrittenDate> = [],  // Those that have a say in whether the month comes first.
+  ends_at: Seconds = 0,
 }
+
+// What a file takes from the others that it's opened with. `starts_at` holds until its first date.
+pub data Setting { is_month_first: Bool? = none, starts_at: Seconds = 0 }
 
 pub data Span { from: Int, to: Int }
 
 // How a log writes its stamps, which no single line can settle.
-data Habits { usual_style: Style?, is_month_first: Bool }
+data Habits { usual_style: Style?, own_dates: List<WrittenDate> }
 
 type Reader {
   habits: Habits,
+  is_month_first: Bool,
+  day_number: Int,
+  time_of_day: Int,
+  first_date: WrittenDate? = none,
   reading: Reading = Reading {},
-  day_number: Int = 0,
-  time_of_day: Int = 0,
   open_style: Style? = none,  // That of the last message's stamp, until that message ends.
   blank_lines: Text = "",     // These join the message only if more of it follows them.
 }
@@ -36,7 +44,7 @@ const session_lines: [Str; 9] = [
   "Session Time:", "Session Ident:", "**** BEGIN LOGGING", "**** ENDING LOGGING",
 ]
 
-pub fn read_log(log: Str) -> Reading {
+pub fn read_log(log: Str, setting: Setting = Setting {}) -> Reading {
   spec own_lines = log.lines().map(line => line.trim_prefix("\u{feff}"))
   claim keeps_wording_and_order(result, own_lines, own_lines.size)
   claim counts_what_it_leaves_out(result, own_lines, own_lines.size)
@@ -61,29 +69,30 @@ pub fn read_log(log: Str) -> Reading {
   lines = log.lines().map(line => line.trim_prefix("\u{feff}"))
   found = lines.map(stamps.read_stamp)
   habits = habits_of(lines, found)
-  var reader = Reader { habits }
+  var reader = Reader {
+    habits,
+    is_month_first: setting.is_month_first else stamps.are_month_first(habits.own_dates),
+    day_number: setting.starts_at / day,
+    time_of_day: setting.starts_at % day,
+  }
+
   for i in 0..lines.size {
     invariant reader.has_read(lines, found, is_first, i) and reader.habits == habits
 
     reader.read_line(lines, found, is_first, i)
   }
 
-  reader.reading
+  Reading {
+    ..reader.reading,
+    first_date: reader.first_date,
+    own_dates: habits.own_dates,
+    ends_at: reader.day_number * day + reader.time_of_day,
+  }
 }
 
 fn starts_file(line: Str) -> Bool { line.starts_with("\u{feff}") }
 
 fn is_session_line(line: Str) -> Bool { session_lines.any(start => line.starts_with(start)) }
-
-// Every date that a log gives to a message, a session or a day.
-pub fn dates_in(log: Str) -> List<WrittenDate> {
-  lines = log.lines().map(line => line.trim_prefix("\u{feff}"))
-  lines.filter_map(line => match stamps.read_stamp(line) {
-    some(stamp) => if read_speech(stamp.rest) is none { none } else { stamp.date }
-    none if is_session_line(line) => stamps.find_named_date(line)
-    none => stamps.read_date_line(line)
-  })
-}
 
 fn habits_of(lines: [Str], found: [Stamp?]) -> Habits {
   // Any line may begin with a date or a time, so a bare stamp has a say only if someone speaks.
@@ -100,7 +109,7 @@ fn habits_of(lines: [Str], found: [Stamp?]) -> Habits {
 
   usual_style = uses.keys().max_by(style => uses[style])
   if usual_style?.has_date != true { dates.append(lines.filter_map(stamps.read_date_line)) }
-  Habits { usual_style, is_month_first: stamps.are_month_first(dates) }
+  Habits { usual_style, own_dates: dates }
 }
 
 fn Reader.read_line(edit self, lines: [Str], found: [Stamp?], is_first: [Bool], number: Int) {
@@ -216,8 +225,9 @@ fn Reader.set_clock(edit self, stamp: Stamp) {
 }
 
 fn Reader.start_day(edit self, date: WrittenDate) {
-  @day_number = date.day_number(@habits.is_month_first) else return
+  @day_number = date.day_number(@is_month_first) else return
   @time_of_day = 0
+  if @first_date is none { @first_date = date }
 }
 
 fn Reader.skip(edit self) {

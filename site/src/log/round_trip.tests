@@ -184,17 +184,17 @@ test "a file for each day is read back in the days' order, whatever its name and
     expected.extend(messages_of(chat, form))
   }
 
-  expect reader.read_log(files.join(given)).messages == expected
+  expect files.read(files.texts(given)).messages == expected
 }
 
 test "a file may begin with blank lines and a byte order mark of its own" {
   given = ["2", "1"].map(n => LogFile { name: n, text: "\n\u{feff}2019-03-0{n} 21:00 <ana> {n}" })
-  expect reader.read_log(files.join(given)).messages.map(it => it.body) == ["1", "2"]
+  expect files.read(files.texts(given)).messages.map(it => it.body) == ["1", "2"]
 }
 
 test "files with no dates are read in the order of their numbers" (numbers: List<u16>) {
   given = numbers.map(n => LogFile { name: "club {n}.log", text: "[21:00] <ana> {n}" })
-  expect reader.read_log(files.join(given)).messages.map(it => it.body)
+  expect files.read(files.texts(given)).messages.map(it => it.body)
     == numbers.sorted().map(n => "{n}")
 }
 
@@ -219,5 +219,5 @@ test "a dated file and a copy of it read as it does alone, however it begins and
   pasted = if ends_with_paste { "20/3/19 10:30 reunión: cables" } else { "" }
   text = each("", undated) + write_log([start].list() + chat, form) + pasted
   given = ["a", "b"].map(name => LogFile { name, text })
-  expect reader.read_log(files.join(given)).messages == reader.read_log(text).messages
+  expect files.read(files.texts(given)).messages == reader.read_log(text).messages
 }

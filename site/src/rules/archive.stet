@@ -4,8 +4,8 @@ import ../clues/passages { Passage }
 import ../clues/quotations
 import ../clues/searches
 import ../log/clock
+import ../log/files
 import ../log/message { Message, Seconds, day }
-import ../log/reader
 import ./links { Correction, Evidence, Guess }
 import ./threads { Threads }
 import ./waits
@@ -47,10 +47,11 @@ fn asks(number: Int, messages: [Message], quoted: [Int?]) -> Bool {
   passages.is_question(messages[number].body, source: messages[source].body)
 }
 
-pub fn Chat.read(log: Str) -> Chat {
-  claim result.messages == reader.read_log(log).messages
+// A log is the text of each of its files. A paste is one file.
+pub fn Chat.read(log: [Text]) -> Chat {
+  claim result.messages == files.read(log).messages
 
-  Chat(reader.read_log(log).messages)
+  Chat(files.read(log).messages)
 }
 
 pub type Archive {

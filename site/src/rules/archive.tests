@@ -10,7 +10,7 @@ const lines: [Str; 6] = [
 ]
 
 fn archive_with(corrections: [(Int, Correction)]) -> Archive {
-  chat = Chat.read(lines.map(line => Text(line)).join("\n"))
+  chat = Chat.read([lines.map(line => Text(line)).join("\n")])
   Archive(Frozen.of(chat), Map.of(corrections, pair => pair))
 }
 

@@ -27,14 +27,14 @@ test "the median leaves out remarks, unanswered questions and answers that are d
     2019-03-06 21:10 <bo> > why three
     2019-04-01 21:00 <ana> why four?
     """
-  archive = Archive(Frozen.of(Chat.read(log)), Map())
+  archive = Archive(Frozen.of(Chat.read([log])), Map())
   expect median_wait(archive) == 360
   expect grouped(archive) == [[], [0], [6], [], [4], [8]]
 }
 
 // Whether the page takes this for a question, after Ana has said that the red cable is loose.
 fn is_asked(body: Str) -> Bool {
-  Chat.read("[21:00] <ana> the red cable is loose\n[21:01] <bo> {body}").is_question[1]
+  Chat.read(["[21:00] <ana> the red cable is loose\n[21:01] <bo> {body}"]).is_question[1]
 }
 
 test "a question is known by its author's own question mark" {
@@ -68,7 +68,7 @@ table Opening | text: Str {
 test "a message is a question if any part of it asks, whatever it quotes" (parts: List<Part>) {
   own = parts.map(part => Text(part.text)).join(" ")
   for opening in Opening.all {
-    chat = Chat.read("[21:00] <ana> why is it loose?\n[21:01] <bo> {opening.text}{own}")
+    chat = Chat.read(["[21:00] <ana> why is it loose?\n[21:01] <bo> {opening.text}{own}"])
     expect chat.is_question == [true, parts.any(part => part.asks)]
   }
 }
@@ -80,6 +80,6 @@ test "a question from an hour when the clock said 2000 didn't wait nineteen year
     2000-01-01 00:01 <bo> who has a modem?
     2019-03-04 21:30 <cy> > who has a modem <- me
     """
-  archive = Archive(Frozen.of(Chat.read(log)), Map())
+  archive = Archive(Frozen.of(Chat.read([log])), Map())
   expect outcome(archive, 2) == :misdated and archive.wait_for(3) is none
 }

@@ -5,7 +5,7 @@ import ../rules/archive { Archive, Chat }
 test "the page's links mostly agree with how the sample was made" {
   set_time_limit(120s)
   truth = lines()
-  archive = Archive(Frozen.of(Chat.read(log())), Map())
+  archive = Archive(Frozen.of(Chat.read([log()])), Map())
   expect archive.chat.messages.map(it => it.body) == truth.map(it => it.body)
 
   var begun = Set<Int>(), right = 0

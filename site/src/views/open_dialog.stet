@@ -4,8 +4,7 @@ import uploads
 import widgets/dialog
 import ../log/clock
 import ../log/decoding
-import ../log/files { LogFile }
-import ../log/reader { Reading }
+import ../log/files { Combined, LogFile }
 import ../rules/notebook
 import ../state/opening
 import ../wording
@@ -13,7 +12,7 @@ import ./corrections_dialog
 
 // A text field crawls with years of chat in it, so a file or a long paste is held apart.
 // `set_apart` has the names of any files of corrections that came with it.
-data Attachment { name: Text, log: Text, set_apart: List<Text> = [] }
+data Attachment { name: Text, log: List<Text>, set_apart: List<Text> = [] }
 
 const longest_typed = 50_000
 const pasted_name = "Pasted log"
@@ -28,8 +27,8 @@ var typed = ""
 var attached: Attachment? = none
 var problem = ""
 
-live log: Text = @attached?.log else @typed
-live reading = reader.read_log(@log)
+live log: List<Text> = @attached?.log else [@typed]
+live reading = files.read(@log)
 
 pub fn begin() { @is_open = true }
 
@@ -38,7 +37,7 @@ pub fn paste(pasted: Str) {
   @is_open = true
   @problem = ""
   @attached = if text.size > longest_typed {
-    Attachment { name: pasted_name, log: text }
+    Attachment { name: pasted_name, log: [text] }
   } else {
     none
   }
@@ -66,7 +65,7 @@ pub action attach(chosen: List<File>) {
   name = if parts.size == 1 { parts[0].name } else { "{parts.size} files" }
   @attached = Attachment {
     name,
-    log: files.join(parts.filter(part => not is_corrections(part))),
+    log: files.texts(parts.filter(part => not is_corrections(part))),
     set_apart: parts.filter(is_corrections).map(part => part.name),
   }
 }
@@ -97,7 +96,7 @@ pub view OpenDialog() {
         <p role="status" class="verdict">
           if not @problem.is_empty() {
             <span class="danger">{@problem}</span>
-          } else if not @log.is_blank() {
+          } else if not @log.all(text => text.is_blank()) {
             {verdict(@reading)}
           }
           if @attached is some(attachment) and not attachment.set_apart.is_empty() {
@@ -142,7 +141,7 @@ view Source() {
   }
 }
 
-fn verdict(reading: Reading) -> Text {
+fn verdict(reading: Combined) -> Text {
   if reading.messages.is_empty() {
     return "No messages found. Each one needs a time and a name, as in “[21:15] <Dayana> hola”."
   }
