@@ -18,8 +18,6 @@ It's written in Stet, whose pages are experimental. It has only been tried in Ch
   a reply that ran on from a quoted line couldn't be quoted in its turn.
 - **Are "ana", "Ana" and "ana_" one person?** They're three, so one can answer another's question.
   Merging them would be right for IRC, and wrong for two contacts with the same first name.
-- **Should files that overlap be merged?** A message that's in two of them is read twice. Dropping
-  repeats could also drop a line that really was sent twice in a minute.
 - **Does the club have logs with stamps such as "Mar 04 21:15:02" (XChat) or "[21:15, 4/3/2019]"
   (copied from WhatsApp Web)?** Neither is read, and the page says that it found no messages.
 - **What should win where a line could be either the log's or a member's?** The log does. So these
@@ -83,7 +81,7 @@ the sample and the guesser have one author. It hasn't been tried on a real club'
 
 - **Earlier** means higher in the log, whatever the clock says. A stray date doesn't move its
   message. A reply has no measured wait if it's dated before its question, or if a stray date would
-  add more than a day. A wrong date at the very start or end of a log can pass for a true one.
+  add more than a day. A wrong date at the very start or end of a file can pass for a true one.
 - **A quotation** is a line that begins with `>`, or a line pasted from the log, or words in «», “”
   or "". It links to the latest message that said those words, or if nobody said them as their own,
   to the latest that has them at all. Several quoted lines are looked for together first. Quotation
@@ -96,7 +94,13 @@ the sample and the guesser have one author. It hasn't been tried on a real club'
   this copy of the log, the message starts a conversation.
 - **4/3/19** is in March, unless more of the log's own dates need the month first than the day. The
   years 70 to 99 are in the last century.
-- **Several files** are joined in the order of their dates, or of their names if one has no dates.
+- **Several files** are merged. A message with the same date, time and text in several is kept once,
+  or as often as any one file has it, and the page says how many repeats it left out. The text
+  includes the stamp and the name, but not spaces at its very end. Each file keeps its order, and
+  where two disagree, the one that starts sooner wins, or else the first by name. Otherwise messages
+  go by time, so one copy fills another's gaps.
+- **Files with no dates aren't merged, nor are two copies in a single paste.** Such a file follows
+  the one before it by name. Any file takes its days from the one before, until its first date.
 - **A stamp inside a message** is taken as typed or pasted if it lacks the date, the brackets or the
   dash that the message's has, and isn't in the log's usual style. But more than 20 in a row, or
   1,000 that lack the date, are the log going on in another style, as they are in a new file or

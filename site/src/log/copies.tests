@@ -91,3 +91,49 @@ test "until its first date, a file goes on from the one before" {
   second = "[22:00] <bo> b\n--- 2019-03-05 ---\n[09:00] <cy> c"
   expect read([second, first]) == ["2019-03-04T21:00 a", "2019-03-04T22:00 b", "2019-03-05T09:00 c"]
 }
+
+// Each letter is a message at 21:00.
+fn merged(copies: [Str]) -> Text {
+  lines = copies.map(it => it.char_list().map(letter => "[2019-03-04 21:00] <Bo> {letter}"))
+  opened(lines).map(line => Text(line.last_bytes(1))).join("")
+}
+
+test "a line that one file has twice and another three times is kept three times" {
+  expect merged(["aa", "aaa"]) == "aaa" and merged(["aaa", "aa"]) == "aaa"
+}
+
+test "within a minute, a third copy can settle the order of two others" {
+  expect merged(["a", "b", "ba"]) == "ba"
+}
+
+test "a copy that gives way on one line still places the others" {
+  expect merged(["xy", "yx", "nx"]) == "nxy" and merged(["ab", "bc", "ca"]) == "abc"
+}
+
+test "a stray date stays in its place, and doesn't hold up its copy" {
+  strayed = "2019-03-04 21:00 <ana> a\n2099-01-01 00:00 <bo> b\n2019-03-04 21:02 <cy> c\n"
+    + "2019-03-04 21:03 <cy> d"
+  expect read([strayed, "2019-03-04 21:04 <di> e"]).map(it => it.last_bytes(1))
+    == ["a", "b", "c", "d", "e"]
+}
+
+test "files with no dates aren't merged, nor are two copies in one paste" {
+  expect read(["[21:00] <ana> a", "[21:00] <ana> a"]).size == 2
+  expect read(["\u{feff}2019-03-04 21:00 <ana> a\n".repeat(2)]).size == 2
+}
+
+test "a file with no dates follows the one before it, and the others are still merged" {
+  (first, second) = ("2019-03-04 21:00 <ana> a", "2019-03-05 21:00 <cy> c")
+  expect read([first, "[22:00] <bo> b", "{first}\n{second}"])
+    == ["2019-03-04T21:00 a", "2019-03-04T22:00 b", "2019-03-05T21:00 c"]
+}
+
+test "the same words on another day, or in another form, aren't a repeat" {
+  expect read(["--- 2019-03-04 ---\n[21:00] <ana> a", "--- 2019-03-05 ---\n[21:00] <ana> a"]).size
+    == 2
+  expect read(["2019-03-04 21:00 <ana> a", "4/3/19, 21:00 - ana: a"]).size == 2
+}
+
+test "the sooner copy keeps its order though the other has one of its lines twice" {
+  expect merged(["abc", "bacb"]) == "babc"
+}

@@ -1,11 +1,13 @@
 // Reads several files, such as one for each month, as one log.
+import ./merging { line_of }
 import ./message { Message, Seconds }
 import ./reader { Reading, Setting }
 import ./stamps { WrittenDate }
 
 pub data LogFile { name: Text, text: Text }
 
-pub data Combined { messages: List<Message>, skipped_lines: Int }
+// Repeats are the messages that were left out because another file has them.
+pub data Combined { messages: List<Message>, skipped_lines: Int, repeats: Int }
 
 // Their texts, in the order of their names.
 pub fn texts(files: [LogFile]) -> List<Text> {
@@ -16,11 +18,37 @@ pub fn texts(files: [LogFile]) -> List<Text> {
 
 pub fn read(texts: [Text]) -> Combined {
   readings = read_each(texts)
+  messages = combine(readings)
   Combined {
-    messages: readings.flat_map(it => it.messages),
     skipped_lines: readings.sum(it => it.skipped_lines),
+    repeats: readings.sum(it => it.messages.size) - messages.size,
+    messages,
   }
 }
+
+// Files with dates are merged. One with none is kept whole, after the file that's before it.
+fn combine(readings: [Reading]) -> List<Message> {
+  var messages = merging.merge(readings.filter(is_dated).map(it => it.messages))
+  var place = 0, follows: Message? = none
+  for reading in readings {
+    if is_dated(reading) {
+      if reading.messages.last() is some(last) { follows = last }
+      continue
+    }
+
+    if follows.take() is some(last) {
+      found = messages.find_last_where(it => it.at == last.at and line_of(it) == line_of(last))
+      place = 1 + (found else panic("merging loses no line"))
+    }
+
+    messages.replace_range(place, place, reading.messages)
+    place += reading.messages.size
+  }
+
+  messages
+}
+
+fn is_dated(reading: Reading) -> Bool { reading.first_date is not none }
 
 // Each file has the messages that it has alone, and only their dates depend on the others.
 fn read_each(texts: [Text]) -> List<Reading> {
@@ -29,7 +57,7 @@ fn read_each(texts: [Text]) -> List<Reading> {
 
   is_month_first = stamps.are_month_first(alone.flat_map(it => it.own_dates))
   var order = List.filled_by(texts.size, file => file)
-  if not alone.any(it => it.first_date is none and not it.messages.is_empty()) {
+  if not alone.any(it => not (is_dated(it) or it.messages.is_empty())) {
     order.sort_by(file => alone[file].first_date?.day_number(is_month_first) else 0)
   }
 
@@ -40,12 +68,22 @@ fn read_each(texts: [Text]) -> List<Reading> {
       clock = starts.get_or_insert((date, first.source), clock)
     }
 
-    reading = reader.read_log(texts[file], Setting { is_month_first, starts_at: clock })
+    reading = if stands_alone(alone[file], is_month_first) {
+      alone[file]
+    } else {
+      reader.read_log(texts[file], Setting { is_month_first, starts_at: clock })
+    }
+
     clock = reading.ends_at
     readings.push(reading)
   }
 
   readings
+}
+
+// Whether the other files change nothing, which saves reading this one again.
+fn stands_alone(reading: Reading, is_month_first: Bool) -> Bool {
+  reading.is_dated_throughout and stamps.are_month_first(reading.own_dates) == is_month_first
 }
 
 fn from_first_word(text: Str) -> Str {

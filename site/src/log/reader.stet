@@ -9,6 +9,7 @@ pub data Reading {
   skipped_lines: Int = 0,
   spans: ProofOnly<List<Span>> = proof_only([]),  // For each message, the lines that it came from.
   first_date: WrittenDate? = none,
+  is_dated_throughout: Bool = false,  // No message comes before the first date.
   own_dates: List<WrittenDate> = [],  // Those that have a say in whether the month comes first.
   ends_at: Seconds = 0,
 }
@@ -26,7 +27,6 @@ type Reader {
   is_month_first: Bool,
   day_number: Int,
   time_of_day: Int,
-  first_date: WrittenDate? = none,
   reading: Reading = Reading {},
   open_style: Style? = none,  // That of the last message's stamp, until that message ends.
   blank_lines: Text = "",     // These join the message only if more of it follows them.
@@ -84,7 +84,6 @@ pub fn read_log(log: Str, setting: Setting = Setting {}) -> Reading {
 
   Reading {
     ..reader.reading,
-    first_date: reader.first_date,
     own_dates: habits.own_dates,
     ends_at: reader.day_number * day + reader.time_of_day,
   }
@@ -227,7 +226,10 @@ fn Reader.set_clock(edit self, stamp: Stamp) {
 fn Reader.start_day(edit self, date: WrittenDate) {
   @day_number = date.day_number(@is_month_first) else return
   @time_of_day = 0
-  if @first_date is none { @first_date = date }
+  if @reading.first_date is none {
+    @reading.first_date = date
+    @reading.is_dated_throughout = @reading.messages.is_empty()
+  }
 }
 
 fn Reader.skip(edit self) {

@@ -152,6 +152,12 @@ fn verdict(reading: Combined) -> Text {
   var said =
     "{times.size.with_noun("message", "messages")} from {people.with_noun("person", "people")}, "
   said.add("{wording.dates(times[0], times[times.size - 1])}.")
+  if reading.repeats > 0 {
+    said.add(
+      " Left out: {reading.repeats.with_noun("repeat", "repeats")} of what another file has."
+    )
+  }
+
   if reading.skipped_lines > 0 {
     said.add(
       " Left out: {reading.skipped_lines.with_noun("line", "lines")} that nobody said, such as notices."
