@@ -1,3 +1,4 @@
+import ../log/files
 import ../log/reader
 
 const lines: List<Text> = [
@@ -104,4 +105,26 @@ test "any fingerprint in a file can be respelled" (at: Int, rest: Text) {
   messages = reader.read_log(lines.join("\n")).messages
   fingerprint = "{each(at, 0, 1 << 40, 253_402_300_800)}-x{rest}"
   expect Fingerprints(messages).respell(fingerprint, messages) == fingerprint
+}
+
+// The two lines that are linked by a correction, once the copy that it was made on joins the
+// others.
+fn linked_among(given: [Text], made_on: Int, message: Int) -> List<(Text, Text)> {
+  there = Fingerprints(files.read([given[made_on]]).messages)
+  var notebook = Notebook { replies_to: Map() }
+  notebook.write(there.of_message[message], Entry.of(some(:replies_to(message - 1)), there))
+
+  messages = files.read(given).messages
+  here = Fingerprints(messages)
+  notebook.respelled(here, messages).corrections(here).map((reply, correction) => {
+    parent = if correction is :replies_to(it) { messages[it].body } else { "" }
+    (messages[reply].body, Text(parent))
+  })
+}
+
+test "a correction holds when another file shows that a copy's date lines have the month first" {
+  short = "--- 3/4/19 ---\n[21:00] <ana> why?\n[21:01] <bo> because"
+  long = "{short}\n--- 3/25/19 ---\n[21:00] <cy> hola"
+  expect linked_among([short, long], 0, 1) == [("because", "why?")]
+  expect linked_among([long, short], 1, 1) == [("because", "why?")]
 }
