@@ -128,3 +128,30 @@ test "a correction holds when another file shows that a copy's date lines have t
   expect linked_among([short, long], 0, 1) == [("because", "why?")]
   expect linked_among([long, short], 1, 1) == [("because", "why?")]
 }
+
+type March = Int where 10 <= it <= 14
+type Days = List<March> where 2 <= it.size <= 8
+type Cuts = List<(u8, u8)> where it.size <= 3
+
+test "a correction made on any dated copy holds when it's opened with the others" (
+  drawn: Days,
+  cuts: Cuts,
+  has_date_lines: Bool,
+) {
+  // Only a copy that reaches the 13th shows that the month comes first.
+  days = drawn.sorted()
+  chat = List.filled_by(days.size, n => {
+    if not has_date_lines { return "3/{days[n]}/19, 21:0{n} - Ana: {n}" }
+    heading = if days.get(n - 1) == days[n] { "" } else { "--- 3/{days[n]}/19 ---\n" }
+    "{heading}[21:0{n}] <ana> {n}"
+  })
+
+  copies = cuts.map(((from, size)) => chat[from % chat.size..].first_items(2 + size % 7).join("\n"))
+  for made_on, text in copies {
+    if not text.contains("/19") { continue }
+    said = reader.read_log(text).messages.map(it => it.body)
+    for message in 1..said.size {
+      expect linked_among(copies, made_on, message) == [(said[message], said[message - 1])]
+    }
+  }
+}
