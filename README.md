@@ -8,11 +8,6 @@ It's written in Stet, whose pages are experimental. It has only been tried in Ch
 
 ## Open questions
 
-- **How should corrections travel between copies of a log that has no dates at all?** Its days are
-  counted from its first line, so they only carry over to a copy that starts on the same day. In any
-  other they're set aside, unless it has the very same line at that time on the same day's number.
-  Matching by the time and the words alone would carry them over, but could put one on the wrong
-  "ok". The same goes for two copies that read a line such as "--- 3/4/19 ---" differently.
 - **Should a `>` line link to a message that only quoted those words too?** It does, however old
   that is, so two members who paste "> ipconfig" years apart are in one conversation. If it didn't,
   a reply that ran on from a quoted line couldn't be quoted in its turn.
@@ -92,6 +87,11 @@ the sample and the guesser have one author. It hasn't been tried on a real club'
 - **A question** has a `?` or a `¿` of its own, outside quotations and web addresses.
 - **A correction** moves one link, and the replies under it follow. If its parent isn't earlier in
   this copy of the log, the message starts a conversation.
+- **Corrections carry over** to other copies, and from a dated copy to that copy opened with others.
+  In a log with no dates, they carry over only to a copy that starts on the same day. Between two
+  copies that are opened one at a time, a line such as "--- 3/4/19 ---" has to be read the same way.
+  Identical lines in one minute are told apart only by counting, so a correction can land on an
+  earlier twin that its own copy lacked, or on one in a file with no dates.
 - **4/3/19** is in March, unless more of the log's own dates need the month first than the day. The
   years 70 to 99 are in the last century.
 - **Several files** are merged. A message with the same date, time and text in several is kept once,

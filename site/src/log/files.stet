@@ -1,5 +1,5 @@
 // Reads several files, such as one for each month, as one log.
-import ./merging { line_of }
+import ./merging { Line, line_of }
 import ./message { Message, Seconds }
 import ./reader { Reading, Setting }
 import ./stamps { WrittenDate }
@@ -18,7 +18,8 @@ pub fn texts(files: [LogFile]) -> List<Text> {
 
 pub fn read(texts: [Text]) -> Combined {
   readings = read_each(texts)
-  messages = combine(readings)
+  var messages = combine(readings)
+  keep_times_alone(edit messages, readings)
   Combined {
     skipped_lines: readings.sum(it => it.skipped_lines),
     repeats: readings.sum(it => it.messages.size) - messages.size,
@@ -48,6 +49,19 @@ fn combine(readings: [Reading]) -> List<Message> {
   messages
 }
 
+// A message stands for its repeats too, and members may have corrected any of them.
+fn keep_times_alone(edit messages: [Message], readings: [Reading]) {
+  var times = Map<Line, List<Seconds>>()
+  for reading in readings {
+    for message in reading.messages {
+      for at in message.times_alone { times.get_or_insert(line_of(message), []).push_unique(at) }
+    }
+  }
+
+  if times.is_empty() { return }
+  for edit message in messages { message.times_alone = times.get(line_of(message)) else [] }
+}
+
 fn is_dated(reading: Reading) -> Bool { reading.first_date is not none }
 
 // Each file has the messages that it has alone, and only their dates depend on the others.
@@ -57,23 +71,19 @@ fn read_each(texts: [Text]) -> List<Reading> {
 
   is_month_first = stamps.are_month_first(alone.flat_map(it => it.own_dates))
   var order = List.filled_by(texts.size, file => file)
-  if not alone.any(it => not (is_dated(it) or it.messages.is_empty())) {
+  if alone.all(it => is_dated(it) or it.messages.is_empty()) {
     order.sort_by(file => alone[file].first_date?.day_number(is_month_first) else 0)
   }
 
-  // Until its first date, a file goes on from the one before. Copies that begin alike start alike.
-  var readings = List<Reading>(), clock: Seconds = 0, starts = Map<(WrittenDate, Text), Seconds>()
+  // Until its first date, a file goes on from the one before. Two with the same first date may be
+  // copies, so they go on from the same one.
+  var readings = List<Reading>(), clock: Seconds = 0, starts = Map<WrittenDate, Seconds>()
   for file in order {
-    if alone[file].first_date is some(date) and alone[file].messages.first() is some(first) {
-      clock = starts.get_or_insert((date, first.source), clock)
+    if alone[file].first_date is some(date) and not alone[file].is_dated_throughout {
+      clock = starts.get_or_insert(date, clock)
     }
 
-    reading = if stands_alone(alone[file], is_month_first) {
-      alone[file]
-    } else {
-      reader.read_log(texts[file], Setting { is_month_first, starts_at: clock })
-    }
-
+    reading = redate(alone[file], texts[file], is_month_first, clock)
     clock = reading.ends_at
     readings.push(reading)
   }
@@ -81,9 +91,18 @@ fn read_each(texts: [Text]) -> List<Reading> {
   readings
 }
 
-// Whether the other files change nothing, which saves reading this one again.
-fn stands_alone(reading: Reading, is_month_first: Bool) -> Bool {
-  reading.is_dated_throughout and stamps.are_month_first(reading.own_dates) == is_month_first
+fn redate(alone: Reading, text: Str, is_month_first: Bool, starts_at: Seconds) -> Reading {
+  if alone.is_dated_throughout and stamps.are_month_first(alone.own_dates) == is_month_first {
+    return alone
+  }
+
+  var reading = reader.read_log(text, Setting { is_month_first, starts_at })
+  for i, before in alone.messages {
+    edit message = reading.messages[i]
+    if is_dated(alone) and message.at != before.at { message.times_alone.push(before.at) }
+  }
+
+  reading
 }
 
 fn from_first_word(text: Str) -> Str {

@@ -10,4 +10,7 @@ pub data Message {
   author: Text,
   body: Text,    // What the author wrote.
   source: Text,  // The log's own lines, with the stamp and the name.
+
+  // Any other times that it has in its dated files, when each is opened alone.
+  times_alone: List<Seconds> = [],
 }

@@ -8,6 +8,7 @@ pub type Fingerprints {
   pub readonly of_message: List<Text>,
   pub readonly message_with: Map<Text, Int>,
   read_as: Map<(Int, Int), Seconds>,  // From a time of day and a hash to the time in this copy.
+  moved_to: Map<(Int, Int), Seconds>,  // The same, from a message's time in a file opened alone.
 }
   // Each leads back to its own message, and nothing else leads to any.
   claim every message, fingerprint in @of_message { @message_with.get(fingerprint) == message }
@@ -48,7 +49,14 @@ pub fn Fingerprints.new(messages: [Message]) -> Fingerprints {
     ((message.at % day, Int(fnv.hash_32(message.source.trim()))), message.at)
   })
 
-  Fingerprints { of_message, message_with, read_as }
+  var moved_to = Map<(Int, Int), Seconds>()
+  for message in messages {
+    for at in message.times_alone {
+      moved_to[(at, fnv.hash_32(message.source.trim()))] = message.at
+    }
+  }
+
+  Fingerprints { of_message, message_with, read_as, moved_to }
 }
 
 // A copy that stops on 3/12/19 reads 3/4/19 as April, and one that goes on to 3/25/19 reads it as
@@ -57,16 +65,20 @@ pub fn Fingerprints.respell(self, fingerprint: Str, messages: [Message]) -> Text
   claim result == fingerprint or (@message_with.has(result) and not @message_with.has(fingerprint))
 
   if @message_with.has(fingerprint) { return fingerprint }
-  redated = @redate(fingerprint) else return fingerprint
+  if redate(fingerprint, key => @moved_to.get(key)) is some(moved) and @message_with.has(moved) {
+    return moved
+  }
+
+  redated = redate(fingerprint, ((at, hash)) => @read_as.get((at % day, hash))) else return fingerprint
   message = @message_with.get(redated) else return fingerprint
 
   // Unless the date is part of the text that was hashed, it's the same words on another day.
   if stamps.read_stamp(messages[message].source)?.date is none { fingerprint } else { redated }
 }
 
-fn Fingerprints.redate(self, fingerprint: Str) -> Text? {
+fn redate(fingerprint: Str, time_here: fn((Int, Int)) -> Seconds?) -> Text? {
   [at, hash, repeat] = fingerprint.split_text("-") else return none
-  here = try @read_as.get(((try at.to_int()) % day, try hash.to_int()))
+  here = try time_here((try at.to_int(), try hash.to_int()))
   "{here}-{hash}-{repeat}"
 }
 

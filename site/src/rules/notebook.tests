@@ -147,11 +147,20 @@ test "a correction made on any dated copy holds when it's opened with the others
   })
 
   copies = cuts.map(((from, size)) => chat[from % chat.size..].first_items(2 + size % 7).join("\n"))
+  undated = copies.filter(text => not text.contains("/19"))
   for made_on, text in copies {
-    if not text.contains("/19") { continue }
+    if undated.has(text) { continue }
     said = reader.read_log(text).messages.map(it => it.body)
     for message in 1..said.size {
+      // A file with no dates isn't merged, so its lines are twins that no fingerprint tells apart.
+      pair = said[message - 1..=message]
+      if undated.any(other => pair.any(words => other.contains("> {words}"))) { continue }
       expect linked_among(copies, made_on, message) == [(said[message], said[message - 1])]
     }
   }
+}
+
+test "a correction holds above the first date of a copy that was cut in the middle of a day" {
+  short = "[21:01] <bo> because\n--- 2019-03-11 ---\n[21:00] <cy> hola"
+  expect linked_among([short, "[21:00] <ana> why?\n{short}"], 1, 1) == [("because", "why?")]
 }
