@@ -1,3 +1,4 @@
+import ./grounds
 import ./transcript
 
 const lines: [Str; 6] = [
@@ -39,4 +40,43 @@ test "a saved conversation is the log's own lines, in the log's order" {
     == "{lines[0]}\n{lines[2]}\n{lines[3]}\n"
   expect transcript.of_conversation(archive.chat.messages, archive.threads, 1)
     == "{lines[1]}\n{lines[4]}\n{lines[5]}\n"
+}
+
+fn archive_of(log: [Text]) -> Archive { Archive(Frozen.of(Chat.read([log.join("\n")])), Map()) }
+
+test "a command that someone typed years ago doesn't take an answer from its question" {
+  for (before, command) in [
+    ("escribe esto\n> ping 10.0.0.1 -t", "ping 10.0.0.1 -t"),
+    ("prueba con ipconfig a ver", "ipconfig"),
+  ] {
+    archive = archive_of([
+      "[2019-03-04 21:15] <Ana> {before}",
+      "[2021-07-01 10:00] <Bo> como veo si hay red?",
+      "[2021-07-01 10:01] <Cy> Bo: prueba\n> {command}",
+    ])
+
+    expect archive.parent(2) == 1 and grounds.of_link(archive, 2) == :named
+    expect archive.time_to_answer(1) == 60
+  }
+}
+
+test "the same error message years later is no quotation, but the line that it was in is" {
+  error = `"no se puede encontrar el archivo especificado"`
+  archive = archive_of([
+    "[2019-03-04 21:15] <Ana> me sale {error} en word",
+    "[2021-07-01 10:00] <Bo> por qué la impresora dice {error}?",
+    "[2021-07-09 10:00] <Cy> > me sale {error} en word\nreinstala",
+  ])
+
+  expect archive.chat.quoted == [none, none, 0]
+}
+
+test "the words with which a reply runs on can be quoted days later" {
+  archive = archive_of([
+    "[2019-03-04 21:15] <Ana> se me rompió la fuente",
+    "[2019-03-04 21:26] <Cy> > se me rompió la fuente de cuántos watts era?",
+    "[2019-03-09 21:26] <Ana> > de cuántos watts era?\n450",
+  ])
+
+  expect archive.chat.quoted == [none, 0, 1] and archive.time_to_answer(1) == 5 * day
 }
