@@ -12,11 +12,16 @@ table Word | written: Str | quoted: Str {
 
 type Phrase = List<Word> where 1 <= it.size <= 7
 type Person = ana | bo
-type Form = plain | line | line_naming(Person) | marked
+type Form = plain | line | run_on | line_naming(Person) | marked
 data Said { who: Person, is_days_later: Bool, form: Form, quotes: Phrase, says: Phrase }
 
 type Token = word(Word) | name(Person) | gap
-data Heard { who: Person, at: Int, all: List<Token>, own: List<Token> }
+
+// Of all its words, the first `quoted` are inside a quotation.
+data Heard { who: Person, at: Int, all: List<Token>, own: List<Token>, quoted: Int }
+
+// The message that's quoted, and how many words of the quotation are left over after its end.
+data Found { source: Int, run_on: Int = 0 }
 
 fn body_of(said: Said) -> Text {
   quotes = said.quotes.map(word => Text(word.quoted)).join(" ")
@@ -24,6 +29,7 @@ fn body_of(said: Said) -> Text {
   match said.form {
     :plain => says
     :line => "> {quotes} <- {says}"
+    :run_on => "> {quotes} {says}"
     :line_naming(person) => "<{person.name}> {quotes}\n{says}"
     :marked => "«{quotes}» well {says}"
   }
@@ -35,39 +41,54 @@ fn has_run(words: [Token], run: [Token]) -> Bool {
   List.filled_by(words.size, at => words[at..].starts_with(run)).has(true)
 }
 
+fn has_outside_quotation(it: Heard, run: [Token]) -> Bool {
+  has_run(it.all[max(it.quoted - run.size + 1, 0)..], run)
+}
+
 // The latest who said it themselves, or else the latest who has it at all.
 fn latest(heard: [Heard], is_meant: fn(Heard) -> Bool, has_it: fn([Token]) -> Bool) -> Int? {
-  if heard.find_last_where(it => is_meant(it) and has_it(it.own)) is some(source) { return source }
+  said = heard.find_last_where(it => is_meant(it) and has_it(it.own))
+  if said is some(source) { return source }
   heard.find_last_where(it => is_meant(it) and has_it(it.all))
 }
 
-fn source_of_line(heard: [Heard], run: [Token], who: Person?) -> Int? {
-  var found = latest(heard, it => who is none or it.who == who, words => has_run(words, run))
-  for count in reverse 3..run.size {
-    if found is not none { break }
-    found =
-      latest(heard, it => who is none or it.who == who, words => words.ends_with(run[..count]))
+fn source_of_line(heard: [Heard], run: [Token], can_be: fn(Heard, [Token]) -> Bool) -> Found? {
+  if latest(heard, it => can_be(it, run), words => has_run(words, run)) is some(source) {
+    return Found { source }
   }
 
-  found
+  for count in reverse 3..run.size {
+    start = run[..count]
+    if latest(heard, it => can_be(it, start), words => words.ends_with(start)) is some(source) {
+      return Found { source, run_on: run.size - count }
+    }
+  }
+
+  none
 }
 
-fn source_of(said: Said, at: Int, heard: [Heard]) -> Int? {
-  run = tokens(said.quotes)
+fn quoted_by(said: Said) -> List<Token> {
+  tokens(said.quotes) + if said.form == :run_on { tokens(said.says) } else { [] }
+}
+
+fn source_of(said: Said, at: Int, heard: [Heard]) -> Found? {
+  run = quoted_by(said)
   match said.form {
     :plain => none
-    :line => source_of_line(heard, run, none)
+    :line | :run_on => source_of_line(heard, run, (it, words) => {
+      at - it.at <= day or (run.size >= 3 and has_outside_quotation(it, words))
+    })
     :line_naming(person) => {
-      if source_of_line(heard, run, person) is some(source) { return source }
+      if source_of_line(heard, run, (it, _) => it.who == person) is some(found) { return found }
 
       // What looked like a name may just be the first word.
-      source_of_line(heard, [Token.name(person)].list() + run, none)
+      source_of_line(heard, [Token.name(person)].list() + run, (_, _) => true)
     }
     :marked => latest(
       heard,
-      it => run.size >= 6 or at - it.at <= day,
+      it => at - it.at <= day or (run.size >= 6 and has_outside_quotation(it, run)),
       words => if run.size >= 3 { has_run(words, run) } else { words == run },
-    )
+    ).map(source => Found { source })
   }
 }
 
@@ -88,20 +109,23 @@ test "the finder agrees with a slow one" (chat: List<Said>) {
   for said in chat {
     at += if said.is_days_later { 2 * day } else { 8 * hour }
     messages.push(Message { at, author: said.who.name, body: body_of(said), source: "" })
-    source = source_of(said, at, heard)
-    expected.push(source)
+    found = source_of(said, at, heard)
+    expected.push(found?.source)
 
-    (quotes, says) = (tokens(said.quotes), tokens(said.says))
+    (quotes, says) = (quoted_by(said), tokens(said.says))
+    run_on = quotes.last_items(found?.run_on else 0).list()
     gap: List<Token> = [:gap]
     (all, own) = match said.form {
       :plain => (says, says)
-      :line => (quotes + says, says)
-      :line_naming(person) => ([Token.name(person)].list() + quotes + says, says)
-      :marked if source is none => (quotes + gap + says, quotes + gap + says)
+      :line => (quotes + says, run_on + says)
+      :run_on => (quotes, run_on)
+      :line_naming(person) => ([Token.name(person)].list() + quotes + says, run_on + says)
+      :marked if found is none => (quotes + gap + says, quotes + gap + says)
       :marked => (quotes + gap + says, gap + without(says, quotes))
     }
 
-    heard.push(Heard { who: said.who, at, all, own })
+    quoted = if said.form == :marked { quotes.size } else { all.size - own.size }
+    heard.push(Heard { who: said.who, at, all, own, quoted })
   }
 
   expect quotations.find_all(messages) == expected
