@@ -8,9 +8,6 @@ It's written in Stet, whose pages are experimental. It has only been tried in Ch
 
 ## Open questions
 
-- **Should a `>` line link to a message that only quoted those words too?** It does, however old
-  that is, so two members who paste "> ipconfig" years apart are in one conversation. If it didn't,
-  a reply that ran on from a quoted line couldn't be quoted in its turn.
 - **Are "ana", "Ana" and "ana_" one person?** They're three, so one can answer another's question.
   Merging them would be right for IRC, and wrong for two contacts with the same first name.
 - **Does the club have logs with stamps such as "Mar 04 21:15:02" (XChat) or "[21:15, 4/3/2019]"
@@ -82,6 +79,11 @@ the sample and the guesser have one author. It hasn't been tried on a real club'
   to the latest that has them at all. Several quoted lines are looked for together first. Quotation
   marks also go round titles and error messages, so fewer than six words in them reach back only a
   day, and fewer than three count only if they're a whole message.
+- **No rule can always tell a command or an error message from a quotation.** So these too reach back
+  only a day: a `>` line of fewer than three words, and any quotation whose words the earlier message
+  has only inside a quotation of its own. If nothing is in reach, the page guesses. The words with
+  which a reply runs on from a quotation are its own, and several quoted lines count together. A line
+  with its speaker's name, pasted or as in "> Ana: ok", reaches back any distance.
 - **A pasted line** needs a `<name>`, or a stamp that a person wouldn't type: one in brackets, or a
   date with seconds or a dash. So "10:30 meeting: bring cables" quotes nothing.
 - **A question** has a `?` or a `¿` of its own, outside quotations and web addresses.

@@ -1,15 +1,20 @@
 // Remembers the words of each message, and searches them. quotations.stet says what has to be
 // found.
 import ../log/message { Message, day, minute }
-import ./passages
+import ./passages { Passage }
 import ./quotations {
-  all_words, finds_nothing, fits, has_in_place, is_allowed, is_outcome, is_source, phrase_of,
+  all_words, finds_nothing, has_in_place, is_allowed, is_in_reach, is_outcome, is_reached,
+  is_source, phrase_of, places,
 }
 import ./searches { Place, Search, Speaker }
 import ./words
 
-// A message's words, with a space on each side of each. `own` leaves out what it quotes.
-pub data Said { all: Text, own: Text }
+// A message's words, with a space on each side of each. `own` leaves out what it quotes from
+// others, and `quotations` has just what it puts in one, whether or not anyone had said it.
+pub data Said { all: Text, own: Text, quotations: Text? = none, run_ons: List<RunOn> = [] }
+
+// A quoted line that goes on with a reply. `quotations` leaves that reply out.
+pub data RunOn { all: Text, quotations: Text }
 
 // What has been said so far.
 pub type Memory { said: List<Said> = [], messages_with: Map<Text, List<Int>> = Map() }
@@ -23,18 +28,32 @@ pub fn Memory.new() -> Memory { Memory {} }
 
 fn spaced(said: [Text]) -> Text { " {said.join(" ")} " }
 
-pub fn Memory.words_of(self, body: Str, has_source: Bool, messages: [Message]) -> Said {
+pub fn Memory.words_of(self, body: Str, source: Int?, messages: [Message]) -> Said {
   proved require @said.size < messages.size and @is_true_to(messages)
   claim result.all == " " + words.split(body).join(" ") + " "
   claim result.own == result.all or passages.quoted_in(body).size > 0
+  claim result.has_quotations_of(body)
+  claim source is not none or result.run_ons.is_empty()
 
   all = spaced(words.split(body))
   quoted = passages.quoted_in(body)
   if quoted.is_empty() { return Said { all, own: all } }
 
-  var own = spaced(words.split(passages.without_quoted_lines(body)))
+  var run_ons = List<RunOn>(), replies = List<Text>()
   for passage in quoted {
-    if passage.is_line or not has_source { continue }
+    if not passage.is_line { continue }
+
+    // Nothing runs on from a line that the source has whole.
+    if @said[source else break].all.contains(spaced(words.split(passage.text))) { continue }
+    reply = @run_on(passage, messages)
+    if reply.is_empty() { continue }
+    run_ons.push(RunOn.of(passage.text, reply))
+    replies.append(reply)
+  }
+
+  var own = spaced(replies + words.split(passages.without_quoted_lines(body)))
+  for passage in quoted {
+    if passage.is_line or source is none { continue }
 
     // Words in quotation marks that nobody said before are this message's own.
     if quoted.size == 1 or @first_found(searches.of_passage(passage), messages) is not none {
@@ -42,7 +61,54 @@ pub fn Memory.words_of(self, body: Str, has_source: Bool, messages: [Message]) -
     }
   }
 
-  Said { all, own }
+  Said { all, own, quotations: quotations_of(body), run_ons }
+}
+
+pub fn quotations_of(body: Str) -> Text {
+  passages.quotations_in(body).map(text => spaced(words.split(text))).join("|")
+}
+
+fn Memory.run_on(self, line: Passage, messages: [Message]) -> List<Text> {
+  proved require @said.size < messages.size and @is_true_to(messages)
+
+  for search in searches.of_passage(line) {
+    if @latest(search, messages) is not none { return searches.run_on(line.text, search) }
+  }
+
+  []
+}
+
+fn RunOn.of(line: Str, reply: [Text]) -> RunOn {
+  all = words.split(line)
+  marked = passages.marked_in(line).map(text => spaced(words.split(text)))
+  quotations = [spaced(all[..all.size - reply.size])].list()
+    + marked.filter(phrase => spaced(reply).contains(phrase))
+  RunOn { all: spaced(all), quotations: quotations.join("|") }
+}
+
+// Whether the words are anywhere in `all` but wholly inside a quotation.
+fn is_outside(phrase: Str, all: Str, quotations: Str) -> Bool {
+  proved require phrase.size > 0
+  claim result == (places(all, phrase) > places(quotations, phrase))
+
+  times_in(all, phrase) > times_in(quotations, phrase)
+}
+
+// Two can overlap, if only by the space between them.
+fn times_in(said: Str, phrase: Str) -> Int {
+  proved require phrase.size > 0
+  claim result == places(said, phrase)
+
+  var count = 0, from = 0
+  while said.bytes[from..].find_bytes(phrase) is some(at) {
+    invariant 0 <= from <= said.size
+    invariant count == range_list(0, from).count(place => appears_at(said, phrase, place))
+
+    count += 1
+    from += at + 1
+  }
+
+  count
 }
 
 pub fn Memory.remember(edit self, take said: Said) {
@@ -69,6 +135,9 @@ fn list_under_words(edit messages_with: Map<Text, List<Int>>, all: Str, message:
 pub fn Memory.first_found(self, wanted: [Search], messages: [Message]) -> Int? {
   proved require @said.size < messages.size and @is_true_to(messages)
   claim is_outcome(result, wanted, messages, @said.size)
+  claim if result is some(source) and not @runs_on(source) {
+    is_reached(source, wanted, messages, @said.size)
+  }
 
   for search in wanted {
     if @latest(search, messages) is some(source) { return source }
@@ -83,6 +152,7 @@ fn Memory.latest(self, search: Search, messages: [Message]) -> Int? {
   proved require @said.size < messages.size and @is_true_to(messages)
   claim result is not none or finds_nothing(search, messages, @said.size)
   claim if result is some(source) { is_source(source, search, messages, @said.size) }
+  claim if result is some(source) { @can_reach(source, search, messages) }
 
   // It's the latest who said them, or if nobody did, the latest who has them.
   claim every earlier in 0..@said.size {
@@ -92,7 +162,7 @@ fn Memory.latest(self, search: Search, messages: [Message]) -> Int? {
   }
 
   claim if result is some(source) and not @is_author(source, search, messages) {
-    every later in source + 1..@said.size { not fits(later, search, messages, @said.size) }
+    every later in source + 1..@said.size { not @has_words(later, search, messages) }
   }
 
   joined = search.words.join(" ")
@@ -102,13 +172,11 @@ fn Memory.latest(self, search: Search, messages: [Message]) -> Int? {
   for at, earlier in reverse holders {
     invariant every i in at..holders.size { not @is_author(holders[i], search, messages) }
     invariant if quoter is some(kept) {
-      fits(kept, search, messages, @said.size) and every i in 0..at { holders[i] < kept }
+      @has_words(kept, search, messages) and every i in 0..at { holders[i] < kept }
     }
 
     invariant every i in at..holders.size {
-      if fits(holders[i], search, messages, @said.size) {
-        quoter is some(kept) and holders[i] <= kept
-      }
+      if @has_words(holders[i], search, messages) { quoter is some(kept) and holders[i] <= kept }
     }
 
     match @part_in(earlier, search, phrase, messages) {
@@ -128,11 +196,13 @@ fn Memory.part_in(self, earlier: Int, search: Search, phrase: Str, messages: [Me
   proved require 0 <= earlier < @said.size < messages.size and @is_true_to(messages)
   proved require phrase == phrase_of(search)
   claim (result == :author) == @is_author(earlier, search, messages)
-  claim result == :author or (result == :quoter) == fits(earlier, search, messages, @said.size)
+  claim result == :author or (result == :quoter) == @has_words(earlier, search, messages)
 
   // This runs for years of messages, so the cheapest tests come first.
-  if search.is_recent and messages[@said.size].at - messages[earlier].at > day { return :nothing }
+  is_old = messages[@said.size].at - messages[earlier].at > day
+  if is_old and search.reach == :one_day { return :nothing }
   said = @said[earlier]
+  if is_old and search.reach == :own_words and not said.has_unquoted(phrase) { return :nothing }
   if search.place == :anywhere and not said.all.contains(phrase) { return :nothing }
   is_own = is_placed(phrase, search.place, said.own)
   if not (is_own or is_placed(phrase, search.place, said.all)) { return :nothing }
@@ -141,6 +211,14 @@ fn Memory.part_in(self, earlier: Int, search: Search, phrase: Str, messages: [Me
   }
 
   if is_own { :author } else { :quoter }
+}
+
+fn Said.has_unquoted(self, phrase: Str) -> Bool {
+  proved require phrase.size > 0
+
+  quotations = @quotations else return true
+  is_outside(phrase, @all, quotations)
+    or @run_ons.any(it => is_outside(phrase, it.all, it.quotations))
 }
 
 // The messages with the rarest of these words, which include all those with the whole phrase.
@@ -205,10 +283,40 @@ spec fn Memory.is_author(self, earlier: Int, search: Search, messages: [Message]
     and @said[earlier].all.bytes.contains(phrase_of(search))
     and has_in_place(@said[earlier].own, search)
     and is_allowed(messages[earlier], search, messages[@said.size])
+    and @can_reach(earlier, search, messages)
+}
+
+spec fn Memory.has_words(self, earlier: Int, search: Search, messages: [Message]) -> Bool {
+  0 <= earlier < @said.size < messages.size
+    and has_in_place(@said[earlier].all, search)
+    and is_allowed(messages[earlier], search, messages[@said.size])
+    and @can_reach(earlier, search, messages)
+}
+
+spec fn Memory.can_reach(self, earlier: Int, search: Search, messages: [Message]) -> Bool {
+  0 <= earlier < @said.size < messages.size
+    and (is_in_reach(messages[earlier], search, messages[@said.size])
+      or any it in @said[earlier].run_ons {
+        places(it.all, phrase_of(search)) > places(it.quotations, phrase_of(search))
+      })
+}
+
+pub spec fn Memory.runs_on(self, message: Int) -> Bool {
+  @said.get(message) is some(it) and it.run_ons.size > 0
+}
+
+spec fn Said.has_quotations_of(self, body: Str) -> Bool {
+  if passages.quoted_in(body).size == 0 {
+    @quotations is none
+  } else {
+    @quotations == quotations_of(body)
+  }
 }
 
 spec fn Said.is_of(self, message: Message) -> Bool {
-  @all == all_words(message) and (@own == @all or passages.quoted_in(message.body).size > 0)
+  @all == all_words(message)
+    and (@own == @all or passages.quoted_in(message.body).size > 0)
+    and @has_quotations_of(message.body)
 }
 
 // The spaces on each side of a phrase part its words from the rest of the message.

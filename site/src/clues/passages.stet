@@ -21,9 +21,25 @@ pub fn quoted_in(body: Str) -> List<Passage> {
   if lines.size > 1 { lines.insert(0, lines.join("\n")) }
 
   own = without_quoted_lines(body)
-  marked = marks.flat_map(((opening, closing)) => between(own, opening, closing))
   lines.map(text => Passage { text, is_line: true })
-    + marked.map(text => Passage { text, is_line: false })
+    + marked_in(own).map(text => Passage { text, is_line: false })
+}
+
+pub fn marked_in(text: Str) -> List<Str> {
+  marks.flat_map(((opening, closing)) => between(text, opening, closing))
+}
+
+// Each quotation once. Quoted lines make one, unless the author says something between them.
+pub fn quotations_in(body: Str) -> List<Text> {
+  var found = List<Text>(), lines = ""
+  for (quoted, own) in part_lines(body) {
+    if quoted is some(text) { lines.add("{text}\n") }
+    if not (own.is_blank() or lines.is_empty()) { found.push(replace(edit lines, "")) }
+  }
+
+  if not lines.is_empty() { found.push(lines) }
+  own = without_quoted_lines(body)
+  found + marked_in(own).map(text => Text(text))
 }
 
 pub fn without_quoted_lines(body: Str) -> Text {
@@ -97,6 +113,11 @@ fn is_quoted_line(line: Str) -> Bool {
       or (words.is_in_word(first) and not first.is_digit())
   }
 
+  is_pasted(line)
+}
+
+// Whether it's a line of a log, with its speaker's name.
+pub fn is_pasted(line: Str) -> Bool {
   if line.starts_with("<") { return is_spoken(line) }
   stamp = stamps.read_stamp(line) else return false
 

@@ -1,6 +1,6 @@
 // Finds the earlier message that a message quotes.
 import ../log/message { Message }
-import ./memory { Memory }
+import ./memory { Memory, quotations_of }
 import ./passages
 import ./searches { Search }
 import ./words
@@ -12,6 +12,14 @@ pub fn find_all(messages: [Message]) -> List<Int?> {
     is_outcome(found, searches.of_message(messages[quoting].body), messages, quoting)
   }
 
+  // The harm to rule out: a command or an error message is tied to someone who had only quoted it,
+  // more than a day before. A source that has a source of its own may have run on from that.
+  claim every quoting, found in result {
+    if found is some(source) and result.get(source) is some(none) {
+      is_reached(source, searches.of_message(messages[quoting].body), messages, quoting)
+    }
+  }
+
   var memory = Memory(), found = List<Int?>()
   for number, message in messages {
     invariant found.size == number and memory.size() == number and memory.is_true_to(messages)
@@ -19,8 +27,15 @@ pub fn find_all(messages: [Message]) -> List<Int?> {
       is_outcome(source, searches.of_message(messages[quoting].body), messages, quoting)
     }
 
+    invariant every earlier, source in found { source is not none or not memory.runs_on(earlier) }
+    invariant every quoting, it in found {
+      if it is some(source) and found.get(source) is some(none) {
+        is_reached(source, searches.of_message(messages[quoting].body), messages, quoting)
+      }
+    }
+
     quoted = memory.first_found(searches.of_message(message.body), messages)
-    memory.remember(memory.words_of(message.body, quoted is not none, messages))
+    memory.remember(memory.words_of(message.body, quoted, messages))
     found.push(quoted)
   }
 
@@ -59,6 +74,31 @@ pub spec fn fits(earlier: Int, search: Search, messages: [Message], quoting: Int
   0 <= earlier < quoting < messages.size
     and has_in_place(all_words(messages[earlier]), search)
     and is_allowed(messages[earlier], search, messages[quoting])
+    and is_in_reach(messages[earlier], search, messages[quoting])
+}
+
+pub spec fn is_reached(source: Int, wanted: [Search], messages: [Message], quoting: Int) -> Bool {
+  0 <= source < quoting < messages.size and any search in wanted {
+    all_words(messages[source]).contains(phrase_of(search))
+      and is_allowed(messages[source], search, messages[quoting])
+      and is_in_reach(messages[source], search, messages[quoting])
+  }
+}
+
+// This leaves out the words with which a reply runs on, which can be reached too.
+pub spec fn is_in_reach(earlier: Message, search: Search, quoting: Message) -> Bool {
+  search.reach != :own_words
+    or quoting.at <= earlier.at + 24 * 60 * 60
+    or has_outside_quotations(earlier, phrase_of(search))
+}
+
+pub spec fn has_outside_quotations(message: Message, phrase: [u8]) -> Bool {
+  passages.quoted_in(message.body).size == 0
+    or places(all_words(message), phrase) > places(quotations_of(message.body), phrase)
+}
+
+pub spec fn places(said: [u8], phrase: [u8]) -> Int {
+  range_list(0, said.size).count(at => appears_at(said, phrase, at))
 }
 
 pub spec fn all_words(message: Message) -> [u8] { " " + words.split(message.body).join(" ") + " " }
@@ -72,7 +112,7 @@ pub spec fn has_in_place(said: [u8], search: Search) -> Bool {
 }
 
 pub spec fn is_allowed(earlier: Message, search: Search, quoting: Message) -> Bool {
-  (not search.is_recent or quoting.at <= earlier.at + 24 * 60 * 60)
+  (search.reach != :one_day or quoting.at <= earlier.at + 24 * 60 * 60)
     and (if search.speaker is :called(name) { words.call_name(earlier.author) == name })
     and if search.speaker is :stamped(author, minute_of_day) {
       earlier.author == author and earlier.at / 60 % (24 * 60) == minute_of_day

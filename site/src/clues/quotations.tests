@@ -126,3 +126,49 @@ test "a quoted command isn't cut at its pipe when the reply is on the next line"
   said: List<Text> = ["<ed> does ls | more work?", "<fe> what does ls do"]
   expect quoted_after(said + ["<gus> > does ls | more work?\nyes"]) == 4
 }
+
+// What a message quotes, some time after these were said.
+fn quoted_later(said: [Text], body: Str, when: Str = "2021-07-01 10:00") -> Int? {
+  lines = said.map(line => "[2019-03-04 21:15] {line}") + ["[{when}] <zoe> {body}"]
+  find_all(reader.read_log(lines.join("\n")).messages)[said.size]
+}
+
+test "a short line, or words that were only quoted, reach back exactly a day" {
+  for (said, body) in [("<ana> usa ipconfig ya", "> ipconfig ya"), ("<ana> > a b c", "> a b c")] {
+    expect quoted_later([said], body, when: "2019-03-05 21:15:00") == 0
+    expect quoted_later([said], body, when: "2019-03-05 21:15:01") is none
+  }
+
+  expect quoted_later(["<ana> usa ipconfig ya"], "> usa ipconfig ya") == 0
+}
+
+test "a line with its speaker's name reaches back years, however short, and whatever it quotes" {
+  for body in ["<ana> ok", "> <ana> ok", "[21:15] <ana> ok", "> ana: ok"] {
+    expect quoted_later(["<ana> ok"], body) == 0 and quoted_later(["<ana> > ok"], body) == 0
+  }
+
+  // The line that both of them pasted is from before the log.
+  expect quoted_later(["<ana> <bo> ok\nsí"], "<bo> ok\nno") == 0
+}
+
+test "an error message with a colon in it isn't taken for a line with a name" {
+  expect quoted_later(["<ana> mira\n> error: disk is full"], "> error: disk is full") is none
+}
+
+test "words that are also outside the quotation reach back years" {
+  expect quoted_later(["<ana> > ping the router\nsí, ping the router"], "> ping the router") == 0
+}
+
+test "a second quoted line isn't a reply that runs on from the first" {
+  said: List<Text> = ["<ana> the cable is loose", "<bo> > the cable is loose\n> ping the router"]
+  expect quoted_later(said, "> ping the router") is none
+}
+
+test "a reply can run on from any quoted line, and can have a quotation of its own" {
+  ana = "<ana> the cable is loose\nis it"
+  expect quoted_later([ana, "<bo> > the cable is loose\n> is it then push it in"], "> push it in")
+    == 1
+  expect quoted_later([ana, "<bo> > loose is it then push it in\n> hola"], "> push it in") == 1
+  expect quoted_later([ana, "<bo> > loose is it run «ping the router»"], "> ping the router")
+    is none
+}

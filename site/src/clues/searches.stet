@@ -1,14 +1,17 @@
 // What to look for among the earlier messages, to find the one that a passage quotes.
 import ../log/message { minute }
-import ../log/speech { read_speech }
+import ../log/speech { Speech, read_speech }
 import ../log/stamps
-import ./passages { Passage }
+import ./passages { Passage, is_pasted }
 import ./words
 
 // Quotation marks also go round titles and error messages. So a word or two in them is no
 // quotation, and a short phrase is one only if it was said lately.
 const fewest_marked_words = 3
 const fewest_timeless_words = 6
+
+// A ">" also goes before a command, and those are often a word or two.
+const fewest_timeless_line_words = 3
 
 // The most words that a quoted line can have, if the reply follows it with nothing in between.
 const longest_unparted = 40
@@ -18,21 +21,27 @@ pub type Place = anywhere | at_end | alone
 
 pub type Speaker = anyone | called(name: Text) | stamped(author: Text, minute_of_day: Int)
 
+// How old the message can be. With `own_words`, it can be over a day old unless it has the words
+// only inside a quotation of its own.
+pub type Reach = one_day | own_words | any_time
+
 pub data Search {
   words: List<Text>,
   place: Place = :anywhere,
   speaker: Speaker = :anyone,
-  is_recent: Bool = false,
+  reach: Reach,
 }
 
 // The likeliest comes first.
 pub fn of_message(body: Str) -> List<Search> {
   claim every search in result {
-    any passage in passages.quoted_in(body) { is_taken_from(search, passage) }
+    any passage in passages.quoted_in(body) {
+      is_taken_from(search, passage) and keeps_within_reach(search, passage)
+    }
   }
 
   claim every passage in passages.quoted_in(body) {
-    if is_explicit(passage) { result.has(Search { words: quoted_words(passage.text) }) }
+    if is_explicit(passage) { result.has(plain_search(passage)) }
   }
 
   var all = List<Search>()
@@ -40,9 +49,19 @@ pub fn of_message(body: Str) -> List<Search> {
   all
 }
 
-// A quoted line, or six words in quotation marks, is a quotation whoever said it, and whenever.
+// A quoted line, or six words in quotation marks, is a quotation whoever said it.
 pub spec fn is_explicit(passage: Passage) -> Bool {
   quoted_words(passage.text).size >= if passage.is_line { 1 } else { 6 }
+}
+
+// The search for all of an explicit quotation's words, from anyone.
+pub spec fn plain_search(passage: Passage) -> Search {
+  quoted = quoted_words(passage.text)
+  if passage.is_line and is_pasted(passage.text) {
+    return Search { words: quoted, reach: :any_time }
+  }
+
+  Search { words: quoted, reach: if quoted.size < 3 { :one_day } else { :own_words } }
 }
 
 // Nothing is searched for but the words that were quoted.
@@ -54,6 +73,13 @@ pub spec fn is_taken_from(search: Search, passage: Passage) -> Bool {
       and opens(search, quoted_words(said.body)))
 }
 
+// Only a line with its speaker's name reaches further than its words alone would.
+spec fn keeps_within_reach(search: Search, passage: Passage) -> Bool {
+  (passage.is_line and (search.speaker != :anyone or is_pasted(passage.text)))
+    or search.reach == :one_day
+    or (search.reach == :own_words and search.words.size >= 3)
+}
+
 // It has all of the words, or at least the first three if they have to end a message.
 spec fn opens(search: Search, quoted: [Text]) -> Bool {
   search.words.size > 0
@@ -63,7 +89,8 @@ spec fn opens(search: Search, quoted: [Text]) -> Bool {
 
 pub fn of_passage(passage: Passage) -> List<Search> {
   claim every search in result { is_taken_from(search, passage) }
-  claim if is_explicit(passage) { result.has(Search { words: quoted_words(passage.text) }) }
+  claim if is_explicit(passage) { result.has(plain_search(passage)) }
+  claim every search in result { keeps_within_reach(search, passage) }
 
   // Fewer words in quotation marks reach back a day, and one or two have to be a whole message.
   spec marked = quoted_words(passage.text)
@@ -72,19 +99,30 @@ pub fn of_passage(passage: Passage) -> List<Search> {
       Search {
         words: marked,
         place: if marked.size < 3 { :alone } else { :anywhere },
-        is_recent: true,
+        reach: :one_day,
       },
     ]
   }
 
   quoted = quoted_words(passage.text)
-  if passage.is_line { return by_name(passage.text) + of_line(quoted, :anyone) }
+  if passage.is_line {
+    reach: Reach = if is_pasted(passage.text) {
+      :any_time
+    } else if quoted.size < fewest_timeless_line_words {
+      :one_day
+    } else {
+      :own_words
+    }
+
+    return by_name(passage.text) + of_line(quoted, :anyone, reach)
+  }
+
   if quoted.is_empty() { return [] }
 
   [
     Search {
       place: if quoted.size < fewest_marked_words { :alone } else { :anywhere },
-      is_recent: quoted.size < fewest_timeless_words,
+      reach: if quoted.size < fewest_timeless_words { :one_day } else { :own_words },
       words: quoted,
     },
   ]
@@ -92,28 +130,42 @@ pub fn of_passage(passage: Passage) -> List<Search> {
 
 // A quoted line may say whose it was, and when, as "[21:15] <ana> hola" does.
 fn by_name(line: Str) -> List<Search> {
-  stamp = stamps.read_stamp(line)
-  said = read_speech(stamp?.rest else line) else return []
+  said = speech_in(line) else return []
   quoted = quoted_words(said.body)
-  named = of_line(quoted, :called(words.call_name(said.author)))
-  when = stamp else return named
-  of_line(quoted, :stamped(said.author, when.time_of_day / minute)) + named
+  named = of_line(quoted, :called(words.call_name(said.author)), :any_time)
+  when = stamps.read_stamp(line) else return named
+  of_line(quoted, :stamped(said.author, when.time_of_day / minute), :any_time) + named
 }
+
+fn speech_in(line: Str) -> Speech? { read_speech(stamps.read_stamp(line)?.rest else line) }
 
 // Nothing may mark where the quotation stops and the reply begins. So if nobody said all of these
 // words, look for a message that ends with the first of them.
-fn of_line(quoted: [Text], speaker: Speaker) -> List<Search> {
-  claim every search in result { opens(search, quoted) and search.speaker == speaker }
-  claim if quoted.size > 0 { result.first() == Search { words: quoted, speaker } }
+fn of_line(quoted: [Text], speaker: Speaker, reach: Reach) -> List<Search> {
+  claim every search in result {
+    opens(search, quoted) and search.speaker == speaker and search.reach == reach
+  }
+
+  claim if quoted.size > 0 { result.first() == Search { words: quoted, speaker, reach } }
 
   if quoted.is_empty() { return [] }
 
-  var searches: List<Search> = [Search { words: quoted, speaker }]
+  var searches: List<Search> = [Search { words: quoted, speaker, reach }]
   for count in reverse fewest_marked_words..min(quoted.size, longest_unparted) {
-    searches.push(Search { words: quoted[..count], place: :at_end, speaker })
+    searches.push(Search { words: quoted[..count], place: :at_end, speaker, reach })
   }
 
   searches
+}
+
+// The words with which the reply runs on, if this is the search that finds a quoted line's source.
+pub fn run_on(line: Str, search: Search) -> List<Text> {
+  if search.place != :at_end { return [] }
+  said = if search.speaker == :anyone { none } else { speech_in(line) }
+  rest = words.split(said?.body else line)[search.words.size..].list()
+
+  // Of several lines, a reply can only run on from the last.
+  if rest.size < words.split(line.cut_last('\n').1 else line).size { rest } else { [] }
 }
 
 // A quotation that trails off may have been cut in the middle of its last word.

@@ -101,12 +101,21 @@ pub proof fn a_quotation_is_never_left_to_a_guess(
   require quotations.all_words(chat.messages[earlier])
     .contains(" " + searches.quoted_words(passage.text).join(" ") + " ")
 
+  // It was said within a day, or the line has a name, or three words or more weren't just quoted.
+  require chat.messages[quoting].at <= chat.messages[earlier].at + day
+    or (passage.is_line and passages.is_pasted(passage.text))
+    or (searches.quoted_words(passage.text).size >= 3
+      and quotations.has_outside_quotations(
+        chat.messages[earlier],
+        " " + searches.quoted_words(passage.text).join(" ") + " ",
+      ))
+
   // It doesn't run out of memory.
   require searches.of_message(chat.messages[quoting].body) returns _
   claim Archive(chat, corrections).threads.links[quoting].reason == :quoted
 
   wanted = searches.of_message(chat.messages[quoting].body)
-  plain = searches.Search { words: searches.quoted_words(passage.text) }
+  plain = searches.plain_search(passage)
   quotations.a_fit_is_found(chat.quoted[quoting], wanted, plain, chat.messages, earlier, quoting)
 }
 

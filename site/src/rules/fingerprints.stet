@@ -7,7 +7,7 @@ import ../log/stamps
 pub type Fingerprints {
   pub readonly of_message: List<Text>,
   pub readonly message_with: Map<Text, Int>,
-  read_as: Map<(Int, Int), Seconds>,  // From a time of day and a hash to the time in this copy.
+  read_as: Map<(Int, Int), Seconds>,   // From a time of day and a hash to the time in this copy.
   moved_to: Map<(Int, Int), Seconds>,  // The same, from a message's time in a file opened alone.
 }
   // Each leads back to its own message, and nothing else leads to any.
@@ -69,7 +69,8 @@ pub fn Fingerprints.respell(self, fingerprint: Str, messages: [Message]) -> Text
     return moved
   }
 
-  redated = redate(fingerprint, ((at, hash)) => @read_as.get((at % day, hash))) else return fingerprint
+  redated =
+    redate(fingerprint, ((at, hash)) => @read_as.get((at % day, hash))) else return fingerprint
   message = @message_with.get(redated) else return fingerprint
 
   // Unless the date is part of the text that was hashed, it's the same words on another day.
