@@ -80,3 +80,14 @@ test "the words with which a reply runs on can be quoted days later" {
 
   expect archive.chat.quoted == [none, 0, 1] and archive.time_to_answer(1) == 5 * day
 }
+
+test "someone who reconnects under another spelling doesn't answer their own question" {
+  asked: List<Text> = [
+    "[2019-03-04 21:15] <Raúl> alguien tiene un cable IDE?",
+    "[2019-03-04 21:16] <RAÚL_> > alguien tiene un cable IDE?\nlo necesito hoy",
+  ]
+
+  expect archive_of(asked).is_unanswered(0)
+  expect archive_of(asked + ["[2019-03-04 21:25] <Bo> raúl: yo tengo"]).time_to_answer(0) == 600
+  expect archive_of([asked[0], asked[1].replace("RAÚL_", "Raul")]).time_to_answer(0) == 60
+}

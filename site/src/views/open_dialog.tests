@@ -161,3 +161,20 @@ test "a correction made on one copy holds when it's opened with another, and is 
   expect tab.downloads()[0].text() == other_copy[2..].join("\n") + "\n"
   expect tab.texts(css(".figures dd"))[0] == "3"
 }
+
+test "two spellings of a name count as one person, and each line shows its own" {
+  tab = open_with(club)
+  tab.paste(
+    css("#strip"),
+    "[2019-03-04 21:15] <Raúl> alguien tiene un cable IDE?\n"
+      + "[2019-03-04 21:16] <RAÚL_> > alguien tiene un cable IDE?\nlo necesito hoy",
+  )
+
+  expect tab.texts(css(".verdict")) == ["2 messages from 1 person, 4 Mar 2019."]
+  tab.click("Untangle")
+  settle(tab)
+  helpers.select(tab, "cable")
+  expect tab.texts(css(".line b")) == ["Raúl", "RAÚL_"]
+  expect tab.texts(css("aside header p")) == ["4 Mar 2019, 21:15 · Raúl"]
+  expect tab.texts(css(".figures dd")) == ["2", "No answer", "–", "–"]
+}
