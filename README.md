@@ -8,8 +8,6 @@ It's written in Stet, whose pages are experimental. It has only been tried in Ch
 
 ## Open questions
 
-- **Are "ana", "Ana" and "ana_" one person?** They're three, so one can answer another's question.
-  Merging them would be right for IRC, and wrong for two contacts with the same first name.
 - **Does the club have logs with stamps such as "Mar 04 21:15:02" (XChat) or "[21:15, 4/3/2019]"
   (copied from WhatsApp Web)?** Neither is read, and the page says that it found no messages.
 - **What should win where a line could be either the log's or a member's?** The log does. So these
@@ -50,7 +48,7 @@ runs out of memory. The files are in site/src.
 | A member's correction outranks both. Each one reaches the message with its fingerprint and no other, with the parent that was chosen if that's above it. | rules/notebook, links | Keeping corrections in the browser, and Undo. |
 | No two messages of a log share a fingerprint. A message keeps its own in a longer copy that gives it the same time and text, unless the added start has a message with that time. | rules/fingerprints | Matching them between copies that read a date differently. |
 | The file of corrections reads back with every one that's about this log, and no others. Writing one correction changes no other, and adding a file never overwrites your own. | rules/notebook | The counts that are shown when a file is added. The browser's JSON parser is trusted. |
-| A message's answer is the first reply from someone else, to it or to what its author added under it. None is missed, and nobody answers themselves under the same name. | rules/waits | |
+| A message's answer is the first reply from someone else, to it or to what its author added under it. None is missed, and nobody answers themselves under any spelling that counts as their name. | rules/waits | Which spellings those are. |
 | Every question is in exactly one group of waits, which is the one that its label describes. The unanswered list has just those with no answer, and the median is that of the measured waits. | rules/questions, waits | Telling a question from a remark. |
 | A conversation's figures list each reply from one person to another once, with the wait between their stamps unless a clock was wrong. Its median and its longest wait are of just those. No wait is over a day longer than the whole strip. | rules/measures, waits, archive | Deciding which dates are strays. |
 
@@ -86,6 +84,9 @@ the sample and the guesser have one author. It hasn't been tried on a real club'
   with its speaker's name, pasted or as in "> Ana: ok", reaches back any distance.
 - **A pasted line** needs a `<name>`, or a stamp that a person wouldn't type: one in brackets, or a
   date with seconds or a dash. So "10:30 meeting: bring cables" quotes nothing.
+- **Names** that differ only in capitals, or in underscores at the end, are one person, for answers,
+  waits, mentions and counts. So two contacts who are named so are taken for one. Each line shows its
+  name as written. "Raul" isn't "Raúl", though a mention of either is a clue to both.
 - **A question** has a `?` or a `¿` of its own, outside quotations and web addresses.
 - **A correction** moves one link, and the replies under it follow. If its parent isn't earlier in
   this copy of the log, the message starts a conversation.

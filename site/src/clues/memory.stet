@@ -255,8 +255,8 @@ fn is_by(message: Message, speaker: Speaker) -> Bool {
   match speaker {
     :anyone => true
     :called(name) => words.call_name(message.author) == name
-    :stamped(author, minute_of_day) =>
-      message.author == author and message.at % day / minute == minute_of_day
+    :stamped(person, minute_of_day) =>
+      message.at % day / minute == minute_of_day and message.person() == person
   }
 }
 

@@ -114,8 +114,8 @@ pub spec fn has_in_place(said: [u8], search: Search) -> Bool {
 pub spec fn is_allowed(earlier: Message, search: Search, quoting: Message) -> Bool {
   (search.reach != :one_day or quoting.at <= earlier.at + 24 * 60 * 60)
     and (if search.speaker is :called(name) { words.call_name(earlier.author) == name })
-    and if search.speaker is :stamped(author, minute_of_day) {
-      earlier.author == author and earlier.at / 60 % (24 * 60) == minute_of_day
+    and if search.speaker is :stamped(person, minute_of_day) {
+      earlier.person() == person and earlier.at / 60 % (24 * 60) == minute_of_day
     }
 }
 

@@ -1,5 +1,5 @@
 // What to look for among the earlier messages, to find the one that a passage quotes.
-import ../log/message { minute }
+import ../log/message { minute, person_named }
 import ../log/speech { Speech, read_speech }
 import ../log/stamps
 import ./passages { Passage, is_pasted }
@@ -19,7 +19,7 @@ const longest_unparted = 40
 // Where the words have to be in the message.
 pub type Place = anywhere | at_end | alone
 
-pub type Speaker = anyone | called(name: Text) | stamped(author: Text, minute_of_day: Int)
+pub type Speaker = anyone | called(name: Text) | stamped(person: Text, minute_of_day: Int)
 
 // How old the message can be. With `own_words`, it can be over a day old unless it has the words
 // only inside a quotation of its own.
@@ -134,7 +134,7 @@ fn by_name(line: Str) -> List<Search> {
   quoted = quoted_words(said.body)
   named = of_line(quoted, :called(words.call_name(said.author)), :any_time)
   when = stamps.read_stamp(line) else return named
-  of_line(quoted, :stamped(said.author, when.time_of_day / minute), :any_time) + named
+  of_line(quoted, :stamped(person_named(said.author), when.time_of_day / minute), :any_time) + named
 }
 
 fn speech_in(line: Str) -> Speech? { read_speech(stamps.read_stamp(line)?.rest else line) }

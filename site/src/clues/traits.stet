@@ -32,7 +32,7 @@ type People { numbers: Map<Text, Int> = Map(), called: Map<Text, List<Int>> = Ma
 pub fn of_all(messages: [Message]) -> List<Traits> {
   var people = People {}, uses = Map<Text, Int>(), all = List<Traits>()
   for message in messages {
-    traits = traits_of(message, people.number(message.author), people)
+    traits = traits_of(message, people.number(message), people)
     for term in traits.terms { uses.get_or_insert(term.stem, 0) += 1 }
     all.push(traits)
   }
@@ -45,12 +45,13 @@ pub fn of_all(messages: [Message]) -> List<Traits> {
   all
 }
 
-fn People.number(edit self, author: Str) -> Int {
-  if @numbers.get(author) is some(known) { return known }
+fn People.number(edit self, message: Message) -> Int {
+  person = message.person()
+  if @numbers.get(person) is some(known) { return known }
 
   number = @numbers.size
-  @numbers[author] = number
-  @called.get_or_insert(words.call_name(author), []).push(number)
+  @numbers[person] = number
+  @called.get_or_insert(words.call_name(message.author), []).push(number)
   number
 }
 

@@ -1,4 +1,5 @@
 // The figures for one conversation.
+import ../log/message { person_named }
 import ./archive { Archive }
 import ./waits
 
@@ -8,7 +9,7 @@ pub data Reply { key message: Int, author: Text, to: Text, wait: Int? }
 pub data Measures {
   root: Int,
   size: Int,
-  people: List<Text>,    // In the order that they joined in.
+  people: List<Text>,    // In the order that they joined in, and as each was first spelled.
   replies: List<Reply>,  // Only those from one person to another.
   median_wait: Int?,
   longest_wait: Int?,
@@ -18,7 +19,7 @@ pub data Measures {
 spec fn is_to_another(archive: Archive, message: Int) -> Bool {
   0 <= message < archive.chat.messages.size
     and archive.threads.links[message].parent is some(parent)
-    and archive.chat.messages[parent].author != archive.chat.messages[message].author
+    and archive.chat.messages[parent].person() != archive.chat.messages[message].person()
 }
 
 spec fn is_true_to_log(row: Reply, archive: Archive) -> Bool {
@@ -50,21 +51,24 @@ pub fn of_conversation(archive: Archive, message: Int) -> Measures {
 
   claim result.unanswered
     == listed.filter(member => archive.chat.is_question[member] and archive.answers[member] is none)
-  claim every name: Text {
-    result.people.count_of(name)
-      == Int(any member in listed { archive.chat.messages[member].author == name })
+
+  // Everyone who spoke is there once, under a name that they used.
+  claim every person: Text {
+    result.people.count(name => person_named(name) == person)
+      == Int(any member in listed { archive.chat.messages[member].person() == person })
+  }
+
+  claim every name in result.people {
+    any member in listed { archive.chat.messages[member].author == name }
   }
 
   members = archive.threads.around(message)
   replies = members.filter_map(member => reply(archive, member))
   measured = replies.filter_map(it => it.wait)
-  var people = List<Text>()
-  for member in members { people.push_unique(archive.message(member).author) }
-
   Measures {
     root: members[0],
     size: members.size,
-    people,
+    people: people_in(archive, members),
     replies,
     median_wait: waits.median(measured),
     longest_wait: measured.max(),
@@ -72,13 +76,23 @@ pub fn of_conversation(archive: Archive, message: Int) -> Measures {
   }
 }
 
+fn people_in(archive: Archive, members: [Int]) -> List<Text> {
+  var seen = Set<Text>(), people = List<Text>()
+  for member in members {
+    said = archive.message(member)
+    if seen.add(said.person()) { people.push(said.author) }
+  }
+
+  people
+}
+
 // Following up one's own message keeps nobody waiting.
 fn reply(archive: Archive, message: Int) -> Reply? {
-  author = archive.message(message).author
-  to = archive.message(try archive.parent(message)).author
-  if author == to {
+  said = archive.message(message)
+  to = archive.message(try archive.parent(message))
+  if said.person() == to.person() {
     none
   } else {
-    Reply { message, author, to, wait: archive.wait_for(message) }
+    Reply { message, author: said.author, to: to.author, wait: archive.wait_for(message) }
   }
 }

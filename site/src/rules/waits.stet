@@ -6,7 +6,7 @@ import ./links { Link }
 // under it. So talking to oneself never answers a question.
 spec fn takes_up(reply: Int, message: Int, messages: [Message], linked: [Link]) -> Bool {
   0 <= message < reply < min(messages.size, linked.size)
-    and messages[reply].author != messages[message].author
+    and messages[reply].person() != messages[message].person()
     and hangs_under(reply, message, messages, linked)
 }
 
@@ -18,7 +18,7 @@ spec fn hangs_under(reply: Int, message: Int, messages: [Message], linked: [Link
   parent = linked[reply].parent else return false
   if parent == message { return true }
   message < parent < reply
-    and messages[parent].author == messages[message].author
+    and messages[parent].person() == messages[message].person()
     and hangs_under(parent, message, messages, linked)
 }
 
@@ -78,11 +78,11 @@ fn record_reply(edit answers: [Int?], reply: Int, messages: [Message], linked: [
   claim are_first(answers, reply + 1, messages, linked)
 
   var waiting = linked[reply].parent else return
-  asker = messages[waiting].author
-  if messages[reply].author == asker { return }
+  asker = messages[waiting].person()
+  if messages[reply].person() == asker { return }
 
   while answers[waiting] is none {
-    invariant takes_up(reply, waiting, messages, linked) and messages[waiting].author == asker
+    invariant takes_up(reply, waiting, messages, linked) and messages[waiting].person() == asker
     invariant every message, found in answers {
       if message > waiting
           and (old answers)[message] is none
@@ -95,12 +95,12 @@ fn record_reply(edit answers: [Int?], reply: Int, messages: [Message], linked: [
 
     invariant every message in 0..waiting {
       takes_up(reply, message, messages, linked)
-        == (messages[message].author == asker and hangs_under(waiting, message, messages, linked))
+        == (messages[message].person() == asker and hangs_under(waiting, message, messages, linked))
     }
 
     answers[waiting] = reply
     above = linked[waiting].parent else return
-    if messages[above].author != asker { return }
+    if messages[above].person() != asker { return }
     waiting = above
   }
 
@@ -116,7 +116,7 @@ proof fn chains_join(low: Int, middle: Int, top: Int, messages: [Message], linke
   decreases max(low, 0)
   claim if hangs_under(low, middle, messages, linked)
       and hangs_under(middle, top, messages, linked)
-      and messages[middle].author == messages[top].author {
+      and messages[middle].person() == messages[top].person() {
     hangs_under(low, top, messages, linked)
   }
 

@@ -148,7 +148,7 @@ fn verdict(reading: Combined) -> Text {
 
   written = reading.messages.map(message => message.at)
   times = clock.steady(written)
-  people = Set.of(reading.messages.map(message => message.author)).size
+  people = Set.of(reading.messages.map(message => message.person())).size
   var said =
     "{times.size.with_noun("message", "messages")} from {people.with_noun("person", "people")}, "
   said.add("{wording.dates(times[0], times[times.size - 1])}.")
