@@ -91,3 +91,27 @@ test "someone who reconnects under another spelling doesn't answer their own que
   expect archive_of(asked + ["[2019-03-04 21:25] <Bo> raúl: yo tengo"]).time_to_answer(0) == 600
   expect archive_of([asked[0], asked[1].replace("RAÚL_", "Raul")]).time_to_answer(0) == 60
 }
+
+test "messages that were copied out of WhatsApp are read, and saved unchanged" {
+  log: List<Text> = [
+    "[21:15, 4/3/2019] Ana: alguien tiene un cable?",
+    "[9:20 p. m., 4/3/2019] Bo: Ana: yo",
+  ]
+
+  archive = archive_of(log)
+  expect archive.chat.messages.map(it => Int(it.at)) == [1_551_734_100, 1_551_734_400]
+  expect archive.time_to_answer(0) == 300
+  expect transcript.of_conversation(archive.chat.messages, archive.threads, 0)
+    == "{log.join("\n")}\n"
+}
+
+test "a copied line in a message of an export is a quotation, above the reply or below it" {
+  pasted = "{each("[4/3 21:15]", "[21:15, 4/3/2019]")} Ana: alguien tiene el driver de la Epson?"
+  archive = archive_of([
+    "4/3/19, 21:15 - Ana: alguien tiene el driver de la Epson?",
+    "4/3/19, 21:16 - Bo: que calor hace",
+    "5/3/19, 10:00 - Cy: {each("{pasted}\nyo lo tengo", "yo lo tengo\n{pasted}")}",
+  ])
+
+  expect archive.chat.quoted == [none, none, 0] and archive.chat.is_question == [true, false, false]
+}
