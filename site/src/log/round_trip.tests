@@ -13,10 +13,14 @@ table Form  | start: Str                                     | notice: Str      
   android   | "DD/3/19, HH:MM - NAME: "                      | "DD/3/19, HH:MM - NAME joined"              | true
   american  | "3/DD/19, hh:MM XM - NAME: "                   | "3/DD/19, hh:MM XM - NAME left"             | true
   iphone    | "\u{200e}[DD/3/19, hh:MM:00\u{202f}XM] NAME: " | "[DD/3/19, hh:MM:00 XM] NAME left"          | true
+  copied    | "[HH:MM, DD/3/2019] NAME: "                    | "[HH:MM, DD/3/2019] NAME left"              | true
+  copied_us | "[hh:MM XM, 3/DD/2019] NAME: "                 | "[hh:MM XM, 3/DD/2019] NAME left"           | true
   mirc      | "[HH:MM] <NAME> "                              | "[HH:MM] * NAME has joined #club"           | false
   irssi     | "HH:MM < NAME> "                               | "HH:MM -!- NAME has quit"                   | false
   pidgin    | "(HH:MM:00) NAME: "                            | "(HH:MM:00) NAME entered the room."         | false
 }
+
+fn Form.is_month_first(self) -> Bool { self is :american | :copied_us }
 
 table Person | called: Str {
   ana        | "ana"
@@ -130,9 +134,11 @@ test "a log that changes from one form to another is read back too" (
   after: Form,
 ) {
   // Both orders of day and month can't be in one log.
-  if [before, after].has(:american) and before != after { return }
+  if before.is_month_first() != after.is_month_first() { return }
 
-  log = write_log(earlier, before) + write_log(later, after)
+  // Copied lines that come straight after a message are a quotation in it.
+  between = if after is :copied | :copied_us { "\u{feff}" } else { "" }
+  log = write_log(earlier, before) + between + write_log(later, after)
   expect reader.read_log(log).messages == messages_of(earlier, before) + messages_of(later, after)
 }
 
@@ -171,7 +177,7 @@ test "a file for each day is read back in the days' order, whatever its name and
   for number, file in drawn {
     form = if is_american {
       Form.american
-    } else if file.form == :american {
+    } else if file.form.is_month_first() {
       :android
     } else {
       file.form
@@ -220,4 +226,36 @@ test "a dated file and a copy of it read as it does alone, however it begins and
   text = each("", undated) + write_log([start].list() + chat, form) + pasted
   given = ["a", "b"].map(name => LogFile { name, text })
   expect files.read(files.texts(given)).messages == reader.read_log(text).messages
+}
+
+// What WhatsApp puts before a message that's copied out of it, in a browser or on a phone.
+table Copied | start: Str {
+  web        | "[HH:MM, DD/3/2019] NAME: "
+  web_us     | "[hh:MM\u{202f}XM, 3/DD/2019] NAME: "
+  phone      | "[DD/3 HH:MM] NAME: "
+  phone_us   | "[3/DD, hh:MM XM] NAME: "
+}
+
+type Pasted = Int where 1 <= it <= 20
+
+test "lines that are copied into a message of any other log stay in it, and quote" (
+  said: Said,
+  copied: Copied,
+  count: Pasted,
+  is_reply_first: Bool,
+  is_last: Bool,
+) {
+  for form in Form.all {
+    if form is :copied | :copied_us { continue }
+    start = fill_in(form.start, said)
+    echo = fill_in(form.start, Said { ..said, who: if said.who == :ana { :yoan } else { :ana } })
+    paste = List.filled(count, "{fill_in(copied.start, said)}who has a modem?").join("\n")
+    reply = if is_reply_first { "{echo}me\n{paste}" } else { "{echo}{paste}\nme" }
+    sources = ["{start}who has a modem?", "{echo}who has a modem?", reply].list()
+      + if is_last { [] } else { ["{start}thanks"] }
+
+    messages = reader.read_log(sources.join("\n")).messages
+    expect messages.map(it => it.source) == sources and quotations.find_all(messages)[2] == 0
+    expect messages[0].at == reader.read_log(sources[0]).messages[0].at
+  }
 }
