@@ -6,20 +6,11 @@ the log never leaves the computer.
 
 It's written in Stet, whose pages are experimental. It has only been tried in Chromium.
 
-## Open questions
-
-- **Does the club have logs with stamps such as "Mar 04 21:15:02" (XChat) or "[21:15, 4/3/2019]"
-  (copied from WhatsApp Web)?** Neither is read, and the page says that it found no messages.
-- **What should win where a line could be either the log's or a member's?** The log does. So these
-  end the message that they're in: a line that's stamped just as the log's are, and in a log without
-  dates on its stamps, one that's only a date, even "2.6.18". In such a log, a clock that's put back
-  more than five minutes starts a new day.
-
 ## Using it
 
-- **Open a log** by pasting it or dropping its files. Most IRC logs, WhatsApp exports and other lines
-  that begin with a time and a name will do, in Spanish or English. Until then it shows a made-up
-  sample.
+- **Open a log** by pasting it or dropping its files. Most IRC logs, WhatsApp exports, messages copied
+  out of WhatsApp and other lines that begin with a time and a name will do, in Spanish or English.
+  Copies that overlap are merged. Until then it shows a made-up sample.
 - **Zoom** from a band of activity to braided conversations, and then to lines. Use the buttons, a
   pinch, Ctrl with the wheel, or + and −. Drag, scroll or press the overview to move along.
 - **Click a conversation** to hide the rest, see its waits, and save or copy it as text.
@@ -41,7 +32,7 @@ runs out of memory. The files are in site/src.
 |-|-|-|
 | Every message belongs to exactly one conversation, which is the one that it replies into. A message that replies to nothing starts one. | rules/threads | |
 | A message can reply only to an earlier one. | rules/links, threads | |
-| A message starts only at a line with a stamp and a speaker, and no such line is left out. It starts a message unless it's inside one, with a stamp that's plainer than that one's and isn't in the log's usual style. Only a line with a stamp, a session, a date or a byte order mark can end a message. Its text is those lines of the log, in order, and unchanged apart from line ends and byte order marks. Any other line that isn't blank is counted as left out. | log/reader, rules/archive | Decoding and joining files, recognizing those kinds of line, keeping notices out of messages, telling a paste from a change of style, and taking the time, the name and the words from a message's text. |
+| A message starts only at a line with a stamp and a speaker, and no such line is left out. It starts a message unless it's inside one, with a stamp that's plainer than that one's and isn't in the log's usual style, or was copied out of WhatsApp into a log that doesn't start so. Only a line with a stamp, a session, a date or a byte order mark can end a message. Its text is those lines of the log, in order, and unchanged apart from line ends and byte order marks. Any other line that isn't blank is counted as left out. | log/reader, rules/archive | Decoding and joining files, recognizing those kinds of line, keeping notices out of messages, telling a paste from a change of style, and taking the time, the name and the words from a message's text. |
 | A saved conversation is that text for each of its messages, in the log's order, and nothing else. | rules/transcript | Handing it to the browser. |
 | A quotation outranks any guess. If an earlier message has the words of a quoted line, or six or more in quotation marks, no guess is used. | rules/links, archive | Telling which parts of a message are quotations, and splitting text into words. |
 | A quotation links to a message that has the quoted words, or the first three or more if the reply runs on. It's the latest such message, except that one with a quotation in it gives way to the words' author. | clues/searches, quotations, memory | Which of a message's words are its own, and the order in which a name, a time and a run-on are tried. |
@@ -59,7 +50,7 @@ These are only tested too:
   tests compare with answers worked out by hand;
 - the search, the strip and the controls.
 
-Generated logs in ten forms are written out and read back, with each kind of line end, mixed with
+Generated logs in twelve forms are written out and read back, with each kind of line end, mixed with
 each other, and dealt out into files. The quotations that are found in generated chats are compared
 with those of a slow finder.
 test/years_of_chat.py opens the packed page from disk with 150,000 messages, which takes a few seconds.
@@ -108,6 +99,15 @@ the sample and the guesser have one author. It hasn't been tried on a real club'
   dash that the message's has, and isn't in the log's usual style. But more than 20 in a row, or
   1,000 that lack the date, are the log going on in another style, as they are in a new file or
   session.
+- **A message copied out of WhatsApp,** as in "[21:15, 4/3/2019] Ana: hola", is a message. But inside
+  a message of a log that starts in another style, it's a quotation, unless there are more than 1,000
+  in a row, or more than 20 that the log doesn't go on from.
+- **A stamp with no year isn't read** as a message's. That's XChat's "Mar 04 21:15:02", and a phone's
+  "[4/3 21:15]", which does count as a pasted line.
+- **Where a line could be the log's or a member's, the log wins.** So these end the message that
+  they're in: a line that's stamped just as the log's are, and in a log without dates on its stamps,
+  one that's only a date, even "2.6.18". In such a log, a clock that's put back more than five minutes
+  starts a new day.
 - **Notices,** such as "Ana has joined", aren't messages. The page counts them before it opens a log.
   Those that look like speech, such as "* Ana Quit (Ping timeout)", are known from a list of what
   common programs write, mostly in English. Any others are read as messages.

@@ -119,7 +119,7 @@ fn is_quoted_line(line: Str) -> Bool {
 // Whether it's a line of a log, with its speaker's name.
 pub fn is_pasted(line: Str) -> Bool {
   if line.starts_with("<") { return is_spoken(line) }
-  stamp = stamps.read_stamp(line) else return false
+  stamp = stamps.read_pasted_stamp(line) else return false
 
   // People type "10:30 meeting: bring cables", but only a program writes a stamp in these ways.
   style = stamp.style

@@ -20,7 +20,7 @@ pub data Setting { is_month_first: Bool? = none, starts_at: Seconds = 0 }
 pub data Span { from: Int, to: Int }
 
 // How a log writes its stamps, which no single line can settle.
-data Habits { usual_style: Style?, own_dates: List<WrittenDate> }
+data Habits { usual_style: Style?, own_dates: List<WrittenDate>, starts_time_first: Bool }
 
 type Reader {
   habits: Habits,
@@ -35,7 +35,7 @@ type Reader {
 const last_day = 2_932_896  // 31 December 9999.
 
 // Any more stamped lines than these in a row are no paste, but the log going on in another style.
-// A member may paste a whole screen of some program's timed output.
+// A member may paste a whole screen of some program's timed output, or of WhatsApp.
 const longest_dated_paste = 20
 const longest_undated_paste = 1000
 
@@ -94,10 +94,17 @@ fn starts_file(line: Str) -> Bool { line.starts_with("\u{feff}") }
 fn is_session_line(line: Str) -> Bool { session_lines.any(start => line.starts_with(start)) }
 
 fn habits_of(lines: [Str], found: [Stamp?]) -> Habits {
+  // A few messages that were copied out of WhatsApp, in a log that didn't start so, are quotations.
+  opening = found.first_where(line => line is some(stamp) and read_speech(stamp.rest) is not none)
+  starts_time_first = opening is some(some(stamp)) and stamp.style.is_time_first
+  are_quoted = not starts_time_first
+    and found.count(line => line?.style.is_time_first == true) <= longest_dated_paste
+
   // Any line may begin with a date or a time, so a bare stamp has a say only if someone speaks.
   var uses = Map<Style, Int>(), dates = List<WrittenDate>()
   for line in found {
     stamp = line else continue
+    if stamp.style.is_time_first and are_quoted { continue }
     is_spoken = read_speech(stamp.rest) is not none
     if is_spoken { uses.get_or_insert(stamp.style, 0) += 1 }
     if stamp.date is some(date)
@@ -108,7 +115,14 @@ fn habits_of(lines: [Str], found: [Stamp?]) -> Habits {
 
   usual_style = uses.keys().max_by(style => uses[style])
   if usual_style?.has_date != true { dates.append(lines.filter_map(stamps.read_date_line)) }
-  Habits { usual_style, own_dates: dates }
+
+  // They may yet be messages, as after a notice, so they settle the order if nothing else can.
+  if are_quoted and dates.is_empty() {
+    dates =
+      found.filter_map(line => if line?.style.is_time_first == true { line?.date } else { none })
+  }
+
+  Habits { usual_style, own_dates: dates, starts_time_first }
 }
 
 fn Reader.read_line(edit self, lines: [Str], found: [Stamp?], is_first: [Bool], number: Int) {
@@ -180,22 +194,30 @@ fn Reader.believes(self, stamp: Stamp, later: [Stamp?]) -> Bool {
 }
 
 fn could_be_typed(style: Style, around: Style, habits: Habits) -> Bool {
+  if style.is_time_first and not (around.is_time_first or habits.starts_time_first) { return true }
   style.is_plainer_than(around) and habits.usual_style != style
 }
 
 // Whether the log goes back to the style `around` before a paste would have ended. At the end of
-// the log there's no telling, and a stamp is doubted only if it has lost its date.
+// the log there's no telling, and a stamp is doubted only if it has lost its date, or is one of a
+// few that were copied out of WhatsApp.
 fn is_soon_over(style: Style, around: Style, later: [Stamp?]) -> Bool {
   has_lost_date = around.has_date and not style.has_date
-  var left = if has_lost_date { longest_undated_paste } else { longest_dated_paste }
+  longest = if has_lost_date or style.is_time_first {
+    longest_undated_paste
+  } else {
+    longest_dated_paste
+  }
+
+  var count = 1
   for line in later {
     stamp = line else continue
     if stamp.style == around { return true }
-    left -= 1
-    if left == 0 { return false }
+    count += 1
+    if count > longest { return false }
   }
 
-  has_lost_date
+  has_lost_date or (style.is_time_first and count <= longest_dated_paste)
 }
 
 // It looks only a little way ahead, since it's asked about each line of a long paste.
@@ -259,7 +281,8 @@ spec fn written_between(lines: [Str], from: Int, to: Int) -> Int {
 }
 
 // A message starts only at a line that has a stamp and a speaker. Each such line starts one, unless
-// it's inside a message, and its stamp is plainer than that one's and isn't in the usual style.
+// it's inside a message, and either its stamp is plainer than that one's and isn't in the usual
+// style, or it was copied out of WhatsApp into a log that doesn't start so.
 spec fn starts_where_someone_speaks(
   reading: Reading,
   lines: [Str],

@@ -151,3 +151,26 @@ test "a notice isn't a message for having a star or a colon in it" {
 
   expect summary("[21:00] * ana has left the modem on the desk").size == 1
 }
+
+test "many copied lines are a paste if the export goes on after them, and otherwise the log" {
+  (export, copied) = ("4/3/19, 21:15 - Ana: a\n", "[21:16, 4/3/2019] Bo: b\n")
+  expect read_log(export + copied.repeat(1000) + export).messages.size == 2
+  expect read_log(export + copied.repeat(1001) + export).messages.size == 1003
+  expect read_log(export + copied.repeat(20)).messages.size == 1
+  expect read_log(export + copied.repeat(21)).messages.size == 22
+}
+
+test "in a log that starts with copied lines, each is a message, whatever comes between" {
+  log = "[9:15 PM, 3/4/2019] Ana: a\n[3/1/19, 10:30:00] Cy: b\n[9:16 PM, 3/25/2019] Bo: c"
+  expect summary(log)
+    == ["2019-03-04T21:15:00Z Ana|a", "2019-03-01T10:30:00Z Cy|b", "2019-03-25T21:16:00Z Bo|c"]
+}
+
+test "a copied line in a message doesn't turn the export's dates round" {
+  expect read_log("4/3/19, 21:15 - Ana: a\n[9:15 PM, 3/25/2019] Bo: b").messages[0].at
+    == read_log("4/3/19, 21:15 - Ana: a").messages[0].at
+}
+
+test "a stamp with no year starts no message" {
+  expect summary("[4/3 21:15] Ana: hola") == [] and summary("Mar 04 21:15:02 <ana> hola") == []
+}

@@ -22,6 +22,11 @@ table Form  | start: Str                                     | notice: Str      
 
 fn Form.is_month_first(self) -> Bool { self is :american | :copied_us }
 
+// Copied lines that came straight after a message in another form would be a quotation in it.
+fn Form.opening(self) -> Str {
+  if self is :copied | :copied_us { "\u{feff}" } else { "" }
+}
+
 table Person | called: Str {
   ana        | "ana"
   yoan       | "Yoan_88"
@@ -136,9 +141,7 @@ test "a log that changes from one form to another is read back too" (
   // Both orders of day and month can't be in one log.
   if before.is_month_first() != after.is_month_first() { return }
 
-  // Copied lines that come straight after a message are a quotation in it.
-  between = if after is :copied | :copied_us { "\u{feff}" } else { "" }
-  log = write_log(earlier, before) + between + write_log(later, after)
+  log = write_log(earlier, before) + after.opening() + write_log(later, after)
   expect reader.read_log(log).messages == messages_of(earlier, before) + messages_of(later, after)
 }
 
@@ -221,7 +224,7 @@ test "a dated file and a copy of it read as it does alone, however it begins and
   start: Said,
   ends_with_paste: Bool,
 ) {
-  undated = "{fill_in(Form.mirc.start, start)}hola\n"
+  undated = "{fill_in(Form.mirc.start, start)}hola\n{form.opening()}"
   pasted = if ends_with_paste { "20/3/19 10:30 reunión: cables" } else { "" }
   text = each("", undated) + write_log([start].list() + chat, form) + pasted
   given = ["a", "b"].map(name => LogFile { name, text })

@@ -11,6 +11,7 @@ pub data WrittenDate { first: Int, second: Int, third: Int }
 pub data Style {
   has_date: Bool,
   is_year_first: Bool,
+  is_time_first: Bool,  // As in a message that was copied out of WhatsApp.
   has_seconds: Bool,
   is_bracketed: Bool,
   has_dash: Bool,
@@ -32,19 +33,38 @@ const months: [Str; 12] = [
   "Jan", "Feb", "Mar", "Apr", "May", "Jun", "Jul", "Aug", "Sep", "Oct", "Nov", "Dec",
 ]
 
-// Reads a start such as "[21:15]", "2019-03-04 21:15:02" or "4/3/19, 9:15 p. m. -".
-pub fn read_stamp(line: Str) -> Stamp? {
+// Reads a start such as "[21:15]", "2019-03-04 21:15:02", "4/3/19, 9:15 p. m. -" or
+// "[21:15, 4/3/2019]".
+pub fn read_stamp(line: Str) -> Stamp? { read_start(line, false) }
+
+// A phone copies a message as "[4/3 21:15]". With no year that can't date a message, but it can
+// quote one.
+pub fn read_pasted_stamp(line: Str) -> Stamp? { read_start(line, true) }
+
+fn read_start(line: Str, may_lack_year: Bool) -> Stamp? {
   var scanner = scan.new(line.trim_prefix(left_to_right_mark))
-  is_bracketed = scanner.eat("[") or scanner.eat("(")
-  date = eat_date(edit scanner)
-  if date is not none { scanner.skip_while(after_date) }
-  (time_of_day, has_seconds) = try eat_time(edit scanner)
+  is_square = scanner.eat("[")
+  is_bracketed = is_square or scanner.eat("(")
+  var date = eat_date(edit scanner)
+  if date is not none
+      or (may_lack_year and is_square and eat_two_numbers(edit scanner) is not none) {
+    scanner.skip_while(after_date)
+  }
+
+  (time_of_day, has_seconds) = try eat_time(edit scanner, is_square)
+  is_time_first = is_square and date is none and scanner.eat(",")
+  if is_time_first {
+    eat_space(edit scanner)
+    date = try eat_date(edit scanner)
+  }
+
   if is_bracketed and not (scanner.eat("]") or scanner.eat(")")) { return none }
 
   rest = line.last_bytes(scanner.remaining()).trim_start()
   style = Style {
     has_date: date is not none,
     is_year_first: (date?.first else 0) > 31,
+    is_time_first,
     has_seconds,
     is_bracketed,
     has_dash: rest.starts_with("- "),
@@ -106,13 +126,20 @@ pub fn WrittenDate.day_number(self, is_month_first: Bool) -> Int? {
 // Leaves the scanner where it was if there's no date.
 fn eat_date(edit scanner: Scanner) -> WrittenDate? {
   var ahead = copy scanner
-  first = try eat_number(edit ahead)
-  if not eat_date_mark(edit ahead) { return none }
-  second = try eat_number(edit ahead)
+  (first, second) = try eat_two_numbers(edit ahead)
   if not eat_date_mark(edit ahead) { return none }
   third = try eat_number(edit ahead)
   scanner = ahead
   WrittenDate { first, second, third }
+}
+
+fn eat_two_numbers(edit scanner: Scanner) -> (Int, Int)? {
+  var ahead = copy scanner
+  first = try eat_number(edit ahead)
+  if not eat_date_mark(edit ahead) { return none }
+  second = try eat_number(edit ahead)
+  scanner = ahead
+  (first, second)
 }
 
 fn eat_date_mark(edit scanner: Scanner) -> Bool {
@@ -120,7 +147,7 @@ fn eat_date_mark(edit scanner: Scanner) -> Bool {
 }
 
 // Returns the time of day, and whether it was written with its seconds.
-fn eat_time(edit scanner: Scanner) -> (Int, Bool)? {
+fn eat_time(edit scanner: Scanner, date_may_follow: Bool) -> (Int, Bool)? {
   var hours = try eat_number(edit scanner)
   if not scanner.eat(":") { return none }
   minutes = try eat_number(edit scanner)
@@ -129,12 +156,12 @@ fn eat_time(edit scanner: Scanner) -> (Int, Bool)? {
   if hours > 23 or minutes > 59 or seconds > 59 { return none }
 
   scanner.skip_while(zone_marks)
-  if eat_half_of_day(edit scanner) is some(start) { hours = start + hours % 12 }
+  if eat_half_of_day(edit scanner, date_may_follow) is some(start) { hours = start + hours % 12 }
   (hours * hour + minutes * minute + seconds, written_seconds is not none)
 }
 
 // Reads "AM" or "p. m.", and returns the hour at which that half of the day starts.
-fn eat_half_of_day(edit scanner: Scanner) -> Int? {
+fn eat_half_of_day(edit scanner: Scanner, date_may_follow: Bool) -> Int? {
   var ahead = copy scanner
   eat_space(edit ahead)
   is_morning = ahead.eat("a") or ahead.eat("A")
@@ -144,7 +171,8 @@ fn eat_half_of_day(edit scanner: Scanner) -> Int? {
   _ = ahead.eat(".")
 
   // In "9:15 amalia: hola", those letters begin a name.
-  if ahead.peek_byte() is not none | some(' ' | '\t' | ']' | ')') { return none }
+  next = ahead.peek_byte() else ' '
+  if not (next is ' ' | '\t' | ']' | ')' or (next == ',' and date_may_follow)) { return none }
   scanner = ahead
   if is_morning { 0 } else { 12 }
 }
