@@ -16,55 +16,112 @@ type Merger {
   kept: Map<Line, Int> = Map(),
   merged: List<Message> = [],
 }
+  claim @next.size == @copies.size and are_true(@holders, @copies)
+  claim every which, messages in @copies {
+    0 <= @next[which] <= messages.size and every line: Line {
+      (@passed.get((which, line)) else 0) == times_in(messages[..@next[which]], line)
+        and times_in(messages[..@next[which]], line) <= times_in(@merged, line)
+    }
+  }
+  claim every line: Line { (@kept.get(line) else 0) == times_in(@merged, line) }
+  claim adds_nothing(@merged, @copies)
 
 // A copy that has a line, and how often.
 data Holder { number: Int, count: Int }
 
 pub fn merge(given: [List<Message>]) -> List<Message> {
-  // No message is lost, no line is there more often than one copy has it, and none is reworded.
-  claim every line: Line {
-    every messages in given { times_in(messages, line) <= times_in(result, line) }
-  }
-
+  claim loses_nothing(result, given)
   claim adds_nothing(result, given)
 
   copies = given.list().sorted_by(messages => times_of(messages).first() else 0)
-  if are_apart(copies) { return copies.flat_map(messages => messages) }
-  interleave(copies)
+  prove every messages in given { copies.has(messages) }
+  prove every messages in copies { given.has(messages) }
+  end_to_end(copies) else interleave(copies)
 }
 
-// A file for each month needs no merging, which is slow.
-fn are_apart(copies: [List<Message>]) -> Bool {
-  var end = -1
-  for messages in copies {
-    if messages.any(it => it.at <= end) { return false }
-    end = messages.map(it => Int(it.at)).max() else end
+// It's none if the copies overlap in time. A file for each month is spared the slower way.
+fn end_to_end(copies: [List<Message>]) -> List<Message>? {
+  claim if result is some(joined) {
+    loses_nothing(joined, copies) and adds_nothing(joined, copies)
   }
 
-  true
+  var joined = List<Message>(), end = -1
+  for done, messages in copies {
+    invariant every message in joined { message.at <= end }
+    invariant loses_nothing(joined, copies[..done]) and adds_nothing(joined, copies[..done])
+
+    if messages.any(it => it.at <= end) { return none }
+    for message in messages { end = max(end, message.at) }
+    joined.extend(messages)
+  }
+
+  joined
 }
 
 fn interleave(copies: [List<Message>]) -> List<Message> {
+  claim loses_nothing(result, copies)
+  claim adds_nothing(result, copies)
+
+  var merger = Merger { copies, holders: holders_in(copies), next: List.filled(copies.size, 0) }
+  turns = turns_of(copies)
+  for done, (_, which, place) in turns {
+    invariant merger.copies == copies
+    invariant every turn in turns[..done] { merger.next[turn.1] > turn.2 }
+
+    while merger.next[which] <= place {
+      invariant merger.copies == copies
+      invariant every turn in turns[..done] { merger.next[turn.1] > turn.2 }
+
+      merger.take_from(merger.first_ready(which))
+    }
+  }
+
+  merger.merged
+}
+
+// Each message's time, its copy and its place there, in that order.
+fn turns_of(copies: [List<Message>]) -> List<(Seconds, Int, Int)> {
+  claim every turn in result { 0 <= turn.1 < copies.size }
+  claim every which, messages in copies {
+    messages.is_empty() or any turn in result { turn.1 == which and turn.2 == messages.size - 1 }
+  }
+
   var turns = List<(Seconds, Int, Int)>()
   for which, messages in copies {
     for place, at in times_of(messages) { turns.push((at, which, place)) }
   }
 
-  var merger = Merger { copies, holders: holders_in(copies), next: List.filled(copies.size, 0) }
-  for (_, which, place) in turns.sorted() {
-    while merger.next[which] <= place { merger.take_from(merger.first_ready(which)) }
-  }
-
-  merger.merged
+  turns.sorted()
 }
 
 // A stray date mustn't hold up the rest of its copy.
 fn times_of(messages: [Message]) -> List<Seconds> { clock.steady(messages.map(it => it.at)) }
 
 fn holders_in(copies: [List<Message>]) -> Map<Line, List<Holder>> {
+  claim are_true(result, copies)
+
   var holders = Map<Line, List<Holder>>()
   for which, messages in copies {
-    for message in messages {
+    invariant every line, known in holders {
+      every it in known { it.is_true_to(copies, line) and it.number < which }
+    }
+
+    for place, message in messages {
+      invariant every line, known in holders {
+        every it in known {
+          if it.number == which {
+            it.count <= times_in(messages[..place], line)
+          } else {
+            it.is_true_to(copies, line) and it.number < which
+          }
+        }
+      }
+
+      prove every line: Line {
+        times_in(messages[..place + 1], line)
+          == times_in(messages[..place], line) + Int(line_of(message) == line)
+      }
+
       edit known = holders.get_or_insert(line_of(message), [])
       if edit known.last() is some(last) and last.number == which {
         last.count += 1
@@ -79,6 +136,8 @@ fn holders_in(copies: [List<Message>]) -> Map<Line, List<Holder>> {
 
 // Keeps a copy's next message, unless it's a repeat, and moves on every copy that has it next.
 fn Merger.take_from(edit self, which: Int) {
+  claim @has_gone_on_from(old self)
+
   message = @copies[which][@next[which]]
   line = line_of(message)
   holders = @holders[line]
@@ -92,6 +151,8 @@ fn Merger.take_from(edit self, which: Int) {
 
 // Moves a copy past this line, if it's next there and has been kept.
 fn Merger.pass(edit self, which: Int, line: Line) {
+  claim @has_gone_on_from(old self)
+
   if @next_line(which) != line { return }
   edit passed = @passed.get_or_insert((which, line), 0)
   if passed < (@kept.get(line) else 0) {
@@ -100,7 +161,7 @@ fn Merger.pass(edit self, which: Int, line: Line) {
   }
 }
 
-fn Merger.next_line(self, which: Int) -> Line? { @copies[which].get(@next[which]).map(line_of) }
+fn Merger.next_line(self, which: Int) -> Line? { line_of(try @copies[which].get(@next[which])) }
 
 fn most_of(holders: [Holder]) -> Int { holders.map(it => it.count).max() else 0 }
 
@@ -146,10 +207,35 @@ spec fn times_in(messages: [Message], line: Line) -> Int {
   messages.count(message => line_of(message) == line)
 }
 
-spec fn adds_nothing(merged: [Message], copies: [List<Message>]) -> Bool {
-  every message in merged {
-    (any messages in copies { messages.has(message) }) and any messages in copies {
-      times_in(merged, line_of(message)) <= times_in(messages, line_of(message))
-    }
+// Each line is there as often as any copy has it.
+spec fn loses_nothing(merged: [Message], copies: [List<Message>]) -> Bool {
+  every messages in copies {
+    every line: Line { times_in(messages, line) <= times_in(merged, line) }
   }
+}
+
+// Each message is just as some copy has it, and no line is there more often than in one copy.
+spec fn adds_nothing(merged: [Message], copies: [List<Message>]) -> Bool {
+  (every message in merged {
+    any messages in copies { messages.has(message) }
+  })
+    and every line: Line {
+      times_in(merged, line) == 0
+        or any messages in copies { times_in(merged, line) <= times_in(messages, line) }
+    }
+}
+
+spec fn are_true(holders: Map<Line, List<Holder>>, copies: [List<Message>]) -> Bool {
+  every line, known in holders {
+    every it in known { it.is_true_to(copies, line) }
+  }
+}
+
+spec fn Holder.is_true_to(self, copies: [List<Message>], line: Line) -> Bool {
+  0 <= @number < copies.size and @count <= times_in(copies[@number], line)
+}
+
+spec fn Merger.has_gone_on_from(self, before: Merger) -> Bool {
+  @copies == before.copies
+    and every which, place in before.next { place <= (@next.get(which) else -1) }
 }

@@ -1,5 +1,5 @@
 // The figures for one conversation.
-import ../log/message { person_named }
+import ../log/message { Message, person_named }
 import ./archive { Archive }
 import ./waits
 
@@ -30,6 +30,18 @@ spec fn is_true_to_log(row: Reply, archive: Archive) -> Bool {
     and row.wait == archive.seconds_between(parent, row.message)
 }
 
+// Everyone who spoke is there once, under a name that they used.
+spec fn names_each_once(people: [Text], messages: [Message], members: [Int]) -> Bool {
+  (every member in members { 0 <= member < messages.size })
+    and (every name in people {
+      any member in members { messages[member].author == name }
+    })
+    and every person: Text {
+      people.count(name => person_named(name) == person)
+        == Int(any member in members { messages[member].person() == person })
+    }
+}
+
 pub fn of_conversation(archive: Archive, message: Int) -> Measures {
   require 0 <= message < archive.chat.messages.size
   spec listed = archive.threads.members[archive.threads.conversation_of[message]]
@@ -51,16 +63,7 @@ pub fn of_conversation(archive: Archive, message: Int) -> Measures {
 
   claim result.unanswered
     == listed.filter(member => archive.chat.is_question[member] and archive.answers[member] is none)
-
-  // Everyone who spoke is there once, under a name that they used.
-  claim every person: Text {
-    result.people.count(name => person_named(name) == person)
-      == Int(any member in listed { archive.chat.messages[member].person() == person })
-  }
-
-  claim every name in result.people {
-    any member in listed { archive.chat.messages[member].author == name }
-  }
+  claim names_each_once(result.people, archive.chat.messages, listed)
 
   members = archive.threads.around(message)
   replies = members.filter_map(member => reply(archive, member))
@@ -68,7 +71,7 @@ pub fn of_conversation(archive: Archive, message: Int) -> Measures {
   Measures {
     root: members[0],
     size: members.size,
-    people: people_in(archive, members),
+    people: people_in(archive.chat.messages, members),
     replies,
     median_wait: waits.median(measured),
     longest_wait: measured.max(),
@@ -76,11 +79,18 @@ pub fn of_conversation(archive: Archive, message: Int) -> Measures {
   }
 }
 
-fn people_in(archive: Archive, members: [Int]) -> List<Text> {
+fn people_in(messages: [Message], members: [Int]) -> List<Text> {
+  proved require every member in members { 0 <= member < messages.size }
+  claim names_each_once(result, messages, members)
+
   var seen = Set<Text>(), people = List<Text>()
-  for member in members {
-    said = archive.message(member)
-    if seen.add(said.person()) { people.push(said.author) }
+  for done, member in members {
+    invariant names_each_once(people, messages, members[..done])
+    invariant every person: Text {
+      seen.has(person) == people.any(name => person_named(name) == person)
+    }
+
+    if seen.add(messages[member].person()) { people.push(messages[member].author) }
   }
 
   people

@@ -3,23 +3,23 @@ import ../log/message { Message }
 import ./links { Link }
 
 // A message is taken up by a reply from someone else, either to it or to what its author added
-// under it. So talking to oneself never answers a question.
-spec fn takes_up(reply: Int, message: Int, messages: [Message], linked: [Link]) -> Bool {
-  0 <= message < reply < min(messages.size, linked.size)
-    and messages[reply].person() != messages[message].person()
-    and hangs_under(reply, message, messages, linked)
+// under it. So talking to oneself never answers a question. `people` has each message's person.
+spec fn takes_up(reply: Int, message: Int, people: [Text], linked: [Link]) -> Bool {
+  0 <= message < reply < min(people.size, linked.size)
+    and people[reply] != people[message]
+    and hangs_under(reply, message, people, linked)
 }
 
 // Whether a chain of replies leads up from `reply` to `message`, through its author's own messages.
-spec fn hangs_under(reply: Int, message: Int, messages: [Message], linked: [Link]) -> Bool {
+spec fn hangs_under(reply: Int, message: Int, people: [Text], linked: [Link]) -> Bool {
   decreases max(reply, 0)
 
-  if not (0 <= message < reply < min(messages.size, linked.size)) { return false }
+  if not (0 <= message < reply < min(people.size, linked.size)) { return false }
   parent = linked[reply].parent else return false
   if parent == message { return true }
   message < parent < reply
-    and messages[parent].person() == messages[message].person()
-    and hangs_under(parent, message, messages, linked)
+    and people[parent] == people[message]
+    and hangs_under(parent, message, people, linked)
 }
 
 spec fn points_backward(linked: [Link]) -> Bool {
@@ -32,61 +32,63 @@ spec fn points_backward(linked: [Link]) -> Bool {
 pub fn first_answers(messages: [Message], linked: [Link]) -> List<Int?> {
   proved require messages.size == linked.size
   proved require points_backward(linked)
+  spec people = messages.map(message => message.person())
   claim result.size == messages.size
 
   // An answer is a real one.
   claim every message, found in result {
-    if found is some(answer) { takes_up(answer, message, messages, linked) }
+    if found is some(answer) { takes_up(answer, message, people, linked) }
   }
 
   // No answer is missed, and none came sooner.
   claim every message, found in result {
     every reply in 0..messages.size {
-      if takes_up(reply, message, messages, linked) { found is some(answer) and answer <= reply }
+      if takes_up(reply, message, people, linked) { found is some(answer) and answer <= reply }
     }
   }
 
+  everyone = messages.map(message => message.person())
   var answers = List<Int?>.filled(messages.size, none)
   for reply in 0..messages.size {
     // Each turn takes one more message of the log into account.
-    invariant are_first(answers, reply, messages, linked)
+    invariant are_first(answers, reply, everyone, linked)
 
-    record_reply(edit answers, reply, messages, linked)
+    record_reply(edit answers, reply, everyone, linked)
   }
 
   answers
 }
 
 // Whether these are the first answers that the log has before `end`.
-spec fn are_first(answers: [Int?], end: Int, messages: [Message], linked: [Link]) -> Bool {
-  answers.size == messages.size
+spec fn are_first(answers: [Int?], end: Int, people: [Text], linked: [Link]) -> Bool {
+  answers.size == people.size
     and (every message, found in answers {
-      if found is some(answer) { answer < end and takes_up(answer, message, messages, linked) }
+      if found is some(answer) { answer < end and takes_up(answer, message, people, linked) }
     })
     and every message, found in answers {
       every reply in 0..end {
-        if takes_up(reply, message, messages, linked) { found is some(answer) and answer <= reply }
+        if takes_up(reply, message, people, linked) { found is some(answer) and answer <= reply }
       }
     }
 }
 
 // Walks up through the asker's own messages. Once one has an answer already, so have those above
 // it.
-fn record_reply(edit answers: [Int?], reply: Int, messages: [Message], linked: [Link]) {
-  proved require 0 <= reply < messages.size == linked.size and points_backward(linked)
-  proved require are_first(answers, reply, messages, linked)
-  claim are_first(answers, reply + 1, messages, linked)
+fn record_reply(edit answers: [Int?], reply: Int, people: [Text], linked: [Link]) {
+  proved require 0 <= reply < people.size == linked.size and points_backward(linked)
+  proved require are_first(answers, reply, people, linked)
+  claim are_first(answers, reply + 1, people, linked)
 
   var waiting = linked[reply].parent else return
-  asker = messages[waiting].person()
-  if messages[reply].person() == asker { return }
+  asker = people[waiting]
+  if people[reply] == asker { return }
 
   while answers[waiting] is none {
-    invariant takes_up(reply, waiting, messages, linked) and messages[waiting].person() == asker
+    invariant takes_up(reply, waiting, people, linked) and people[waiting] == asker
     invariant every message, found in answers {
       if message > waiting
           and (old answers)[message] is none
-          and takes_up(reply, message, messages, linked) {
+          and takes_up(reply, message, people, linked) {
         found == reply
       } else {
         found == (old answers)[message]
@@ -94,34 +96,34 @@ fn record_reply(edit answers: [Int?], reply: Int, messages: [Message], linked: [
     }
 
     invariant every message in 0..waiting {
-      takes_up(reply, message, messages, linked)
-        == (messages[message].person() == asker and hangs_under(waiting, message, messages, linked))
+      takes_up(reply, message, people, linked)
+        == (people[message] == asker and hangs_under(waiting, message, people, linked))
     }
 
     answers[waiting] = reply
     above = linked[waiting].parent else return
-    if messages[above].person() != asker { return }
+    if people[above] != asker { return }
     waiting = above
   }
 
   spec earlier = answers[waiting] else 0
   prove every message in 0..waiting {
-    if takes_up(reply, message, messages, linked) { takes_up(earlier, message, messages, linked) }
+    if takes_up(reply, message, people, linked) { takes_up(earlier, message, people, linked) }
   } by {
-    chains_join(earlier, waiting, message, messages, linked)
+    chains_join(earlier, waiting, message, people, linked)
   }
 }
 
-proof fn chains_join(low: Int, middle: Int, top: Int, messages: [Message], linked: [Link]) {
+proof fn chains_join(low: Int, middle: Int, top: Int, people: [Text], linked: [Link]) {
   decreases max(low, 0)
-  claim if hangs_under(low, middle, messages, linked)
-      and hangs_under(middle, top, messages, linked)
-      and messages[middle].person() == messages[top].person() {
-    hangs_under(low, top, messages, linked)
+  claim if hangs_under(low, middle, people, linked)
+      and hangs_under(middle, top, people, linked)
+      and people[middle] == people[top] {
+    hangs_under(low, top, people, linked)
   }
 
   if 0 <= low < linked.size and linked[low].parent is some(parent) and 0 <= parent < low {
-    chains_join(parent, middle, top, messages, linked)
+    chains_join(parent, middle, top, people, linked)
   }
 }
 
