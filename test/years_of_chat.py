@@ -73,16 +73,30 @@ def check(browser, folder):
     browser.call("Page.navigate", url=(folder / "page.html").as_uri())
     browser.wait_for("document.querySelector('.label')")
 
+    open_files(browser, [folder / "club.log"], "club.log")
+
+    lines = (folder / "club.log").read_text(encoding="utf-8").split("\n")
+    (folder / "older.log").write_text("\n".join(lines[:100_000]), encoding="utf-8")
+    (folder / "newer.log").write_text("\n".join(lines[50_000:]), encoding="utf-8")
+    verdict = open_files(browser, [folder / "newer.log", folder / "older.log"], "2 files")
+    assert verdict.endswith("2020. Left out: 50,000 repeats of what another file has."), verdict
+
+
+def open_files(browser, paths, name):
+    """Checks the figures, and returns what the page said before it opened them."""
     browser.run("document.querySelector('[aria-label=\"Open a log\"]').click()")
     browser.wait_for("document.querySelector('input[type=file]')")
     field = browser.run("document.querySelector('input[type=file]')")["objectId"]
-    browser.call("DOM.setFileInputFiles", objectId=field, files=[str(folder / "club.log")])
+    browser.call("DOM.setFileInputFiles", objectId=field, files=[str(path) for path in paths])
     browser.wait_for("document.querySelector('.verdict').textContent")
+    verdict = browser.run("document.querySelector('.verdict').textContent")["value"]
     browser.run("document.querySelector('dialog .primary').click()")
-    browser.wait_for("document.body.textContent.includes('Jan 2012') && document.querySelector('.label')")
+    browser.wait_for(f"document.querySelector('.source').textContent.startsWith('{name}')"
+                     " && document.querySelector('.label')")
 
     figures = browser.run("[...document.querySelectorAll('.figures dd')].map(it => it.textContent).join('|')")
     assert figures["value"] == "150,000|54,000|1 min 30 s|6,000 of 54,000", figures
+    return verdict
 
 
 def main():
