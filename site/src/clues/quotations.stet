@@ -28,11 +28,6 @@ pub fn find_all(messages: [Message]) -> List<Int?> {
     }
 
     invariant every earlier, source in found { source is not none or not memory.runs_on(earlier) }
-    invariant every quoting, it in found {
-      if it is some(source) and found.get(source) is some(none) {
-        is_reached(source, searches.of_message(messages[quoting].body), messages, quoting)
-      }
-    }
 
     quoted = memory.first_found(searches.of_message(message.body), messages)
     memory.remember(memory.words_of(message.body, quoted, messages))

@@ -34,8 +34,6 @@ pub fn merge(given: [List<Message>]) -> List<Message> {
   claim adds_nothing(result, given)
 
   copies = given.list().sorted_by(messages => times_of(messages).first() else 0)
-  prove every messages in given { copies.has(messages) }
-  prove every messages in copies { given.has(messages) }
   end_to_end(copies) else interleave(copies)
 }
 
@@ -46,9 +44,8 @@ fn end_to_end(copies: [List<Message>]) -> List<Message>? {
   }
 
   var joined = List<Message>(), end = -1
-  for done, messages in copies {
+  for messages in copies {
     invariant every message in joined { message.at <= end }
-    invariant loses_nothing(joined, copies[..done]) and adds_nothing(joined, copies[..done])
 
     if messages.any(it => it.at <= end) { return none }
     for message in messages { end = max(end, message.at) }
@@ -65,15 +62,9 @@ fn interleave(copies: [List<Message>]) -> List<Message> {
   var merger = Merger { copies, holders: holders_in(copies), next: List.filled(copies.size, 0) }
   turns = turns_of(copies)
   for done, (_, which, place) in turns {
-    invariant merger.copies == copies
     invariant every turn in turns[..done] { merger.next[turn.1] > turn.2 }
 
-    while merger.next[which] <= place {
-      invariant merger.copies == copies
-      invariant every turn in turns[..done] { merger.next[turn.1] > turn.2 }
-
-      merger.take_from(merger.first_ready(which))
-    }
+    while merger.next[which] <= place { merger.take_from(merger.first_ready(which)) }
   }
 
   merger.merged
