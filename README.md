@@ -37,7 +37,7 @@ runs out of memory. The files are in site/src.
 | A saved conversation is that text for each of its messages, in the log's order, and nothing else. | rules/transcript | Handing it to the browser. |
 | A quotation outranks any guess. If an earlier message in reach has the words of a quoted line, or six or more in quotation marks, no guess is used. | rules/links, archive | Telling which parts of a message are quotations, splitting text into words, and reaching the words with which a reply runs on. |
 | A quotation links to a message that has the quoted words, or the first three or more if the reply runs on. It's the latest such message in reach, except that one with a quotation in it gives way to the words' author. | clues/searches, quotations, memory | Which of a message's words are its own, and the order in which a name, a time and a run-on are tried. |
-| Unless it names its speaker, a quotation of under three words reaches back only a day. Nor does any reach further to a message that has the words only inside quotations, and isn't linked by a quotation itself. | clues/searches, quotations | Telling which lines name a speaker, and which words are inside a quotation. The same limit for a message that is linked by one, since its reply may run on. |
+| Unless it names its speaker, a quotation of under three words reaches back only a day. So does a longer one, to a message that has the words only inside quotations and quotes no earlier message itself. | clues/searches, quotations | Telling which lines name a speaker, and which words are inside a quotation. The same limit for a message that does quote one, since its reply may run on. |
 | A member's correction outranks both. Each one reaches the message with its fingerprint and no other, with the parent that was chosen if that's above it. | rules/notebook, links | Keeping corrections in the browser, and Undo. |
 | No two messages of a log share a fingerprint. A message keeps its own in a longer copy that gives it the same time and text, unless the added start has a message with that time. | rules/fingerprints | Matching them between copies that read a date differently, or that are merged. |
 | The file of corrections reads back with every one that's about this log, and no others. Writing one correction changes no other, and adding a file never overwrites your own. | rules/notebook | The counts that are shown when a file is added. The browser's JSON parser is trusted. |

@@ -17,6 +17,13 @@ pub fn texts(files: [LogFile]) -> List<Text> {
 }
 
 pub fn read(texts: [Text]) -> Combined {
+  claim if texts is [only] { result.messages == reader.read_log(only).messages }
+
+  if texts is [only] {
+    reading = reader.read_log(only)
+    return Combined { messages: reading.messages, skipped_lines: reading.skipped_lines, repeats: 0 }
+  }
+
   readings = read_each(texts)
   var messages = combine(readings)
   keep_times_alone(edit messages, readings)
@@ -67,8 +74,6 @@ fn is_dated(reading: Reading) -> Bool { reading.first_date is not none }
 // Each file has the messages that it has alone, and only their dates depend on the others.
 fn read_each(texts: [Text]) -> List<Reading> {
   alone = texts.map(text => reader.read_log(text))
-  if texts.size == 1 { return alone }
-
   is_month_first = stamps.are_month_first(alone.flat_map(it => it.own_dates))
   var order = List.filled_by(texts.size, file => file)
   if alone.all(it => is_dated(it) or it.messages.is_empty()) {
