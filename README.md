@@ -66,7 +66,8 @@ the sample and the guesser have one author. It hasn't been tried on a real club'
 
 - **Earlier** means higher in the log, whatever the clock says. A stray date doesn't move its
   message. A reply has no measured wait if it's dated before its question, or if a stray date would
-  add more than a day. A wrong date at the very start or end of a file can pass for a true one.
+  add more than a day. A wrong date at the very start or end of a log can pass for a true one. So
+  can one at either end of a file that's merged, unless it's over ten years from the rest.
 - **A quotation** is a line that begins with `>`, or a line pasted from the log, or words in «», “”
   or "". It links to the latest message that said those words, or if nobody said them as their own,
   to the latest that has them at all. Several quoted lines are looked for together first. Quotation

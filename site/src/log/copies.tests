@@ -137,3 +137,15 @@ test "the same words on another day, or in another form, aren't a repeat" {
 test "the sooner copy keeps its order though the other has one of its lines twice" {
   expect merged(["abc", "bacb"]) == "babc"
 }
+
+test "a stray date at either end of a file doesn't move its message" {
+  january = "2019-01-04 21:00 <ana> a\n2019-01-05 21:00 <ana> b\n2099-01-01 00:00 <ana> c"
+  april = "2000-01-01 00:00 <bo> d\n2019-04-04 21:00 <bo> e\n2019-04-05 21:00 <bo> f"
+  expect read([april, january]).map(it => Text(it.last_bytes(1))).join("") == "abcdef"
+}
+
+test "a copy fills a gap of years in another" {
+  outer = "2012-01-04 21:00 <ana> a\n2021-01-04 21:00 <ana> c\n2021-01-05 21:00 <ana> d"
+  expect read(["2016-01-04 21:00 <bo> b", outer]).map(it => Text(it.last_bytes(1))).join("")
+    == "abcd"
+}

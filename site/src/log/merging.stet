@@ -1,6 +1,9 @@
 // Merges copies of a chat that may overlap, have gaps, or disagree about the order.
 import ./clock
-import ./message { Message, Seconds }
+import ./message { Message, Seconds, day }
+
+// After a blackout, a new file can begin in the year 2000.
+const longest_gap = 3653 * day
 
 // What makes two messages the same. As in a fingerprint, spaces at the very end don't count.
 pub data Line { at: Seconds, text: Text }
@@ -85,8 +88,23 @@ fn turns_of(copies: [List<Message>]) -> List<(Seconds, Int, Int)> {
   turns.sorted()
 }
 
-// A stray date mustn't hold up the rest of its copy.
-fn times_of(messages: [Message]) -> List<Seconds> { clock.steady(messages.map(it => it.at)) }
+// A stray date mustn't move its message, or hold up the rest of its copy. At either end of a copy,
+// only the size of the leap from its middle gives one away.
+fn times_of(messages: [Message]) -> List<Seconds> {
+  claim result.size == messages.size
+
+  var times = clock.steady(messages.map(it => it.at))
+  middle = times.size / 2
+  for i in reverse 0..middle {
+    if times[i + 1] - times[i] > longest_gap { times[i] = times[i + 1] }
+  }
+
+  for i in middle + 1..times.size {
+    if times[i] - times[i - 1] > longest_gap { times[i] = times[i - 1] }
+  }
+
+  times
+}
 
 fn holders_in(copies: [List<Message>]) -> Map<Line, List<Holder>> {
   claim are_true(result, copies)
