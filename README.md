@@ -33,12 +33,12 @@ runs out of memory. The files are in site/src.
 | Every message belongs to exactly one conversation, which is the one that it replies into. A message that replies to nothing starts one. | rules/threads | |
 | A message can reply only to an earlier one. | rules/links, threads | |
 | A message starts only at a line with a stamp and a speaker, and no such line is left out. It starts a message unless it's inside one, with a stamp that's plainer than that one's and isn't in the log's usual style, or was copied out of WhatsApp into a log that doesn't start so. Only a line with a stamp, a session, a date or a byte order mark can end a message. Its text is those lines of the log, in order, and unchanged apart from line ends and byte order marks. Any other line that isn't blank is counted as left out. | log/reader, rules/archive | Decoding files, recognizing those kinds of line, keeping notices out of messages, telling a paste from a change of style, and taking the time, the name and the words from a message's text. |
-| Merging dated files loses no message and rewords none. Each is there as often as in the file that has it most. | log/merging | The order, telling which messages are the same, dating each file's messages, placing files with no dates, and the count of repeats. |
 | A saved conversation is that text for each of its messages, in the log's order, and nothing else. | rules/transcript | Handing it to the browser. |
+| Merging dated files loses no message and rewords none. Each is there as often as in the file that has it most. | log/merging | The order, telling which messages are the same, dating each file's messages, placing files with no dates, and the count of repeats. |
 | A quotation outranks any guess. If an earlier message in reach has the words of a quoted line, or six or more in quotation marks, no guess is used. | rules/links, archive | Telling which parts of a message are quotations, splitting text into words, and reaching the words with which a reply runs on. |
 | A quotation links to a message that has the quoted words, or the first three or more if the reply runs on. It's the latest such message in reach, except that one with a quotation in it gives way to the words' author. | clues/searches, quotations, memory | Which of a message's words are its own, and the order in which a name, a time and a run-on are tried. |
 | Unless it names its speaker, a quotation of under three words reaches back only a day. So does a longer one, to a message that has the words only inside quotations and quotes no earlier message itself. | clues/searches, quotations | Telling which lines name a speaker, and which words are inside a quotation. The same limit for a message that does quote one, since its reply may run on. |
-| A member's correction outranks both. Each one reaches the message with its fingerprint and no other, with the parent that was chosen if that's above it. | rules/notebook, links | Keeping corrections in the browser, and Undo. |
+| A member's correction outranks quotations and guesses. Each one reaches the message with its fingerprint and no other, with the parent that was chosen if that's above it. | rules/notebook, links | Keeping corrections in the browser, and Undo. |
 | No two messages of a log share a fingerprint. A message keeps its own in a longer copy that gives it the same time and text, unless the added start has a message with that time. | rules/fingerprints | Matching them between copies that read a date differently, or that are merged. |
 | The file of corrections reads back with every one that's about this log, and no others. Writing one correction changes no other, and adding a file never overwrites your own. | rules/notebook | The counts that are shown when a file is added. The browser's JSON parser is trusted. |
 | A message's answer is the first reply from someone else, to it or to what its author added under it. None is missed, and nobody answers themselves under any spelling that counts as their name. | rules/waits | Which spellings those are. |
