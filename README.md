@@ -1,8 +1,8 @@
 # Untangle the Club Chat
 
 Paste years of a busy chat room, and this page pulls it apart into conversations. It shows how long
-each question waited for an answer, and lists the ones that nobody took up. There's no server, and
-the log never leaves the computer.
+each question waited for an answer, and lists the ones that nobody took up. Members can mark the real
+answers, and pass that advice on. There's no server, and the log never leaves the computer.
 
 It's written in Stet, whose pages are experimental. It has only been tried in Chromium.
 
@@ -15,8 +15,13 @@ It's written in Stet, whose pages are experimental. It has only been tried in Ch
   pinch, Ctrl with the wheel, or + and −. Drag, scroll or press the overview to move along.
 - **Click a conversation** to hide the rest, see its waits, and save or copy it as text.
 - **Click the link beside a line** to see why it's there, and to correct it.
-- **Corrections** stay in the browser, as the log does. They can be saved to a file, which another
-  member can add to their own copy of the log, even a longer one.
+- **Click the flag beside a line** to mark it as a question or as not one, to choose its answer, or
+  to say that nobody answered it.
+- **Advice,** beside the strip, lists each question that has a chosen answer. Search it, and save
+  what's listed as one text file.
+- **Corrections and marks** stay in the browser, as the log does, and are listed under Corrections.
+  They can be saved to a file, which another member can add to their own copy of the log, even a
+  longer one.
 
 To run it, and to make one file that opens straight from a memory stick:
 
@@ -83,13 +88,35 @@ the sample and the guesser have one author. It hasn't been tried on a real club'
 - **Names** that differ only in capitals, or in underscores at the end, are one person, for answers,
   waits, mentions and counts. So two contacts who are named so are taken for one. Each line shows its
   name as written. "Raul" isn't "Raúl", though a mention of either is a clue to both.
-- **A question** has a `?` or a `¿` of its own, outside quotations and web addresses.
+- **A question** has a `?` or a `¿` of its own, outside quotations and web addresses. Or its own
+  words have one of these pairs, as whole words in a row, whatever their capitals, their accents or
+  the punctuation between them. No other wording counts:
+  - "alguien" and then "sabe", "tiene", "conoce", "puede" or "ha";
+  - "quien" and then "tiene" or "vende";
+  - "anyone" or "anybody" and then "know" or "have".
+- **A mark outranks the page's reading,** in every figure but the waits between a reply and its
+  parent. A question that a member says nobody answered is unanswered, whatever replies it has or
+  gains. With no choice, the answer is the first reply from someone else.
+- **A chosen answer** is a later message by somebody else. It's *under* its question if its chain of
+  replies leads up to it, through anybody's messages. Choosing one that isn't also corrects its link,
+  even against a quotation, and one Undo takes back both. No other mark changes a link, so removing
+  the choice later leaves that correction.
+- **A choice is set aside** while its answer is missing from this copy or isn't under the question,
+  or while the question is marked as not one. So it is if only a mark made that a question, and the
+  mark is removed. The page acts as without the choice until it fits again.
+- **Adding a file** settles a message's link, whether it's a question, and its answer separately, and
+  your own wins each time. The file's links and marks can still set one of your choices aside, and
+  the page then says so.
+- **Advice** is listed with the latest question first, and saved in the log's order. A saved entry is
+  its question's date, the question, the chain of replies that leads to the answer, and the answer.
+  Its search looks at just the question and the answer. Like the page's other searches, it takes
+  part of a word, or the author's name.
 - **A correction** moves one link, and the replies under it follow. If its parent isn't earlier in
   this copy of the log, the message starts a conversation.
-- **Corrections carry over** to other copies, and from a dated copy to that copy opened with others.
-  In a log with no dates, they carry over only to a copy that starts on the same day. Between two
-  copies that are opened one at a time, a line such as "--- 3/4/19 ---" has to be read the same way.
-  Identical lines in one minute are told apart only by counting, so a correction can land on an
+- **Corrections and marks carry over** to other copies, and from a dated copy to that copy opened with
+  others. In a log with no dates, they carry over only to a copy that starts on the same day. Between
+  two copies that are opened one at a time, a line such as "--- 3/4/19 ---" has to be read the same
+  way. Identical lines in one minute are told apart only by counting, so a correction can land on an
   earlier twin that its own copy lacked, or on one in a file with no dates.
 - **4/3/19** is in March, unless more of the log's own dates need the month first than the day. The
   years 70 to 99 are in the last century.
