@@ -21,6 +21,18 @@ pub const club: List<Text> = [
   "[2019-06-02 10:00:00] <Ana> Bo: the library lends a scanner",
 ]
 
+// The tests of marks start from this log. 1 and 2 reply to 0, 3 to 2, and 4 to 3. The questions are
+// 0, whose first reply is no help, 3, and 5, whose answer the page doesn't link to it.
+pub const beeps: List<Text> = [
+  "[2019-03-04 20:00] <Pepe> la pc da 3 pitidos, que puede ser?",
+  "[2019-03-04 20:01] <Yas> Pepe: ño",
+  "[2019-03-04 20:03] <Chino> Pepe: eso es la ram",
+  "[2019-03-04 20:06] <Pepe> Chino: y que hago?",
+  "[2019-03-04 20:12] <Chino> Pepe: limpiala con una goma",
+  "[2019-03-04 22:20] <Lisa> quien tiene el driver de la epson",
+  "[2019-03-06 11:20] <Mayito> lo puse en el ftp del club",
+]
+
 // Three hundred questions, on the first 25 days of each month of 2019.
 pub fn long_log() -> List<Text> {
   List.filled_by(300, n => "2019-{1 + n / 25}-{1 + n % 25} 20:00 <P{n % 7}> anyone got part {n}?")

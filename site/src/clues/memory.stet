@@ -7,7 +7,7 @@ import ./quotations {
   is_source, phrase_of, places,
 }
 import ./searches { Place, Search, Speaker }
-import ./words
+import ./words { spaced }
 
 // A message's words, with a space on each side of each. `own` leaves out what it quotes from
 // others, and `quotations` has just what it puts in one, whether or not anyone had said it.
@@ -25,8 +25,6 @@ pub type Memory { said: List<Said> = [], messages_with: Map<Text, List<Int>> = M
   }
 
 pub fn Memory.new() -> Memory { Memory {} }
-
-fn spaced(said: [Text]) -> Text { " {said.join(" ")} " }
 
 pub fn Memory.words_of(self, body: Str, source: Int?, messages: [Message]) -> Said {
   proved require @said.size < messages.size and @is_true_to(messages)

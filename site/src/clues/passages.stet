@@ -14,6 +14,9 @@ const line_marks = ascii_set("> ")
 const arrows: [Str; 2] = [" <- ", " <-- "]
 const other_separators: [Str; 3] = [" << ", " | ", " -- "]
 
+// Stands for a word that isn't the author's, so that those on each side of it aren't in a row.
+const masked = " x "
+
 pub fn quoted_in(body: Str) -> List<Passage> {
   var lines = part_lines(body).filter_map(line => line.0.map(text => Text(text)))
 
@@ -46,8 +49,29 @@ pub fn without_quoted_lines(body: Str) -> Text {
   part_lines(body).map(line => Text(line.1)).join("\n").trim()
 }
 
-// `source` is the message that this one quotes, if there is one.
-pub fn is_question(body: Str, source: Str? = none) -> Bool {
+// A message's words, with `masked` in place of what it quotes.
+pub fn own_words(body: Str) -> List<Text> {
+  lines =
+    part_lines(body).map(((quoted, own)) => if quoted is none { "{own}" } else { masked + own })
+  unmarked_words(lines.join("\n"))
+}
+
+// The words of a text, with `masked` in place of each that's in quotation marks or a web address.
+pub fn unmarked_words(text: Str) -> List<Text> {
+  var own = Text(text)
+  for (opening, closing) in marks {
+    for inside in between(copy own, opening, closing) {
+      own = own.replace("{opening}{inside}{closing}", mask(inside))
+    }
+  }
+
+  own.words().list().flat_map(word => words.split(if is_address(word) { mask(word) } else { word }))
+}
+
+fn mask(text: Str) -> Text { masked.repeat(words.split(text).size) }
+
+// Whether it has one of its own. `source` is the message that it quotes, if there is one.
+pub fn has_question_mark(body: Str, source: Str? = none) -> Bool {
   if not (body.has('?') or body.contains("¿")) { return false }
 
   // Where a reply runs straight on from a quoted line, any marks that its source lacks are its own.
@@ -150,6 +174,9 @@ fn between(text: Str, opening: Str, closing: Str) -> List<Str> {
   found
 }
 
-expect is_question("¿alguien tiene un cable") and is_question("> it broke\nwhich one?")
-expect not is_question("> which one? <- the red") and not is_question("«which one?» the red")
-expect not is_question("it's at club.cu/get?file=7") and is_question("is it 5/8=0.6?")
+expect has_question_mark("¿alguien tiene un cable") and has_question_mark("> it broke\nwhich one?")
+
+expect not has_question_mark("> which one? <- the red")
+  and not has_question_mark("«which one?» the red")
+
+expect not has_question_mark("it's at club.cu/get?file=7") and has_question_mark("is it 5/8=0.6?")

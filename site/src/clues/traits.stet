@@ -1,5 +1,6 @@
 // Works out, once for each message, what the guesser needs to know about it.
 import ../log/message { Message, Seconds }
+import ./asking
 import ./passages
 import ./words
 
@@ -76,7 +77,7 @@ fn traits_of(message: Message, person: Int, people: People) -> Traits {
     person,
     named,
     terms: terms.values(),
-    is_question: passages.is_question(message.body),
+    is_question: asking.is_question(message.body),
     addresses_room: said.first_items(4).any(word => room_words.has(word)),
   }
 }

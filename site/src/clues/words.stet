@@ -16,6 +16,9 @@ pub fn split(text: Str) -> List<Text> {
   })
 }
 
+// With a space on each side of each, so that a phrase is only found as whole words.
+pub fn spaced(said: [Text]) -> Text { " {said.join(" ")} " }
+
 pub fn is_in_word(c: Char) -> Bool {
   if c < '\u{80}' { c is 'a'..='z' | 'A'..='Z' | '0'..='9' } else { unicode.is_letter(c) }
 }

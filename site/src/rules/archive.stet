@@ -1,4 +1,5 @@
 // A log with all that's been worked out about it.
+import ../clues/asking
 import ../clues/guesses
 import ../clues/passages { Passage }
 import ../clues/quotations
@@ -43,8 +44,8 @@ pub fn Chat.new(take messages: List<Message>) -> Chat {
 }
 
 fn asks(number: Int, messages: [Message], quoted: [Int?]) -> Bool {
-  source = quoted[number] else return passages.is_question(messages[number].body)
-  passages.is_question(messages[number].body, source: messages[source].body)
+  source = quoted[number] else return asking.is_question(messages[number].body)
+  asking.is_question(messages[number].body, source: messages[source].body)
 }
 
 // A log is the text of each of its files. A paste is one file.

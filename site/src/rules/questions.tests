@@ -1,3 +1,4 @@
+import ../helpers { beeps }
 import ../log/message { Message }
 import ./archive { Chat }
 
@@ -48,6 +49,8 @@ table Part      | text: Str                    | asks: Bool {
   remark        | "it works"                   | false
   question      | "why?"                       | true
   opened        | "¿por qué"                   | true
+  paired        | "alguien sabe"               | true
+  quoted_pair   | "«alguien sabe»"             | false
   quoted        | "«why?»"                     | false
   straight      | `"why?"`                     | false
   curled        | "“?”"                        | false
@@ -82,4 +85,11 @@ test "a question from an hour when the clock said 2000 didn't wait nineteen year
     """
   archive = Archive(Frozen.of(Chat.read([log])), Map())
   expect outcome(archive, 2) == :misdated and archive.wait_for(3) is none
+}
+
+test "a question with no question mark is counted" {
+  archive = Archive(Frozen.of(Chat.read([beeps.join("\n")])), Map())
+  expect archive.threads.links.map(link => link.parent) == [none, 0, 0, 2, 3, none, none]
+  expect all(archive) == [0, 3, 5] and with_outcome(archive, :unanswered) == [5]
+  expect median_wait(archive) == 210
 }

@@ -1,0 +1,49 @@
+// Tells a question from a remark.
+import text_search
+import ./passages { Passage }
+import ./searches
+import ./words
+
+// The first word and then any of the others ask something, even with no question mark.
+const pairs: List<(Text, List<Text>)> = [
+  ("alguien", ["sabe", "tiene", "conoce", "puede", "ha"]),
+  ("quien", ["tiene", "vende"]),
+  ("anyone", ["know", "have"]),
+  ("anybody", ["know", "have"]),
+]
+
+// `source` is the message that this one quotes, if there is one.
+pub fn is_question(body: Str, source: Str? = none) -> Bool {
+  if passages.has_question_mark(body, source: source) { return true }
+
+  // This runs for years of messages, and most needn't be split into words.
+  folded = text_search.fold(body)
+  if not pairs.any(((first, _)) => folded.contains(first)) { return false }
+  if has_pair(passages.own_words(body)) { return true }
+
+  quoted = source else return false
+  passages.quoted_in(body).any(passage => passage.is_line and has_pair(run_on(passage, quoted)))
+}
+
+fn has_pair(said: [Text]) -> Bool {
+  for i in 1..said.size {
+    if pairs.any(((first, next)) => said[i - 1] == first and next.has(said[i])) { return true }
+  }
+
+  false
+}
+
+// The words with which a reply runs straight on from a line that quotes `source`.
+fn run_on(line: Passage, source: Str) -> List<Text> {
+  whole = words.spaced(words.split(source))
+  own = words.spaced(words.split(passages.without_quoted_lines(source)))
+  for search in searches.of_passage(line) {
+    phrase = words.spaced(search.words)
+    if search.place == :anywhere and whole.contains(phrase) { return [] }
+    if whole.ends_with(phrase) or own.ends_with(phrase) {
+      return passages.unmarked_words(line.text).last_items(searches.run_on(line.text, search).size)
+    }
+  }
+
+  []
+}
