@@ -8,19 +8,20 @@ import ../log/clock
 import ../log/files
 import ../log/message { Message, Seconds, day }
 import ./links { Correction, Evidence, Guess }
+import ./marks { Marks, can_answer }
 import ./threads { Threads }
 import ./waits
 
-// The part that's slow to work out, and that corrections don't change. Each list is by message.
+// The part that's slow to work out, and that members don't change. Each list is by message.
 pub type Chat {
   pub readonly messages: List<Message>,
   pub readonly times: List<Seconds>,  // Where the strip puts each one. These never go back.
-  pub readonly is_question: List<Bool>,
+  pub readonly reads_as_question: List<Bool>,
   pub readonly quoted: List<Int?>,
   pub readonly guessed: List<Guess?>,
 }
   claim @quoted.size == @messages.size and @guessed.size == @messages.size
-  claim @times.size == @messages.size and @is_question.size == @messages.size
+  claim @times.size == @messages.size and @reads_as_question.size == @messages.size
   claim every later in 0..@times.size {
     every earlier in 0..later { @times[earlier] <= @times[later] }
   }
@@ -30,13 +31,13 @@ pub fn Chat.new(take messages: List<Message>) -> Chat {
   claim result.messages == old messages
   claim result.quoted == quotations.find_all(old messages)
   claim every number in 0..result.messages.size {
-    result.is_question[number] == asks(number, result.messages, result.quoted)
+    result.reads_as_question[number] == asks(number, result.messages, result.quoted)
   }
 
   quoted = quotations.find_all(messages)
   Chat {
     times: clock.steady(messages.map(message => message.at)),
-    is_question: List.filled_by(messages.size, number => asks(number, messages, quoted)),
+    reads_as_question: List.filled_by(messages.size, number => asks(number, messages, quoted)),
     guessed: guesses.guess_all(messages, quoted),
     quoted,
     messages,
@@ -58,17 +59,41 @@ pub fn Chat.read(log: [Text]) -> Chat {
 pub type Archive {
   pub readonly chat: Frozen<Chat>,
   pub readonly threads: Threads,
-  pub readonly answers: List<Int?>,  // For each message, the first that takes it up.
+  pub readonly marked: Marks,
+  pub readonly is_question: List<Bool>,  // For each message, as it's marked or else as it reads.
+  pub readonly answers: List<Int?>,      // For each message, as chosen or else the first reply.
 }
   claim @threads.links.size == @chat.messages.size and @answers.size == @chat.messages.size
+  claim @is_question.size == @chat.messages.size
+  // The harm to rule out: someone answers themselves, too soon or from another conversation.
+  claim every question, found in @answers {
+    if found is some(answer) { can_answer(answer, question, @chat.messages, @threads.links) }
+  }
 
-pub fn Archive.new(chat: Frozen<Chat>, corrections: Map<Int, Correction>) -> Archive {
-  claim identical(result.chat, chat)
+pub fn Archive.new(
+  chat: Frozen<Chat>,
+  corrections: Map<Int, Correction>,
+  marked: Marks = Marks {},
+) -> Archive {
+  claim identical(result.chat, chat) and identical(result.marked, marked)
 
-  // The answers come from the links as corrected.
-  claim result.answers == waits.first_answers(chat.messages, result.threads.links)
+  // A mark outranks the page's reading.
+  claim every message, is_question in result.is_question {
+    is_question == (marked.is_question.get(message) else chat.reads_as_question[message])
+  }
 
-  // Each message is judged by its own correction, its own quotation and its own guess.
+  // A choice decides if it fits. Otherwise the answer comes from the links as corrected.
+  claim every message, answer in result.answers {
+    answer == match marked.answers.get(message) {
+      some(:nobody) if result.is_question[message] => none
+      some(:message(chosen))
+        if result.is_question[message]
+          and can_answer(chosen, message, chat.messages, result.threads.links) => some(chosen)
+      else => waits.first_answers(chat.messages, result.threads.links)[message]
+    }
+  }
+
+  // Each message is linked by its own correction, quotation and guess, whatever is marked.
   claim every message, link in result.threads.links {
     link == links.choose(message, Evidence {
       correction: corrections.get(message),
@@ -84,7 +109,17 @@ pub fn Archive.new(chat: Frozen<Chat>, corrections: Map<Int, Correction>) -> Arc
   })
 
   threads = Threads(evidence)
-  Archive { chat, answers: waits.first_answers(chat.messages, threads.links), threads }
+  is_question = List.filled_by(chat.messages.size, message => {
+    marked.is_question.get(message) else chat.reads_as_question[message]
+  })
+
+  first = waits.first_answers(chat.messages, threads.links)
+  answers = List.filled_by(chat.messages.size, message => {
+    choice = if is_question[message] { marked.answers.get(message) } else { none }
+    marks.answer_to(message, choice, first[message], chat.messages, threads)
+  })
+
+  Archive { chat, threads, marked, is_question, answers }
 }
 
 // The harm to rule out: a member quotes words that were said, and the page goes by a guess.
@@ -128,17 +163,32 @@ pub fn Archive.parent(self, message: Int) -> Int? { @threads.links[message].pare
 pub fn Archive.root(self, message: Int) -> Int { @threads.around(message)[0] }
 
 pub fn Archive.is_unanswered(self, message: Int) -> Bool {
-  @chat.is_question[message] and @answers[message] is none
+  @is_question[message] and @answers[message] is none
+}
+
+// The answer that a member chose for a question, unless that's set aside.
+pub fn Archive.chosen_answer(self, message: Int) -> Int? {
+  some(:message(chosen)) = @marked.answers.get(message) else return none
+  if @is_question[message] and @answers[message] == chosen { chosen } else { none }
+}
+
+// Whether a member has said who answered this, or that nobody did, and that doesn't fit for now.
+pub fn Archive.is_set_aside(self, message: Int) -> Bool {
+  match @marked.answers.get(message) {
+    none => false
+    some(:nobody) => not @is_question[message]
+    some(_) => @chosen_answer(message) is none
+  }
 }
 
 // How long a question waited for its answer.
 pub fn Archive.time_to_answer(self, message: Int) -> Int? {
   require 0 <= message < @chat.messages.size
   claim result
-    == if @chat.is_question[message] { @seconds_between(message, @answers[message]) } else { none }
+    == if @is_question[message] { @seconds_between(message, @answers[message]) } else { none }
   claim @is_within_log(result)
 
-  if not @chat.is_question[message] { return none }
+  if not @is_question[message] { return none }
   @wait_between(message, try @answers[message])
 }
 

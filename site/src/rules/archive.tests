@@ -113,5 +113,6 @@ test "a copied line in a message of an export is a quotation, above the reply or
     "5/3/19, 10:00 - Cy: {each("{pasted}\nyo lo tengo", "yo lo tengo\n{pasted}")}",
   ])
 
-  expect archive.chat.quoted == [none, none, 0] and archive.chat.is_question == [true, false, false]
+  expect archive.chat.quoted == [none, none, 0]
+    and archive.chat.reads_as_question == [true, false, false]
 }

@@ -65,3 +65,12 @@ pub fn choose(message: Int, evidence: Evidence) -> Link {
 }
 
 fn is_earlier(other: Int, message: Int) -> Bool { 0 <= other < message }
+
+// Whether a chain of replies leads up from `reply` to `message`, through anybody's messages.
+pub spec fn is_under(reply: Int, message: Int, linked: [Link]) -> Bool {
+  decreases max(reply, 0)
+
+  if not (0 <= message < reply < linked.size) { return false }
+  parent = linked[reply].parent else return false
+  parent == message or (parent < reply and is_under(parent, message, linked))
+}

@@ -62,7 +62,7 @@ pub fn of_conversation(archive: Archive, message: Int) -> Measures {
   claim result.longest_wait is none or any it in result.replies { it.wait == result.longest_wait }
 
   claim result.unanswered
-    == listed.filter(member => archive.chat.is_question[member] and archive.answers[member] is none)
+    == listed.filter(member => archive.is_question[member] and archive.answers[member] is none)
   claim names_each_once(result.people, archive.chat.messages, listed)
 
   members = archive.threads.around(message)

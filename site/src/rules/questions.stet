@@ -14,7 +14,7 @@ pub table Outcome | label: Str          | heading: Str {
 
 // What each group's label promises of a question that's in it.
 spec fn belongs_in(group: Outcome, archive: Archive, question: Int) -> Bool {
-  if not (0 <= question < archive.chat.messages.size and archive.chat.is_question[question]) {
+  if not (0 <= question < archive.chat.messages.size and archive.is_question[question]) {
     return false
   }
 
@@ -30,7 +30,7 @@ spec fn belongs_in(group: Outcome, archive: Archive, question: Int) -> Bool {
 }
 
 pub fn outcome(archive: Archive, question: Int) -> Outcome {
-  require 0 <= question < archive.chat.messages.size and archive.chat.is_question[question]
+  require 0 <= question < archive.chat.messages.size and archive.is_question[question]
   claim belongs_in(result, archive, question)
 
   if archive.answers[question] is none { return :unanswered }
@@ -41,14 +41,14 @@ pub fn outcome(archive: Archive, question: Int) -> Outcome {
 }
 
 pub fn all(archive: Archive) -> List<Int> {
-  claim result == range_list(0, archive.chat.messages.size)
-    .filter(message => archive.chat.is_question[message])
-  claim every message in 0..archive.chat.is_question.size {
-    result.has(message) == archive.chat.is_question[message]
+  claim result
+    == range_list(0, archive.chat.messages.size).filter(message => archive.is_question[message])
+  claim every message in 0..archive.is_question.size {
+    result.has(message) == archive.is_question[message]
   }
 
   var questions = List<Int>()
-  for message, is_question in archive.chat.is_question {
+  for message, is_question in archive.is_question {
     if is_question { questions.push(message) }
   }
 
@@ -59,9 +59,8 @@ pub fn all(archive: Archive) -> List<Int> {
 pub fn with_outcome(archive: Archive, wanted: Outcome) -> List<Int> {
   // The list of unanswered questions leaves none out, and has none that was answered.
   claim if wanted == :unanswered {
-    every message in 0..min(archive.chat.is_question.size, archive.answers.size) {
-      result.has(message)
-        == (archive.chat.is_question[message] and archive.answers[message] is none)
+    every message in 0..min(archive.is_question.size, archive.answers.size) {
+      result.has(message) == (archive.is_question[message] and archive.answers[message] is none)
     }
   }
 
@@ -70,7 +69,7 @@ pub fn with_outcome(archive: Archive, wanted: Outcome) -> List<Int> {
   claim result.size == count_in(wanted, archive, archive.chat.messages.size)
 
   var found = List<Int>()
-  for message, is_question in archive.chat.is_question {
+  for message, is_question in archive.is_question {
     invariant found.size == count_in(wanted, archive, message)
     invariant every i in 1..found.size { found[i - 1] < found[i] }
     invariant every earlier: Int {
@@ -89,12 +88,11 @@ pub fn grouped(archive: Archive) -> List<List<Int>> {
   claim every group: Outcome { result[Int(group)] == with_outcome(archive, group) }
 
   // Every question is in exactly one group, so the groups add up to the number of questions.
-  claim every message, is_question in archive.chat.is_question {
+  claim every message, is_question in archive.is_question {
     result.count(group => group.has(message)) == Int(is_question)
   }
 
-  claim result.sum(group => group.size)
-    == archive.chat.is_question.count(is_question => is_question)
+  claim result.sum(group => group.size) == archive.is_question.count(is_question => is_question)
 
   groups = Outcome.all.map(group => with_outcome(archive, group))
   prove groups == [groups[0], groups[1], groups[2], groups[3], groups[4], groups[5]]
@@ -110,7 +108,7 @@ spec fn count_in(group: Outcome, archive: Archive, end: Int) -> Int {
 proof fn groups_add_up(archive: Archive, end: Int) {
   require 0 <= end <= archive.chat.messages.size
   claim Outcome.all.sum(group => count_in(group, archive, end))
-    == archive.chat.is_question[..end].count(is_question => is_question)
+    == archive.is_question[..end].count(is_question => is_question)
 
   if end > 0 { groups_add_up(archive, end - 1) }
 }

@@ -35,7 +35,7 @@ test "the median leaves out remarks, unanswered questions and answers that are d
 
 // Whether the page takes this for a question, after Ana has said that the red cable is loose.
 fn is_asked(body: Str) -> Bool {
-  Chat.read(["[21:00] <ana> the red cable is loose\n[21:01] <bo> {body}"]).is_question[1]
+  Chat.read(["[21:00] <ana> the red cable is loose\n[21:01] <bo> {body}"]).reads_as_question[1]
 }
 
 test "a question is known by its author's own question mark" {
@@ -72,7 +72,7 @@ test "a message is a question if any part of it asks, whatever it quotes" (parts
   own = parts.map(part => Text(part.text)).join(" ")
   for opening in Opening.all {
     chat = Chat.read(["[21:00] <ana> why is it loose?\n[21:01] <bo> {opening.text}{own}"])
-    expect chat.is_question == [true, parts.any(part => part.asks)]
+    expect chat.reads_as_question == [true, parts.any(part => part.asks)]
   }
 }
 

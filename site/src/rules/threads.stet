@@ -1,5 +1,5 @@
 // Follows the links to divide a log into conversations.
-import ./links { Evidence, Link }
+import ./links { Evidence, Link, is_under }
 
 // Conversations are numbered in the order that they began. Other files can't write these fields,
 // so the claims hold for every Threads in the program.
@@ -63,3 +63,19 @@ fn Threads.add(edit self, link: Link) {
 
 // The whole conversation that a message is in.
 pub fn Threads.around(self, message: Int) -> [Int] { @members[@conversation_of[message]] }
+
+pub fn Threads.is_under(self, reply: Int, message: Int) -> Bool {
+  require 0 <= reply < @links.size and 0 <= message
+  claim result == is_under(reply, message, @links)
+
+  var reached = reply
+  while reached > message {
+    invariant 0 <= reached < @links.size
+    invariant is_under(reply, message, @links) == is_under(reached, message, @links)
+
+    reached = @links[reached].parent else return false
+    if reached == message { return true }
+  }
+
+  false
+}

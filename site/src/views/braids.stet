@@ -80,7 +80,7 @@ pub view Labels() {
       <span class="size" title="Messages">{members.size.with_commas()}</span>
     </button>
     if label.has_room
-        and archive.chat.is_question[label.message]
+        and archive.is_question[label.message]
         and archive.answers[label.message] is some(answer) {
       <p class="answer" style.top="{label.y}px" style.left="{viewport.layout.labels_left()}px">
         "↳ "

@@ -1,0 +1,37 @@
+// What members have said about questions and their answers, and which of their choices fit.
+import ../log/message { Message }
+import ./links { Link, is_under }
+import ./threads { Threads }
+
+// A question's answer. It's `missing` if this copy of the log lacks the message that was chosen.
+pub type Choice = message(Int) | missing | nobody
+
+// Each is by message.
+pub data Marks { is_question: Map<Int, Bool> = Map(), answers: Map<Int, Choice> = Map() }
+
+// What every answer has to be: a later message by somebody else, under the question.
+pub spec fn can_answer(answer: Int, question: Int, messages: [Message], linked: [Link]) -> Bool {
+  0 <= question < answer < messages.size
+    and messages[answer].person() != messages[question].person()
+    and is_under(answer, question, linked)
+}
+
+// The answer to a question, given what a member chose and the first reply that took it up.
+pub fn answer_to(
+  question: Int,
+  choice: Choice?,
+  first: Int?,
+  messages: [Message],
+  threads: Threads,
+) -> Int? {
+  proved require 0 <= question < messages.size == threads.links.size
+
+  match choice {
+    some(:nobody) => none
+    some(:message(chosen))
+      if question < chosen < messages.size
+        and messages[chosen].person() != messages[question].person()
+        and threads.is_under(chosen, question) => chosen
+    else => first
+  }
+}
