@@ -77,6 +77,11 @@ pub fn Fingerprints.respell(self, fingerprint: Str, messages: [Message]) -> Text
   if stamps.read_stamp(messages[message].source)?.date is none { fingerprint } else { redated }
 }
 
+// What all the spellings of a fingerprint have in common.
+pub fn undated(fingerprint: Str) -> Text {
+  redate(fingerprint, ((at, _)) => Seconds.of(at % day)) else fingerprint
+}
+
 fn redate(fingerprint: Str, time_here: fn((Int, Int)) -> Seconds?) -> Text? {
   [at, hash, repeat] = fingerprint.split_text("-") else return none
   here = try time_here((try at.to_int(), try hash.to_int()))

@@ -1,13 +1,18 @@
-// Members' corrections, in a form that outlasts one copy of the log. Next month's copy will be
+// Members' corrections and marks, in a form that outlasts one copy of the log. Next month's will be
 // longer and may start later, so a message is known here by a fingerprint and not by its number.
 import json { Json }
 import ../log/message { Message }
 import ./archive { Archive, Chat }
-import ./fingerprints { Fingerprints }
+import ./fingerprints { Fingerprints, undated }
 import ./links { Correction, Link }
+import ./marks { Choice, Marks }
 
-// For each corrected message, the one that it replies to, or none if it starts a conversation.
-pub data Notebook { replies_to: Map<Text, Text?> }
+pub data Notebook {
+  replies_to: Map<Text, Text?>,  // A message's parent, or none if it starts a conversation.
+  is_question: Map<Text, Bool> = Map(),
+  answered_by: Map<Text, Text?> = Map(),  // A question's answer, or none if nobody answered it.
+}
+
 pub Notebook is Json
 
 // The corrections that are about this log. If a message's parent isn't above it in this copy, the
@@ -58,8 +63,45 @@ pub fn Notebook.corrections(self, prints: Fingerprints) -> Map<Int, Correction> 
   found
 }
 
-// What the notebook says about one message.
-pub type Entry = blank | written(parent: Text?)
+// The marks that are about this log.
+pub fn Notebook.marks(self, prints: Fingerprints) -> Marks {
+  // None is dropped or made up, and each goes to the message that it was written for.
+  claim every message: Int {
+    if prints.of_message.get(message) is some(fingerprint) {
+      result.is_question.get(message) == @is_question.get(fingerprint)
+        and result.answers.get(message)
+          == @answered_by.get(fingerprint).map(it => choice_of(it, prints))
+    } else {
+      not (result.is_question.has(message) or result.answers.has(message))
+    }
+  }
+
+  var found = Marks {}
+  for fingerprint, is_question in @is_question {
+    message = prints.message_with.get(fingerprint) else continue
+    found.is_question[message] = is_question
+  }
+
+  for fingerprint, answer in @answered_by {
+    message = prints.message_with.get(fingerprint) else continue
+    found.answers[message] = choice_of(answer, prints)
+  }
+
+  found
+}
+
+fn choice_of(answer: Text?, prints: Fingerprints) -> Choice {
+  claim (result == :nobody) == (answer is none)
+  claim every message, fingerprint in prints.of_message {
+    (result == :message(message)) == (answer == fingerprint)
+  }
+
+  fingerprint = answer else return :nobody
+  :message(prints.message_with.get(fingerprint) else return :missing)
+}
+
+// What the notebook says about one message's parent, or about its answer.
+pub type Entry = blank | written(Text?)
 
 pub fn Entry.of(correction: Correction?, prints: Fingerprints) -> Entry {
   claim (result == :blank) == (correction is none)
@@ -78,6 +120,7 @@ pub fn Notebook.entry(self, fingerprint: Str) -> Entry {
 pub fn Notebook.write(edit self, fingerprint: Str, entry: Entry) {
   claim @entry(fingerprint) == entry
   claim every other: Text { other == fingerprint or @entry(other) == old @entry(other) }
+  claim identical(@is_question, old @is_question) and identical(@answered_by, old @answered_by)
 
   match entry {
     :blank => _ = @replies_to.swap_remove(fingerprint)
@@ -85,33 +128,39 @@ pub fn Notebook.write(edit self, fingerprint: Str, entry: Entry) {
   }
 }
 
-// Takes up another member's corrections. Where the two disagree, this notebook's stands.
+// Takes up another member's corrections and marks. Where the two disagree, this notebook's stands.
 pub fn Notebook.take_in(edit self, other: Notebook) {
-  claim every fingerprint: Text {
-    @entry(fingerprint)
-      == if old @entry(fingerprint) == :blank {
-        other.entry(fingerprint)
-      } else {
-        old @entry(fingerprint)
-      }
-  }
+  claim is_filled_in(@replies_to, old @replies_to, other.replies_to)
+  claim is_filled_in(@is_question, old @is_question, other.is_question)
+  claim is_filled_in(@answered_by, old @answered_by, other.answered_by)
 
-  for fingerprint, parent in other.replies_to {
-    if not @replies_to.has(fingerprint) { @replies_to[fingerprint] = parent }
+  fill_in(edit @replies_to, other.replies_to)
+  fill_in(edit @is_question, other.is_question)
+  fill_in(edit @answered_by, other.answered_by)
+}
+
+spec fn is_filled_in<V: Equal>(now: Map<Text, V>, own: Map<Text, V>, other: Map<Text, V>) -> Bool {
+  every fingerprint: Text {
+    now.get(fingerprint)
+      == if own.has(fingerprint) { own.get(fingerprint) } else { other.get(fingerprint) }
   }
 }
 
-// The same corrections, in this copy's spelling. If a message has one in each spelling, the one
-// that was made to this copy stands.
+fn fill_in<V: Copy>(edit own: Map<Text, V>, other: Map<Text, V>) {
+  from other
+
+  for fingerprint, said in other {
+    if not own.has(fingerprint) { own[fingerprint] = said }
+  }
+}
+
+// The same corrections and marks, in this copy's spelling. If a message has one in each spelling,
+// the one that was made to this copy stands.
 pub fn Notebook.respelled(self, prints: Fingerprints, messages: [Message]) -> Notebook {
   // None is lost, and none is made up.
-  claim every fingerprint, _ in result.replies_to {
-    any written, _ in @replies_to { prints.respell(written, messages) == fingerprint }
-  }
-
-  claim every fingerprint, _ in @replies_to {
-    result.replies_to.has(prints.respell(fingerprint, messages))
-  }
+  claim is_about_same_messages(result.replies_to, @replies_to, prints, messages)
+  claim is_about_same_messages(result.is_question, @is_question, prints, messages)
+  claim is_about_same_messages(result.answered_by, @answered_by, prints, messages)
 
   // One that's about this copy, and names a message in it or none, is left just as it was.
   claim every fingerprint, parent in @replies_to {
@@ -120,41 +169,122 @@ pub fn Notebook.respelled(self, prints: Fingerprints, messages: [Message]) -> No
     }
   }
 
-  var replies_to = Map<Text, Text?>()
-  for fingerprint, parent in @replies_to {
-    invariant every written, _ in @replies_to {
-      _rest.has(written)
-        or replies_to.has(prints.respell(written, messages))
-        or _rest.has(prints.respell(written, messages))
-    }
+  claim every fingerprint, mark in @is_question {
+    if prints.message_with.has(fingerprint) { result.is_question.get(fingerprint) == mark }
+  }
 
-    here = prints.respell(fingerprint, messages)
-    if here == fingerprint or not @replies_to.has(here) {
-      replies_to[here] = parent.map(it => prints.respell(it, messages))
+  claim every fingerprint, answer in @answered_by {
+    if prints.message_with.has(fingerprint) and prints.message_with.has(answer else fingerprint) {
+      result.answered_by.get(fingerprint) == some(answer)
     }
   }
 
-  Notebook { replies_to }
+  Notebook {
+    replies_to: respell_both(@replies_to, prints, messages),
+    is_question: respell_keys(@is_question, prints, messages),
+    answered_by: respell_both(@answered_by, prints, messages),
+  }
+}
+
+spec fn is_about_same_messages<V>(
+  now: Map<Text, V>,
+  before: Map<Text, V>,
+  prints: Fingerprints,
+  messages: [Message],
+) -> Bool {
+  (every fingerprint, _ in now {
+    any written, _ in before { prints.respell(written, messages) == fingerprint }
+  }) and every written, _ in before { now.has(prints.respell(written, messages)) }
+}
+
+fn respell_keys<V: Copy>(
+  written: Map<Text, V>,
+  prints: Fingerprints,
+  messages: [Message],
+) -> Map<Text, V> {
+  var found = Map<Text, V>()
+  for fingerprint, said in written {
+    invariant every other, _ in written {
+      _rest.has(other)
+        or found.has(prints.respell(other, messages))
+        or _rest.has(prints.respell(other, messages))
+    }
+
+    here = prints.respell(fingerprint, messages)
+    if here == fingerprint or not written.has(here) { found[here] = said }
+  }
+
+  found
+}
+
+fn respell_both(
+  written: Map<Text, Text?>,
+  prints: Fingerprints,
+  messages: [Message],
+) -> Map<Text, Text?> {
+  var found = Map<Text, Text?>()
+  for fingerprint, other in respell_keys(written, prints, messages) {
+    found[fingerprint] = other.map(it => prints.respell(it, messages))
+  }
+
+  found
+}
+
+// What's safe to take from a file. The open log can't respell everything, so one of these may be
+// about the same message as one's own, and would outrank it in a copy that spells it their way.
+pub fn Notebook.without_rivals(self, own: Notebook, prints: Fingerprints) -> Notebook {
+  Notebook {
+    replies_to: unrivaled(@replies_to, own.replies_to, prints, may_be_same),
+    is_question: unrivaled(@is_question, own.is_question, prints, (a, b) => a == b),
+    answered_by: unrivaled(@answered_by, own.answered_by, prints, may_be_same),
+  }
+}
+
+fn may_be_same(a: Text?, b: Text?) -> Bool { a.map(it => undated(it)) == b.map(it => undated(it)) }
+
+fn unrivaled<V: Copy>(
+  theirs: Map<Text, V>,
+  own: Map<Text, V>,
+  prints: Fingerprints,
+  agree: fn(V, V) -> Bool,
+) -> Map<Text, V> {
+  lookalikes = own.keys().group_by(it => undated(it))
+  theirs.filter((their_print, said) => {
+    (lookalikes.get(undated(their_print)) else []).all(own_print => {
+      is_settled = own_print == their_print
+        or (prints.message_with.has(own_print) and prints.message_with.has(their_print))
+      is_settled or agree(own[own_print], said)
+    })
+  })
 }
 
 // Just the part that's about one log.
 pub fn Notebook.about(self, prints: Fingerprints) -> Notebook {
-  claim every fingerprint: Text {
-    result.entry(fingerprint)
-      == if prints.of_message.has(fingerprint) { @entry(fingerprint) } else { :blank }
-  }
+  claim result.is_part_of(self, prints)
 
   var part = copy self
   part.replies_to.retain((fingerprint, _) => prints.message_with.has(fingerprint))
+  part.is_question.retain((fingerprint, _) => prints.message_with.has(fingerprint))
+  part.answered_by.retain((fingerprint, _) => prints.message_with.has(fingerprint))
   part
 }
 
-// The file to pass on. Whoever reads it gets every correction about this log, and no others.
-pub fn Notebook.file_about(self, prints: Fingerprints) -> Text {
-  claim from_file(result) is some(passed_on) and every fingerprint: Text {
-    passed_on.entry(fingerprint)
-      == if prints.of_message.has(fingerprint) { @entry(fingerprint) } else { :blank }
+// Whether it has every correction and mark that `whole` has about this log, and no others.
+spec fn Notebook.is_part_of(self, whole: Notebook, prints: Fingerprints) -> Bool {
+  every it: Text {
+    if prints.of_message.has(it) {
+      @entry(it) == whole.entry(it)
+        and @is_question.get(it) == whole.is_question.get(it)
+        and @answered_by.get(it) == whole.answered_by.get(it)
+    } else {
+      not (@replies_to.has(it) or @is_question.has(it) or @answered_by.has(it))
+    }
   }
+}
+
+// The file to pass on.
+pub fn Notebook.file_about(self, prints: Fingerprints) -> Text {
+  claim from_file(result) is some(passed_on) and passed_on.is_part_of(self, prints)
 
   json.encode(@about(prints))
 }
@@ -167,13 +297,14 @@ pub proof fn a_correction_decides(
   notebook: Notebook,
   chat: Frozen<Chat>,
   prints: Fingerprints,
+  marked: Marks,
   message: Int,
   chosen: Correction,
 ) {
   require 0 <= message < chat.messages.size == prints.of_message.size
   require if chosen is :replies_to(parent) { 0 <= parent < message }
   require notebook.entry(prints.of_message[message]) == Entry.of(chosen, prints)
-  claim Archive(chat, notebook.corrections(prints)).threads.links[message] == Link {
+  claim Archive(chat, notebook.corrections(prints), marked: marked).threads.links[message] == Link {
     parent: if chosen is :replies_to(parent) { parent } else { none },
     reason: :corrected,
   }

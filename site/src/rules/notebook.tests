@@ -1,3 +1,4 @@
+import ../helpers { beeps }
 import ../log/files
 import ../log/reader
 
@@ -163,4 +164,83 @@ test "a correction made on any dated copy holds when it's opened with the others
 test "a correction holds above the first date of a copy that was cut in the middle of a day" {
   short = "[21:01] <bo> because\n--- 2019-03-11 ---\n[21:00] <cy> hola"
   expect linked_among([short, "[21:00] <ana> why?\n{short}"], 1, 1) == [("because", "why?")]
+}
+
+// A notebook in which, for each pair, the second message of this log answers the first.
+fn choosing(log: [Text], chosen: [(Int, Int)]) -> Notebook {
+  prints = Fingerprints(files.read(log).messages).of_message
+  answered_by = Map.of(chosen, ((question, answer)) => (prints[question], some(prints[answer])))
+  Notebook { replies_to: Map(), answered_by }
+}
+
+fn opened(log: [Text], saved: Notebook) -> Archive {
+  chat = Frozen.of(Chat.read(log))
+  prints = Fingerprints(chat.messages)
+  notebook = saved.respelled(prints, chat.messages)
+  Archive(chat, notebook.corrections(prints), marked: notebook.marks(prints))
+}
+
+test "a choice is set aside in a copy that lacks its answer, and holds once the copies are merged" {
+  whole = beeps.join("\n")
+  cut = (beeps[..4].list() + beeps[5..].list()).join("\n")
+  notebook = choosing([whole], [(0, 4)])
+  expect opened([cut], notebook).time_to_answer(0) == 60 and opened([cut], notebook).is_set_aside(0)
+  expect opened([cut, whole], notebook).time_to_answer(0) == 720
+
+  // It's passed on even from the copy in which it's set aside.
+  expect from_file(notebook.file_about(Fingerprints(files.read([cut]).messages))) == notebook
+}
+
+const short_copy = """
+  --- 3/4/19 ---
+  [21:00] <ana> my modem died
+  [21:01] <bo> ana: oh
+  [21:02] <cy> ana: reset it
+  """
+
+// This one shows that the month comes first.
+const long_copy = "{short_copy}\n--- 3/25/19 ---\n[21:00] <cy> hola"
+
+test "marks hold when another file puts their messages on another day" {
+  var notebook = choosing([short_copy], [(0, 2)])
+  notebook.is_question[notebook.answered_by.keys()[0]] = true
+  expect opened([short_copy, long_copy], notebook).chosen_answer(0) == 2
+}
+
+test "a file that's added to one log doesn't outrank one's own marks in another" {
+  var own = choosing([short_copy], [(0, 2)])
+  own.is_question[own.answered_by.keys()[0]] = true
+  var theirs = choosing([long_copy], [(0, 1), (1, 2)])
+  theirs.is_question[theirs.answered_by.keys()[0]] = false
+
+  open_now = prints_of([each(lines[0], short_copy, long_copy)])
+  own.take_in(theirs.without_rivals(own, open_now))
+  archive = opened([short_copy, long_copy], own)
+  expect archive.chosen_answer(0) == 2 and archive.marked.answers.get(1) == Choice.message(2)
+}
+
+test "a file's mark is taken if it agrees with one's own, or is on the same line of another day" {
+  theirs = choosing([long_copy], [(0, 2)])
+  expect theirs.without_rivals(choosing([short_copy], [(0, 2)]), prints_of([long_copy])) == theirs
+
+  twice = "{long_copy}\n{short_copy.replace("3/4", "3/26")}"
+  expect theirs.without_rivals(choosing([twice], [(4, 5)]), prints_of([twice])) == theirs
+}
+
+test "a file's link, question mark and answer are settled separately, and one's own wins" {
+  (has_link, has_question, has_answer) = (each(true, false), each(true, false), each(true, false))
+  var own = Notebook { replies_to: Map() }
+  if has_link { own.replies_to["a"] = none }
+  if has_question { own.is_question["a"] = false }
+  if has_answer { own.answered_by["a"] = none }
+
+  file = `{"replies_to": {"a": "b"}, "is_question": {"a": true}, "answered_by": {"a": "c"}}`
+  own.take_in(from_file(file) else panic("unreadable"))
+  expect (own.replies_to["a"] is none) == has_link and own.is_question["a"] != has_question
+  expect (own.answered_by["a"] is none) == has_answer
+}
+
+test "corrections that were saved before there were marks still open" {
+  expect from_file(`{"replies_to":{"a":null}}`)
+    == Notebook { replies_to: Map.of(["a"], it => (Text(it), none)) }
 }

@@ -1,4 +1,4 @@
-// The log that's open, and the corrections that this browser holds.
+// The log that's open, and the corrections and marks that this browser holds.
 import storage
 import ../rules/archive { Archive, Chat }
 import ../rules/fingerprints { Fingerprints }
@@ -17,7 +17,8 @@ live saved = storage.slot("untangle.corrections", Notebook { replies_to: Map() }
 pub live fingerprints = Frozen.of(Fingerprints(@chat.messages))
 pub live notebook = @saved.value.respelled(@fingerprints, @chat.messages)
 pub live corrections = @notebook.corrections(@fingerprints)
-pub live archive = Frozen.of(Archive(@chat, @corrections))
+pub live marks = @notebook.marks(@fingerprints)
+pub live archive = Frozen.of(Archive(@chat, @corrections, marked: @marks))
 pub live index = Frozen.of(Index(@chat.messages))
 
 pub fn show(take chat: Chat, name: Text?) {

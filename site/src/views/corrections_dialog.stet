@@ -19,6 +19,7 @@ pub fn begin() { (@is_open, @report) = (true, "") }
 pub fn take_in(text: Str) -> Bool {
   as_written = notebook.from_file(text) else return false
   theirs = as_written.respelled(library.fingerprints, library.chat.messages)
+    .without_rivals(library.notebook, library.fingerprints)
   @report = describe(theirs, library.notebook)
   @is_open = true
   library.take_in(theirs)
