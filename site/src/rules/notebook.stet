@@ -117,6 +117,10 @@ pub fn Notebook.entry(self, fingerprint: Str) -> Entry {
   if @replies_to.get(fingerprint) is some(parent) { :written(parent) } else { :blank }
 }
 
+pub fn Notebook.answer(self, fingerprint: Str) -> Entry {
+  if @answered_by.get(fingerprint) is some(answer) { :written(answer) } else { :blank }
+}
+
 pub fn Notebook.write(edit self, fingerprint: Str, entry: Entry) {
   claim @entry(fingerprint) == entry
   claim every other: Text { other == fingerprint or @entry(other) == old @entry(other) }

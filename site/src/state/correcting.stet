@@ -1,26 +1,37 @@
-// Makes a member's correction, says what it did, and offers to undo it.
+// Makes a member's correction or mark, says what it did, and offers to undo it.
 import widgets/toasts
 import ../rules/links { Correction }
-import ../rules/notebook { Entry }
+import ../rules/notes { Note }
 import ./library
 
 // A correction of none gives the message back to the page's own judgment.
 pub action correct(message: Int, correction: Correction?) {
   overlap if running
 
-  fingerprint = library.fingerprints.of_message[message]
-  before = library.notebook.entry(fingerprint)
-  after = Entry.of(correction, library.fingerprints)
-  if after == before { return }
-
   old_root = library.archive.root(message)
-  library.write(fingerprint, after)
-  if not await toasts.show_with_button(report(message, old_root), "Undo") { return }
+  made = make([notes.of_link(library.fingerprints, message, correction)]) else return
+  await offer_undo(made, report(message, old_root), "link")
+}
 
-  if library.notebook.entry(fingerprint) == after {
-    library.write(fingerprint, before)
+data Change { before: List<Note>, after: List<Note> }
+
+// Returns none if the notebook says all of this already.
+fn make(after: List<Note>) -> Change? {
+  before = as_now(after)
+  if after == before { return none }
+  library.write(after)
+  Change { before, after }
+}
+
+fn as_now(written: [Note]) -> List<Note> { written.map(note => note.as_in(library.notebook)) }
+
+fn offer_undo(change: Change, done: Text, subject: Text) {
+  if not await toasts.show_with_button(done, "Undo") { return }
+
+  if as_now(change.after) == change.after {
+    library.write(change.before)
   } else {
-    toasts.show("That link has been changed again since, so it stays as it is.")
+    toasts.show("That {subject} has been changed again since, so it stays as it is.")
   }
 }
 

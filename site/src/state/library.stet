@@ -2,7 +2,8 @@
 import storage
 import ../rules/archive { Archive, Chat }
 import ../rules/fingerprints { Fingerprints }
-import ../rules/notebook { Entry, Notebook }
+import ../rules/notebook { Notebook }
+import ../rules/notes { Note }
 import ../rules/search { Index }
 
 // It's empty only until the first log has been read.
@@ -27,7 +28,11 @@ pub fn show(take chat: Chat, name: Text?) {
   @logs_shown += 1
 }
 
-pub fn write(fingerprint: Text, entry: Entry) { change(it => it.write(fingerprint, entry)) }
+pub fn write(notes: List<Note>) {
+  change(it => {
+    for note in notes { note.write_in(edit it) }
+  })
+}
 
 // Takes a notebook that's been respelled for the open log.
 pub fn take_in(other: Notebook) { change(it => it.take_in(other)) }

@@ -1,0 +1,70 @@
+// A member's changes to the notebook, in a form that can be compared and taken back.
+import ./archive { Archive }
+import ./fingerprints { Fingerprints }
+import ./links { Correction, is_under }
+import ./notebook { Entry, Notebook }
+
+// The three things that are settled separately for each message.
+pub type Said = link(Entry) | question(Bool?) | answer(Entry)
+
+pub data Note { fingerprint: Text, said: Said }
+
+// A correction of none gives the message back to the page's own judgment, as does a mark of none.
+pub fn of_link(prints: Fingerprints, message: Int, correction: Correction?) -> Note {
+  Note { fingerprint: prints.of_message[message], said: :link(Entry.of(correction, prints)) }
+}
+
+pub fn of_question(prints: Fingerprints, message: Int, is_question: Bool?) -> Note {
+  Note { fingerprint: prints.of_message[message], said: :question(is_question) }
+}
+
+pub fn of_answer(prints: Fingerprints, question: Int, answer: Entry) -> Note {
+  Note { fingerprint: prints.of_message[question], said: :answer(answer) }
+}
+
+// Choosing an answer that isn't under its question also corrects its link.
+pub fn of_choice(archive: Archive, prints: Fingerprints, question: Int, answer: Int) -> List<Note> {
+  require 0 <= question < answer < archive.chat.messages.size == prints.of_message.size
+
+  var notes: List<Note> = [of_answer(prints, question, :written(prints.of_message[answer]))]
+  if not archive.threads.is_under(answer, question) {
+    notes.push(of_link(prints, answer, some(:replies_to(question))))
+  }
+
+  notes
+}
+
+// What a notebook says now about the same thing. Writing that later takes this note back.
+pub fn Note.as_in(self, book: Notebook) -> Note {
+  said: Said = match @said {
+    :link(_) => :link(book.entry(@fingerprint))
+    :question(_) => :question(book.is_question.get(@fingerprint))
+    :answer(_) => :answer(book.answer(@fingerprint))
+  }
+
+  Note { fingerprint: @fingerprint, said }
+}
+
+pub fn Note.write_in(self, edit book: Notebook) {
+  claim @as_in(book) == self
+
+  // Nothing else changes, so no mark moves a link.
+  claim every other: Note {
+    other.is_about_same(self) or other.as_in(book) == other.as_in(old book)
+  }
+
+  match @said {
+    :link(entry) => book.write(@fingerprint, entry)
+    :question(none) => book.is_question.swap_remove(@fingerprint)
+    :question(some(is_question)) => book.is_question[@fingerprint] = is_question
+    :answer(:blank) => book.answered_by.swap_remove(@fingerprint)
+    :answer(:written(answer)) => book.answered_by[@fingerprint] = answer
+  }
+}
+
+spec fn Note.is_about_same(self, other: Note) -> Bool {
+  @fingerprint == other.fingerprint
+    and (@said, other.said) is (:link(_), :link(_))
+      | (:question(_), :question(_))
+      | (:answer(_), :answer(_))
+}

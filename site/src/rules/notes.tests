@@ -1,0 +1,163 @@
+// Members act at random on a drawn chat. What the page then shows is compared with a plain model,
+// which is written from the rules alone.
+import ../log/message { Message }
+import ./archive { Chat }
+
+const size = 7
+
+type Number = Int where 0 <= it < size
+type Person = ana | bo | cy
+data Line { who: Person, is_shouted: Bool, asks: Bool, quotes: Number? }
+
+type Step =
+  | correct(Number, parent: Number)
+  | remove_correction(Number)
+  | mark(Number, Bool?)
+  | choose(Number, Number)
+  | nobody(Number)
+  | remove_choice(Number)
+
+// A parent of none starts a conversation, and an answer of none is nobody.
+data Model {
+  parents: Map<Int, Int?> = Map(),
+  questions: Map<Int, Bool> = Map(),
+  answers: Map<Int, Int?> = Map(),
+}
+
+// The lines are three days apart, so the page has only their quotations to go by.
+fn chat_of(lines: [Line]) -> Frozen<Chat> {
+  Frozen.of(Chat(List.filled_by(size, n => {
+    line = lines[n]
+    author = if line.is_shouted { line.who.name.upper_ascii() + "_" } else { Text(line.who.name) }
+    quotation = line.quotes.map(other => "> this is line {other}\n") else ""
+    body = "{quotation}this is line {n}{if line.asks { "?" } else { "" }}"
+    Message { at: n * 3 * 86_400, author, body, source: body }
+  })))
+}
+
+fn Model.parent(self, chat: Chat, message: Int) -> Int? {
+  if @parents.has(message) { @parents[message] } else { chat.quoted[message] }
+}
+
+// Every message above this one in its chain of replies.
+fn Model.above(self, chat: Chat, message: Int) -> List<Int> {
+  parent = @parent(chat, message) else return []
+  @above(chat, parent) + [parent]
+}
+
+fn Model.is_question(self, lines: [Line], message: Int) -> Bool {
+  @questions.get(message) else lines[message].asks
+}
+
+fn Model.answer(self, chat: Chat, lines: [Line], question: Int) -> Int? {
+  if @answers.has(question) {
+    chosen = try @answers[question]
+    if @above(chat, chosen).has(question) { return chosen }
+  }
+
+  asker = lines[question].who
+  List.filled_by(size, n => n).first_where(reply => {
+    above = @above(chat, reply)
+    lines[reply].who != asker
+      and above.has(question)
+      and above.all(it => it < question or lines[it].who == asker)
+  })
+}
+
+type Member { book: Notebook = Notebook { replies_to: Map() }, model: Model = Model {} }
+
+fn Member.archive(self, chat: Frozen<Chat>) -> Archive {
+  prints = Fingerprints(chat.messages)
+  Archive(chat, @book.corrections(prints), marked: @book.marks(prints))
+}
+
+// Takes the step in the model, and returns the notes that the page would write for it.
+fn Member.notes_for(edit self, step: Step, chat: Frozen<Chat>, lines: [Line]) -> List<Note> {
+  prints = Fingerprints(chat.messages)
+  match step {
+    :correct(message, parent) => {
+      @model.parents[message] = if parent < message { parent } else { none }
+      correction: Correction = if parent < message {
+        :replies_to(parent)
+      } else {
+        :starts_conversation
+      }
+
+      [of_link(prints, message, correction)]
+    }
+    :remove_correction(message) => {
+      @model.parents.swap_remove(message)
+      [of_link(prints, message, none)]
+    }
+    :mark(message, mark) => {
+      @model.questions.swap_remove(message)
+      if mark is some(is_question) { @model.questions[message] = is_question }
+      [of_question(prints, message, mark)]
+    }
+    :choose(one, other) => {
+      (question, answer) = (min(one, other), max(one, other))
+      if lines[question].who == lines[answer].who { return [] }
+      if not @model.above(chat, answer).has(question) { @model.parents[answer] = question }
+      @model.answers[question] = answer
+      of_choice(@archive(chat), prints, question, answer)
+    }
+    :nobody(question) => {
+      @model.answers[question] = none
+      [of_answer(prints, question, :written(none))]
+    }
+    :remove_choice(question) => {
+      @model.answers.swap_remove(question)
+      [of_answer(prints, question, :blank)]
+    }
+  }
+}
+
+fn Member.expect_as_modeled(self, chat: Frozen<Chat>, lines: [Line]) {
+  archive = @archive(chat)
+  for message in 0..size {
+    is_question = @model.is_question(lines, message)
+    answer = @model.answer(chat, lines, message)
+    expect archive.parent(message) == @model.parent(chat, message)
+    expect archive.is_question[message] == is_question
+    if is_question { expect archive.answers[message] == answer }
+
+    has_choice = @model.answers.has(message)
+    holds = has_choice and is_question and @model.answers[message] == answer
+    expect archive.is_set_aside(message) == (has_choice and not holds)
+    expect archive.chosen_answer(message) == if holds { answer } else { none }
+  }
+}
+
+fn member_after(steps: [Step], chat: Frozen<Chat>, lines: [Line]) -> Member {
+  var member = Member {}
+  for step in steps {
+    notes = member.notes_for(step, chat, lines)
+    before = copy member.book
+    for note in notes { note.write_in(edit member.book) }
+    member.expect_as_modeled(chat, lines)
+
+    var undone = copy member.book
+    for note in notes { note.as_in(before).write_in(edit undone) }
+    expect undone == before
+  }
+
+  member
+}
+
+test "marks, corrections, Undo and another member's file agree with a plain model" (
+  lines: [Line; size],
+  own_steps: List<Step>,
+  their_steps: List<Step>,
+) {
+  chat = chat_of(lines)
+  prints = Fingerprints(chat.messages)
+  var own = member_after(own_steps, chat, lines)
+  theirs = member_after(their_steps, chat, lines)
+
+  file = notebook.from_file(theirs.book.file_about(prints)) else panic("unreadable")
+  own.book.take_in(file.respelled(prints, chat.messages).without_rivals(own.book, prints))
+  for message, it in theirs.model.parents { _ = own.model.parents.get_or_insert(message, it) }
+  for message, it in theirs.model.questions { _ = own.model.questions.get_or_insert(message, it) }
+  for message, it in theirs.model.answers { _ = own.model.answers.get_or_insert(message, it) }
+  own.expect_as_modeled(chat, lines)
+}
