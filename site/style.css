@@ -75,6 +75,11 @@ main { flex: 1; min-height: 0; }
 .bar-row > :last-child { font-variant-numeric: tabular-nums; text-align: right; }
 .bar-row .bar { height: 10px; border-radius: 2px; background: var(--strand, var(--activity)); }
 
+/* A dialog about one message. */
+.message-dialog { display: flex; flex-direction: column; gap: 0.75rem; width: min(46rem, 100vw - 1rem); max-width: none; }
+.message-dialog > * { flex: none; margin: 0; }
+.message-dialog > footer { display: flex; flex-wrap: wrap; justify-content: start; gap: 0.5rem; }
+
 .stage { display: flex; flex-direction: column; container: stage / inline-size; height: 100%; background: var(--paper); }
 
 @keyframes appear { from { opacity: 0; } }

@@ -1,14 +1,10 @@
 // Asks what a message really replies to. Only earlier messages are on offer.
-import widgets/combobox
 import widgets/dialog
 import ../rules/grounds
 import ../rules/links { Correction }
 import ../state/correcting
 import ../state/library
-import ../state/viewport
-import ../wording
-
-const most_listed = 100
+import ./picker { Picker, Subject }
 
 var correcting_message: Int? = none
 
@@ -28,25 +24,20 @@ pub view LinkDialog() {
 }
 
 view Chooser(message: Int, on.close) {
-  said = library.archive.message(message)
-
   fn choose(correction: Correction?) {
     correcting.correct(message, correction)
     on.close()
   }
 
-  <dialog.Dialog aria-label="Correct a link" class="link-dialog" on.close={on.close()}>
+  <dialog.Dialog aria-label="Correct a link" class="message-dialog" on.close={on.close()}>
     <h2>"What does this reply to?"</h2>
-    <blockquote class="strand-{viewport.whole_weave.strand(message).color}">
-      <p><b>{said.author}</b>" {said.body.first_chars(300)}"</p>
-      <small class="now">
-        if library.archive.parent(message) is some(parent) {
-          "Linked now to {library.archive.message(parent).author}: "
-          "“{library.archive.message(parent).body.first_chars(120)}” "
-        }
-        "({grounds.explain(library.archive, message)})"
-      </small>
-    </blockquote>
+    <Subject message={message}>
+      if library.archive.parent(message) is some(parent) {
+        "Linked now to {library.archive.message(parent).author}: "
+        "“{library.archive.message(parent).body.first_chars(120)}” "
+      }
+      "({grounds.explain(library.archive, message)})"
+    </Subject>
     if message == 0 {
       <p class="muted">"Nothing comes before this message."</p>
     } else {
@@ -66,38 +57,17 @@ view EarlierMessages(message: Int, on.pick: Int) {
   var typed = ""
   live earlier = library.index.find(@typed, message)
 
-  <div class="earlier">
-    <combobox.Combobox
-      aria-label="Search earlier messages"
-      placeholder="Search earlier messages"
-      mode={:always_open}
-      text={@typed}
-      options={@earlier.first_items(most_listed)}
-      no_options="No earlier message has those words."
-      on.input={@typed = value}
-      on.pick={on.pick(value)}
-    >
-      view row(candidate) { <Candidate candidate={candidate} message={message}/> }
-    </combobox.Combobox>
-    if @earlier.size > most_listed {
-      <small>
-        "These are the latest {most_listed} of {@earlier.size.with_commas()}. Search to reach the rest."
-      </small>
+  <Picker
+    message={message}
+    side={:earlier}
+    found={@earlier}
+    typed={edit @typed}
+    on.pick={on.pick(value)}
+  >
+    view badge(candidate) {
+      if library.archive.parent(message) == candidate {
+        <span class="badge primary">"Linked now"</span>
+      }
     }
-  </div>
-}
-
-view Candidate(candidate: Int, message: Int) {
-  archive = library.archive
-  said = archive.message(candidate)
-  is_same_day = wording.date(said.at) == wording.date(archive.message(message).at)
-
-  <div class="candidate strand-{viewport.whole_weave.strand(candidate).color}">
-    <b>{said.author}</b>
-    <span class="body">{said.body.first_chars(200)}</span>
-    if archive.parent(message) == candidate { <span class="badge primary">"Linked now"</span> }
-    <small>
-      if is_same_day { {wording.clock(said.at)} } else { {wording.moment(said.at)} }
-    </small>
-  </div>
+  </Picker>
 }

@@ -1,14 +1,11 @@
-.link-dialog { display: flex; flex-direction: column; gap: 0.75rem; width: min(46rem, 100vw - 1rem); max-width: none; }
-.link-dialog > * { flex: none; margin: 0; }
-
-blockquote { padding: 0.2rem 0.75rem; border-left: 4px solid var(--strand); color: inherit; overflow-wrap: anywhere; }
+blockquote { margin: 0; padding: 0.2rem 0.75rem; border-left: 4px solid var(--strand); color: inherit; overflow-wrap: anywhere; }
 blockquote p { margin: 0; }
 b { color: var(--strand-text); font-weight: 600; }
 small { color: var(--muted-foreground); white-space: nowrap; }
-blockquote small, .earlier > small { white-space: normal; }
+blockquote small, .picker > small { white-space: normal; }
 
-.earlier :global(input) { width: 100%; }
-.earlier :global([role="listbox"]) {
+.picker :global(input) { width: 100%; }
+.picker :global([role="listbox"]) {
   grid-auto-rows: max-content;
   box-sizing: border-box;
   height: min(24rem, 40dvh);
@@ -17,7 +14,7 @@ blockquote small, .earlier > small { white-space: normal; }
   overflow-y: auto;
 }
 
-.earlier :global([role="option"]) { padding: 0; border-radius: 0; }
+.picker :global([role="option"]) { padding: 0; border-radius: 0; }
 
 .candidate {
   display: flex;
@@ -35,8 +32,6 @@ blockquote small, .earlier > small { white-space: normal; }
 
 .candidate b { flex: none; width: 4.8rem; overflow: hidden; text-overflow: ellipsis; white-space: nowrap; }
 .body { flex: 1; min-width: 0; overflow-wrap: anywhere; }
-
-footer { display: flex; flex-wrap: wrap; justify-content: start; gap: 0.5rem; }
 
 @media (width < 40rem) {
   .candidate { flex-wrap: wrap; row-gap: 0; }
