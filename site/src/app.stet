@@ -7,6 +7,7 @@ import ./state/opening
 import ./state/viewport
 import ./views/corrections_dialog { CorrectionsDialog }
 import ./views/link_dialog { LinkDialog }
+import ./views/mark_dialog { MarkDialog }
 import ./views/masthead { Masthead }
 import ./views/open_dialog { OpenDialog }
 import ./views/workspace { Workspace }
@@ -34,6 +35,7 @@ view Page() {
     }
     <OpenDialog/>
     <LinkDialog/>
+    <MarkDialog/>
     <CorrectionsDialog/>
     <dialog.ConfirmDialog/>
     <toasts.ToastList/>

@@ -65,10 +65,25 @@ pub fn open_with(
 // Selects a conversation by some words of its label.
 pub fn select(tab: BrowserTab, words: Str) { tab.click(css(".label", showing: words)) }
 
-// Opens the dialog for the link of the line that has these words.
-pub fn edit_link(tab: BrowserTab, words: Str) {
+pub fn open_lines(log: [Text], browser: Str = "tab") -> BrowserTab {
+  tab = open_with(log, browser: browser)
+  zoom(tab, "Lines")
+  tab
+}
+
+// Clicks a button beside the line that has these words.
+fn click_beside(tab: BrowserTab, words: Str, button: Str) {
   row = tab.texts(css(".words")).find_where(text => text.contains(words)) else panic("no such line")
-  tab.click(css(".place:nth-child({row + 1} of .place) .link-chip"))
+  tab.click(css(".place:nth-child({row + 1} of .place) {button}"))
+}
+
+pub fn edit_link(tab: BrowserTab, words: Str) { click_beside(tab, words, ".link-chip") }
+
+pub fn edit_marks(tab: BrowserTab, words: Str) { click_beside(tab, words, ".flag") }
+
+pub fn choose(tab: BrowserTab, question_words: Str, answer_words: Str) {
+  edit_marks(tab, question_words)
+  tab.click(css(".candidate", showing: answer_words))
 }
 
 pub fn relink(tab: BrowserTab, words: Str, parent_words: Str) {

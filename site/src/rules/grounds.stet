@@ -1,4 +1,4 @@
-// Why a message is linked as it is, in a member's words.
+// Why a message is linked and counted as it is, in a member's words.
 import ./archive { Archive }
 
 pub table Grounds | label: Str {
@@ -28,5 +28,37 @@ pub fn explain(archive: Archive, message: Int) -> Text {
     :named if not words.is_empty() => "{grounds.label} and rare words: {words}"
     :worded => "{grounds.label}: {words}"
     else => grounds.label
+  }
+}
+
+// Whether a message is a question, who says so, and what its answer is.
+pub fn of_question(archive: Archive, message: Int) -> Text {
+  kind = if archive.is_question[message] { "a question" } else { "a remark" }
+  var said = if archive.marked.is_question.has(message) {
+    "A member marked it as {kind}."
+  } else {
+    "The page reads it as {kind}."
+  }
+
+  if why_set_aside(archive, message) is some(why) { said.add(" A choice is set aside, as {why}.") }
+  if archive.is_question[message] { said.add(" {of_answer(archive, message)}") }
+  said
+}
+
+fn of_answer(archive: Archive, question: Int) -> Text {
+  if archive.marked.answers.get(question) is some(:nobody) { return "A member says that nobody answered it." }
+  answer = archive.message(archive.answers[question] else return "Nobody has taken it up.")
+  kind = if archive.chosen_answer(question) is none { "first reply" } else { "chosen answer" }
+  "Its {kind} is from {answer.author}: “{answer.body.first_chars(120)}”"
+}
+
+pub fn why_set_aside(archive: Archive, question: Int) -> Text? {
+  if not archive.is_set_aside(question) { return none }
+  if not archive.is_question[question] { return "this isn't a question now" }
+  :message(answer) = archive.marked.answers[question] else return "its answer isn't in this copy"
+  if archive.message(answer).person() == archive.message(question).person() {
+    "its answer is the asker's own"
+  } else {
+    "its answer isn't under the question"
   }
 }

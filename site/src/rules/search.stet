@@ -13,12 +13,37 @@ pub fn Index.find(self, typed: Str, end: Int) -> List<Int> {
   require 0 <= end <= @folded.size
   claim every message in result { 0 <= message < end }
 
-  query = text_search.fold(typed)
-  wanted = query.words().list()
+  wanted = words_of(typed)
   var found = List<Int>()
   for message in reverse 0..end {
-    if wanted.all(word => @folded[message].contains(word)) { found.push(message) }
+    if @has_all(message, wanted) { found.push(message) }
   }
 
   found
+}
+
+// The later messages by other people that have every word that was typed, the earliest first.
+pub fn Index.find_answers(self, typed: Str, question: Int, messages: [Message]) -> List<Int> {
+  require 0 <= question < messages.size == @folded.size
+  claim every answer in result {
+    question < answer < messages.size and messages[answer].person() != messages[question].person()
+  }
+
+  wanted = words_of(typed)
+  asker = messages[question].person()
+  var found = List<Int>()
+  for message in question + 1..messages.size {
+    if @has_all(message, wanted) and messages[message].person() != asker { found.push(message) }
+  }
+
+  found
+}
+
+fn words_of(typed: Str) -> List<Text> {
+  query = text_search.fold(typed)
+  query.words().list().map(word => Text(word))
+}
+
+fn Index.has_all(self, message: Int, wanted: [Text]) -> Bool {
+  wanted.all(word => @folded[message].contains(word))
 }

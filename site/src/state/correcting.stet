@@ -13,6 +13,39 @@ pub action correct(message: Int, correction: Correction?) {
   await offer_undo(made, report(message, old_root), "link")
 }
 
+pub action mark_question(message: Int, is_question: Bool?) {
+  overlap if running
+
+  made = make([notes.of_question(library.fingerprints, message, is_question)]) else return
+  verdict = if library.archive.is_question[message] { "is" } else { "isn't" }
+  await offer_undo(made, "{author_of(message)}'s message {verdict} a question.", "mark")
+}
+
+pub action choose_answer(question: Int, answer: Int) {
+  overlap if running
+
+  made = make(notes.of_choice(library.archive, library.fingerprints, question, answer)) else return
+  relinked = if made.after.any(note => note.said is :link(_)) { ", and now replies to it" } else { "" }
+  done = "{author_of(answer)}'s message answers {author_of(question)}'s question{relinked}."
+  await offer_undo(made, done, "choice")
+}
+
+pub action say_nobody_answered(question: Int) {
+  overlap if running
+
+  made = make([notes.of_answer(library.fingerprints, question, :written(none))]) else return
+  await offer_undo(made, "Nobody answered {author_of(question)}'s question.", "choice")
+}
+
+pub action remove_choice(question: Int) {
+  overlap if running
+
+  made = make([notes.of_answer(library.fingerprints, question, :blank)]) else return
+  await offer_undo(made, "The choice for {author_of(question)}'s message is removed.", "choice")
+}
+
+fn author_of(message: Int) -> Text { library.archive.message(message).author }
+
 data Change { before: List<Note>, after: List<Note> }
 
 // Returns none if the notebook says all of this already.
@@ -37,7 +70,7 @@ fn offer_undo(change: Change, done: Text, subject: Text) {
 
 fn report(message: Int, old_root: Int) -> Text {
   archive = library.archive
-  author = archive.message(message).author
+  author = author_of(message)
   parent = archive.parent(message) else return "{author}'s message starts a conversation."
   where_to = if archive.root(message) == old_root { "" } else { ", in another conversation" }
   "{author}'s message replies to {archive.message(parent).author}{where_to}."

@@ -14,8 +14,8 @@ pub data Layout {
   gutter_half_width: F64,
 }
 
-// What a row needs beside its words, for the name and the link. lines.css has the same sizes.
-const beside_words = 264.0
+// What a row needs beside its words, for the name, the link and the flag. lines.css has the sizes.
+const beside_words = 286.0
 
 pub fn Layout.new(width: F64) -> Layout {
   is_narrow = width < 720.0

@@ -24,11 +24,12 @@ h3::after { content: ""; flex: 1; border-top: 1px solid var(--hairline); }
   grid-template-columns: 78px calc(var(--columns) * 7.9px) minmax(0, 1fr);
   gap: 0 10px;
   align-items: start;
-  padding: 5px 4px;
+  padding: 5px 26px 5px 4px;
   border-radius: 5px;
   line-height: 19px;
 }
 
+.line:where(:has(.tags)) { background: color-mix(in oklab, var(--strand) 6%, transparent); }
 .line.lit { background: color-mix(in oklab, var(--strand) 11%, transparent); }
 .line.parent { box-shadow: inset 0 0 0 1px var(--strand); }
 
@@ -83,7 +84,38 @@ b {
 .whom { overflow: hidden; text-overflow: ellipsis; }
 .after { margin-left: auto; font-variant-numeric: tabular-nums; }
 
-.stacked .line { display: flex; flex-wrap: wrap; column-gap: 6px; }
+.flag {
+  position: absolute;
+  top: 3px;
+  right: 0;
+  width: 24px;
+  height: 24px;
+  min-height: 0;
+  padding: 6px;
+  border-radius: 4px;
+  color: var(--muted-foreground);
+}
+
+.flag :global(svg) { display: block; width: 12px; height: 12px; }
+.flag:hover { box-shadow: inset 0 0 0 1px var(--strand); color: var(--foreground); cursor: pointer; }
+
+/* These sit in the gap above the words, so that a mark changes no row's height. */
+.tags { position: absolute; top: -4px; left: 92px; display: flex; gap: 3px; pointer-events: none; }
+
+.tags span {
+  padding: 0 4px;
+  border-radius: 3px 3px 3px 0;
+  background: color-mix(in oklab, var(--strand) 22%, var(--paper));
+  font-size: 10px;
+  line-height: 12px;
+  white-space: nowrap;
+}
+
+.tags .answers { background: var(--strand-text); color: var(--paper); }
+
+.stacked .line { display: flex; flex-wrap: wrap; column-gap: 6px; padding-right: 4px; }
+.stacked .tags { left: 4px; }
+.stacked .flag { position: static; order: 2; margin: -2.5px 0; }
 .stacked b { max-width: 28%; }
 .stacked time { position: static; order: 1; }
 .stacked .link-chip { order: 2; flex: 1 1 0; justify-content: end; min-width: 0; overflow: hidden; }

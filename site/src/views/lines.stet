@@ -5,6 +5,7 @@ import ../state/library
 import ../state/viewport
 import ../wording
 import ./link_dialog
+import ./mark_dialog
 
 pub view Lines() {
   scene = viewport.scene
@@ -57,7 +58,41 @@ view Line(message: Int) {
     <b>{said.author}</b>
     <button class="plain words" on.click={open(message)}>{said.body}</button>
     <LinkChip message={message}/>
+    <button
+      class="plain flag"
+      aria-label="Mark {said.author}'s message at {wording.clock(said.at)}"
+      data-tip="Mark it as a question or not, and choose its answer"
+      on.click={mark_dialog.begin(message)}
+    >
+      <Icon name={icons.flag}/>
+    </button>
+    <Tags message={message}/>
   </div>
+}
+
+// What members have marked.
+view Tags(message: Int) {
+  mark = library.marks.is_question.get(message)
+  choice = library.marks.answers.get(message)
+  is_answer = library.chosen_answers.has(message)
+
+  if mark is not none or choice is not none or is_answer {
+    <div class="tags">
+      if is_answer { <span class="answers">"chosen answer"</span> }
+      if mark is some(is_question) {
+        <span>
+          if is_question { "a question" } else { "not a question" }
+        </span>
+      }
+      if library.archive.is_set_aside(message) {
+        <span>"choice set aside"</span>
+      } else if choice is some(chosen) {
+        <span>
+          if chosen == :nobody { "nobody answered" } else { "answer chosen" }
+        </span>
+      }
+    </div>
+  }
 }
 
 view LinkChip(message: Int) {
