@@ -34,6 +34,14 @@ pub fn of_choice(archive: Archive, prints: Fingerprints, question: Int, answer: 
   notes
 }
 
+pub fn all_in(book: Notebook) -> List<Note> {
+  book.replies_to.map((fingerprint, it) => Note { fingerprint, said: :link(:written(it)) })
+    + book.is_question.map((fingerprint, it) => Note { fingerprint, said: :question(it) })
+    + book.answered_by.map((fingerprint, it) => Note { fingerprint, said: :answer(:written(it)) })
+}
+
+pub fn Note.is_blank(self) -> Bool { @said is :link(:blank) | :question(none) | :answer(:blank) }
+
 // What a notebook says now about the same thing. Writing that later takes this note back.
 pub fn Note.as_in(self, book: Notebook) -> Note {
   said: Said = match @said {

@@ -1,17 +1,26 @@
-// Lists this log's corrections, and passes them to and from other members as a file.
+// Lists this log's corrections and marks, and passes them to and from other members as a file.
 import icons { Icon }
 import uploads
 import widgets/dialog
+import ../rules/grounds
 import ../rules/notebook { Notebook }
+import ../rules/notes { Note }
 import ../state/correcting
 import ../state/library
 import ../state/viewport
 import ../wording
 
+type Subject = link | question | answer
+data Listed { message: Int, subject: Subject }
+
 var is_open = false
 var report = ""
 
-live corrected = library.corrections.keys().sorted()
+live rows = (
+  library.corrections.map((message, _) => Listed { message, subject: :link })
+    + library.marks.is_question.map((message, _) => Listed { message, subject: :question })
+    + library.marks.answers.map((message, _) => Listed { message, subject: :answer })
+).sorted_by(row => row.message)
 
 pub fn begin() { (@is_open, @report) = (true, "") }
 
@@ -19,20 +28,33 @@ pub fn begin() { (@is_open, @report) = (true, "") }
 pub fn take_in(text: Str) -> Bool {
   as_written = notebook.from_file(text) else return false
   theirs = as_written.respelled(library.fingerprints, library.chat.messages)
-    .without_rivals(library.notebook, library.fingerprints)
-  @report = describe(theirs, library.notebook)
+  before = copy library.notebook
+  holding = library.marks.answers.keys().filter(it => not library.archive.is_set_aside(it))
+  library.take_in(theirs.without_rivals(before, library.fingerprints))
+  @report = describe(notes.all_in(theirs), before, library.notebook)
   @is_open = true
-  library.take_in(theirs)
+
+  upset = holding.count(question => library.archive.is_set_aside(question))
+  if upset > 0 {
+    @report.add(" That sets aside {upset.with_commas()} of your choices, as the list shows.")
+  }
+
   true
 }
 
-fn describe(theirs: Notebook, ours: Notebook) -> Text {
-  here = theirs.about(library.fingerprints).replies_to.keys()
-  added = here.count(it => ours.entry(it) == :blank)
-  disputed = here.count(it => ours.entry(it) != theirs.entry(it)) - added
-  elsewhere = theirs.replies_to.size - here.size
+fn describe(theirs: [Note], before: Notebook, now: Notebook) -> Text {
+  here = theirs.filter(note => library.fingerprints.message_with.has(note.fingerprint))
+  added = here.filter(note => note.as_in(before).is_blank() and note.as_in(now) == note)
+  disputed = Set.of(here.filter(note => note.as_in(now) != note).map(note => note.fingerprint)).size
+  elsewhere = theirs.size - here.size
 
-  var said = "Added {added.with_noun("correction", "corrections")}."
+  links = added.count(note => note.said is :link(_))
+  var said = "Added {links.with_noun("correction", "corrections")}"
+  if added.size > links {
+    said.add(" and {(added.size - links).with_noun("mark", "marks")}")
+  }
+
+  said.add(".")
   if disputed > 0 {
     said.add(" Kept your own for {disputed.with_noun("message", "messages")} where you differ.")
   }
@@ -67,20 +89,23 @@ pub view CorrectionsDialog() {
     <dialog.Dialog aria-label="Corrections" class="corrections-dialog" on.close={@is_open = false}>
       <h2>"Corrections"</h2>
       <p class="muted">
-        "They stay in this browser. Save them to the memory stick beside the log, and the next member "
-        "can add them, even to a longer copy."
+        "Corrections and marks stay in this browser. Save them to the memory stick beside the log, and "
+        "the next member can add them, even to a longer copy."
       </p>
       <ul class="list" tabindex="-1">
-        for message in @corrected row_height 60 { <Row message={message}/> }
+        for row in @rows key "{row.message} {row.subject.name}" row_height 60 {
+          <Row listed={row}/>
+        }
       </ul>
-      if @corrected.is_empty() {
+      if @rows.is_empty() {
         <p class="empty">
-          "None yet. Zoom in to the lines, and click the link beside one that's misplaced."
+          "None yet. Zoom in to the lines, and click the link beside one that's misplaced, or the flag "
+          "beside a question."
         </p>
       }
       <p role="status">{@report}</p>
       <footer>
-        <button disabled={@corrected.is_empty()} on.click={save_file()}>
+        <button disabled={@rows.is_empty()} on.click={save_file()}>
           <Icon name={icons.download}/>"Save to a file"
         </button>
         <uploads.FileButton multiple={false} on.files={for file in value { read_file(file) }}>
@@ -92,22 +117,46 @@ pub view CorrectionsDialog() {
   }
 }
 
-view Row(message: Int) {
-  archive = library.archive
-  said = archive.message(message)
+view Row(listed: Listed) {
+  said = library.archive.message(listed.message)
 
   <li>
-    <button class="plain corrected" on.click={show(message)}>
+    <button class="plain corrected" on.click={show(listed.message)}>
       <span><b>{said.author}</b>" {said.body.first_chars(200)}"</span>
-      <small>
-        "{wording.moment(said.at)} · "
-        if archive.parent(message) is some(parent) {
-          "replies to {archive.message(parent).author}: {archive.message(parent).body.first_chars(200)}"
-        } else {
-          "starts a conversation"
-        }
-      </small>
+      <small>"{wording.moment(said.at)} · {summary(listed)}"</small>
     </button>
-    <button class="ghost small" on.click={correcting.correct(message, none)}>"Remove"</button>
+    if listed.subject == :answer and library.archive.is_set_aside(listed.message) {
+      <span class="badge warning">"Set aside"</span>
+    }
+    <button class="ghost small" on.click={remove(listed)}>"Remove"</button>
   </li>
+}
+
+fn summary(listed: Listed) -> Text {
+  (archive, message) = (library.archive, listed.message)
+  match listed.subject {
+    :link => "replies to {excerpt(archive.parent(message) else return "starts a conversation")}"
+    :question => if archive.is_question[message] { "is a question" } else { "isn't a question" }
+    :answer => {
+      why = grounds.why_set_aside(archive, message).map(it => "{it} · ") else ""
+      match archive.marked.answers.get(message) {
+        some(:message(answer)) => "{why}answered by {excerpt(answer)}"
+        some(:nobody) => "{why}nobody answered it"
+        else => "{why}has a chosen answer"
+      }
+    }
+  }
+}
+
+fn excerpt(message: Int) -> Text {
+  said = library.archive.message(message)
+  "{said.author}: {said.body.first_chars(200)}"
+}
+
+fn remove(listed: Listed) {
+  match listed.subject {
+    :link => correcting.correct(listed.message, none)
+    :question => correcting.mark_question(listed.message, none)
+    :answer => correcting.remove_choice(listed.message)
+  }
 }

@@ -1,6 +1,8 @@
 import json
-import test_tabs { becomes_true, css, wait }
-import ../helpers { club, edit_link, open_with, relink, zoom }
+import test_tabs { BrowserTab, becomes_true, css, wait }
+import ../helpers {
+  beeps, choose, club, edit_link, edit_marks, open_lines, open_with, relink, zoom,
+}
 
 with test_tabs
 
@@ -99,4 +101,113 @@ test "corrections stay, and can be removed, once a longer copy shows that the mo
   tab.type("Add from a file", "corrections.json")
   expect becomes_true(5s, () => tab.is_visible("Added 1 correction."))
   expect tab.texts(css("dialog li small")) == ["5 Mar 2019, 21:00 · replies to Ana: any cables?"]
+}
+
+fn listed(tab: BrowserTab) -> List<Text> { tab.texts(css("dialog li small")) }
+
+fn remove_row(tab: BrowserTab, words: Str) {
+  row = listed(tab).find_where(text => text.contains(words)) else panic("no such row")
+  tab.click(css("dialog li:nth-child({row + 1} of li:has(.corrected)) .ghost"))
+}
+
+test "a choice is listed as set aside until it fits again, and each mark can be removed" {
+  set_time_limit(120s)
+  tab = open_lines(beeps)
+  choose(tab, "pitidos", "goma")
+  edit_link(tab, "que hago")
+  tab.click("It starts a conversation")
+  edit_marks(tab, "epson")
+  tab.click("Not a question")
+  expect tab.texts(css(".figures dd"))[2..] == ["3 min 30 s", "0 of 2"]
+  expect tab.texts(css(".masthead .badge")) == ["3"]
+
+  tab.click("Corrections")
+  expect tab.texts(css("dialog li:has(.badge) b")) == ["Pepe"]
+    and listed(tab) == [
+      "4 Mar 2019, 20:00 · its answer isn't under the question · answered by Chino: Pepe: limpiala con una goma",
+      "4 Mar 2019, 20:06 · starts a conversation",
+      "4 Mar 2019, 22:20 · isn't a question",
+    ]
+
+  wait(20s)
+  remove_row(tab, "starts a conversation")
+  expect tab.count(css("dialog .badge")) == 0 and tab.texts(css(".figures dd"))[2] == "9 min"
+  remove_row(tab, "isn't a question")
+  remove_row(tab, "answered by")
+  expect listed(tab) == [] and tab.texts(css(".figures dd"))[2..] == ["3 min 30 s", "1 of 3"]
+}
+
+test "a choice is set aside in a copy that lacks its answer, or once it isn't a question" {
+  set_time_limit(120s)
+  tab = open_lines(beeps)
+  choose(tab, "pitidos", "goma")
+  edit_marks(tab, "epson")
+  tab.click("Nobody answered it")
+  edit_marks(tab, "epson")
+  tab.click("Not a question")
+  wait(20s)
+  tab.paste(css("#strip"), beeps.filter(line => not line.contains("goma")).join("\n"))
+  tab.click("Untangle")
+  helpers.settle(tab)
+  expect tab.texts(css(".figures dd"))[2..] == ["1 min", "1 of 2"]
+  tab.click("Corrections")
+  expect tab.texts(css("dialog .badge")) == ["Set aside", "Set aside"]
+    and listed(tab) == [
+      "4 Mar 2019, 20:00 · its answer isn't in this copy · has a chosen answer",
+      "4 Mar 2019, 22:20 · isn't a question",
+      "4 Mar 2019, 22:20 · this isn't a question now · nobody answered it",
+    ]
+}
+
+fn pass_on(from: BrowserTab, to: BrowserTab) -> Text {
+  from.click("Corrections")
+  from.click("Save to a file")
+  wait(1s)
+  to.add_file("corrections.json", "application/json", from.downloads()[0].body)
+  to.drop_files(css("#strip"), ["corrections.json"])
+  expect becomes_true(5s, () => to.is_visible("Save to a file"))
+  to.texts(css("dialog > p[role=status]"))[0]
+}
+
+test "marks travel by file, and the member's own choice and own link each win" {
+  set_time_limit(120s)
+  has_own_link = each(false, true)
+  ana = open_lines(beeps)
+  choose(ana, "pitidos", "goma")
+  choose(ana, "epson", "ftp")
+
+  bo = open_lines(beeps, browser: "bo")
+  choose(bo, "pitidos", "la ram")
+  if has_own_link {
+    edit_link(bo, "ftp")
+    bo.click("It starts a conversation")
+  }
+
+  said = pass_on(ana, bo)
+  set_aside = bo.texts(css("dialog li:has(.badge) b"))
+  bo.click("Close")
+  zoom(bo, "Braids")
+  if has_own_link {
+    expect said == "Added 0 corrections and 1 mark. Kept your own for 2 messages where you differ."
+    expect bo.texts(css(".label .outcome")) == ["answered in 3 min", "no answer"]
+    expect bo.count(css(".label")) == 3 and set_aside == ["Lisa"]
+  } else {
+    expect said == "Added 1 correction and 1 mark. Kept your own for 1 message where you differ."
+    expect bo.texts(css(".label .outcome")) == ["answered in 3 min", "answered in 37 h"]
+    expect set_aside == []
+  }
+}
+
+test "the page says when a file sets aside one of the member's own choices" {
+  set_time_limit(120s)
+  ana = open_lines(beeps)
+  edit_marks(ana, "pitidos")
+  ana.click("Not a question")
+  bo = open_lines(beeps, browser: "bo")
+  choose(bo, "pitidos", "goma")
+  expect pass_on(ana, bo)
+    == "Added 0 corrections and 1 mark. That sets aside 1 of your choices, as the list shows."
+
+  remove_row(bo, "isn't a question")
+  expect listed(bo) == ["4 Mar 2019, 20:00 · answered by Chino: Pepe: limpiala con una goma"]
 }

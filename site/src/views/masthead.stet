@@ -7,6 +7,7 @@ import ./open_dialog
 
 pub view Masthead() {
   times = library.chat.times
+  changes = library.corrections.size + library.marks.is_question.size + library.marks.answers.size
 
   <header class="masthead">
     <svg class="mark" viewBox="0 0 32 32" aria-hidden="true">
@@ -33,8 +34,8 @@ pub view Masthead() {
     }
     <button aria-label="Corrections" on.click={corrections_dialog.begin()}>
       <Icon name={icons.pencil}/><span class="wide-only">"Corrections"</span>
-      if not library.corrections.is_empty() {
-        <span class="badge primary">{library.corrections.size.with_commas()}</span>
+      if changes > 0 {
+        <span class="badge primary">{changes.with_commas()}</span>
       }
     </button>
     <button class="primary" aria-label="Open a log" on.click={open_dialog.begin()}>
