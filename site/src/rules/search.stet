@@ -16,7 +16,7 @@ pub fn Index.find(self, typed: Str, end: Int) -> List<Int> {
   wanted = words_of(typed)
   var found = List<Int>()
   for message in reverse 0..end {
-    if @has_all(message, wanted) { found.push(message) }
+    if wanted.all(word => @has(message, word)) { found.push(message) }
   }
 
   found
@@ -33,17 +33,16 @@ pub fn Index.find_answers(self, typed: Str, question: Int, messages: [Message]) 
   asker = messages[question].person()
   var found = List<Int>()
   for message in question + 1..messages.size {
-    if @has_all(message, wanted) and messages[message].person() != asker { found.push(message) }
+    if wanted.all(word => @has(message, word)) and messages[message].person() != asker { found.push(message) }
   }
 
   found
 }
 
-fn words_of(typed: Str) -> List<Text> {
+pub fn words_of(typed: Str) -> List<Text> {
   query = text_search.fold(typed)
   query.words().list().map(word => Text(word))
 }
 
-fn Index.has_all(self, message: Int, wanted: [Text]) -> Bool {
-  wanted.all(word => @folded[message].contains(word))
-}
+// Takes a word from `words_of`.
+pub fn Index.has(self, message: Int, word: Str) -> Bool { @folded[message].contains(word) }

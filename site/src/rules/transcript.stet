@@ -11,8 +11,15 @@ pub fn of_conversation(messages: [Message], threads: Threads, chosen: Int) -> Te
     messages[member].source.bytes + ['\n']
   })
 
+  of_messages(messages, threads.around(chosen))
+}
+
+pub fn of_messages(messages: [Message], members: [Int]) -> Text {
+  proved require every member in members { 0 <= member < messages.size }
+  claim result.bytes == members.flat_map(member => messages[member].source.bytes + ['\n'])
+
   var text = ""
-  for member in threads.around(chosen) {
+  for member in members {
     text.add(messages[member].source)
     text.push('\n')
   }
