@@ -29,3 +29,7 @@ li { margin: 0; border-top: 1px solid var(--hairline); }
 
 .found small { display: flex; justify-content: space-between; gap: 0.5rem; color: var(--muted-foreground); font-size: 11.5px; }
 .found .open { color: var(--unanswered-text); }
+
+.panel > :global([role="tablist"]) { margin-top: -0.6rem; }
+.panel > :global([role="tabpanel"]) { display: flex; flex-direction: column; gap: 1rem; padding: 0; }
+.panel > :global([role="tabpanel"] > *) { flex: none; margin: 0; }

@@ -1,10 +1,18 @@
-// Beside the strip while nothing is selected: the whole log's figures, its questions and a search.
+// Beside the strip while nothing is selected: the log's figures, questions, search and advice.
+import widgets/tabs
 import ../rules/questions { Outcome }
 import ../state/library
 import ../state/viewport
 import ../wording
+import ./advice_list { AdviceList }
+
+table Tab   | label: Str {
+  questions | "Questions"
+  advice    | "Advice"
+}
 
 // These outlast the panel, so that a member comes back from a conversation to the same list.
+var shown = Tab.questions
 var typed = ""
 var chosen = Outcome.unanswered
 var last_opened: Int? = none
@@ -22,7 +30,7 @@ live listed: List<Int> = if @is_searching {
 task start_over {
   restart on library.logs_shown
 
-  (@typed, @chosen, @last_opened) = ("", :unanswered, none)
+  (@shown, @typed, @chosen, @last_opened) = (:questions, "", :unanswered, none)
 }
 
 fn open(message: Int) {
@@ -31,38 +39,56 @@ fn open(message: Int) {
 }
 
 pub view ArchivePanel() {
+  <aside class="panel" aria-label="The whole log">
+    <tabs.Tabs
+      id="lists"
+      aria-label="Lists"
+      items={Tab.all}
+      selected={@shown}
+      on.select={@shown = value}
+    >
+      view label(it) { {it.label} }
+    </tabs.Tabs>
+    <tabs.Panel id="lists">
+      match @shown {
+        :questions => <Questions/>
+        :advice => <AdviceList/>
+      }
+    </tabs.Panel>
+  </aside>
+}
+
+view Questions() {
   task return_to_row {
     message = replace(edit @last_opened, none) else return
     await next_draw()
     Window.reveal_row("found", "{message}")
   }
 
-  <aside class="panel" aria-label="The whole log">
-    <input
-      type="search"
-      aria-label="Search"
-      placeholder="Search for advice, or a name"
-      value={edit @typed}
-    />
-    if not @is_searching { <Figures/><Outcomes/> }
-    <section>
-      <h3>
-        if @is_searching {
-          "{@listed.size.with_noun("message", "messages")} found"
-        } else {
-          {@chosen.heading}
-        }
-      </h3>
-      if @listed.is_empty() {
-        <p class="muted">
-          if @is_searching { "Try fewer words, or part of one." } else { "There are none." }
-        </p>
+  <input
+    type="search"
+    aria-label="Search"
+    placeholder="Search for words, or a name"
+    value={edit @typed}
+  />
+  if not @is_searching { <Figures/><Outcomes/> }
+  <section>
+    <h3>
+      if @is_searching {
+        "{@listed.size.with_noun("message", "messages")} found"
+      } else {
+        {@chosen.heading}
       }
-      <ul id="found">
-        for message in @listed row_height 66 { <Found message={message}/> }
-      </ul>
-    </section>
-  </aside>
+    </h3>
+    if @listed.is_empty() {
+      <p class="muted">
+        if @is_searching { "Try fewer words, or part of one." } else { "There are none." }
+      </p>
+    }
+    <ul id="found">
+      for message in @listed row_height 66 { <Found message={message}/> }
+    </ul>
+  </section>
 }
 
 view Figures() {
