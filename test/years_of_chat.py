@@ -1,5 +1,5 @@
 #!/usr/bin/env python3
-"""Opens the packed page from a disk, as a member would, and gives it 150,000 messages."""
+"""Opens the packed page from a disk, as a member would, and marks up 150,000 messages."""
 import datetime
 import json
 import os
@@ -46,6 +46,17 @@ class Chromium:
             assert time.monotonic() < deadline, f"this never came true: {expression}"
             time.sleep(0.1)
 
+    def click(self, selector, showing=""):
+        found = (f"[...document.querySelectorAll({json.dumps(selector)})]"
+                 f".find(it => it.textContent.includes({json.dumps(showing)}))")
+        self.wait_for(found)
+        self.run(f"{found}.click()")
+
+    def give_files(self, paths):
+        self.wait_for("document.querySelector('input[type=file]')")
+        field = self.run("document.querySelector('input[type=file]')")["objectId"]
+        self.call("DOM.setFileInputFiles", objectId=field, files=[str(path) for path in paths])
+
     def close(self):
         self.process.terminate()
         self.process.wait()
@@ -81,13 +92,57 @@ def check(browser, folder):
     verdict = open_files(browser, [folder / "newer.log", folder / "older.log"], "2 files")
     assert verdict.endswith("2020. Left out: 50,000 repeats of what another file has."), verdict
 
+    check_marks(browser, folder, lines)
+
+
+def fingerprint(line):
+    """Worked out apart from the page, since members' files have these in them."""
+    digest = 0x811c9dc5
+    for byte in line.encode():
+        digest = (digest ^ byte) * 0x01000193 % 2**32
+    at = datetime.datetime.fromisoformat(line[1:20]).replace(tzinfo=datetime.timezone.utc)
+    return f"{int(at.timestamp())}-{digest}-1"
+
+
+def check_marks(browser, folder, lines):
+    """Adds a choice for each evening from a file, chooses one more by hand, and saves the advice."""
+    questions = [line for line in lines if "<Asker0> anyone" in line]
+    answers = [line for line in lines if "<Helper0>" in line]
+    chosen = {fingerprint(question): fingerprint(answer) for question, answer in zip(questions, answers)}
+    (folder / "marks.json").write_text(json.dumps({"replies_to": {}, "answered_by": chosen}))
+    browser.click("[aria-label=Corrections]")
+    browser.give_files([folder / "marks.json"])
+    browser.wait_for("document.body.textContent.includes('Added 0 corrections and 3,000 marks.')")
+    browser.click("dialog footer .end")
+
+    # The latest question that nobody took up is Fe's, which is the log's last message. Eva's is next.
+    browser.click(".found", showing="anyone there")
+    browser.click(".flag")
+    browser.click(".candidate", showing=f"{EVENINGS - 1} 1 <- gracias")
+    browser.click("button", showing="Show all")
+    browser.wait_for("document.querySelector('.figures').textContent.endsWith('5,999 of 54,000')")
+
+    browser.call("Page.setDownloadBehavior", behavior="allow", downloadPath=str(folder))
+    browser.click("[role=tab]", showing="Advice")
+    browser.click("aside button", showing="Save as text")
+    deadline = time.monotonic() + 60
+    while not (folder / "advice.txt").exists():
+        assert time.monotonic() < deadline, "the advice was never saved"
+        time.sleep(0.1)
+
+    pairs = list(zip(questions, answers))
+    pairs.insert(-1, ([line for line in lines if "<Eva>" in line][-1],
+                      [line for line in lines if "<Asker1>" in line][-1]))
+    days = [datetime.date.fromisoformat(question[1:11]) for question, _ in pairs]
+    expected = [f"== {day.day} {day:%b %Y} ==\n{question}\n{answer}\n"
+                for day, (question, answer) in zip(days, pairs)]
+    assert (folder / "advice.txt").read_text(encoding="utf-8") == "\n".join(expected)
+
 
 def open_files(browser, paths, name):
     """Checks the figures, and returns what the page said before it opened them."""
     browser.run("document.querySelector('[aria-label=\"Open a log\"]').click()")
-    browser.wait_for("document.querySelector('input[type=file]')")
-    field = browser.run("document.querySelector('input[type=file]')")["objectId"]
-    browser.call("DOM.setFileInputFiles", objectId=field, files=[str(path) for path in paths])
+    browser.give_files(paths)
     browser.wait_for("document.querySelector('.verdict').textContent")
     verdict = browser.run("document.querySelector('.verdict').textContent")["value"]
     browser.run("document.querySelector('dialog .primary').click()")
