@@ -8,7 +8,7 @@ import ../log/clock
 import ../log/files
 import ../log/message { Message, Seconds, day }
 import ./links { Correction, Evidence, Guess }
-import ./marks { Marks, can_answer }
+import ./marks { Choice, Marks, can_answer }
 import ./threads { Threads }
 import ./waits
 
@@ -168,6 +168,13 @@ pub fn Archive.is_unanswered(self, message: Int) -> Bool {
 
 // The answer that a member chose for a question, unless that's set aside.
 pub fn Archive.chosen_answer(self, message: Int) -> Int? {
+  require 0 <= message < @chat.messages.size
+  claim if result is some(answer) {
+    @is_question[message]
+      and @marked.answers.get(message) == Choice.message(answer)
+      and can_answer(answer, message, @chat.messages, @threads.links)
+  }
+
   some(:message(chosen)) = @marked.answers.get(message) else return none
   if @is_question[message] and @answers[message] == chosen { chosen } else { none }
 }

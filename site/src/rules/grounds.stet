@@ -46,7 +46,10 @@ pub fn of_question(archive: Archive, message: Int) -> Text {
 }
 
 fn of_answer(archive: Archive, question: Int) -> Text {
-  if archive.marked.answers.get(question) is some(:nobody) { return "A member says that nobody answered it." }
+  if archive.marked.answers.get(question) is some(:nobody) {
+    return "A member says that nobody answered it."
+  }
+
   answer = archive.message(archive.answers[question] else return "Nobody has taken it up.")
   kind = if archive.chosen_answer(question) is none { "first reply" } else { "chosen answer" }
   "Its {kind} is from {answer.author}: “{answer.body.first_chars(120)}”"

@@ -25,6 +25,11 @@ pub fn answer_to(
   threads: Threads,
 ) -> Int? {
   proved require 0 <= question < messages.size == threads.links.size
+  claim result == match choice {
+    some(:nobody) => none
+    some(:message(chosen)) if can_answer(chosen, question, messages, threads.links) => some(chosen)
+    else => first
+  }
 
   match choice {
     some(:nobody) => none

@@ -5,7 +5,7 @@ import ../log/message { Message }
 import ./archive { Archive, Chat }
 import ./fingerprints { Fingerprints, undated }
 import ./links { Correction, Link }
-import ./marks { Choice, Marks }
+import ./marks { Choice, Marks, can_answer }
 
 pub data Notebook {
   replies_to: Map<Text, Text?>,  // A message's parent, or none if it starts a conversation.
@@ -76,18 +76,33 @@ pub fn Notebook.marks(self, prints: Fingerprints) -> Marks {
     }
   }
 
-  var found = Marks {}
+  var questions = Map<Int, Bool>(), answers = Map<Int, Choice>()
   for fingerprint, is_question in @is_question {
+    invariant every message, _ in questions { 0 <= message < prints.of_message.size }
+    invariant every message, own in prints.of_message {
+      questions.get(message) == if _rest.has(own) { none } else { @is_question.get(own) }
+    }
+
     message = prints.message_with.get(fingerprint) else continue
-    found.is_question[message] = is_question
+    questions[message] = is_question
   }
 
   for fingerprint, answer in @answered_by {
+    invariant every message, _ in answers { 0 <= message < prints.of_message.size }
+    invariant every message, own in prints.of_message {
+      answers.get(message)
+        == if _rest.has(own) {
+          none
+        } else {
+          @answered_by.get(own).map(it => choice_of(it, prints))
+        }
+    }
+
     message = prints.message_with.get(fingerprint) else continue
-    found.answers[message] = choice_of(answer, prints)
+    answers[message] = choice_of(answer, prints)
   }
 
-  found
+  Marks { is_question: questions, answers }
 }
 
 fn choice_of(answer: Text?, prints: Fingerprints) -> Choice {
@@ -150,7 +165,9 @@ spec fn is_filled_in<V: Equal>(now: Map<Text, V>, own: Map<Text, V>, other: Map<
   }
 }
 
-fn fill_in<V: Copy>(edit own: Map<Text, V>, other: Map<Text, V>) {
+fn fill_in<V: Copy + Equal>(edit own: Map<Text, V>, other: Map<Text, V>) {
+  claim is_filled_in(own, old own, other)
+
   from other
 
   for fingerprint, said in other {
@@ -201,13 +218,22 @@ spec fn is_about_same_messages<V>(
   }) and every written, _ in before { now.has(prints.respell(written, messages)) }
 }
 
-fn respell_keys<V: Copy>(
+fn respell_keys<V: Copy + Equal>(
   written: Map<Text, V>,
   prints: Fingerprints,
   messages: [Message],
 ) -> Map<Text, V> {
+  claim is_about_same_messages(result, written, prints, messages)
+  claim every fingerprint, said in written {
+    if prints.message_with.has(fingerprint) { result.get(fingerprint) == some(said) }
+  }
+
   var found = Map<Text, V>()
   for fingerprint, said in written {
+    invariant every here, _ in found {
+      any other, _ in written { prints.respell(other, messages) == here }
+    }
+
     invariant every other, _ in written {
       _rest.has(other)
         or found.has(prints.respell(other, messages))
@@ -226,8 +252,24 @@ fn respell_both(
   prints: Fingerprints,
   messages: [Message],
 ) -> Map<Text, Text?> {
+  claim is_about_same_messages(result, written, prints, messages)
+  claim every fingerprint, other in written {
+    if prints.message_with.has(fingerprint) and prints.message_with.has(other else fingerprint) {
+      result.get(fingerprint) == some(other)
+    }
+  }
+
+  by_new_key = respell_keys(written, prints, messages)
   var found = Map<Text, Text?>()
-  for fingerprint, other in respell_keys(written, prints, messages) {
+  for fingerprint, other in by_new_key {
+    invariant every key: Text {
+      found.has(key) == (by_new_key.has(key) and not _rest.has(key))
+    }
+
+    invariant every key, value in found {
+      if by_new_key.get(key) is some(was) and prints.message_with.has(was else key) { value == was }
+    }
+
     found[fingerprint] = other.map(it => prints.respell(it, messages))
   }
 
@@ -311,5 +353,26 @@ pub proof fn a_correction_decides(
   claim Archive(chat, notebook.corrections(prints), marked: marked).threads.links[message] == Link {
     parent: if chosen is :replies_to(parent) { parent } else { none },
     reason: :corrected,
+  }
+}
+
+// The whole way from the answer that a member chose to the one that's shown, past any first reply.
+pub proof fn a_choice_decides(
+  notebook: Notebook,
+  chat: Frozen<Chat>,
+  prints: Fingerprints,
+  question: Int,
+  answer: Int,
+) {
+  require 0 <= question < answer < chat.messages.size == prints.of_message.size
+  require notebook.answer(prints.of_message[question]) == :written(prints.of_message[answer])
+  require notebook.is_question.get(prints.of_message[question])
+    else chat.reads_as_question[question]
+
+  spec shown = Archive(chat, notebook.corrections(prints), marked: notebook.marks(prints))
+  claim if can_answer(answer, question, chat.messages, shown.threads.links) {
+    shown.answers[question] == answer and shown.chosen_answer(question) == answer
+  } else {
+    shown.is_set_aside(question)
   }
 }

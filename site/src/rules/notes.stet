@@ -25,6 +25,21 @@ pub fn of_answer(prints: Fingerprints, question: Int, answer: Entry) -> Note {
 // Choosing an answer that isn't under its question also corrects its link.
 pub fn of_choice(archive: Archive, prints: Fingerprints, question: Int, answer: Int) -> List<Note> {
   require 0 <= question < answer < archive.chat.messages.size == prints.of_message.size
+  spec chosen = Note {
+    fingerprint: prints.of_message[question],
+    said: :answer(:written(prints.of_message[answer])),
+  }
+
+  spec linked = Note {
+    fingerprint: prints.of_message[answer],
+    said: :link(:written(prints.of_message[question])),
+  }
+
+  claim if is_under(answer, question, archive.threads.links) {
+    result == [chosen]
+  } else {
+    result == [chosen, linked]
+  }
 
   var notes: List<Note> = [of_answer(prints, question, :written(prints.of_message[answer]))]
   if not archive.threads.is_under(answer, question) {

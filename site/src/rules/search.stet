@@ -33,7 +33,9 @@ pub fn Index.find_answers(self, typed: Str, question: Int, messages: [Message]) 
   asker = messages[question].person()
   var found = List<Int>()
   for message in question + 1..messages.size {
-    if wanted.all(word => @has(message, word)) and messages[message].person() != asker { found.push(message) }
+    if wanted.all(word => @has(message, word)) and messages[message].person() != asker {
+      found.push(message)
+    }
   }
 
   found

@@ -1,6 +1,6 @@
 // Who took each message up, and how long that took.
 import ../log/message { Message }
-import ./links { Link }
+import ./links { Link, is_under }
 
 // A message is taken up by a reply from someone else, either to it or to what its author added
 // under it. So talking to oneself never answers a question. `people` has each message's person.
@@ -40,6 +40,10 @@ pub fn first_answers(messages: [Message], linked: [Link]) -> List<Int?> {
     if found is some(answer) { takes_up(answer, message, people, linked) }
   }
 
+  claim every message, found in result {
+    if found is some(answer) { is_under(answer, message, linked) }
+  }
+
   // No answer is missed, and none came sooner.
   claim every message, found in result {
     every reply in 0..messages.size {
@@ -56,7 +60,22 @@ pub fn first_answers(messages: [Message], linked: [Link]) -> List<Int?> {
     record_reply(edit answers, reply, everyone, linked)
   }
 
+  prove every message, found in answers {
+    if found is some(answer) { is_under(answer, message, linked) }
+  } by {
+    hanging_is_under(found else 0, message, everyone, linked)
+  }
+
   answers
+}
+
+proof fn hanging_is_under(reply: Int, message: Int, people: [Text], linked: [Link]) {
+  decreases max(reply, 0)
+  claim if hangs_under(reply, message, people, linked) { is_under(reply, message, linked) }
+
+  if 0 <= reply < linked.size and linked[reply].parent is some(parent) and 0 <= parent < reply {
+    hanging_is_under(parent, message, people, linked)
+  }
 }
 
 // Whether these are the first answers that the log has before `end`.

@@ -25,7 +25,12 @@ pub action choose_answer(question: Int, answer: Int) {
   overlap if running
 
   made = make(notes.of_choice(library.archive, library.fingerprints, question, answer)) else return
-  relinked = if made.after.any(note => note.said is :link(_)) { ", and now replies to it" } else { "" }
+  relinked = if made.after.any(note => note.said is :link(_)) {
+    ", and now replies to it"
+  } else {
+    ""
+  }
+
   done = "{author_of(answer)}'s message answers {author_of(question)}'s question{relinked}."
   await offer_undo(made, done, "choice")
 }

@@ -22,7 +22,14 @@ pub view Subject(message: Int, children: view()) {
 }
 
 // `found` has the messages on one side of `message` that match what's typed, the nearest first.
-pub view Picker(message: Int, side: Side, found: [Int], edit typed: Text, on.pick: Int, badge: view(Int)) {
+pub view Picker(
+  message: Int,
+  side: Side,
+  found: [Int],
+  edit typed: Text,
+  on.pick: Int,
+  badge: view(Int),
+) {
   <div class="picker">
     <combobox.Combobox
       aria-label="Search {side.name} messages"
@@ -34,7 +41,9 @@ pub view Picker(message: Int, side: Side, found: [Int], edit typed: Text, on.pic
       on.input={@typed = value}
       on.pick={on.pick(value)}
     >
-      view row(candidate) { <Candidate candidate={candidate} message={message}>badge(candidate)</Candidate> }
+      view row(candidate) {
+        <Candidate candidate={candidate} message={message}>badge(candidate)</Candidate>
+      }
     </combobox.Combobox>
     if found.size > most_listed {
       <small>
