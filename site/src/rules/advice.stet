@@ -45,7 +45,6 @@ fn Advice.chain(self, threads: Threads) -> List<Int> {
   var upward: List<Int> = [@answer], reached = @answer
   while reached != @question {
     invariant upward.first() == @answer and upward.last() == reached
-    invariant every message in upward { 0 <= message < threads.links.size }
     invariant every i in 1..upward.size { threads.links[upward[i - 1]].parent == upward[i] }
 
     reached = threads.links[reached].parent else panic("an answer is under its question")

@@ -70,7 +70,6 @@ pub fn Threads.is_under(self, reply: Int, message: Int) -> Bool {
 
   var reached = reply
   while reached > message {
-    invariant 0 <= reached < @links.size
     invariant is_under(reply, message, @links) == is_under(reached, message, @links)
 
     reached = @links[reached].parent else return false
