@@ -30,8 +30,8 @@ To run it, and to make one file that opens straight from a memory stick:
 
 ## The rules that it keeps
 
-These are proved, for any log, guesses and corrections. A proof says nothing of a call that panics or
-runs out of memory. The files are in site/src.
+These are proved, for any log, guesses, corrections and marks. A proof says nothing of a call that
+panics or runs out of memory. The files are in site/src.
 
 | Proved | In | Where the proof stops, and tests take over |
 |-|-|-|
@@ -45,9 +45,13 @@ runs out of memory. The files are in site/src.
 | Unless it names its speaker, a quotation of under three words reaches back only a day. So does a longer one, to a message that has the words only inside quotations and quotes no earlier message itself. | clues/searches, quotations | Telling which lines name a speaker, and which words are inside a quotation. The same limit for a message that does quote one, since its reply may run on. |
 | A member's correction outranks quotations and guesses. Each one reaches the message with its fingerprint and no other, with the parent that was chosen if that's above it. | rules/notebook, links | Keeping corrections in the browser, and Undo. |
 | No two messages of a log share a fingerprint. A message keeps its own in a longer copy that gives it the same time and text, unless the added start has a message with that time. | rules/fingerprints | Matching them between copies that read a date differently, or that are merged. |
-| The file of corrections reads back with every one that's about this log, and no others. Writing one correction changes no other, and adding a file never overwrites your own. | rules/notebook | The counts that are shown when a file is added. The browser's JSON parser is trusted. |
-| A message's answer is the first reply from someone else, to it or to what its author added under it. None is missed, and nobody answers themselves under any spelling that counts as their name. | rules/waits | Which spellings those are. |
-| Every question is in exactly one group of waits, which is the one that its label describes. The unanswered list has just those with no answer, and the median is that of the measured waits. | rules/questions, waits | Telling a question from a remark. |
+| The file of corrections reads back with every correction and mark that's about this log, and no others. Writing one changes no other, and adding a file never overwrites your own. | rules/notebook, notes | Knowing your own when the file's copy put its message on another day, and the counts that are shown when a file is added. The browser's JSON parser is trusted. |
+| Every answer, chosen or not, is a later message under its question, and nobody answers themselves under any spelling that counts as their name. | rules/archive | Which spellings those are. |
+| Unless a member's choice holds, a message's answer is the first reply from someone else, to it or to what its author added under it. None is missed. | rules/waits, archive | |
+| A mark reaches the message with its fingerprint and no other, and outranks the page's reading. A question's chosen answer is its answer if it's a later message by somebody else under it, and is otherwise set aside. One that's marked as answered by nobody has no answer. | rules/notebook, marks, archive | Matching marks between copies that read a date differently, or that are merged. Keeping them in the browser, and Undo. |
+| No mark changes a link. Choosing an answer also writes a correction, from that answer to the question, just when it isn't under the question. | rules/archive, notes | Saying so beforehand, and offering every later message by somebody else. |
+| The advice has just the questions whose chosen answers hold, the latest first. A saved entry is a heading and then the log's own text for the chain of replies from the question to its answer, in the log's order, and nothing else. | rules/advice, transcript | Its search, wording the date, and putting the entries in order in the file. |
+| Every question, as marked or else as read, is in exactly one group of waits, which is the one that its label describes. The unanswered list has just those with no answer, and the median is that of the measured waits. | rules/questions, waits | Telling a question from a remark when it isn't marked. |
 | A conversation's figures list each reply from one person to another once, with the wait between their stamps unless a clock was wrong. Its median and its longest wait are of just those. No wait is over a day longer than the whole strip. | rules/measures, waits, archive | Deciding which dates are strays. |
 
 These are only tested too:
@@ -60,9 +64,10 @@ These are only tested too:
 Generated logs in twelve forms are written out and read back, with each kind of line end, mixed with
 each other, and dealt out into files. Generated copies, with gaps, repeats and disagreements, are
 opened together. The quotations that are found in generated chats are compared with those of a slow
-finder.
+finder. Generated marks, corrections and other members' files are compared with a plain model.
 test/years_of_chat.py opens the packed page from disk with 150,000 messages, in one file and then in
-two that overlap. Each takes a few seconds.
+two that overlap. Each takes a few seconds. It then adds 3,000 choices, makes one, and saves the
+advice.
 
 **Guesses can be wrong.** At least 98% of the sample's links stay within the right conversation, but
 the sample and the guesser have one author. It hasn't been tried on a real club's log.
@@ -106,7 +111,11 @@ the sample and the guesser have one author. It hasn't been tried on a real club'
   mark is removed. The page acts as without the choice until it fits again.
 - **Adding a file** settles a message's link, whether it's a question, and its answer separately, and
   your own wins each time. The file's links and marks can still set one of your choices aside, and
-  the page then says so.
+  the page then says so. Two copies can put one message on different days. So a file's correction or
+  mark is also left out if you have a different one on an identical line at that time of day, unless
+  the open log has both lines.
+- **An older copy of this page** knows nothing of marks. It skips those in a file, and drops those in
+  the browser when it saves a correction there.
 - **Advice** is listed with the latest question first, and saved in the log's order. A saved entry is
   its question's date, the question, the chain of replies that leads to the answer, and the answer.
   Its search looks at just the question and the answer. Like the page's other searches, it takes
@@ -153,10 +162,11 @@ In site/src, `log` reads the text, `clues` finds quotations and makes guesses, `
 measures, and `strip` works out the geometry. None of those has vars or views, which are in `state`
 and `views`. To check it all, run `stet prove --thorough` and `stet test --thorough --scripts`.
 
-It uses Stet's look, panes, gestures, combobox, dialogs, toasts, tooltips, uploads and icons. It
-leaves out these parts:
+It uses Stet's look, panes, gestures, combobox, dialogs, tabs, toasts, tooltips, uploads and icons.
+It leaves out these parts:
 
 - extra/zoomable scales one picture both ways, and the strip changes what it draws as it stretches.
 - extra/data_table: there's no table. The lists are of whole messages, in time order.
 - extra/undo restores a whole value, which would erase a correction that another tab has just made.
+- widgets/menus: a line's marks are set in a dialog, since choosing an answer needs a search.
 - widgets/shortcuts: apart from Escape, the only keys are the strip's own, while it has the focus.

@@ -43,3 +43,10 @@ test "under a label is the first answer, and not the last word" {
   tab = open_with([club[0], club[2], club[4], club[6]])
   expect tab.texts(css(".answer")) == ["↳ Cy Ana: I have one, is 56k enough?"]
 }
+
+test "under a label is the answer that a member chose" {
+  tab = helpers.open_lines([club[0], club[2], club[4], club[6]])
+  helpers.choose(tab, "spare módem", "come by at six")
+  helpers.zoom(tab, "Braids")
+  expect tab.texts(css(".answer")) == ["↳ Cy > plenty, gracias <- come by at six"]
+}
