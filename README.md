@@ -1,8 +1,9 @@
 # Untangle the Club Chat
 
 Paste years of a busy chat room, and this page pulls it apart into conversations. It shows how long
-each question waited for an answer, and lists the ones that nobody took up. Members can mark the real
-answers, and pass that advice on. There's no server, and the log never leaves the computer.
+each question waited for an answer, and lists the ones that nobody took up. An asker's thanks points
+to the real answer, or members can mark it, and pass that advice on. There's no server, and the log
+never leaves the computer.
 
 It's written in Stet, whose pages are experimental. It has only been tried in Chromium.
 
@@ -17,8 +18,8 @@ It's written in Stet, whose pages are experimental. It has only been tried in Ch
 - **Click the link beside a line** to see why it's there, and to correct it.
 - **Click the flag beside a line** to mark it as a question or as not one, to choose its answer, or
   to say that nobody answered it.
-- **Advice,** beside the strip, lists each question that has a chosen answer. Search it, and save
-  what's listed as one text file.
+- **Advice,** beside the strip, lists each question that has a chosen or a thanked answer, and says
+  which. Search it, and save what's listed as one text file.
 - **Corrections and marks** stay in the browser, as the log does, and are listed under Corrections.
   They can be saved to a file, which another member can add to their own copy of the log, even a
   longer one.
@@ -101,7 +102,20 @@ the sample and the guesser have one author. It hasn't been tried on a real club'
   - "anyone" or "anybody" and then "know" or "have".
 - **A mark outranks the page's reading,** in every figure but the waits between a reply and its
   parent. A question that a member says nobody answered is unanswered, whatever replies it has or
-  gains. With no choice, the answer is the first reply from someone else.
+  gains. With no choice, the answer is the thanked one, or else the first reply from someone else.
+- **A thanks** has "gracias", "thanks" or "thank you" among its own words, outside quotations and web
+  addresses. They count as whole words, whatever their capitals, their accents or the punctuation
+  between them. No other wording counts, and the sense isn't read, so "no gracias" is a thanks. A
+  question, as marked or else as read, never is.
+- **A thanked answer** is the message that a thanks replies to. It answers the latest earlier question
+  that the thanks' author asked in that conversation, and of several thanks the last decides. A
+  member's choice that holds outranks it, and so does saying that nobody answered. It counts in the
+  figures and the advice as a chosen answer does, but the list and its line say that it was thanked.
+  It changes no link, and isn't among the corrections or in their file.
+- **A thanks changes nothing** if it replies to nothing, or if its author asked nothing earlier in
+  that conversation. Nor does it if what it replies to can't be an answer, being the asker's own
+  message or not under the question. An earlier thanks for that question then stands, and this one
+  isn't passed on to an older question.
 - **A chosen answer** is a later message by somebody else. It's *under* its question if its chain of
   replies leads up to it, through anybody's messages. Choosing one that isn't also corrects its link,
   even against a quotation, and one Undo takes back both. No other mark changes a link, so removing
