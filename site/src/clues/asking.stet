@@ -1,4 +1,4 @@
-// Tells a question from a remark.
+// Tells a question or a thanks from a remark.
 import text_search
 import ./passages { Passage }
 import ./searches
@@ -18,11 +18,21 @@ pub fn is_question(body: Str, source: Str? = none) -> Bool {
 
   // This runs for years of messages, and most needn't be split into words.
   folded = text_search.fold(body)
-  if not pairs.any(((first, _)) => folded.contains(first)) { return false }
-  if has_pair(passages.own_words(body)) { return true }
+  pairs.any(((first, _)) => folded.contains(first)) and in_own_words(body, source, has_pair)
+}
+
+// A question can have these words too, so it's for the caller to rule that out.
+pub fn says_thanks(body: Str, source: Str? = none) -> Bool {
+  folded = text_search.fold(body)
+  (folded.contains("gracias") or folded.contains("thank"))
+    and in_own_words(body, source, has_thanks)
+}
+
+fn in_own_words(body: Str, source: Str?, is_found: fn([Text]) -> Bool) -> Bool {
+  if is_found(passages.own_words(body)) { return true }
 
   quoted = source else return false
-  passages.quoted_in(body).any(passage => passage.is_line and has_pair(run_on(passage, quoted)))
+  passages.quoted_in(body).any(passage => passage.is_line and is_found(run_on(passage, quoted)))
 }
 
 fn has_pair(said: [Text]) -> Bool {
@@ -31,6 +41,10 @@ fn has_pair(said: [Text]) -> Bool {
   }
 
   false
+}
+
+fn has_thanks(said: [Text]) -> Bool {
+  said.has("gracias") or said.has("thanks") or words.spaced(said).contains(" thank you ")
 }
 
 // The words with which a reply runs straight on from a line that quotes `source`.

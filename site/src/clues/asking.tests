@@ -50,3 +50,61 @@ test "the words with which a reply runs on from a quotation are its own" {
   expect not is_question("{quoted} pon «quien vende una» en el foro", source: source)
   expect not is_question("> que venga alguien tiene razón", source: "que venga alguien")
 }
+
+test "three wordings thank, whatever their capitals, their accents or their sense" {
+  expect says_thanks(
+    each(
+      "Chino: arrancó, gracias",
+      "Chino: GRACIAS",
+      "¡¡Grácias!!",
+      "no gracias",
+      "ok,thanks",
+      "Chino: thank you!",
+      "Thank-You",
+      "> limpia la ram\ngracias",
+      "> limpia la ram <- gracias",
+      "«limpia la ram» gracias",
+      "http://club.cu/ram gracias",
+    )
+  )
+}
+
+test "a thanks has to be whole words in a row" {
+  expect not says_thanks(
+    each(
+      "",
+      "Chino: que desgracias",
+      "graciass",
+      "thanksgiving",
+      "thank",
+      "thankyou",
+      "thank your brother",
+      "you thank him",
+      "thank «god» you came",
+      "thx",
+    )
+  )
+}
+
+test "thanks in a quotation or a web address aren't the author's own" {
+  expect not says_thanks(
+    each(
+      `Chino: dijo "gracias a todos"`,
+      "dijo «thank you» y “thanks”",
+      "> arrancó, gracias\nde nada",
+      "> arrancó, gracias <- de nada",
+      "[20:30] <Pepe> arrancó, gracias\nde nada",
+      "mira http://club.cu/gracias",
+      "mira www.thank-you.com",
+    )
+  )
+}
+
+test "thanks that run on from a quotation are the author's own" {
+  source = "gracias a ti, limpia la ram"
+  quoted = each("> {source}", "> limpia la ram", "[20:03] <Chino> {source}")
+  expect says_thanks("{quoted} arrancó, gracias", source: source)
+  expect not says_thanks("{quoted} arrancó", source: source)
+  expect not says_thanks("{quoted} dijo «gracias» y se fue", source: source)
+  expect not says_thanks(quoted, source: source)
+}

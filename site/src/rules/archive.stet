@@ -17,11 +17,13 @@ pub type Chat {
   pub readonly messages: List<Message>,
   pub readonly times: List<Seconds>,  // Where the strip puts each one. These never go back.
   pub readonly reads_as_question: List<Bool>,
+  pub readonly says_thanks: List<Bool>,  // Even if it's a question, since a mark can change that.
   pub readonly quoted: List<Int?>,
   pub readonly guessed: List<Guess?>,
 }
   claim @quoted.size == @messages.size and @guessed.size == @messages.size
   claim @times.size == @messages.size and @reads_as_question.size == @messages.size
+  claim @says_thanks.size == @messages.size
   claim every later in 0..@times.size {
     every earlier in 0..later { @times[earlier] <= @times[later] }
   }
@@ -32,12 +34,14 @@ pub fn Chat.new(take messages: List<Message>) -> Chat {
   claim result.quoted == quotations.find_all(old messages)
   claim every number in 0..result.messages.size {
     result.reads_as_question[number] == asks(number, result.messages, result.quoted)
+      and result.says_thanks[number] == has_thanks(number, result.messages, result.quoted)
   }
 
   quoted = quotations.find_all(messages)
   Chat {
     times: clock.steady(messages.map(message => message.at)),
     reads_as_question: List.filled_by(messages.size, number => asks(number, messages, quoted)),
+    says_thanks: List.filled_by(messages.size, number => has_thanks(number, messages, quoted)),
     guessed: guesses.guess_all(messages, quoted),
     quoted,
     messages,
@@ -47,6 +51,11 @@ pub fn Chat.new(take messages: List<Message>) -> Chat {
 fn asks(number: Int, messages: [Message], quoted: [Int?]) -> Bool {
   source = quoted[number] else return asking.is_question(messages[number].body)
   asking.is_question(messages[number].body, source: messages[source].body)
+}
+
+fn has_thanks(number: Int, messages: [Message], quoted: [Int?]) -> Bool {
+  source = quoted[number] else return asking.says_thanks(messages[number].body)
+  asking.says_thanks(messages[number].body, source: messages[source].body)
 }
 
 // A log is the text of each of its files. A paste is one file.

@@ -116,3 +116,14 @@ test "a copied line in a message of an export is a quotation, above the reply or
   expect archive.chat.quoted == [none, none, 0]
     and archive.chat.reads_as_question == [true, false, false]
 }
+
+test "a log's thanks are told from the words that its messages quote" {
+  archive = archive_of([
+    "[2019-03-04 21:15] <Ana> limpia la ram con una goma",
+    "[2019-03-04 21:16] <Bo> > la ram con una goma arrancó, gracias",
+    "[2019-03-04 21:17] <Ana> > arrancó, gracias <- de nada",
+    "[2019-03-04 21:18] <Cy> thanks, and if it beeps again?",
+  ])
+
+  expect archive.chat.says_thanks == [false, true, false, true]
+}
