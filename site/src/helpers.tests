@@ -33,6 +33,18 @@ pub const beeps: List<Text> = [
   "[2019-03-06 11:20] <Mayito> lo puse en el ftp del club",
 ]
 
+// The tests of thanks start from this log. 1 and 2 reply to 0, 3 to 2, and 5 and 6 to 4. The
+// questions are 0 and 4, and the first reply to each is no help.
+pub const grateful: List<Text> = [
+  "[2019-03-04 20:00] <Pepe> la pc da 3 pitidos, que puede ser?",
+  "[2019-03-04 20:01] <Yas> Pepe: ño",
+  "[2019-03-04 20:03] <Chino> Pepe: limpia la ram con una goma",
+  "[2019-03-04 20:30] <Pepe> Chino: arrancó, gracias",
+  "[2019-03-04 22:20] <Lisa> quien tiene el driver de la epson",
+  "[2019-03-04 22:22] <Roly> Lisa: yo no",
+  "[2019-03-04 22:41] <Mayito> Lisa: está en el ftp del club",
+]
+
 // Three hundred questions, on the first 25 days of each month of 2019.
 pub fn long_log() -> List<Text> {
   List.filled_by(300, n => "2019-{1 + n / 25}-{1 + n % 25} 20:00 <P{n % 7}> anyone got part {n}?")

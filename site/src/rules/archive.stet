@@ -9,6 +9,7 @@ import ../log/files
 import ../log/message { Message, Seconds, day }
 import ./links { Correction, Evidence, Guess }
 import ./marks { Choice, Marks, can_answer }
+import ./thanks { Talk }
 import ./threads { Threads }
 import ./waits
 
@@ -70,10 +71,11 @@ pub type Archive {
   pub readonly threads: Threads,
   pub readonly marked: Marks,
   pub readonly is_question: List<Bool>,  // For each message, as it's marked or else as it reads.
-  pub readonly answers: List<Int?>,      // For each message, as chosen or else the first reply.
+  pub readonly thanked: List<Int?>,      // For each question, even if a member says otherwise.
+  pub readonly answers: List<Int?>,      // For each message: chosen, thanked or the first reply.
 }
   claim @threads.links.size == @chat.messages.size and @answers.size == @chat.messages.size
-  claim @is_question.size == @chat.messages.size
+  claim @is_question.size == @chat.messages.size and @thanked.size == @chat.messages.size
   // The harm to rule out: someone answers themselves, too soon or from another conversation.
   claim every question, found in @answers {
     if found is some(answer) { can_answer(answer, question, @chat.messages, @threads.links) }
@@ -91,13 +93,14 @@ pub fn Archive.new(
     is_question == (marked.is_question.get(message) else chat.reads_as_question[message])
   }
 
-  // A choice decides if it fits. Otherwise the answer comes from the links as corrected.
+  // A choice decides if it fits. Otherwise a thanks does, or else the first reply.
   claim every message, answer in result.answers {
     answer == match marked.answers.get(message) {
       some(:nobody) if result.is_question[message] => none
       some(:message(chosen))
         if result.is_question[message]
           and can_answer(chosen, message, chat.messages, result.threads.links) => some(chosen)
+      _ if result.thanked[message] is some(thanked) => some(thanked)
       else => waits.first_answers(chat.messages, result.threads.links)[message]
     }
   }
@@ -122,13 +125,16 @@ pub fn Archive.new(
     marked.is_question.get(message) else chat.reads_as_question[message]
   })
 
+  talk = Talk { messages: chat.messages, threads, is_question, says_thanks: chat.says_thanks }
+  thanked = thanks.deciding(talk).map(it => threads.links[try it].parent)
   first = waits.first_answers(chat.messages, threads.links)
   answers = List.filled_by(chat.messages.size, message => {
     choice = if is_question[message] { marked.answers.get(message) } else { none }
-    marks.answer_to(message, choice, first[message], chat.messages, threads)
+    found = if thanked[message] is none { first[message] } else { thanked[message] }
+    marks.answer_to(message, choice, found, chat.messages, threads)
   })
 
-  Archive { chat, threads, marked, is_question, answers }
+  Archive { chat, threads, marked, is_question, thanked, answers }
 }
 
 // The harm to rule out: a member quotes words that were said, and the page goes by a guess.
@@ -186,6 +192,14 @@ pub fn Archive.chosen_answer(self, message: Int) -> Int? {
 
   some(:message(chosen)) = @marked.answers.get(message) else return none
   if @is_question[message] and @answers[message] == chosen { chosen } else { none }
+}
+
+// The answer that a question's asker thanked, unless a member's choice outranks it.
+pub fn Archive.thanked_answer(self, message: Int) -> Int? {
+  require 0 <= message < @chat.messages.size
+
+  answer = try @thanked[message]
+  if @answers[message] == answer and @chosen_answer(message) is none { answer } else { none }
 }
 
 // Whether a member has said who answered this, or that nobody did, and that doesn't fit for now.

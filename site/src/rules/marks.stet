@@ -16,11 +16,20 @@ pub spec fn can_answer(answer: Int, question: Int, messages: [Message], linked: 
     and is_under(answer, question, linked)
 }
 
-// The answer to a question, given what a member chose and the first reply that took it up.
+pub fn fits(answer: Int, question: Int, messages: [Message], threads: Threads) -> Bool {
+  proved require 0 <= question < messages.size == threads.links.size
+  claim result == can_answer(answer, question, messages, threads.links)
+
+  question < answer < messages.size
+    and messages[answer].person() != messages[question].person()
+    and threads.is_under(answer, question)
+}
+
+// The answer to a question, given what a member chose and the answer that the page found.
 pub fn answer_to(
   question: Int,
   choice: Choice?,
-  first: Int?,
+  found: Int?,
   messages: [Message],
   threads: Threads,
 ) -> Int? {
@@ -28,15 +37,12 @@ pub fn answer_to(
   claim result == match choice {
     some(:nobody) => none
     some(:message(chosen)) if can_answer(chosen, question, messages, threads.links) => some(chosen)
-    else => first
+    else => found
   }
 
   match choice {
     some(:nobody) => none
-    some(:message(chosen))
-      if question < chosen < messages.size
-        and messages[chosen].person() != messages[question].person()
-        and threads.is_under(chosen, question) => chosen
-    else => first
+    some(:message(chosen)) if fits(chosen, question, messages, threads) => chosen
+    else => found
   }
 }

@@ -7,7 +7,7 @@ const size = 7
 
 type Number = Int where 0 <= it < size
 type Person = ana | bo | cy
-data Line { who: Person, is_shouted: Bool, asks: Bool, quotes: Number? }
+data Line { who: Person, is_shouted: Bool, asks: Bool, thanks: Bool, quotes: Number? }
 
 type Step =
   | correct(Number, parent: Number)
@@ -30,7 +30,8 @@ fn chat_of(lines: [Line]) -> Frozen<Chat> {
     line = lines[n]
     author = if line.is_shouted { line.who.name.upper_ascii() + "_" } else { Text(line.who.name) }
     quotation = line.quotes.map(other => "> this is line {other}\n") else ""
-    body = "{quotation}this is line {n}{if line.asks { "?" } else { "" }}"
+    thanks = if line.thanks { ", gracias" } else { "" }
+    body = "{quotation}this is line {n}{thanks}{if line.asks { "?" } else { "" }}"
     Message { at: n * 3 * 86_400, author, body, source: body }
   })))
 }
@@ -49,11 +50,33 @@ fn Model.is_question(self, lines: [Line], message: Int) -> Bool {
   @questions.get(message) else lines[message].asks
 }
 
+fn Model.root(self, chat: Chat, message: Int) -> Int { @above(chat, message).first() else message }
+
+// The question that a message is a thanks for.
+fn Model.thanked_for(self, chat: Chat, lines: [Line], message: Int) -> Int? {
+  if not lines[message].thanks or @is_question(lines, message) { return none }
+  List.filled_by(message, n => n).last_where(earlier => {
+    @is_question(lines, earlier)
+      and lines[earlier].who == lines[message].who
+      and @root(chat, earlier) == @root(chat, message)
+  })
+}
+
+fn Model.thanked(self, chat: Chat, lines: [Line], question: Int) -> Int? {
+  List
+    .filled_by(size, n => n)
+    .filter(message => @thanked_for(chat, lines, message) == question)
+    .filter_map(message => @parent(chat, message))
+    .last_where(it => lines[it].who != lines[question].who and @above(chat, it).has(question))
+}
+
 fn Model.answer(self, chat: Chat, lines: [Line], question: Int) -> Int? {
   if @answers.has(question) {
     chosen = try @answers[question]
     if @above(chat, chosen).has(question) { return chosen }
   }
+
+  if @thanked(chat, lines, question) is some(thanked) { return thanked }
 
   asker = lines[question].who
   List.filled_by(size, n => n).first_where(reply => {
@@ -123,6 +146,8 @@ fn Member.expect_as_modeled(self, chat: Frozen<Chat>, lines: [Line]) {
 
     has_choice = @model.answers.has(message)
     holds = has_choice and is_question and @model.answers[message] == answer
+    expect archive.thanked_answer(message)
+      == if holds { none } else { @model.thanked(chat, lines, message) }
     expect archive.is_set_aside(message) == (has_choice and not holds)
     expect archive.chosen_answer(message) == if holds { answer } else { none }
   }
@@ -160,4 +185,27 @@ test "marks, corrections, Undo and another member's file agree with a plain mode
   for message, it in theirs.model.questions { _ = own.model.questions.get_or_insert(message, it) }
   for message, it in theirs.model.answers { _ = own.model.answers.get_or_insert(message, it) }
   own.expect_as_modeled(chat, lines)
+}
+
+// Few drawn chats have a thanks that fits, so here every other line is the asker's, and all thank.
+type Back = Int where 1 <= it <= 2
+
+test "a conversation that's full of thanks agrees with the model" (
+  backs: [Back; size],
+  people: [Person; size],
+  steps: List<Step>,
+) {
+  for second_question in 0..size {
+    lines = List.filled_by(size, n => Line {
+      who: if n % 2 == 0 { people[0] } else { people[n] },
+      is_shouted: n == 4,
+      asks: n == 0 or n == second_question,
+      thanks: true,
+      quotes: Number.of(n - backs[n]),
+    })
+
+    chat = chat_of(lines)
+    Member {}.expect_as_modeled(chat, lines)
+    _ = member_after(steps.first_items(4), chat, lines)
+  }
 }
