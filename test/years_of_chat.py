@@ -105,7 +105,10 @@ def fingerprint(line):
 
 
 def check_marks(browser, folder, lines):
-    """Adds a choice for each evening from a file, chooses one more by hand, and saves the advice."""
+    """Adds a choice for each evening from a file, chooses one more by hand, and saves the advice.
+
+    The file chooses answers that were thanked anyway, and each has to be saved just once.
+    """
     questions = [line for line in lines if "<Asker0> anyone" in line]
     answers = [line for line in lines if "<Helper0>" in line]
     chosen = {fingerprint(question): fingerprint(answer) for question, answer in zip(questions, answers)}
@@ -130,9 +133,13 @@ def check_marks(browser, folder, lines):
         assert time.monotonic() < deadline, "the advice was never saved"
         time.sleep(0.1)
 
-    pairs = list(zip(questions, answers))
-    pairs.insert(-1, ([line for line in lines if "<Eva>" in line][-1],
-                      [line for line in lines if "<Asker1>" in line][-1]))
+    pairs = list(zip([line for line in lines if "> anyone know" in line],
+                     [line for line in lines if "<Helper" in line]))
+    pairs.insert(-CONVERSATIONS_AN_EVENING, ([line for line in lines if "<Eva>" in line][-1],
+                                             [line for line in lines if "<Asker1>" in line][-1]))
+
+    # Eva's answer was Asker1's thanks, and choosing it took it away from Asker1's question.
+    del pairs[1 - CONVERSATIONS_AN_EVENING]
     days = [datetime.date.fromisoformat(question[1:11]) for question, _ in pairs]
     expected = [f"== {day.day} {day:%b %Y} ==\n{question}\n{answer}\n"
                 for day, (question, answer) in zip(days, pairs)]

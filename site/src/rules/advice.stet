@@ -1,24 +1,41 @@
-// The questions whose answers members have chosen, to list and to save.
+// The questions whose answers were chosen by a member or thanked by the asker, to list and to save.
 import ../wording
 import ./archive { Archive }
 import ./search { Index }
 import ./threads { Threads }
 import ./transcript
 
-pub data Advice { key question: Int, answer: Int }
+pub data Advice { key question: Int, answer: Int, is_thanked: Bool = false }
 
 // The latest question comes first.
 pub fn all(archive: Archive) -> List<Advice> {
-  claim every it in result { archive.chosen_answer(it.question) == it.answer }
+  claim every it in result {
+    if it.is_thanked {
+      archive.thanked_answer(it.question) == it.answer
+    } else {
+      archive.chosen_answer(it.question) == it.answer
+    }
+  }
+
   claim every question in 0..archive.chat.messages.size {
     if archive.chosen_answer(question) is some(answer) { result.has(Advice { question, answer }) }
+  }
+
+  claim every question in 0..archive.chat.messages.size {
+    if archive.thanked_answer(question) is some(answer) {
+      result.has(Advice { question, answer, is_thanked: true })
+    }
   }
 
   claim every i in 1..result.size { result[i - 1].question > result[i].question }
 
   var found = List<Advice>()
   for question in reverse 0..archive.chat.messages.size {
-    if archive.chosen_answer(question) is some(answer) { found.push(Advice { question, answer }) }
+    if archive.chosen_answer(question) is some(answer) {
+      found.push(Advice { question, answer })
+    } else if archive.thanked_answer(question) is some(answer) {
+      found.push(Advice { question, answer, is_thanked: true })
+    }
   }
 
   found

@@ -27,3 +27,7 @@ li { margin: 0; border-top: 1px solid var(--hairline); }
 
 .question, b { font-weight: 600; }
 small { color: var(--muted-foreground); font-size: 11.5px; }
+
+.about { display: flex; align-items: center; justify-content: space-between; gap: 0.5rem; }
+.about small { min-width: 0; overflow-wrap: anywhere; }
+.badge { flex: none; }

@@ -1,4 +1,4 @@
-// Each question that has a chosen answer, to search and to save.
+// Each question that has a chosen or a thanked answer, to search and to save.
 import icons { Icon }
 import ../rules/advice { Advice }
 import ../state/library
@@ -42,8 +42,8 @@ pub view AdviceList() {
 
   if @entries.is_empty() {
     <p class="empty">
-      "No answers have been chosen yet. Zoom in to the lines, click the flag beside a question, and "
-      "choose the message that answers it."
+      "No answers have been chosen or thanked yet. Zoom in to the lines, click the flag beside a "
+      "question, and choose the message that answers it."
     </p>
   } else {
     <input
@@ -54,7 +54,7 @@ pub view AdviceList() {
     />
     <section>
       <header>
-        <h3>{@listed.size.with_noun("chosen answer", "chosen answers")}</h3>
+        <h3>{@listed.size.with_noun("answer", "answers")}</h3>
         <button class="small" disabled={@listed.is_empty()} on.click={save()}>
           <Icon name={icons.download}/>"Save as text"
         </button>
@@ -75,7 +75,12 @@ view Entry(entry: Advice) {
     <button class="plain advice" on.click={open(entry.question)}>
       <span class="question">{question.body.first_chars(300)}</span>
       <span class="answer">"↳ "<b>{answer.author}</b>" {answer.body.first_chars(300)}"</span>
-      <small>"{question.author} · {wording.moment(question.at)}"</small>
+      <span class="about">
+        <small>"{question.author} · {wording.moment(question.at)}"</small>
+        <span class="badge" class.primary={not entry.is_thanked}>
+          if entry.is_thanked { "Thanked" } else { "Chosen" }
+        </span>
+      </span>
     </button>
   </li>
 }

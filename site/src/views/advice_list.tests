@@ -1,5 +1,5 @@
-import test_tabs { css, wait }
-import ../helpers { beeps, choose, edit_link, open_lines }
+import test_tabs { BrowserTab, css, wait }
+import ../helpers { beeps, choose, edit_link, edit_marks, grateful, open_lines, relink }
 
 with test_tabs
 
@@ -9,18 +9,20 @@ test "the advice lists each chosen answer, and saves the entries that a search l
   choose(tab, "pitidos", "goma")
   choose(tab, "epson", "ftp")
   tab.click("Advice")
-  expect tab.texts(css(".advice > *")) == [
+  expect tab.texts(css(".advice :is(.question, .answer, small, .badge)")) == [
     "quien tiene el driver de la epson",
     "↳ Mayito lo puse en el ftp del club",
     "Lisa · 4 Mar 2019, 22:20",
+    "Chosen",
     "la pc da 3 pitidos, que puede ser?",
     "↳ Chino Pepe: limpiala con una goma",
     "Pepe · 4 Mar 2019, 20:00",
+    "Chosen",
   ]
 
   tab.click("Save as text")
   tab.type("Search the advice", "pitidos ftp")
-  expect tab.is_visible("0 chosen answers") and tab.is_disabled("Save as text")
+  expect tab.is_visible("0 answers") and tab.is_disabled("Save as text")
   tab.type("Search the advice", "PITIDOS goma")
   expect tab.texts(css(".advice small")) == ["Pepe · 4 Mar 2019, 20:00"]
   tab.click("Save as text")
@@ -53,4 +55,73 @@ test "with nothing chosen, or the only choice set aside, the advice says how to 
   edit_link(tab, "que hago")
   tab.click("It starts a conversation")
   expect tab.count(css(".advice")) == 0 and tab.count(css("aside .empty")) == 1
+}
+
+// Each entry's answer, and then whether it was chosen or thanked.
+fn answers(tab: BrowserTab) -> List<Text> { tab.texts(css(".advice :is(.answer, .badge)")) }
+
+fn saved(tab: BrowserTab) -> Text {
+  tab.click("Save as text")
+  wait(1s)
+  (tab.downloads().last() else panic("nothing was saved")).text()
+}
+
+const chinos_answer = "↳ Chino Pepe: limpia la ram con una goma"
+
+test "a thanked answer is listed as thanked, searched and saved, and is no correction" {
+  tab = open_lines(grateful)
+  tab.click("Advice")
+  expect answers(tab) == [chinos_answer, "Thanked"] and tab.is_visible("1 answer")
+  tab.type("Search the advice", "pitidos gracias")
+  expect answers(tab).is_empty()
+  tab.type("Search the advice", "pitidos goma")
+  expect answers(tab) == [chinos_answer, "Thanked"]
+  expect saved(tab) == "== 4 Mar 2019 ==\n{grateful[0]}\n{grateful[2]}\n"
+
+  expect tab.texts(css(".whom")) == ["starts", "Pepe", "Pepe", "Chino", "starts", "Lisa", "Lisa"]
+  expect tab.count(css(".masthead .badge")) == 0
+  tab.click("Corrections")
+  expect tab.count(css("dialog li")) == 0 and tab.is_disabled("Save to a file")
+}
+
+test "each question is listed once, with the answer that was thanked last" {
+  tab = open_lines(
+    grateful + [
+      "[2019-03-04 22:45] <Lisa> Roly: gracias igual",
+      "[2019-03-04 22:46] <Lisa> Mayito: thanks",
+    ]
+  )
+
+  tab.click("Advice")
+  expect answers(tab)
+    == ["↳ Mayito Lisa: está en el ftp del club", "Thanked", chinos_answer, "Thanked"]
+}
+
+test "a member's choice takes a thanked answer's place in the advice, until it's removed" {
+  set_time_limit(120s)
+  tab = open_lines(grateful)
+  tab.click("Advice")
+  choose(tab, "pitidos", "ño")
+  expect answers(tab) == ["↳ Yas Pepe: ño", "Chosen"]
+  edit_marks(tab, "pitidos")
+  tab.click("Remove the choice")
+  expect answers(tab) == [chinos_answer, "Thanked"]
+  tab.click("Nobody answered it")
+  expect answers(tab).is_empty() and tab.count(css("aside .empty")) == 1
+  choose(tab, "pitidos", "goma")
+  expect answers(tab) == [chinos_answer, "Chosen"]
+}
+
+test "the advice follows a correction to a thanks at once" {
+  set_time_limit(120s)
+  tab = open_lines(grateful)
+  tab.click("Advice")
+  relink(tab, "gracias", "ño")
+  expect saved(tab) == "== 4 Mar 2019 ==\n{grateful[0]}\n{grateful[1]}\n"
+  edit_link(tab, "gracias")
+  tab.click("It starts a conversation")
+  expect answers(tab).is_empty()
+  tab.click("Corrections")
+  tab.click("Remove")
+  expect answers(tab) == [chinos_answer, "Thanked"]
 }
