@@ -51,7 +51,14 @@ fn of_answer(archive: Archive, question: Int) -> Text {
   }
 
   answer = archive.message(archive.answers[question] else return "Nobody has taken it up.")
-  kind = if archive.chosen_answer(question) is none { "first reply" } else { "chosen answer" }
+  kind = if archive.chosen_answer(question) is not none {
+    "chosen answer"
+  } else if archive.thanked_answer(question) is not none {
+    "thanked answer"
+  } else {
+    "first reply"
+  }
+
   "Its {kind} is from {answer.author}: “{answer.body.first_chars(120)}”"
 }
 

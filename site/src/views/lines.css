@@ -100,18 +100,24 @@ b {
 .flag:hover { box-shadow: inset 0 0 0 1px var(--strand); color: var(--foreground); cursor: pointer; }
 
 /* These sit in the gap above the words, so that a mark changes no row's height. */
-.tags { position: absolute; top: -4px; left: 92px; display: flex; gap: 3px; pointer-events: none; }
+.tags { position: absolute; top: -4px; right: 0; left: 92px; display: flex; gap: 3px; pointer-events: none; }
 
 .tags span {
   padding: 0 4px;
+  overflow: hidden;
   border-radius: 3px 3px 3px 0;
   background: color-mix(in oklab, var(--strand) 22%, var(--paper));
   font-size: 10px;
   line-height: 12px;
+  text-overflow: ellipsis;
   white-space: nowrap;
 }
 
 .tags .answers { background: var(--strand-text); color: var(--paper); }
+.tags .thanked { background: var(--paper); box-shadow: inset 0 0 0 1px var(--strand); color: var(--strand-text); }
+
+/* It has a name in it, which can be any length, so it's the first to be cut short. */
+.tags .answered { flex-shrink: 1000; min-width: 1.5em; }
 
 .stacked .line { display: flex; flex-wrap: wrap; column-gap: 6px; padding-right: 4px; }
 .stacked .tags { left: 4px; }

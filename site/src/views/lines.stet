@@ -70,15 +70,17 @@ view Line(message: Int) {
   </div>
 }
 
-// What members have marked.
+// What members have marked, and which answers were thanked.
 view Tags(message: Int) {
   mark = library.marks.is_question.get(message)
   choice = library.marks.answers.get(message)
-  is_answer = library.chosen_answers.has(message)
+  is_chosen = library.chosen_answers.has(message)
+  is_thanked = library.thanked_answers.has(message)
 
-  if mark is not none or choice is not none or is_answer {
+  if mark is not none or choice is not none or is_chosen or is_thanked {
     <div class="tags">
-      if is_answer { <span class="answers">"chosen answer"</span> }
+      if is_chosen { <span class="answers">"chosen answer"</span> }
+      if is_thanked { <span class="thanked">"thanked by the asker"</span> }
       if mark is some(is_question) {
         <span>
           if is_question { "a question" } else { "not a question" }
@@ -86,10 +88,10 @@ view Tags(message: Int) {
       }
       if library.archive.is_set_aside(message) {
         <span>"choice set aside"</span>
-      } else if choice is some(chosen) {
-        <span>
-          if chosen == :nobody { "nobody answered" } else { "answer chosen" }
-        </span>
+      } else if choice is some(:message(answer)) {
+        <span class="answered">"↓ see {library.archive.message(answer).author}'s reply"</span>
+      } else if choice is some(:nobody) {
+        <span>"nobody answered"</span>
       }
     </div>
   }

@@ -1,5 +1,5 @@
 import test_tabs { BrowserTab, css, open_tab }
-import ../helpers { beeps, choose, edit_marks, open_lines, relink, settle, zoom }
+import ../helpers { beeps, choose, edit_marks, grateful, open_lines, relink, settle, zoom }
 
 with test_tabs
 
@@ -29,7 +29,7 @@ test "a chosen answer shows on its line, on the strip and in the figures, and mo
   choose(tab, "pitidos", "goma")
   expect figures(tab) == ["7", "3", "9 min", "1 of 3"]
   expect tab.texts(css(".outcomes .bar-row > :last-child")) == ["0", "0", "2", "0", "1"]
-  expect tab.texts(css(".tags span")) == ["answer chosen", "chosen answer"]
+  expect tab.texts(css(".tags span")) == ["↓ see Chino's reply", "chosen answer"]
   expect tab.texts(css(".line:has(.tags) time")) == ["20:00", "20:12"]
   expect tab.count(css(".link-chip.corrected")) == 0
 
@@ -39,6 +39,43 @@ test "a chosen answer shows on its line, on the strip and in the figures, and mo
   expect tab.texts(css(".label .outcome")) == ["answered in 12 min", "no answer"]
   helpers.select(tab, "pitidos")
   expect figures(tab) == ["5", "12 min", "3 min", "6 min"]
+}
+
+test "a thanked answer shows on its line, on the strip and in the figures, until one is chosen" {
+  set_time_limit(120s)
+  tab = open_lines(grateful)
+  expect figures(tab) == ["7", "2", "2 min 30 s", "0 of 2"]
+  expect tab.texts(css(".tags span")) == ["thanked by the asker"]
+  expect tab.texts(css(".line:has(.tags) time")) == ["20:03"]
+  zoom(tab, "Band")
+  expect tab.texts(css(".period .wait:not(:empty)"))
+    == ["median answer 3 min", "median answer 2 min"]
+  zoom(tab, "Braids")
+  expect tab.texts(css(".label .outcome")) == ["answered in 3 min", "answered in 2 min"]
+  helpers.select(tab, "pitidos")
+  expect figures(tab)[1] == "3 min"
+
+  edit_marks(tab, "pitidos")
+  expect tab.texts(css(".now")) == [
+    "The page reads it as a question. Its thanked answer is from Chino: “Pepe: limpia la ram con una goma”",
+  ]
+
+  tab.click(css(".candidate", showing: "ño"))
+  expect tab.texts(css(".tags span")) == ["↓ see Yas's reply", "chosen answer"]
+  expect figures(tab)[1] == "1 min"
+  edit_marks(tab, "pitidos")
+  tab.click("Nobody answered it")
+  expect tab.texts(css(".tags span")) == ["nobody answered"] and figures(tab)[1] == "No answer"
+}
+
+test "a line that's chosen for one question and thanked for another says both, even on a phone" {
+  set_time_limit(120s)
+  log = beeps[..5].list() + [Text("[2019-03-04 20:30] <Pepe> Chino: arrancó, gracias")]
+  tab = helpers.open_with(log, width: 360, height: 740)
+  helpers.select(tab, "pitidos")
+  choose(tab, "pitidos", "goma")
+  expect tab.texts(css(".tags:has(.thanked) span")) == ["chosen answer", "thanked by the asker"]
+  expect not tab.overflows_horizontally(css(".tags .thanked"))
 }
 
 test "choosing an answer from another conversation corrects its link, and one Undo takes back both" {
