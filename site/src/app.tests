@@ -1,5 +1,5 @@
 import test_tabs { css, open_tab }
-import ./helpers { club, open_with, settle, zoom }
+import ./helpers { choose, club, open_with, settle, zoom }
 
 with test_tabs
 
@@ -20,6 +20,17 @@ test "the page fits a phone at every zoom, and with a conversation open" {
   tab.click(css(".words", showing: "roller"))
   expect not tab.overflows_horizontally(css("html"))
   expect tab.bounding_box(css("aside")).y >= tab.bounding_box(css("#strip")).y + 300.0
+}
+
+test "on a phone, the Corrections badge takes no room from the log's name" {
+  tab = open_with(club, width: 360, height: 740)
+  room = tab.bounding_box(css(".source")).width
+  helpers.select(tab, "printer")
+  choose(tab, "anyone know", "roller")
+  expect tab.texts(css(".masthead .badge")) == ["1"]
+  expect tab.bounding_box(css(".source")).width == room and room >= 120.0
+  expect not tab.overflows_horizontally(css(".source"))
+    and not tab.overflows_horizontally(css("html"))
 }
 
 test "a log of one message can be seen at every zoom" {

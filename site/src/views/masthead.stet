@@ -15,13 +15,15 @@ pub view Masthead() {
       <path class="strand-1" d="M26 3C26 14 6 12 6 29"/>
       <path class="strand-2" d="M16 3C16 12 22 10 18 18S16 24 16 29"/>
     </svg>
-    <h1>"Untangle the Club Chat"</h1>
-    <p class="source">
-      if not times.is_empty() {
-        <b>{library.name else "A made-up sample"}</b>
-        <span class="wide-only">" · {wording.dates(times[0], times[times.size - 1])}"</span>
-      }
-    </p>
+    <div class="titles">
+      <h1>"Untangle the Club Chat"</h1>
+      <p class="source">
+        if not times.is_empty() {
+          <b>{library.name else "A made-up sample"}</b>
+          <span class="wide-only">" · {wording.dates(times[0], times[times.size - 1])}"</span>
+        }
+      </p>
+    </div>
     if library.name is not none {
       <button
         class="ghost"
