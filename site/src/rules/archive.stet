@@ -16,6 +16,7 @@ import ./waits
 // The part that's slow to work out, and that members don't change. Each list is by message.
 pub type Chat {
   pub readonly messages: List<Message>,
+  pub readonly people: List<Text>,
   pub readonly times: List<Seconds>,  // Where the strip puts each one. These never go back.
   pub readonly reads_as_question: List<Bool>,
   pub readonly says_thanks: List<Bool>,  // Even if it's a question, since a mark can change that.
@@ -24,7 +25,8 @@ pub type Chat {
 }
   claim @quoted.size == @messages.size and @guessed.size == @messages.size
   claim @times.size == @messages.size and @reads_as_question.size == @messages.size
-  claim @says_thanks.size == @messages.size
+  claim @says_thanks.size == @messages.size and @people.size == @messages.size
+  claim every number, person in @people { person == @messages[number].person() }
   claim every later in 0..@times.size {
     every earlier in 0..later { @times[earlier] <= @times[later] }
   }
@@ -40,6 +42,7 @@ pub fn Chat.new(take messages: List<Message>) -> Chat {
 
   quoted = quotations.find_all(messages)
   Chat {
+    people: messages.map(message => message.person()),
     times: clock.steady(messages.map(message => message.at)),
     reads_as_question: List.filled_by(messages.size, number => asks(number, messages, quoted)),
     says_thanks: List.filled_by(messages.size, number => has_thanks(number, messages, quoted)),
@@ -78,7 +81,7 @@ pub type Archive {
   claim @is_question.size == @chat.messages.size and @thanked.size == @chat.messages.size
   // The harm to rule out: someone answers themselves, too soon or from another conversation.
   claim every question, found in @answers {
-    if found is some(answer) { can_answer(answer, question, @chat.messages, @threads.links) }
+    if found is some(answer) { can_answer(answer, question, @chat.people, @threads.links) }
   }
 
 pub fn Archive.new(
@@ -99,9 +102,9 @@ pub fn Archive.new(
       some(:nobody) if result.is_question[message] => none
       some(:message(chosen))
         if result.is_question[message]
-          and can_answer(chosen, message, chat.messages, result.threads.links) => some(chosen)
+          and can_answer(chosen, message, chat.people, result.threads.links) => some(chosen)
       _ if result.thanked[message] is some(thanked) => some(thanked)
-      else => waits.first_answers(chat.messages, result.threads.links)[message]
+      else => waits.first_answers(chat.people, result.threads.links)[message]
     }
   }
 
@@ -125,13 +128,13 @@ pub fn Archive.new(
     marked.is_question.get(message) else chat.reads_as_question[message]
   })
 
-  talk = Talk { messages: chat.messages, threads, is_question, says_thanks: chat.says_thanks }
+  talk = Talk { people: chat.people, threads, is_question, says_thanks: chat.says_thanks }
   thanked = thanks.deciding(talk).map(it => threads.links[try it].parent)
-  first = waits.first_answers(chat.messages, threads.links)
+  first = waits.first_answers(chat.people, threads.links)
   answers = List.filled_by(chat.messages.size, message => {
     choice = if is_question[message] { marked.answers.get(message) } else { none }
     found = if thanked[message] is none { first[message] } else { thanked[message] }
-    marks.answer_to(message, choice, found, chat.messages, threads)
+    marks.answer_to(message, choice, found, chat.people, threads)
   })
 
   Archive { chat, threads, marked, is_question, thanked, answers }
@@ -187,7 +190,7 @@ pub fn Archive.chosen_answer(self, message: Int) -> Int? {
   claim if result is some(answer) {
     @is_question[message]
       and @marked.answers.get(message) == Choice.message(answer)
-      and can_answer(answer, message, @chat.messages, @threads.links)
+      and can_answer(answer, message, @chat.people, @threads.links)
   }
 
   some(:message(chosen)) = @marked.answers.get(message) else return none

@@ -370,7 +370,7 @@ pub proof fn a_choice_decides(
     else chat.reads_as_question[question]
 
   spec shown = Archive(chat, notebook.corrections(prints), marked: notebook.marks(prints))
-  claim if can_answer(answer, question, chat.messages, shown.threads.links) {
+  claim if can_answer(answer, question, chat.people, shown.threads.links) {
     shown.answers[question] == answer and shown.chosen_answer(question) == answer
   } else {
     shown.is_set_aside(question)

@@ -29,11 +29,10 @@ spec fn points_backward(linked: [Link]) -> Bool {
 }
 
 // For each message, the first that takes it up.
-pub fn first_answers(messages: [Message], linked: [Link]) -> List<Int?> {
-  proved require messages.size == linked.size
+pub fn first_answers(people: [Text], linked: [Link]) -> List<Int?> {
+  proved require people.size == linked.size
   proved require points_backward(linked)
-  spec people = messages.map(message => message.person())
-  claim result.size == messages.size
+  claim result.size == people.size
 
   // An answer is a real one.
   claim every message, found in result {
@@ -46,24 +45,23 @@ pub fn first_answers(messages: [Message], linked: [Link]) -> List<Int?> {
 
   // No answer is missed, and none came sooner.
   claim every message, found in result {
-    every reply in 0..messages.size {
+    every reply in 0..people.size {
       if takes_up(reply, message, people, linked) { found is some(answer) and answer <= reply }
     }
   }
 
-  everyone = messages.map(message => message.person())
-  var answers = List<Int?>.filled(messages.size, none)
-  for reply in 0..messages.size {
+  var answers = List<Int?>.filled(people.size, none)
+  for reply in 0..people.size {
     // Each turn takes one more message of the log into account.
-    invariant are_first(answers, reply, everyone, linked)
+    invariant are_first(answers, reply, people, linked)
 
-    record_reply(edit answers, reply, everyone, linked)
+    record_reply(edit answers, reply, people, linked)
   }
 
   prove every message, found in answers {
     if found is some(answer) { is_under(answer, message, linked) }
   } by {
-    hanging_is_under(found else 0, message, everyone, linked)
+    hanging_is_under(found else 0, message, people, linked)
   }
 
   answers

@@ -1,8 +1,8 @@
 // Each message is given as its author, and the message that it replies to.
 fn answers_for(said: [(Str, Int?)]) -> List<Int?> {
-  messages = said.map(((author, _)) => Message { at: 0, author, body: "", source: "" })
+  people = said.map(((person, _)) => Text(person))
   linked = said.map(((_, parent)) => Link { parent, reason: :guessed })
-  first_answers(messages, linked)
+  first_answers(people, linked)
 }
 
 test "adding to one's own question doesn't answer it, but a reply to the addition does" {
