@@ -93,6 +93,7 @@ def check(browser, folder):
     assert verdict.endswith("2020. Left out: 50,000 repeats of what another file has."), verdict
 
     check_marks(browser, folder, lines)
+    check_long_chain(browser, folder)
 
 
 def fingerprint(line):
@@ -146,7 +147,16 @@ def check_marks(browser, folder, lines):
     assert (folder / "advice.txt").read_text(encoding="utf-8") == "\n".join(expected)
 
 
-def open_files(browser, paths, name):
+def check_long_chain(browser, folder):
+    """One question, with 74,999 thanks in the one chain of replies under it. The last decides."""
+    said = ["<Ana> why won't it start?"] + ["<Bo> Ana: try again", "<Ana> Bo: thanks"] * 75_000
+    start = datetime.datetime(2012, 1, 1)
+    lines = [f"[{start + datetime.timedelta(minutes=10 * n)}] {said[n]}" for n in range(150_000)]
+    (folder / "chain.log").write_text("\n".join(lines), encoding="utf-8")
+    open_files(browser, [folder / "chain.log"], "chain.log", "150,000|1|1,041 days|0 of 1")
+
+
+def open_files(browser, paths, name, expected="150,000|54,000|1 min 30 s|6,000 of 54,000"):
     """Checks the figures, and returns what the page said before it opened them."""
     browser.run("document.querySelector('[aria-label=\"Open a log\"]').click()")
     browser.give_files(paths)
@@ -157,7 +167,7 @@ def open_files(browser, paths, name):
                      " && document.querySelector('.label')")
 
     figures = browser.run("[...document.querySelectorAll('.figures dd')].map(it => it.textContent).join('|')")
-    assert figures["value"] == "150,000|54,000|1 min 30 s|6,000 of 54,000", figures
+    assert figures["value"] == expected, figures
     return verdict
 
 

@@ -1,14 +1,18 @@
 // Follows the links to divide a log into conversations.
 import ./links { Evidence, Link, is_under }
 
+// A message that's `length` replies further up a chain. One that replies to nothing has itself.
+data Shortcut { to: Int, length: Int }
+
 // Conversations are numbered in the order that they began. Other files can't write these fields,
 // so the claims hold for every Threads in the program.
 pub type Threads {
   pub readonly links: List<Link>,           // For each message.
   pub readonly conversation_of: List<Int>,  // For each message.
   pub readonly members: List<List<Int>>,    // For each conversation.
+  shortcuts: List<Shortcut>,                // For each message.
 }
-  claim @conversation_of.size == @links.size
+  claim @conversation_of.size == @links.size and @shortcuts.size == @links.size
   // Every message belongs to exactly one conversation: it's listed in its own, and in no other.
   claim every message, own in @conversation_of {
     0 <= own < @members.size and @members[own].has(message)
@@ -39,7 +43,7 @@ pub fn Threads.new(evidence: [Evidence]) -> Threads {
   claim result.links.size == evidence.size
   claim every message, known in evidence { result.links[message] == links.choose(message, known) }
 
-  var threads = Threads { links: [], conversation_of: [], members: [] }
+  var threads = Threads { links: [], conversation_of: [], members: [], shortcuts: [] }
   for message, known in evidence { threads.add(links.choose(message, known)) }
   threads
 }
@@ -53,12 +57,26 @@ fn Threads.add(edit self, link: Link) {
     conversation = @conversation_of[parent]
     @members[conversation].push(message)
     @conversation_of.push(conversation)
+    @shortcuts.push(shortcut_through(parent, @shortcuts))
   } else {
     @conversation_of.push(@members.size)
     @members.push([message])
+    @shortcuts.push(Shortcut { to: message, length: 0 })
   }
 
   @links.push(link)
+}
+
+// Two shortcuts of one length join up, so a few dozen steps climb any chain. Every thanks needs a
+// climb, and in a busy room one chain can run for years.
+fn shortcut_through(parent: Int, shortcuts: [Shortcut]) -> Shortcut {
+  first = shortcuts[parent]
+  second = shortcuts[first.to]
+  if first.length == second.length {
+    Shortcut { to: second.to, length: 1 + first.length + second.length }
+  } else {
+    Shortcut { to: parent, length: 1 }
+  }
 }
 
 // The whole conversation that a message is in.
@@ -72,7 +90,9 @@ pub fn Threads.is_under(self, reply: Int, message: Int) -> Bool {
   while reached > message {
     invariant is_under(reply, message, @links) == is_under(reached, message, @links)
 
-    reached = @links[reached].parent else return false
+    parent = @links[reached].parent else return false
+    further = @shortcuts[reached].to
+    reached = if further >= message { further } else { parent }
     if reached == message { return true }
   }
 

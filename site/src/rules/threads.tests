@@ -27,3 +27,22 @@ test "evidence that doesn't point backward gives way to the next best" (parent: 
 }
 
 test "an empty log has no conversations" { expect Threads([]).members.is_empty() }
+
+test "shortcuts find just the messages that are above a reply" (steps_back: List<u8>) {
+  threads = Threads(List.filled_by(40, n => guessed(n - 1 - Int(steps_back.get(n) else 0) % 4)))
+  for reply in 0..40 {
+    var above = List<Int>()
+    while threads.links[above.last() else reply].parent is some(parent) { above.push(parent) }
+    for message in 0..40 {
+      expect threads.is_under(reply, message) == above.has(message)
+    }
+  }
+}
+
+// Climbing one reply at a time would take ten billion steps.
+test "every message of two chains that run for years is placed quickly" {
+  threads = Threads(List.filled_by(150_000, n => guessed(if n < 3 { 0 } else { n - 2 })))
+  for reply in 2..150_000 {
+    expect threads.is_under(reply, 0) and threads.is_under(reply, 1) == (reply % 2 == 1)
+  }
+}
