@@ -96,6 +96,16 @@ pub fn Archive.new(
     is_question == (marked.is_question.get(message) else chat.reads_as_question[message])
   }
 
+  // Thanks go by the questions as marked, and by the links as corrected.
+  claim every question, answer in result.thanked {
+    Talk {
+      people: chat.people,
+      threads: result.threads,
+      is_question: result.is_question,
+      says_thanks: chat.says_thanks,
+    }.is_thanked(answer, question)
+  }
+
   // A choice decides if it fits. Otherwise a thanks does, or else the first reply.
   claim every message, answer in result.answers {
     answer == match marked.answers.get(message) {
@@ -129,7 +139,7 @@ pub fn Archive.new(
   })
 
   talk = Talk { people: chat.people, threads, is_question, says_thanks: chat.says_thanks }
-  thanked = thanks.deciding(talk).map(it => threads.links[try it].parent)
+  thanked = thanks.answers(talk)
   first = waits.first_answers(chat.people, threads.links)
   answers = List.filled_by(chat.messages.size, message => {
     choice = if is_question[message] { marked.answers.get(message) } else { none }
@@ -171,6 +181,27 @@ pub proof fn a_quotation_is_never_left_to_a_guess(
   wanted = searches.of_message(chat.messages[quoting].body)
   plain = searches.plain_search(passage)
   quotations.a_fit_is_found(chat.quoted[quoting], wanted, plain, chat.messages, earlier, quoting)
+}
+
+// The harm to rule out: a thanks overrules a member, or is shown as a member's choice.
+pub proof fn a_mark_outranks_any_thanks(
+  chat: Frozen<Chat>,
+  corrections: Map<Int, Correction>,
+  marked: Marks,
+  question: Int,
+) {
+  require 0 <= question < chat.messages.size
+
+  spec shown = Archive(chat, corrections, marked: marked)
+  spec is_outranked = marked.is_question.get(question) == false
+    or marked.answers.get(question) is some(:nobody)
+    or (marked.answers.get(question) is some(:message(chosen))
+      and can_answer(chosen, question, chat.people, shown.threads.links))
+
+  claim shown.thanked_answer(question) == if is_outranked { none } else { shown.thanked[question] }
+  claim if shown.thanked_answer(question) is some(answer) {
+    shown.answers[question] == answer and shown.chosen_answer(question) is none
+  }
 }
 
 pub fn Archive.message(self, message: Int) -> read Message { @chat.messages[message] }

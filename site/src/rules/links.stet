@@ -74,3 +74,24 @@ pub spec fn is_under(reply: Int, message: Int, linked: [Link]) -> Bool {
   parent = linked[reply].parent else return false
   parent == message or (parent < reply and is_under(parent, message, linked))
 }
+
+// Above a message that a reply is under, the two have the same chain.
+pub proof fn chains_meet(reply: Int, middle: Int, top: Int, linked: [Link]) {
+  decreases max(reply, 0)
+  claim if is_under(reply, middle, linked) and top < middle {
+    is_under(reply, top, linked) == is_under(middle, top, linked)
+  }
+
+  if 0 <= reply < linked.size and linked[reply].parent is some(parent) and 0 <= parent < reply {
+    chains_meet(parent, middle, top, linked)
+  }
+}
+
+pub proof fn a_new_link_changes_no_chain(reply: Int, message: Int, linked: [Link], link: Link) {
+  decreases max(reply, 0)
+  claim if is_under(reply, message, linked) { is_under(reply, message, linked + [link]) }
+
+  if 0 <= reply < linked.size and linked[reply].parent is some(parent) and 0 <= parent < reply {
+    a_new_link_changes_no_chain(parent, message, linked, link)
+  }
+}

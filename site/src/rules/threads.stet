@@ -37,6 +37,9 @@ pub type Threads {
   claim every message, link in @links {
     if link.parent is none { @members[@conversation_of[message]][0] == message }
   }
+  claim every message, it in @shortcuts {
+    if @links[message].parent is none { it.to == message } else { is_under(message, it.to, @links) }
+  }
 
 // Takes the evidence about each message of a log.
 pub fn Threads.new(evidence: [Evidence]) -> Threads {
@@ -65,6 +68,14 @@ fn Threads.add(edit self, link: Link) {
   }
 
   @links.push(link)
+  prove every earlier, it in old @shortcuts {
+    @links[earlier].parent is none or is_under(earlier, it.to, @links)
+  } by {
+    links.a_new_link_changes_no_chain(earlier, it.to, old @links, link)
+  }
+
+  spec above = link.parent else message
+  proof links.chains_meet(above, @shortcuts[above].to, @shortcuts[message].to, @links)
 }
 
 // Two shortcuts of one length join up, so a few dozen steps climb any chain. Every thanks needs a
@@ -92,6 +103,7 @@ pub fn Threads.is_under(self, reply: Int, message: Int) -> Bool {
 
     parent = @links[reached].parent else return false
     further = @shortcuts[reached].to
+    proof links.chains_meet(reached, further, message, @links)
     reached = if further >= message { further } else { parent }
     if reached == message { return true }
   }

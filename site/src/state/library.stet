@@ -22,7 +22,10 @@ pub live corrections = @notebook.corrections(@fingerprints)
 pub live marks = @notebook.marks(@fingerprints)
 pub live archive = Frozen.of(Archive(@chat, @corrections, marked: @marks))
 pub live chosen_answers = Set.of(@marks.answers.keys().filter_map(it => @archive.chosen_answer(it)))
-pub live thanked_answers = Set.of(questions.all(@archive).filter_map(it => @archive.thanked_answer(it)))
+
+pub live thanked_answers =
+  Set.of(questions.all(@archive).filter_map(it => @archive.thanked_answer(it)))
+
 pub live index = Frozen.of(Index(@chat.messages))
 
 pub fn show(take chat: Chat, name: Text?) {
