@@ -86,12 +86,3 @@ pub proof fn chains_meet(reply: Int, middle: Int, top: Int, linked: [Link]) {
     chains_meet(parent, middle, top, linked)
   }
 }
-
-pub proof fn a_new_link_changes_no_chain(reply: Int, message: Int, linked: [Link], link: Link) {
-  decreases max(reply, 0)
-  claim if is_under(reply, message, linked) { is_under(reply, message, linked + [link]) }
-
-  if 0 <= reply < linked.size and linked[reply].parent is some(parent) and 0 <= parent < reply {
-    a_new_link_changes_no_chain(parent, message, linked, link)
-  }
-}

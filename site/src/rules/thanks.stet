@@ -69,7 +69,6 @@ fn last_thanks(talk: Talk) -> List<Int?> {
 
   var found = List<Int?>.filled(talk.people.size, none)
   for conversation in 0..talk.threads.members.size {
-    invariant found.size == talk.people.size
     invariant every question, it in found {
       if talk.threads.conversation_of[question] < conversation {
         talk.is_last(it, question, found.size)

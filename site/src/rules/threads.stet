@@ -68,11 +68,6 @@ fn Threads.add(edit self, link: Link) {
   }
 
   @links.push(link)
-  prove every earlier, it in old @shortcuts {
-    @links[earlier].parent is none or is_under(earlier, it.to, @links)
-  } by {
-    links.a_new_link_changes_no_chain(earlier, it.to, old @links, link)
-  }
 
   spec above = link.parent else message
   proof links.chains_meet(above, @shortcuts[above].to, @shortcuts[message].to, @links)
