@@ -47,11 +47,13 @@ panics or runs out of memory. The files are in site/src.
 | A member's correction outranks quotations and guesses. Each one reaches the message with its fingerprint and no other, with the parent that was chosen if that's above it. | rules/notebook, links | Keeping corrections in the browser, and Undo. |
 | No two messages of a log share a fingerprint. A message keeps its own in a longer copy that gives it the same time and text, unless the added start has a message with that time. | rules/fingerprints | Matching them between copies that read a date differently, or that are merged. |
 | The file of corrections reads back with every correction and mark that's about this log, and no others. Writing one changes no other, and adding a file never overwrites your own. | rules/notebook, notes | Knowing your own when the file's copy put its message on another day, and the counts that are shown when a file is added. The browser's JSON parser is trusted. |
-| Every answer, chosen or not, is a later message under its question, and nobody answers themselves under any spelling that counts as their name. | rules/archive | Which spellings those are. |
-| Unless a member's choice holds, a message's answer is the first reply from someone else, to it or to what its author added under it. None is missed. | rules/waits, archive | |
+| Every answer, whether chosen, thanked or neither, is a later message under its question, and nobody answers themselves under any spelling that counts as their name. | rules/archive | Which spellings those are. |
+| Unless a member's choice holds or a thanks counts, a message's answer is the first reply from someone else, to it or to what its author added under it. None is missed. | rules/waits, archive | |
 | A mark reaches the message with its fingerprint and no other, and outranks the page's reading. A question's chosen answer is its answer if it's a later message by somebody else under it, and is otherwise set aside. One that's marked as answered by nobody has no answer. | rules/notebook, marks, archive | Matching marks between copies that read a date differently, or that are merged. Keeping them in the browser, and Undo. |
-| No mark changes a link. Choosing an answer also writes a correction, from that answer to the question, just when it isn't under the question. | rules/archive, notes | Saying so beforehand, and offering every later message by somebody else. |
-| The advice has just the questions whose chosen answers hold, the latest first. A saved entry is a heading and then the log's own text for the chain of replies from the question to its answer, in the log's order, and nothing else. | rules/advice, transcript | Its search, wording the date, and putting the entries in order in the file. |
+| A question's thanked answer is what the last thanks that counts for it replies to. A thanks counts if it isn't a question itself, that question is its author's latest earlier one in the conversation, and it replies to somebody else's message under it. None is missed. This goes by the links as corrected and the questions as marked. | rules/thanks, archive | Telling which messages have the words of a thanks as their own. |
+| A thanked answer is the question's answer, unless a member's choice holds, or a member says that nobody answered or that it isn't a question. It's never given as a chosen one. | rules/archive | The tags on the lines, and that a thanks adds nothing to Corrections or its file. |
+| No mark or thanks changes a link. Choosing an answer also writes a correction, from that answer to the question, just when it isn't under the question. | rules/archive, notes | Saying so beforehand, and offering every later message by somebody else. The guesses read a thanks as they do any message. |
+| The advice has just the questions whose chosen answers hold and those with a thanked answer, once each, the latest first, and it knows which are which. A saved entry is a heading and then the log's own text for the chain of replies from the question to its answer, in the log's order, and nothing else. | rules/advice, transcript | Its search, wording the date, and putting the entries in order in the file. |
 | Every question, as marked or else as read, is in exactly one group of waits, which is the one that its label describes. The unanswered list has just those with no answer, and the median is that of the measured waits. | rules/questions, waits | Telling a question from a remark when it isn't marked. |
 | A conversation's figures list each reply from one person to another once, with the wait between their stamps unless a clock was wrong. Its median and its longest wait are of just those. No wait is over a day longer than the whole strip. | rules/measures, waits, archive | Deciding which dates are strays. |
 
@@ -65,10 +67,10 @@ These are only tested too:
 Generated logs in twelve forms are written out and read back, with each kind of line end, mixed with
 each other, and dealt out into files. Generated copies, with gaps, repeats and disagreements, are
 opened together. The quotations that are found in generated chats are compared with those of a slow
-finder. Generated marks, corrections and other members' files are compared with a plain model.
+finder. Generated thanks, marks, corrections and other members' files are compared with a plain model.
 test/years_of_chat.py opens the packed page from disk with 150,000 messages, in one file and then in
 two that overlap. Each takes a few seconds. It then adds 3,000 choices, makes one, and saves the
-advice.
+advice, most of which is thanked. Last, it opens a chain of 150,000 replies, half of them thanks.
 
 **Guesses can be wrong.** At least 98% of the sample's links stay within the right conversation, but
 the sample and the guesser have one author. It hasn't been tried on a real club's log.
@@ -106,12 +108,14 @@ the sample and the guesser have one author. It hasn't been tried on a real club'
 - **A thanks** has "gracias", "thanks" or "thank you" among its own words, outside quotations and web
   addresses. They count as whole words, whatever their capitals, their accents or the punctuation
   between them. No other wording counts, and the sense isn't read, so "no gracias" is a thanks. A
-  question, as marked or else as read, never is.
+  question, as marked or else as read, never is. As for questions, a web address has "://", or
+  begins with "www.", or has both "/" and "=". So "club.cu/gracias" is taken for words.
 - **A thanked answer** is the message that a thanks replies to. It answers the latest earlier question
   that the thanks' author asked in that conversation, and of several thanks the last decides. A
   member's choice that holds outranks it, and so does saying that nobody answered. It counts in the
   figures and the advice as a chosen answer does, but the list and its line say that it was thanked.
-  It changes no link, and isn't among the corrections or in their file.
+  It changes no link, and isn't among the corrections or in their file. It's only as good as the
+  thanks' own link, which is often a guess, so correct that link if the wrong reply is thanked.
 - **A thanks changes nothing** if it replies to nothing, or if its author asked nothing earlier in
   that conversation. Nor does it if what it replies to can't be an answer, being the asker's own
   message or not under the question. An earlier thanks for that question then stands, and this one
