@@ -31,38 +31,72 @@ To run it, and to make one file that opens straight from a memory stick:
 
 ## The rules that it keeps
 
-These are proved, for any log, guesses, corrections and marks. A proof says nothing of a call that
-panics or runs out of memory. The files are in site/src.
+The rules in these tables are proved, for any log, guesses, corrections and marks. A proof says
+nothing of a call that panics or runs out of memory. The files are in site/src, and "Rules and
+limits", below, explains the terms.
 
-| Proved | In | Where the proof stops, and tests take over |
+The proofs start from what the page makes of the text, and that's **only tested**:
+
+- decoding a file, telling what kind of line each is, and reading its date, time and name;
+- splitting text into words, and telling quoted words from the author's own;
+- telling which messages read as questions or say thanks, and which spellings are one person's name.
+
+So a misread date or a missed question gives a wrong figure with every proof still true. REVIEWS.md
+has examples. These are only tested too:
+
+- the guesses from names, rare words and timing;
+- that the page passes the open log to these rules, and draws, words and downloads what they return,
+  which page tests compare with answers worked out by hand;
+- keeping corrections and marks in the browser, Undo, and matching them between copies that are
+  merged or that read a date differently;
+- the searches, the controls and the strip, including the band's counts and medians.
+
+### Reading and saving
+
+| Proved | In | Only tested |
+|-|-|-|
+| In a file, a message starts only at a line with a stamp and a speaker, and no such line is left out. It starts a new message unless its stamp could have been typed or pasted into the one above. | log/reader, rules/archive | Telling a paste from a change in the log's style, and keeping notices out of messages. |
+| A message ends only at a line with a stamp, a session, a date or a byte order mark. Its text is the log's own lines, in order, unchanged apart from line ends and byte order marks. Any other line that isn't blank is counted as left out. | log/reader | Taking the words that are shown from that text. |
+| Merging dated files loses no message and rewords none. Each is there as often as in the file that has it most. | log/merging | Handing each file to the merge, the order of the result, telling which messages are the same, placing files with no dates, and the count of repeats. |
+| A saved conversation is the text of each of its messages, in the log's order, and nothing else. | rules/transcript | |
+
+### Links
+
+| Proved | In | Only tested |
 |-|-|-|
 | Every message belongs to exactly one conversation, which is the one that it replies into. A message that replies to nothing starts one. | rules/threads | |
 | A message can reply only to an earlier one. | rules/links, threads | |
-| A message starts only at a line with a stamp and a speaker, and no such line is left out. It starts a message unless it's inside one, with a stamp that's plainer than that one's and isn't in the log's usual style, or was copied out of WhatsApp into a log that doesn't start so. Only a line with a stamp, a session, a date or a byte order mark can end a message. Its text is those lines of the log, in order, and unchanged apart from line ends and byte order marks. Any other line that isn't blank is counted as left out. | log/reader, rules/archive | Decoding files, recognizing those kinds of line, keeping notices out of messages, telling a paste from a change of style, and taking the time, the name and the words from a message's text. |
-| A saved conversation is that text for each of its messages, in the log's order, and nothing else. | rules/transcript | Handing it to the browser. |
-| Merging dated files loses no message and rewords none. Each is there as often as in the file that has it most. | log/merging | The order, telling which messages are the same, dating each file's messages, placing files with no dates, and the count of repeats. |
-| A quotation outranks any guess. If an earlier message in reach has the words of a quoted line, or six or more in quotation marks, no guess is used. | rules/links, archive | Telling which parts of a message are quotations, splitting text into words, and reaching the words with which a reply runs on. |
-| A quotation links to a message that has the quoted words, or the first three or more if the reply runs on. It's the latest such message in reach, except that one with a quotation in it gives way to the words' author. | clues/searches, quotations, memory | Which of a message's words are its own, and the order in which a name, a time and a run-on are tried. |
-| Unless it names its speaker, a quotation of under three words reaches back only a day. So does a longer one, to a message that has the words only inside quotations and quotes no earlier message itself. | clues/searches, quotations | Telling which lines name a speaker, and which words are inside a quotation. The same limit for a message that does quote one, since its reply may run on. |
-| A member's correction outranks quotations and guesses. Each one reaches the message with its fingerprint and no other, with the parent that was chosen if that's above it. | rules/notebook, links | Keeping corrections in the browser, and Undo. |
-| No two messages of a log share a fingerprint. A message keeps its own in a longer copy that gives it the same time and text, unless the added start has a message with that time. | rules/fingerprints | Matching them between copies that read a date differently, or that are merged. |
-| The file of corrections reads back with every correction and mark that's about this log, and no others. Writing one changes no other, and adding a file never overwrites your own. | rules/notebook, notes | Knowing your own when the file's copy put its message on another day, and the counts that are shown when a file is added. The browser's JSON parser is trusted. |
-| Every answer, whether chosen, thanked or neither, is a later message under its question, and nobody answers themselves under any spelling that counts as their name. | rules/archive | Which spellings those are. |
-| Unless a member's choice holds or a thanks counts, a message's answer is the first reply from someone else, to it or to what its author added under it. None is missed. | rules/waits, archive | |
-| A mark reaches the message with its fingerprint and no other, and outranks the page's reading. A question's chosen answer is its answer if it's a later message by somebody else under it, and is otherwise set aside. One that's marked as answered by nobody has no answer. | rules/notebook, marks, archive | Matching marks between copies that read a date differently, or that are merged. Keeping them in the browser, and Undo. |
-| A question's thanked answer is what the last thanks that counts for it replies to. A thanks counts if it isn't a question itself, that question is its author's latest earlier one in the conversation, and it replies to somebody else's message under it. None is missed. This goes by the links as corrected and the questions as marked. | rules/thanks, archive | Telling which messages have the words of a thanks as their own. |
-| A thanked answer is the question's answer, unless a member's choice holds, or a member says that nobody answered or that it isn't a question. It's never given as a chosen one. | rules/archive | The tags on the lines, and that a thanks adds nothing to Corrections or its file. |
-| No mark or thanks changes a link. Choosing an answer also writes a correction, from that answer to the question, just when it isn't under the question. | rules/archive, notes | Saying so beforehand, and offering every later message by somebody else. The guesses read a thanks as they do any message. |
-| The advice has just the questions whose chosen answers hold and those with a thanked answer, once each, the latest first, and it knows which are which. A saved entry is a heading and then the log's own text for the chain of replies from the question to its answer, in the log's order, and nothing else. | rules/advice, transcript | Its search, wording the date, and putting the entries in order in the file. |
-| Every question, as marked or else as read, is in exactly one group of waits, which is the one that its label describes. The unanswered list has just those with no answer, and the median is that of the measured waits. | rules/questions, waits | Telling a question from a remark when it isn't marked. |
-| A conversation's figures list each reply from one person to another once, with the wait between their stamps unless a clock was wrong. Its median and its longest wait are of just those. No wait is over a day longer than the whole strip. | rules/measures, waits, archive | Deciding which dates are strays. |
+| A quotation outranks any guess. No guess is used if an earlier message in reach has all the words of a quoted line, or of six or more in quotation marks. | rules/links, archive | Finding the source when the reply runs straight on in the quoted line. |
+| A quotation links only to a message that has the quoted words, or the first three or more if the reply runs on. It's the latest such message in reach, except that one with a quotation of its own can give way to an earlier one, and so can one that doesn't fit a quoted name or time. | clues/searches, quotations, memory | That the earlier one is the words' real author, and that a quoted name leads to the right person. The order in which a name, a time and a run-on are tried. |
+| Unless it names its speaker, a quotation of under three words reaches back only a day. So does a longer one, to a message that has the words only inside quotations. | clues/searches, quotations | The second limit, when that message itself quotes an earlier one. |
+| A member's correction outranks quotations and guesses. The message replies to the one that was chosen, if that's above it. | rules/notebook, links | |
 
-These are only tested too:
+### Corrections and marks
 
-- the guesses from names, rare words and timing;
-- that the page passes the open log to these rules, and draws and words what they return, which page
-  tests compare with answers worked out by hand;
-- the search, the strip and the controls.
+They're filed under a message's *fingerprint*, which is made from its time and its text.
+
+| Proved | In | Only tested |
+|-|-|-|
+| No two messages of a log share a fingerprint. Each correction or mark reaches the message with its fingerprint, and no other. | rules/fingerprints, notebook | |
+| A message keeps its fingerprint in a longer copy that gives it the same time and text, unless the added start has a message with that time. | rules/fingerprints | |
+| The file of corrections reads back with every correction and mark that's about this log, and no others. Making one changes no other, and adding a file never overwrites your own. | rules/notebook, notes | Knowing your own when the file's copy put its message on another day, and the counts that are shown when a file is added. The browser's JSON parser is trusted. |
+| A mark outranks the page's reading of what's a question. A question that's marked as answered by nobody has no answer. | rules/marks, archive | |
+| No mark or thanks changes a link, except that choosing an answer that isn't under its question also corrects it to reply to that question. The guesses read a thanks as they do any message. | rules/archive, notes | Saying so beforehand, and offering every later message by somebody else. |
+
+### Answers and waits
+
+| Proved | In | Only tested |
+|-|-|-|
+| Every answer is a later message under its question, and nobody answers themselves. | rules/archive | |
+| A member's chosen answer is the answer if it fits that rule, and is otherwise set aside. | rules/notebook, marks, archive | |
+| Failing that, the thanked answer is, unless a member says that nobody answered or that it isn't a question. It's never given as a chosen one. | rules/archive | That a thanks adds nothing to Corrections or its file. |
+| Where no mark or thanks decides, the answer is the first reply from someone else, to the question or to what its author added under it. None is missed. | rules/waits, archive | |
+| A thanks counts for its author's latest earlier question in the conversation, if it replies to somebody else's message under that question and isn't a question itself. The last that counts points to the thanked answer, and none is missed. This follows corrections and marks. | rules/thanks, archive | |
+| The advice has just the questions with a chosen or a thanked answer, once each, the latest first, and knows which are which. A saved entry is a heading and then the log's own text for the chain of replies from the question to its answer, in order, and nothing else. | rules/advice, transcript | That the saved file has every listed entry, in the log's order. |
+| Every question is in exactly one group of waits, which is the one that its label describes. The unanswered list has just those with no answer, and the log's median is that of the measured waits. | rules/questions, waits | |
+| A conversation's figures list each reply from one person to another once, with the wait between their stamps unless a clock was wrong. Its median and its longest wait are of just those. No wait is over a day longer than the whole strip. | rules/measures, waits, archive | Deciding which dates are wrong. |
+
+### How it's tested
 
 Generated logs in twelve forms are written out and read back, with each kind of line end, mixed with
 each other, and dealt out into files. Generated copies, with gaps, repeats and disagreements, are
