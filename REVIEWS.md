@@ -96,3 +96,125 @@ I saw each of these. They follow README.md's rules or fall in a gap that it name
 - **A version number can change the date.** In a log with no dates, a message's second line "2.6.18"
   is left out, and what follows is dated 2 June 2018.
 - **Two copies in one paste count twice,** in the questions and in Advice.
+
+## 9 January 2027, a second review, at 822e3e6
+
+The code is as it was above, so those bugs stand, and I looked elsewhere. In the packed page, in
+Chromium, I tried pasting and dropping in parts, a file alone and then with others, encodings, files
+cut short, a whole stick's files at once, and names and words that look like a log's own marks.
+
+These went well: corrections and Undo in two tabs, Copy, UTF-8 merged with Windows-1252, 1,710 daily
+files, and single messages of up to 16,000 lines. So did 1,750 random clicks, keys, zooms and resizes
+on five logs, with no panic. No proved claim failed. 150,000 messages of varied words took 18 s to
+open, and 13 s on a reload, which is more than README.md's "few seconds" for its own test. In one of 16
+layouts, a message with several long web addresses overlapped the next by a line. I had no real log.
+
+### Bugs, worst first
+
+**7. A correction vanishes from the file that it was made in, after an unrelated one is made.**
+
+    a.log:  20:00 <Pepe> la pc da 3 pitidos, que puede ser?
+            20:01 <Yas> Pepe: ño
+            --- Day changed Tue Mar 05 2019
+            09:00 <Ana> hola
+
+    b.log:  --- Log opened Mon Mar 04 10:00:00 2019
+            10:00 <Lisa> quien tiene el driver?
+            10:01 <Roly> Lisa: yo no
+
+Open a.log, and correct Yas's line to start a conversation. Open both files, and correct Roly's line
+in the same way. Then open a.log alone again.
+
+- Right: Yas's correction holds, and Pepe is unanswered, as happens if Roly's line is left alone.
+  README.md says that corrections stay in the browser, and that making one changes no other.
+- Seen: Corrections is empty, with no warning. Yas replies to Pepe again, and "0 of 1" are
+  unanswered. The correction shows only while both files are open.
+- It's the same with Pepe's and Yas's lines under "--- 4/3/19 ---", and the others under
+  "--- 3/25/19 ---".
+
+**8. An archive that's pasted in parts loses all but one of them.** Click "Open a log". Paste March
+(7 lines), then April (1,200 lines, 62 KB), then May (1,500 lines), and click Untangle.
+
+- Right: all three are opened, as short pastes are, or the page says that it dropped or refused one.
+- Seen: only April's 1,200 messages are opened. April silently took March's place. Pasting May did
+  nothing at all, and nor did a short paste after it. Only the count and the dates give it away.
+
+**9. Words that begin with a key or a tag in angle brackets are taken for a quotation.**
+
+    [2017-01-09 20:01] <Chino> <Supr> al arrancar
+    [2019-03-04 20:00] <Pepe> como entro al bios?
+    [2019-03-04 20:01] <Yas> <Supr> al arrancar
+    [2019-03-04 20:02] <Pepe> Yas: gracias
+
+- Right: Yas's line is Pepe's thanked answer, in 1 min, as it is without the brackets. Nobody is
+  called Supr, so it's no line pasted from the log.
+- Seen: Yas "quotes" Chino, after 784 days. Pepe is unanswered, and there's no thanked answer.
+- Such a message isn't read as a question either. A log of `<Ctrl>+<Alt>+<Supr> no responde, que
+  hago?` and `<img src="foto.jpg"> no me sale, alguien sabe por que?` has "0 of 0" questions.
+
+**10. A log that starts partway through a day has that day put 49 years before the next.** This is
+any stretch that's copied out of the middle of an irssi log.
+
+    23:58 <Pepe> la pc da 3 pitidos, que puede ser?
+    --- Day changed Tue Mar 05 2019
+    00:01 <Chino> > la pc da 3 pitidos <- limpia la ram
+
+- Right: the wait is 3 min, or at worst isn't measured. No date in the log is wrong.
+- Seen: the median time to an answer is "17,959 days". If Chino says "Pepe: limpia la ram con una
+  goma", the two lines aren't linked, and Pepe is unanswered.
+
+**11. A phone number on its own line is cut from a message, along with all that follows it.**
+
+    [20:00] Pepe: quien tiene el telefono del taller?
+    [20:03] Chino: Pepe: llama al
+    7-832-1234
+    y pregunta por Mayito
+    [20:05] Pepe: Chino: gracias
+
+- Right: Chino's message has all three lines. SPEC.md says that saved conversations keep the original
+  wording. README.md lets a date end a message in such a log, but this is no date in any order.
+- Seen: the thanked answer, and the saved conversation, have just "Pepe: llama al". The other two
+  lines are counted as "lines that nobody said".
+
+**12. Everything that some WhatsApp members say is left out, because of their names.**
+
+    4/3/19, 20:00 - Pepe: la pc da 3 pitidos, que puede ser?
+    4/3/19, 20:03 - 𝓨𝓸𝓪𝓷𝓭𝓻𝓲 𝓡𝓸𝓭𝓻𝓲𝓰𝓾𝓮𝔃: Pepe: limpia la ram
+
+- Right: there are two messages, and Pepe waited 3 min. The name has 16 letters, and README.md says
+  that no line with a stamp and a speaker is left out.
+- Seen: there's one message, Pepe is unanswered, and one line is one "that nobody said". The names
+  "Yas :D", "- Leo -" and ":)" lose their messages too.
+
+**13. An IRC line that begins with a color code becomes part of somebody else's message.** Here ^C is
+the byte 3, which mIRC writes unless it's told to strip codes.
+
+    [20:00] <Pepe> la pc da 3 pitidos, que puede ser?
+    ^C01[20:03] <Chino> Pepe: limpia la ram
+
+- Right: Chino answers in 3 min, or the page says that it couldn't read a line. README.md says that
+  most IRC logs will do.
+- Seen: "1 message from 1 person", with nothing left out. Chino's line is shown as Pepe's words, and
+  Pepe is unanswered. Colored notices join messages too, and "Chino: ^C04gracias" is no thanks.
+
+### For the owner to decide
+
+I saw each of these. They follow README.md's rules or fall in a gap that it names, but could hurt.
+
+- **Two members' own copies don't merge.** If one phone calls Pepe "Jose Club", his question is there
+  twice, and the second "answers" the first in under a minute. IRC copies whose clocks differ by two
+  seconds have every message twice. Neither gets a warning.
+- **A notice can answer a question,** which then leaves the unanswered list. "* Ana ha entrado en
+  #club" does, and so does "Ana: Ana se unió usando el enlace de invitación de este grupo".
+- **Lines that aren't understood join the message above, uncounted.** After one dated line, 500 of
+  XChat's make "1 message from 1 person". So does a file that changes between UTF-8 and UTF-16.
+- **A clock in words becomes part of the name.** "4/3/19 1:02 de la tarde - Pepe: …" is said at 01:02
+  by "de la tarde - Pepe", who isn't the same person as "de la mañana - Pepe".
+- **A short export with the month first is a month out for each day,** and no control says otherwise.
+  A question on 3/4/19 and its answer on 3/5/19 are put on 3 April and 3 May, and aren't linked.
+- **A wrong date at the very start counts as a wait.** After a blackout, a first line that's dated
+  2000-01-01 and quoted in 2019 waited "7,002 days".
+- **One message can't answer two people's separate questions.** Choosing it for the second sets the
+  first choice aside, and that question is unanswered again. The toast doesn't say so.
+- **A copy that was cut short adds a damaged twin** of its last message when it's merged with a whole
+  one. The twin can become the thanked answer, with half a stamp among its words.
