@@ -11,7 +11,8 @@ It's written in Stet, whose pages are experimental. It has only been tried in Ch
 
 - **Open a log** by pasting it or dropping its files. Most IRC logs, WhatsApp exports, messages copied
   out of WhatsApp and other lines that begin with a time and a name will do, in Spanish or English.
-  Copies that overlap are merged. Until then it shows a made-up sample.
+  Files that overlap are merged, and a long log can be pasted in parts. Until then it shows a
+  made-up sample.
 - **Zoom** from a band of activity to braided conversations, and then to lines. Use the buttons, a
   pinch, Ctrl with the wheel, or + and −. Drag, scroll or press the overview to move along.
 - **Click a conversation** to hide the rest, see its waits, and save or copy it as text.
@@ -181,12 +182,16 @@ the sample and the guesser have one author. It hasn't been tried on a real club'
   earlier twin that its own copy lacked, or on one in a file with no dates.
 - **4/3/19** is in March, unless more of the log's own dates need the month first than the day. The
   years 70 to 99 are in the last century.
+- **Pastes add up** to one log while the dialog is open. A short one into the text box goes at the
+  cursor, and any other at the end, on a new line. Remove clears them all, and a paste with the
+  dialog closed starts afresh. Pastes and files aren't opened together: a paste is refused while
+  files are chosen, and files set aside what was pasted until they're removed. The page says so.
 - **Several files** are merged. A message with the same date, time and text in several is kept once,
   or as often as any one file has it, and the page says how many repeats it left out. The text
   includes the stamp and the name, but not spaces at its very end. Each file keeps its order, and
   where two disagree, the one that starts sooner wins, or else the first by name. Otherwise messages
   go by time, so one copy fills another's gaps.
-- **Files with no dates aren't merged, nor are two copies in a single paste.** Such a file follows
+- **Files with no dates aren't merged, nor are two copies in a pasted log.** Such a file follows
   the one before it by name. Any file takes its days from the one before, until its first date.
 - **A stamp inside a message** is taken as typed or pasted if it lacks the date, the brackets or the
   dash that the message's has, and isn't in the log's usual style. But more than 20 in a row, or

@@ -18,12 +18,7 @@ const config = site.Config { base: "./" }
 view Page() {
   <div
     class="app"
-    on.paste={
-      if not event.in_text_field and not event.text.is_blank() {
-        event.prevent_default()
-        open_dialog.paste(event.text)
-      }
-    }
+    on.paste={open_dialog.hear(event)}
     on.keydown.escape={viewport.show_all()}
     on.drop={open_dialog.attach(event.files)}
   >

@@ -4,6 +4,7 @@ import ../rules/grounds
 import ../rules/links { Correction }
 import ../state/correcting
 import ../state/library
+import ./open_dialog
 import ./picker { Picker, Subject }
 
 var correcting_message: Int? = none
@@ -29,7 +30,7 @@ view Chooser(message: Int, on.close) {
     on.close()
   }
 
-  <dialog.Dialog aria-label="Correct a link" class="message-dialog" on.close={on.close()}>
+  <dialog.Dialog aria-label="Correct a link" class="message-dialog" on.close={on.close()} on.paste={open_dialog.hear(event)}>
     <h2>"What does this reply to?"</h2>
     <Subject message={message}>
       if library.archive.parent(message) is some(parent) {

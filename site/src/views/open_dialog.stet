@@ -10,10 +10,10 @@ import ../state/opening
 import ../wording
 import ./corrections_dialog
 
-// A text field crawls with years of chat in it, so a file or a long paste is held apart.
-// `set_apart` has the names of any files of corrections that came with it.
+// The files that were chosen. `set_apart` has the names of any that are corrections.
 data Attachment { name: Text, log: List<Text>, set_apart: List<Text> = [] }
 
+// A text field crawls with years of chat in it, so a longer paste is held apart.
 const longest_typed = 50_000
 const pasted_name = "Pasted log"
 
@@ -23,34 +23,57 @@ const example = """
   """
 
 var is_open = false
-var typed = ""
+var pasted = ""  // All that's been pasted or typed.
+var is_held_apart = false
 var attached: Attachment? = none
 var problem = ""
+var warning = ""  // What became of the last paste, unless it was simply added.
 
-live log: List<Text> = @attached?.log else [@typed]
+live log: List<Text> = @attached?.log else [@pasted]
 live reading = files.read(@log)
 
 pub fn begin() { @is_open = true }
 
-pub fn paste(pasted: Str) {
-  text = decoding.with_line_feeds(pasted)
-  @is_open = true
-  @problem = ""
-  @attached = if text.size > longest_typed {
-    Attachment { name: pasted_name, log: [text] }
-  } else {
-    none
+// Takes a paste that isn't into a field. The page hears none from a dialog, so each calls this too.
+pub fn hear(event: TextEvent) {
+  if event.in_text_field or event.text.is_blank() { return }
+  event.prevent_default()
+  paste(event.text)
+}
+
+fn paste(part: Str) {
+  @warning = ""
+  if not @is_open {
+    if @attached is not none or not @pasted.is_blank() {
+      @warning = "This paste replaces what was here before."
+    }
+
+    (@attached, @is_open) = (none, true)
+    clear_pasted()
   }
 
-  if @attached is none { @typed = text }
+  if @attached is not none {
+    @warning = "That paste wasn't added to the files. Remove them first, and paste it again."
+    return
+  }
+
+  if not (@pasted.is_empty() or @pasted.ends_with("\n")) { @pasted.add("\n") }
+  @pasted.add(decoding.with_line_feeds(part))
+  (@is_held_apart, @problem) = (@pasted.size > longest_typed, "")
+}
+
+fn clear_pasted() { (@pasted, @is_held_apart) = ("", false) }
+
+fn remove() {
+  if @attached is none { clear_pasted() }
+  (@attached, @problem, @warning) = (none, "", "")
 }
 
 pub action attach(chosen: List<File>) {
   restart if running
 
   if chosen.is_empty() { return }
-  @is_open = true
-  @problem = ""
+  (@is_open, @problem, @warning) = (true, "", "")
   var parts = List<LogFile>()
   for file in chosen {
     bytes = await Files.read_bytes(file) else {
@@ -74,18 +97,24 @@ fn is_corrections(file: LogFile) -> Bool { notebook.from_file(file.text) is not 
 
 fn close() {
   attach.stop()
-  @is_open = false
+  (@is_open, @warning) = (false, "")
 }
 
 fn finish() {
   opening.open(@log, @attached?.name else pasted_name)
-  (@typed, @attached, @problem) = ("", none, "")
+  (@attached, @problem) = (none, "")
+  clear_pasted()
   close()
 }
 
 pub view OpenDialog() {
   if @is_open {
-    <dialog.Dialog aria-label="Open a log" class="open-dialog" on.close={close()}>
+    <dialog.Dialog
+      aria-label="Open a log"
+      class="open-dialog"
+      on.close={close()}
+      on.paste={hear(event)}
+    >
       <form on.submit={finish()}>
         <h2>"Open a log"</h2>
         <p class="muted">
@@ -93,6 +122,13 @@ pub view OpenDialog() {
           "The log never leaves this computer."
         </p>
         <uploads.DropZone on.files={attach(value)}><Source/></uploads.DropZone>
+        if not @warning.is_empty() {
+          <p role="alert" class="alert warning">{@warning}</p>
+        } else if @attached is not none and not @pasted.is_blank() {
+          <p role="alert" class="alert warning">
+            "What you pasted won't be opened with the files. Remove them to get it back."
+          </p>
+        }
         <p role="status" class="verdict">
           if not @problem.is_empty() {
             <span class="danger">{@problem}</span>
@@ -116,11 +152,12 @@ pub view OpenDialog() {
 }
 
 view Source() {
-  if @attached is some(attachment) {
-    <div class="attachment">
+  if @attached is not none or @is_held_apart {
+    // It takes the focus from the text box, since the next paste goes wherever that is.
+    <div class="attachment" tabindex="-1" autofocus>
       <Icon name={icons.file_text}/>
-      <b>{attachment.name}</b>
-      <button type="button" class="ghost small end" on.click={@attached = none}>"Remove"</button>
+      <b>{@attached?.name else pasted_name}</b>
+      <button type="button" class="ghost small end" on.click={remove()}>"Remove"</button>
     </div>
   } else {
     <textarea
@@ -129,8 +166,8 @@ view Source() {
       wrap="off"
       spellcheck="false"
       placeholder={example}
-      value={edit @typed}
-      on.input={@problem = ""}
+      value={edit @pasted}
+      on.input={(@problem, @warning) = ("", "")}
       on.paste={
         if event.text.size > longest_typed {
           event.prevent_default()

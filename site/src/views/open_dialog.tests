@@ -40,9 +40,14 @@ test "pasting on the page offers to open it, and a long paste stays out of the f
   tab.paste(css("#strip"), other_log)
   expect tab.value("The log") == other_log
   tab.paste("The log", "[21:00] <Fe> hola\n".repeat(4000))
-  expect tab.texts(css(".verdict")) == ["4,000 messages from 1 person, Day 1."]
+  expect tab.texts(css(".verdict")) == [
+    "4,003 messages from 2 people, Day 1 to Day 2. "
+      + "Left out: 1 line that nobody said, such as notices. "
+      + "Dated out of order, but kept in place: 1 message.",
+  ]
+
   tab.click("Remove")
-  expect tab.value("The log") == other_log
+  expect tab.value("The log") == ""
 }
 
 test "dropped files are joined by name, whatever their encoding" {

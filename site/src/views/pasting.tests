@@ -1,3 +1,4 @@
+import random
 import test_tabs { BrowserTab, css }
 import ../helpers { club, open_with, settle }
 
@@ -13,9 +14,7 @@ fn month(number: Int, count: Int) -> Text {
 }
 
 // As Ctrl+V does, wherever the focus is.
-fn paste(tab: BrowserTab, text: Str) {
-  tab.paste(if tab.count(css(":focus")) == 1 { css(":focus") } else { css("dialog h2") }, text)
-}
+fn paste(tab: BrowserTab, text: Str) { tab.paste(css(":focus"), text) }
 
 fn counted(tab: BrowserTab) -> Text { tab.texts(css(".verdict"))[0].cut(' ').0 }
 
@@ -55,7 +54,6 @@ test "Remove clears the parts, and a paste with the dialog closed starts afresh"
 }
 
 type Step = paste(is_long: Bool, is_on_button: Bool) | choose_file | remove | cancel | reopen
-type Steps = List<Step> where it.size <= 10
 
 // What the dialog should hold, worked out from the rules alone.
 type Held { is_open: Bool = true, parts: List<Text> = [], has_file: Bool = false }
@@ -115,11 +113,14 @@ fn expect_nothing_dropped(steps: [Step]) {
     == held.parts.map(part => Text(part.trim_end()))
 }
 
-test "whatever is done in the dialog, each paste is kept in order, or the page says that it isn't" (
-  steps: Steps,
-) {
+// Opening a tab is slow, so these are a few long runs and not many short ones.
+test "whatever is done in the dialog, each paste is kept in order, or the page says that it isn't" {
   set_time_limit(180s)
-  expect_nothing_dropped(steps)
+  var dice = random.new(each(1, 2, 3))
+  expect_nothing_dropped(List.filled_by(40, _ => {
+    others: [Step; 5] = [:choose_file, :remove, :remove, :cancel, :reopen]
+    others.get(dice.below(12)) else :paste(dice.below(3) == 0, dice.below(2) == 0)
+  }))
 }
 
 // Drawn steps seldom put each kind of paste after each thing that the dialog can hold.
