@@ -86,8 +86,9 @@ pub fn Note.write_in(self, edit book: Notebook) {
 }
 
 spec fn Note.is_about_same(self, other: Note) -> Bool {
-  @fingerprint == other.fingerprint
-    and (@said, other.said) is (:link(_), :link(_))
-      | (:question(_), :question(_))
-      | (:answer(_), :answer(_))
+  @fingerprint == other.fingerprint and @said.is_like(other.said)
+}
+
+pub fn Said.is_like(self, other: Said) -> Bool {
+  (self, other) is (:link(_), :link(_)) | (:question(_), :question(_)) | (:answer(_), :answer(_))
 }

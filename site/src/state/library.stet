@@ -5,6 +5,7 @@ import ../rules/fingerprints { Fingerprints }
 import ../rules/notebook { Notebook }
 import ../rules/notes { Note }
 import ../rules/questions
+import ../rules/saving
 import ../rules/search { Index }
 
 // It's empty only until the first log has been read.
@@ -35,8 +36,9 @@ pub fn show(take chat: Chat, name: Text?) {
 }
 
 pub fn write(notes: List<Note>) {
-  change(it => {
-    for note in notes { note.write_in(edit it) }
+  (prints, open_chat) = (@fingerprints, @chat)
+  @saved.change(it => {
+    for note in notes { saving.save(note, edit it, prints, open_chat.messages) }
   })
 }
 

@@ -1,0 +1,88 @@
+// A member makes drawn changes, with drawn files open. After each, every copy is opened again.
+import ../log/files
+import ./notes { Said }
+
+const cut = "20:00 <ana> a0\n20:01 <bo> a1\n--- Day changed Tue Mar 05 2019\n09:00 <cy> a2"
+const day_before = "--- Log opened Mon Mar 04 10:00:00 2019\n10:00 <di> b0\n10:01 <ed> b1"
+const week_before = "--- Log opened Tue Feb 26 10:00:00 2019\n10:00 <fe> c0"
+const short = "--- 3/4/19 ---\n21:00 <ana> d0\n21:01 <bo> d1"
+const long = "{short}\n--- 3/25/19 ---\n21:00 <cy> d2"
+
+// The start of `cut` is on three different days in these, and `short` is on two.
+const logs: List<List<Text>> = [
+  [cut],
+  [day_before],
+  [cut, day_before],
+  [cut, week_before],
+  ["{day_before}\n{cut}"],
+  [short],
+  [long],
+  [short, long],
+]
+
+type Few = Int where 0 <= it < 8
+type Subject = link | question | answer
+
+// With no other message, the note is removed.
+data Step { log: Few, message: Few, subject: Subject, other: Few? }
+type Steps = List<Step> where it.size <= 12
+
+data Open { messages: List<Message>, prints: Fingerprints }
+
+fn opened(log: [Text]) -> Open {
+  messages = files.read(log).messages
+  Open { prints: Fingerprints(messages), messages }
+}
+
+fn Open.note_for(self, step: Step) -> Note {
+  count = @messages.size
+  entry: notebook.Entry = match step.other {
+    none => :blank
+    some(other) => :written(@prints.of_message.get(other % (count + 1)))
+  }
+
+  said: Said = match step.subject {
+    :link => :link(entry)
+    :question => :question(step.other.map(it => it % 2 == 0))
+    :answer => :answer(entry)
+  }
+
+  Note { fingerprint: @prints.of_message[step.message % count], said }
+}
+
+fn Open.words_of(self, fingerprint: Str) -> Text {
+  @messages[@prints.message_with.get(fingerprint) else return "missing"].body
+}
+
+// What this copy shows, by the messages' words, which are the same in every copy.
+fn Open.shown(self, saved: Notebook) -> Map<(Text, Subject), Text> {
+  here = saved.respelled(@prints, @messages).about(@prints)
+  var shown = Map<(Text, Subject), Text>()
+  for own, it in here.replies_to { shown[(@words_of(own), :link)] = @named(it) }
+  for own, it in here.is_question { shown[(@words_of(own), :question)] = "{it}" }
+  for own, it in here.answered_by { shown[(@words_of(own), :answer)] = @named(it) }
+  shown
+}
+
+fn Open.named(self, other: Text?) -> Text { @words_of(other else return "nobody") }
+
+test "a change takes nothing else away from any copy" (steps: Steps) {
+  copies = logs.map(log => opened(log))
+  var saved = Notebook { replies_to: Map() }
+  for step in steps {
+    open = copies[step.log]
+    note = open.note_for(step)
+    changed = (open.words_of(note.fingerprint), step.subject)
+    before = copy saved
+    save(note, edit saved, open.prints, open.messages)
+    if not note.is_blank() {
+      expect note.as_in(saved.respelled(open.prints, open.messages)) == note
+    }
+
+    for other in copies {
+      (was, now) = (other.shown(before), other.shown(saved))
+      expect now.filter((key, _) => key != changed) == was.filter((key, _) => key != changed)
+      expect now.has(changed) or note.is_blank() or not was.has(changed)
+    }
+  }
+}
