@@ -168,15 +168,18 @@ the sample and the guesser have one author. It hasn't been tried on a real club'
   mark is also left out if you have a different one on an identical line at that time of day, unless
   the open log has both lines.
 - **An older copy of this page** knows nothing of marks. It skips those in a file, and drops those in
-  the browser when it saves a correction there.
+  the browser when it saves a correction there. Nor does it show one that was made in this browser
+  on a line whose date another open file had changed.
 - **Advice** is listed with the latest question first, and saved in the log's order. A saved entry is
   its question's date, the question, the chain of replies that leads to the answer, and the answer.
   Its search looks at just the question and the answer. Like the page's other searches, it takes
   part of a word, or the author's name.
 - **A correction** moves one link, and the replies under it follow. If its parent isn't earlier in
   this copy of the log, the message starts a conversation.
-- **Corrections and marks carry over** to other copies, and from a dated copy to that copy opened with
-  others. In a log with no dates, they carry over only to a copy that starts on the same day. Between
+- **Corrections and marks carry over** to other copies, and both ways between a dated file alone and
+  that file opened with others, even if they change its dates. Making, removing or undoing one takes
+  no other away from any copy. If two copies have different ones on the same line, the open log shows
+  one, and removing that leaves the other. In a log with no dates, they carry over only to a copy that starts on the same day. Between
   two copies that are opened one at a time, a line such as "--- 3/4/19 ---" has to be read the same
   way. Identical lines in one minute are told apart only by counting, so a correction can land on an
   earlier twin that its own copy lacked, or on one in a file with no dates.

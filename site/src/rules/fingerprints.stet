@@ -60,11 +60,47 @@ pub fn Fingerprints.new(messages: [Message]) -> Fingerprints {
 }
 
 // A copy that stops on 3/12/19 reads 3/4/19 as April, and one that goes on to 3/25/19 reads it as
-// March. This is the fingerprint as this copy spells it, if it's of one of these messages.
+// March. This is the fingerprint as this copy spells it, if it's of one of these messages. It may
+// come with its other spellings, from `in_every_spelling`.
 pub fn Fingerprints.respell(self, fingerprint: Str, messages: [Message]) -> Text {
   claim result == fingerprint or (@message_with.has(result) and not @message_with.has(fingerprint))
 
   if @message_with.has(fingerprint) { return fingerprint }
+  spellings = spellings_in(fingerprint)
+  candidates = spellings + spellings.map(it => @redated(it, messages))
+  candidates.first_where(it => @message_with.has(it)) else Text(fingerprint)
+}
+
+// One of this copy's fingerprints, and then those that its message has in each open file alone, or
+// in any of `known`. A note that's saved under these holds in all of those copies.
+pub fn Fingerprints.in_every_spelling(
+  self,
+  fingerprint: Str,
+  known: [Text],
+  messages: [Message],
+) -> Text {
+  claim not @message_with.has(fingerprint) or @respell(result, messages) == fingerprint
+
+  message = @message_with.get(fingerprint) else return fingerprint
+  alone = messages[message].times_alone.filter_map(at => redate(fingerprint, _ => at))
+  var spellings: List<Text> = [fingerprint]
+  for other in known.flat_map(it => spellings_in(it)) { spellings.push_unique(other) }
+
+  // That spelling can also be an identical line's, on another day.
+  for other in alone {
+    if @respell(other, messages) == fingerprint { spellings.push_unique(other) }
+  }
+
+  joined = spellings.join(" ")
+  if @respell(joined, messages) != fingerprint { panic("the first spelling is this copy's") }
+  joined
+}
+
+fn spellings_in(fingerprint: Str) -> List<Text> {
+  fingerprint.split(' ').list().map(it => Text(it))
+}
+
+fn Fingerprints.redated(self, fingerprint: Str, messages: [Message]) -> Text {
   if redate(fingerprint, key => @moved_to.get(key)) is some(moved) and @message_with.has(moved) {
     return moved
   }
@@ -79,7 +115,7 @@ pub fn Fingerprints.respell(self, fingerprint: Str, messages: [Message]) -> Text
 
 // What all the spellings of a fingerprint have in common.
 pub fn undated(fingerprint: Str) -> Text {
-  redate(fingerprint, ((at, _)) => Seconds.of(at % day)) else fingerprint
+  redate(fingerprint.cut(' ').0, ((at, _)) => Seconds.of(at % day)) else fingerprint
 }
 
 fn redate(fingerprint: Str, time_here: fn((Int, Int)) -> Seconds?) -> Text? {

@@ -176,7 +176,7 @@ fn fill_in<V: Copy + Equal>(edit own: Map<Text, V>, other: Map<Text, V>) {
 }
 
 // The same corrections and marks, in this copy's spelling. If a message has one in each spelling,
-// the one that was made to this copy stands.
+// the one that was made to this copy stands. Which of any others does is the same each time.
 pub fn Notebook.respelled(self, prints: Fingerprints, messages: [Message]) -> Notebook {
   // None is lost, and none is made up.
   claim is_about_same_messages(result.replies_to, @replies_to, prints, messages)
@@ -228,8 +228,9 @@ fn respell_keys<V: Copy + Equal>(
     if prints.message_with.has(fingerprint) { result.get(fingerprint) == some(said) }
   }
 
-  var found = Map<Text, V>()
+  var found = Map<Text, V>(), taken_from = Map<Text, Text>()
   for fingerprint, said in written {
+    invariant every here, _ in taken_from { found.has(here) }
     invariant every here, _ in found {
       any other, _ in written { prints.respell(other, messages) == here }
     }
@@ -237,11 +238,17 @@ fn respell_keys<V: Copy + Equal>(
     invariant every other, _ in written {
       _rest.has(other)
         or found.has(prints.respell(other, messages))
-        or _rest.has(prints.respell(other, messages))
+        or (_rest.has(prints.respell(other, messages))
+          and prints.message_with.has(prints.respell(other, messages)))
     }
 
     here = prints.respell(fingerprint, messages)
-    if here == fingerprint or not written.has(here) { found[here] = said }
+    is_outranked =
+      written.has(here) or (taken_from.get(here) is some(rival) and rival < fingerprint)
+    if here == fingerprint or not is_outranked {
+      found[here] = said
+      taken_from[here] = fingerprint
+    }
   }
 
   found

@@ -57,6 +57,17 @@ pub fn all_in(book: Notebook) -> List<Note> {
 
 pub fn Note.is_blank(self) -> Bool { @said is :link(:blank) | :question(none) | :answer(:blank) }
 
+// The same, but with the parent or the answer that it names spelled another way.
+pub fn Said.respelled(self, spell: fn(Text) -> Text) -> Said {
+  claim result.is_like(self)
+
+  match self {
+    :link(:written(some(parent))) => :link(:written(spell(parent)))
+    :answer(:written(some(answer))) => :answer(:written(spell(answer)))
+    else => self
+  }
+}
+
 // What a notebook says now about the same thing. Writing that later takes this note back.
 pub fn Note.as_in(self, book: Notebook) -> Note {
   said: Said = match @said {
@@ -85,7 +96,7 @@ pub fn Note.write_in(self, edit book: Notebook) {
   }
 }
 
-spec fn Note.is_about_same(self, other: Note) -> Bool {
+pub spec fn Note.is_about_same(self, other: Note) -> Bool {
   @fingerprint == other.fingerprint and @said.is_like(other.said)
 }
 

@@ -84,5 +84,65 @@ test "a change takes nothing else away from any copy" (steps: Steps) {
       expect now.filter((key, _) => key != changed) == was.filter((key, _) => key != changed)
       expect now.has(changed) or note.is_blank() or not was.has(changed)
     }
+
+    var undone = copy saved
+    swap(open.kept_for(note, saved), open.kept_for(note, before), edit undone)
+    for other in copies { expect other.shown(undone) == other.shown(before) }
   }
+}
+
+fn Open.kept_for(self, note: Note, saved: Notebook) -> List<Note> {
+  kept_for([note], saved, @prints, @messages)
+}
+
+fn after_steps(steps: [Step], copies: [Open]) -> Notebook {
+  var saved = Notebook { replies_to: Map() }
+  for step in steps {
+    open = copies[step.log]
+    save(open.note_for(step), edit saved, open.prints, open.messages)
+  }
+
+  saved
+}
+
+test "adding a file takes nothing away from any copy" (own: Steps, theirs: Steps, log: Few) {
+  copies = logs.map(it => opened(it))
+  (open, before) = (copies[log], after_steps(own, copies))
+  file = after_steps(theirs, copies).respelled(open.prints, open.messages).about(open.prints)
+  var saved = copy before
+  take_in(file, edit saved, open.prints, open.messages)
+  expect open.shown(file).all((key, _) => open.shown(saved).has(key))
+  expect open.shown(before).all((key, said) => open.shown(saved).get(key) == said)
+  for other in copies {
+    expect other.shown(before).all((key, _) => other.shown(saved).has(key))
+  }
+}
+
+test "a line has one note, whether its file is open alone or with another" (steps: Steps) {
+  together: List<Text> = each([cut, day_before], [short, "--- 3/25/19 ---\n21:00 <cy> d2"])
+  copies = [opened(together)].list() + together.map(text => opened([text]))
+  saved = after_steps(steps.map(it => Step { ..it, log: it.log % copies.size }), copies)
+  for alone in copies[1..] {
+    words = alone.messages.map(it => it.body) + ["nobody", "true", "false"]
+    expect alone.shown(saved) == Map.of_pairs(copies[0].shown(saved).filter_map((key, said) => {
+      if not words.has(key.0) { return none }
+      (key, if words.has(said) { said } else { Text("missing") })
+    }))
+  }
+}
+
+test "a note that's made with two files open holds in a longer copy with the same dates" {
+  copies = logs.map(log => opened(log))
+  saved = after_steps([Step { log: 2, message: 4, subject: :link, other: 2 }], copies)
+  for log in [0, 3, 4] { expect copies[log].shown(saved).get(("a2", :link)) == "a0" }
+}
+
+test "of two copies' different notes on one line, only the one that's shown is changed" {
+  copies = logs.map(log => opened(log))
+  in_short = Step { log: 5, message: 1, subject: :link, other: 0 }
+  in_long = Step { ..in_short, log: 6, other: 3 }
+  in_both = Step { ..in_short, log: 7, other: each(none, some(1)) }
+  saved = after_steps([in_short, in_long, in_both], copies)
+  expect copies[5].shown(saved).get(("d1", :link)) == "d0"
+  expect copies[6].shown(saved).get(("d1", :link)) == in_both.other.map(_ => Text("d1"))
 }

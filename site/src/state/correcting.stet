@@ -2,7 +2,7 @@
 import widgets/toasts
 import ../rules/links { Correction }
 import ../rules/notes { Note }
-import ./library
+import ./library { Change }
 
 // A correction of none gives the message back to the page's own judgment.
 pub action correct(message: Int, correction: Correction?) {
@@ -25,7 +25,7 @@ pub action choose_answer(question: Int, answer: Int) {
   overlap if running
 
   made = make(notes.of_choice(library.archive, library.fingerprints, question, answer)) else return
-  relinked = if made.after.any(note => note.said is :link(_)) {
+  relinked = if made.notes.any(note => note.said is :link(_)) {
     ", and now replies to it"
   } else {
     ""
@@ -51,24 +51,16 @@ pub action remove_choice(question: Int) {
 
 fn author_of(message: Int) -> Text { library.archive.message(message).author }
 
-data Change { before: List<Note>, after: List<Note> }
-
 // Returns none if the notebook says all of this already.
-fn make(after: List<Note>) -> Change? {
-  before = as_now(after)
-  if after == before { return none }
-  library.write(after)
-  Change { before, after }
+fn make(wanted: List<Note>) -> Change? {
+  if wanted.all(note => note.as_in(library.notebook) == note) { return none }
+  library.write(wanted)
 }
-
-fn as_now(written: [Note]) -> List<Note> { written.map(note => note.as_in(library.notebook)) }
 
 fn offer_undo(change: Change, done: Text, subject: Text) {
   if not await toasts.show_with_button(done, "Undo") { return }
 
-  if as_now(change.after) == change.after {
-    library.write(change.before)
-  } else {
+  if not library.undo(change) {
     toasts.show("That {subject} has been changed again since, so it stays as it is.")
   }
 }

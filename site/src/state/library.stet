@@ -35,21 +35,37 @@ pub fn show(take chat: Chat, name: Text?) {
   @logs_shown += 1
 }
 
-pub fn write(notes: List<Note>) {
+// What was saved about some notes, before and after they were written. The log that they were
+// written in is kept, since another may be open by the time that they're undone.
+pub data Change {
+  notes: List<Note>,
+  prints: Frozen<Fingerprints>,
+  chat: Frozen<Chat>,
+  before: List<Note>,
+  after: List<Note>,
+}
+
+pub fn write(notes: List<Note>) -> Change {
   (prints, open_chat) = (@fingerprints, @chat)
+  before = saving.kept_for(notes, @saved.value, prints, open_chat.messages)
   @saved.change(it => {
     for note in notes { saving.save(note, edit it, prints, open_chat.messages) }
   })
+
+  after = saving.kept_for(notes, @saved.value, prints, open_chat.messages)
+  Change { notes, prints, chat: open_chat, before, after }
+}
+
+// Returns false, and does nothing, if any of it has been changed again since.
+pub fn undo(change: Change) -> Bool {
+  now = saving.kept_for(change.notes, @saved.value, change.prints, change.chat.messages)
+  if now != change.after { return false }
+  @saved.change(it => saving.swap(change.after, change.before, edit it))
+  true
 }
 
 // Takes a notebook that's been respelled for the open log.
-pub fn take_in(other: Notebook) { change(it => it.take_in(other)) }
-
-// What's saved is respelled first, or a removed correction would live on in its other spelling.
-fn change(make_change: pure fn(edit Notebook)) {
+pub fn take_in(other: Notebook) {
   (prints, open_chat) = (@fingerprints, @chat)
-  @saved.change(it => {
-    it = it.respelled(prints, open_chat.messages)
-    make_change(edit it)
-  })
+  @saved.change(it => saving.take_in(other, edit it, prints, open_chat.messages))
 }

@@ -87,7 +87,12 @@ fn show(message: Int) {
 
 pub view CorrectionsDialog() {
   if @is_open {
-    <dialog.Dialog aria-label="Corrections" class="corrections-dialog" on.close={@is_open = false} on.paste={open_dialog.hear(event)}>
+    <dialog.Dialog
+      aria-label="Corrections"
+      class="corrections-dialog"
+      on.close={@is_open = false}
+      on.paste={open_dialog.hear(event)}
+    >
       <h2>"Corrections"</h2>
       <p class="muted">
         "Corrections and marks stay in this browser. Save them to the memory stick beside the log, and "

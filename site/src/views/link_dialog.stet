@@ -30,7 +30,12 @@ view Chooser(message: Int, on.close) {
     on.close()
   }
 
-  <dialog.Dialog aria-label="Correct a link" class="message-dialog" on.close={on.close()} on.paste={open_dialog.hear(event)}>
+  <dialog.Dialog
+    aria-label="Correct a link"
+    class="message-dialog"
+    on.close={on.close()}
+    on.paste={open_dialog.hear(event)}
+  >
     <h2>"What does this reply to?"</h2>
     <Subject message={message}>
       if library.archive.parent(message) is some(parent) {

@@ -33,7 +33,12 @@ view Marker(message: Int, on.close) {
     if not library.archive.is_question[message] { on.close() }
   }
 
-  <dialog.Dialog aria-label="Mark a message" class="message-dialog" on.close={on.close()} on.paste={open_dialog.hear(event)}>
+  <dialog.Dialog
+    aria-label="Mark a message"
+    class="message-dialog"
+    on.close={on.close()}
+    on.paste={open_dialog.hear(event)}
+  >
     <h2>"Is this a question?"</h2>
     <Subject message={message}>{grounds.of_question(archive, message)}</Subject>
     <div class="row">
