@@ -39,3 +39,53 @@ test "an answer to José Luis leaves José Ramón unanswered" {
   expect archive.parent(2) == 0 and archive.time_to_answer(0) == 120 and archive.is_unanswered(1)
   expect after_two_joses("José: yo tengo uno").parent(2) == 1
 }
+
+// Each shares a part of their name with others. The last three are only ever bystanders.
+table Member | called: Str      | in_a_hurry: Str {
+  yoan_88    | "Yoan_88"        | "yoan_88_"
+  yoan_95    | "Yoan_95"        | "YOAN_95"
+  yoan_885   | "Yoan_885"       | "yoan_885"
+  yoan7      | "Yoan7"          | "yoan7"
+  jose_luis  | "José Luis"      | "jose luis"
+  jose_ramon | "José Ramón"     | "JOSE RAMON"
+  luis_perez | "Luis Pérez"     | "luis perez"
+  longest    | "José Ana Pérez" | "jose ana perez"
+  el_chino   | "El Chino"       | "el chino"
+  chino_diaz | "Chino Díaz"     | "chino diaz"
+  ana_flower | "Ana 🌸"         | "ana 🌸"
+  yoan       | "Yoan"           | ""
+  luis       | "Luis"           | ""
+  ana        | "Ana"            | ""
+}
+
+table Form  | pattern: Str                                    | grounds: Grounds {
+  addressed | "NAME: cuanto pides?"                           | :named
+  unmarked  | "NAME cuanto pides?"                            | :named
+  at_sign   | "@NAME cuanto pides?"                           | :named
+  last      | "cuanto pides, NAME?"                           | :named
+  pasted    | "<NAME> vendo una fuente <- cuanto?"            | :quoted
+  run_on    | "<NAME> vendo una fuente cuanto pides?"         | :quoted
+  typed     | "> NAME: vendo una fuente <- cuanto?"           | :quoted
+  stamped   | "[9/3 07:00] NAME: vendo una fuente <- cuanto?" | :quoted
+}
+
+type Speakers = List<Member> where it.size <= 8
+
+test "a name that's written whole points to that member, and never to anybody else" (
+  speakers: Speakers,
+  meant: Member,
+  is_hurried: Bool,
+) {
+  if meant.in_a_hurry.is_empty() { return }
+  name = if is_hurried { meant.in_a_hurry } else { meant.called }
+  earlier = List.filled_by(speakers.size, n => "20:0{n} <{speakers[n].called}> vendo una fuente")
+  latest = speakers.find_last_where(it => it == meant)
+  for form in Form.all {
+    reply = "20:10 <Di> {form.pattern.replace("NAME", name)}"
+    archive = archive_of(earlier + [reply, "23:00 <{meant.called}> hola"])
+    why = grounds.of_link(archive, speakers.size)
+    pointed_to = if why is :named | :quoted { archive.parent(speakers.size) } else { none }
+    expect (form, pointed_to) == (form, latest)
+    if latest is not none { expect why == form.grounds }
+  }
+}
