@@ -60,7 +60,10 @@ fn source_of_line(heard: [Heard], run: [Token], can_be: fn(Heard, [Token]) -> Bo
   for count in reverse 3..run.size {
     start = run[..count]
     if latest(heard, it => can_be(it, start), words => words.ends_with(start)) is some(source) {
-      return Found { source, run_on: run.size - count }
+      return Found {
+        source,
+        run_on: if has_run(heard[source].all, run) { 0 } else { run.size - count },
+      }
     }
   }
 
@@ -104,7 +107,7 @@ fn without(words: [Token], run: [Token]) -> List<Token> {
   kept
 }
 
-test "the finder agrees with a slow one" (chat: List<Said>) {
+fn expect_agreement(chat: [Said]) {
   var at = 0, messages = List<Message>(), heard = List<Heard>(), expected = List<Int?>()
   for said in chat {
     at += if said.is_days_later { 2 * day } else { 8 * hour }
@@ -129,4 +132,23 @@ test "the finder agrees with a slow one" (chat: List<Said>) {
   }
 
   expect quotations.find_all(messages) == expected
+}
+
+test "the finder agrees with a slow one" (chat: List<Said>) { expect_agreement(chat) }
+
+fn quoting(quotes: Phrase, says: Phrase) -> Said {
+  Said { who: :bo, is_days_later: false, form: :line, quotes, says }
+}
+
+// After a day, the first message is only reached by the line's first three words, which end it.
+test "nothing runs on from a line that its source has whole" {
+  line: Phrase = [:modem, :redes, :modem, :modem]
+  expect_agreement([
+    quoting(line, [:redes, :modem]),
+    quoting([:redes], [:redes]),
+    quoting([:redes], [:red]),
+    quoting([:modem], [:modem]),
+    quoting(line, [:red]),
+    quoting([:modem], [:modem]),
+  ])
 }
