@@ -131,6 +131,12 @@ the sample and the guesser have one author. It hasn't been tried on a real club'
 - **Names** that differ only in capitals, or in underscores at the end, are one person, for answers,
   waits, mentions and counts. So two contacts who are named so are taken for one. Each line shows its
   name as written. "Raul" isn't "Raúl", though a mention of either is a clue to both.
+- **A name that's written whole,** with its number or its further words, points to that person in a
+  mention or a quotation, and not to others who share a part of it. A first name alone, or a nick
+  without its number, is a clue to all who share it, though a pasted line tries its exact name first.
+  The longest name that fits counts, and "Yoan88" is taken for "Yoan_88". If nobody in the log has
+  just that name, "José Luis" is a clue to José Luis Pérez, and "Yoan_77" or "José Antonio:" to
+  nobody. Anywhere else in a mention, a stranger's further words can't be told from the sentence.
 - **A question** has a `?` or a `¿` of its own, outside quotations and web addresses. Or its own
   words have one of these pairs, as whole words in a row, whatever their capitals, their accents or
   the punctuation between them. No other wording counts:

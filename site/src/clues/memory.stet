@@ -252,7 +252,7 @@ fn is_placed(phrase: Str, place: Place, said: Str) -> Bool {
 fn is_by(message: Message, speaker: Speaker) -> Bool {
   match speaker {
     :anyone => true
-    :called(name) => words.call_name(message.author) == name
+    :named(name) => name.fits(message.author)
     :stamped(person, minute_of_day) =>
       message.at % day / minute == minute_of_day and message.person() == person
   }

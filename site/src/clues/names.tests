@@ -84,8 +84,44 @@ test "a name that's written whole points to that member, and never to anybody el
     reply = "20:10 <Di> {form.pattern.replace("NAME", name)}"
     archive = archive_of(earlier + [reply, "23:00 <{meant.called}> hola"])
     why = grounds.of_link(archive, speakers.size)
-    pointed_to = if why is :named | :quoted { archive.parent(speakers.size) } else { none }
-    expect (form, pointed_to) == (form, latest)
+    linked = if why is :named | :quoted { archive.parent(speakers.size) } else { none }
+    expect (form, linked) == (form, latest)
     if latest is not none { expect why == form.grounds }
   }
+}
+
+// Whom the words point to, by a mention or a quotation, once each of these has spoken.
+fn pointed_to(members: [Str], words: Str) -> Text {
+  lines = members.map(name => "20:00 <{name}> vendo una fuente")
+  (parent, why, _) = last_link(lines + ["20:01 <Di> {words}"])
+  if why is :named | :quoted and parent is some(it) { members[it] } else { "nobody" }
+}
+
+test pointed_to {
+  ["Yoan_88", "Yoan_95"], "Yoan88: hola"                       => "Yoan_88"
+  ["Yoan_95", "Yoan_88"], "Yoan, 95 pesos"                     => "Yoan_88"
+  ["Yoan", "Yoan_95"], "Yoan: cuanto?"                         => "Yoan_95"
+  ["Yoan", "Yoan_95"], "> Yoan: vendo una fuente"              => "Yoan_95"
+  ["Yoan", "Yoan_95"], "<Yoan> vendo una fuente"               => "Yoan"
+  ["Yoan_95"], "<Yoan> vendo una fuente"                       => "Yoan_95"
+  ["Yoan", "Yoan_95"], "Yoan_77: cuanto?"                      => "nobody"
+  ["Yoan", "Yoan_95"], "yoan77: cuanto?"                       => "nobody"
+  ["Yoan", "Yoan_95"], "<Yoan_77> vendo una fuente"            => "nobody"
+  ["José Luis", "José Ramón"], "José: Luis tiene uno"          => "José Ramón"
+  ["José Luis", "José Luis Pérez"], "José Luis: hola"          => "José Luis"
+  ["José Luis Pérez", "José Luis"], "José Luis Pérez: hola"    => "José Luis Pérez"
+  ["José Luis Pérez", "José Ramón"], "José Luis: hola"         => "José Luis Pérez"
+  ["José Luis Pérez", "José"], "> José Luis: vendo una fuente" => "José Luis Pérez"
+  ["José Luis", "José"], "> José Luis dijo: vendo una fuente"  => "José Luis"
+  ["Ana", "Bo"], "> Ana dijo: vendo una fuente"                => "Ana"
+  ["José Ramón"], "José Antonio: hola"                         => "nobody"
+  ["José Ramón"], "> José Antonio: vendo una fuente"           => "nobody"
+  ["José Ramón", "Bo"], "José prueba: esto"                    => "José Ramón"
+  ["José Ramón", "Bo"], "José, Windows: no"                    => "José Ramón"
+  ["Raúl_1", "Raul_1", "Raul_2"], "Raúl_1: hola"               => "Raul_1"
+  ["El Otro", "Bo"], "El Otro: hola"                           => "El Otro"
+  ["El Otro", "Bo"], "usa el otro"                             => "nobody"
+  [":)", "Bo"], ":): gracias"                                  => ":)"
+  [":)", "Bo"], "gracias :)"                                   => "nobody"
+  ["53 5 2345678", "Bo"], "@5352345678 gracias"                => "53 5 2345678"
 }

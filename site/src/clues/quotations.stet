@@ -1,35 +1,38 @@
 // Finds the earlier message that a message quotes.
 import ../log/message { Message }
 import ./memory { Memory, quotations_of }
+import ./names
 import ./passages
 import ./searches { Search }
 import ./words
 
 // For each message, the latest earlier one that has the words it quotes.
 pub fn find_all(messages: [Message]) -> List<Int?> {
+  spec known = names.keys_of_members(messages)
   claim result.size == messages.size
   claim every quoting, found in result {
-    is_outcome(found, searches.of_message(messages[quoting].body), messages, quoting)
+    is_outcome(found, searches.of_message(messages[quoting].body, known), messages, quoting)
   }
 
   // The harm to rule out: a command or an error message is tied to someone who had only quoted it,
   // more than a day before. A source that has a source of its own may have run on from that.
   claim every quoting, found in result {
     if found is some(source) and result.get(source) is some(none) {
-      is_reached(source, searches.of_message(messages[quoting].body), messages, quoting)
+      is_reached(source, searches.of_message(messages[quoting].body, known), messages, quoting)
     }
   }
 
+  members = names.keys_of_members(messages)
   var memory = Memory(), found = List<Int?>()
   for number, message in messages {
     invariant found.size == number and memory.size() == number and memory.is_true_to(messages)
     invariant every quoting, source in found {
-      is_outcome(source, searches.of_message(messages[quoting].body), messages, quoting)
+      is_outcome(source, searches.of_message(messages[quoting].body, members), messages, quoting)
     }
 
     invariant every earlier, source in found { source is not none or not memory.runs_on(earlier) }
 
-    quoted = memory.first_found(searches.of_message(message.body), messages)
+    quoted = memory.first_found(searches.of_message(message.body, members), messages)
     memory.remember(memory.words_of(message.body, quoted, messages))
     found.push(quoted)
   }
@@ -108,7 +111,7 @@ pub spec fn has_in_place(said: [u8], search: Search) -> Bool {
 
 pub spec fn is_allowed(earlier: Message, search: Search, quoting: Message) -> Bool {
   (search.reach != :one_day or quoting.at <= earlier.at + 24 * 60 * 60)
-    and (if search.speaker is :called(name) { words.call_name(earlier.author) == name })
+    and (if search.speaker is :named(name) { name.fits(earlier.author) })
     and if search.speaker is :stamped(person, minute_of_day) {
       earlier.person() == person and earlier.at / 60 % (24 * 60) == minute_of_day
     }

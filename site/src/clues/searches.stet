@@ -2,6 +2,7 @@
 import ../log/message { minute, person_named }
 import ../log/speech { Speech, read_speech }
 import ../log/stamps
+import ./names { Name }
 import ./passages { Passage, is_pasted }
 import ./words
 
@@ -19,7 +20,7 @@ const longest_unparted = 40
 // Where the words have to be in the message.
 pub type Place = anywhere | at_end | alone
 
-pub type Speaker = anyone | called(name: Text) | stamped(person: Text, minute_of_day: Int)
+pub type Speaker = anyone | named(Name) | stamped(person: Text, minute_of_day: Int)
 
 // How old the message can be. With `own_words`, it can be over a day old unless it has the words
 // only inside a quotation of its own.
@@ -32,8 +33,8 @@ pub data Search {
   reach: Reach,
 }
 
-// The likeliest comes first.
-pub fn of_message(body: Str) -> List<Search> {
+// The likeliest comes first. `members` is from `names.keys_of_members`.
+pub fn of_message(body: Str, members: Set<Text>) -> List<Search> {
   claim every search in result {
     any passage in passages.quoted_in(body) {
       is_taken_from(search, passage) and keeps_within_reach(search, passage)
@@ -45,7 +46,7 @@ pub fn of_message(body: Str) -> List<Search> {
   }
 
   var all = List<Search>()
-  for passage in passages.quoted_in(body) { all.append(of_passage(passage)) }
+  for passage in passages.quoted_in(body) { all.append(of_passage(passage, members)) }
   all
 }
 
@@ -87,7 +88,7 @@ spec fn opens(search: Search, quoted: [Text]) -> Bool {
       or (search.place == :at_end and search.words.size >= 3 and search.words.is_prefix_of(quoted)))
 }
 
-pub fn of_passage(passage: Passage) -> List<Search> {
+pub fn of_passage(passage: Passage, members: Set<Text> = Set()) -> List<Search> {
   claim every search in result { is_taken_from(search, passage) }
   claim if is_explicit(passage) { result.has(plain_search(passage)) }
   claim every search in result { keeps_within_reach(search, passage) }
@@ -114,7 +115,7 @@ pub fn of_passage(passage: Passage) -> List<Search> {
       :own_words
     }
 
-    return by_name(passage.text) + of_line(quoted, :anyone, reach)
+    return by_name(passage.text, members) + of_line(quoted, :anyone, reach)
   }
 
   if quoted.is_empty() { return [] }
@@ -129,10 +130,14 @@ pub fn of_passage(passage: Passage) -> List<Search> {
 }
 
 // A quoted line may say whose it was, and when, as "[21:15] <ana> hola" does.
-fn by_name(line: Str) -> List<Search> {
+fn by_name(line: Str, members: Set<Text>) -> List<Search> {
   said = speech_in(line) else return []
   quoted = quoted_words(said.body)
-  named = of_line(quoted, :called(words.call_name(said.author)), :any_time)
+  var named = List<Search>()
+  for name in names.of_speaker(said.author, is_pasted(line), members) {
+    named.append(of_line(quoted, :named(name), :any_time))
+  }
+
   when = stamps.read_pasted_stamp(line) else return named
   of_line(quoted, :stamped(person_named(said.author), when.time_of_day / minute), :any_time) + named
 }

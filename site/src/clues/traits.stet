@@ -1,6 +1,7 @@
 // Works out, once for each message, what the guesser needs to know about it.
 import ../log/message { Message, Seconds }
 import ./asking
+import ./names { Roll }
 import ./passages
 import ./words
 
@@ -28,12 +29,19 @@ const shortest_log = 400
 // Comparing every word of two long pastes would take minutes, and their openings say enough.
 const most_terms = 40
 
-type People { numbers: Map<Text, Int> = Map(), called: Map<Text, List<Int>> = Map() }
-
 pub fn of_all(messages: [Message]) -> List<Traits> {
-  var people = People {}, uses = Map<Text, Int>(), all = List<Traits>()
+  var numbers = Map<Text, Int>(), authors = List<Text>(), people = List<Int>()
   for message in messages {
-    traits = traits_of(message, people.number(message), people)
+    person = numbers.get_or_insert(message.person(), authors.size)
+    if person == authors.size { authors.push(message.author) }
+    people.push(person)
+  }
+
+  roll = Roll(authors)
+  var newest = 0, uses = Map<Text, Int>(), all = List<Traits>()
+  for number, message in messages {
+    newest = max(newest, people[number])
+    traits = traits_of(message, people[number], roll, newest)
     for term in traits.terms { uses.get_or_insert(term.stem, 0) += 1 }
     all.push(traits)
   }
@@ -46,28 +54,26 @@ pub fn of_all(messages: [Message]) -> List<Traits> {
   all
 }
 
-fn People.number(edit self, message: Message) -> Int {
-  person = message.person()
-  if @numbers.get(person) is some(known) { return known }
-
-  number = @numbers.size
-  @numbers[person] = number
-  @called.get_or_insert(words.call_name(message.author), []).push(number)
-  number
-}
-
-fn traits_of(message: Message, person: Int, people: People) -> Traits {
+// Nobody after `newest` has spoken yet, so their names are only words.
+fn traits_of(message: Message, person: Int, roll: Roll, newest: Int) -> Traits {
   own = passages.without_quoted_lines(message.body)
-  said = words.split(own)
-  var named = List<Int>(), terms = Map<Text, Term>()
-  for place, word in said {
-    // Someone called Will is only meant by "will: look", and not by "it will work".
-    could_be_name = not words.is_common(word) or (place == 0 and is_set_off(own))
-    if could_be_name and people.called.get(words.as_call_name(word)) is some(called) {
-      for other in called {
+  pieces = names.pieces_of(own)
+  var named = List<Int>(), terms = Map<Text, Term>(), first_words = List<Text>()
+  var name_end = 0, is_name = false
+  for place, piece in pieces {
+    if place >= name_end {
+      mention = roll.mention_at(own, pieces, place)
+      meant = (mention?.people else []).filter(other => other <= newest)
+      for other in meant {
         if other != person { named.push_unique(other) }
       }
-    } else if terms.size < most_terms and words.stem(word) is some(stem) {
+
+      (name_end, is_name) = (place + (mention?.size else 1), not meant.is_empty())
+    }
+
+    word = names.word_in(piece) else continue
+    if first_words.size < 4 { first_words.push(word) }
+    if not is_name and terms.size < most_terms and words.stem(word) is some(stem) {
       terms[stem] = Term { stem, word, rarity: 0.0 }
     }
   }
@@ -78,13 +84,8 @@ fn traits_of(message: Message, person: Int, people: People) -> Traits {
     named,
     terms: terms.values(),
     is_question: asking.is_question(message.body),
-    addresses_room: said.first_items(4).any(word => room_words.has(word)),
+    addresses_room: first_words.any(word => room_words.has(word)),
   }
-}
-
-fn is_set_off(text: Str) -> Bool {
-  first = text.cut(' ').0
-  first.starts_with("@") or first.ends_with(":")
 }
 
 // This is 0 for a word that's in one message of 12, and 1 for a word that's in one of 150.

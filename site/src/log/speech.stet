@@ -3,9 +3,9 @@
 pub data Speech { author: Str, body: Str }
 
 pub const notice_marks = ascii_set("*-<=>!")
+pub const rank_marks = ascii_set(" @+%~&")
 
 const longest_name = 64
-const rank_marks = ascii_set(" @+%~&")
 
 // Some programs put a star before a notice, just as they do before a member's action.
 const starred_openings: [Str; 11] = [

@@ -1,6 +1,7 @@
 // A log with all that's been worked out about it.
 import ../clues/asking
 import ../clues/guesses
+import ../clues/names
 import ../clues/passages { Passage }
 import ../clues/quotations
 import ../clues/searches
@@ -175,10 +176,10 @@ pub proof fn a_quotation_is_never_left_to_a_guess(
       ))
 
   // It doesn't run out of memory.
-  require searches.of_message(chat.messages[quoting].body) returns _
+  require searches.of_message(chat.messages[quoting].body, names.keys_of_members(chat.messages)) returns _
   claim Archive(chat, corrections).threads.links[quoting].reason == :quoted
 
-  wanted = searches.of_message(chat.messages[quoting].body)
+  wanted = searches.of_message(chat.messages[quoting].body, names.keys_of_members(chat.messages))
   plain = searches.plain_search(passage)
   quotations.a_fit_is_found(chat.quoted[quoting], wanted, plain, chat.messages, earlier, quoting)
 }
