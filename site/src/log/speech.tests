@@ -1,5 +1,6 @@
 // The reader's claims take read_speech's word for who is speaking. These are the lines that chat
 // programs write by themselves, and those that they write for a member.
+import ../rules/archive { Archive, Chat }
 import ./reader
 
 table Person | called: Str {
@@ -85,4 +86,17 @@ test "a name from a phone's contacts can have brackets or quotation marks" (piec
 test "the line that ends an XChat session isn't more of the last message" {
   log = "21:15:02 <ana>\thola\n**** ENDING LOGGING AT Mon Mar  4 22:00:00 2019"
   expect reader.read_log(log).messages.map(it => it.body) == ["hola"]
+}
+
+test "a WhatsApp member is heard, and named as written" {
+  name = each("Yas :D", "- Leo -", ":)", "𝓨𝓸𝓪𝓷𝓭𝓻𝓲 𝓡𝓸𝓭𝓻𝓲𝓰𝓾𝓮𝔃", "+53 5 2345678")
+  log = """
+    4/3/19, 20:00 - Pepe: la pc da 3 pitidos, que puede ser?
+    4/3/19, 20:03 - {name}: Pepe: limpia la ram
+    4/3/19, 20:04 - Raúl cambió el asunto de "Club" a "Club: La Habana"
+    """
+  reading = reader.read_log(log)
+  expect reading.messages.map(it => it.author) == ["Pepe", name] and reading.skipped_lines == 1
+  expect reading.messages[1].body == "Pepe: limpia la ram"
+  expect Archive(Frozen.of(Chat(reading.messages)), Map()).time_to_answer(0) == 180
 }
