@@ -100,3 +100,60 @@ test "a WhatsApp member is heard, and named as written" {
   expect reading.messages[1].body == "Pepe: limpia la ram"
   expect Archive(Frozen.of(Chat(reading.messages)), Map()).time_to_answer(0) == 180
 }
+
+// What people put in the name that WhatsApp shows.
+table Bit  | text: Str {
+  word     | "Yas"
+  number   | "5352"
+  fancy    | "𝓨𝓸𝓪𝓷𝓭𝓻𝓲"
+  family   | "👨‍👩‍👧‍👦"
+  grin     | ":D"
+  smile    | ":)"
+  frown    | ":("
+  heart    | "<3"
+  dash     | "-"
+  star     | "*"
+  stars    | "***"
+  arrow    | "=>"
+  plus     | "+"
+  tilde    | "~"
+  at_sign  | "@"
+  aside    | "(club)"
+  nickname | "\"Chino\""
+}
+
+type Name = List<(Bit, Bool)> where 1 <= it.size <= 5
+
+table Export | start: Str {
+  android    | "4/3/19, 20:03 - "
+  spanish    | "4/3/19 8:03 p. m. - "
+  swedish    | "2019-03-04, 20:03 - "
+  iphone     | "\u{200e}[4/3/19, 20:03:00] "
+  copied     | "[20:03, 4/3/2019] "
+}
+
+test "in an export, any name is read as written, its notices aren't, and its line can be quoted" (
+  bits: Name,
+  export: Export,
+  pieces: List<Piece>,
+) {
+  name = bits.map(((bit, is_spaced)) => bit.text + if is_spaced { " " } else { "" }).join("").trim()
+
+  // README.md gives these to IRC, or to the stamp.
+  is_between_dashes = name.ends_with("-") and not name.starts_with("- -")
+  if name.starts_with("<") and name.trim_suffix(">").has('>') { return }
+  if export is :iphone | :copied and name.starts_with("- ") and not is_between_dashes { return }
+
+  words = pieces.map(piece => " {piece.text}").join("")
+  said = "Pepe: si da 5 > 3{words} :)"
+  line = "{export.start}{name}: {said}"
+  log = """
+    {line}
+    {export.start}{name} cambió el asunto de "Club" a "Club:{words}"
+    {export.start}Pepe: {said}
+    {export.start}Lisa: {line} <- gracias
+    """
+  read = reader.read_log(log).messages
+  expect read.map(it => it.author) == [name, "Pepe", "Lisa"] and read[0].body == said
+  expect Chat(read).quoted[2] == 0
+}
