@@ -215,6 +215,15 @@ the sample and the guesser have one author. It hasn't been tried on a real club'
   they're in: a line that's stamped just as the log's are, and in a log without dates on its stamps,
   one that's only a date, even "2.6.18". In such a log, a clock that's put back more than five minutes
   starts a new day.
+- **A WhatsApp name** is all that stands between the stamp, with its dash, and the first colon that a
+  space follows or that ends the line. It's shown as written. The line is a notice if that colon is
+  in the middle of a sentence, which means after more than 64 characters, after the word "topic", or
+  inside quotation marks or brackets that close at the line's end. A line with no such colon, or that
+  starts with a `<nick>` or has a tab before the colon, is read as in any other log.
+- **A WhatsApp stamp** has a date, and then a dash or square brackets round it all. In brackets with
+  the year first, it also needs a comma after the date. If a stamp in brackets or with the year first
+  has no comma, IRC may have written it. So there a line that begins with marks and a space, as
+  "*** Topic is: cables" does, is IRC's, unless the name ends with a mark too, as "- Leo -" does.
 - **Notices,** such as "Ana has joined", aren't messages. The page counts them before it opens a log.
   Those that look like speech, such as "* Ana Quit (Ping timeout)", are known from a list of what
   common programs write, mostly in English. Any others are read as messages.

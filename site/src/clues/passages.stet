@@ -1,5 +1,5 @@
 // Tells what a message quotes from what its author is saying.
-import ../log/speech { read_speech }
+import ../log/speech { Speech, read_speech }
 import ../log/stamps
 import ./words
 
@@ -142,7 +142,7 @@ fn is_quoted_line(line: Str) -> Bool {
 
 // Whether it's a line of a log, with its speaker's name.
 pub fn is_pasted(line: Str) -> Bool {
-  if line.starts_with("<") { return is_spoken(line) }
+  if line.starts_with("<") { return is_spoken(read_speech(line, :other)) }
   stamp = stamps.read_pasted_stamp(line) else return false
 
   // People type "10:30 meeting: bring cables", but only a program writes a stamp in these ways.
@@ -150,12 +150,12 @@ pub fn is_pasted(line: Str) -> Bool {
   is_from_a_log = style.is_bracketed
     or stamp.rest.starts_with("<")
     or (style.has_date and (style.has_dash or style.has_seconds))
-  is_from_a_log and is_spoken(stamp.rest)
+  is_from_a_log and is_spoken(stamp.speech())
 }
 
 // It has a name and then words, which "<Media omitted>" and "<b>hola</b>" don't.
-fn is_spoken(text: Str) -> Bool {
-  said = read_speech(text) else return false
+fn is_spoken(speech: Speech?) -> Bool {
+  said = speech else return false
   not (said.body.is_blank() or said.body.contains("</{said.author}>"))
 }
 

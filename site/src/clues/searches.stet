@@ -70,7 +70,7 @@ pub spec fn is_taken_from(search: Search, passage: Passage) -> Bool {
   opens(search, quoted_words(passage.text))
     or (passage.is_line
       and search.speaker != :anyone
-      and read_speech(stamps.read_pasted_stamp(passage.text)?.rest else passage.text) is some(said)
+      and speech_in(passage.text) is some(said)
       and opens(search, quoted_words(said.body)))
 }
 
@@ -142,7 +142,9 @@ fn by_name(line: Str, members: Set<Text>) -> List<Search> {
   of_line(quoted, :stamped(person_named(said.author), when.time_of_day / minute), :any_time) + named
 }
 
-fn speech_in(line: Str) -> Speech? { read_speech(stamps.read_pasted_stamp(line)?.rest else line) }
+fn speech_in(line: Str) -> Speech? {
+  (stamps.read_pasted_stamp(line) else return read_speech(line, :either)).speech()
+}
 
 // Nothing may mark where the quotation stops and the reply begins. So if nobody said all of these
 // words, look for a message that ends with the first of them.

@@ -1,6 +1,6 @@
 // Turns the text of a log into its messages, in the order that the log has them.
 import ./message { Message, Seconds, day, minute }
-import ./speech { notice_marks, read_speech }
+import ./speech { notice_marks }
 import ./stamps { Stamp, Style, WrittenDate }
 
 // Skipped lines are those that are in no message, such as "Ana has joined". Blank ones don't count.
@@ -95,7 +95,7 @@ fn is_session_line(line: Str) -> Bool { session_lines.any(start => line.starts_w
 
 fn habits_of(lines: [Str], found: [Stamp?]) -> Habits {
   // A few messages that were copied out of WhatsApp, in a log that didn't start so, are quotations.
-  opening = found.first_where(line => line is some(stamp) and read_speech(stamp.rest) is not none)
+  opening = found.first_where(line => line is some(stamp) and stamp.speech() is not none)
   starts_time_first = opening is some(some(stamp)) and stamp.style.is_time_first
   are_quoted = not starts_time_first
     and found.count(line => line?.style.is_time_first == true) <= longest_dated_paste
@@ -105,7 +105,7 @@ fn habits_of(lines: [Str], found: [Stamp?]) -> Habits {
   for line in found {
     stamp = line else continue
     if stamp.style.is_time_first and are_quoted { continue }
-    is_spoken = read_speech(stamp.rest) is not none
+    is_spoken = stamp.speech() is not none
     if is_spoken { uses.get_or_insert(stamp.style, 0) += 1 }
     if stamp.date is some(date)
         and (is_spoken or stamp.style.is_bracketed or stamp.style.has_dash) {
@@ -141,7 +141,7 @@ fn Reader.read_line(edit self, lines: [Str], found: [Stamp?], is_first: [Bool], 
 
   if found[number] is some(stamp) and @believes(stamp, found[number + 1..]) {
     @set_clock(stamp)
-    said = read_speech(stamp.rest) else return @skip()
+    said = stamp.speech() else return @skip()
     at = @day_number * day + @time_of_day
     @reading.messages.push(Message { at, author: said.author, body: said.body, source: line })
     @reading.spans = proof_only(@reading.spans + [Span { from: number, to: number + 1 }])
@@ -175,7 +175,7 @@ fn Reader.read_line(edit self, lines: [Str], found: [Stamp?], is_first: [Bool], 
 // that mustn't be mistaken for a stamp. `later` has the stamps of the lines below.
 fn Reader.believes(self, stamp: Stamp, later: [Stamp?]) -> Bool {
   claim result
-    or read_speech(stamp.rest) is none
+    or stamp.speech() is none
     or (@open_style is some(around) and could_be_typed(stamp.style, around, @habits))
 
   style = stamp.style
@@ -185,7 +185,7 @@ fn Reader.believes(self, stamp: Stamp, later: [Stamp?]) -> Bool {
     return false
   }
 
-  if read_speech(stamp.rest) is not none { return true }
+  if stamp.speech() is not none { return true }
 
   // It's either a notice, or more of the message.
   if style.is_bracketed or notice_marks.has(stamp.rest.get(0) else ' ') { return true }
@@ -223,7 +223,7 @@ fn is_soon_over(style: Style, around: Style, later: [Stamp?]) -> Bool {
 // It looks only a little way ahead, since it's asked about each line of a long paste.
 fn next_speaker_style(later: [Stamp?]) -> Style? {
   for line in later.first_items(longest_dated_paste) {
-    if line is some(stamp) and read_speech(stamp.rest) is not none { return stamp.style }
+    if line is some(stamp) and stamp.speech() is not none { return stamp.style }
   }
 
   none
@@ -291,7 +291,7 @@ spec fn starts_where_someone_speaks(
   habits: Habits,
 ) -> Bool {
   every i in 0..min(end, min(lines.size, found.size)) {
-    if not lines[i].is_blank() and found[i] is some(stamp) and read_speech(stamp.rest) is not none {
+    if not lines[i].is_blank() and found[i] is some(stamp) and stamp.speech() is not none {
       any span in reading.spans {
         span.from == i
           or (0 <= span.from < i < span.to
@@ -307,7 +307,7 @@ spec fn starts_where_someone_speaks(
 // The harm to rule out: what someone said is counted as a notice.
 spec fn leaves_out_no_speaker(reading: Reading, lines: [Str], found: [Stamp?], end: Int) -> Bool {
   every i in 0..min(end, min(lines.size, found.size)) {
-    if not lines[i].is_blank() and found[i] is some(stamp) and read_speech(stamp.rest) is not none {
+    if not lines[i].is_blank() and found[i] is some(stamp) and stamp.speech() is not none {
       any span in reading.spans { span.from <= i < span.to }
     }
   }

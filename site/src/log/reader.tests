@@ -11,7 +11,7 @@ test "the usual ways to write a message all read alike" {
     "2019-03-04T21:15:00.000Z ana: hola: qué tal",
     "2019-03-04 21:15:00\tana\thola: qué tal",
     "4/3/19, 21:15 - ana: hola: qué tal",
-    "4/3/19, 21:15 - ana:hola: qué tal",
+    "2019-03-04 21:15 ana:hola: qué tal",
     "04.03.2019 9:15 PM - ana: hola: qué tal",
     "\u{200e}[4/3/19, 9:15:00\u{202f}p.\u{a0}m.] ana: hola: qué tal",
     "--- Day changed Mon Mar 04 2019\n21:15 < ana> hola: qué tal",

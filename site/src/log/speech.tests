@@ -46,6 +46,8 @@ const notices: List<Text> = [
 
 const messages: List<Text> = [
   "<NAME> WORDS",
+  "<+NAME> bo: WORDS",
+  "<NAME> : WORDS",
   "<NAME> bo has left #club (WORDS)",
   "NAME: WORDS",
   `NAME: bo changed the topic to "WORDS"`,
@@ -56,9 +58,9 @@ const messages: List<Text> = [
   "* NAME has joined two WORDS",
 ]
 
-fn authors(line: Str, name: Str, pieces: [Piece]) -> List<Text> {
+fn authors(line: Str, name: Str, pieces: [Piece], stamp: Str = "[21:00]") -> List<Text> {
   words = pieces.map(piece => Text(piece.text)).join(" ")
-  log = "[21:00] {line.replace("NAME", name).replace("WORDS", words)}"
+  log = "{stamp} {line.replace("NAME", name).replace("WORDS", words)}"
   reader.read_log(log).messages.map(it => it.author)
 }
 
@@ -66,12 +68,14 @@ test "a notice is nobody's message, and a message is its author's, whatever its 
   who: Person,
   pieces: List<Piece>,
 ) {
+  // WhatsApp could have written the last two of these.
+  stamp = each("[21:00]", "[2019-03-04 21:00]", "[04/03/2019 21:00]", "2019-03-04 21:00 -")
   for line in notices {
-    expect (line, authors(line, who.called, pieces)) == (line, [])
+    expect (line, authors(line, who.called, pieces, stamp: stamp)) == (line, [])
   }
 
   for line in messages {
-    expect (line, authors(line, who.called, pieces)) == (line, [who.called])
+    expect (line, authors(line, who.called, pieces, stamp: stamp)) == (line, [who.called])
   }
 }
 
@@ -140,8 +144,9 @@ test "in an export, any name is read as written, its notices aren't, and its lin
   name = bits.map(((bit, is_spaced)) => bit.text + if is_spaced { " " } else { "" }).join("").trim()
 
   // README.md gives these to IRC, or to the stamp.
-  is_between_dashes = name.ends_with("-") and not name.starts_with("- -")
-  if name.starts_with("<") and name.trim_suffix(">").has('>') { return }
+  is_between_dashes =
+    name.ends_with("-") and not (name.starts_with("- -") or name.starts_with("- <"))
+  if name.starts_with("<") and name.has('>') { return }
   if export is :iphone | :copied and name.starts_with("- ") and not is_between_dashes { return }
 
   words = pieces.map(piece => " {piece.text}").join("")
@@ -149,11 +154,42 @@ test "in an export, any name is read as written, its notices aren't, and its lin
   line = "{export.start}{name}: {said}"
   log = """
     {line}
-    {export.start}{name} cambió el asunto de "Club" a "Club:{words}"
+    {export.start}{name} cambió el asunto de "Club" a "Club: La Habana{words}"
     {export.start}Pepe: {said}
     {export.start}Lisa: {line} <- gracias
     """
   read = reader.read_log(log).messages
   expect read.map(it => it.author) == [name, "Pepe", "Lisa"] and read[0].body == said
   expect Chat(read).quoted[2] == 0
+}
+
+fn heard(line: Str) -> Text {
+  said = reader.read_log(line).messages.first() else return "a notice"
+  "{said.author}|{said.body}"
+}
+
+test heard {
+  "4/3/19, 20:03 - ana:hola: qué tal"      => "ana:hola|qué tal"
+  "4/3/19, 20:03 - ana:hola"               => "ana|hola"
+  "4/3/19, 20:03 - Yas :D:\nhola"          => "Yas :D|\nhola"
+  "4/3/19, 20:03 - :((club): hola :)"      => ":((club)|hola :)"
+  "4/3/19, 20:03 - <<Leo>>: hola"          => "<<Leo>>|hola"
+  "4/3/19, 20:03 - Yas :D salió"           => "a notice"
+  "4/3/19, 20:03 - <+Ana> Pepe: hola"      => "Ana|Pepe: hola"
+  "[4/3/19 20:03:00] - Leo -: hola"        => "- Leo -|hola"
+  "[4/3/19 20:03:00] +53 5 2345678: hola"  => "+53 5 2345678|hola"
+  "[4/3/19, 20:03:00] - Ana: hola"         => "Ana|hola"
+  "[2019-03-04 20:03] +Ana: hola"          => "Ana|hola"
+  "4/3/19, 20:03 - {"ñ".repeat(64)}: hola" => "{"ñ".repeat(64)}|hola"
+  "4/3/19, 20:03 - {"ñ".repeat(65)}: hola" => "a notice"
+}
+
+test "a line with an unusual name can be quoted without its stamp, or from a phone" {
+  name = each("Yas :D", "- Leo -", ":)", "𝓨𝓸𝓪𝓷𝓭𝓻𝓲 𝓡𝓸𝓭𝓻𝓲𝓰𝓾𝓮𝔃", "+53 5 2345678")
+  log = """
+    4/3/19, 20:03 - {name}: ok
+    4/3/19, 20:04 - Yas: ok
+    4/3/21, 20:05 - Lisa: {each(">", "[4/3 20:03]")} {name}: ok <- gracias
+    """
+  expect Chat.read([log]).quoted[2] == 0
 }

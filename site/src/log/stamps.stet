@@ -2,6 +2,7 @@
 import scan { Scanner }
 import time
 import ./message { hour, minute }
+import ./speech { Speech, Writer, read_speech }
 
 // A date's three numbers, in the order they were written. What 4/3/19 means depends on the whole
 // log.
@@ -18,7 +19,7 @@ pub data Style {
 }
 
 // The start of a line, and then what follows it.
-pub data Stamp { date: WrittenDate?, time_of_day: Int, style: Style, rest: Str }
+pub data Stamp { date: WrittenDate?, time_of_day: Int, style: Style, writer: Writer, rest: Str }
 
 const digits = ascii_set("0123456789")
 const zone_marks = ascii_set("0123456789:.+-Z")
@@ -46,11 +47,8 @@ fn read_start(line: Str, may_lack_year: Bool) -> Stamp? {
   is_square = scanner.eat("[")
   is_bracketed = is_square or scanner.eat("(")
   var date = eat_date(edit scanner)
-  if date is not none
-      or (may_lack_year and is_square and eat_two_numbers(edit scanner) is not none) {
-    scanner.skip_while(after_date)
-  }
-
+  lacks_year = date is none and may_lack_year and is_square and eat_two_numbers(edit scanner) is not none
+  has_comma = (date is not none or lacks_year) and scanner.eat_while(after_date).has(',')
   (time_of_day, has_seconds) = try eat_time(edit scanner, is_square)
   is_time_first = is_square and date is none and scanner.eat(",")
   if is_time_first {
@@ -61,17 +59,46 @@ fn read_start(line: Str, may_lack_year: Bool) -> Stamp? {
   if is_bracketed and not (scanner.eat("]") or scanner.eat(")")) { return none }
 
   rest = line.last_bytes(scanner.remaining()).trim_start()
+  is_year_first = (date?.first else 0) > 31
+  writer: Writer = if lacks_year or is_time_first {
+    :whatsapp
+  } else if date is none {
+    :other
+  } else {
+    writer_of(rest.starts_with("- "), is_square, has_comma, is_year_first)
+  }
+
+  is_all_name = is_square and writer != :other and is_between_dashes(rest)
   style = Style {
     has_date: date is not none,
-    is_year_first: (date?.first else 0) > 31,
+    is_year_first,
     is_time_first,
     has_seconds,
     is_bracketed,
-    has_dash: rest.starts_with("- "),
+    has_dash: rest.starts_with("- ") and not is_all_name,
   }
 
-  Stamp { date, time_of_day, style, rest: rest.trim_prefix("- ") }
+  Stamp { date, time_of_day, style, writer, rest: if style.has_dash { rest[2..] } else { rest } }
 }
+
+// After an iPhone's stamp, which has no dash of its own, "- Leo -" is all a name.
+fn is_between_dashes(rest: Str) -> Bool {
+  name = rest.cut_text(": ").0
+  name.starts_with("- ") and name.ends_with("-") and name.get(2) is not some('-' | '<')
+}
+
+// Android puts a dash after a stamp, and an iPhone puts it in square brackets. So do some IRC
+// programs, but they don't put a comma after the date, and mostly put the year first.
+table writer_of(has_dash: Bool, is_square: Bool, has_comma: Bool, is_year_first: Bool) -> Writer {
+  false | false | _    | _     => :other
+  _     | _     | true | _     => :whatsapp
+  true  | false | _    | false => :whatsapp
+  true  | false | _    | true  => :either
+  _     | true  | _    | false => :either
+  _     | true  | _    | true  => :other
+}
+
+pub fn Stamp.speech(self) -> Speech? { read_speech(@rest, @writer) }
 
 // Whether it lacks a date, brackets or a dash that the other has.
 pub fn Style.is_plainer_than(self, other: Style) -> Bool {
