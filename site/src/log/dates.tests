@@ -1,5 +1,6 @@
 // Writes dates from eighty years in each order, and expects the same days back.
 import time
+import ../rules/archive { Archive, Chat }
 import ./message { day, hour }
 import ./reader
 
@@ -38,4 +39,24 @@ test "every message gets its own day, whatever date a member types" (
         == days.map(number => number * day + 21 * hour)
     }
   }
+}
+
+// The days that a log's two messages are on, and the wait between them in minutes.
+fn after_change_to(date: Str) -> (Text, Text, Int?) {
+  log = """
+    --- Log opened lun mar 04 20:00:00 2019
+    20:00 <Pepe> la pc da 3 pitidos, que puede ser?
+    --- Day changed {date}
+    20:03 <Chino> > la pc da 3 pitidos <- limpia la ram
+    """
+  archive = Archive(Frozen.of(Chat.read([log])), Map())
+  days = archive.chat.messages.map(it => "{time.Date.from_day_number(it.at / day)}")
+  (days[0], days[1], archive.time_to_answer(0).map(seconds => seconds / 60))
+}
+
+test after_change_to {
+  "mar mar 05 2019"   => ("2019-03-04", "2019-03-05", 24 * 60 + 3)
+  "mar abr 02 2019"   => ("2019-03-04", "2019-04-02", 29 * 24 * 60 + 3)
+  "mié mar 06 2019"   => ("2019-03-04", "2019-03-06", 2 * 24 * 60 + 3)
+  "MIE. MAR. 06 2019" => ("2019-03-04", "2019-03-06", 2 * 24 * 60 + 3)
 }
