@@ -60,3 +60,33 @@ test after_change_to {
   "mié mar 06 2019"   => ("2019-03-04", "2019-03-06", 2 * 24 * 60 + 3)
   "MIE. MAR. 06 2019" => ("2019-03-04", "2019-03-06", 2 * 24 * 60 + 3)
 }
+
+// Weeks start on Thursday, as 1970 did.
+table Language | days: Str                            | months: Str {
+  english      | "Thu Fri Sat Sun Mon Tue Wed"        | "Jan Feb Mar Apr May Jun Jul Aug Sep Oct Nov Dec"
+  spanish      | "jue vie sáb dom lun mar mié"        | "ene feb mar abr may jun jul ago sep oct nov dic"
+  dotted       | "jue. vie. sab. dom. lun. mar. mie." | "ene. feb. mar. abr. may. jun. jul. ago. sept. oct. nov. dic."
+  capital      | "JUE VIE SÁB DOM LUN MAR MIÉ"        | "Ene Feb Mar Abr May Jun Jul Ago Sept Oct Nov Dic"
+}
+
+const day_lines: List<Text> = [
+  "--- Day changed DATE YEAR",
+  "--- Log opened DATE 20:00:00 YEAR",
+  "Session Start: DATE 20:00:00 YEAR",
+  "Session Time: DATE 00:00:00 YEAR",
+  "**** BEGIN LOGGING AT DATE 20:00:00 YEAR",
+]
+
+test "a line that opens a log or changes its day gives that day, in either language" (
+  number: Day,
+  language: Language,
+) {
+  date = time.Date.from_day_number(number)
+  weekday = language.days.words().list()[number % 7]
+  month = language.months.words().list()[date.month - 1]
+  for line in day_lines {
+    written_out = line.replace("DATE", "{weekday} {month} {date.day.zero_pad(2)}")
+    log = "{written_out.replace("YEAR", "{date.year}")}\n21:00 <ana> hola"
+    expect reader.read_log(log).messages[0].at == number * day + 21 * hour
+  }
+}
