@@ -195,6 +195,10 @@ the sample and the guesser have one author. It hasn't been tried on a real club'
   cursor, and any other at the end, on a new line. Remove clears them all, and a paste with the
   dialog closed starts afresh. Pastes and files aren't opened together: a paste is refused while
   files are chosen, and files set aside what was pasted until they're removed. The page says so.
+- **A line that opens a log or changes its day,** such as "--- Day changed mar abr 02 2019", can have
+  English or Spanish short names, whatever their capitals, their accents or a final dot. Earlier
+  versions of this page didn't read the Spanish ones, and put the messages below on other days. **So
+  corrections and marks that they made on such a log don't carry over,** and have to be made again.
 - **Several files** are merged. A message with the same date, time and text in several is kept once,
   or as often as any one file has it, and the page says how many repeats it left out. The text
   includes the stamp and the name, but not spaces at its very end. Each file keeps its order, and

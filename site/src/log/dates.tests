@@ -90,3 +90,8 @@ test "a line that opens a log or changes its day gives that day, in either langu
     expect reader.read_log(log).messages[0].at == number * day + 21 * hour
   }
 }
+
+test "Tuesday isn't taken for March in a line whose date can't be read" {
+  expect after_change_to(each("mar 02 abr 2019", "mar 02 abril 2019", "mar. avr. 02 2019")).1
+    == "2019-03-04"
+}

@@ -1,5 +1,6 @@
 // Reads the dates and times that chat programs write.
 import scan { Scanner }
+import text_search
 import time
 import ./message { hour, minute }
 import ./speech { Speech, Writer, read_speech }
@@ -30,8 +31,10 @@ const rule_marks = ascii_set(" -=*[]#")
 const left_to_right_mark = "\u{200e}"
 const spaces: [Str; 3] = [" ", "\u{a0}", "\u{202f}"]
 
-const months: [Str; 12] = [
-  "Jan", "Feb", "Mar", "Apr", "May", "Jun", "Jul", "Aug", "Sep", "Oct", "Nov", "Dec",
+// Each month's short names, in English and Spanish.
+const months: List<List<Text>> = [
+  ["jan", "ene"], ["feb"], ["mar"], ["apr", "abr"], ["may"], ["jun"], ["jul"], ["aug", "ago"],
+  ["sep", "sept"], ["oct"], ["nov"], ["dec", "dic"],
 ]
 
 // Reads a start such as "[21:15]", "2019-03-04 21:15:02", "4/3/19, 9:15 p. m. -" or
@@ -114,15 +117,23 @@ pub fn read_date_line(line: Str) -> WrittenDate? {
   if scanner.is_at_end() { date } else { none }
 }
 
-// Finds the date in a line such as "Session Start: Mon Mar 04 21:00:00 2019".
+// Finds the date in a line such as "Session Start: Mon Mar 04 21:00:00 2019", or "mar abr 02 2019".
 pub fn find_named_date(line: Str) -> WrittenDate? {
   words = line.words().list()
-  at = try words.find_where(word => months.has(word))
+
+  // "mar" is also Tuesday, but then it isn't followed by the day and a time or a year.
+  at = try words.find_last_where(word => month_named(word) is not none)
+  if not (try words.get(at + 2))[0].is_digit() { return none }
   WrittenDate {
     first: try (try words.last()).to_int(),
-    second: 1 + (try months.find(words[at])),
+    second: try month_named(words[at]),
     third: try (try words.get(at + 1)).to_int(),
   }
+}
+
+fn month_named(word: Str) -> Int? {
+  name = text_search.fold(word.trim_suffix("."))
+  1 + (try months.find_where(names => names.has(name)))
 }
 
 // Whether more of these are dates at all with the month first than with the day first.
