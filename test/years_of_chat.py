@@ -12,6 +12,7 @@ from pathlib import Path
 
 EVENINGS = 3000
 CONVERSATIONS_AN_EVENING = 16
+FIGURES = "150,000|54,000|1 min 30 s|6,000 of 54,000"
 
 
 class Chromium:
@@ -57,6 +58,16 @@ class Chromium:
         field = self.run("document.querySelector('input[type=file]')")["objectId"]
         self.call("DOM.setFileInputFiles", objectId=field, files=[str(path) for path in paths])
 
+    def paste(self, text):
+        """Presses Ctrl+V, so that the browser decides which element gets the paste."""
+        self.call("Emulation.setFocusEmulationEnabled", enabled=True)
+        self.call("Browser.grantPermissions", permissions=["clipboardReadWrite", "clipboardSanitizedWrite"])
+        self.call("Runtime.evaluate", expression=f"navigator.clipboard.writeText({json.dumps(text)})",
+                  awaitPromise=True, userGesture=True)
+        for kind in ["keyDown", "keyUp"]:
+            self.call("Input.dispatchKeyEvent", type=kind, key="v", code="KeyV", modifiers=2,
+                      windowsVirtualKeyCode=86)
+
     def close(self):
         self.process.terminate()
         self.process.wait()
@@ -87,6 +98,8 @@ def check(browser, folder):
     open_files(browser, [folder / "club.log"], "club.log")
 
     lines = (folder / "club.log").read_text(encoding="utf-8").split("\n")
+    check_pastes(browser, lines)
+
     (folder / "older.log").write_text("\n".join(lines[:100_000]), encoding="utf-8")
     (folder / "newer.log").write_text("\n".join(lines[50_000:]), encoding="utf-8")
     verdict = open_files(browser, [folder / "newer.log", folder / "older.log"], "2 files")
@@ -94,6 +107,16 @@ def check(browser, folder):
 
     check_marks(browser, folder, lines)
     check_long_chain(browser, folder)
+
+
+def check_pastes(browser, lines):
+    """Pastes the log in short and long parts, with no click in between."""
+    browser.click("[aria-label='Open a log']")
+    browser.wait_for("document.activeElement.matches('textarea')")
+    for start, end in [(0, 7), (7, 70_000), (70_000, 149_995), (149_995, 150_000)]:
+        browser.paste("\n".join(lines[start:end]))
+        browser.wait_for(f"document.querySelector('.verdict').textContent.startsWith('{end:,} messages')")
+    untangle(browser, "Pasted log")
 
 
 def fingerprint(line):
@@ -156,19 +179,23 @@ def check_long_chain(browser, folder):
     open_files(browser, [folder / "chain.log"], "chain.log", "150,000|1|1,041 days|0 of 1")
 
 
-def open_files(browser, paths, name, expected="150,000|54,000|1 min 30 s|6,000 of 54,000"):
+def open_files(browser, paths, name, expected=FIGURES):
     """Checks the figures, and returns what the page said before it opened them."""
     browser.run("document.querySelector('[aria-label=\"Open a log\"]').click()")
     browser.give_files(paths)
     browser.wait_for("document.querySelector('.verdict').textContent")
     verdict = browser.run("document.querySelector('.verdict').textContent")["value"]
+    untangle(browser, name, expected)
+    return verdict
+
+
+def untangle(browser, name, expected=FIGURES):
     browser.run("document.querySelector('dialog .primary').click()")
     browser.wait_for(f"document.querySelector('.source').textContent.startsWith('{name}')"
                      " && document.querySelector('.label')")
 
     figures = browser.run("[...document.querySelectorAll('.figures dd')].map(it => it.textContent).join('|')")
     assert figures["value"] == expected, figures
-    return verdict
 
 
 def main():
