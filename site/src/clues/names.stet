@@ -16,9 +16,14 @@ pub fn pieces_of(text: Str) -> List<Text> {
   var pieces = List<Text>(), rest: Str = folded
   while not rest.is_empty() {
     joint = Int(rest[0] == '_' and (rest.get(1) else ' ').is_digit())
+    if joint == 0 and rest[0] is ' ' | '\t' | '_' {
+      rest = rest[1..]
+      continue
+    }
+
     size = joint + unicode.split_prefix_where(rest[joint..], words.is_in_word).0.size
     piece = if size == 0 { rest.first_chars(1) } else { rest[..size] }
-    if piece is not " " | "\t" | "_" { pieces.push(piece) }
+    pieces.push(piece)
     rest = rest[piece.size..]
   }
 
@@ -27,7 +32,11 @@ pub fn pieces_of(text: Str) -> List<Text> {
 
 pub fn word_in(piece: Str) -> Str? {
   word = piece.trim_prefix("_")
-  if unicode.split_prefix_where(word, words.is_in_word).0.is_empty() { none } else { word }
+  for c in word.chars {
+    return if words.is_in_word(c) { word } else { none }
+  }
+
+  none
 }
 
 // A name as it's compared, with a space between its parts: "yoan 88" for Yoan_88 or for Yoan88.
@@ -36,6 +45,7 @@ fn key_of(name: Str) -> Text {
 }
 
 fn spaced_out(piece: Text) -> Text {
+  if not (piece.bytes.last() else ' ').is_digit() { return piece }
   word = piece.trim_prefix("_")
   letters = words.as_call_name(word)
   if letters == word { word } else { "{letters} {word[letters.size..]}" }
@@ -89,7 +99,7 @@ pub fn Name.fits(self, author: Str) -> Bool {
 // Everyone who speaks in a log, by number, under each way to mention them.
 pub type Roll {
   called: Map<Text, List<Int>> = Map(),
-  by_key: Map<Text, List<Int>> = Map(),  // It also has each start of a key, which may be nobody's.
+  by_key: Map<Text, List<Int>> = Map(),  // With each call name, and each start of a key.
 }
 
 pub fn Roll.new(names: [Text]) -> Roll {
@@ -97,6 +107,7 @@ pub fn Roll.new(names: [Text]) -> Roll {
   for person, name in names {
     (key, call_name) = (key_of(name), words.call_name(name))
     roll.called.get_or_insert(call_name, []).push(person)
+    _ = roll.by_key.get_or_insert(call_name, [])
     if key != call_name { whole.get_or_insert(key, []).push(person) }
     for opening in openings_of(name) { roll.by_key.get_or_insert(opening, []).push(person) }
   }
@@ -119,6 +130,9 @@ pub data Mention { size: Int, people: [Int] }
 // The longest name that starts at this one of a text's pieces.
 pub fn Roll.mention_at(self, text: Str, pieces: [Text], place: Int) -> Mention? {
   var key = spaced_out(pieces[place]), end = place + 1, found: Mention? = none
+
+  // This runs for every word in years of messages, and few of them start a name.
+  if not @by_key.has(key) { return none }
   while @by_key.get(key) is some(people) {
     next = pieces.get(end) else ""
     could_be_name = pieces[place..end].any(it => is_telling(it)) or (place == 0 and next == ":")
@@ -151,11 +165,11 @@ fn is_set_off(text: Str) -> Bool {
 // "José Antonio: hola" has a whole name, even if he never speaks. "José mira: hola" doesn't, and
 // nor does "José Lisa: hola", if Lisa is a member.
 fn Roll.opens_with_stranger(self, text: Str) -> Bool {
-  (before, some(_)) = text.cut(':') else return false
+  (before, some(_)) = text.cut_text(": ") else return false
   [first, further] = before.words().list() else return false
   [word] = pieces_of(further) else return false
   words.is_in_word(first.char_list().last() else ' ')
     and unicode.is_upper(further.char_list()[0])
     and is_telling(word)
-    and not @called.has(word)
+    and not @by_key.has(spaced_out(word))
 }

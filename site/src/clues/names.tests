@@ -120,6 +120,8 @@ test pointed_to {
   ["José Ramón", "Bo"], "José, Windows: no"                    => "José Ramón"
   ["Raúl_1", "Raul_1", "Raul_2"], "Raúl_1: hola"               => "Raul_1"
   ["El Otro", "Bo"], "El Otro: hola"                           => "El Otro"
+  ["Pepe", "Bo"], "Pepe C:/dos es la carpeta"                  => "Pepe"
+  ["Yoan7", "Pepe", "Bo"], "Pepe Yoan7: miren"                 => "Pepe"
   ["El Otro", "Bo"], "usa el otro"                             => "nobody"
   [":)", "Bo"], ":): gracias"                                  => ":)"
   [":)", "Bo"], "gracias :)"                                   => "nobody"

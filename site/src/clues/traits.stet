@@ -61,19 +61,18 @@ fn traits_of(message: Message, person: Int, roll: Roll, newest: Int) -> Traits {
   var named = List<Int>(), terms = Map<Text, Term>(), first_words = List<Text>()
   var name_end = 0, is_name = false
   for place, piece in pieces {
-    if place >= name_end {
-      mention = roll.mention_at(own, pieces, place)
-      meant = (mention?.people else []).filter(other => other <= newest)
+    if place >= name_end and roll.mention_at(own, pieces, place) is some(mention) {
+      meant = mention.people.filter(other => other <= newest)
       for other in meant {
         if other != person { named.push_unique(other) }
       }
 
-      (name_end, is_name) = (place + (mention?.size else 1), not meant.is_empty())
+      (name_end, is_name) = (place + mention.size, not meant.is_empty())
     }
 
     word = names.word_in(piece) else continue
     if first_words.size < 4 { first_words.push(word) }
-    if not is_name and terms.size < most_terms and words.stem(word) is some(stem) {
+    if not (is_name and place < name_end) and terms.size < most_terms and words.stem(word) is some(stem) {
       terms[stem] = Term { stem, word, rarity: 0.0 }
     }
   }
