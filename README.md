@@ -40,7 +40,9 @@ The proofs start from what the page makes of the text, and that's **only tested*
 
 - decoding a file, telling what kind of line each is, and reading its date, time and name;
 - splitting text into words, and telling quoted words from the author's own;
-- telling which messages read as questions or say thanks, and which spellings are one person's name.
+- telling which messages read as questions or say thanks, which spellings are one person's name, and
+  whom a name points to;
+- keeping each part of a log that's pasted, or saying that it wasn't kept.
 
 So a misread date or a missed question gives a wrong figure with every proof still true. REVIEWS.md
 has examples. These are only tested too:
@@ -80,7 +82,8 @@ They're filed under a message's *fingerprint*, which is made from its time and i
 |-|-|-|
 | No two messages of a log share a fingerprint. Each correction or mark reaches the message with its fingerprint, and no other. | rules/fingerprints, notebook | |
 | A message keeps its fingerprint in a longer copy that gives it the same time and text, unless the added start has a message with that time. | rules/fingerprints | |
-| The file of corrections reads back with every correction and mark that's about this log, and no others. Making one changes no other, and adding a file never overwrites your own. | rules/notebook, notes | Knowing your own when the file's copy put its message on another day, and the counts that are shown when a file is added. The browser's JSON parser is trusted. |
+| The file of corrections reads back with every correction and mark that's about this log, and no others. Adding a file changes none that's saved. | rules/notebook, saving | Knowing your own when the file's copy put its message on another day, and the counts that are shown when a file is added. The browser's JSON parser is trusted. |
+| Making or removing a correction or a mark leaves all those about anything else saved just as they were, for this log or any other. That its new fingerprints lead back to its own message is checked on every call. | rules/saving, notes | That it then holds in each open file alone, what becomes of another copy's on the same line, and Undo. |
 | A mark outranks the page's reading of what's a question. A question that's marked as answered by nobody has no answer. | rules/marks, archive | |
 | No mark or thanks changes a link, except that choosing an answer that isn't under its question also corrects it to reply to that question. The guesses read a thanks as they do any message. | rules/archive, notes | Saying so beforehand, and offering every later message by somebody else. |
 
@@ -102,9 +105,11 @@ They're filed under a message's *fingerprint*, which is made from its time and i
 Generated logs in twelve forms are written out and read back, with each kind of line end, mixed with
 each other, and dealt out into files. Generated copies, with gaps, repeats and disagreements, are
 opened together. The quotations that are found in generated chats are compared with those of a slow
-finder. Generated thanks, marks, corrections and other members' files are compared with a plain model.
-test/years_of_chat.py opens the packed page from disk with 150,000 messages, in one file and then in
-two that overlap. Each takes a few seconds. It then adds 3,000 choices, makes one, and saves the
+finder. Generated thanks, marks, corrections and other members' files are compared with a plain model,
+and changes that are made in one copy are looked at in seven others. Names that overlap, WhatsApp
+names, days in both languages and runs of pastes are generated too. test/years_of_chat.py opens the
+packed page from disk with 150,000 messages, in one file, then pasted in four parts, and then in two
+files that overlap. Each takes a few seconds. It then adds 3,000 choices, makes one, and saves the
 advice, most of which is thanked. Last, it opens a chain of 150,000 replies, half of them thanks.
 
 **Guesses can be wrong.** At least 98% of the sample's links stay within the right conversation, but

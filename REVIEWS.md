@@ -1,5 +1,7 @@
 # Reviews
 
+Bugs 2, 4, 6, 7, 8 and 12 have since been mended, and so has the gap about numbered names in a mention.
+
 ## 9 January 2027, at 0c687a7
 
 I drove the packed page in Chromium. I tried the ticket's log, 18 wordings of a thanks, quotations

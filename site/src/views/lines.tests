@@ -51,3 +51,28 @@ test "long messages wrap without running into each other" {
   for i in 1..6 { expect rows[i - 1].y + rows[i - 1].height <= rows[i].y + 0.5 }
   for box in tab.bounding_boxes(css(".words")) { expect box.x + box.width <= F64(width) }
 }
+
+test "unusual names are shown as written, and each answer goes to the member that it names" {
+  tab = helpers.open_lines([
+    "4/3/19, 20:00 - José Luis: alguien tiene un cable?",
+    "4/3/19, 20:01 - José Ramón: quien vende una fuente?",
+    "4/3/19, 20:02 - Yas :D: José Luis: yo tengo uno",
+    "4/3/19, 20:05 - +53 5 2345678: Yas :D: yo quiero otro",
+  ])
+
+  expect tab.texts(css(".line b")) == ["José Luis", "José Ramón", "Yas :D", "+53 5 2345678"]
+  expect tab.texts(css(".whom")) == ["starts", "starts", "José Luis", "Yas :D"]
+  expect tab.texts(css(".figures dd"))[2..] == ["2 min", "1 of 2"]
+}
+
+test "a log whose days are in Spanish shows its dates, and a wait of over a day" {
+  tab = helpers.open_lines([
+    "--- Log opened lun mar 04 20:00:00 2019",
+    "20:00 <Pepe> la pc da 3 pitidos, que puede ser?",
+    "--- Day changed mar mar 05 2019",
+    "20:03 <Chino> > la pc da 3 pitidos <- limpia la ram",
+  ])
+
+  expect tab.has_text(css(".source"), "4 Mar 2019 to 5 Mar 2019")
+  expect tab.texts(css(".figures dd"))[2] == "24 h 3 min"
+}
