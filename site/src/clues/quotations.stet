@@ -23,11 +23,18 @@ pub fn find_all(messages: [Message]) -> List<Int?> {
   }
 
   members = names.keys_of_members(messages)
+  prove identical(members, known)
   var memory = Memory(), found = List<Int?>()
   for number, message in messages {
     invariant found.size == number and memory.size() == number and memory.is_true_to(messages)
     invariant every quoting, source in found {
       is_outcome(source, searches.of_message(messages[quoting].body, members), messages, quoting)
+    }
+
+    invariant every quoting, it in found {
+      if it is some(source) and found.get(source) is some(none) {
+        is_reached(source, searches.of_message(messages[quoting].body, members), messages, quoting)
+      }
     }
 
     invariant every earlier, source in found { source is not none or not memory.runs_on(earlier) }

@@ -72,7 +72,9 @@ fn traits_of(message: Message, person: Int, roll: Roll, newest: Int) -> Traits {
 
     word = names.word_in(piece) else continue
     if first_words.size < 4 { first_words.push(word) }
-    if not (is_name and place < name_end) and terms.size < most_terms and words.stem(word) is some(stem) {
+    if not (is_name and place < name_end)
+        and terms.size < most_terms
+        and words.stem(word) is some(stem) {
       terms[stem] = Term { stem, word, rarity: 0.0 }
     }
   }

@@ -50,7 +50,8 @@ fn read_start(line: Str, may_lack_year: Bool) -> Stamp? {
   is_square = scanner.eat("[")
   is_bracketed = is_square or scanner.eat("(")
   var date = eat_date(edit scanner)
-  lacks_year = date is none and may_lack_year and is_square and eat_two_numbers(edit scanner) is not none
+  lacks_year =
+    date is none and may_lack_year and is_square and eat_two_numbers(edit scanner) is not none
   has_comma = (date is not none or lacks_year) and scanner.eat_while(after_date).has(',')
   (time_of_day, has_seconds) = try eat_time(edit scanner, is_square)
   is_time_first = is_square and date is none and scanner.eat(",")

@@ -176,7 +176,10 @@ pub proof fn a_quotation_is_never_left_to_a_guess(
       ))
 
   // It doesn't run out of memory.
-  require searches.of_message(chat.messages[quoting].body, names.keys_of_members(chat.messages)) returns _
+  require searches.of_message(
+    chat.messages[quoting].body,
+    names.keys_of_members(chat.messages),
+  ) returns _
   claim Archive(chat, corrections).threads.links[quoting].reason == :quoted
 
   wanted = searches.of_message(chat.messages[quoting].body, names.keys_of_members(chat.messages))
