@@ -187,10 +187,11 @@ the sample and the guesser have one author. It hasn't been tried on a real club'
   part of a word, or the author's name.
 - **A correction** moves one link, and the replies under it follow. If its parent isn't earlier in
   this copy of the log, the message starts a conversation.
-- **Corrections and marks carry over** to other copies, and both ways between a dated file alone and
-  that file opened with others, even if they change its dates. Making, removing or undoing one takes
-  no other away from any copy. If two copies have different ones on the same line, the open log shows
-  one, and removing that leaves the other. In a log with no dates, they carry over only to a copy that starts on the same day. Between
+- **Corrections and marks carry over** to other copies, and from a dated file to that file opened with
+  others, even if they change its dates. One that you make with several files open also holds in its
+  own dated file alone. Making, removing or undoing one takes no other away from any copy. If two
+  copies have different ones on the same line, the open log shows one, and removing that leaves the
+  other. In a log with no dates, they carry over only to a copy that starts on the same day. Between
   two copies that are opened one at a time, a line such as "--- 3/4/19 ---" has to be read the same
   way. Identical lines in one minute are told apart only by counting, so a correction can land on an
   earlier twin that its own copy lacked, or on one in a file with no dates.
