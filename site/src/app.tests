@@ -1,5 +1,5 @@
 import test_tabs { css, open_tab }
-import ./helpers { choose, club, open_with, settle, zoom }
+import ./helpers { choose, club, open_with, select, settle, zoom }
 
 with test_tabs
 
@@ -25,7 +25,7 @@ test "the page fits a phone at every zoom, and with a conversation open" {
 test "on a phone, the Corrections badge takes no room from the log's name" {
   tab = open_with(club, width: 360, height: 740)
   room = tab.bounding_box(css(".source")).width
-  helpers.select(tab, "printer")
+  select(tab, "printer")
   choose(tab, "anyone know", "roller")
   expect tab.texts(css(".masthead .badge")) == ["1"]
   expect tab.bounding_box(css(".source")).width == room and room >= 120.0

@@ -1,4 +1,5 @@
-import test_tabs { BrowserTab, becomes_true, css, open_blank_tab, wait }
+import test_tabs { BrowserTab, becomes_true, css, open_blank_tab, open_tab, wait }
+import ./log/files { LogFile }
 
 // The page tests' answers are worked out by hand from this log. It has five conversations:
 //   the modem    0, 2, 4, 6   Ana's question is answered after 3 minutes, and Cy's after 30 seconds
@@ -69,9 +70,58 @@ pub fn open_with(
   if has_touch { tab.add_touch_screen() }
   tab.visit("/")
   tab.store_file("untangle.log", log.join("\n").bytes)
-  tab.reload()
+  visit_again(tab)
+  tab
+}
+
+// Another tab of the same browser, which has the same log and corrections.
+pub fn open_second_tab() -> BrowserTab {
+  tab = open_tab("/")
+  tab.resize(1400, 900)
   settle(tab)
   tab
+}
+
+pub fn visit_again(tab: BrowserTab) {
+  tab.reload()
+  settle(tab)
+}
+
+// Opens what the "Open a log" dialog holds.
+pub fn untangle(tab: BrowserTab) {
+  tab.click("Untangle")
+  settle(tab)
+}
+
+pub fn paste_log(tab: BrowserTab, log: [Text]) {
+  tab.paste(css("#strip"), log.join("\n"))
+  untangle(tab)
+}
+
+// Drops files on the page, and waits until the dialog has read them.
+pub fn drop_logs(tab: BrowserTab, logs: [LogFile]) {
+  for log in logs { tab.add_file(log.name, "text/plain", log.text.bytes) }
+  tab.drop_files(css("#strip"), logs.map(log => log.name[..]))
+  name = if logs is [only] { only.name } else { "{logs.size} files" }
+  expect becomes_true(5s, () => tab.is_visible(name))
+}
+
+// Opens files in place of the log, and zooms in to their lines.
+pub fn open_files(tab: BrowserTab, logs: [LogFile]) {
+  drop_logs(tab, logs)
+  untangle(tab)
+  zoom(tab, "Lines")
+}
+
+// The figures in the panel, which are the selected conversation's, or else the whole log's.
+pub fn figures(tab: BrowserTab) -> List<Text> { tab.texts(css(".figures dd")) }
+
+// Clicks a button that saves a file, and returns that file's text.
+pub fn save_with(tab: BrowserTab, button: Str) -> Text {
+  count = tab.downloads().size
+  tab.click(button)
+  wait(1s)
+  tab.downloads()[count].text()
 }
 
 // Selects a conversation by some words of its label.
@@ -101,6 +151,41 @@ pub fn choose(tab: BrowserTab, question_words: Str, answer_words: Str) {
 pub fn relink(tab: BrowserTab, words: Str, parent_words: Str) {
   edit_link(tab, words)
   tab.click(css(".candidate", showing: parent_words))
+}
+
+pub fn start_conversation(tab: BrowserTab, words: Str) {
+  edit_link(tab, words)
+  tab.click("It starts a conversation")
+}
+
+// Clicks a button in the dialog of a line's flag.
+pub fn mark(tab: BrowserTab, words: Str, button: Str) {
+  edit_marks(tab, words)
+  tab.click(button)
+}
+
+// What each row says, while Corrections is open.
+pub fn listed(tab: BrowserTab) -> List<Text> { tab.texts(css("dialog li small")) }
+
+// Removes the first row of Corrections that has these words.
+pub fn remove_row(tab: BrowserTab, words: Str) {
+  rows = tab.texts(css("dialog li .corrected"))
+  row = rows.find_where(text => text.contains(words)) else panic("no such row")
+  tab.click(css("dialog li:nth-child({row + 1} of li:has(.corrected)) .ghost"))
+}
+
+// Returns the file's text, and leaves Corrections open.
+pub fn save_corrections(tab: BrowserTab) -> Text {
+  tab.click("Corrections")
+  save_with(tab, "Save to a file")
+}
+
+// Returns what the page says about the file, and leaves Corrections open.
+pub fn add_corrections(tab: BrowserTab, file: Str) -> Text {
+  tab.add_file("corrections.json", "application/json", file.bytes)
+  tab.drop_files(css("#strip"), ["corrections.json"])
+  expect becomes_true(5s, () => tab.is_visible("Save to a file"))
+  tab.texts(css("dialog > p[role=status]"))[0]
 }
 
 pub fn zoom(tab: BrowserTab, level: Str) {

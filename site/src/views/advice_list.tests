@@ -1,5 +1,7 @@
 import test_tabs { BrowserTab, css, wait }
-import ../helpers { beeps, choose, edit_link, edit_marks, grateful, open_lines, relink }
+import ../helpers {
+  beeps, choose, grateful, mark, open_lines, relink, save_with, start_conversation,
+}
 
 with test_tabs
 
@@ -39,9 +41,7 @@ test "an entry opens its whole conversation, and the search is still there after
   tab.click("Advice")
   tab.type("Search the advice", "goma")
   tab.click(css(".advice"))
-  tab.click("Save as text")
-  wait(1s)
-  expect tab.downloads()[0].text() == "{beeps[..5].join("\n")}\n"
+  expect save_with(tab, "Save as text") == "{beeps[..5].join("\n")}\n"
   tab.click("Show all")
   expect tab.value("Search the advice") == "goma" and tab.count(css(".advice")) == 1
 }
@@ -52,19 +52,12 @@ test "with nothing chosen, or the only choice set aside, the advice says how to 
   expect tab.has_text(css("aside"), "click the flag beside a question")
   choose(tab, "pitidos", "goma")
   expect tab.count(css(".advice")) == 1 and tab.count(css("aside .empty")) == 0
-  edit_link(tab, "que hago")
-  tab.click("It starts a conversation")
+  start_conversation(tab, "que hago")
   expect tab.count(css(".advice")) == 0 and tab.count(css("aside .empty")) == 1
 }
 
 // Each entry's answer, and then whether it was chosen or thanked.
 fn answers(tab: BrowserTab) -> List<Text> { tab.texts(css(".advice :is(.answer, .badge)")) }
-
-fn saved(tab: BrowserTab) -> Text {
-  tab.click("Save as text")
-  wait(1s)
-  (tab.downloads().last() else panic("nothing was saved")).text()
-}
 
 const chinos_answer = "↳ Chino Pepe: limpia la ram con una goma"
 
@@ -76,7 +69,7 @@ test "a thanked answer is listed as thanked, searched and saved, and is no corre
   expect answers(tab).is_empty()
   tab.type("Search the advice", "pitidos goma")
   expect answers(tab) == [chinos_answer, "Thanked"]
-  expect saved(tab) == "== 4 Mar 2019 ==\n{grateful[0]}\n{grateful[2]}\n"
+  expect save_with(tab, "Save as text") == "== 4 Mar 2019 ==\n{grateful[0]}\n{grateful[2]}\n"
 
   expect tab.texts(css(".whom")) == ["starts", "Pepe", "Pepe", "Chino", "starts", "Lisa", "Lisa"]
   expect tab.count(css(".masthead .badge")) == 0
@@ -103,8 +96,7 @@ test "a member's choice takes a thanked answer's place in the advice, until it's
   tab.click("Advice")
   choose(tab, "pitidos", "ño")
   expect answers(tab) == ["↳ Yas Pepe: ño", "Chosen"]
-  edit_marks(tab, "pitidos")
-  tab.click("Remove the choice")
+  mark(tab, "pitidos", "Remove the choice")
   expect answers(tab) == [chinos_answer, "Thanked"]
   tab.click("Nobody answered it")
   expect answers(tab).is_empty() and tab.count(css("aside .empty")) == 1
@@ -117,9 +109,8 @@ test "the advice follows a correction to a thanks at once" {
   tab = open_lines(grateful)
   tab.click("Advice")
   relink(tab, "gracias", "ño")
-  expect saved(tab) == "== 4 Mar 2019 ==\n{grateful[0]}\n{grateful[1]}\n"
-  edit_link(tab, "gracias")
-  tab.click("It starts a conversation")
+  expect save_with(tab, "Save as text") == "== 4 Mar 2019 ==\n{grateful[0]}\n{grateful[1]}\n"
+  start_conversation(tab, "gracias")
   expect answers(tab).is_empty()
   tab.click("Corrections")
   tab.click("Remove")

@@ -1,5 +1,5 @@
 import test_tabs { css }
-import ../helpers { club, open_with, settle }
+import ../helpers { club, figures, open_with, paste_log }
 
 with test_tabs
 
@@ -7,7 +7,7 @@ test "the panel sums up the log, and lists the questions that nobody took up" {
   tab = open_with(club)
 
   // The four waits are 30 seconds, 3 minutes, 10 minutes and 15 hours, so the median is 6½ minutes.
-  expect tab.texts(css(".figures dd")) == ["12", "5", "6 min", "2 of 6"]
+  expect figures(tab) == ["12", "5", "6 min", "2 of 6"]
   expect tab.texts(css(".outcomes .bar-row > :last-child")) == ["1", "1", "1", "1", "2"]
   drawn = tab.bounding_boxes(css(".outcomes .bar"))
   expect drawn.map(bar => (bar.width / drawn[0].width).round()) == [1.0, 1.0, 1.0, 1.0, 2.0]
@@ -34,11 +34,8 @@ test "a search ignores accents, leads to a conversation, and is still there afte
 test "a new log starts with no search, and one with no questions says so" {
   tab = open_with(club)
   tab.type("Search", "scanner")
-  tab.paste(css("#strip"), "[21:00] <Fe> hola")
-  tab.click("Untangle")
-  settle(tab)
-  expect tab.texts(css(".figures dd")) == ["1", "1", "–", "0 of 0"]
-    and tab.is_visible("There are none.")
+  paste_log(tab, ["[21:00] <Fe> hola"])
+  expect figures(tab) == ["1", "1", "–", "0 of 0"] and tab.is_visible("There are none.")
 }
 
 test "coming back from a conversation far down the list returns to its row" {

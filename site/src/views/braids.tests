@@ -1,5 +1,5 @@
 import test_tabs { css }
-import ../helpers { club, open_with }
+import ../helpers { choose, club, open_lines, open_with, zoom }
 
 with test_tabs
 
@@ -45,8 +45,8 @@ test "under a label is the first answer, and not the last word" {
 }
 
 test "under a label is the answer that a member chose" {
-  tab = helpers.open_lines([club[0], club[2], club[4], club[6]])
-  helpers.choose(tab, "spare módem", "come by at six")
-  helpers.zoom(tab, "Braids")
+  tab = open_lines([club[0], club[2], club[4], club[6]])
+  choose(tab, "spare módem", "come by at six")
+  zoom(tab, "Braids")
   expect tab.texts(css(".answer")) == ["↳ Cy > plenty, gracias <- come by at six"]
 }

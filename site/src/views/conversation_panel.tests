@@ -1,5 +1,5 @@
 import test_tabs { css, wait }
-import ../helpers { club, open_with, select, zoom }
+import ../helpers { club, figures, open_lines, open_with, paste_log, select }
 
 with test_tabs
 
@@ -8,7 +8,7 @@ test "selecting a conversation hides the rest, and measures its waits" {
   select(tab, "módem")
   expect tab.texts(css(".line b")) == ["Ana", "Cy", "Ana", "Cy"] and tab.count(css(".beads")) == 1
   expect tab.texts(css("aside header p")) == ["4 Mar 2019, 21:00 · Ana, Cy"]
-  expect tab.texts(css(".figures dd")) == ["4", "3 min", "3 min", "9 min"]
+  expect figures(tab) == ["4", "3 min", "3 min", "9 min"]
   expect tab.texts(css(".waits .bar-row > :not(.bar)"))
     == ["Cy → Ana", "3 min", "Ana → Cy", "30 s", "Cy → Ana", "9 min"]
   drawn = tab.bounding_boxes(css(".waits .bar"))
@@ -21,11 +21,11 @@ test "selecting a conversation hides the rest, and measures its waits" {
 test "a follow-up to oneself is no wait and no answer" {
   tab = open_with(club)
   select(tab, "switch")
-  expect tab.texts(css(".figures dd")) == ["2", "No answer", "–", "–"]
+  expect figures(tab) == ["2", "No answer", "–", "–"]
   expect tab.texts(css(".left-open")) == ["anyone selling a switch?"]
   tab.press("escape")
   select(tab, "printer")
-  expect tab.texts(css(".figures dd")) == ["3", "10 min", "10 min", "10 min"]
+  expect figures(tab) == ["3", "10 min", "10 min", "10 min"]
 }
 
 test "each reply is drawn to the message that it replies to" {
@@ -40,8 +40,7 @@ test "each reply is drawn to the message that it replies to" {
 }
 
 test "a saved or copied conversation is the log's own lines, in order" {
-  tab = open_with(club)
-  zoom(tab, "Lines")
+  tab = open_lines(club)
   tab.click(css(".words", showing: "Epson"))
   expected = "{club[1]}\n{club[3]}\n{club[5]}\n"
   tab.click("Save as text")
@@ -55,8 +54,6 @@ test "a saved or copied conversation is the log's own lines, in order" {
 test "opening another log ends the selection" {
   tab = open_with(club)
   select(tab, "scanner")
-  tab.paste(css("#strip"), "[21:00] <Fe> hola")
-  tab.click("Untangle")
-  helpers.settle(tab)
+  paste_log(tab, ["[21:00] <Fe> hola"])
   expect tab.texts(css(".label .opening")) == ["hola"] and not tab.is_visible("Show all")
 }

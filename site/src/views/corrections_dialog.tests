@@ -1,21 +1,18 @@
 import json
-import test_tabs { BrowserTab, becomes_true, css, wait }
+import test_tabs { becomes_true, css }
 import ../helpers {
-  beeps, choose, club, edit_link, edit_marks, open_lines, open_with, relink, zoom,
+  add_corrections, beeps, choose, club, figures, listed, mark, open_lines, open_with, paste_log,
+  relink, remove_row, save_corrections, start_conversation, zoom,
 }
 
 with test_tabs
 
 test "corrections travel by file to another copy of the log, where that member's own stand" {
   set_time_limit(120s)
-  ana = open_with(club)
-  zoom(ana, "Lines")
+  ana = open_lines(club)
   relink(ana, "Epson", "spare módem")
   relink(ana, "come by at six", "56k")
   relink(ana, "library lends", "ladder")
-  ana.click("Corrections")
-  ana.click("Save to a file")
-  wait(1s)
 
   // Bo's copy starts sooner, and lacks the last message.
   bo = open_with(
@@ -23,25 +20,19 @@ test "corrections travel by file to another copy of the log, where that member's
     browser: "bo",
   )
   zoom(bo, "Lines")
-  edit_link(bo, "Epson")
-  bo.click("It starts a conversation")
-  bo.add_file("corrections.json", "application/json", ana.downloads()[0].body)
-  bo.drop_files(css("#strip"), ["corrections.json"])
-  expect becomes_true(5s, () => bo.is_visible("Save to a file"))
-  expect bo.texts(css("dialog > p[role=status]")) == [
-    "Added 1 correction. Kept your own for 1 message where you differ. "
-      + "Set 1 aside for messages that aren't in this log.",
-  ]
+  start_conversation(bo, "Epson")
+  expect add_corrections(bo, save_corrections(ana))
+    == "Added 1 correction. Kept your own for 1 message where you differ. "
+      + "Set 1 aside for messages that aren't in this log."
 
-  expect bo.texts(css("dialog li small")) == [
+  expect listed(bo) == [
     "4 Mar 2019, 21:03 · starts a conversation",
     "4 Mar 2019, 21:12 · replies to Cy: Ana: I have one, is 56k enough?",
   ]
 }
 
 test "a correction in the list can be visited, or removed" {
-  tab = open_with(club)
-  zoom(tab, "Lines")
+  tab = open_lines(club)
   relink(tab, "Epson", "spare módem")
   expect tab.texts(css(".masthead .badge")) == ["1"]
   tab.click("Corrections")
@@ -65,16 +56,11 @@ test "a file that isn't corrections changes nothing" {
 
 test "the saved file has this log's corrections, and none that were made to another" {
   tab = open_with(club)
-  tab.add_file("theirs.json", "application/json", `{"replies_to": {"another-log": null}}`.bytes)
-  tab.drop_files(css("#strip"), ["theirs.json"])
-  expect becomes_true(5s, () => tab.is_visible("Close"))
+  _ = add_corrections(tab, `{"replies_to": {"another-log": null}}`)
   tab.click("Close")
   zoom(tab, "Lines")
   relink(tab, "Epson", "spare módem")
-  tab.click("Corrections")
-  tab.click("Save to a file")
-  wait(1s)
-  passed_on = json.decode<Notebook>(tab.downloads()[0].body).replies_to
+  passed_on = json.decode<Notebook>(save_corrections(tab)).replies_to
   expect passed_on.size == 1 and not passed_on.has("another-log")
 }
 
@@ -84,41 +70,27 @@ test "corrections stay, and can be removed, once a longer copy shows that the mo
   tab = open_with(short)
   zoom(tab, "Lines")
   relink(tab, "drawer", "cables")
-  tab.click("Corrections")
-  tab.click("Save to a file")
-  wait(1s)
-  tab.add_file("corrections.json", "application/json", tab.downloads()[0].body)
+  tab.add_file("corrections.json", "application/json", save_corrections(tab).bytes)
   tab.click("Close")
 
-  tab.paste(css("#strip"), (short + ["3/25/19, 9:00 PM - Cy: hola"]).join("\n"))
-  tab.click("Untangle")
-  helpers.settle(tab)
+  paste_log(tab, short + ["3/25/19, 9:00 PM - Cy: hola"])
   tab.click("Corrections")
-  expect tab.texts(css("dialog li small")) == ["5 Mar 2019, 21:00 · replies to Ana: any cables?"]
+  expect listed(tab) == ["5 Mar 2019, 21:00 · replies to Ana: any cables?"]
   tab.click("Remove")
   expect tab.count(css("dialog li")) == 0
 
   tab.type("Add from a file", "corrections.json")
   expect becomes_true(5s, () => tab.is_visible("Added 1 correction."))
-  expect tab.texts(css("dialog li small")) == ["5 Mar 2019, 21:00 · replies to Ana: any cables?"]
-}
-
-fn listed(tab: BrowserTab) -> List<Text> { tab.texts(css("dialog li small")) }
-
-fn remove_row(tab: BrowserTab, words: Str) {
-  row = listed(tab).find_where(text => text.contains(words)) else panic("no such row")
-  tab.click(css("dialog li:nth-child({row + 1} of li:has(.corrected)) .ghost"))
+  expect listed(tab) == ["5 Mar 2019, 21:00 · replies to Ana: any cables?"]
 }
 
 test "a choice is listed as set aside until it fits again, and each mark can be removed" {
   set_time_limit(120s)
   tab = open_lines(beeps)
   choose(tab, "pitidos", "goma")
-  edit_link(tab, "que hago")
-  tab.click("It starts a conversation")
-  edit_marks(tab, "epson")
-  tab.click("Not a question")
-  expect tab.texts(css(".figures dd"))[2..] == ["3 min 30 s", "0 of 2"]
+  start_conversation(tab, "que hago")
+  mark(tab, "epson", "Not a question")
+  expect figures(tab)[2..] == ["3 min 30 s", "0 of 2"]
   expect tab.texts(css(".masthead .badge")) == ["3"]
 
   tab.click("Corrections")
@@ -129,27 +101,21 @@ test "a choice is listed as set aside until it fits again, and each mark can be 
       "4 Mar 2019, 22:20 · isn't a question",
     ]
 
-  wait(20s)
   remove_row(tab, "starts a conversation")
-  expect tab.count(css("dialog .badge")) == 0 and tab.texts(css(".figures dd"))[2] == "9 min"
+  expect tab.count(css("dialog .badge")) == 0 and figures(tab)[2] == "9 min"
   remove_row(tab, "isn't a question")
   remove_row(tab, "answered by")
-  expect listed(tab) == [] and tab.texts(css(".figures dd"))[2..] == ["3 min 30 s", "1 of 3"]
+  expect listed(tab) == [] and figures(tab)[2..] == ["3 min 30 s", "1 of 3"]
 }
 
 test "a choice is set aside in a copy that lacks its answer, or once it isn't a question" {
   set_time_limit(120s)
   tab = open_lines(beeps)
   choose(tab, "pitidos", "goma")
-  edit_marks(tab, "epson")
-  tab.click("Nobody answered it")
-  edit_marks(tab, "epson")
-  tab.click("Not a question")
-  wait(20s)
-  tab.paste(css("#strip"), beeps.filter(line => not line.contains("goma")).join("\n"))
-  tab.click("Untangle")
-  helpers.settle(tab)
-  expect tab.texts(css(".figures dd"))[2..] == ["1 min", "1 of 2"]
+  mark(tab, "epson", "Nobody answered it")
+  mark(tab, "epson", "Not a question")
+  paste_log(tab, beeps.filter(line => not line.contains("goma")))
+  expect figures(tab)[2..] == ["1 min", "1 of 2"]
   tab.click("Corrections")
   expect tab.texts(css("dialog .badge")) == ["Set aside", "Set aside"]
     and listed(tab) == [
@@ -157,16 +123,6 @@ test "a choice is set aside in a copy that lacks its answer, or once it isn't a 
       "4 Mar 2019, 22:20 · isn't a question",
       "4 Mar 2019, 22:20 · this isn't a question now · nobody answered it",
     ]
-}
-
-fn pass_on(from: BrowserTab, to: BrowserTab) -> Text {
-  from.click("Corrections")
-  from.click("Save to a file")
-  wait(1s)
-  to.add_file("corrections.json", "application/json", from.downloads()[0].body)
-  to.drop_files(css("#strip"), ["corrections.json"])
-  expect becomes_true(5s, () => to.is_visible("Save to a file"))
-  to.texts(css("dialog > p[role=status]"))[0]
 }
 
 test "marks travel by file, and the member's own choice and own link each win" {
@@ -178,12 +134,9 @@ test "marks travel by file, and the member's own choice and own link each win" {
 
   bo = open_lines(beeps, browser: "bo")
   choose(bo, "pitidos", "la ram")
-  if has_own_link {
-    edit_link(bo, "ftp")
-    bo.click("It starts a conversation")
-  }
+  if has_own_link { start_conversation(bo, "ftp") }
 
-  said = pass_on(ana, bo)
+  said = add_corrections(bo, save_corrections(ana))
   set_aside = bo.texts(css("dialog li:has(.badge) b"))
   bo.click("Close")
   zoom(bo, "Braids")
@@ -201,11 +154,10 @@ test "marks travel by file, and the member's own choice and own link each win" {
 test "the page says when a file sets aside one of the member's own choices" {
   set_time_limit(120s)
   ana = open_lines(beeps)
-  edit_marks(ana, "pitidos")
-  ana.click("Not a question")
+  mark(ana, "pitidos", "Not a question")
   bo = open_lines(beeps, browser: "bo")
   choose(bo, "pitidos", "goma")
-  expect pass_on(ana, bo)
+  expect add_corrections(bo, save_corrections(ana))
     == "Added 0 corrections and 1 mark. That sets aside 1 of your choices, as the list shows."
 
   remove_row(bo, "isn't a question")

@@ -1,11 +1,10 @@
 import test_tabs { css }
-import ../helpers { club, open_with, zoom }
+import ../helpers { club, figures, open_lines, open_with, zoom }
 
 with test_tabs
 
 test "each line shows whom it replies to, after how long, and why" {
-  tab = open_with(club)
-  zoom(tab, "Lines")
+  tab = open_lines(club)
   expect tab.texts(css(".line b"))[..7] == ["Ana", "Bo", "Cy", "Bo", "Ana", "Di", "Cy"]
   expect tab.texts(css(".line time"))[5..8] == ["21:11", "21:12", "18:00"]
   expect tab.texts(css(".whom"))[..8]
@@ -23,8 +22,7 @@ test "each line shows whom it replies to, after how long, and why" {
 }
 
 test "pointing at a line marks its conversation, and the line that it replies to" {
-  tab = open_with(club)
-  zoom(tab, "Lines")
+  tab = open_lines(club)
   tab.hover(css(".words", showing: "clean the roller"))
   expect tab.texts(css(".line.lit b")) == ["Bo", "Bo", "Di"]
   expect tab.texts(css(".line.parent .words")) == ["anyone know why the printer jams?"]
@@ -53,7 +51,7 @@ test "long messages wrap without running into each other" {
 }
 
 test "unusual names are shown as written, and each answer goes to the member that it names" {
-  tab = helpers.open_lines([
+  tab = open_lines([
     "4/3/19, 20:00 - José Luis: alguien tiene un cable?",
     "4/3/19, 20:01 - José Ramón: quien vende una fuente?",
     "4/3/19, 20:02 - Yas :D: José Luis: yo tengo uno",
@@ -62,11 +60,11 @@ test "unusual names are shown as written, and each answer goes to the member tha
 
   expect tab.texts(css(".line b")) == ["José Luis", "José Ramón", "Yas :D", "+53 5 2345678"]
   expect tab.texts(css(".whom")) == ["starts", "starts", "José Luis", "Yas :D"]
-  expect tab.texts(css(".figures dd"))[2..] == ["2 min", "1 of 2"]
+  expect figures(tab)[2..] == ["2 min", "1 of 2"]
 }
 
 test "a log whose days are in Spanish shows its dates, and a wait of over a day" {
-  tab = helpers.open_lines([
+  tab = open_lines([
     "--- Log opened lun mar 04 20:00:00 2019",
     "20:00 <Pepe> la pc da 3 pitidos, que puede ser?",
     "--- Day changed mar mar 05 2019",
@@ -74,5 +72,5 @@ test "a log whose days are in Spanish shows its dates, and a wait of over a day"
   ])
 
   expect tab.has_text(css(".source"), "4 Mar 2019 to 5 Mar 2019")
-  expect tab.texts(css(".figures dd"))[2] == "24 h 3 min"
+  expect figures(tab)[2] == "24 h 3 min"
 }

@@ -1,11 +1,13 @@
-import test_tabs { css, open_tab, wait }
-import ../helpers { club, edit_link, open_with, relink, select, settle, zoom }
+import test_tabs { css }
+import ../helpers {
+  club, edit_link, figures, open_lines, open_second_tab, open_with, relink, save_with, select,
+  start_conversation, visit_again,
+}
 
 with test_tabs
 
 test "only earlier messages are offered, however they're searched for" {
-  tab = open_with(club)
-  zoom(tab, "Lines")
+  tab = open_lines(club)
   edit_link(tab, "Epson")
   expect tab.texts(css(".candidate b")) == ["Cy", "Bo", "Ana"]
   expect tab.has_text(css(".candidate", showing: "Linked now"), "printer jams")
@@ -22,19 +24,15 @@ test "only earlier messages are offered, however they're searched for" {
 
 test "a correction outranks a quotation, changes the figures, and outlasts a reload" {
   set_time_limit(120s)
-  tab = open_with(club)
-  zoom(tab, "Lines")
+  tab = open_lines(club)
   relink(tab, "clean the roller", "spare módem")
   expect tab.has_text(css(".toast"), "Di's message replies to Ana, in another conversation.")
   expect tab.texts(css(".corrected span")) == ["Ana", "11 min"]
-  expect tab.texts(css(".figures dd")) == ["12", "5", "3 min", "3 of 6"]
+  expect figures(tab) == ["12", "5", "3 min", "3 of 6"]
 
-  tab.reload()
-  settle(tab)
+  visit_again(tab)
   select(tab, "módem")
-  tab.click("Save as text")
-  wait(1s)
-  expect tab.downloads()[0].text() == [0, 2, 4, 5, 6].map(i => "{club[i]}\n").join("")
+  expect save_with(tab, "Save as text") == [0, 2, 4, 5, 6].map(i => "{club[i]}\n").join("")
 
   edit_link(tab, "clean the roller")
   tab.click("Let the page decide")
@@ -44,8 +42,7 @@ test "a correction outranks a quotation, changes the figures, and outlasts a rel
 test "a message that's split off takes its replies along, and Undo brings them back" {
   tab = open_with(club)
   select(tab, "módem")
-  edit_link(tab, "Cy: plenty")
-  tab.click("It starts a conversation")
+  start_conversation(tab, "Cy: plenty")
   expect tab.texts(css(".line b")) == ["Ana", "Cy"]
   expect tab.texts(css(".left-open")) == ["Ana: I have one, is 56k enough?"]
   tab.click("Undo")
@@ -57,12 +54,11 @@ test "linking a conversation's first message shows the two that it joins" {
   select(tab, "switch")
   relink(tab, "anyone selling", "ladder")
   expect tab.texts(css(".line b")) == ["Eva", "Di", "Di"]
-  expect tab.texts(css(".figures dd")) == ["3", "36 days", "36 days", "36 days"]
+  expect figures(tab) == ["3", "36 days", "36 days", "36 days"]
 }
 
 test "an old Undo doesn't wipe out a newer correction" {
-  tab = open_with(club)
-  zoom(tab, "Lines")
+  tab = open_lines(club)
   relink(tab, "clean the roller", "spare módem")
   relink(tab, "clean the roller", "56k")
 
@@ -104,15 +100,12 @@ test "Escape closes the dialog, and keeps the selection and the link" {
 test "two tabs keep each other's corrections" {
   set_time_limit(120s)
   first = open_with(club)
-  second = open_tab("/")
-  second.resize(1400, 900)
-  settle(second)
+  second = open_second_tab()
   select(first, "printer")
   select(second, "módem")
   relink(first, "Epson", "spare módem")
   relink(second, "come by at six", "56k")
-  first.reload()
-  settle(first)
+  visit_again(first)
   select(first, "módem")
   expect first.texts(css(".corrected .whom")) == ["Ana", "Cy"]
 }

@@ -1,9 +1,10 @@
-import test_tabs { BrowserTab, css, open_tab }
-import ../helpers { beeps, choose, edit_marks, grateful, open_lines, relink, settle, zoom }
+import test_tabs { css }
+import ../helpers {
+  beeps, choose, edit_marks, figures, grateful, mark, open_lines, open_second_tab, open_with,
+  relink, select, visit_again, zoom,
+}
 
 with test_tabs
-
-fn figures(tab: BrowserTab) -> List<Text> { tab.texts(css(".figures dd")) }
 
 test "only later messages by other people are offered, and each says if its link would change" {
   tab = open_lines(beeps.map(line => line.replace("20:06] <Pepe>", "20:06] <PEPE_>")))
@@ -37,7 +38,7 @@ test "a chosen answer shows on its line, on the strip and in the figures, and mo
   expect tab.texts(css(".period .wait:not(:empty)")) == ["median answer 9 min"]
   zoom(tab, "Braids")
   expect tab.texts(css(".label .outcome")) == ["answered in 12 min", "no answer"]
-  helpers.select(tab, "pitidos")
+  select(tab, "pitidos")
   expect figures(tab) == ["5", "12 min", "3 min", "6 min"]
 }
 
@@ -52,7 +53,7 @@ test "a thanked answer shows on its line, on the strip and in the figures, until
     == ["median answer 3 min", "median answer 2 min"]
   zoom(tab, "Braids")
   expect tab.texts(css(".label .outcome")) == ["answered in 3 min", "answered in 2 min"]
-  helpers.select(tab, "pitidos")
+  select(tab, "pitidos")
   expect figures(tab)[1] == "3 min"
 
   edit_marks(tab, "pitidos")
@@ -63,16 +64,15 @@ test "a thanked answer shows on its line, on the strip and in the figures, until
   tab.click(css(".candidate", showing: "ño"))
   expect tab.texts(css(".tags span")) == ["↓ see Yas's reply", "chosen answer"]
   expect figures(tab)[1] == "1 min"
-  edit_marks(tab, "pitidos")
-  tab.click("Nobody answered it")
+  mark(tab, "pitidos", "Nobody answered it")
   expect tab.texts(css(".tags span")) == ["nobody answered"] and figures(tab)[1] == "No answer"
 }
 
 test "a line that's chosen for one question and thanked for another says both, even on a phone" {
   set_time_limit(120s)
   log = beeps[..5].list() + [Text("[2019-03-04 20:30] <Pepe> Chino: arrancó, gracias")]
-  tab = helpers.open_with(log, width: 360, height: 740)
-  helpers.select(tab, "pitidos")
+  tab = open_with(log, width: 360, height: 740)
+  select(tab, "pitidos")
   choose(tab, "pitidos", "goma")
   expect tab.texts(css(".tags:has(.thanked) span")) == ["chosen answer", "thanked by the asker"]
   expect not tab.overflows_horizontally(css(".tags .thanked"))
@@ -109,8 +109,7 @@ test "a choice outranks its answer's quotation, and choosing it again mends one 
 test "an old Undo doesn't take back half of a choice that has been changed since" {
   tab = open_lines(beeps)
   choose(tab, "epson", "ftp")
-  edit_marks(tab, "epson")
-  tab.click("Nobody answered it")
+  mark(tab, "epson", "Nobody answered it")
   tab.click(css(".toast:last-of-type button", text: "Undo"))
   expect tab.has_text(css(".toasts"), "changed again since")
   expect figures(tab) == ["7", "2", "3 min 30 s", "1 of 3"]
@@ -119,50 +118,42 @@ test "an old Undo doesn't take back half of a choice that has been changed since
 test "marks change the counts and the median, and are there on the next visit" {
   set_time_limit(120s)
   tab = open_lines(beeps)
-  edit_marks(tab, "pitidos")
-  tab.click("Nobody answered it")
+  mark(tab, "pitidos", "Nobody answered it")
   expect figures(tab) == ["7", "3", "6 min", "2 of 3"]
-  edit_marks(tab, "que hago")
-  tab.click("Not a question")
+  mark(tab, "que hago", "Not a question")
   expect figures(tab) == ["7", "3", "–", "2 of 2"]
   edit_marks(tab, "la ram")
   expect not tab.is_visible("Nobody answered it")
   tab.click("A question")
   expect tab.texts(css(".candidate b")) == ["Pepe", "Lisa", "Mayito"]
 
-  tab.reload()
-  settle(tab)
+  visit_again(tab)
   zoom(tab, "Lines")
   expect figures(tab) == ["7", "3", "3 min", "2 of 3"]
   expect tab.texts(css(".tags span")) == ["nobody answered", "a question", "not a question"]
   expect tab.texts(css(".line.open b")) == ["Pepe", "Lisa"]
   expect tab.texts(css(".whom")) == ["starts", "Pepe", "Pepe", "Chino", "Pepe", "starts", "starts"]
 
-  edit_marks(tab, "que hago")
-  tab.click("Let the page decide")
+  mark(tab, "que hago", "Let the page decide")
   tab.click("Close")
-  edit_marks(tab, "pitidos")
-  tab.click("Remove the choice")
+  mark(tab, "pitidos", "Remove the choice")
   expect figures(tab) == ["7", "3", "3 min", "1 of 4"]
 }
 
 test "two tabs keep each other's marks" {
   set_time_limit(120s)
   first = open_lines(beeps)
-  second = open_tab("/")
-  second.resize(1400, 900)
-  settle(second)
-  helpers.select(second, "epson")
+  second = open_second_tab()
+  select(second, "epson")
   choose(first, "pitidos", "goma")
   choose(second, "epson", "ftp")
-  first.reload()
-  settle(first)
+  visit_again(first)
   expect figures(first) == ["7", "2", "12 min", "0 of 3"]
 }
 
 test "the dialog fits a phone" {
-  tab = helpers.open_with(beeps, width: 360, height: 740)
-  helpers.select(tab, "pitidos")
+  tab = open_with(beeps, width: 360, height: 740)
+  select(tab, "pitidos")
   edit_marks(tab, "pitidos")
   expect tab.count(css(".candidate")) == 5 and not tab.overflows_horizontally(css("dialog"))
 }

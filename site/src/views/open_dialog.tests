@@ -1,5 +1,8 @@
-import test_tabs { css, role }
-import ../helpers { club, open_with, settle }
+import test_tabs { css }
+import ../helpers {
+  club, drop_logs, figures, open_files, open_lines, open_with, paste_log, relink, save_with, select,
+  untangle, visit_again, zoom,
+}
 
 with test_tabs
 
@@ -16,10 +19,8 @@ test "a typed log is described, opened, and still there after a reload" {
       + "Dated out of order, but kept in place: 1 message.",
   ]
 
-  tab.click("Untangle")
-  settle(tab)
-  tab.reload()
-  settle(tab)
+  untangle(tab)
+  visit_again(tab)
   expect tab.texts(css(".source")) == ["Pasted log · Day 1"]
 }
 
@@ -74,9 +75,7 @@ test "a log is forgotten only after a yes" {
 test "a log that the browser can't keep is shown all the same, with a warning" {
   tab = open_with(club)
   tab.set_storage_full(true)
-  tab.paste(css("#strip"), other_log)
-  tab.click("Untangle")
-  settle(tab)
+  paste_log(tab, [other_log])
   expect tab.texts(css(".source")) == ["Pasted log · Day 1"]
   expect tab.has_text(css(".toast"), "wouldn't keep the log")
 }
@@ -87,28 +86,26 @@ test "a log whose lines end in a bare CR is read line by line, pasted or dropped
   tab.paste(css("#strip"), lines.repeat(2000))
   expect tab.has_text(css(".verdict"), "4,000 messages from 2 people")
   tab.click("Cancel")
-  tab.add_file("old.log", "text/plain", lines.bytes)
-  tab.drop_files(css("#strip"), ["old.log"])
-  expect test_tabs.becomes_true(5s, () => tab.is_visible("old.log"))
+  drop_logs(tab, [LogFile { name: "old.log", text: lines }])
   expect tab.texts(css(".verdict")) == ["2 messages from 2 people, Day 1."]
 }
 
 test "a file for each month is read in the months' order, without its title or the corrections" {
   tab = open_with(club)
-  tab.add_file("enero.log", "text/plain", "Club\n2020-01-31 23:00 <Fe> who has a modem?".bytes)
-  tab.add_file("abril.log", "text/plain", "Club\n2020-04-01 10:00 <Gus> > who has a modem".bytes)
-  tab.add_file("mine.json", "application/json", `{"replies_to": {}}`.bytes)
-  tab.drop_files(css("#strip"), ["enero.log", "abril.log", "mine.json"])
-  expect test_tabs.becomes_true(5s, () => tab.is_visible(css(".attachment")))
+  drop_logs(tab, [
+    LogFile { name: "enero.log", text: "Club\n2020-01-31 23:00 <Fe> who has a modem?" },
+    LogFile { name: "abril.log", text: "Club\n2020-04-01 10:00 <Gus> > who has a modem" },
+    LogFile { name: "mine.json", text: `{"replies_to": {}}` },
+  ])
+
   expect tab.texts(css(".verdict")) == [
     "2 messages from 2 people, 31 Jan 2020 to 1 Apr 2020. "
       + "Left out: 2 lines that nobody said, such as notices. "
       + "Add the corrections in mine.json once the log is open.",
   ]
 
-  tab.click("Untangle")
-  settle(tab)
-  helpers.select(tab, "modem")
+  untangle(tab)
+  select(tab, "modem")
   expect tab.texts(css(".words")) == ["who has a modem?", "> who has a modem"]
 }
 
@@ -127,44 +124,33 @@ const other_copy: List<Text> = [
   "[2019-03-04 21:31] <Ana> Cy: gracias",
 ]
 
-fn drop_copies(tab: test_tabs.BrowserTab, first: [Text], second: [Text]) {
-  tab.add_file("a.log", "text/plain", first.join("\n").bytes)
-  tab.add_file("b.log", "text/plain", second.join("\n").bytes)
-  tab.drop_files(css("#strip"), ["a.log", "b.log"])
-  expect test_tabs.becomes_true(5s, () => tab.is_visible("2 files"))
+fn as_files(a: [Text], b: [Text]) -> List<LogFile> {
+  [LogFile { name: "a.log", text: a.join("\n") }, LogFile { name: "b.log", text: b.join("\n") }]
 }
 
 test "copies that overlap are merged, whatever their names, and still are after a reload" {
   set_time_limit(120s)
   tab = open_with(club)
   for (first, second) in [(one_copy, other_copy), (other_copy, one_copy)] {
-    drop_copies(tab, first, second)
+    drop_logs(tab, as_files(first, second))
     expect tab.texts(css(".verdict"))
       == ["6 messages from 4 people, 4 Mar 2019. Left out: 3 repeats of what another file has."]
-    tab.click("Untangle")
-    settle(tab)
-    tab.reload()
-    settle(tab)
-    helpers.zoom(tab, "Lines")
+    untangle(tab)
+    visit_again(tab)
+    zoom(tab, "Lines")
     expect tab.texts(css(".line b")) == ["Ana", "Bo", "Bo", "Di", "Cy", "Ana"]
   }
 }
 
 test "a correction made on one copy holds when it's opened with another, and is saved once" {
   set_time_limit(120s)
-  tab = open_with(other_copy)
-  helpers.zoom(tab, "Lines")
-  helpers.relink(tab, "yo tengo", "buenas")
-  drop_copies(tab, one_copy, other_copy)
-  tab.click("Untangle")
-  settle(tab)
-  helpers.zoom(tab, "Lines")
+  tab = open_lines(other_copy)
+  relink(tab, "yo tengo", "buenas")
+  open_files(tab, as_files(one_copy, other_copy))
   expect tab.texts(css(".corrected span")) == ["Di", "10 min"]
   tab.click(css(".words", showing: "buenas"))
-  tab.click("Save as text")
-  test_tabs.wait(1s)
-  expect tab.downloads()[0].text() == other_copy[2..].join("\n") + "\n"
-  expect tab.texts(css(".figures dd"))[0] == "3"
+  expect save_with(tab, "Save as text") == other_copy[2..].join("\n") + "\n"
+  expect figures(tab)[0] == "3"
 }
 
 test "two spellings of a name count as one person, and each line shows its own" {
@@ -176,10 +162,9 @@ test "two spellings of a name count as one person, and each line shows its own" 
   )
 
   expect tab.texts(css(".verdict")) == ["2 messages from 1 person, 4 Mar 2019."]
-  tab.click("Untangle")
-  settle(tab)
-  helpers.select(tab, "cable")
+  untangle(tab)
+  select(tab, "cable")
   expect tab.texts(css(".line b")) == ["Raúl", "RAÚL_"]
   expect tab.texts(css("aside header p")) == ["4 Mar 2019, 21:15 · Raúl"]
-  expect tab.texts(css(".figures dd")) == ["2", "No answer", "–", "–"]
+  expect figures(tab) == ["2", "No answer", "–", "–"]
 }

@@ -1,6 +1,6 @@
 import random
 import test_tabs { BrowserTab, css }
-import ../helpers { club, open_with, settle }
+import ../helpers { club, edit_link, figures, open_lines, open_with, untangle }
 
 with test_tabs
 
@@ -30,9 +30,8 @@ test "an archive that's pasted in parts is opened whole, and in order" {
   }
 
   expect counts == ["7", "1,207", "2,707", "2,712"]
-  tab.click("Untangle")
-  settle(tab)
-  expect tab.texts(css(".figures dd"))[0] == "2,712"
+  untangle(tab)
+  expect figures(tab)[0] == "2,712"
   expect tab.stored_file("untangle.log")?.text()
     == month(3, 7) + month(4, 1200) + month(5, 1500) + month(6, 5)
 }
@@ -107,8 +106,7 @@ fn expect_nothing_dropped(steps: [Step]) {
 
   if held.has_file { tab.click("Remove") }
   if held.parts.is_empty() { return }
-  tab.click("Untangle")
-  settle(tab)
+  untangle(tab)
   expect tab.stored_file("untangle.log")?.text().lines().map(line => Text(line))
     == held.parts.map(part => Text(part.trim_end()))
 }
@@ -140,8 +138,8 @@ test "any paste can follow a short one, a long one or a file, with the dialog op
 }
 
 test "a paste is offered as a log while another dialog is open, unless it's into a field" {
-  tab = helpers.open_lines(club)
-  helpers.edit_link(tab, "Epson")
+  tab = open_lines(club)
+  edit_link(tab, "Epson")
   tab.paste(css("dialog input"), "printer")
   expect tab.value(css("dialog input")) == "printer" and tab.count(css(".verdict")) == 0
   tab.click("Cancel")
