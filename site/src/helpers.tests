@@ -34,6 +34,11 @@ pub const beeps: List<Text> = [
   "[2019-03-06 11:20] <Mayito> lo puse en el ftp del club",
 ]
 
+// An answer to Lisa that comes last in the log, but is dated before her question.
+pub const misdated_answer: Text = "[2019-03-04 09:00] <Roly> yo lo tengo"
+
+pub const cable: List<Text> = ["[21:00] <Fe> quien tiene un cable de red?", "[21:01] <Gus> Fe: yo"]
+
 // The tests of thanks start from this log. 1 and 2 reply to 0, 3 to 2, and 5 and 6 to 4. The
 // questions are 0 and 4, and the first reply to each is no help.
 pub const grateful: List<Text> = [

@@ -1,5 +1,7 @@
 import test_tabs { css }
-import ../helpers { club, figures, open_with, paste_log }
+import ../helpers {
+  beeps, choose, club, figures, misdated_answer, open_lines, open_with, paste_log,
+}
 
 with test_tabs
 
@@ -46,4 +48,18 @@ test "coming back from a conversation far down the list returns to its row" {
   tab.click("Show all")
   test_tabs.wait(1s)
   expect 50.0 < tab.bounding_box(css(".found .body", text: wanted)).y < 900.0
+}
+
+test "an answer that's dated before its question has a group of its own, and no wait" {
+  tab = open_lines(beeps + [misdated_answer])
+  expect tab.count(css(".outcomes .bar-row")) == 5
+  choose(tab, "epson", "yo lo tengo")
+  expect tab.texts(css(".outcomes .bar-row > :last-child")) == ["0", "1", "1", "0", "1", "0"]
+  expect tab.texts(css(".outcomes .bar-row > :first-child"))[4] == "Clock was wrong"
+
+  tab.click(css(".bar-row", showing: "Clock was wrong"))
+  expect tab.texts(css("section:has(#found) h3")) == ["Answered, but with a wrong date"]
+  expect tab.texts(css(".found span"))
+    == ["quien tiene el driver de la epson", "Lisa · 4 Mar 2019, 22:20"]
+  expect figures(tab)[2] == "3 min 30 s"
 }

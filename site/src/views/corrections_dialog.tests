@@ -1,8 +1,8 @@
 import json
 import test_tabs { becomes_true, css }
 import ../helpers {
-  add_corrections, beeps, choose, club, figures, listed, mark, open_lines, open_with, paste_log,
-  relink, remove_row, save_corrections, start_conversation, zoom,
+  add_corrections, beeps, cable, choose, club, figures, listed, mark, open_lines, open_with,
+  paste_log, relink, remove_row, save_corrections, start_conversation, zoom,
 }
 
 with test_tabs
@@ -162,4 +162,30 @@ test "the page says when a file sets aside one of the member's own choices" {
 
   remove_row(bo, "isn't a question")
   expect listed(bo) == ["4 Mar 2019, 20:00 · answered by Chino: Pepe: limpiala con una goma"]
+}
+
+// What the page saves once Mayito's line is chosen as the answer to Lisa, in `beeps`.
+const mayito_answers_lisa = `{"replies_to":{"1551871200-463531288-1":"1551738000-2846904804-1"},"is_question":{},"answered_by":{"1551738000-2846904804-1":"1551871200-463531288-1"}}`
+
+test "the file of corrections is written as it always was" {
+  tab = open_lines(beeps)
+  choose(tab, "epson", "ftp")
+  expect save_corrections(tab) == mayito_answers_lisa
+}
+
+test "a file about another log is kept until that log is opened" {
+  set_time_limit(120s)
+  tab = open_with(cable)
+  expect add_corrections(tab, mayito_answers_lisa)
+    == "Added 0 corrections. Set 2 aside for messages that aren't in this log."
+  expect listed(tab).is_empty()
+  tab.click("Close")
+
+  paste_log(tab, beeps)
+  expect figures(tab) == ["7", "2", "6 min", "0 of 3"]
+  tab.click("Corrections")
+  expect listed(tab) == [
+    "4 Mar 2019, 22:20 · answered by Mayito: lo puse en el ftp del club",
+    "6 Mar 2019, 11:20 · replies to Lisa: quien tiene el driver de la epson",
+  ]
 }

@@ -1,7 +1,7 @@
-import test_tabs { css }
+import test_tabs { BrowserTab, css }
 import ../helpers {
-  beeps, choose, edit_marks, figures, grateful, mark, open_lines, open_second_tab, open_with,
-  relink, select, visit_again, zoom,
+  beeps, cable, choose, edit_marks, figures, grateful, listed, mark, open_lines, open_second_tab,
+  open_with, paste_log, relink, select, visit_again, zoom,
 }
 
 with test_tabs
@@ -156,4 +156,52 @@ test "the dialog fits a phone" {
   select(tab, "pitidos")
   edit_marks(tab, "pitidos")
   expect tab.count(css(".candidate")) == 5 and not tab.overflows_horizontally(css("dialog"))
+}
+
+test "Undo takes back a choice in its own log, though another has been opened since" {
+  set_time_limit(120s)
+  tab = open_lines(beeps)
+  choose(tab, "epson", "ftp")
+  expect figures(tab) == ["7", "2", "6 min", "0 of 3"]
+  paste_log(tab, cable)
+  expect figures(tab) == ["2", "1", "1 min", "0 of 1"]
+  tab.click("Undo")
+  expect figures(tab) == ["2", "1", "1 min", "0 of 1"]
+
+  paste_log(tab, beeps)
+  expect figures(tab) == ["7", "3", "3 min 30 s", "1 of 3"]
+  tab.click("Corrections")
+  expect listed(tab).is_empty()
+}
+
+// The newest toast, and then what the flag's dialog says.
+fn after_marking_pepe(tab: BrowserTab, button: Str) -> (Text, Text) {
+  tab.click(button)
+  toast = tab.texts(css(".toast"))[0].cut_text("Undo").0.trim()
+  if tab.count(css("dialog")) == 0 { edit_marks(tab, "pitidos") }
+  (Text(toast), tab.texts(css(".now"))[0])
+}
+
+test "the toast and the dialog say what each mark did" {
+  set_time_limit(120s)
+  tab = open_lines(beeps)
+  edit_marks(tab, "epson")
+  expect tab.texts(css(".now")) == ["The page reads it as a question. Nobody has taken it up."]
+  tab.click("Close")
+
+  edit_marks(tab, "pitidos")
+  expect after_marking_pepe(tab, "Nobody answered it")
+    == (
+      "Nobody answered Pepe's question.",
+      "The page reads it as a question. A member says that nobody answered it.",
+    )
+
+  expect after_marking_pepe(tab, "Not a question")
+    == (
+      "Pepe's message isn't a question.",
+      "A member marked it as a remark. A choice is set aside, as this isn't a question now.",
+    )
+
+  expect after_marking_pepe(tab, "Remove the choice")
+    == ("The choice for Pepe's message is removed.", "A member marked it as a remark.")
 }

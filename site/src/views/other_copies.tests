@@ -1,6 +1,8 @@
 // Corrections and marks, as a file is opened alone and then with another that changes its dates.
 import test_tabs { BrowserTab, css, wait }
-import ../helpers { club, figures, mark, open_files, open_with, remove_row, start_conversation }
+import ../helpers {
+  club, figures, listed, mark, open_files, open_with, remove_row, start_conversation, visit_again,
+}
 import ../log/files { LogFile }
 
 with test_tabs
@@ -72,4 +74,35 @@ test "so does a mark, even if it's removed with both open and that's undone" {
   tab.click("Undo")
   open_files(tab, [a])
   expect shown(tab) == (["Pepe"], "1 of 1")
+}
+
+test "a correction that was saved with two files open shows with one of them, and with both" {
+  set_time_limit(120s)
+  (a, b) = pairs[0]
+  tab = open_with(club)
+  tab.store(
+    :unsent,
+    "untangle.corrections",
+    `{"replies_to":{"1551729660-4054951820-1 72060-4054951820-1":null},"is_question":{},"answered_by":{}}`,
+  )
+
+  visit_again(tab)
+  open_files(tab, [a])
+  tab.click("Corrections")
+  expect listed(tab) == ["Day 1, 20:01 · starts a conversation"] and figures(tab)[3] == "1 of 1"
+  tab.click("Close")
+
+  open_files(tab, [a, b])
+  tab.click("Corrections")
+  expect listed(tab) == ["4 Mar 2019, 20:01 · starts a conversation"]
+  expect figures(tab)[3] == "1 of 2"
+}
+
+test "a correction that's made with two files open is saved as it always was" {
+  (a, b) = pairs[0]
+  tab = open_with(club)
+  open_files(tab, [a, b])
+  start_conversation(tab, "ño")
+  expect tab.stored(:unsent, "untangle.corrections")
+    == `{"replies_to":{"1551729660-4054951820-1 72060-4054951820-1":null},"is_question":{},"answered_by":{}}`
 }

@@ -1,6 +1,9 @@
 import random
 import test_tabs { BrowserTab, css }
-import ../helpers { club, edit_link, figures, open_lines, open_with, untangle }
+import ../helpers {
+  beeps, choose, club, edit_link, edit_marks, figures, misdated_answer, open_lines, open_with,
+  untangle,
+}
 
 with test_tabs
 
@@ -146,4 +149,22 @@ test "a paste is offered as a log while another dialog is open, unless it's into
   tab.click("Corrections")
   tab.paste("Close", month(3, 7))
   expect tab.texts(css(".verdict")) == ["7 messages from 1 person, 1 Mar 2019."]
+}
+
+test "a log that's pasted over a message's dialog closes it, and the panel starts over" {
+  set_time_limit(120s)
+  tab = open_lines(beeps)
+  choose(tab, "epson", "ftp")
+  tab.click("Advice")
+  tab.type("Search the advice", "ftp")
+  is_flag = each(false, true)
+  if is_flag { edit_marks(tab, "la ram") } else { edit_link(tab, "la ram") }
+  tab.focus(if is_flag { "Close" } else { "Cancel" })
+  paste(tab, (beeps + [misdated_answer]).join("\n"))
+  untangle(tab)
+
+  expect tab.count(css("dialog")) == 0 and figures(tab)[0] == "8"
+  expect tab.texts(css("[role=tab][aria-selected=true]")) == ["Questions"]
+  tab.click("Advice")
+  expect tab.value("Search the advice") == ""
 }

@@ -1,5 +1,5 @@
 import test_tabs { BrowserTab, css, wait }
-import ../helpers { club, long_log, open_with, select, zoom }
+import ../helpers { cable, club, long_log, open_with, save_with, select, zoom }
 
 with test_tabs
 
@@ -105,4 +105,16 @@ test "a selection stops a zoom that's under way" {
   select(tab, "scanner")
   wait(1s)
   expect level(tab) == ["Lines"]
+}
+
+test "a double click on an empty part of the braids zooms in to lines, and selects nothing" {
+  tab = open_with(cable)
+  expect level(tab) == ["Braids"]
+  tab.double_click(css("#strip"))
+  wait(100ms)
+  expect level(tab) == ["Lines"] and not tab.is_visible("Show all")
+
+  tab.click(css(".words", showing: "cable de red"))
+  expect save_with(tab, "Save as text") == "{cable[0]}\n{cable[1]}\n"
+  expect tab.downloads()[0].name == "day-1-cable-red.txt"
 }
