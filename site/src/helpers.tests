@@ -1,5 +1,7 @@
 import test_tabs { BrowserTab, becomes_true, css, open_blank_tab, open_tab, wait }
 import ./log/files { LogFile }
+import ./rules/archive { Chat }
+import ./rules/fingerprints { Fingerprints }
 
 // The page tests' answers are worked out by hand from this log. It has five conversations:
 //   the modem    0, 2, 4, 6   Ana's question is answered after 3 minutes, and Cy's after 30 seconds
@@ -54,6 +56,11 @@ pub const grateful: List<Text> = [
 // Three hundred questions, on the first 25 days of each month of 2019.
 pub fn long_log() -> List<Text> {
   List.filled_by(300, n => "2019-{1 + n / 25}-{1 + n % 25} 20:00 <P{n % 7}> anyone got part {n}?")
+}
+
+// A log that's opened from the texts of these files, with its fingerprints.
+pub fn prints_of(texts: [Text]) -> Frozen<Fingerprints> {
+  Frozen.of(Fingerprints(Frozen.of(Chat.read(texts))))
 }
 
 pub fn settle(tab: BrowserTab) {

@@ -3,26 +3,33 @@
 import fnv
 import ../log/message { Message, Seconds, day }
 import ../log/stamps
+import ./archive { Chat }
 
+// A log, with its messages' fingerprints. The last two maps each give a message's time in this log.
 pub type Fingerprints {
+  pub readonly chat: Frozen<Chat>,
   pub readonly of_message: List<Text>,
   pub readonly message_with: Map<Text, Int>,
-  read_as: Map<(Int, Int), Seconds>,   // From a time of day and a hash to the time in this copy.
-  moved_to: Map<(Int, Int), Seconds>,  // The same, from a message's time in a file opened alone.
+  by_time_alone: Map<(Int, Int), Seconds>,   // By its time in a file opened alone, and its hash.
+  by_time_of_day: Map<(Int, Int), Seconds>,  // By its time of day, and its hash.
 }
+  claim @of_message.size == @chat.messages.size
   // Each leads back to its own message, and nothing else leads to any.
   claim every message, fingerprint in @of_message { @message_with.get(fingerprint) == message }
   claim every fingerprint, message in @message_with { @of_message.get(message) == fingerprint }
 
-pub fn Fingerprints.new(messages: [Message]) -> Fingerprints {
-  claim result.of_message.size == messages.size
-  claim every number, fingerprint in result.of_message { fingerprint == spelled(messages, number) }
+pub fn Fingerprints.new(chat: Frozen<Chat>) -> Fingerprints {
+  claim identical(result.chat, chat)
+  claim every number, fingerprint in result.of_message {
+    fingerprint == spelled(chat.messages, number)
+  }
 
   // No two messages share one, even if they're the same line or their hashes collide.
-  claim every later in 0..messages.size {
+  claim every later in 0..chat.messages.size {
     every earlier in 0..later { result.of_message[earlier] != result.of_message[later] }
   }
 
+  messages = chat.messages
   var repeats = Map<Text, Int>(), of_message = List<Text>(), message_with = Map<Text, Int>()
   for number, message in messages {
     invariant every line: Text {
@@ -45,54 +52,71 @@ pub fn Fingerprints.new(messages: [Message]) -> Fingerprints {
     of_message.push(fingerprint)
   }
 
-  read_as = Map.of(messages, message => {
+  by_time_of_day = Map.of(messages, message => {
     ((message.at % day, Int(fnv.hash_32(message.source.trim()))), message.at)
   })
 
-  var moved_to = Map<(Int, Int), Seconds>()
+  var by_time_alone = Map<(Int, Int), Seconds>()
   for message in messages {
     for at in message.times_alone {
-      moved_to[(at, fnv.hash_32(message.source.trim()))] = message.at
+      by_time_alone[(at, fnv.hash_32(message.source.trim()))] = message.at
     }
   }
 
-  Fingerprints { of_message, message_with, read_as, moved_to }
+  Fingerprints { chat, of_message, message_with, by_time_alone, by_time_of_day }
 }
 
-// A copy that stops on 3/12/19 reads 3/4/19 as April, and one that goes on to 3/25/19 reads it as
-// March. This is the fingerprint as this copy spells it, if it's of one of these messages. It may
-// come with its other spellings, from `in_every_spelling`.
-pub fn Fingerprints.respell(self, fingerprint: Str, messages: [Message]) -> Text {
+// The fingerprint as this copy spells it, if it's of one of these messages. It may come with its
+// other spellings, from `in_every_spelling`.
+pub fn Fingerprints.respell(self, fingerprint: Str) -> Text {
   claim result == fingerprint or (@message_with.has(result) and not @message_with.has(fingerprint))
 
   if @message_with.has(fingerprint) { return fingerprint }
   spellings = spellings_in(fingerprint)
-  candidates = spellings + spellings.map(it => @redated(it, messages))
+  candidates = spellings + spellings.filter_map(it => @on_another_day(it))
   candidates.first_where(it => @message_with.has(it)) else Text(fingerprint)
+}
+
+// This copy's fingerprint for a message that another copy put on a different day.
+fn Fingerprints.on_another_day(self, fingerprint: Str) -> Text? {
+  parts = try Parts.of(fingerprint)
+  if @moved_by_other_files(parts) is some(here) { return here }
+  @with_date_reread(parts)
+}
+
+// A file's messages can take their dates from the files that it's opened with.
+fn Fingerprints.moved_by_other_files(self, alone: Parts) -> Text? {
+  here = alone.at_time(try @by_time_alone.get((alone.at, alone.hash)))
+  if @message_with.has(here) { here } else { none }
+}
+
+// A copy that stops on 3/12/19 reads 3/4/19 as April, and one that goes on to 3/25/19 reads it as
+// March.
+fn Fingerprints.with_date_reread(self, there: Parts) -> Text? {
+  here = there.at_time(try @by_time_of_day.get((there.at % day, there.hash)))
+  message = @chat.messages[try @message_with.get(here)]
+
+  // Unless the date is part of the text that was hashed, it's the same words on another day.
+  if stamps.read_stamp(message.source)?.date is none { none } else { here }
 }
 
 // One of this copy's fingerprints, and then those that its message has in each open file alone, or
 // in any of `known`. A note that's saved under these holds in all of those copies.
-pub fn Fingerprints.in_every_spelling(
-  self,
-  fingerprint: Str,
-  known: [Text],
-  messages: [Message],
-) -> Text {
-  claim not @message_with.has(fingerprint) or @respell(result, messages) == fingerprint
+pub fn Fingerprints.in_every_spelling(self, fingerprint: Str, known: [Text]) -> Text {
+  claim not @message_with.has(fingerprint) or @respell(result) == fingerprint
 
   message = @message_with.get(fingerprint) else return fingerprint
-  alone = messages[message].times_alone.filter_map(at => redate(fingerprint, _ => at))
+  alone = @chat.messages[message].times_alone.filter_map(at => Parts.of(fingerprint)?.at_time(at))
   var spellings: List<Text> = [fingerprint]
   for other in known.flat_map(it => spellings_in(it)) { spellings.push_unique(other) }
 
   // That spelling can also be an identical line's, on another day.
   for other in alone {
-    if @respell(other, messages) == fingerprint { spellings.push_unique(other) }
+    if @respell(other) == fingerprint { spellings.push_unique(other) }
   }
 
   joined = spellings.join(" ")
-  if @respell(joined, messages) != fingerprint { panic("the first spelling is this copy's") }
+  if @respell(joined) != fingerprint { panic("the first spelling is this copy's") }
   joined
 }
 
@@ -100,29 +124,21 @@ fn spellings_in(fingerprint: Str) -> List<Text> {
   fingerprint.split(' ').list().map(it => Text(it))
 }
 
-fn Fingerprints.redated(self, fingerprint: Str, messages: [Message]) -> Text {
-  if redate(fingerprint, key => @moved_to.get(key)) is some(moved) and @message_with.has(moved) {
-    return moved
-  }
-
-  redated =
-    redate(fingerprint, ((at, hash)) => @read_as.get((at % day, hash))) else return fingerprint
-  message = @message_with.get(redated) else return fingerprint
-
-  // Unless the date is part of the text that was hashed, it's the same words on another day.
-  if stamps.read_stamp(messages[message].source)?.date is none { fingerprint } else { redated }
-}
-
 // What all the spellings of a fingerprint have in common.
 pub fn undated(fingerprint: Str) -> Text {
-  redate(fingerprint.cut(' ').0, ((at, _)) => Seconds.of(at % day)) else fingerprint
+  parts = Parts.of(fingerprint.cut(' ').0) else return fingerprint
+  parts.at_time(parts.at % day)
 }
 
-fn redate(fingerprint: Str, time_here: fn((Int, Int)) -> Seconds?) -> Text? {
-  [at, hash, repeat] = fingerprint.split_text("-") else return none
-  here = try time_here((try at.to_int(), try hash.to_int()))
-  "{here}-{hash}-{repeat}"
+// A fingerprint, taken apart. `rest` is all that follows the time, as it's written.
+type Parts { at: Int, hash: Int, rest: Str }
+
+fn Parts.of(fingerprint: Str) -> Parts? {
+  [at, hash, _] = fingerprint.split_text("-") else return none
+  Parts { at: try at.to_int(), hash: try hash.to_int(), rest: fingerprint[at.size..] }
 }
+
+fn Parts.at_time(self, at: Int) -> Text { "{at}{@rest}" }
 
 // A message's time and a hash of its text. The same line can be sent twice in a minute, so repeats
 // are numbered, and nothing else in the log comes into it.

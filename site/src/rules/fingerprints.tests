@@ -1,4 +1,4 @@
-import ../log/reader
+import ../helpers { prints_of }
 
 // These were worked out apart from the program. Corrections that members have saved depend on them.
 test "fingerprints are spelled as they always were, whatever the line ends" {
@@ -9,6 +9,6 @@ test "fingerprints are spelled as they always were, whatever the line ends" {
     "2019-03-04 21:01 <bo> ok",
   ]
   log = lines.join(each("\n", "\r\n"))
-  expect Fingerprints(reader.read_log(log).messages).of_message
+  expect prints_of([log]).of_message
     == ["1551733200-4242885309-1", "1551733260-3106044701-1", "1551733260-3106044701-2"]
 }

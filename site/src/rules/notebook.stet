@@ -1,8 +1,7 @@
 // Members' corrections and marks, in a form that outlasts one copy of the log. Next month's will be
 // longer and may start later, so a message is known here by a fingerprint and not by its number.
 import json { Json }
-import ../log/message { Message }
-import ./archive { Archive, Chat }
+import ./archive { Archive }
 import ./fingerprints { Fingerprints, undated }
 import ./links { Correction, Link }
 import ./marks { Choice, Marks, can_answer }
@@ -177,11 +176,11 @@ fn fill_in<V: Copy + Equal>(edit own: Map<Text, V>, other: Map<Text, V>) {
 
 // The same corrections and marks, in this copy's spelling. If a message has one in each spelling,
 // the one that was made to this copy stands. Which of any others does is the same each time.
-pub fn Notebook.respelled(self, prints: Fingerprints, messages: [Message]) -> Notebook {
+pub fn Notebook.respelled(self, prints: Fingerprints) -> Notebook {
   // None is lost, and none is made up.
-  claim is_about_same_messages(result.replies_to, @replies_to, prints, messages)
-  claim is_about_same_messages(result.is_question, @is_question, prints, messages)
-  claim is_about_same_messages(result.answered_by, @answered_by, prints, messages)
+  claim is_about_same_messages(result.replies_to, @replies_to, prints)
+  claim is_about_same_messages(result.is_question, @is_question, prints)
+  claim is_about_same_messages(result.answered_by, @answered_by, prints)
 
   // One that's about this copy, and names a message in it or none, is left just as it was.
   claim every fingerprint, parent in @replies_to {
@@ -201,9 +200,9 @@ pub fn Notebook.respelled(self, prints: Fingerprints, messages: [Message]) -> No
   }
 
   Notebook {
-    replies_to: respell_both(@replies_to, prints, messages),
-    is_question: respell_keys(@is_question, prints, messages),
-    answered_by: respell_both(@answered_by, prints, messages),
+    replies_to: respell_both(@replies_to, prints),
+    is_question: respell_keys(@is_question, prints),
+    answered_by: respell_both(@answered_by, prints),
   }
 }
 
@@ -211,19 +210,14 @@ spec fn is_about_same_messages<V>(
   now: Map<Text, V>,
   before: Map<Text, V>,
   prints: Fingerprints,
-  messages: [Message],
 ) -> Bool {
   (every fingerprint, _ in now {
-    any written, _ in before { prints.respell(written, messages) == fingerprint }
-  }) and every written, _ in before { now.has(prints.respell(written, messages)) }
+    any written, _ in before { prints.respell(written) == fingerprint }
+  }) and every written, _ in before { now.has(prints.respell(written)) }
 }
 
-fn respell_keys<V: Copy + Equal>(
-  written: Map<Text, V>,
-  prints: Fingerprints,
-  messages: [Message],
-) -> Map<Text, V> {
-  claim is_about_same_messages(result, written, prints, messages)
+fn respell_keys<V: Copy + Equal>(written: Map<Text, V>, prints: Fingerprints) -> Map<Text, V> {
+  claim is_about_same_messages(result, written, prints)
   claim every fingerprint, said in written {
     if prints.message_with.has(fingerprint) { result.get(fingerprint) == some(said) }
   }
@@ -232,17 +226,16 @@ fn respell_keys<V: Copy + Equal>(
   for fingerprint, said in written {
     invariant every here, _ in taken_from { found.has(here) }
     invariant every here, _ in found {
-      any other, _ in written { prints.respell(other, messages) == here }
+      any other, _ in written { prints.respell(other) == here }
     }
 
     invariant every other, _ in written {
       _rest.has(other)
-        or found.has(prints.respell(other, messages))
-        or (_rest.has(prints.respell(other, messages))
-          and prints.message_with.has(prints.respell(other, messages)))
+        or found.has(prints.respell(other))
+        or (_rest.has(prints.respell(other)) and prints.message_with.has(prints.respell(other)))
     }
 
-    here = prints.respell(fingerprint, messages)
+    here = prints.respell(fingerprint)
     is_outranked =
       written.has(here) or (taken_from.get(here) is some(rival) and rival < fingerprint)
     if here == fingerprint or not is_outranked {
@@ -254,19 +247,15 @@ fn respell_keys<V: Copy + Equal>(
   found
 }
 
-fn respell_both(
-  written: Map<Text, Text?>,
-  prints: Fingerprints,
-  messages: [Message],
-) -> Map<Text, Text?> {
-  claim is_about_same_messages(result, written, prints, messages)
+fn respell_both(written: Map<Text, Text?>, prints: Fingerprints) -> Map<Text, Text?> {
+  claim is_about_same_messages(result, written, prints)
   claim every fingerprint, other in written {
     if prints.message_with.has(fingerprint) and prints.message_with.has(other else fingerprint) {
       result.get(fingerprint) == some(other)
     }
   }
 
-  by_new_key = respell_keys(written, prints, messages)
+  by_new_key = respell_keys(written, prints)
   var found = Map<Text, Text?>()
   for fingerprint, other in by_new_key {
     invariant every key: Text {
@@ -277,7 +266,7 @@ fn respell_both(
       if by_new_key.get(key) is some(was) and prints.message_with.has(was else key) { value == was }
     }
 
-    found[fingerprint] = other.map(it => prints.respell(it, messages))
+    found[fingerprint] = other.map(it => prints.respell(it))
   }
 
   found
@@ -348,36 +337,35 @@ pub fn from_file(text: Str) -> Notebook? { json.try_decode<Notebook>(text) }
 // The whole way from what a member chose to the link that's shown, past any quotation or guess.
 pub proof fn a_correction_decides(
   notebook: Notebook,
-  chat: Frozen<Chat>,
   prints: Fingerprints,
   marked: Marks,
   message: Int,
   chosen: Correction,
 ) {
-  require 0 <= message < chat.messages.size == prints.of_message.size
+  require 0 <= message < prints.chat.messages.size
   require if chosen is :replies_to(parent) { 0 <= parent < message }
   require notebook.entry(prints.of_message[message]) == Entry.of(chosen, prints)
-  claim Archive(chat, notebook.corrections(prints), marked: marked).threads.links[message] == Link {
-    parent: if chosen is :replies_to(parent) { parent } else { none },
-    reason: :corrected,
-  }
+  claim Archive(prints.chat, notebook.corrections(prints), marked: marked).threads.links[message]
+    == Link {
+      parent: if chosen is :replies_to(parent) { parent } else { none },
+      reason: :corrected,
+    }
 }
 
 // The whole way from the answer that a member chose to the one that's shown, past any first reply.
 pub proof fn a_choice_decides(
   notebook: Notebook,
-  chat: Frozen<Chat>,
   prints: Fingerprints,
   question: Int,
   answer: Int,
 ) {
-  require 0 <= question < answer < chat.messages.size == prints.of_message.size
+  require 0 <= question < answer < prints.chat.messages.size
   require notebook.answer(prints.of_message[question]) == :written(prints.of_message[answer])
   require notebook.is_question.get(prints.of_message[question])
-    else chat.reads_as_question[question]
+    else prints.chat.reads_as_question[question]
 
-  spec shown = Archive(chat, notebook.corrections(prints), marked: notebook.marks(prints))
-  claim if can_answer(answer, question, chat.people, shown.threads.links) {
+  spec shown = Archive(prints.chat, notebook.corrections(prints), marked: notebook.marks(prints))
+  claim if can_answer(answer, question, prints.chat.people, shown.threads.links) {
     shown.answers[question] == answer and shown.chosen_answer(question) == answer
   } else {
     shown.is_set_aside(question)

@@ -1,6 +1,7 @@
-import ../helpers { beeps }
-import ../log/files
+import ../helpers { beeps, prints_of }
+import ../log/message { Message }
 import ../log/reader
+import ./archive { Chat }
 
 const lines: List<Text> = [
   "2019-03-04 21:00 <ana> why?",
@@ -9,10 +10,10 @@ const lines: List<Text> = [
   "2019-03-04 21:02 <cy> because",
 ]
 
-fn prints_of(log: [Text]) -> Fingerprints { Fingerprints(reader.read_log(log.join("\n")).messages) }
+fn of_lines(log: [Text]) -> Frozen<Fingerprints> { prints_of([log.join("\n")]) }
 
 fn notebook_with(message: Int, parent: Int) -> Notebook {
-  prints = prints_of(lines)
+  prints = of_lines(lines)
   var notebook = Notebook { replies_to: Map() }
   notebook.write(prints.of_message[message], Entry.of(some(:replies_to(parent)), prints))
   notebook
@@ -20,20 +21,20 @@ fn notebook_with(message: Int, parent: Int) -> Notebook {
 
 test "a correction follows its message into a longer copy, and leaves a repeat of it alone" {
   longer = ["2019-03-01 09:00 <di> hola"] + lines
-  expect notebook_with(2, 0).corrections(prints_of(longer))
+  expect notebook_with(2, 0).corrections(of_lines(longer))
     == Map.of([3], it => (it, Correction.replies_to(1)))
 }
 
 test "a reply whose parent is missing, or now comes after it, starts a conversation" {
-  expect notebook_with(3, 0).corrections(prints_of(lines[1..])).get(2)
+  expect notebook_with(3, 0).corrections(of_lines(lines[1..])).get(2)
     == Correction.starts_conversation
-  expect notebook_with(3, 0).corrections(prints_of(lines.reversed())).get(0)
+  expect notebook_with(3, 0).corrections(of_lines(lines.reversed())).get(0)
     == Correction.starts_conversation
 }
 
 test "a correction does nothing to another log" {
   expect notebook_with(3, 0)
-    .corrections(prints_of(lines.map(line => line.replace("2019", "2020"))))
+    .corrections(of_lines(lines.map(line => line.replace("2019", "2020"))))
     .is_empty()
 }
 
@@ -44,7 +45,7 @@ test "corrections passed on by file mean the same in a longer copy, however ofte
   added: Few,
 ) {
   log = said.map(((words, _)) => "2019-03-04 21:0{words % 2} <ana> ok {words}")
-  prints = prints_of(log)
+  prints = of_lines(log)
   var notebook = Notebook { replies_to: Map() }, expected = Map<Int, Correction>()
   for message, (_, chosen) in said {
     back = chosen else continue
@@ -64,18 +65,17 @@ test "corrections passed on by file mean the same in a longer copy, however ofte
   }
 
   longer = List.filled(added, Text("2019-03-03 21:00 <ana> ok 0")) + log + log
-  expect from_file(notebook.file_about(prints))?.corrections(prints_of(longer)) == expected
+  expect from_file(notebook.file_about(prints))?.corrections(of_lines(longer)) == expected
 }
 
 // The corrections that one log gets, after its second message was linked to its first in another.
 fn carried_over(from: Str, to: Str) -> List<(Int, Correction)> {
-  there = Fingerprints(reader.read_log(from).messages)
+  there = prints_of([from])
   var notebook = Notebook { replies_to: Map() }
   notebook.write(there.of_message[1], Entry.of(some(:replies_to(0)), there))
 
-  messages = reader.read_log(to).messages
-  here = Fingerprints(messages)
-  notebook.respelled(here, messages).corrections(here).map((message, it) => (message, it))
+  here = prints_of([to])
+  notebook.respelled(here).corrections(here).map((message, it) => (message, it))
 }
 
 test "a correction holds when only the longer copy shows that the month comes first" {
@@ -88,12 +88,12 @@ test "a correction holds when only the longer copy shows that the month comes fi
 test "a correction holds whichever day its message's date was read as" (days: u16) {
   messages = reader.read_log(lines.join("\n")).messages
   misread = messages.map(it => Message { ..it, at: it.at % 86_400 + Int(days) * 86_400 })
-  there = Fingerprints(misread)
+  there = Fingerprints(Frozen.of(Chat(misread)))
   var notebook = Notebook { replies_to: Map() }
   notebook.write(there.of_message[2], Entry.of(some(:replies_to(0)), there))
 
-  here = Fingerprints(messages)
-  expect notebook.respelled(here, messages).corrections(here)
+  here = of_lines(lines)
+  expect notebook.respelled(here).corrections(here)
     == Map.of([2], it => (it, Correction.replies_to(0)))
 }
 
@@ -103,21 +103,20 @@ test "a correction for 4 March does nothing to the same lines on 3 April" {
 }
 
 test "any fingerprint in a file can be respelled" (at: Int, rest: Text) {
-  messages = reader.read_log(lines.join("\n")).messages
   fingerprint = "{each(at, 0, 1 << 40, 253_402_300_800)}-x{rest}"
-  expect Fingerprints(messages).respell(fingerprint, messages) == fingerprint
+  expect of_lines(lines).respell(fingerprint) == fingerprint
 }
 
 // The two lines that are linked by a correction, once the copy that it was made on joins the
 // others.
 fn linked_among(given: [Text], made_on: Int, message: Int) -> List<(Text, Text)> {
-  there = Fingerprints(files.read([given[made_on]]).messages)
+  there = prints_of([given[made_on]])
   var notebook = Notebook { replies_to: Map() }
   notebook.write(there.of_message[message], Entry.of(some(:replies_to(message - 1)), there))
 
-  messages = files.read(given).messages
-  here = Fingerprints(messages)
-  notebook.respelled(here, messages).corrections(here).map((reply, correction) => {
+  here = prints_of(given)
+  messages = here.chat.messages
+  notebook.respelled(here).corrections(here).map((reply, correction) => {
     parent = if correction is :replies_to(it) { messages[it].body } else { "" }
     (messages[reply].body, Text(parent))
   })
@@ -168,16 +167,15 @@ test "a correction holds above the first date of a copy that was cut in the midd
 
 // A notebook in which, for each pair, the second message of this log answers the first.
 fn choosing(log: [Text], chosen: [(Int, Int)]) -> Notebook {
-  prints = Fingerprints(files.read(log).messages).of_message
+  prints = prints_of(log).of_message
   answered_by = Map.of(chosen, ((question, answer)) => (prints[question], some(prints[answer])))
   Notebook { replies_to: Map(), answered_by }
 }
 
 fn opened(log: [Text], saved: Notebook) -> Archive {
-  chat = Frozen.of(Chat.read(log))
-  prints = Fingerprints(chat.messages)
-  notebook = saved.respelled(prints, chat.messages)
-  Archive(chat, notebook.corrections(prints), marked: notebook.marks(prints))
+  prints = prints_of(log)
+  notebook = saved.respelled(prints)
+  Archive(prints.chat, notebook.corrections(prints), marked: notebook.marks(prints))
 }
 
 test "a choice is set aside in a copy that lacks its answer, and holds once the copies are merged" {
@@ -188,7 +186,7 @@ test "a choice is set aside in a copy that lacks its answer, and holds once the 
   expect opened([cut, whole], notebook).time_to_answer(0) == 720
 
   // It's passed on even from the copy in which it's set aside.
-  expect from_file(notebook.file_about(Fingerprints(files.read([cut]).messages))) == notebook
+  expect from_file(notebook.file_about(prints_of([cut]))) == notebook
 }
 
 const short_copy = """

@@ -90,13 +90,13 @@ fn Model.answer(self, chat: Chat, lines: [Line], question: Int) -> Int? {
 type Member { book: Notebook = Notebook { replies_to: Map() }, model: Model = Model {} }
 
 fn Member.archive(self, chat: Frozen<Chat>) -> Archive {
-  prints = Fingerprints(chat.messages)
+  prints = Fingerprints(chat)
   Archive(chat, @book.corrections(prints), marked: @book.marks(prints))
 }
 
 // Takes the step in the model, and returns the notes that the page would write for it.
 fn Member.notes_for(edit self, step: Step, chat: Frozen<Chat>, lines: [Line]) -> List<Note> {
-  prints = Fingerprints(chat.messages)
+  prints = Fingerprints(chat)
   match step {
     :correct(message, parent) => {
       @model.parents[message] = if parent < message { parent } else { none }
@@ -175,12 +175,12 @@ test "marks, corrections, Undo and another member's file agree with a plain mode
   their_steps: List<Step>,
 ) {
   chat = chat_of(lines)
-  prints = Fingerprints(chat.messages)
+  prints = Fingerprints(chat)
   var own = member_after(own_steps, chat, lines)
   theirs = member_after(their_steps, chat, lines)
 
   file = notebook.from_file(theirs.book.file_about(prints)) else panic("unreadable")
-  own.book.take_in(file.respelled(prints, chat.messages).without_rivals(own.book, prints))
+  own.book.take_in(file.respelled(prints).without_rivals(own.book, prints))
   for message, it in theirs.model.parents { _ = own.model.parents.get_or_insert(message, it) }
   for message, it in theirs.model.questions { _ = own.model.questions.get_or_insert(message, it) }
   for message, it in theirs.model.answers { _ = own.model.answers.get_or_insert(message, it) }

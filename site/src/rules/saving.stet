@@ -1,24 +1,23 @@
 // Changes the saved notebook. That holds the notes for every log, each spelled as in the copies
 // where it holds. So it's only respelled to be shown, and never to be saved.
-import ../log/message { Message }
 import ./fingerprints { Fingerprints }
 import ./notebook { Notebook }
 import ./notes { Note }
 
 // Takes a note in the open log's spelling.
-pub fn save(note: Note, edit saved: Notebook, prints: Fingerprints, messages: [Message]) {
+pub fn save(note: Note, edit saved: Notebook, prints: Fingerprints) {
   require prints.message_with.has(note.fingerprint)
 
   // The harm to rule out: a note about something else is lost, or spelled in a way that its own
   // copy doesn't know.
   claim every other: Note {
-    is_about(other, note, prints, messages) or other.as_in(saved) == other.as_in(old saved)
+    is_about(other, note, prints) or other.as_in(saved) == other.as_in(old saved)
   }
 
   // A note that's hidden behind the one that's shown, and says something else, is another copy's.
-  shown = note.as_in(saved.respelled(prints, messages)).said
-  kept = kept_for([note], saved, prints, messages)
-  replaced = kept.filter(it => it.said.respelled(other => prints.respell(other, messages)) == shown)
+  shown = note.as_in(saved.respelled(prints)).said
+  kept = kept_for([note], saved, prints)
+  replaced = kept.filter(it => it.said.respelled(other => prints.respell(other)) == shown)
   if note.is_blank() { return swap(replaced, [], edit saved) }
 
   // A new spelling could outrank that one, or be outranked by it.
@@ -26,26 +25,21 @@ pub fn save(note: Note, edit saved: Notebook, prints: Fingerprints, messages: [M
   fingerprints: List<Text> = if replaced.size < kept.size {
     spellings
   } else {
-    [prints.in_every_spelling(note.fingerprint, spellings, messages)]
+    [prints.in_every_spelling(note.fingerprint, spellings)]
   }
 
-  said = note.said.respelled(other => prints.in_every_spelling(other, [], messages))
+  said = note.said.respelled(other => prints.in_every_spelling(other, []))
   swap(replaced, fingerprints.map(fingerprint => Note { fingerprint, said }), edit saved)
 }
 
 // What's saved about the same things as these notes, in whatever spelling.
-pub fn kept_for(
-  written: [Note],
-  saved: Notebook,
-  prints: Fingerprints,
-  messages: [Message],
-) -> List<Note> {
+pub fn kept_for(written: [Note], saved: Notebook, prints: Fingerprints) -> List<Note> {
   claim every kept in result {
-    any note in written { is_about(kept, note, prints, messages) }
+    any note in written { is_about(kept, note, prints) }
   }
 
   notes.all_in(saved)
-    .filter(kept => written.any(note => is_about(kept, note, prints, messages)))
+    .filter(kept => written.any(note => is_about(kept, note, prints)))
     .sorted_by(kept => kept.fingerprint)
 }
 
@@ -65,12 +59,12 @@ pub fn swap(outgoing: [Note], incoming: [Note], edit saved: Notebook) {
 }
 
 // Adds another member's notes, which are in the open log's spelling, unless there's one already.
-pub fn take_in(other: Notebook, edit saved: Notebook, prints: Fingerprints, messages: [Message]) {
+pub fn take_in(other: Notebook, edit saved: Notebook, prints: Fingerprints) {
   claim every note: Note {
     note.as_in(old saved).is_blank() or note.as_in(saved) == note.as_in(old saved)
   }
 
-  own = saved.respelled(prints, messages)
+  own = saved.respelled(prints)
   saved.take_in(Notebook {
     replies_to: other.replies_to.filter((it, _) => not own.replies_to.has(it)),
     is_question: other.is_question.filter((it, _) => not own.is_question.has(it)),
@@ -78,6 +72,6 @@ pub fn take_in(other: Notebook, edit saved: Notebook, prints: Fingerprints, mess
   })
 }
 
-fn is_about(kept: Note, note: Note, prints: Fingerprints, messages: [Message]) -> Bool {
-  kept.said.is_like(note.said) and prints.respell(kept.fingerprint, messages) == note.fingerprint
+fn is_about(kept: Note, note: Note, prints: Fingerprints) -> Bool {
+  kept.said.is_like(note.said) and prints.respell(kept.fingerprint) == note.fingerprint
 }

@@ -1,5 +1,5 @@
 // A member makes drawn changes, with drawn files open. After each, every copy is opened again.
-import ../log/files
+import ../helpers { prints_of }
 import ./notes { Said }
 
 const cut = "20:00 <ana> a0\n20:01 <bo> a1\n--- Day changed Tue Mar 05 2019\n09:00 <cy> a2"
@@ -27,15 +27,12 @@ type Subject = link | question | answer
 data Step { log: Few, message: Few, subject: Subject, other: Few? }
 type Steps = List<Step> where it.size <= 12
 
-data Open { messages: List<Message>, prints: Fingerprints }
+data Open { prints: Frozen<Fingerprints> }
 
-fn opened(log: [Text]) -> Open {
-  messages = files.read(log).messages
-  Open { prints: Fingerprints(messages), messages }
-}
+fn opened(log: [Text]) -> Open { Open { prints: prints_of(log) } }
 
 fn Open.note_for(self, step: Step) -> Note {
-  count = @messages.size
+  count = @prints.chat.messages.size
   entry: notebook.Entry = match step.other {
     none => :blank
     some(other) => :written(@prints.of_message.get(other % (count + 1)))
@@ -51,12 +48,12 @@ fn Open.note_for(self, step: Step) -> Note {
 }
 
 fn Open.words_of(self, fingerprint: Str) -> Text {
-  @messages[@prints.message_with.get(fingerprint) else return "missing"].body
+  @prints.chat.messages[@prints.message_with.get(fingerprint) else return "missing"].body
 }
 
 // What this copy shows, by the messages' words, which are the same in every copy.
 fn Open.shown(self, saved: Notebook) -> Map<(Text, Subject), Text> {
-  here = saved.respelled(@prints, @messages).about(@prints)
+  here = saved.respelled(@prints).about(@prints)
   var shown = Map<(Text, Subject), Text>()
   for own, it in here.replies_to { shown[(@words_of(own), :link)] = @named(it) }
   for own, it in here.is_question { shown[(@words_of(own), :question)] = "{it}" }
@@ -74,10 +71,8 @@ test "a change takes nothing else away from any copy" (steps: Steps) {
     note = open.note_for(step)
     changed = (open.words_of(note.fingerprint), step.subject)
     before = copy saved
-    save(note, edit saved, open.prints, open.messages)
-    if not note.is_blank() {
-      expect note.as_in(saved.respelled(open.prints, open.messages)) == note
-    }
+    save(note, edit saved, open.prints)
+    if not note.is_blank() { expect note.as_in(saved.respelled(open.prints)) == note }
 
     for other in copies {
       (was, now) = (other.shown(before), other.shown(saved))
@@ -92,14 +87,14 @@ test "a change takes nothing else away from any copy" (steps: Steps) {
 }
 
 fn Open.kept_for(self, note: Note, saved: Notebook) -> List<Note> {
-  kept_for([note], saved, @prints, @messages)
+  kept_for([note], saved, @prints)
 }
 
 fn after_steps(steps: [Step], copies: [Open]) -> Notebook {
   var saved = Notebook { replies_to: Map() }
   for step in steps {
     open = copies[step.log]
-    save(open.note_for(step), edit saved, open.prints, open.messages)
+    save(open.note_for(step), edit saved, open.prints)
   }
 
   saved
@@ -108,9 +103,9 @@ fn after_steps(steps: [Step], copies: [Open]) -> Notebook {
 test "adding a file takes nothing away from any copy" (own: Steps, theirs: Steps, log: Few) {
   copies = logs.map(it => opened(it))
   (open, before) = (copies[log], after_steps(own, copies))
-  file = after_steps(theirs, copies).respelled(open.prints, open.messages).about(open.prints)
+  file = after_steps(theirs, copies).respelled(open.prints).about(open.prints)
   var saved = copy before
-  take_in(file, edit saved, open.prints, open.messages)
+  take_in(file, edit saved, open.prints)
   expect open.shown(file).all((key, _) => open.shown(saved).has(key))
   expect open.shown(before).all((key, said) => open.shown(saved).get(key) == said)
   for other in copies {
@@ -123,7 +118,7 @@ test "a line has one note, whether its file is open alone or with another" (step
   copies = [opened(together)].list() + together.map(text => opened([text]))
   saved = after_steps(steps.map(it => Step { ..it, log: it.log % copies.size }), copies)
   for alone in copies[1..] {
-    words = alone.messages.map(it => it.body) + ["nobody", "true", "false"]
+    words = alone.prints.chat.messages.map(it => it.body) + ["nobody", "true", "false"]
     expect alone.shown(saved) == Map.of_pairs(copies[0].shown(saved).filter_map((key, said) => {
       if not words.has(key.0) { return none }
       (key, if words.has(said) { said } else { Text("missing") })

@@ -17,8 +17,8 @@ pub var logs_shown = 0
 
 live saved = storage.slot("untangle.corrections", Notebook { replies_to: Map() }, area: :unsent)
 
-pub live fingerprints = Frozen.of(Fingerprints(@chat.messages))
-pub live notebook = @saved.value.respelled(@fingerprints, @chat.messages)
+pub live fingerprints = Frozen.of(Fingerprints(@chat))
+pub live notebook = @saved.value.respelled(@fingerprints)
 pub live corrections = @notebook.corrections(@fingerprints)
 pub live marks = @notebook.marks(@fingerprints)
 pub live archive = Frozen.of(Archive(@chat, @corrections, marked: @marks))
@@ -40,25 +40,24 @@ pub fn show(take chat: Chat, name: Text?) {
 pub data Change {
   notes: List<Note>,
   prints: Frozen<Fingerprints>,
-  chat: Frozen<Chat>,
   before: List<Note>,
   after: List<Note>,
 }
 
 pub fn write(notes: List<Note>) -> Change {
-  (prints, open_chat) = (@fingerprints, @chat)
-  before = saving.kept_for(notes, @saved.value, prints, open_chat.messages)
+  prints = @fingerprints
+  before = saving.kept_for(notes, @saved.value, prints)
   @saved.change(it => {
-    for note in notes { saving.save(note, edit it, prints, open_chat.messages) }
+    for note in notes { saving.save(note, edit it, prints) }
   })
 
-  after = saving.kept_for(notes, @saved.value, prints, open_chat.messages)
-  Change { notes, prints, chat: open_chat, before, after }
+  after = saving.kept_for(notes, @saved.value, prints)
+  Change { notes, prints, before, after }
 }
 
 // Returns false, and does nothing, if any of it has been changed again since.
 pub fn undo(change: Change) -> Bool {
-  now = saving.kept_for(change.notes, @saved.value, change.prints, change.chat.messages)
+  now = saving.kept_for(change.notes, @saved.value, change.prints)
   if now != change.after { return false }
   @saved.change(it => saving.swap(change.after, change.before, edit it))
   true
@@ -66,6 +65,6 @@ pub fn undo(change: Change) -> Bool {
 
 // Takes a notebook that's been respelled for the open log.
 pub fn take_in(other: Notebook) {
-  (prints, open_chat) = (@fingerprints, @chat)
-  @saved.change(it => saving.take_in(other, edit it, prints, open_chat.messages))
+  prints = @fingerprints
+  @saved.change(it => saving.take_in(other, edit it, prints))
 }

@@ -28,7 +28,7 @@ pub fn begin() { (@is_open, @report) = (true, "") }
 // Returns false, and does nothing, if the text isn't a file of corrections.
 pub fn take_in(text: Str) -> Bool {
   as_written = notebook.from_file(text) else return false
-  theirs = as_written.respelled(library.fingerprints, library.chat.messages)
+  theirs = as_written.respelled(library.fingerprints)
   before = copy library.notebook
   holding = library.marks.answers.keys().filter(it => not library.archive.is_set_aside(it))
   library.take_in(theirs.without_rivals(before, library.fingerprints))
