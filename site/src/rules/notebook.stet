@@ -5,14 +5,77 @@ import ./archive { Archive }
 import ./fingerprints { Fingerprints, undated }
 import ./links { Correction, Link }
 import ./marks { Choice, Marks, can_answer }
+import ./notes { Note, Said, Topic }
 
-pub data Notebook {
+// These fields are how notes are written in members' browsers and files, so they can't change.
+// Everything else reads a notebook by `topics` and `said`, and changes it by `write`.
+pub type Notebook {
   replies_to: Map<Text, Text?>,  // A message's parent, or none if it starts a conversation.
   is_question: Map<Text, Bool> = Map(),
   answered_by: Map<Text, Text?> = Map(),  // A question's answer, or none if nobody answered it.
 }
 
 pub Notebook is Json
+
+pub fn Notebook.new() -> Notebook {
+  claim every topic: Topic { result.said(topic) == :blank }
+
+  Notebook { replies_to: Map() }
+}
+
+pub fn Notebook.of(written: [Note]) -> Notebook {
+  var book = Notebook()
+  for note in written { book.write(note) }
+  book
+}
+
+// All that it has a note about.
+pub fn Notebook.topics(self) -> List<Topic> {
+  claim every topic: Topic { result.has(topic) == (@said(topic) != :blank) }
+
+  @replies_to.keys().map(line => Topic { line, subject: :link })
+    + @is_question.keys().map(line => Topic { line, subject: :question })
+    + @answered_by.keys().map(line => Topic { line, subject: :answer })
+}
+
+pub fn Notebook.said(self, topic: Topic) -> Said {
+  match topic.subject {
+    :link => said_in(@replies_to, topic.line)
+    :question => Said.of_mark(@is_question.get(topic.line))
+    :answer => said_in(@answered_by, topic.line)
+  }
+}
+
+fn said_in(named: Map<Text, Text?>, line: Text) -> Said {
+  other = named.get(line) else return :blank
+  :message(other else return :no)
+}
+
+pub fn Notebook.note(self, topic: Topic) -> Note { Note { topic, said: @said(topic) } }
+
+// A blank note removes what was there.
+pub fn Notebook.write(edit self, note: Note) {
+  claim @said(note.topic) == note.said
+
+  // Nothing else changes, so no mark moves a link.
+  claim every other: Topic { other == note.topic or @said(other) == old @said(other) }
+
+  line = note.topic.line
+  match note.topic.subject {
+    :link => write_in(edit @replies_to, line, note.said)
+    :question if note.said == :blank => _ = @is_question.swap_remove(line)
+    :question => @is_question[line] = note.said == :yes
+    :answer => write_in(edit @answered_by, line, note.said)
+  }
+}
+
+fn write_in(edit named: Map<Text, Text?>, line: Text, said: Said) {
+  match said {
+    :blank => _ = named.swap_remove(line)
+    :message(other) => named[line] = other
+    else => named[line] = none
+  }
+}
 
 // The corrections that are about this log. If a message's parent isn't above it in this copy, the
 // message starts a conversation, since a member has said that it replies to nothing else.
@@ -28,10 +91,10 @@ pub fn Notebook.corrections(self, prints: Fingerprints) -> Map<Int, Correction> 
   }
 
   // Its parent is the one that was written, whenever this copy has that above it.
-  claim every message, fingerprint in prints.of_message {
+  claim every message in 0..prints.of_message.size {
     every parent in 0..message {
       (result.get(message) == some(Correction.replies_to(parent)))
-        == (@entry(fingerprint) == :written(prints.of_message[parent]))
+        == (@said(notes.topic_of(prints, message, :link)) == :message(prints.of_message[parent]))
     }
   }
 
@@ -45,7 +108,8 @@ pub fn Notebook.corrections(self, prints: Fingerprints) -> Map<Int, Correction> 
     invariant every message, correction in found {
       every parent in 0..message {
         (correction == :replies_to(parent))
-          == (@entry(prints.of_message[message]) == :written(prints.of_message[parent]))
+          == (said_in(@replies_to, prints.of_message[message])
+            == :message(prints.of_message[parent]))
       }
     }
 
@@ -114,63 +178,10 @@ fn choice_of(answer: Text?, prints: Fingerprints) -> Choice {
   :message(prints.message_with.get(fingerprint) else return :missing)
 }
 
-// What the notebook says about one message's parent, or about its answer.
-pub type Entry = blank | written(Text?)
-
-pub fn Entry.of(correction: Correction?, prints: Fingerprints) -> Entry {
-  claim (result == :blank) == (correction is none)
-
-  match correction {
-    none => :blank
-    some(:starts_conversation) => :written(none)
-    some(:replies_to(parent)) => :written(prints.of_message[parent])
-  }
-}
-
-pub fn Notebook.entry(self, fingerprint: Str) -> Entry {
-  if @replies_to.get(fingerprint) is some(parent) { :written(parent) } else { :blank }
-}
-
-pub fn Notebook.answer(self, fingerprint: Str) -> Entry {
-  if @answered_by.get(fingerprint) is some(answer) { :written(answer) } else { :blank }
-}
-
-pub fn Notebook.write(edit self, fingerprint: Str, entry: Entry) {
-  claim @entry(fingerprint) == entry
-  claim every other: Text { other == fingerprint or @entry(other) == old @entry(other) }
-  claim identical(@is_question, old @is_question) and identical(@answered_by, old @answered_by)
-
-  match entry {
-    :blank => _ = @replies_to.swap_remove(fingerprint)
-    :written(parent) => @replies_to[fingerprint] = parent
-  }
-}
-
 // Takes up another member's corrections and marks. Where the two disagree, this notebook's stands.
 pub fn Notebook.take_in(edit self, other: Notebook) {
-  claim is_filled_in(@replies_to, old @replies_to, other.replies_to)
-  claim is_filled_in(@is_question, old @is_question, other.is_question)
-  claim is_filled_in(@answered_by, old @answered_by, other.answered_by)
-
-  fill_in(edit @replies_to, other.replies_to)
-  fill_in(edit @is_question, other.is_question)
-  fill_in(edit @answered_by, other.answered_by)
-}
-
-spec fn is_filled_in<V: Equal>(now: Map<Text, V>, own: Map<Text, V>, other: Map<Text, V>) -> Bool {
-  every fingerprint: Text {
-    now.get(fingerprint)
-      == if own.has(fingerprint) { own.get(fingerprint) } else { other.get(fingerprint) }
-  }
-}
-
-fn fill_in<V: Copy + Equal>(edit own: Map<Text, V>, other: Map<Text, V>) {
-  claim is_filled_in(own, old own, other)
-
-  from other
-
-  for fingerprint, said in other {
-    if not own.has(fingerprint) { own[fingerprint] = said }
+  for topic in other.topics() {
+    if @said(topic) == :blank { @write(other.note(topic)) }
   }
 }
 
@@ -178,95 +189,28 @@ fn fill_in<V: Copy + Equal>(edit own: Map<Text, V>, other: Map<Text, V>) {
 // the one that was made to this copy stands. Which of any others does is the same each time.
 pub fn Notebook.respelled(self, prints: Fingerprints) -> Notebook {
   // None is lost, and none is made up.
-  claim is_about_same_messages(result.replies_to, @replies_to, prints)
-  claim is_about_same_messages(result.is_question, @is_question, prints)
-  claim is_about_same_messages(result.answered_by, @answered_by, prints)
+  claim every topic in @topics() { result.said(topic.respelled(prints)) != :blank }
+  claim every here: Topic {
+    result.said(here) == :blank or any topic in @topics() { topic.respelled(prints) == here }
+  }
 
   // One that's about this copy, and names a message in it or none, is left just as it was.
-  claim every fingerprint, parent in @replies_to {
-    if prints.message_with.has(fingerprint) and prints.message_with.has(parent else fingerprint) {
-      result.entry(fingerprint) == :written(parent)
+  claim every topic in @topics() {
+    if topic.is_in(prints) and (if @said(topic) is :message(it) { prints.message_with.has(it) }) {
+      result.said(topic) == @said(topic)
     }
   }
 
-  claim every fingerprint, mark in @is_question {
-    if prints.message_with.has(fingerprint) { result.is_question.get(fingerprint) == mark }
-  }
-
-  claim every fingerprint, answer in @answered_by {
-    if prints.message_with.has(fingerprint) and prints.message_with.has(answer else fingerprint) {
-      result.answered_by.get(fingerprint) == some(answer)
-    }
-  }
-
-  Notebook {
-    replies_to: respell_both(@replies_to, prints),
-    is_question: respell_keys(@is_question, prints),
-    answered_by: respell_both(@answered_by, prints),
-  }
-}
-
-spec fn is_about_same_messages<V>(
-  now: Map<Text, V>,
-  before: Map<Text, V>,
-  prints: Fingerprints,
-) -> Bool {
-  (every fingerprint, _ in now {
-    any written, _ in before { prints.respell(written) == fingerprint }
-  }) and every written, _ in before { now.has(prints.respell(written)) }
-}
-
-fn respell_keys<V: Copy + Equal>(written: Map<Text, V>, prints: Fingerprints) -> Map<Text, V> {
-  claim is_about_same_messages(result, written, prints)
-  claim every fingerprint, said in written {
-    if prints.message_with.has(fingerprint) { result.get(fingerprint) == some(said) }
-  }
-
-  var found = Map<Text, V>(), taken_from = Map<Text, Text>()
-  for fingerprint, said in written {
-    invariant every here, _ in taken_from { found.has(here) }
-    invariant every here, _ in found {
-      any other, _ in written { prints.respell(other) == here }
+  var found = Notebook(), taken_from = Map<Topic, Text>()
+  for topic in @topics() {
+    here = topic.respelled(prints)
+    if here != topic {
+      if @said(here) != :blank { continue }
+      if taken_from.get(here) is some(rival) and rival < topic.line { continue }
+      taken_from[here] = topic.line
     }
 
-    invariant every other, _ in written {
-      _rest.has(other)
-        or found.has(prints.respell(other))
-        or (_rest.has(prints.respell(other)) and prints.message_with.has(prints.respell(other)))
-    }
-
-    here = prints.respell(fingerprint)
-    is_outranked =
-      written.has(here) or (taken_from.get(here) is some(rival) and rival < fingerprint)
-    if here == fingerprint or not is_outranked {
-      found[here] = said
-      taken_from[here] = fingerprint
-    }
-  }
-
-  found
-}
-
-fn respell_both(written: Map<Text, Text?>, prints: Fingerprints) -> Map<Text, Text?> {
-  claim is_about_same_messages(result, written, prints)
-  claim every fingerprint, other in written {
-    if prints.message_with.has(fingerprint) and prints.message_with.has(other else fingerprint) {
-      result.get(fingerprint) == some(other)
-    }
-  }
-
-  by_new_key = respell_keys(written, prints)
-  var found = Map<Text, Text?>()
-  for fingerprint, other in by_new_key {
-    invariant every key: Text {
-      found.has(key) == (by_new_key.has(key) and not _rest.has(key))
-    }
-
-    invariant every key, value in found {
-      if by_new_key.get(key) is some(was) and prints.message_with.has(was else key) { value == was }
-    }
-
-    found[fingerprint] = other.map(it => prints.respell(it))
+    found.write(Note { topic: here, said: @said(topic).respelled(prints) })
   }
 
   found
@@ -275,52 +219,36 @@ fn respell_both(written: Map<Text, Text?>, prints: Fingerprints) -> Map<Text, Te
 // What's safe to take from a file. The open log can't respell everything, so one of these may be
 // about the same message as one's own, and would outrank it in a copy that spells it their way.
 pub fn Notebook.without_rivals(self, own: Notebook, prints: Fingerprints) -> Notebook {
-  Notebook {
-    replies_to: unrivaled(@replies_to, own.replies_to, prints, may_be_same),
-    is_question: unrivaled(@is_question, own.is_question, prints, (a, b) => a == b),
-    answered_by: unrivaled(@answered_by, own.answered_by, prints, may_be_same),
-  }
-}
-
-fn may_be_same(a: Text?, b: Text?) -> Bool { a.map(it => undated(it)) == b.map(it => undated(it)) }
-
-fn unrivaled<V: Copy>(
-  theirs: Map<Text, V>,
-  own: Map<Text, V>,
-  prints: Fingerprints,
-  agree: fn(V, V) -> Bool,
-) -> Map<Text, V> {
-  lookalikes = own.keys().group_by(it => undated(it))
-  theirs.filter((their_print, said) => {
-    (lookalikes.get(undated(their_print)) else []).all(own_print => {
-      is_settled = own_print == their_print
-        or (prints.message_with.has(own_print) and prints.message_with.has(their_print))
-      is_settled or agree(own[own_print], said)
-    })
-  })
+  lookalikes = own.topics().group_by(it => (undated(it.line), it.subject))
+  Notebook.of(
+    @topics()
+      .filter(theirs => {
+        (lookalikes.get((undated(theirs.line), theirs.subject)) else []).all(mine => {
+          mine == theirs
+            or (mine.is_in(prints) and theirs.is_in(prints))
+            or own.said(mine).spelled(it => undated(it)) == @said(theirs).spelled(it => undated(it))
+        })
+      })
+      .map(topic => @note(topic))
+  )
 }
 
 // Just the part that's about one log.
 pub fn Notebook.about(self, prints: Fingerprints) -> Notebook {
   claim result.is_part_of(self, prints)
 
-  var part = copy self
-  part.replies_to.retain((fingerprint, _) => prints.message_with.has(fingerprint))
-  part.is_question.retain((fingerprint, _) => prints.message_with.has(fingerprint))
-  part.answered_by.retain((fingerprint, _) => prints.message_with.has(fingerprint))
+  var part = Notebook()
+  for topic in @topics() {
+    if topic.is_in(prints) { part.write(@note(topic)) }
+  }
+
   part
 }
 
 // Whether it has every correction and mark that `whole` has about this log, and no others.
 spec fn Notebook.is_part_of(self, whole: Notebook, prints: Fingerprints) -> Bool {
-  every it: Text {
-    if prints.of_message.has(it) {
-      @entry(it) == whole.entry(it)
-        and @is_question.get(it) == whole.is_question.get(it)
-        and @answered_by.get(it) == whole.answered_by.get(it)
-    } else {
-      not (@replies_to.has(it) or @is_question.has(it) or @answered_by.has(it))
-    }
+  every topic: Topic {
+    @said(topic) == if prints.of_message.has(topic.line) { whole.said(topic) } else { :blank }
   }
 }
 
@@ -344,7 +272,8 @@ pub proof fn a_correction_decides(
 ) {
   require 0 <= message < prints.chat.messages.size
   require if chosen is :replies_to(parent) { 0 <= parent < message }
-  require notebook.entry(prints.of_message[message]) == Entry.of(chosen, prints)
+  require notebook.said(notes.topic_of(prints, message, :link))
+    == notes.of_link(prints, message, chosen).said
   claim Archive(prints.chat, notebook.corrections(prints), marked: marked).threads.links[message]
     == Link {
       parent: if chosen is :replies_to(parent) { parent } else { none },
@@ -360,7 +289,8 @@ pub proof fn a_choice_decides(
   answer: Int,
 ) {
   require 0 <= question < answer < prints.chat.messages.size
-  require notebook.answer(prints.of_message[question]) == :written(prints.of_message[answer])
+  require notebook.said(notes.topic_of(prints, question, :answer))
+    == :message(prints.of_message[answer])
   require notebook.is_question.get(prints.of_message[question])
     else prints.chat.reads_as_question[question]
 

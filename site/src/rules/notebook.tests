@@ -14,8 +14,8 @@ fn of_lines(log: [Text]) -> Frozen<Fingerprints> { prints_of([log.join("\n")]) }
 
 fn notebook_with(message: Int, parent: Int) -> Notebook {
   prints = of_lines(lines)
-  var notebook = Notebook { replies_to: Map() }
-  notebook.write(prints.of_message[message], Entry.of(some(:replies_to(parent)), prints))
+  var notebook = Notebook()
+  notebook.write(notes.of_link(prints, message, some(:replies_to(parent))))
   notebook
 }
 
@@ -46,7 +46,7 @@ test "corrections passed on by file mean the same in a longer copy, however ofte
 ) {
   log = said.map(((words, _)) => "2019-03-04 21:0{words % 2} <ana> ok {words}")
   prints = of_lines(log)
-  var notebook = Notebook { replies_to: Map() }, expected = Map<Int, Correction>()
+  var notebook = Notebook(), expected = Map<Int, Correction>()
   for message, (_, chosen) in said {
     back = chosen else continue
     is_reply = 0 < back <= message
@@ -56,7 +56,7 @@ test "corrections passed on by file mean the same in a longer copy, however ofte
       :starts_conversation
     }
 
-    notebook.write(prints.of_message[message], Entry.of(correction, prints))
+    notebook.write(notes.of_link(prints, message, correction))
     expected[added + message] = if is_reply {
       :replies_to(added + message - back)
     } else {
@@ -71,8 +71,8 @@ test "corrections passed on by file mean the same in a longer copy, however ofte
 // The corrections that one log gets, after its second message was linked to its first in another.
 fn carried_over(from: Str, to: Str) -> List<(Int, Correction)> {
   there = prints_of([from])
-  var notebook = Notebook { replies_to: Map() }
-  notebook.write(there.of_message[1], Entry.of(some(:replies_to(0)), there))
+  var notebook = Notebook()
+  notebook.write(notes.of_link(there, 1, some(:replies_to(0))))
 
   here = prints_of([to])
   notebook.respelled(here).corrections(here).map((message, it) => (message, it))
@@ -89,8 +89,8 @@ test "a correction holds whichever day its message's date was read as" (days: u1
   messages = reader.read_log(lines.join("\n")).messages
   misread = messages.map(it => Message { ..it, at: it.at % 86_400 + Int(days) * 86_400 })
   there = Fingerprints(Frozen.of(Chat(misread)))
-  var notebook = Notebook { replies_to: Map() }
-  notebook.write(there.of_message[2], Entry.of(some(:replies_to(0)), there))
+  var notebook = Notebook()
+  notebook.write(notes.of_link(there, 2, some(:replies_to(0))))
 
   here = of_lines(lines)
   expect notebook.respelled(here).corrections(here)
@@ -111,8 +111,8 @@ test "any fingerprint in a file can be respelled" (at: Int, rest: Text) {
 // others.
 fn linked_among(given: [Text], made_on: Int, message: Int) -> List<(Text, Text)> {
   there = prints_of([given[made_on]])
-  var notebook = Notebook { replies_to: Map() }
-  notebook.write(there.of_message[message], Entry.of(some(:replies_to(message - 1)), there))
+  var notebook = Notebook()
+  notebook.write(notes.of_link(there, message, some(:replies_to(message - 1))))
 
   here = prints_of(given)
   messages = here.chat.messages
@@ -227,7 +227,7 @@ test "a file's mark is taken if it agrees with one's own, or is on the same line
 
 test "a file's link, question mark and answer are settled separately, and one's own wins" {
   (has_link, has_question, has_answer) = (each(true, false), each(true, false), each(true, false))
-  var own = Notebook { replies_to: Map() }
+  var own = Notebook()
   if has_link { own.replies_to["a"] = none }
   if has_question { own.is_question["a"] = false }
   if has_answer { own.answered_by["a"] = none }

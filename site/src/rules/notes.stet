@@ -1,38 +1,57 @@
-// A member's changes to the notebook, in a form that can be compared and taken back.
+// A note is one correction or mark. They're all made, compared and passed on in this one form.
 import ./archive { Archive }
 import ./fingerprints { Fingerprints }
 import ./links { Correction, is_under }
-import ./notebook { Entry, Notebook }
 
 // The three things that are settled separately for each message.
-pub type Said = link(Entry) | question(Bool?) | answer(Entry)
+pub type Subject = link | question | answer
 
-pub data Note { fingerprint: Text, said: Said }
+// What a note is about.
+pub data Topic { line: Text, subject: Subject }
+
+// Whether the line replies to anything, is a question or was answered. A link or an answer says so
+// by naming the other message. With `blank`, the page goes by its own judgment.
+pub type Said = blank | no | yes | message(Text)
+
+pub data Note { topic: Topic, said: Said }
+  where if topic.subject == :question { said is not :message(_) } else { said != :yes }
+
+pub fn topic_of(prints: Fingerprints, message: Int, subject: Subject) -> Topic {
+  Topic { line: prints.of_message[message], subject }
+}
 
 // A correction of none gives the message back to the page's own judgment, as does a mark of none.
 pub fn of_link(prints: Fingerprints, message: Int, correction: Correction?) -> Note {
-  Note { fingerprint: prints.of_message[message], said: :link(Entry.of(correction, prints)) }
+  claim (result.said == :blank) == (correction is none)
+
+  said: Said = match correction {
+    none => :blank
+    some(:starts_conversation) => :no
+    some(:replies_to(parent)) => :message(prints.of_message[parent])
+  }
+
+  Note { topic: topic_of(prints, message, :link), said }
 }
 
 pub fn of_question(prints: Fingerprints, message: Int, is_question: Bool?) -> Note {
-  Note { fingerprint: prints.of_message[message], said: :question(is_question) }
+  Note { topic: topic_of(prints, message, :question), said: Said.of_mark(is_question) }
 }
 
-pub fn of_answer(prints: Fingerprints, question: Int, answer: Entry) -> Note {
-  Note { fingerprint: prints.of_message[question], said: :answer(answer) }
+pub fn of_answer(prints: Fingerprints, question: Int, said: Said) -> Note {
+  Note { topic: topic_of(prints, question, :answer), said }
 }
 
 // Choosing an answer that isn't under its question also corrects its link.
 pub fn of_choice(archive: Archive, prints: Fingerprints, question: Int, answer: Int) -> List<Note> {
   require 0 <= question < answer < archive.chat.messages.size == prints.of_message.size
   spec chosen = Note {
-    fingerprint: prints.of_message[question],
-    said: :answer(:written(prints.of_message[answer])),
+    topic: Topic { line: prints.of_message[question], subject: :answer },
+    said: :message(prints.of_message[answer]),
   }
 
   spec linked = Note {
-    fingerprint: prints.of_message[answer],
-    said: :link(:written(prints.of_message[question])),
+    topic: Topic { line: prints.of_message[answer], subject: :link },
+    said: :message(prints.of_message[question]),
   }
 
   claim if is_under(answer, question, archive.threads.links) {
@@ -41,7 +60,7 @@ pub fn of_choice(archive: Archive, prints: Fingerprints, question: Int, answer: 
     result == [chosen, linked]
   }
 
-  var notes: List<Note> = [of_answer(prints, question, :written(prints.of_message[answer]))]
+  var notes: List<Note> = [of_answer(prints, question, :message(prints.of_message[answer]))]
   if not archive.threads.is_under(answer, question) {
     notes.push(of_link(prints, answer, some(:replies_to(question))))
   }
@@ -49,57 +68,26 @@ pub fn of_choice(archive: Archive, prints: Fingerprints, question: Int, answer: 
   notes
 }
 
-pub fn all_in(book: Notebook) -> List<Note> {
-  book.replies_to.map((fingerprint, it) => Note { fingerprint, said: :link(:written(it)) })
-    + book.is_question.map((fingerprint, it) => Note { fingerprint, said: :question(it) })
-    + book.answered_by.map((fingerprint, it) => Note { fingerprint, said: :answer(:written(it)) })
+pub fn Said.of_mark(is_question: Bool?) -> Said {
+  match is_question {
+    none => :blank
+    some(true) => :yes
+    some(false) => :no
+  }
 }
-
-pub fn Note.is_blank(self) -> Bool { @said is :link(:blank) | :question(none) | :answer(:blank) }
 
 // The same, but with the parent or the answer that it names spelled another way.
-pub fn Said.respelled(self, spell: fn(Text) -> Text) -> Said {
-  claim result.is_like(self)
+pub fn Said.spelled(self, spell: fn(Text) -> Text) -> Said {
+  claim if self is :message(_) { result is :message(_) } else { result == self }
 
-  match self {
-    :link(:written(some(parent))) => :link(:written(spell(parent)))
-    :answer(:written(some(answer))) => :answer(:written(spell(answer)))
-    else => self
-  }
+  if self is :message(other) { :message(spell(other)) } else { self }
 }
 
-// What a notebook says now about the same thing. Writing that later takes this note back.
-pub fn Note.as_in(self, book: Notebook) -> Note {
-  said: Said = match @said {
-    :link(_) => :link(book.entry(@fingerprint))
-    :question(_) => :question(book.is_question.get(@fingerprint))
-    :answer(_) => :answer(book.answer(@fingerprint))
-  }
+pub fn Said.respelled(self, prints: Fingerprints) -> Said { @spelled(it => prints.respell(it)) }
 
-  Note { fingerprint: @fingerprint, said }
+pub fn Topic.respelled(self, prints: Fingerprints) -> Topic {
+  Topic { line: prints.respell(@line), subject: @subject }
 }
 
-pub fn Note.write_in(self, edit book: Notebook) {
-  claim @as_in(book) == self
-
-  // Nothing else changes, so no mark moves a link.
-  claim every other: Note {
-    other.is_about_same(self) or other.as_in(book) == other.as_in(old book)
-  }
-
-  match @said {
-    :link(entry) => book.write(@fingerprint, entry)
-    :question(none) => book.is_question.swap_remove(@fingerprint)
-    :question(some(is_question)) => book.is_question[@fingerprint] = is_question
-    :answer(:blank) => book.answered_by.swap_remove(@fingerprint)
-    :answer(:written(answer)) => book.answered_by[@fingerprint] = answer
-  }
-}
-
-pub spec fn Note.is_about_same(self, other: Note) -> Bool {
-  @fingerprint == other.fingerprint and @said.is_like(other.said)
-}
-
-pub fn Said.is_like(self, other: Said) -> Bool {
-  (self, other) is (:link(_), :link(_)) | (:question(_), :question(_)) | (:answer(_), :answer(_))
-}
+// Whether it's about one of this log's messages, and spelled as this log does.
+pub fn Topic.is_in(self, prints: Fingerprints) -> Bool { prints.message_with.has(@line) }

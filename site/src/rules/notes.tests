@@ -2,6 +2,7 @@
 // which is written from the rules alone.
 import ../log/message { Message }
 import ./archive { Chat }
+import ./notebook { Notebook }
 
 const size = 7
 
@@ -87,7 +88,7 @@ fn Model.answer(self, chat: Chat, lines: [Line], question: Int) -> Int? {
   })
 }
 
-type Member { book: Notebook = Notebook { replies_to: Map() }, model: Model = Model {} }
+type Member { book: Notebook = Notebook(), model: Model = Model {} }
 
 fn Member.archive(self, chat: Frozen<Chat>) -> Archive {
   prints = Fingerprints(chat)
@@ -126,7 +127,7 @@ fn Member.notes_for(edit self, step: Step, chat: Frozen<Chat>, lines: [Line]) ->
     }
     :nobody(question) => {
       @model.answers[question] = none
-      [of_answer(prints, question, :written(none))]
+      [of_answer(prints, question, :no)]
     }
     :remove_choice(question) => {
       @model.answers.swap_remove(question)
@@ -158,11 +159,11 @@ fn member_after(steps: [Step], chat: Frozen<Chat>, lines: [Line]) -> Member {
   for step in steps {
     notes = member.notes_for(step, chat, lines)
     before = copy member.book
-    for note in notes { note.write_in(edit member.book) }
+    for note in notes { member.book.write(note) }
     member.expect_as_modeled(chat, lines)
 
     var undone = copy member.book
-    for note in notes { note.as_in(before).write_in(edit undone) }
+    for note in notes { undone.write(before.note(note.topic)) }
     expect undone == before
   }
 

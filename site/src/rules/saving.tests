@@ -1,6 +1,6 @@
 // A member makes drawn changes, with drawn files open. After each, every copy is opened again.
 import ../helpers { prints_of }
-import ./notes { Said }
+import ./notes { Said, Subject }
 
 const cut = "20:00 <ana> a0\n20:01 <bo> a1\n--- Day changed Tue Mar 05 2019\n09:00 <cy> a2"
 const day_before = "--- Log opened Mon Mar 04 10:00:00 2019\n10:00 <di> b0\n10:01 <ed> b1"
@@ -21,7 +21,6 @@ const logs: List<List<Text>> = [
 ]
 
 type Few = Int where 0 <= it < 8
-type Subject = link | question | answer
 
 // With no other message, the note is removed.
 data Step { log: Few, message: Few, subject: Subject, other: Few? }
@@ -33,18 +32,13 @@ fn opened(log: [Text]) -> Open { Open { prints: prints_of(log) } }
 
 fn Open.note_for(self, step: Step) -> Note {
   count = @prints.chat.messages.size
-  entry: notebook.Entry = match step.other {
+  said: Said = match step.other {
     none => :blank
-    some(other) => :written(@prints.of_message.get(other % (count + 1)))
+    some(other) if step.subject == :question => Said.of_mark(other % 2 == 0)
+    some(other) => @prints.of_message.get(other % (count + 1)).map(it => Said.message(it)) else :no
   }
 
-  said: Said = match step.subject {
-    :link => :link(entry)
-    :question => :question(step.other.map(it => it % 2 == 0))
-    :answer => :answer(entry)
-  }
-
-  Note { fingerprint: @prints.of_message[step.message % count], said }
+  Note { topic: notes.topic_of(@prints, step.message % count, step.subject), said }
 }
 
 fn Open.words_of(self, fingerprint: Str) -> Text {
@@ -54,30 +48,28 @@ fn Open.words_of(self, fingerprint: Str) -> Text {
 // What this copy shows, by the messages' words, which are the same in every copy.
 fn Open.shown(self, saved: Notebook) -> Map<(Text, Subject), Text> {
   here = saved.respelled(@prints).about(@prints)
-  var shown = Map<(Text, Subject), Text>()
-  for own, it in here.replies_to { shown[(@words_of(own), :link)] = @named(it) }
-  for own, it in here.is_question { shown[(@words_of(own), :question)] = "{it}" }
-  for own, it in here.answered_by { shown[(@words_of(own), :answer)] = @named(it) }
-  shown
+  Map.of(here.topics(), topic => {
+    said = here.said(topic)
+    words = if said is :message(other) { @words_of(other) } else { "{said}" }
+    ((@words_of(topic.line), topic.subject), words)
+  })
 }
-
-fn Open.named(self, other: Text?) -> Text { @words_of(other else return "nobody") }
 
 test "a change takes nothing else away from any copy" (steps: Steps) {
   copies = logs.map(log => opened(log))
-  var saved = Notebook { replies_to: Map() }
+  var saved = Notebook()
   for step in steps {
     open = copies[step.log]
     note = open.note_for(step)
-    changed = (open.words_of(note.fingerprint), step.subject)
+    changed = (open.words_of(note.topic.line), step.subject)
     before = copy saved
     save(note, edit saved, open.prints)
-    if not note.is_blank() { expect note.as_in(saved.respelled(open.prints)) == note }
+    if note.said != :blank { expect saved.respelled(open.prints).note(note.topic) == note }
 
     for other in copies {
       (was, now) = (other.shown(before), other.shown(saved))
       expect now.filter((key, _) => key != changed) == was.filter((key, _) => key != changed)
-      expect now.has(changed) or note.is_blank() or not was.has(changed)
+      expect now.has(changed) or note.said == :blank or not was.has(changed)
     }
 
     var undone = copy saved
@@ -91,7 +83,7 @@ fn Open.kept_for(self, note: Note, saved: Notebook) -> List<Note> {
 }
 
 fn after_steps(steps: [Step], copies: [Open]) -> Notebook {
-  var saved = Notebook { replies_to: Map() }
+  var saved = Notebook()
   for step in steps {
     open = copies[step.log]
     save(open.note_for(step), edit saved, open.prints)
@@ -118,7 +110,7 @@ test "a line has one note, whether its file is open alone or with another" (step
   copies = [opened(together)].list() + together.map(text => opened([text]))
   saved = after_steps(steps.map(it => Step { ..it, log: it.log % copies.size }), copies)
   for alone in copies[1..] {
-    words = alone.prints.chat.messages.map(it => it.body) + ["nobody", "true", "false"]
+    words = alone.prints.chat.messages.map(it => it.body) + ["no", "yes"]
     expect alone.shown(saved) == Map.of_pairs(copies[0].shown(saved).filter_map((key, said) => {
       if not words.has(key.0) { return none }
       (key, if words.has(said) { said } else { Text("missing") })

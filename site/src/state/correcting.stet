@@ -25,7 +25,7 @@ pub action choose_answer(question: Int, answer: Int) {
   overlap if running
 
   made = make(notes.of_choice(library.archive, library.fingerprints, question, answer)) else return
-  relinked = if made.notes.any(note => note.said is :link(_)) {
+  relinked = if made.notes.any(note => note.topic.subject == :link) {
     ", and now replies to it"
   } else {
     ""
@@ -38,7 +38,7 @@ pub action choose_answer(question: Int, answer: Int) {
 pub action say_nobody_answered(question: Int) {
   overlap if running
 
-  made = make([notes.of_answer(library.fingerprints, question, :written(none))]) else return
+  made = make([notes.of_answer(library.fingerprints, question, :no)]) else return
   await offer_undo(made, "Nobody answered {author_of(question)}'s question.", "choice")
 }
 
@@ -53,7 +53,7 @@ fn author_of(message: Int) -> Text { library.archive.message(message).author }
 
 // Returns none if the notebook says all of this already.
 fn make(wanted: List<Note>) -> Change? {
-  if wanted.all(note => note.as_in(library.notebook) == note) { return none }
+  if wanted.all(note => library.notebook.said(note.topic) == note.said) { return none }
   library.write(wanted)
 }
 

@@ -15,7 +15,7 @@ pub var chat: Frozen<Chat> = Frozen.of(Chat([]))
 pub var name: Text? = none
 pub var logs_shown = 0
 
-live saved = storage.slot("untangle.corrections", Notebook { replies_to: Map() }, area: :unsent)
+live saved = storage.slot("untangle.corrections", Notebook(), area: :unsent)
 
 pub live fingerprints = Frozen.of(Fingerprints(@chat))
 pub live notebook = @saved.value.respelled(@fingerprints)

@@ -4,24 +4,26 @@ import uploads
 import widgets/dialog
 import ../rules/grounds
 import ../rules/notebook { Notebook }
-import ../rules/notes { Note }
+import ../rules/notes { Note, Subject }
 import ../state/correcting
 import ../state/library
 import ../state/viewport
 import ../wording
 import ./open_dialog
 
-type Subject = link | question | answer
 data Listed { message: Int, subject: Subject }
 
 var is_open = false
 var report = ""
 
-live rows = (
-  library.corrections.map((message, _) => Listed { message, subject: :link })
-    + library.marks.is_question.map((message, _) => Listed { message, subject: :question })
-    + library.marks.answers.map((message, _) => Listed { message, subject: :answer })
-).sorted_by(row => row.message)
+live rows = library.notebook.topics()
+  .filter_map(topic => {
+    Listed {
+      message: try library.fingerprints.message_with.get(topic.line),
+      subject: topic.subject,
+    }
+  })
+  .sorted_by(row => row.message)
 
 pub fn begin() { (@is_open, @report) = (true, "") }
 
@@ -32,7 +34,7 @@ pub fn take_in(text: Str) -> Bool {
   before = copy library.notebook
   holding = library.marks.answers.keys().filter(it => not library.archive.is_set_aside(it))
   library.take_in(theirs.without_rivals(before, library.fingerprints))
-  @report = describe(notes.all_in(theirs), before, library.notebook)
+  @report = describe(theirs.topics().map(it => theirs.note(it)), before, library.notebook)
   @is_open = true
 
   upset = holding.count(question => library.archive.is_set_aside(question))
@@ -44,12 +46,12 @@ pub fn take_in(text: Str) -> Bool {
 }
 
 fn describe(theirs: [Note], before: Notebook, now: Notebook) -> Text {
-  here = theirs.filter(note => library.fingerprints.message_with.has(note.fingerprint))
-  added = here.filter(note => note.as_in(before).is_blank() and note.as_in(now) == note)
-  disputed = Set.of(here.filter(note => note.as_in(now) != note).map(note => note.fingerprint)).size
+  here = theirs.filter(note => note.topic.is_in(library.fingerprints))
+  added = here.filter(note => before.said(note.topic) == :blank and now.note(note.topic) == note)
+  disputed = Set.of(here.filter(note => now.note(note.topic) != note).map(it => it.topic.line)).size
   elsewhere = theirs.size - here.size
 
-  links = added.count(note => note.said is :link(_))
+  links = added.count(note => note.topic.subject == :link)
   var said = "Added {links.with_noun("correction", "corrections")}"
   if added.size > links {
     said.add(" and {(added.size - links).with_noun("mark", "marks")}")

@@ -1,4 +1,3 @@
-import json
 import test_tabs { becomes_true, css }
 import ../helpers {
   add_corrections, beeps, cable, choose, club, figures, listed, mark, open_lines, open_with,
@@ -60,8 +59,8 @@ test "the saved file has this log's corrections, and none that were made to anot
   tab.click("Close")
   zoom(tab, "Lines")
   relink(tab, "Epson", "spare módem")
-  passed_on = json.decode<Notebook>(save_corrections(tab)).replies_to
-  expect passed_on.size == 1 and not passed_on.has("another-log")
+  passed_on = notebook.from_file(save_corrections(tab)) else panic("unreadable")
+  expect passed_on.topics() is [only] and only.subject == :link and only.line != "another-log"
 }
 
 test "corrections stay, and can be removed, once a longer copy shows that the month comes first" {
