@@ -1,7 +1,10 @@
 import test_tabs { BrowserTab, becomes_true, css, open_blank_tab, open_tab, wait }
 import ./log/files { LogFile }
-import ./rules/archive { Chat }
+import ./rules/archive { Archive, Chat }
 import ./rules/fingerprints { Fingerprints }
+import ./rules/notebook { Notebook }
+import ./rules/notes { Note }
+import ./rules/saving { AlreadySo, Change }
 
 // The page tests' answers are worked out by hand from this log. It has five conversations:
 //   the modem    0, 2, 4, 6   Ana's question is answered after 3 minutes, and Cy's after 30 seconds
@@ -61,6 +64,22 @@ pub fn long_log() -> List<Text> {
 // A log that's opened from the texts of these files, with its fingerprints.
 pub fn prints_of(texts: [Text]) -> Frozen<Fingerprints> {
   Frozen.of(Fingerprints(Frozen.of(Chat.read(texts))))
+}
+
+// Makes a change as the page does. It's none if the log shows all of these notes already.
+pub fn make_change(wanted: [Note], edit saved: Notebook, prints: Frozen<Fingerprints>) -> Change? {
+  saving.make(wanted, edit saved, prints) catch AlreadySo(_) { return none }
+}
+
+// What a member passes on from a log, once it has been written to a file and read back.
+pub fn passed_on(saved: Notebook, prints: Fingerprints) -> Notebook {
+  notebook.from_file(saved.respelled(prints).file_about(prints)) else panic("unreadable")
+}
+
+// What the page shows of a log, with this notebook saved.
+pub fn archive_with(saved: Notebook, prints: Fingerprints) -> Archive {
+  shown = saved.respelled(prints)
+  Archive(prints.chat, shown.corrections(prints), marked: shown.marks(prints))
 }
 
 pub fn settle(tab: BrowserTab) {

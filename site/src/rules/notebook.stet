@@ -2,7 +2,7 @@
 // longer and may start later, so a message is known here by a fingerprint and not by its number.
 import json { Json }
 import ./archive { Archive }
-import ./fingerprints { Fingerprints, undated }
+import ./fingerprints { Fingerprints }
 import ./links { Correction, Link }
 import ./marks { Choice, Marks, can_answer }
 import ./notes { Note, Said, Topic }
@@ -178,13 +178,6 @@ fn choice_of(answer: Text?, prints: Fingerprints) -> Choice {
   :message(prints.message_with.get(fingerprint) else return :missing)
 }
 
-// Takes up another member's corrections and marks. Where the two disagree, this notebook's stands.
-pub fn Notebook.take_in(edit self, other: Notebook) {
-  for topic in other.topics() {
-    if @said(topic) == :blank { @write(other.note(topic)) }
-  }
-}
-
 // The same corrections and marks, in this copy's spelling. If a message has one in each spelling,
 // the one that was made to this copy stands. Which of any others does is the same each time.
 pub fn Notebook.respelled(self, prints: Fingerprints) -> Notebook {
@@ -214,23 +207,6 @@ pub fn Notebook.respelled(self, prints: Fingerprints) -> Notebook {
   }
 
   found
-}
-
-// What's safe to take from a file. The open log can't respell everything, so one of these may be
-// about the same message as one's own, and would outrank it in a copy that spells it their way.
-pub fn Notebook.without_rivals(self, own: Notebook, prints: Fingerprints) -> Notebook {
-  lookalikes = own.topics().group_by(it => (undated(it.line), it.subject))
-  Notebook.of(
-    @topics()
-      .filter(theirs => {
-        (lookalikes.get((undated(theirs.line), theirs.subject)) else []).all(mine => {
-          mine == theirs
-            or (mine.is_in(prints) and theirs.is_in(prints))
-            or own.said(mine).spelled(it => undated(it)) == @said(theirs).spelled(it => undated(it))
-        })
-      })
-      .map(topic => @note(topic))
-  )
 }
 
 // Just the part that's about one log.

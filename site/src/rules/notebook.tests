@@ -1,7 +1,8 @@
-import ../helpers { beeps, prints_of }
+import ../helpers { archive_with, beeps, make_change, passed_on, prints_of }
 import ../log/message { Message }
 import ../log/reader
 import ./archive { Chat }
+import ./saving
 
 const lines: List<Text> = [
   "2019-03-04 21:00 <ana> why?",
@@ -15,7 +16,11 @@ fn of_lines(log: [Text]) -> Frozen<Fingerprints> { prints_of([log.join("\n")]) }
 fn notebook_with(message: Int, parent: Int) -> Notebook {
   prints = of_lines(lines)
   var notebook = Notebook()
-  notebook.write(notes.of_link(prints, message, some(:replies_to(parent))))
+  _ = make_change(
+    [notes.of_link(prints, message, some(:replies_to(parent)))],
+    edit notebook,
+    prints,
+  )
   notebook
 }
 
@@ -56,7 +61,7 @@ test "corrections passed on by file mean the same in a longer copy, however ofte
       :starts_conversation
     }
 
-    notebook.write(notes.of_link(prints, message, correction))
+    _ = make_change([notes.of_link(prints, message, correction)], edit notebook, prints)
     expected[added + message] = if is_reply {
       :replies_to(added + message - back)
     } else {
@@ -65,14 +70,14 @@ test "corrections passed on by file mean the same in a longer copy, however ofte
   }
 
   longer = List.filled(added, Text("2019-03-03 21:00 <ana> ok 0")) + log + log
-  expect from_file(notebook.file_about(prints))?.corrections(of_lines(longer)) == expected
+  expect passed_on(notebook, prints).corrections(of_lines(longer)) == expected
 }
 
 // The corrections that one log gets, after its second message was linked to its first in another.
 fn carried_over(from: Str, to: Str) -> List<(Int, Correction)> {
   there = prints_of([from])
   var notebook = Notebook()
-  notebook.write(notes.of_link(there, 1, some(:replies_to(0))))
+  _ = make_change([notes.of_link(there, 1, some(:replies_to(0)))], edit notebook, there)
 
   here = prints_of([to])
   notebook.respelled(here).corrections(here).map((message, it) => (message, it))
@@ -88,9 +93,9 @@ test "a correction holds when only the longer copy shows that the month comes fi
 test "a correction holds whichever day its message's date was read as" (days: u16) {
   messages = reader.read_log(lines.join("\n")).messages
   misread = messages.map(it => Message { ..it, at: it.at % 86_400 + Int(days) * 86_400 })
-  there = Fingerprints(Frozen.of(Chat(misread)))
+  there = Frozen.of(Fingerprints(Frozen.of(Chat(misread))))
   var notebook = Notebook()
-  notebook.write(notes.of_link(there, 2, some(:replies_to(0))))
+  _ = make_change([notes.of_link(there, 2, some(:replies_to(0)))], edit notebook, there)
 
   here = of_lines(lines)
   expect notebook.respelled(here).corrections(here)
@@ -112,7 +117,11 @@ test "any fingerprint in a file can be respelled" (at: Int, rest: Text) {
 fn linked_among(given: [Text], made_on: Int, message: Int) -> List<(Text, Text)> {
   there = prints_of([given[made_on]])
   var notebook = Notebook()
-  notebook.write(notes.of_link(there, message, some(:replies_to(message - 1))))
+  _ = make_change(
+    [notes.of_link(there, message, some(:replies_to(message - 1)))],
+    edit notebook,
+    there,
+  )
 
   here = prints_of(given)
   messages = here.chat.messages
@@ -165,18 +174,20 @@ test "a correction holds above the first date of a copy that was cut in the midd
   expect linked_among([short, "[21:00] <ana> why?\n{short}"], 1, 1) == [("because", "why?")]
 }
 
-// A notebook in which, for each pair, the second message of this log answers the first.
-fn choosing(log: [Text], chosen: [(Int, Int)]) -> Notebook {
-  prints = prints_of(log).of_message
-  answered_by = Map.of(chosen, ((question, answer)) => (prints[question], some(prints[answer])))
-  Notebook { replies_to: Map(), answered_by }
+// A notebook in which, for each pair, the second message of this log answers the first. With
+// `first_is_question`, the log's first message is marked too.
+fn choosing(log: [Text], chosen: [(Int, Int)], first_is_question: Bool? = none) -> Notebook {
+  prints = prints_of(log)
+  wanted = chosen.map(((question, answer)) => {
+    notes.of_answer(prints, question, :message(prints.of_message[answer]))
+  })
+
+  var saved = Notebook()
+  _ = make_change(wanted + [notes.of_question(prints, 0, first_is_question)], edit saved, prints)
+  saved
 }
 
-fn opened(log: [Text], saved: Notebook) -> Archive {
-  prints = prints_of(log)
-  notebook = saved.respelled(prints)
-  Archive(prints.chat, notebook.corrections(prints), marked: notebook.marks(prints))
-}
+fn opened(log: [Text], saved: Notebook) -> Archive { archive_with(saved, prints_of(log)) }
 
 test "a choice is set aside in a copy that lacks its answer, and holds once the copies are merged" {
   whole = beeps.join("\n")
@@ -186,7 +197,7 @@ test "a choice is set aside in a copy that lacks its answer, and holds once the 
   expect opened([cut, whole], notebook).time_to_answer(0) == 720
 
   // It's passed on even from the copy in which it's set aside.
-  expect from_file(notebook.file_about(prints_of([cut]))) == notebook
+  expect passed_on(notebook, prints_of([cut])) == notebook
 }
 
 const short_copy = """
@@ -200,29 +211,34 @@ const short_copy = """
 const long_copy = "{short_copy}\n--- 3/25/19 ---\n[21:00] <cy> hola"
 
 test "marks hold when another file puts their messages on another day" {
-  var notebook = choosing([short_copy], [(0, 2)])
-  notebook.is_question[notebook.answered_by.keys()[0]] = true
+  notebook = choosing([short_copy], [(0, 2)], first_is_question: true)
   expect opened([short_copy, long_copy], notebook).chosen_answer(0) == 2
 }
 
 test "a file that's added to one log doesn't outrank one's own marks in another" {
-  var own = choosing([short_copy], [(0, 2)])
-  own.is_question[own.answered_by.keys()[0]] = true
-  var theirs = choosing([long_copy], [(0, 1), (1, 2)])
-  theirs.is_question[theirs.answered_by.keys()[0]] = false
+  var own = choosing([short_copy], [(0, 2)], first_is_question: true)
+  theirs = choosing([long_copy], [(0, 1), (1, 2)], first_is_question: false)
 
   open_now = prints_of([each(lines[0], short_copy, long_copy)])
-  own.take_in(theirs.without_rivals(own, open_now))
+  _ = saving.add_file(theirs, edit own, open_now)
   archive = opened([short_copy, long_copy], own)
   expect archive.chosen_answer(0) == 2 and archive.marked.answers.get(1) == Choice.message(2)
 }
 
+// Whether adding a file to one's own notebook, with this log open, saves each of its notes.
+fn takes_all(theirs: Notebook, own: Notebook, log: Text) -> Bool {
+  var saved = copy own
+  _ = saving.add_file(theirs, edit saved, prints_of([log]))
+  theirs.topics().all(topic => saved.said(topic) == theirs.said(topic))
+}
+
 test "a file's mark is taken if it agrees with one's own, or is on the same line of another day" {
   theirs = choosing([long_copy], [(0, 2)])
-  expect theirs.without_rivals(choosing([short_copy], [(0, 2)]), prints_of([long_copy])) == theirs
+  expect takes_all(theirs, choosing([short_copy], [(0, 2)]), long_copy)
+  expect not takes_all(theirs, choosing([short_copy], [(0, 1)]), long_copy)
 
   twice = "{long_copy}\n{short_copy.replace("3/4", "3/26")}"
-  expect theirs.without_rivals(choosing([twice], [(4, 5)]), prints_of([twice])) == theirs
+  expect takes_all(theirs, choosing([twice], [(4, 5)]), twice)
 }
 
 test "a file's link, question mark and answer are settled separately, and one's own wins" {
@@ -233,7 +249,7 @@ test "a file's link, question mark and answer are settled separately, and one's 
   if has_answer { own.answered_by["a"] = none }
 
   file = `{"replies_to": {"a": "b"}, "is_question": {"a": true}, "answered_by": {"a": "c"}}`
-  own.take_in(from_file(file) else panic("unreadable"))
+  _ = saving.add_file(from_file(file) else panic("unreadable"), edit own, of_lines(lines))
   expect (own.replies_to["a"] is none) == has_link and own.is_question["a"] != has_question
   expect (own.answered_by["a"] is none) == has_answer
 }

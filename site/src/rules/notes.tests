@@ -1,8 +1,10 @@
 // Members act at random on a drawn chat. What the page then shows is compared with a plain model,
 // which is written from the rules alone.
+import ../helpers { archive_with, make_change, passed_on }
 import ../log/message { Message }
 import ./archive { Chat }
 import ./notebook { Notebook }
+import ./saving
 
 const size = 7
 
@@ -26,15 +28,17 @@ data Model {
 }
 
 // The lines are three days apart, so the page has only their quotations to go by.
-fn chat_of(lines: [Line]) -> Frozen<Chat> {
-  Frozen.of(Chat(List.filled_by(size, n => {
+fn log_of(lines: [Line]) -> Frozen<Fingerprints> {
+  messages = List.filled_by(size, n => {
     line = lines[n]
     author = if line.is_shouted { line.who.name.upper_ascii() + "_" } else { Text(line.who.name) }
     quotation = line.quotes.map(other => "> this is line {other}\n") else ""
     thanks = if line.thanks { ", gracias" } else { "" }
     body = "{quotation}this is line {n}{thanks}{if line.asks { "?" } else { "" }}"
     Message { at: n * 3 * 86_400, author, body, source: body }
-  })))
+  })
+
+  Frozen.of(Fingerprints(Frozen.of(Chat(messages))))
 }
 
 fn Model.parent(self, chat: Chat, message: Int) -> Int? {
@@ -90,14 +94,13 @@ fn Model.answer(self, chat: Chat, lines: [Line], question: Int) -> Int? {
 
 type Member { book: Notebook = Notebook(), model: Model = Model {} }
 
-fn Member.archive(self, chat: Frozen<Chat>) -> Archive {
-  prints = Fingerprints(chat)
-  Archive(chat, @book.corrections(prints), marked: @book.marks(prints))
-}
-
 // Takes the step in the model, and returns the notes that the page would write for it.
-fn Member.notes_for(edit self, step: Step, chat: Frozen<Chat>, lines: [Line]) -> List<Note> {
-  prints = Fingerprints(chat)
+fn Member.notes_for(
+  edit self,
+  step: Step,
+  prints: Frozen<Fingerprints>,
+  lines: [Line],
+) -> List<Note> {
   match step {
     :correct(message, parent) => {
       @model.parents[message] = if parent < message { parent } else { none }
@@ -121,9 +124,9 @@ fn Member.notes_for(edit self, step: Step, chat: Frozen<Chat>, lines: [Line]) ->
     :choose(one, other) => {
       (question, answer) = (min(one, other), max(one, other))
       if lines[question].who == lines[answer].who { return [] }
-      if not @model.above(chat, answer).has(question) { @model.parents[answer] = question }
+      if not @model.above(prints.chat, answer).has(question) { @model.parents[answer] = question }
       @model.answers[question] = answer
-      of_choice(@archive(chat), prints, question, answer)
+      of_choice(archive_with(@book, prints), prints, question, answer)
     }
     :nobody(question) => {
       @model.answers[question] = none
@@ -136,8 +139,8 @@ fn Member.notes_for(edit self, step: Step, chat: Frozen<Chat>, lines: [Line]) ->
   }
 }
 
-fn Member.expect_as_modeled(self, chat: Frozen<Chat>, lines: [Line]) {
-  archive = @archive(chat)
+fn Member.expect_as_modeled(self, prints: Frozen<Fingerprints>, lines: [Line]) {
+  (archive, chat) = (archive_with(@book, prints), prints.chat)
   for message in 0..size {
     is_question = @model.is_question(lines, message)
     answer = @model.answer(chat, lines, message)
@@ -154,16 +157,16 @@ fn Member.expect_as_modeled(self, chat: Frozen<Chat>, lines: [Line]) {
   }
 }
 
-fn member_after(steps: [Step], chat: Frozen<Chat>, lines: [Line]) -> Member {
+fn member_after(steps: [Step], prints: Frozen<Fingerprints>, lines: [Line]) -> Member {
   var member = Member {}
   for step in steps {
-    notes = member.notes_for(step, chat, lines)
+    notes = member.notes_for(step, prints, lines)
     before = copy member.book
-    for note in notes { member.book.write(note) }
-    member.expect_as_modeled(chat, lines)
+    made = make_change(notes, edit member.book, prints)
+    member.expect_as_modeled(prints, lines)
 
     var undone = copy member.book
-    for note in notes { undone.write(before.note(note.topic)) }
+    if made is some(change) { saving.undo(change, edit undone) }
     expect undone == before
   }
 
@@ -175,17 +178,15 @@ test "marks, corrections, Undo and another member's file agree with a plain mode
   own_steps: List<Step>,
   their_steps: List<Step>,
 ) {
-  chat = chat_of(lines)
-  prints = Fingerprints(chat)
-  var own = member_after(own_steps, chat, lines)
-  theirs = member_after(their_steps, chat, lines)
+  prints = log_of(lines)
+  var own = member_after(own_steps, prints, lines)
+  theirs = member_after(their_steps, prints, lines)
 
-  file = notebook.from_file(theirs.book.file_about(prints)) else panic("unreadable")
-  own.book.take_in(file.respelled(prints).without_rivals(own.book, prints))
+  _ = saving.add_file(passed_on(theirs.book, prints), edit own.book, prints)
   for message, it in theirs.model.parents { _ = own.model.parents.get_or_insert(message, it) }
   for message, it in theirs.model.questions { _ = own.model.questions.get_or_insert(message, it) }
   for message, it in theirs.model.answers { _ = own.model.answers.get_or_insert(message, it) }
-  own.expect_as_modeled(chat, lines)
+  own.expect_as_modeled(prints, lines)
 }
 
 // Few drawn chats have a thanks that fits, so here every other line is the asker's, and all thank.
@@ -205,8 +206,8 @@ test "a conversation that's full of thanks agrees with the model" (
       quotes: Number.of(n - backs[n]),
     })
 
-    chat = chat_of(lines)
-    Member {}.expect_as_modeled(chat, lines)
-    _ = member_after(steps.first_items(4), chat, lines)
+    prints = log_of(lines)
+    Member {}.expect_as_modeled(prints, lines)
+    _ = member_after(steps.first_items(4), prints, lines)
   }
 }

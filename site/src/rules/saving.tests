@@ -1,5 +1,5 @@
 // A member makes drawn changes, with drawn files open. After each, every copy is opened again.
-import ../helpers { prints_of }
+import ../helpers { make_change, passed_on, prints_of }
 import ./notes { Said, Subject }
 
 const cut = "20:00 <ana> a0\n20:01 <bo> a1\n--- Day changed Tue Mar 05 2019\n09:00 <cy> a2"
@@ -63,7 +63,7 @@ test "a change takes nothing else away from any copy" (steps: Steps) {
     note = open.note_for(step)
     changed = (open.words_of(note.topic.line), step.subject)
     before = copy saved
-    save(note, edit saved, open.prints)
+    made = make_change([note], edit saved, open.prints)
     if note.said != :blank { expect saved.respelled(open.prints).note(note.topic) == note }
 
     for other in copies {
@@ -73,32 +73,48 @@ test "a change takes nothing else away from any copy" (steps: Steps) {
     }
 
     var undone = copy saved
-    swap(open.kept_for(note, saved), open.kept_for(note, before), edit undone)
+    if made is some(change) { undo(change, edit undone) }
     for other in copies { expect other.shown(undone) == other.shown(before) }
   }
-}
-
-fn Open.kept_for(self, note: Note, saved: Notebook) -> List<Note> {
-  kept_for([note], saved, @prints)
 }
 
 fn after_steps(steps: [Step], copies: [Open]) -> Notebook {
   var saved = Notebook()
   for step in steps {
     open = copies[step.log]
-    save(open.note_for(step), edit saved, open.prints)
+    _ = make_change([open.note_for(step)], edit saved, open.prints)
   }
 
   saved
 }
 
+// Every note, by its messages' words, in whichever copy it holds.
+fn in_words(saved: Notebook, copies: [Open]) -> List<((Text, Subject), Text)> {
+  saved.topics().map(topic => {
+    said = saved.said(topic)
+    words = if said is :message(other) { words_in_any(copies, other) } else { "{said}" }
+    ((words_in_any(copies, topic.line), topic.subject), words)
+  })
+}
+
+fn words_in_any(copies: [Open], line: Text) -> Text {
+  found = copies.map(open => open.words_of(open.prints.respell(line)))
+  found.first_where(words => words != "missing") else panic("no copy has it")
+}
+
 test "adding a file takes nothing away from any copy" (own: Steps, theirs: Steps, log: Few) {
   copies = logs.map(it => opened(it))
   (open, before) = (copies[log], after_steps(own, copies))
-  file = after_steps(theirs, copies).respelled(open.prints).about(open.prints)
+  file = passed_on(after_steps(theirs, copies), open.prints)
   var saved = copy before
-  take_in(file, edit saved, open.prints)
-  expect open.shown(file).all((key, _) => open.shown(saved).has(key))
+  _ = add_file(file, edit saved, open.prints)
+
+  // A note is left out only for a different one of the member's own, on that line in another copy.
+  for (key, said) in in_words(file, copies) {
+    is_rivaled = in_words(before, copies).any(mine => mine.0 == key and mine.1 != said)
+    expect open.shown(saved).has(key) == (open.shown(before).has(key) or not is_rivaled)
+  }
+
   expect open.shown(before).all((key, said) => open.shown(saved).get(key) == said)
   for other in copies {
     expect other.shown(before).all((key, _) => other.shown(saved).has(key))

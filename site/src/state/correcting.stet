@@ -1,22 +1,23 @@
 // Makes a member's correction or mark, says what it did, and offers to undo it.
 import widgets/toasts
 import ../rules/links { Correction }
-import ../rules/notes { Note }
-import ./library { Change }
+import ../rules/notes
+import ../rules/saving { Change }
+import ./library
 
 // A correction of none gives the message back to the page's own judgment.
 pub action correct(message: Int, correction: Correction?) {
   overlap if running
 
   old_root = library.archive.root(message)
-  made = make([notes.of_link(library.fingerprints, message, correction)]) else return
+  made = library.make([notes.of_link(library.fingerprints, message, correction)]) else return
   await offer_undo(made, report(message, old_root), "link")
 }
 
 pub action mark_question(message: Int, is_question: Bool?) {
   overlap if running
 
-  made = make([notes.of_question(library.fingerprints, message, is_question)]) else return
+  made = library.make([notes.of_question(library.fingerprints, message, is_question)]) else return
   verdict = if library.archive.is_question[message] { "is" } else { "isn't" }
   await offer_undo(made, "{author_of(message)}'s message {verdict} a question.", "mark")
 }
@@ -24,8 +25,9 @@ pub action mark_question(message: Int, is_question: Bool?) {
 pub action choose_answer(question: Int, answer: Int) {
   overlap if running
 
-  made = make(notes.of_choice(library.archive, library.fingerprints, question, answer)) else return
-  relinked = if made.notes.any(note => note.topic.subject == :link) {
+  wanted = notes.of_choice(library.archive, library.fingerprints, question, answer)
+  made = library.make(wanted) else return
+  relinked = if wanted.any(note => note.topic.subject == :link) {
     ", and now replies to it"
   } else {
     ""
@@ -38,24 +40,18 @@ pub action choose_answer(question: Int, answer: Int) {
 pub action say_nobody_answered(question: Int) {
   overlap if running
 
-  made = make([notes.of_answer(library.fingerprints, question, :no)]) else return
+  made = library.make([notes.of_answer(library.fingerprints, question, :no)]) else return
   await offer_undo(made, "Nobody answered {author_of(question)}'s question.", "choice")
 }
 
 pub action remove_choice(question: Int) {
   overlap if running
 
-  made = make([notes.of_answer(library.fingerprints, question, :blank)]) else return
+  made = library.make([notes.of_answer(library.fingerprints, question, :blank)]) else return
   await offer_undo(made, "The choice for {author_of(question)}'s message is removed.", "choice")
 }
 
 fn author_of(message: Int) -> Text { library.archive.message(message).author }
-
-// Returns none if the notebook says all of this already.
-fn make(wanted: List<Note>) -> Change? {
-  if wanted.all(note => library.notebook.said(note.topic) == note.said) { return none }
-  library.write(wanted)
-}
 
 fn offer_undo(change: Change, done: Text, subject: Text) {
   if not await toasts.show_with_button(done, "Undo") { return }

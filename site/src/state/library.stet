@@ -5,7 +5,7 @@ import ../rules/fingerprints { Fingerprints }
 import ../rules/notebook { Notebook }
 import ../rules/notes { Note }
 import ../rules/questions
-import ../rules/saving
+import ../rules/saving { AlreadySo, Change, ChangedSince, Tally }
 import ../rules/search { Index }
 
 // It's empty only until the first log has been read.
@@ -35,36 +35,22 @@ pub fn show(take chat: Chat, name: Text?) {
   @logs_shown += 1
 }
 
-// What was saved about some notes, before and after they were written. The log that they were
-// written in is kept, since another may be open by the time that they're undone.
-pub data Change {
-  notes: List<Note>,
-  prints: Frozen<Fingerprints>,
-  before: List<Note>,
-  after: List<Note>,
-}
-
-pub fn write(notes: List<Note>) -> Change {
+// Returns none if the log shows all of these already.
+pub fn make(wanted: List<Note>) -> Change? {
   prints = @fingerprints
-  before = saving.kept_for(notes, @saved.value, prints)
-  @saved.change(it => {
-    for note in notes { saving.save(note, edit it, prints) }
-  })
-
-  after = saving.kept_for(notes, @saved.value, prints)
-  Change { notes, prints, before, after }
+  @saved.change(it => saving.make(wanted, edit it, prints)) catch AlreadySo(_) { return none }
 }
 
 // Returns false, and does nothing, if any of it has been changed again since.
 pub fn undo(change: Change) -> Bool {
-  now = saving.kept_for(change.notes, @saved.value, change.prints)
-  if now != change.after { return false }
-  @saved.change(it => saving.swap(change.after, change.before, edit it))
+  @saved.change(it => saving.undo(change, edit it)) catch ChangedSince(_) { return false }
   true
 }
 
-// Takes a notebook that's been respelled for the open log.
-pub fn take_in(other: Notebook) {
+// Also returns how many of the member's own choices the file's links and marks have set aside.
+pub fn add_file(file: Notebook) -> (Tally, Int) {
   prints = @fingerprints
-  @saved.change(it => saving.take_in(other, edit it, prints))
+  holding = @marks.answers.keys().filter(question => not @archive.is_set_aside(question))
+  tally = @saved.change(it => saving.add_file(file, edit it, prints))
+  (tally, holding.count(question => @archive.is_set_aside(question)))
 }

@@ -4,7 +4,8 @@ import uploads
 import widgets/dialog
 import ../rules/grounds
 import ../rules/notebook { Notebook }
-import ../rules/notes { Note, Subject }
+import ../rules/notes { Subject }
+import ../rules/saving { Tally }
 import ../state/correcting
 import ../state/library
 import ../state/viewport
@@ -27,43 +28,28 @@ live rows = library.notebook.topics()
 
 pub fn begin() { (@is_open, @report) = (true, "") }
 
-// Returns false, and does nothing, if the text isn't a file of corrections.
-pub fn take_in(text: Str) -> Bool {
-  as_written = notebook.from_file(text) else return false
-  theirs = as_written.respelled(library.fingerprints)
-  before = copy library.notebook
-  holding = library.marks.answers.keys().filter(it => not library.archive.is_set_aside(it))
-  library.take_in(theirs.without_rivals(before, library.fingerprints))
-  @report = describe(theirs.topics().map(it => theirs.note(it)), before, library.notebook)
-  @is_open = true
-
-  upset = holding.count(question => library.archive.is_set_aside(question))
-  if upset > 0 {
-    @report.add(" That sets aside {upset.with_commas()} of your choices, as the list shows.")
-  }
-
-  true
+// Adds a file of corrections, and opens the dialog to say what came of it.
+pub fn add_and_report(file: Notebook) {
+  (tally, upset) = library.add_file(file)
+  (@is_open, @report) = (true, describe(tally, upset))
 }
 
-fn describe(theirs: [Note], before: Notebook, now: Notebook) -> Text {
-  here = theirs.filter(note => note.topic.is_in(library.fingerprints))
-  added = here.filter(note => before.said(note.topic) == :blank and now.note(note.topic) == note)
-  disputed = Set.of(here.filter(note => now.note(note.topic) != note).map(it => it.topic.line)).size
-  elsewhere = theirs.size - here.size
-
-  links = added.count(note => note.topic.subject == :link)
-  var said = "Added {links.with_noun("correction", "corrections")}"
-  if added.size > links {
-    said.add(" and {(added.size - links).with_noun("mark", "marks")}")
-  }
-
+fn describe(tally: Tally, upset: Int) -> Text {
+  var said = "Added {tally.links.with_noun("correction", "corrections")}"
+  if tally.marks > 0 { said.add(" and {tally.marks.with_noun("mark", "marks")}") }
   said.add(".")
-  if disputed > 0 {
-    said.add(" Kept your own for {disputed.with_noun("message", "messages")} where you differ.")
+  if tally.disputed > 0 {
+    said.add(
+      " Kept your own for {tally.disputed.with_noun("message", "messages")} where you differ."
+    )
   }
 
-  if elsewhere > 0 {
-    said.add(" Set {elsewhere.with_commas()} aside for messages that aren't in this log.")
+  if tally.elsewhere > 0 {
+    said.add(" Set {tally.elsewhere.with_commas()} aside for messages that aren't in this log.")
+  }
+
+  if upset > 0 {
+    said.add(" That sets aside {upset.with_commas()} of your choices, as the list shows.")
   }
 
   said
@@ -72,8 +58,9 @@ fn describe(theirs: [Note], before: Notebook, now: Notebook) -> Text {
 action read_file(file: File) {
   queue if running
 
-  if not take_in(await Files.read_text(file) else "") {
-    @report = "{Files.name(file)} isn't a file of corrections from this page."
+  match notebook.from_file(await Files.read_text(file) else "") {
+    some(theirs) => add_and_report(theirs)
+    none => @report = "{Files.name(file)} isn't a file of corrections from this page."
   }
 }
 

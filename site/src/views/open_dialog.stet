@@ -84,7 +84,11 @@ pub action attach(chosen: List<File>) {
     parts.push(LogFile { name: Files.name(file), text: decoding.decode(bytes) })
   }
 
-  if parts.size == 1 and corrections_dialog.take_in(parts[0].text) { return close() }
+  if parts is [only] and notebook.from_file(only.text) is some(theirs) {
+    corrections_dialog.add_and_report(theirs)
+    return close()
+  }
+
   name = if parts.size == 1 { parts[0].name } else { "{parts.size} files" }
   @attached = Attachment {
     name,
