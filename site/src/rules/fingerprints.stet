@@ -4,12 +4,13 @@ import fnv
 import ../log/message { Message, Seconds, day }
 import ../log/stamps
 import ./archive { Chat }
+import ./spellings { Fingerprint, Parts, Spellings }
 
 // A log, with its messages' fingerprints. The last two maps each give a message's time in this log.
 pub type Fingerprints {
   pub readonly chat: Frozen<Chat>,
-  pub readonly of_message: List<Text>,
-  pub readonly message_with: Map<Text, Int>,
+  pub readonly of_message: List<Fingerprint>,
+  pub readonly message_with: Map<Fingerprint, Int>,
   by_time_alone: Map<(Int, Int), Seconds>,   // By its time in a file opened alone, and its hash.
   by_time_of_day: Map<(Int, Int), Seconds>,  // By its time of day, and its hash.
 }
@@ -66,33 +67,40 @@ pub fn Fingerprints.new(chat: Frozen<Chat>) -> Fingerprints {
   Fingerprints { chat, of_message, message_with, by_time_alone, by_time_of_day }
 }
 
-// The fingerprint as this copy spells it, if it's of one of these messages. It may come with its
-// other spellings, from `in_every_spelling`.
-pub fn Fingerprints.respell(self, fingerprint: Str) -> Text {
-  claim result == fingerprint or (@message_with.has(result) and not @message_with.has(fingerprint))
+// A message, in this copy's spelling alone.
+pub fn Fingerprints.line(self, message: Int) -> Spellings { Spellings(@of_message[message]) }
 
-  if @message_with.has(fingerprint) { return fingerprint }
-  spellings = spellings_in(fingerprint)
-  candidates = spellings + spellings.filter_map(it => @on_another_day(it))
-  candidates.first_where(it => @message_with.has(it)) else Text(fingerprint)
+// Finds a message only in this copy's spelling alone, so respell it first.
+pub fn Fingerprints.message_of(self, line: Spellings) -> Int? { @message_with.get(Str(line)) }
+
+pub fn Fingerprints.has(self, line: Spellings) -> Bool { @message_with.has(Str(line)) }
+
+// The line in this copy's spelling alone, or unchanged if it isn't one of these messages.
+pub fn Fingerprints.respell(self, line: Spellings) -> Spellings {
+  claim result == line or (@has(result) and not @has(line))
+
+  if @has(line) { return line }
+  written = line.fingerprints()
+  candidates = written + written.filter_map(it => @on_another_day(it))
+  Spellings(candidates.first_where(it => @message_with.has(it)) else return line)
 }
 
 // This copy's fingerprint for a message that another copy put on a different day.
-fn Fingerprints.on_another_day(self, fingerprint: Str) -> Text? {
+fn Fingerprints.on_another_day(self, fingerprint: Str) -> Fingerprint? {
   parts = try Parts.of(fingerprint)
   if @moved_by_other_files(parts) is some(here) { return here }
   @with_date_reread(parts)
 }
 
 // A file's messages can take their dates from the files that it's opened with.
-fn Fingerprints.moved_by_other_files(self, alone: Parts) -> Text? {
+fn Fingerprints.moved_by_other_files(self, alone: Parts) -> Fingerprint? {
   here = alone.at_time(try @by_time_alone.get((alone.at, alone.hash)))
   if @message_with.has(here) { here } else { none }
 }
 
 // A copy that stops on 3/12/19 reads 3/4/19 as April, and one that goes on to 3/25/19 reads it as
 // March.
-fn Fingerprints.with_date_reread(self, there: Parts) -> Text? {
+fn Fingerprints.with_date_reread(self, there: Parts) -> Fingerprint? {
   here = there.at_time(try @by_time_of_day.get((there.at % day, there.hash)))
   message = @chat.messages[try @message_with.get(here)]
 
@@ -100,45 +108,25 @@ fn Fingerprints.with_date_reread(self, there: Parts) -> Text? {
   if stamps.read_stamp(message.source)?.date is none { none } else { here }
 }
 
-// One of this copy's fingerprints, and then those that its message has in each open file alone, or
-// in any of `known`. A note that's saved under these holds in all of those copies.
-pub fn Fingerprints.in_every_spelling(self, fingerprint: Str, known: [Text]) -> Text {
-  claim not @message_with.has(fingerprint) or @respell(result) == fingerprint
+// Adds to this copy's spelling those that its message has in each open file alone, or in any of
+// `known`. A note that's saved under these holds in all of those copies.
+pub fn Fingerprints.in_every_spelling(self, line: Spellings, known: [Spellings]) -> Spellings {
+  claim not @has(line) or @respell(result) == line
 
-  message = @message_with.get(fingerprint) else return fingerprint
-  alone = @chat.messages[message].times_alone.filter_map(at => Parts.of(fingerprint)?.at_time(at))
-  var spellings: List<Text> = [fingerprint]
-  for other in known.flat_map(it => spellings_in(it)) { spellings.push_unique(other) }
+  message = @message_of(line) else return line
+  here = @of_message[message]
+  var all: List<Fingerprint> = [here]
+  for other in known.flat_map(it => it.fingerprints()) { all.push_unique(other) }
 
-  // That spelling can also be an identical line's, on another day.
-  for other in alone {
-    if @respell(other) == fingerprint { spellings.push_unique(other) }
+  // A file's own spelling is left out if it's also an identical line's, on another day.
+  for alone in @chat.messages[message].times_alone.filter_map(at => Parts.of(here)?.at_time(at)) {
+    if @respell(Spellings(alone)) == line { all.push_unique(alone) }
   }
 
-  joined = spellings.join(" ")
-  if @respell(joined) != fingerprint { panic("the first spelling is this copy's") }
-  joined
+  found = spellings.joined(all)
+  if @respell(found) != line { panic("the first spelling is this copy's") }
+  found
 }
-
-fn spellings_in(fingerprint: Str) -> List<Text> {
-  fingerprint.split(' ').list().map(it => Text(it))
-}
-
-// What all the spellings of a fingerprint have in common.
-pub fn undated(fingerprint: Str) -> Text {
-  parts = Parts.of(fingerprint.cut(' ').0) else return fingerprint
-  parts.at_time(parts.at % day)
-}
-
-// A fingerprint, taken apart. `rest` is all that follows the time, as it's written.
-type Parts { at: Int, hash: Int, rest: Str }
-
-fn Parts.of(fingerprint: Str) -> Parts? {
-  [at, hash, _] = fingerprint.split_text("-") else return none
-  Parts { at: try at.to_int(), hash: try hash.to_int(), rest: fingerprint[at.size..] }
-}
-
-fn Parts.at_time(self, at: Int) -> Text { "{at}{@rest}" }
 
 // A message's time and a hash of its text. The same line can be sent twice in a minute, so repeats
 // are numbered, and nothing else in the log comes into it.

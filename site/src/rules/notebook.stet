@@ -6,13 +6,16 @@ import ./fingerprints { Fingerprints }
 import ./links { Correction, Link }
 import ./marks { Choice, Marks, can_answer }
 import ./notes { Note, Said, Topic }
+import ./spellings { Spellings }
 
 // These fields are how notes are written in members' browsers and files, so they can't change.
 // Everything else reads a notebook by `topics` and `said`, and changes it by `write`.
 pub type Notebook {
-  replies_to: Map<Text, Text?>,  // A message's parent, or none if it starts a conversation.
-  is_question: Map<Text, Bool> = Map(),
-  answered_by: Map<Text, Text?> = Map(),  // A question's answer, or none if nobody answered it.
+  // A message's parent, or none if it starts a conversation.
+  replies_to: Map<Spellings, Spellings?>,
+  is_question: Map<Spellings, Bool> = Map(),
+  // A question's answer, or none if nobody answered it.
+  answered_by: Map<Spellings, Spellings?> = Map(),
 }
 
 pub Notebook is Json
@@ -46,7 +49,7 @@ pub fn Notebook.said(self, topic: Topic) -> Said {
   }
 }
 
-fn said_in(named: Map<Text, Text?>, line: Text) -> Said {
+fn said_in(named: Map<Spellings, Spellings?>, line: Spellings) -> Said {
   other = named.get(line) else return :blank
   :message(other else return :no)
 }
@@ -69,7 +72,7 @@ pub fn Notebook.write(edit self, note: Note) {
   }
 }
 
-fn write_in(edit named: Map<Text, Text?>, line: Text, said: Said) {
+fn write_in(edit named: Map<Spellings, Spellings?>, line: Spellings, said: Said) {
   match said {
     :blank => _ = named.swap_remove(line)
     :message(other) => named[line] = other
@@ -87,35 +90,34 @@ pub fn Notebook.corrections(self, prints: Fingerprints) -> Map<Int, Correction> 
   // None is dropped or made up, and each goes to the message that it was written for.
   claim every message, _ in result { 0 <= message < prints.of_message.size }
   claim every message, fingerprint in prints.of_message {
-    result.has(message) == @replies_to.has(fingerprint)
+    result.has(message) == @replies_to.has(Spellings(fingerprint))
   }
 
   // Its parent is the one that was written, whenever this copy has that above it.
   claim every message in 0..prints.of_message.size {
     every parent in 0..message {
       (result.get(message) == some(Correction.replies_to(parent)))
-        == (@said(notes.topic_of(prints, message, :link)) == :message(prints.of_message[parent]))
+        == (@said(notes.topic_of(prints, message, :link)) == :message(prints.line(parent)))
     }
   }
 
   var found = Map<Int, Correction>()
-  for fingerprint, target in @replies_to {
+  for line, target in @replies_to {
     invariant every message, _ in found { 0 <= message < prints.of_message.size }
     invariant every message, own in prints.of_message {
-      found.has(message) == (@replies_to.has(own) and not _rest.has(own))
+      found.has(message) == (@replies_to.has(Spellings(own)) and not _rest.has(Spellings(own)))
     }
 
     invariant every message, correction in found {
       every parent in 0..message {
         (correction == :replies_to(parent))
-          == (said_in(@replies_to, prints.of_message[message])
-            == :message(prints.of_message[parent]))
+          == (said_in(@replies_to, prints.line(message)) == :message(prints.line(parent)))
       }
     }
 
-    message = prints.message_with.get(fingerprint) else continue
+    message = prints.message_of(line) else continue
     found[message] = if target is some(wanted)
-        and prints.message_with.get(wanted) is some(parent)
+        and prints.message_of(wanted) is some(parent)
         and parent < message {
       :replies_to(parent)
     } else {
@@ -131,51 +133,52 @@ pub fn Notebook.marks(self, prints: Fingerprints) -> Marks {
   // None is dropped or made up, and each goes to the message that it was written for.
   claim every message: Int {
     if prints.of_message.get(message) is some(fingerprint) {
-      result.is_question.get(message) == @is_question.get(fingerprint)
+      result.is_question.get(message) == @is_question.get(Spellings(fingerprint))
         and result.answers.get(message)
-          == @answered_by.get(fingerprint).map(it => choice_of(it, prints))
+          == @answered_by.get(Spellings(fingerprint)).map(it => choice_of(it, prints))
     } else {
       not (result.is_question.has(message) or result.answers.has(message))
     }
   }
 
   var questions = Map<Int, Bool>(), answers = Map<Int, Choice>()
-  for fingerprint, is_question in @is_question {
+  for line, is_question in @is_question {
     invariant every message, _ in questions { 0 <= message < prints.of_message.size }
     invariant every message, own in prints.of_message {
-      questions.get(message) == if _rest.has(own) { none } else { @is_question.get(own) }
+      questions.get(message)
+        == if _rest.has(Spellings(own)) { none } else { @is_question.get(Spellings(own)) }
     }
 
-    message = prints.message_with.get(fingerprint) else continue
+    message = prints.message_of(line) else continue
     questions[message] = is_question
   }
 
-  for fingerprint, answer in @answered_by {
+  for line, answer in @answered_by {
     invariant every message, _ in answers { 0 <= message < prints.of_message.size }
     invariant every message, own in prints.of_message {
       answers.get(message)
-        == if _rest.has(own) {
+        == if _rest.has(Spellings(own)) {
           none
         } else {
-          @answered_by.get(own).map(it => choice_of(it, prints))
+          @answered_by.get(Spellings(own)).map(it => choice_of(it, prints))
         }
     }
 
-    message = prints.message_with.get(fingerprint) else continue
+    message = prints.message_of(line) else continue
     answers[message] = choice_of(answer, prints)
   }
 
   Marks { is_question: questions, answers }
 }
 
-fn choice_of(answer: Text?, prints: Fingerprints) -> Choice {
+fn choice_of(answer: Spellings?, prints: Fingerprints) -> Choice {
   claim (result == :nobody) == (answer is none)
   claim every message, fingerprint in prints.of_message {
-    (result == :message(message)) == (answer == fingerprint)
+    (result == :message(message)) == (answer == Spellings(fingerprint))
   }
 
-  fingerprint = answer else return :nobody
-  :message(prints.message_with.get(fingerprint) else return :missing)
+  line = answer else return :nobody
+  :message(prints.message_of(line) else return :missing)
 }
 
 // The same corrections and marks, in this copy's spelling. If a message has one in each spelling,
@@ -189,12 +192,12 @@ pub fn Notebook.respelled(self, prints: Fingerprints) -> Notebook {
 
   // One that's about this copy, and names a message in it or none, is left just as it was.
   claim every topic in @topics() {
-    if topic.is_in(prints) and (if @said(topic) is :message(it) { prints.message_with.has(it) }) {
+    if topic.is_in(prints) and (if @said(topic) is :message(it) { prints.has(it) }) {
       result.said(topic) == @said(topic)
     }
   }
 
-  var found = Notebook(), taken_from = Map<Topic, Text>()
+  var found = Notebook(), taken_from = Map<Topic, Spellings>()
   for topic in @topics() {
     here = topic.respelled(prints)
     if here != topic {
@@ -224,7 +227,7 @@ pub fn Notebook.about(self, prints: Fingerprints) -> Notebook {
 // Whether it has every correction and mark that `whole` has about this log, and no others.
 spec fn Notebook.is_part_of(self, whole: Notebook, prints: Fingerprints) -> Bool {
   every topic: Topic {
-    @said(topic) == if prints.of_message.has(topic.line) { whole.said(topic) } else { :blank }
+    @said(topic) == if prints.of_message.has(Text(topic.line)) { whole.said(topic) } else { :blank }
   }
 }
 
@@ -265,9 +268,8 @@ pub proof fn a_choice_decides(
   answer: Int,
 ) {
   require 0 <= question < answer < prints.chat.messages.size
-  require notebook.said(notes.topic_of(prints, question, :answer))
-    == :message(prints.of_message[answer])
-  require notebook.is_question.get(prints.of_message[question])
+  require notebook.said(notes.topic_of(prints, question, :answer)) == :message(prints.line(answer))
+  require notebook.is_question.get(prints.line(question))
     else prints.chat.reads_as_question[question]
 
   spec shown = Archive(prints.chat, notebook.corrections(prints), marked: notebook.marks(prints))

@@ -108,8 +108,8 @@ test "a correction for 4 March does nothing to the same lines on 3 April" {
 }
 
 test "any fingerprint in a file can be respelled" (at: Int, rest: Text) {
-  fingerprint = "{each(at, 0, 1 << 40, 253_402_300_800)}-x{rest}"
-  expect of_lines(lines).respell(fingerprint) == fingerprint
+  line = Spellings("{each(at, 0, 1 << 40, 253_402_300_800)}-x{rest}")
+  expect of_lines(lines).respell(line) == line
 }
 
 // The two lines that are linked by a correction, once the copy that it was made on joins the
@@ -179,7 +179,7 @@ test "a correction holds above the first date of a copy that was cut in the midd
 fn choosing(log: [Text], chosen: [(Int, Int)], first_is_question: Bool? = none) -> Notebook {
   prints = prints_of(log)
   wanted = chosen.map(((question, answer)) => {
-    notes.of_answer(prints, question, :message(prints.of_message[answer]))
+    notes.of_answer(prints, question, :message(prints.line(answer)))
   })
 
   var saved = Notebook()
@@ -256,5 +256,5 @@ test "a file's link, question mark and answer are settled separately, and one's 
 
 test "corrections that were saved before there were marks still open" {
   expect from_file(`{"replies_to":{"a":null}}`)
-    == Notebook { replies_to: Map.of(["a"], it => (Text(it), none)) }
+    == Notebook { replies_to: Map.of(["a"], it => (Spellings(it), none)) }
 }

@@ -2,22 +2,23 @@
 import ./archive { Archive }
 import ./fingerprints { Fingerprints }
 import ./links { Correction, is_under }
+import ./spellings { Spellings }
 
 // The three things that are settled separately for each message.
 pub type Subject = link | question | answer
 
 // What a note is about.
-pub data Topic { line: Text, subject: Subject }
+pub data Topic { line: Spellings, subject: Subject }
 
 // Whether the line replies to anything, is a question or was answered. A link or an answer says so
 // by naming the other message. With `blank`, the page goes by its own judgment.
-pub type Said = blank | no | yes | message(Text)
+pub type Said = blank | no | yes | message(Spellings)
 
 pub data Note { topic: Topic, said: Said }
   where if topic.subject == :question { said is not :message(_) } else { said != :yes }
 
 pub fn topic_of(prints: Fingerprints, message: Int, subject: Subject) -> Topic {
-  Topic { line: prints.of_message[message], subject }
+  Topic { line: prints.line(message), subject }
 }
 
 // A correction of none gives the message back to the page's own judgment, as does a mark of none.
@@ -27,7 +28,7 @@ pub fn of_link(prints: Fingerprints, message: Int, correction: Correction?) -> N
   said: Said = match correction {
     none => :blank
     some(:starts_conversation) => :no
-    some(:replies_to(parent)) => :message(prints.of_message[parent])
+    some(:replies_to(parent)) => :message(prints.line(parent))
   }
 
   Note { topic: topic_of(prints, message, :link), said }
@@ -45,13 +46,13 @@ pub fn of_answer(prints: Fingerprints, question: Int, said: Said) -> Note {
 pub fn of_choice(archive: Archive, prints: Fingerprints, question: Int, answer: Int) -> List<Note> {
   require 0 <= question < answer < archive.chat.messages.size == prints.of_message.size
   spec chosen = Note {
-    topic: Topic { line: prints.of_message[question], subject: :answer },
-    said: :message(prints.of_message[answer]),
+    topic: Topic { line: prints.line(question), subject: :answer },
+    said: :message(prints.line(answer)),
   }
 
   spec linked = Note {
-    topic: Topic { line: prints.of_message[answer], subject: :link },
-    said: :message(prints.of_message[question]),
+    topic: Topic { line: prints.line(answer), subject: :link },
+    said: :message(prints.line(question)),
   }
 
   claim if is_under(answer, question, archive.threads.links) {
@@ -60,7 +61,7 @@ pub fn of_choice(archive: Archive, prints: Fingerprints, question: Int, answer: 
     result == [chosen, linked]
   }
 
-  var notes: List<Note> = [of_answer(prints, question, :message(prints.of_message[answer]))]
+  var notes: List<Note> = [of_answer(prints, question, :message(prints.line(answer)))]
   if not archive.threads.is_under(answer, question) {
     notes.push(of_link(prints, answer, some(:replies_to(question))))
   }
@@ -77,7 +78,7 @@ pub fn Said.of_mark(is_question: Bool?) -> Said {
 }
 
 // The same, but with the parent or the answer that it names spelled another way.
-pub fn Said.spelled(self, spell: fn(Text) -> Text) -> Said {
+pub fn Said.spelled(self, spell: fn(Spellings) -> Spellings) -> Said {
   claim if self is :message(_) { result is :message(_) } else { result == self }
 
   if self is :message(other) { :message(spell(other)) } else { self }
@@ -90,4 +91,4 @@ pub fn Topic.respelled(self, prints: Fingerprints) -> Topic {
 }
 
 // Whether it's about one of this log's messages, and spelled as this log does.
-pub fn Topic.is_in(self, prints: Fingerprints) -> Bool { prints.message_with.has(@line) }
+pub fn Topic.is_in(self, prints: Fingerprints) -> Bool { prints.has(@line) }

@@ -1,9 +1,10 @@
 // The saved notebook changes in three ways, by `make`, `undo` and `add_file`. It holds the notes
 // for every log, each spelled as in the copies where it holds. So it's only respelled to be shown,
 // and never to be saved.
-import ./fingerprints { Fingerprints, undated }
+import ./fingerprints { Fingerprints }
 import ./notebook { Notebook }
 import ./notes { Note, Topic }
+import ./spellings { Spellings }
 
 // What was saved about some topics, before and after a change. The log that it was made in is kept,
 // since another may be open by the time that it's undone.
@@ -51,7 +52,7 @@ fn save(note: Note, edit saved: Notebook, prints: Fingerprints) {
 
   // A new spelling could outrank that one, or be outranked by it.
   known = replaced.map(it => it.topic.line)
-  lines: List<Text> = if replaced.size < kept.size {
+  lines: List<Spellings> = if replaced.size < kept.size {
     known
   } else {
     [prints.in_every_spelling(note.topic.line, known)]
@@ -101,7 +102,7 @@ pub fn add_file(file: Notebook, edit saved: Notebook, prints: Fingerprints) -> T
 
   (theirs, own) = (file.respelled(prints), saved.respelled(prints))
   lookalikes = own.topics().group_by(without_date)
-  var taken = List<Topic>(), disputed = Set<Text>()
+  var taken = List<Topic>(), disputed = Set<Spellings>()
   for topic in theirs.topics() {
     note = theirs.note(topic)
     is_rivaled = lookalikes.get(without_date(topic)) is some(alike)
@@ -125,10 +126,10 @@ pub fn add_file(file: Notebook, edit saved: Notebook, prints: Fingerprints) -> T
 fn is_rival(mine: Note, theirs: Note, prints: Fingerprints) -> Bool {
   are_known_apart = mine.topic.is_in(prints) and theirs.topic.is_in(prints)
   not are_known_apart
-    and mine.said.spelled(it => undated(it)) != theirs.said.spelled(it => undated(it))
+    and mine.said.spelled(it => it.undated()) != theirs.said.spelled(it => it.undated())
 }
 
-fn without_date(topic: Topic) -> Topic { Topic { ..topic, line: undated(topic.line) } }
+fn without_date(topic: Topic) -> Topic { Topic { ..topic, line: topic.line.undated() } }
 
 fn fill_in(edit saved: Notebook, taken: [Topic], theirs: Notebook) {
   claim every topic: Topic {

@@ -35,14 +35,15 @@ fn Open.note_for(self, step: Step) -> Note {
   said: Said = match step.other {
     none => :blank
     some(other) if step.subject == :question => Said.of_mark(other % 2 == 0)
-    some(other) => @prints.of_message.get(other % (count + 1)).map(it => Said.message(it)) else :no
+    some(other) =>
+      @prints.of_message.get(other % (count + 1)).map(it => Said.message(Spellings(it))) else :no
   }
 
   Note { topic: notes.topic_of(@prints, step.message % count, step.subject), said }
 }
 
-fn Open.words_of(self, fingerprint: Str) -> Text {
-  @prints.chat.messages[@prints.message_with.get(fingerprint) else return "missing"].body
+fn Open.words_of(self, line: Spellings) -> Text {
+  @prints.chat.messages[@prints.message_of(line) else return "missing"].body
 }
 
 // What this copy shows, by the messages' words, which are the same in every copy.
@@ -97,7 +98,7 @@ fn in_words(saved: Notebook, copies: [Open]) -> List<((Text, Subject), Text)> {
   })
 }
 
-fn words_in_any(copies: [Open], line: Text) -> Text {
+fn words_in_any(copies: [Open], line: Spellings) -> Text {
   found = copies.map(open => open.words_of(open.prints.respell(line)))
   found.first_where(words => words != "missing") else panic("no copy has it")
 }

@@ -19,10 +19,7 @@ var report = ""
 
 live rows = library.notebook.topics()
   .filter_map(topic => {
-    Listed {
-      message: try library.fingerprints.message_with.get(topic.line),
-      subject: topic.subject,
-    }
+    Listed { message: try library.fingerprints.message_of(topic.line), subject: topic.subject }
   })
   .sorted_by(row => row.message)
 
