@@ -2,6 +2,8 @@ import test_tabs { BrowserTab, becomes_true, css, open_blank_tab, open_tab, wait
 import ./log/files { LogFile }
 import ./rules/archive { Archive, Chat }
 import ./rules/fingerprints { Fingerprints }
+import ./rules/links { Correction }
+import ./rules/marks { Choice, Marks }
 import ./rules/notebook { Notebook }
 import ./rules/notes { Note }
 import ./rules/saving { AlreadySo, Change }
@@ -59,6 +61,17 @@ pub const grateful: List<Text> = [
 // Three hundred questions, on the first 25 days of each month of 2019.
 pub fn long_log() -> List<Text> {
   List.filled_by(300, n => "2019-{1 + n / 25}-{1 + n % 25} 20:00 <P{n % 7}> anyone got part {n}?")
+}
+
+// What the page shows of these lines, with corrections and marks that are given by message.
+pub fn archive_of(
+  log: [Text],
+  corrections: List<(Int, Correction)> = [],
+  answers: List<(Int, Choice)> = [],
+  is_question: List<(Int, Bool)> = [],
+) -> Archive {
+  marked = Marks { is_question: Map.of_pairs(is_question), answers: Map.of_pairs(answers) }
+  Archive(Frozen.of(Chat.read([log.join("\n")])), Map.of_pairs(corrections), marked: marked)
 }
 
 // A log that's opened from the texts of these files, with its fingerprints.

@@ -1,7 +1,7 @@
 // Tells a question or a thanks from a remark.
 import text_search
-import ./passages { Passage }
-import ./searches
+import ./passages
+import ./run_ons
 import ./words
 
 // The first word and then any of the others ask something, even with no question mark.
@@ -14,7 +14,7 @@ const pairs: List<(Text, List<Text>)> = [
 
 // `source` is the message that this one quotes, if there is one.
 pub fn is_question(body: Str, source: Str? = none) -> Bool {
-  if passages.has_question_mark(body, source: source) { return true }
+  if has_question_mark(body, source: source) { return true }
 
   // This runs for years of messages, and most needn't be split into words.
   folded = text_search.fold(body)
@@ -28,11 +28,20 @@ pub fn says_thanks(body: Str, source: Str? = none) -> Bool {
     and in_own_words(body, source, has_thanks)
 }
 
+fn has_question_mark(body: Str, source: Str? = none) -> Bool {
+  if not (body.has('?') or body.contains("¿")) { return false }
+
+  own = passages.without_quoted_lines(body)
+  if own.is_empty() and source is some(quoted) { return run_ons.has_question_mark(body, quoted) }
+  passages.question_marks(own) > 0
+}
+
 fn in_own_words(body: Str, source: Str?, is_found: fn([Text]) -> Bool) -> Bool {
   if is_found(passages.own_words(body)) { return true }
 
   quoted = source else return false
-  passages.quoted_in(body).any(passage => passage.is_line and is_found(run_on(passage, quoted)))
+  passages.quoted_in(body)
+    .any(passage => passage.is_line and is_found(run_ons.own_words_in(passage, quoted)))
 }
 
 fn has_pair(said: [Text]) -> Bool {
@@ -47,17 +56,9 @@ fn has_thanks(said: [Text]) -> Bool {
   said.has("gracias") or said.has("thanks") or words.spaced(said).contains(" thank you ")
 }
 
-// The words with which a reply runs straight on from a line that quotes `source`.
-fn run_on(line: Passage, source: Str) -> List<Text> {
-  whole = words.spaced(words.split(source))
-  own = words.spaced(words.split(passages.without_quoted_lines(source)))
-  for search in searches.of_passage(line) {
-    phrase = words.spaced(search.words)
-    if search.place == :anywhere and whole.contains(phrase) { return [] }
-    if whole.ends_with(phrase) or own.ends_with(phrase) {
-      return passages.unmarked_words(line.text).last_items(searches.run_on(line.text, search).size)
-    }
-  }
+expect has_question_mark("¿alguien tiene un cable") and has_question_mark("> it broke\nwhich one?")
 
-  []
-}
+expect not has_question_mark("> which one? <- the red")
+  and not has_question_mark("«which one?» the red")
+
+expect not has_question_mark("it's at club.cu/get?file=7") and has_question_mark("is it 5/8=0.6?")

@@ -6,6 +6,7 @@ import ./quotations {
   all_words, finds_nothing, has_in_place, is_allowed, is_in_reach, is_outcome, is_reached,
   is_source, phrase_of, places,
 }
+import ./run_ons
 import ./searches { Place, Search, Speaker }
 import ./words { spaced }
 
@@ -37,50 +38,60 @@ pub fn Memory.words_of(self, body: Str, source: Int?, messages: [Message]) -> Sa
   quoted = passages.quoted_in(body)
   if quoted.is_empty() { return Said { all, own: all } }
 
-  var run_ons = List<RunOn>(), replies = List<Text>()
-  for passage in quoted {
-    if not passage.is_line { continue }
+  replies = @replies_in(quoted, source, messages)
+  own = spaced(replies.flat_map(it => it.words) + words.split(passages.without_quoted_lines(body)))
+  Said {
+    all,
+    own: if source is none { own } else { @without_borrowed_words(own, quoted, messages) },
+    quotations: quotations_of(body),
+    run_ons: replies.map(RunOn.of),
+  }
+}
 
+// The words that run on from a quoted line.
+data Reply { line: Text, words: List<Text> }
+
+fn Memory.replies_in(self, quoted: [Passage], source: Int?, messages: [Message]) -> List<Reply> {
+  proved require @said.size < messages.size and @is_true_to(messages)
+  claim source is not none or result.is_empty()
+
+  whole = @said[source else return []].all
+  var replies = List<Reply>()
+  for line in quoted {
     // Nothing runs on from a line that the source has whole.
-    if @said[source else break].all.contains(spaced(words.split(passage.text))) { continue }
-    reply = @run_on(passage, messages)
-    if reply.is_empty() { continue }
-    run_ons.push(RunOn.of(passage.text, reply))
-    replies.append(reply)
+    if not line.is_line or whole.contains(spaced(words.split(line.text))) { continue }
+    reply = run_ons.reply_in(line, search => @latest(search, messages) is not none)
+    if not reply.is_empty() { replies.push(Reply { line: line.text, words: reply }) }
   }
 
-  var own = spaced(replies + words.split(passages.without_quoted_lines(body)))
-  for passage in quoted {
-    if passage.is_line or source is none { continue }
+  replies
+}
 
-    // Words in quotation marks that nobody said before are this message's own.
-    if quoted.size == 1 or @first_found(searches.of_passage(passage), messages) is not none {
+// For a message that has a source. Words in quotation marks that nobody said before stay its own.
+fn Memory.without_borrowed_words(self, said: Str, quoted: [Passage], messages: [Message]) -> Text {
+  proved require @said.size < messages.size and @is_true_to(messages)
+
+  var own = Text(said)
+  for passage in quoted {
+    if passage.is_line { continue }
+    if quoted.size == 1
+        or @first_found(searches.of_marked_words(passage.text), messages) is not none {
       own = own.replace(spaced(words.split(passage.text)), " | ")
     }
   }
 
-  Said { all, own, quotations: quotations_of(body), run_ons }
+  own
 }
 
 pub fn quotations_of(body: Str) -> Text {
   passages.quotations_in(body).map(text => spaced(words.split(text))).join("|")
 }
 
-fn Memory.run_on(self, line: Passage, messages: [Message]) -> List<Text> {
-  proved require @said.size < messages.size and @is_true_to(messages)
-
-  for search in searches.of_passage(line) {
-    if @latest(search, messages) is not none { return searches.run_on(line.text, search) }
-  }
-
-  []
-}
-
-fn RunOn.of(line: Str, reply: [Text]) -> RunOn {
-  all = words.split(line)
-  marked = passages.marked_in(line).map(text => spaced(words.split(text)))
-  quotations = [spaced(all[..all.size - reply.size])].list()
-    + marked.filter(phrase => spaced(reply).contains(phrase))
+fn RunOn.of(reply: Reply) -> RunOn {
+  all = words.split(reply.line)
+  marked = passages.marked_in(reply.line).map(text => spaced(words.split(text)))
+  quotations = [spaced(all[..all.size - reply.words.size])].list()
+    + marked.filter(phrase => spaced(reply.words).contains(phrase))
   RunOn { all: spaced(all), quotations: quotations.join("|") }
 }
 

@@ -58,43 +58,32 @@ pub fn own_words(body: Str) -> List<Text> {
 
 // The words of a text, with `masked` in place of each that's in quotation marks or a web address.
 pub fn unmarked_words(text: Str) -> List<Text> {
-  var own = Text(text)
-  for (opening, closing) in marks {
-    for inside in between(copy own, opening, closing) {
-      own = own.replace("{opening}{inside}{closing}", mask(inside))
-    }
-  }
-
+  own = replace_marked(text, hides_nested: true, mask)
   own.words().list().flat_map(word => words.split(if is_address(word) { mask(word) } else { word }))
 }
 
 fn mask(text: Str) -> Text { masked.repeat(words.split(text).size) }
 
-// Whether it has one of its own. `source` is the message that it quotes, if there is one.
-pub fn has_question_mark(body: Str, source: Str? = none) -> Bool {
-  if not (body.has('?') or body.contains("¿")) { return false }
-
-  // Where a reply runs straight on from a quoted line, any marks that its source lacks are its own.
-  own = without_quoted_lines(body)
-  if own.is_empty() and not body.has('\n') and source is some(quoted) {
-    return question_marks(body) > question_marks(quoted)
-  }
-
-  question_marks(own) > 0
-}
-
 // One doesn't count in quotation marks, or in a web address.
-fn question_marks(text: Str) -> Int {
-  var own = Text(text)
-  for (opening, closing) in marks {
-    for inside in between(text, opening, closing) {
-      own = own.replace("{opening}{inside}{closing}", " ")
-    }
-  }
-
+pub fn question_marks(text: Str) -> Int {
+  own = replace_marked(text, hides_nested: false, _ => " ")
   own.words().list().sum(word => {
     word.count("¿") + if is_address(word) { 0 } else { word.count("?") }
   })
+}
+
+// Puts something else in place of each quotation and its marks. Without `hides_nested`, one is left
+// as it is if another inside it was replaced first, as the outer one is in "a «b» c?".
+fn replace_marked(text: Str, hides_nested: Bool, stand_in: fn(Str) -> Text) -> Text {
+  var own = Text(text)
+  for (opening, closing) in marks {
+    searched = if hides_nested { copy own } else { Text(text) }
+    for inside in between(searched, opening, closing) {
+      own = own.replace("{opening}{inside}{closing}", stand_in(inside))
+    }
+  }
+
+  own
 }
 
 fn is_address(word: Str) -> Bool {
@@ -173,10 +162,3 @@ fn between(text: Str, opening: Str, closing: Str) -> List<Str> {
 
   found
 }
-
-expect has_question_mark("¿alguien tiene un cable") and has_question_mark("> it broke\nwhich one?")
-
-expect not has_question_mark("> which one? <- the red")
-  and not has_question_mark("«which one?» the red")
-
-expect not has_question_mark("it's at club.cu/get?file=7") and has_question_mark("is it 5/8=0.6?")

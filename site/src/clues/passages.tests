@@ -43,3 +43,8 @@ test "a quoted line is kept whole if the reply has a line of its own" (
   expect quoted_in(body) == [Passage { text, is_line: true }]
   expect without_quoted_lines(body) == written(reply)
 }
+
+test "a quotation with another inside it hides its words, but not its question marks" {
+  text = `dijo "quien tiene «eso» hoy?"`
+  expect not unmarked_words(text).has("quien") and question_marks(text) == 1
+}

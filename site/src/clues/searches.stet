@@ -88,7 +88,7 @@ spec fn opens(search: Search, quoted: [Text]) -> Bool {
       or (search.place == :at_end and search.words.size >= 3 and search.words.is_prefix_of(quoted)))
 }
 
-pub fn of_passage(passage: Passage, members: Set<Text> = Set()) -> List<Search> {
+pub fn of_passage(passage: Passage, members: Set<Text>) -> List<Search> {
   claim every search in result { is_taken_from(search, passage) }
   claim if is_explicit(passage) { result.has(plain_search(passage)) }
   claim every search in result { keeps_within_reach(search, passage) }
@@ -105,19 +105,23 @@ pub fn of_passage(passage: Passage, members: Set<Text> = Set()) -> List<Search> 
     ]
   }
 
-  quoted = quoted_words(passage.text)
-  if passage.is_line {
-    reach: Reach = if is_pasted(passage.text) {
-      :any_time
-    } else if quoted.size < fewest_timeless_line_words {
-      :one_day
-    } else {
-      :own_words
-    }
+  if not passage.is_line { return of_marked_words(passage.text) }
 
-    return by_name(passage.text, members) + of_line(quoted, :anyone, reach)
+  quoted = quoted_words(passage.text)
+  reach: Reach = if is_pasted(passage.text) {
+    :any_time
+  } else if quoted.size < fewest_timeless_line_words {
+    :one_day
+  } else {
+    :own_words
   }
 
+  by_name(passage.text, members) + of_line(quoted, :anyone, reach)
+}
+
+// Words in quotation marks have no speaker's name, so it doesn't matter who the members are.
+pub fn of_marked_words(text: Str) -> List<Search> {
+  quoted = quoted_words(text)
   if quoted.is_empty() { return [] }
 
   [
@@ -142,7 +146,7 @@ fn by_name(line: Str, members: Set<Text>) -> List<Search> {
   of_line(quoted, :stamped(person_named(said.author), when.time_of_day / minute), :any_time) + named
 }
 
-fn speech_in(line: Str) -> Speech? {
+pub fn speech_in(line: Str) -> Speech? {
   (stamps.read_pasted_stamp(line) else return read_speech(line, :either)).speech()
 }
 
@@ -163,16 +167,6 @@ fn of_line(quoted: [Text], speaker: Speaker, reach: Reach) -> List<Search> {
   }
 
   searches
-}
-
-// The words with which the reply runs on, if this is the search that finds a quoted line's source.
-pub fn run_on(line: Str, search: Search) -> List<Text> {
-  if search.place != :at_end { return [] }
-  said = if search.speaker == :anyone { none } else { speech_in(line) }
-  rest = words.split(said?.body else line)[search.words.size..].list()
-
-  // Of several lines, a reply can only run on from the last.
-  if rest.size < words.split(line.cut_last('\n').1 else line).size { rest } else { [] }
 }
 
 // A quotation that trails off may have been cut in the middle of its last word.

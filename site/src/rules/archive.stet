@@ -37,30 +37,31 @@ pub fn Chat.new(take messages: List<Message>) -> Chat {
   claim result.messages == old messages
   claim result.quoted == quotations.find_all(old messages)
   claim every number in 0..result.messages.size {
-    result.reads_as_question[number] == asks(number, result.messages, result.quoted)
-      and result.says_thanks[number] == has_thanks(number, result.messages, result.quoted)
+    body = result.messages[number].body
+    source = source_of(number, result.messages, result.quoted)
+    result.reads_as_question[number] == asking.is_question(body, source: source)
+      and result.says_thanks[number] == asking.says_thanks(body, source: source)
   }
 
   quoted = quotations.find_all(messages)
   Chat {
     people: messages.map(message => message.person()),
     times: clock.steady(messages.map(message => message.at)),
-    reads_as_question: List.filled_by(messages.size, number => asks(number, messages, quoted)),
-    says_thanks: List.filled_by(messages.size, number => has_thanks(number, messages, quoted)),
+    reads_as_question: List.filled_by(messages.size, number => {
+      asking.is_question(messages[number].body, source: source_of(number, messages, quoted))
+    }),
+    says_thanks: List.filled_by(messages.size, number => {
+      asking.says_thanks(messages[number].body, source: source_of(number, messages, quoted))
+    }),
     guessed: guesses.guess_all(messages, quoted),
     quoted,
     messages,
   }
 }
 
-fn asks(number: Int, messages: [Message], quoted: [Int?]) -> Bool {
-  source = quoted[number] else return asking.is_question(messages[number].body)
-  asking.is_question(messages[number].body, source: messages[source].body)
-}
-
-fn has_thanks(number: Int, messages: [Message], quoted: [Int?]) -> Bool {
-  source = quoted[number] else return asking.says_thanks(messages[number].body)
-  asking.says_thanks(messages[number].body, source: messages[source].body)
+// The words of the message that this one quotes.
+fn source_of(number: Int, messages: [Message], quoted: [Int?]) -> Str? {
+  messages[try quoted[number]].body
 }
 
 // A log is the text of each of its files. A paste is one file.
