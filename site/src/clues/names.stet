@@ -1,5 +1,8 @@
-// Tells whom a name stands for. One that's written whole is that member's, and a first name alone
-// is a clue to all who share it.
+// Tells whom a name stands for, in a quotation or a mention. A member can be named in three ways,
+// and each outranks the next. For José Luis Pérez they are:
+//   his whole name   "jose luis perez", which is his alone
+//   an opening       "jose luis", which is a clue to all whose names begin so
+//   his call name    "jose", which is a clue to all who share it
 import text_search
 import unicode
 import ../log/message { Message }
@@ -8,6 +11,7 @@ import ./words
 
 // These follow a name, as in "> Ana dijo: ok", and aren't part of it.
 const speech_verbs: [Str; 3] = ["dijo", "escribio", "wrote"]
+const digits = ascii_set("0123456789")
 
 // A text's words as they're compared, and each mark between them. An underscore is a space, except
 // that it stays on a number, which it joins to the word before.
@@ -44,12 +48,26 @@ fn key_of(name: Str) -> Text {
   pieces_of(name.trim_chars(rank_marks)).map(spaced_out).join(" ")
 }
 
+// Parts a word from the number at its end.
 fn spaced_out(piece: Text) -> Text {
   if not (piece.bytes.last() else ' ').is_digit() { return piece }
   word = piece.trim_prefix("_")
-  letters = words.as_call_name(word)
-  if letters == word { word } else { "{letters} {word[letters.size..]}" }
+  letters = without_number(word)
+  if letters.is_empty() { word } else { "{letters} {word[letters.size..]}" }
 }
+
+fn without_number(word: Str) -> Str { word.trim_end_chars(digits) }
+
+// What others would call someone: "yoan" for Yoan_88, and "chino" for El Chino.
+fn call_name_of(name: Str) -> Text {
+  parts = words.split(name)
+  lettered = parts.map(without_number).filter(part => not part.is_empty())
+  if lettered.is_empty() { return parts.join("") }
+  lettered.first_where(part => part.size > 1 and not words.is_common(part)) else lettered[0]
+}
+
+expect ["Yoan_88", "El Chino", "dayi2", "+53 555 0100"].map(call_name_of)
+  == ["yoan", "chino", "dayi", "535550100"]
 
 // Whether it could only be there as part of a name.
 fn is_telling(piece: Str) -> Bool {
@@ -61,7 +79,7 @@ fn is_telling(piece: Str) -> Bool {
 fn openings_of(name: Str) -> List<Text> {
   key = key_of(name)
   parts = key.split(' ').list()
-  from = parts.find(words.call_name(name)) else return []
+  from = parts.find(call_name_of(name)) else return []
   var openings = List<Text>()
   for last in from + 1..parts.size {
     if is_telling(parts[last]) { openings.push(parts[from..=last].join(" ")) }
@@ -79,7 +97,7 @@ pub fn keys_of_members(messages: [Message]) -> Set<Text> {
 
 // The likeliest comes first. A pasted line has the name as the log does, however short.
 pub fn of_speaker(written: Str, is_pasted: Bool, members: Set<Text>) -> List<Name> {
-  (key, call_name) = (key_of(written), words.call_name(written))
+  (key, call_name) = (key_of(written), call_name_of(written))
   if members.has(key) and key != call_name { return [:whole(key)] }
   if members.has(key) and is_pasted { return [:whole(key), :called(call_name)] }
   if call_name.is_empty() { return [] }
@@ -92,31 +110,32 @@ pub fn Name.fits(self, author: Str) -> Bool {
   match self {
     :whole(key) => key_of(author) == key
     :opening(key) => openings_of(author).has(key)
-    :called(name) => words.call_name(author) == name
+    :called(name) => call_name_of(author) == name
   }
 }
 
 // Everyone who speaks in a log, by number, under each way to mention them.
 pub type Roll {
-  called: Map<Text, List<Int>> = Map(),
-  by_key: Map<Text, List<Int>> = Map(),  // With each call name, and each start of a key.
+  by_whole_name: Map<Text, List<Int>> = Map(),  // Unless that's just a call name.
+  by_opening: Map<Text, List<Int>> = Map(),
+  by_call_name: Map<Text, List<Int>> = Map(),
+  starts: Set<Text> = Set(),  // All of those keys, and each run of parts that begins one.
 }
 
 pub fn Roll.new(names: [Text]) -> Roll {
-  var roll = Roll {}, whole = Map<Text, List<Int>>()
+  var roll = Roll {}
   for person, name in names {
-    (key, call_name) = (key_of(name), words.call_name(name))
-    roll.called.get_or_insert(call_name, []).push(person)
-    _ = roll.by_key.get_or_insert(call_name, [])
-    if key != call_name { whole.get_or_insert(key, []).push(person) }
-    for opening in openings_of(name) { roll.by_key.get_or_insert(opening, []).push(person) }
+    (key, call_name) = (key_of(name), call_name_of(name))
+    if key != call_name { roll.by_whole_name.get_or_insert(key, []).push(person) }
+    for opening in openings_of(name) { roll.by_opening.get_or_insert(opening, []).push(person) }
+    roll.by_call_name.get_or_insert(call_name, []).push(person)
   }
 
-  for key, people in whole { roll.by_key[key] = people }
-  for key in roll.by_key.keys() {
+  for key in roll.by_whole_name.keys() + roll.by_opening.keys() + roll.by_call_name.keys() {
+    roll.starts.add(key)
     var start: Str = key
     while start.cut_last(' ') is (shorter, some(_)) {
-      _ = roll.by_key.get_or_insert(shorter, [])
+      roll.starts.add(shorter)
       start = shorter
     }
   }
@@ -124,38 +143,82 @@ pub fn Roll.new(names: [Text]) -> Roll {
   roll
 }
 
-// How many pieces a name takes up, and whom it could mean.
-pub data Mention { size: Int, people: [Int] }
+// Whom a text mentions, and its words that aren't part of those names.
+pub data Mentions { people: List<Int> = [], other_words: List<Str> = [] }
 
-// The longest name that starts at this one of a text's pieces.
-pub fn Roll.mention_at(self, text: Str, pieces: [Text], place: Int) -> Mention? {
-  var key = spaced_out(pieces[place]), end = place + 1, found: Mention? = none
-
-  // This runs for every word in years of messages, and few of them start a name.
-  if not @by_key.has(key) { return none }
-  while @by_key.get(key) is some(people) {
-    next = pieces.get(end) else ""
-    could_be_name = pieces[place..end].any(it => is_telling(it)) or (place == 0 and next == ":")
-    if could_be_name and not people.is_empty() and not next.starts_with("_") {
-      found = Mention { size: end - place, people }
+// Takes the text's own `pieces_of`. Nobody after `newest` has spoken yet, so their names are only
+// words, though no shorter name is looked for inside one.
+pub fn Roll.mentions_in(self, text: Str, pieces: [Text], newest: Int) -> Mentions {
+  var found = Mentions {}, place = 0
+  while place < pieces.size {
+    name = @name_at(text, pieces, place)
+    end = place + (name?.size else 1)
+    if name is some(it) and it.people.any(person => person <= newest) {
+      for person in it.people {
+        if person <= newest { found.people.push_unique(person) }
+      }
+    } else {
+      for piece in pieces[place..end] { found.other_words.push(word_in(piece) else continue) }
     }
 
-    if next.is_empty() { break }
-    key.add(" {spaced_out(next)}")
+    place = end
+  }
+
+  found
+}
+
+// How many pieces a name takes up, and whom it could mean.
+data Match { size: Int, people: [Int] }
+
+fn Roll.name_at(self, text: Str, pieces: [Text], place: Int) -> Match? {
+  // This runs for every word in years of messages, and few of them start a name.
+  if not @starts.has(spaced_out(pieces[place])) { return none }
+  if @longest_name_at(pieces, place) is some(name) { return name }
+
+  people = try @by_call_name.get(pieces[place])
+  if @is_call_name(text, pieces, place) { Match { size: 1, people } } else { none }
+}
+
+// The longest whole name or opening that starts at this piece.
+fn Roll.longest_name_at(self, pieces: [Text], place: Int) -> Match? {
+  var key = spaced_out(pieces[place]), end = place + 1, found: Match? = none
+  while @starts.has(key) {
+    if @people_with(key) is some(people) and could_be_name(pieces, place, end) {
+      found = Match { size: end - place, people }
+    }
+
+    key.add(" {spaced_out(pieces.get(end) else break)}")
     end += 1
   }
 
-  if found is not none { return found }
+  found
+}
 
-  // No call name has a number, so one that has is somebody else's.
-  people = try @called.get(pieces[place])
-  if (pieces.get(place + 1) else "").starts_with("_") { return none }
+fn Roll.people_with(self, key: Str) -> [Int]? {
+  from self
+
+  if @by_whole_name.get(key) is some(people) { return people }
+  try @by_opening.get(key)
+}
+
+// A name of common words or marks, such as "El Otro", has to open the text, and have a colon.
+fn could_be_name(pieces: [Text], from: Int, to: Int) -> Bool {
+  not is_numbered(pieces, to)
+    and (pieces[from..to].any(it => is_telling(it)) or (from == 0 and pieces.get(to) == ":"))
+}
+
+// Whether a word that's somebody's call name is meant as that here.
+fn Roll.is_call_name(self, text: Str, pieces: [Text], place: Int) -> Bool {
+  if is_numbered(pieces, place + 1) { return false }
 
   // Someone called Will is only meant by "will: look", and not by "it will work".
   is_first = pieces[..place].all(it => word_in(it) is none)
-  if words.is_common(pieces[place]) and not (is_first and is_set_off(text)) { return none }
-  if is_first and @opens_with_stranger(text) { none } else { Mention { size: 1, people } }
+  if words.is_common(pieces[place]) and not (is_first and is_set_off(text)) { return false }
+  not (is_first and @opens_with_stranger(text))
 }
+
+// A name that goes on with a number, as "Yoan" does in "Yoan_77", is somebody else's.
+fn is_numbered(pieces: [Text], end: Int) -> Bool { (pieces.get(end) else "").starts_with("_") }
 
 fn is_set_off(text: Str) -> Bool {
   first = text.cut(' ').0
@@ -171,5 +234,5 @@ fn Roll.opens_with_stranger(self, text: Str) -> Bool {
   words.is_in_word(first.char_list().last() else ' ')
     and unicode.is_upper(further.char_list()[0])
     and is_telling(word)
-    and not @by_key.has(spaced_out(word))
+    and not @starts.has(spaced_out(word))
 }

@@ -18,6 +18,9 @@ pub data Traits {
   addresses_room: Bool,
 }
 
+// A message addresses the room if one of these is among its first few words.
+const greeting_length = 4
+
 const room_words: [Str; 14] = [
   "anyone", "anybody", "everyone", "everybody", "folks", "hello", "hi", "alguien", "gente", "hola",
   "buenas", "caballero", "saludos", "aviso",
@@ -54,39 +57,40 @@ pub fn of_all(messages: [Message]) -> List<Traits> {
   all
 }
 
-// Nobody after `newest` has spoken yet, so their names are only words.
+// `newest` is the latest person to have spoken for the first time.
 fn traits_of(message: Message, person: Int, roll: Roll, newest: Int) -> Traits {
   own = passages.without_quoted_lines(message.body)
   pieces = names.pieces_of(own)
-  var named = List<Int>(), terms = Map<Text, Term>(), first_words = List<Text>()
-  var name_end = 0, is_name = false
-  for place, piece in pieces {
-    if place >= name_end and roll.mention_at(own, pieces, place) is some(mention) {
-      meant = mention.people.filter(other => other <= newest)
-      for other in meant {
-        if other != person { named.push_unique(other) }
-      }
-
-      (name_end, is_name) = (place + mention.size, not meant.is_empty())
-    }
-
-    word = names.word_in(piece) else continue
-    if first_words.size < 4 { first_words.push(word) }
-    if not (is_name and place < name_end)
-        and terms.size < most_terms
-        and words.stem(word) is some(stem) {
-      terms[stem] = Term { stem, word, rarity: 0.0 }
-    }
-  }
-
+  mentions = roll.mentions_in(own, pieces, newest)
   Traits {
     at: message.at,
     person,
-    named,
-    terms: terms.values(),
+    named: mentions.people.filter(other => other != person),
+    terms: terms_of(mentions.other_words),
     is_question: asking.is_question(message.body),
-    addresses_room: first_words.any(word => room_words.has(word)),
+    addresses_room: addresses_room(pieces),
   }
+}
+
+fn terms_of(said: [Str]) -> List<Term> {
+  var terms = Map<Text, Term>()
+  for word in said {
+    if terms.size == most_terms { break }
+    if words.stem(word) is some(stem) { terms[stem] = Term { stem, word, rarity: 0.0 } }
+  }
+
+  terms.values()
+}
+
+fn addresses_room(pieces: [Text]) -> Bool {
+  var count = 0
+  for piece in pieces {
+    if room_words.has(names.word_in(piece) else continue) { return true }
+    count += 1
+    if count == greeting_length { break }
+  }
+
+  false
 }
 
 // This is 0 for a word that's in one message of 12, and 1 for a word that's in one of 150.

@@ -4,7 +4,6 @@ import unicode
 
 const common_words_file: [u8] = embed "common_words.txt"
 const common_words: Set<Text> = Set.of(split(common_words_file.utf8_lossy()))
-const digits = ascii_set("0123456789")
 
 // This much of a word tells it from others, and still lets "imprimir" meet "imprime".
 const stem_length = 6
@@ -32,23 +31,5 @@ pub fn stem(word: Str) -> Str? {
   singular.first_chars(stem_length)
 }
 
-// What others would call someone: "yoan" for Yoan_88, and "chino" for El Chino.
-pub fn call_name(author: Str) -> Text {
-  parts = split(author)
-  lettered = parts.map(without_number).filter(part => not part.is_empty())
-  if lettered.is_empty() { return parts.join("") }
-  lettered.first_where(part => part.size > 1 and not is_common(part)) else lettered[0]
-}
-
-// The call name that a word in a message would stand for.
-pub fn as_call_name(word: Str) -> Str {
-  if without_number(word).is_empty() { word } else { without_number(word) }
-}
-
-fn without_number(word: Str) -> Str { word.trim_end_chars(digits) }
-
 expect split("¿Alguien TIENE el módem?¡Sí!") == ["alguien", "tiene", "el", "modem", "si"]
 expect stem("impresoras") == stem("impresora") and stem("porque") is none
-
-expect ["Yoan_88", "El Chino", "dayi2", "+53 555 0100"].map(call_name)
-  == ["yoan", "chino", "dayi", "535550100"]
