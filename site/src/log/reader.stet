@@ -1,7 +1,7 @@
 // Turns the text of a log into its messages, in the order that the log has them.
 import ./message { Message, Seconds, day, minute }
-import ./speech { notice_marks }
 import ./stamps { Stamp, Style, WrittenDate }
+import ./writers { notice_marks }
 
 // Skipped lines are those that are in no message, such as "Ana has joined". Blank ones don't count.
 pub data Reading {

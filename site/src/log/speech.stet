@@ -1,12 +1,9 @@
 // Tells what someone said from a notice, by the part of a line that follows its stamp.
 import unicode
+import ./writers { Writer, starts_with_marks }
 
 pub data Speech { author: Str, body: Str }
 
-// Which program wrote a line, as far as its stamp shows.
-pub type Writer = whatsapp | either | other
-
-pub const notice_marks = ascii_set("*-<=>!")
 pub const rank_marks = ascii_set(" @+%~&")
 
 const longest_name = 64
@@ -40,40 +37,41 @@ const comings_and_goings: [Str; 2] = ["has joined", "has left"]
 const rooms: [Str; 4] = [" the channel", " the room", " the chat", " channel"]
 const frowns: [Str; 4] = [":(", ":-(", ":'(", "=("]  // These open no bracket.
 
-// A WhatsApp name can have anything in it but a colon and a space.
 pub fn read_speech(text: Str, writer: Writer) -> Speech? {
-  if writer == :other { return read_irc(text) }
-  (before, after) = text.cut_text(": ")
-  if after is none and not text.ends_with(":") { return read_irc(text) }
+  if writers.cut_as_whatsapp(text, writer) is some((name, body)) {
+    return read_whatsapp(name.trim(), body.trim_start())
+  }
 
-  start = if after is none { before.trim_suffix(":") } else { before }
-  if starts_as_irc(start, writer) { return read_irc(text) }
+  if text.starts_with("* ") or text.starts_with("*\t") { return read_action(text) }
+  if cut_as_irc(text) is some((name, body)) { return spoken(name, body) }
+  read_with_colon(text)
+}
 
-  (name, body) = (start.trim(), (after else "").trim_start())
+// The name is kept as it's written.
+fn read_whatsapp(name: Str, body: Str) -> Speech? {
   is_long = name.size > longest_name and unicode.grapheme_count(name) > longest_name
   if name.is_empty() or is_long or is_sentence(name, body) { return none }
   Speech { author: name, body }
 }
 
-// `start` is what's before the colon. "*** Topic is" begins a notice, but "- Leo -" is a name.
-fn starts_as_irc(start: Str, writer: Writer) -> Bool {
-  has_nick = start.starts_with("<") and start.trim_end_chars(notice_marks).has('>')
-  is_marked = starts_with_marks(start) and start.trim_end_chars(notice_marks) == start
-  has_nick or start.has('\t') or (writer == :either and is_marked)
+// Reads IRC's "* ana waves".
+fn read_action(text: Str) -> Speech? {
+  action = text[2..].trim()
+  if is_starred_notice(action) { none } else { spoken(action.cut(' ').0, text) }
 }
 
-// Reads "<ana> hola", "ana: hola", "* ana waves", or a name and its words with a tab between them.
-fn read_irc(text: Str) -> Speech? {
-  if text.starts_with("* ") or text.starts_with("*\t") {
-    action = text[2..].trim()
-    return if is_starred_notice(action) { none } else { spoken(action.cut(' ').0, text) }
-  }
-
+// Cuts "<ana> hola", or a name and its words with a tab between them.
+fn cut_as_irc(text: Str) -> (Str, Str)? {
   if text.strip_prefix("<") is some(inside) and inside.cut('>') is (name, some(body)) {
-    return spoken(name, body)
+    return (name, body)
   }
 
-  if text.cut('\t') is (name, some(body)) and not name.has(':') { return spoken(name, body) }
+  (name, some(body)) = text.cut('\t') else return none
+  if name.has(':') { none } else { (name, body) }
+}
+
+// Reads "ana: hola", which any program may have written.
+fn read_with_colon(text: Str) -> Speech? {
   (name, some(body)) = text.cut(':') else return none
   if is_sentence(name, body) { return none }
 
@@ -111,8 +109,6 @@ fn is_enclosed(before: Str, after: Str) -> Bool {
     or (end.ends_with("”") and before.count("“") > before.count("”"))
     or (end.ends_with("\"") and before.count("\"") % 2 == 1)
 }
-
-fn starts_with_marks(text: Str) -> Bool { text.cut(' ').0.trim_chars(notice_marks).is_empty() }
 
 fn spoken(name: Str, body: Str) -> Speech? {
   author = name.trim_chars(rank_marks)

@@ -3,7 +3,8 @@ import scan { Scanner }
 import text_search
 import time
 import ./message { hour, minute }
-import ./speech { Speech, Writer, read_speech }
+import ./speech { Speech, read_speech }
+import ./writers { Look, Writer }
 
 // A date's three numbers, in the order they were written. What 4/3/19 means depends on the whole
 // log.
@@ -63,43 +64,23 @@ fn read_start(line: Str, may_lack_year: Bool) -> Stamp? {
   if is_bracketed and not (scanner.eat("]") or scanner.eat(")")) { return none }
 
   rest = line.last_bytes(scanner.remaining()).trim_start()
-  is_year_first = (date?.first else 0) > 31
-  writer: Writer = if lacks_year or is_time_first {
-    :whatsapp
-  } else if date is none {
-    :other
-  } else {
-    writer_of(rest.starts_with("- "), is_square, has_comma, is_year_first)
-  }
-
-  is_all_name = is_square and writer != :other and is_between_dashes(rest)
-  style = Style {
-    has_date: date is not none,
+  (has_date, is_year_first) = (date is not none, (date?.first else 0) > 31)
+  look = Look {
+    is_copied: lacks_year or is_time_first,
+    has_date,
     is_year_first,
-    is_time_first,
-    has_seconds,
-    is_bracketed,
-    has_dash: rest.starts_with("- ") and not is_all_name,
+    has_comma,
+    is_square,
   }
 
-  Stamp { date, time_of_day, style, writer, rest: if style.has_dash { rest[2..] } else { rest } }
-}
-
-// After an iPhone's stamp, which has no dash of its own, "- Leo -" is all a name.
-fn is_between_dashes(rest: Str) -> Bool {
-  name = rest.cut_text(": ").0
-  name.starts_with("- ") and name.ends_with("-") and name.get(2) is not some('-' | '<')
-}
-
-// Android puts a dash after a stamp, and an iPhone puts it in square brackets. So do some IRC
-// programs, but they don't put a comma after the date, and mostly put the year first.
-table writer_of(has_dash: Bool, is_square: Bool, has_comma: Bool, is_year_first: Bool) -> Writer {
-  false | false | _    | _     => :other
-  _     | _     | true | _     => :whatsapp
-  true  | false | _    | false => :whatsapp
-  true  | false | _    | true  => :either
-  _     | true  | _    | false => :either
-  _     | true  | _    | true  => :other
+  has_dash = look.has_dash(rest)
+  Stamp {
+    date,
+    time_of_day,
+    style: Style { has_date, is_year_first, is_time_first, has_seconds, is_bracketed, has_dash },
+    writer: look.writer(rest),
+    rest: if has_dash { rest[2..] } else { rest },
+  }
 }
 
 pub fn Stamp.speech(self) -> Speech? { read_speech(@rest, @writer) }
