@@ -4,18 +4,12 @@ import uploads
 import widgets/dialog
 import ../log/clock
 import ../log/decoding
+import ../log/draft { Attachment, Draft, longest_typed }
 import ../log/files { Combined, LogFile }
 import ../rules/notebook
 import ../state/opening
 import ../wording
 import ./corrections_dialog
-
-// The files that were chosen. `set_apart` has the names of any that are corrections.
-data Attachment { name: Text, log: List<Text>, set_apart: List<Text> = [] }
-
-// A text field crawls with years of chat in it, so a longer paste is held apart.
-const longest_typed = 50_000
-const pasted_name = "Pasted log"
 
 const example = """
   [2019-03-04 21:15] <Yoandri> ¿alguien tiene un cable IDE?
@@ -23,13 +17,10 @@ const example = """
   """
 
 var is_open = false
-var pasted = ""  // All that's been pasted or typed.
-var is_held_apart = false
-var attached: Attachment? = none
-var problem = ""
-var warning = ""  // What became of the last paste, unless it was simply added.
+var draft = Draft()
 
-live log: List<Text> = @attached?.log else [@pasted]
+live log = @draft.log()
+live name = @draft.attached?.name else "Pasted log"
 live reading = files.read(@log)
 
 pub fn begin() { @is_open = true }
@@ -42,42 +33,20 @@ pub fn hear(event: TextEvent) {
 }
 
 fn paste(part: Str) {
-  @warning = ""
-  if not @is_open {
-    if @attached is not none or not @pasted.is_blank() {
-      @warning = "This paste replaces what was here before."
-    }
-
-    (@attached, @is_open) = (none, true)
-    clear_pasted()
-  }
-
-  if @attached is not none {
-    @warning = "That paste wasn't added to the files. Remove them first, and paste it again."
-    return
-  }
-
-  if not (@pasted.is_empty() or @pasted.ends_with("\n")) { @pasted.add("\n") }
-  @pasted.add(decoding.with_line_feeds(part))
-  (@is_held_apart, @problem) = (@pasted.size > longest_typed, "")
-}
-
-fn clear_pasted() { (@pasted, @is_held_apart) = ("", false) }
-
-fn remove() {
-  if @attached is none { clear_pasted() }
-  (@attached, @problem, @warning) = (none, "", "")
+  if @is_open { @draft.paste(part) } else { @draft.paste_afresh(part) }
+  @is_open = true
 }
 
 pub action attach(chosen: List<File>) {
   restart if running
 
   if chosen.is_empty() { return }
-  (@is_open, @problem, @warning) = (true, "", "")
+  @is_open = true
+  @draft.forget_notices()
   var parts = List<LogFile>()
   for file in chosen {
     bytes = await Files.read_bytes(file) else {
-      @problem = "{Files.name(file)} couldn't be read. Is the memory stick still in?"
+      @draft.unreadable = Files.name(file)
       return
     }
 
@@ -89,9 +58,8 @@ pub action attach(chosen: List<File>) {
     return close()
   }
 
-  name = if parts.size == 1 { parts[0].name } else { "{parts.size} files" }
-  @attached = Attachment {
-    name,
+  @draft.attached = Attachment {
+    name: if parts.size == 1 { parts[0].name } else { "{parts.size} files" },
     log: files.texts(parts.filter(part => not is_corrections(part))),
     set_apart: parts.filter(is_corrections).map(part => part.name),
   }
@@ -101,13 +69,13 @@ fn is_corrections(file: LogFile) -> Bool { notebook.from_file(file.text) is not 
 
 fn close() {
   attach.stop()
-  (@is_open, @warning) = (false, "")
+  @is_open = false
+  @draft.put_away()
 }
 
 fn finish() {
-  opening.open(@log, @attached?.name else pasted_name)
-  (@attached, @problem) = (none, "")
-  clear_pasted()
+  opening.open(@log, @name)
+  @draft = Draft()
   close()
 }
 
@@ -126,20 +94,16 @@ pub view OpenDialog() {
           "The log never leaves this computer."
         </p>
         <uploads.DropZone on.files={attach(value)}><Source/></uploads.DropZone>
-        if not @warning.is_empty() {
-          <p role="alert" class="alert warning">{@warning}</p>
-        } else if @attached is not none and not @pasted.is_blank() {
-          <p role="alert" class="alert warning">
-            "What you pasted won't be opened with the files. Remove them to get it back."
-          </p>
+        if @draft.warning() is some(warning) {
+          <p role="alert" class="alert warning">{warning.text}</p>
         }
         <p role="status" class="verdict">
-          if not @problem.is_empty() {
-            <span class="danger">{@problem}</span>
+          if @draft.unreadable is some(file) {
+            <span class="danger">"{file} couldn't be read. Is the memory stick still in?"</span>
           } else if not @log.all(text => text.is_blank()) {
             {verdict(@reading)}
           }
-          if @attached is some(attachment) and not attachment.set_apart.is_empty() {
+          if @draft.attached is some(attachment) and not attachment.set_apart.is_empty() {
             " Add the corrections in {attachment.set_apart.join(" and ")} once the log is open."
           }
         </p>
@@ -156,12 +120,12 @@ pub view OpenDialog() {
 }
 
 view Source() {
-  if @attached is not none or @is_held_apart {
+  if @draft.attached is not none or @draft.is_held_apart {
     // It takes the focus from the text box, since the next paste goes wherever that is.
     <div class="attachment" tabindex="-1" autofocus>
       <Icon name={icons.file_text}/>
-      <b>{@attached?.name else pasted_name}</b>
-      <button type="button" class="ghost small end" on.click={remove()}>"Remove"</button>
+      <b>{@name}</b>
+      <button type="button" class="ghost small end" on.click={@draft.remove()}>"Remove"</button>
     </div>
   } else {
     <textarea
@@ -170,8 +134,8 @@ view Source() {
       wrap="off"
       spellcheck="false"
       placeholder={example}
-      value={edit @pasted}
-      on.input={(@problem, @warning) = ("", "")}
+      value={edit @draft.pasted}
+      on.input={@draft.forget_notices()}
       on.paste={
         if event.text.size > longest_typed {
           event.prevent_default()
