@@ -1,7 +1,6 @@
-import ../rules/archive { Archive, Chat }
+import ../helpers { archive_of }
+import ../rules/archive { Archive }
 import ../rules/grounds { Grounds }
-
-fn archive_of(lines: [Text]) -> Archive { Archive(Frozen.of(Chat.read([lines.join("\n")])), Map()) }
 
 // What the last line replies to, why, and after how many seconds.
 fn last_link(lines: [Text]) -> (Int?, Grounds, Int?) {

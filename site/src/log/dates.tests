@@ -1,6 +1,6 @@
 // Writes dates from eighty years in each order, and expects the same days back.
 import time
-import ../rules/archive { Archive, Chat }
+import ../helpers { archive_of }
 import ./message { day, hour }
 import ./reader
 
@@ -49,7 +49,7 @@ fn after_change_to(date: Str) -> (Text, Text, Int?) {
     --- Day changed {date}
     20:03 <Chino> > la pc da 3 pitidos <- limpia la ram
     """
-  archive = Archive(Frozen.of(Chat.read([log])), Map())
+  archive = archive_of([log])
   days = archive.chat.messages.map(it => "{time.Date.from_day_number(it.at / day)}")
   (days[0], days[1], archive.time_to_answer(0).map(seconds => seconds / 60))
 }

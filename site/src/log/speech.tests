@@ -1,6 +1,7 @@
 // The reader's claims take read_speech's word for who is speaking. These are the lines that chat
 // programs write by themselves, and those that they write for a member.
-import ../rules/archive { Archive, Chat }
+import ../helpers { archive_of, club }
+import ../rules/archive { Chat }
 import ./reader
 
 table Person | called: Str {
@@ -102,7 +103,7 @@ test "a WhatsApp member is heard, and named as written" {
   reading = reader.read_log(log)
   expect reading.messages.map(it => it.author) == ["Pepe", name] and reading.skipped_lines == 1
   expect reading.messages[1].body == "Pepe: limpia la ram"
-  expect Archive(Frozen.of(Chat(reading.messages)), Map()).time_to_answer(0) == 180
+  expect archive_of([log]).time_to_answer(0) == 180
 }
 
 // What people put in the name that WhatsApp shows.

@@ -1,24 +1,13 @@
-import ../helpers { beeps }
-import ./archive { Chat }
-import ./links { Correction }
-import ./marks { Choice, Marks }
-
-fn archive_with(
-  log: [Text],
-  chosen: [(Int, Int)],
-  corrections: List<(Int, Correction)>,
-) -> Archive {
-  answers = Map.of(chosen, ((question, answer)) => (question, Choice.message(answer)))
-  chat = Frozen.of(Chat.read([log.join("\n")]))
-  Archive(chat, Map.of_pairs(corrections), marked: Marks { answers })
-}
+import ../helpers { archive_of, beeps, misdated_answer }
 
 fn entry(date: Str, log: [Text], numbers: [Int]) -> Text {
   "== {date} ==\n" + numbers.map(it => "{log[it]}\n").join("")
 }
 
 test "advice is listed latest first, and saved in the log's order with just the replies that lead to it" {
-  archive = archive_with(beeps, [(5, 6), (0, 4)], [(6, :replies_to(5))])
+  archive = archive_of(beeps, corrections: [(6, :replies_to(5))], answers: [
+    (5, :message(6)), (0, :message(4)),
+  ])
   expect all(archive) == [Advice { question: 5, answer: 6 }, Advice { question: 0, answer: 4 }]
   expect file_of(all(archive), archive)
     == "{entry("4 Mar 2019", beeps, [0, 2, 3, 4])}\n{entry("4 Mar 2019", beeps, [5, 6])}"
@@ -27,7 +16,9 @@ test "advice is listed latest first, and saved in the log's order with just the 
 }
 
 test "a search needs every word in the question or the answer, and not in the replies between" {
-  archive = archive_with(beeps, [(0, 4), (5, 6)], [(6, :replies_to(5))])
+  archive = archive_of(beeps, corrections: [(6, :replies_to(5))], answers: [
+    (0, :message(4)), (5, :message(6)),
+  ])
   index = Index(archive.chat.messages)
   found = ["PITIDOS goma", "límpiala", "el", " ", "pitidos ftp", "hago"].map(
     typed => matching(all(archive), typed, index).map(it => it.question)
@@ -36,12 +27,13 @@ test "a search needs every word in the question or the answer, and not in the re
 }
 
 test "a choice that's set aside is no advice" {
-  expect all(archive_with(beeps, [(0, 4)], [(3, :starts_conversation)])).is_empty()
+  aside = archive_of(beeps, corrections: [(3, :starts_conversation)], answers: [(0, :message(4))])
+  expect all(aside).is_empty()
 }
 
 test "an answer that's dated before its question is still saved after it" {
-  log = beeps + ["[2019-03-04 09:00] <Roly> yo lo tengo"]
-  archive = archive_with(log, [(5, 7)], [(7, :replies_to(5))])
+  log = beeps + [misdated_answer]
+  archive = archive_of(log, corrections: [(7, :replies_to(5))], answers: [(5, :message(7))])
   expect file_of(all(archive), archive) == entry("4 Mar 2019", log, [5, 7])
 }
 
@@ -52,7 +44,7 @@ test "entries that share messages each have them whole, even in a log with no da
     "[21:02] <cy> bo: the módem,\n\n  so the red one ",
   ]
 
-  archive = archive_with(log, [(0, 2), (1, 2)], [])
+  archive = archive_of(log, answers: [(0, :message(2)), (1, :message(2))])
   expect file_of(all(archive), archive)
     == "{entry("Day 1", log, [0, 1, 2])}\n{entry("Day 1", log, [1, 2])}"
 }

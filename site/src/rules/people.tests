@@ -25,7 +25,7 @@ fn as_spelled(said: Said) -> Text {
   name + "_".repeat(said.underscores)
 }
 
-fn archive_of(chat: [Said], name_of: fn(Said) -> Text) -> Archive {
+fn spelled_by(chat: [Said], name_of: fn(Said) -> Text) -> Archive {
   messages = List.filled_by(chat.size, number => {
     body: Text = match chat[number].words {
       :asks => "who has a modem?"
@@ -41,8 +41,8 @@ fn archive_of(chat: [Said], name_of: fn(Said) -> Text) -> Archive {
 }
 
 test "spelling changes no link, answer, wait or count of people" (chat: List<Said>) {
-  spelled = archive_of(chat, as_spelled)
-  usual = archive_of(chat, said => said.who.name_as_usual)
+  spelled = spelled_by(chat, as_spelled)
+  usual = spelled_by(chat, said => said.who.name_as_usual)
   expect spelled.threads.links == usual.threads.links and spelled.answers == usual.answers
 
   for message, said in chat {

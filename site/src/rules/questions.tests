@@ -1,4 +1,4 @@
-import ../helpers { beeps }
+import ../helpers { archive_of, beeps }
 import ../log/message { Message }
 import ./archive { Chat }
 
@@ -28,7 +28,7 @@ test "the median leaves out remarks, unanswered questions and answers that are d
     2019-03-06 21:10 <bo> > why three
     2019-04-01 21:00 <ana> why four?
     """
-  archive = Archive(Frozen.of(Chat.read([log])), Map())
+  archive = archive_of([log])
   expect median_wait(archive) == 360
   expect grouped(archive) == [[], [0], [6], [], [4], [8]]
 }
@@ -83,12 +83,12 @@ test "a question from an hour when the clock said 2000 didn't wait nineteen year
     2000-01-01 00:01 <bo> who has a modem?
     2019-03-04 21:30 <cy> > who has a modem <- me
     """
-  archive = Archive(Frozen.of(Chat.read([log])), Map())
+  archive = archive_of([log])
   expect outcome(archive, 2) == :misdated and archive.wait_for(3) is none
 }
 
 test "a question with no question mark is counted" {
-  archive = Archive(Frozen.of(Chat.read([beeps.join("\n")])), Map())
+  archive = archive_of(beeps)
   expect archive.threads.links.map(link => link.parent) == [none, 0, 0, 2, 3, none, none]
   expect all(archive) == [0, 3, 5] and with_outcome(archive, :unanswered) == [5]
   expect median_wait(archive) == 210

@@ -1,18 +1,7 @@
-import ../helpers { grateful }
-import ./archive { Archive, Chat }
-import ./links { Correction }
-import ./marks { Choice, Marks }
+import ../helpers { archive_of, grateful }
+import ./archive { Archive }
+import ./marks { Choice }
 import ./questions
-
-fn archive_of(
-  log: [Text],
-  corrections: List<(Int, Correction)> = [],
-  answers: List<(Int, Choice)> = [],
-  is_question: List<(Int, Bool)> = [],
-) -> Archive {
-  marked = Marks { is_question: Map.of_pairs(is_question), answers: Map.of_pairs(answers) }
-  Archive(Frozen.of(Chat.read([log.join("\n")])), Map.of_pairs(corrections), marked: marked)
-}
 
 fn reworded(words: Str, others: Str) -> List<Text> {
   grateful.map(line => line.replace(words, others))

@@ -1,11 +1,11 @@
-import ../rules/archive { Archive, Chat }
+import ../helpers { archive_of }
 
 // The scripts and the guesser have one author, so this catches a change for the worse, and doesn't
 // say how well a real log would do.
 test "the page's links mostly agree with how the sample was made" {
   set_time_limit(120s)
   truth = lines()
-  archive = Archive(Frozen.of(Chat.read([log()])), Map())
+  archive = archive_of([log()])
   expect archive.chat.messages.map(it => it.body) == truth.map(it => it.body)
 
   var begun = Set<Int>(), right = 0
