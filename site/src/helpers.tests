@@ -58,6 +58,22 @@ pub const grateful: List<Text> = [
   "[2019-03-04 22:41] <Mayito> Lisa: está en el ftp del club",
 ]
 
+// Two copies of one evening, each with lines that the other lacks.
+pub const one_copy: List<Text> = [
+  "[2019-03-04 21:15] <Ana> alguien tiene un cable?",
+  "[2019-03-04 21:16] <Bo> ok",
+  "[2019-03-04 21:16] <Bo> ok",
+  "[2019-03-04 21:30] <Cy> Ana: yo tengo",
+]
+
+pub const other_copy: List<Text> = [
+  "[2019-03-04 21:16] <Bo> ok",
+  "[2019-03-04 21:16] <Bo> ok",
+  "[2019-03-04 21:20] <Di> buenas",
+  "[2019-03-04 21:30] <Cy> Ana: yo tengo",
+  "[2019-03-04 21:31] <Ana> Cy: gracias",
+]
+
 // Three hundred questions, on the first 25 days of each month of 2019.
 pub fn long_log() -> List<Text> {
   List.filled_by(300, n => "2019-{1 + n / 25}-{1 + n % 25} 20:00 <P{n % 7}> anyone got part {n}?")
@@ -140,6 +156,10 @@ pub fn untangle(tab: BrowserTab) {
 pub fn paste_log(tab: BrowserTab, log: [Text]) {
   tab.paste(css("#strip"), log.join("\n"))
   untangle(tab)
+}
+
+pub fn as_files(a: [Text], b: [Text]) -> List<LogFile> {
+  [LogFile { name: "a.log", text: a.join("\n") }, LogFile { name: "b.log", text: b.join("\n") }]
 }
 
 // Drops files on the page, and waits until the dialog has read them.

@@ -1,3 +1,5 @@
+import ../helpers { archive_of }
+
 test "a pair of words asks, whatever its capitals and accents" {
   for first in ["alguien", "quien", "anyone", "anybody", "nadie"] {
     asking = [
@@ -49,6 +51,52 @@ test "the words with which a reply runs on from a quotation are its own" {
   expect not is_question("{quoted} yo sé", source: source)
   expect not is_question("{quoted} pon «quien vende una» en el foro", source: source)
   expect not is_question("> que venga alguien tiene razón", source: "que venga alguien")
+}
+
+// Whether the page takes this for a question, after Ana has said that the red cable is loose.
+fn is_asked(body: Str) -> Bool {
+  archive_of([
+    "[21:00] <ana> the red cable is loose",
+    "[21:01] <bo> {body}",
+  ]).chat.reads_as_question[1]
+}
+
+test "a question is known by its author's own question mark" {
+  expect is_asked(`what does "?" mean?`)
+  expect is_asked(`a 3.5" drive, who wants it? also a 17" screen`)
+  expect is_asked("> the red cable is loose which end?")
+  expect not is_asked("see http://club.cu/foro?12")
+}
+
+table Part      | text: Str                    | asks: Bool {
+  remark        | "it works"                   | false
+  question      | "why?"                       | true
+  opened        | "¿por qué"                   | true
+  paired        | "alguien sabe"               | true
+  quoted_pair   | "«alguien sabe»"             | false
+  quoted        | "«why?»"                     | false
+  straight      | `"why?"`                     | false
+  curled        | "“?”"                        | false
+  inches        | `17" screen`                 | false
+  address       | "http://club.cu/foro?12"     | false
+  short_address | "club.cu/get?file=7"         | false
+  about_address | "is it at www.club.cu/foro?" | true
+}
+
+table Opening | text: Str {
+  bare        | ""
+  line_above  | "> why is it loose?\n"
+  parted      | "> why is it loose? <- "
+  run_on      | "> why is it loose? "
+  named       | "<ana> why is it loose? "
+}
+
+test "a message is a question if any part of it asks, whatever it quotes" (parts: List<Part>) {
+  own = parts.map(part => Text(part.text)).join(" ")
+  for opening in Opening.all {
+    chat = archive_of(["[21:00] <ana> why is it loose?", "[21:01] <bo> {opening.text}{own}"]).chat
+    expect chat.reads_as_question == [true, parts.any(part => part.asks)]
+  }
 }
 
 test "three wordings thank, whatever their capitals, their accents or their sense" {
@@ -107,4 +155,15 @@ test "thanks that run on from a quotation are the author's own" {
   expect not says_thanks("{quoted} arrancó", source: source)
   expect not says_thanks("{quoted} dijo «gracias» y se fue", source: source)
   expect not says_thanks(quoted, source: source)
+}
+
+test "a log's thanks are told from the words that its messages quote" {
+  archive = archive_of([
+    "[2019-03-04 21:15] <Ana> limpia la ram con una goma",
+    "[2019-03-04 21:16] <Bo> > la ram con una goma arrancó, gracias",
+    "[2019-03-04 21:17] <Ana> > arrancó, gracias <- de nada",
+    "[2019-03-04 21:18] <Cy> thanks, and if it beeps again?",
+  ])
+
+  expect archive.chat.says_thanks == [false, true, false, true]
 }

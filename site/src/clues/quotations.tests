@@ -1,4 +1,6 @@
+import ../helpers { archive_of }
 import ../log/reader
+import ../rules/grounds
 
 const earlier = """
   [2019-03-04 21:00] <ana> ¿Alguien tiene un módem viejo para el club?
@@ -171,4 +173,43 @@ test "a reply can run on from any quoted line, and can have a quotation of its o
   expect quoted_later([ana, "<bo> > loose is it then push it in\n> hola"], "> push it in") == 1
   expect quoted_later([ana, "<bo> > loose is it run «ping the router»"], "> ping the router")
     is none
+}
+
+test "a command that someone typed years ago doesn't take an answer from its question" {
+  for (before, command) in [
+    ("escribe esto\n> ping 10.0.0.1 -t", "ping 10.0.0.1 -t"),
+    ("prueba con ipconfig a ver", "ipconfig"),
+  ] {
+    archive = archive_of([
+      "[2019-03-04 21:15] <Ana> {before}",
+      "[2021-07-01 10:00] <Bo> como veo si hay red?",
+      "[2021-07-01 10:01] <Cy> Bo: prueba\n> {command}",
+    ])
+
+    expect archive.parent(2) == 1 and grounds.of_link(archive, 2) == :named
+    expect archive.time_to_answer(1) == 60
+  }
+}
+
+test "the same error message years later is no quotation, but the line that it was in is" {
+  error = `"no se puede encontrar el archivo especificado"`
+  archive = archive_of([
+    "[2019-03-04 21:15] <Ana> me sale {error} en word",
+    "[2021-07-01 10:00] <Bo> por qué la impresora dice {error}?",
+    "[2021-07-09 10:00] <Cy> > me sale {error} en word\nreinstala",
+  ])
+
+  expect archive.chat.quoted == [none, none, 0]
+}
+
+test "a copied line in a message of an export is a quotation, above the reply or below it" {
+  pasted = "{each("[4/3 21:15]", "[21:15, 4/3/2019]")} Ana: alguien tiene el driver de la Epson?"
+  archive = archive_of([
+    "4/3/19, 21:15 - Ana: alguien tiene el driver de la Epson?",
+    "4/3/19, 21:16 - Bo: que calor hace",
+    "5/3/19, 10:00 - Cy: {each("{pasted}\nyo lo tengo", "yo lo tengo\n{pasted}")}",
+  ])
+
+  expect archive.chat.quoted == [none, none, 0]
+    and archive.chat.reads_as_question == [true, false, false]
 }

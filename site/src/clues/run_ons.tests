@@ -1,6 +1,17 @@
-// Where the three ways to find a run-on disagree, these keep each as it is.
 import ../helpers { archive_of }
+import ../log/message { day }
 
+test "the words with which a reply runs on can be quoted days later" {
+  archive = archive_of([
+    "[2019-03-04 21:15] <Ana> se me rompió la fuente",
+    "[2019-03-04 21:26] <Cy> > se me rompió la fuente de cuántos watts era?",
+    "[2019-03-09 21:26] <Ana> > de cuántos watts era?\n450",
+  ])
+
+  expect archive.chat.quoted == [none, 0, 1] and archive.time_to_answer(1) == 5 * day
+}
+
+// The three ways to find a run-on disagree on the rest of these, which keep each as it is.
 test "a member with a similar name can hide a run-on from later quotations" {
   for (name, later_source) in [("Ana", 2), ("Chino", 0)] {
     chat = archive_of([

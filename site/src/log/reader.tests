@@ -1,3 +1,6 @@
+import ../helpers { archive_of }
+import ../rules/transcript
+
 fn summary(log: Str) -> List<Text> {
   read_log(log).messages.map(it => {
     "{Moment.from_ms(it.at * 1000)} {it.author}|{it.body}".replace(".000Z", "Z")
@@ -173,4 +176,17 @@ test "a copied line in a message doesn't turn the export's dates round" {
 
 test "a stamp with no year starts no message" {
   expect summary("[4/3 21:15] Ana: hola") == [] and summary("Mar 04 21:15:02 <ana> hola") == []
+}
+
+test "messages that were copied out of WhatsApp are read, and saved unchanged" {
+  log: List<Text> = [
+    "[21:15, 4/3/2019] Ana: alguien tiene un cable?",
+    "[9:20 p. m., 4/3/2019] Bo: Ana: yo",
+  ]
+
+  archive = archive_of(log)
+  expect archive.chat.messages.map(it => Int(it.at)) == [1_551_734_100, 1_551_734_400]
+  expect archive.time_to_answer(0) == 300
+  expect transcript.of_conversation(archive.chat.messages, archive.threads, 0)
+    == "{log.join("\n")}\n"
 }

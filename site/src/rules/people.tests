@@ -1,4 +1,5 @@
 // However its members spell their names from line to line, a chat has to come out the same.
+import ../helpers { archive_of }
 import ../log/message { Message }
 import ./archive { Archive, Chat }
 import ./measures
@@ -55,4 +56,15 @@ test "spelling changes no link, answer, wait or count of people" (chat: List<Sai
       spelled.parent(member) is some(parent) and chat[parent].who != chat[member].who
     })
   }
+}
+
+test "someone who reconnects under another spelling doesn't answer their own question" {
+  asked: List<Text> = [
+    "[2019-03-04 21:15] <Raúl> alguien tiene un cable IDE?",
+    "[2019-03-04 21:16] <RAÚL_> > alguien tiene un cable IDE?\nlo necesito hoy",
+  ]
+
+  expect archive_of(asked).is_unanswered(0)
+  expect archive_of(asked + ["[2019-03-04 21:25] <Bo> raúl: yo tengo"]).time_to_answer(0) == 600
+  expect archive_of([asked[0], asked[1].replace("RAÚL_", "Raul")]).time_to_answer(0) == 60
 }

@@ -33,49 +33,6 @@ test "the median leaves out remarks, unanswered questions and answers that are d
   expect grouped(archive) == [[], [0], [6], [], [4], [8]]
 }
 
-// Whether the page takes this for a question, after Ana has said that the red cable is loose.
-fn is_asked(body: Str) -> Bool {
-  Chat.read(["[21:00] <ana> the red cable is loose\n[21:01] <bo> {body}"]).reads_as_question[1]
-}
-
-test "a question is known by its author's own question mark" {
-  expect is_asked(`what does "?" mean?`)
-  expect is_asked(`a 3.5" drive, who wants it? also a 17" screen`)
-  expect is_asked("> the red cable is loose which end?")
-  expect not is_asked("see http://club.cu/foro?12")
-}
-
-table Part      | text: Str                    | asks: Bool {
-  remark        | "it works"                   | false
-  question      | "why?"                       | true
-  opened        | "¿por qué"                   | true
-  paired        | "alguien sabe"               | true
-  quoted_pair   | "«alguien sabe»"             | false
-  quoted        | "«why?»"                     | false
-  straight      | `"why?"`                     | false
-  curled        | "“?”"                        | false
-  inches        | `17" screen`                 | false
-  address       | "http://club.cu/foro?12"     | false
-  short_address | "club.cu/get?file=7"         | false
-  about_address | "is it at www.club.cu/foro?" | true
-}
-
-table Opening | text: Str {
-  bare        | ""
-  line_above  | "> why is it loose?\n"
-  parted      | "> why is it loose? <- "
-  run_on      | "> why is it loose? "
-  named       | "<ana> why is it loose? "
-}
-
-test "a message is a question if any part of it asks, whatever it quotes" (parts: List<Part>) {
-  own = parts.map(part => Text(part.text)).join(" ")
-  for opening in Opening.all {
-    chat = Chat.read(["[21:00] <ana> why is it loose?\n[21:01] <bo> {opening.text}{own}"])
-    expect chat.reads_as_question == [true, parts.any(part => part.asks)]
-  }
-}
-
 test "a question from an hour when the clock said 2000 didn't wait nineteen years" {
   log = """
     2019-03-04 21:00 <ana> the power is going

@@ -63,26 +63,6 @@ test "the saved file has this log's corrections, and none that were made to anot
   expect passed_on.topics() is [only] and only.subject == :link and only.line != "another-log"
 }
 
-test "corrections stay, and can be removed, once a longer copy shows that the month comes first" {
-  set_time_limit(120s)
-  short: List<Text> = ["3/4/19, 9:00 PM - Ana: any cables?", "3/5/19, 9:00 PM - Bo: in the drawer"]
-  tab = open_with(short)
-  zoom(tab, "Lines")
-  relink(tab, "drawer", "cables")
-  tab.add_file("corrections.json", "application/json", save_corrections(tab).bytes)
-  tab.click("Close")
-
-  paste_log(tab, short + ["3/25/19, 9:00 PM - Cy: hola"])
-  tab.click("Corrections")
-  expect listed(tab) == ["5 Mar 2019, 21:00 · replies to Ana: any cables?"]
-  tab.click("Remove")
-  expect tab.count(css("dialog li")) == 0
-
-  tab.type("Add from a file", "corrections.json")
-  expect becomes_true(5s, () => tab.is_visible("Added 1 correction."))
-  expect listed(tab) == ["5 Mar 2019, 21:00 · replies to Ana: any cables?"]
-}
-
 test "a choice is listed as set aside until it fits again, and each mark can be removed" {
   set_time_limit(120s)
   tab = open_lines(beeps)

@@ -1,5 +1,5 @@
 import test_tabs { css }
-import ../helpers { club, figures, open_lines, open_with, zoom }
+import ../helpers { club, figures, open_lines, open_with, select, untangle, zoom }
 
 with test_tabs
 
@@ -73,4 +73,20 @@ test "a log whose days are in Spanish shows its dates, and a wait of over a day"
 
   expect tab.has_text(css(".source"), "4 Mar 2019 to 5 Mar 2019")
   expect figures(tab)[2] == "24 h 3 min"
+}
+
+test "two spellings of a name count as one person, and each line shows its own" {
+  tab = open_with(club)
+  tab.paste(
+    css("#strip"),
+    "[2019-03-04 21:15] <Raúl> alguien tiene un cable IDE?\n"
+      + "[2019-03-04 21:16] <RAÚL_> > alguien tiene un cable IDE?\nlo necesito hoy",
+  )
+
+  expect tab.texts(css(".verdict")) == ["2 messages from 1 person, 4 Mar 2019."]
+  untangle(tab)
+  select(tab, "cable")
+  expect tab.texts(css(".line b")) == ["Raúl", "RAÚL_"]
+  expect tab.texts(css("aside header p")) == ["4 Mar 2019, 21:15 · Raúl"]
+  expect figures(tab) == ["2", "No answer", "–", "–"]
 }

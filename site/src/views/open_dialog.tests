@@ -1,7 +1,7 @@
 import test_tabs { css }
 import ../helpers {
-  club, drop_logs, figures, open_files, open_lines, open_with, paste_log, relink, save_with, select,
-  untangle, visit_again, zoom,
+  as_files, club, drop_logs, one_copy, open_with, other_copy, paste_log, select, untangle,
+  visit_again, zoom,
 }
 
 with test_tabs
@@ -109,25 +109,6 @@ test "a file for each month is read in the months' order, without its title or t
   expect tab.texts(css(".words")) == ["who has a modem?", "> who has a modem"]
 }
 
-const one_copy: List<Text> = [
-  "[2019-03-04 21:15] <Ana> alguien tiene un cable?",
-  "[2019-03-04 21:16] <Bo> ok",
-  "[2019-03-04 21:16] <Bo> ok",
-  "[2019-03-04 21:30] <Cy> Ana: yo tengo",
-]
-
-const other_copy: List<Text> = [
-  "[2019-03-04 21:16] <Bo> ok",
-  "[2019-03-04 21:16] <Bo> ok",
-  "[2019-03-04 21:20] <Di> buenas",
-  "[2019-03-04 21:30] <Cy> Ana: yo tengo",
-  "[2019-03-04 21:31] <Ana> Cy: gracias",
-]
-
-fn as_files(a: [Text], b: [Text]) -> List<LogFile> {
-  [LogFile { name: "a.log", text: a.join("\n") }, LogFile { name: "b.log", text: b.join("\n") }]
-}
-
 test "copies that overlap are merged, whatever their names, and still are after a reload" {
   set_time_limit(120s)
   tab = open_with(club)
@@ -140,31 +121,4 @@ test "copies that overlap are merged, whatever their names, and still are after 
     zoom(tab, "Lines")
     expect tab.texts(css(".line b")) == ["Ana", "Bo", "Bo", "Di", "Cy", "Ana"]
   }
-}
-
-test "a correction made on one copy holds when it's opened with another, and is saved once" {
-  set_time_limit(120s)
-  tab = open_lines(other_copy)
-  relink(tab, "yo tengo", "buenas")
-  open_files(tab, as_files(one_copy, other_copy))
-  expect tab.texts(css(".corrected span")) == ["Di", "10 min"]
-  tab.click(css(".words", showing: "buenas"))
-  expect save_with(tab, "Save as text") == other_copy[2..].join("\n") + "\n"
-  expect figures(tab)[0] == "3"
-}
-
-test "two spellings of a name count as one person, and each line shows its own" {
-  tab = open_with(club)
-  tab.paste(
-    css("#strip"),
-    "[2019-03-04 21:15] <Raúl> alguien tiene un cable IDE?\n"
-      + "[2019-03-04 21:16] <RAÚL_> > alguien tiene un cable IDE?\nlo necesito hoy",
-  )
-
-  expect tab.texts(css(".verdict")) == ["2 messages from 1 person, 4 Mar 2019."]
-  untangle(tab)
-  select(tab, "cable")
-  expect tab.texts(css(".line b")) == ["Raúl", "RAÚL_"]
-  expect tab.texts(css("aside header p")) == ["4 Mar 2019, 21:15 · Raúl"]
-  expect figures(tab) == ["2", "No answer", "–", "–"]
 }

@@ -1,7 +1,8 @@
 // Corrections and marks, as a file is opened alone and then with another that changes its dates.
-import test_tabs { BrowserTab, css, wait }
+import test_tabs { BrowserTab, becomes_true, css, wait }
 import ../helpers {
-  club, figures, listed, mark, open_files, open_with, remove_row, start_conversation, visit_again,
+  as_files, club, figures, listed, mark, one_copy, open_files, open_lines, open_with, other_copy,
+  paste_log, relink, remove_row, save_corrections, save_with, start_conversation, visit_again, zoom,
 }
 import ../log/files { LogFile }
 
@@ -105,4 +106,35 @@ test "a correction that's made with two files open is saved as it always was" {
   start_conversation(tab, "ño")
   expect tab.stored(:unsent, "untangle.corrections")
     == `{"replies_to":{"1551729660-4054951820-1 72060-4054951820-1":null},"is_question":{},"answered_by":{}}`
+}
+
+test "a correction made on one copy holds when it's opened with another, and is saved once" {
+  set_time_limit(120s)
+  tab = open_lines(other_copy)
+  relink(tab, "yo tengo", "buenas")
+  open_files(tab, as_files(one_copy, other_copy))
+  expect tab.texts(css(".corrected span")) == ["Di", "10 min"]
+  tab.click(css(".words", showing: "buenas"))
+  expect save_with(tab, "Save as text") == other_copy[2..].join("\n") + "\n"
+  expect figures(tab)[0] == "3"
+}
+
+test "corrections stay, and can be removed, once a longer copy shows that the month comes first" {
+  set_time_limit(120s)
+  short: List<Text> = ["3/4/19, 9:00 PM - Ana: any cables?", "3/5/19, 9:00 PM - Bo: in the drawer"]
+  tab = open_with(short)
+  zoom(tab, "Lines")
+  relink(tab, "drawer", "cables")
+  tab.add_file("corrections.json", "application/json", save_corrections(tab).bytes)
+  tab.click("Close")
+
+  paste_log(tab, short + ["3/25/19, 9:00 PM - Cy: hola"])
+  tab.click("Corrections")
+  expect listed(tab) == ["5 Mar 2019, 21:00 · replies to Ana: any cables?"]
+  tab.click("Remove")
+  expect tab.count(css("dialog li")) == 0
+
+  tab.type("Add from a file", "corrections.json")
+  expect becomes_true(5s, () => tab.is_visible("Added 1 correction."))
+  expect listed(tab) == ["5 Mar 2019, 21:00 · replies to Ana: any cables?"]
 }
