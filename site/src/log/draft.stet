@@ -39,8 +39,8 @@ pub fn Draft.paste(edit self, part: Str) {
   }
 
   @forget_notices()
-  if not (@pasted.is_empty() or @pasted.ends_with("\n")) { @pasted.add("\n") }
-  @pasted.add(decoding.with_line_feeds(part))
+  joint = if @pasted.is_empty() or @pasted.ends_with("\n") { "" } else { "\n" }
+  @pasted = "{@pasted}{joint}{decoding.with_line_feeds(part)}"
   @is_held_apart = @pasted.size > longest_typed
 }
 
