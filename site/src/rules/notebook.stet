@@ -198,7 +198,23 @@ pub fn Notebook.respelled(self, prints: Fingerprints) -> Notebook {
   }
 
   var found = Notebook(), taken_from = Map<Topic, Spellings>()
-  for topic in @topics() {
+  topics = @topics()
+  for at, topic in topics {
+    invariant every here, _ in taken_from { found.said(here) != :blank }
+    invariant every here: Topic {
+      found.said(here) == :blank or any it in topics { it.respelled(prints) == here }
+    }
+
+    // One that gives way to this copy's own is covered once that's been reached.
+    invariant every it in topics[..at] {
+      found.said(it.respelled(prints)) != :blank
+        or (it.respelled(prints) != it and @said(it.respelled(prints)) != :blank)
+    }
+
+    invariant every it in topics[..at] {
+      if it.is_in(prints) { found.said(it) == @said(it).respelled(prints) }
+    }
+
     here = topic.respelled(prints)
     if here != topic {
       if @said(here) != :blank { continue }
@@ -209,6 +225,23 @@ pub fn Notebook.respelled(self, prints: Fingerprints) -> Notebook {
     found.write(Note { topic: here, said: @said(topic).respelled(prints) })
   }
 
+  prove every it in topics {
+    if it.is_in(prints) { found.said(it) == @said(it).respelled(prints) }
+  }
+
+  prove every it in topics {
+    if it.is_in(prints) { found.said(it) != :blank }
+  }
+
+  prove every it in topics {
+    it.respelled(prints) == it or it.respelled(prints).is_in(prints)
+  }
+
+  prove every it: Topic {
+    if it.is_in(prints) and @said(it) != :blank { found.said(it) != :blank }
+  }
+
+  prove every it in topics { found.said(it.respelled(prints)) != :blank }
   found
 }
 
@@ -217,7 +250,12 @@ pub fn Notebook.about(self, prints: Fingerprints) -> Notebook {
   claim result.is_part_of(self, prints)
 
   var part = Notebook()
-  for topic in @topics() {
+  topics = @topics()
+  for at, topic in topics {
+    invariant every it: Topic {
+      part.said(it) == if it.is_in(prints) and topics[..at].has(it) { @said(it) } else { :blank }
+    }
+
     if topic.is_in(prints) { part.write(@note(topic)) }
   }
 

@@ -90,5 +90,10 @@ pub fn Topic.respelled(self, prints: Fingerprints) -> Topic {
   Topic { line: prints.respell(@line), subject: @subject }
 }
 
+// Whether this log respells it as `here`. That's slow, so the subjects are compared first.
+pub fn Topic.means(self, here: Topic, prints: Fingerprints) -> Bool {
+  @subject == here.subject and prints.respell(@line) == here.line
+}
+
 // Whether it's about one of this log's messages, and spelled as this log does.
 pub fn Topic.is_in(self, prints: Fingerprints) -> Bool { prints.has(@line) }

@@ -20,6 +20,11 @@ pub data ChangedSince {}
 
 // Takes notes in the open log's spelling, and fails if that log shows all of them already.
 pub fn make(wanted: [Note], edit saved: Notebook, prints: Frozen<Fingerprints>) -> Change {
+  claim every other: Topic {
+    saved.said(other) == old saved.said(other)
+      or any note in wanted { other.means(note.topic, prints) }
+  }
+
   topics = wanted.map(note => note.topic)
   before = kept_for(topics, saved, prints)
   shown = Notebook.of(before).respelled(prints)
@@ -41,7 +46,7 @@ fn save(note: Note, edit saved: Notebook, prints: Fingerprints) {
   // The harm to rule out: a note about something else is lost, or spelled in a way that its own
   // copy doesn't know.
   claim every other: Topic {
-    other.respelled(prints) == note.topic or saved.said(other) == old saved.said(other)
+    other.means(note.topic, prints) or saved.said(other) == old saved.said(other)
   }
 
   // A note that's hidden behind the one that's shown, and says something else, is another copy's.
@@ -52,6 +57,7 @@ fn save(note: Note, edit saved: Notebook, prints: Fingerprints) {
 
   // A new spelling could outrank that one, or be outranked by it.
   known = replaced.map(it => it.topic.line)
+  prove every line in known { prints.respell(line) == note.topic.line }
   lines: List<Spellings> = if replaced.size < kept.size {
     known
   } else {
@@ -59,18 +65,21 @@ fn save(note: Note, edit saved: Notebook, prints: Fingerprints) {
   }
 
   said = note.said.spelled(other => prints.in_every_spelling(other, []))
-  swap(replaced, lines.map(line => Note { topic: Topic { ..note.topic, line }, said }), edit saved)
+  prove every it in replaced { it.topic.means(note.topic, prints) }
+  prove every line in lines { prints.respell(line) == note.topic.line }
+  incoming = lines.map(line => Note { topic: Topic { ..note.topic, line }, said })
+  prove every it in incoming { it.topic.means(note.topic, prints) }
+  swap(replaced, incoming, edit saved)
 }
 
 // What's saved about these topics, in whatever spelling.
 fn kept_for(wanted: [Topic], saved: Notebook, prints: Fingerprints) -> List<Note> {
-  claim every kept in result { wanted.has(kept.topic.respelled(prints)) }
+  claim every kept in result {
+    any here in wanted { kept.topic.means(here, prints) }
+  }
 
-  // Respelling is the slow part, so the subjects are compared first.
   saved.topics()
-    .filter(
-      topic => wanted.any(it => it.subject == topic.subject and it == topic.respelled(prints))
-    )
+    .filter(topic => wanted.any(here => topic.means(here, prints)))
     .sorted_by(topic => topic.line)
     .map(topic => saved.note(topic))
 }
