@@ -190,6 +190,11 @@ pub fn Notebook.respelled(self, prints: Fingerprints) -> Notebook {
     result.said(here) == :blank or any topic in @topics() { topic.respelled(prints) == here }
   }
 
+  // One that was made to this copy stands.
+  claim every topic in @topics() {
+    if topic.is_in(prints) { result.said(topic) == @said(topic).respelled(prints) }
+  }
+
   // One that's about this copy, and names a message in it or none, is left just as it was.
   claim every topic in @topics() {
     if topic.is_in(prints) and (if @said(topic) is :message(it) { prints.has(it) }) {
@@ -225,23 +230,19 @@ pub fn Notebook.respelled(self, prints: Fingerprints) -> Notebook {
     found.write(Note { topic: here, said: @said(topic).respelled(prints) })
   }
 
+  // Each note's own topic, or the one that it gave way to, has now been written.
   prove every it in topics {
-    if it.is_in(prints) { found.said(it) == @said(it).respelled(prints) }
+    it.respelled(prints) == it or it.respelled(prints).is_in(prints)
   }
 
   prove every it in topics {
     if it.is_in(prints) { found.said(it) != :blank }
   }
 
-  prove every it in topics {
-    it.respelled(prints) == it or it.respelled(prints).is_in(prints)
-  }
-
   prove every it: Topic {
     if it.is_in(prints) and @said(it) != :blank { found.said(it) != :blank }
   }
 
-  prove every it in topics { found.said(it.respelled(prints)) != :blank }
   found
 }
 

@@ -65,10 +65,7 @@ fn save(note: Note, edit saved: Notebook, prints: Fingerprints) {
   }
 
   said = note.said.spelled(other => prints.in_every_spelling(other, []))
-  prove every it in replaced { it.topic.means(note.topic, prints) }
-  prove every line in lines { prints.respell(line) == note.topic.line }
   incoming = lines.map(line => Note { topic: Topic { ..note.topic, line }, said })
-  prove every it in incoming { it.topic.means(note.topic, prints) }
   swap(replaced, incoming, edit saved)
 }
 
