@@ -1,5 +1,7 @@
 import test_tabs { css, open_tab }
-import ./helpers { choose, club, open_with, select, settle, zoom }
+import ./helpers {
+  choose, club, figures, open_with, paste_log, save_corrections, save_with, select, settle, zoom,
+}
 
 with test_tabs
 
@@ -57,4 +59,41 @@ test "a stray date doesn't stretch the strip, or move its message" {
 test "clicking about at random breaks nothing" {
   set_time_limit(180s)
   open_with(club).run_random_steps(60)
+}
+
+const example: List<Text> = [
+  "[2019-03-04 20:00] <Pepe> la pc da 3 pitidos, que puede ser?",
+  "[2019-03-04 20:01] <Lisa> quien tiene el driver de la epson",
+  "[2019-03-04 20:02] <Yas> Pepe: ño",
+  "[2019-03-04 20:05] <Chino> > la pc da 3 pitidos <- limpia la ram con una goma",
+  "[2019-03-04 20:30] <Pepe> Chino: arrancó, gracias",
+  "[2019-03-05 09:00] <Mayito> lo puse en el ftp del club",
+]
+
+fn example_lines(numbers: [Int]) -> Text { numbers.map(it => "{example[it]}\n").join("") }
+
+test "the example in README.md runs as it's shown" {
+  set_time_limit(120s)
+  tab = open_with(club)
+  paste_log(tab, example)
+  expect figures(tab) == ["6", "3", "5 min", "1 of 2"]
+
+  zoom(tab, "Lines")
+  expect tab.texts(css(".whom")) == ["starts", "starts", "Pepe", "Pepe", "Chino", "starts"]
+  expect tab.texts(css(".line:has(.link-chip.quoted):has(.thanked) b")) == ["Chino"]
+  expect tab.texts(css(".line:has(.link-chip.named) b")) == ["Yas", "Pepe"]
+
+  choose(tab, "epson", "ftp")
+  expect figures(tab) == ["6", "2", "6 h 32 min", "0 of 2"]
+
+  tab.click("Advice")
+  expect save_with(tab, "Save as text")
+    == "== 4 Mar 2019 ==\n{example_lines([0, 3])}\n== 4 Mar 2019 ==\n{example_lines([1, 5])}"
+
+  tab.click(css(".words", showing: "que puede ser"))
+  expect save_with(tab, "Save as text") == example_lines([0, 2, 3, 4])
+
+  _ = save_corrections(tab)
+  expect tab.downloads().map(file => file.name)
+    == ["advice.txt", "4-mar-2019-pc-da-3-pitidos.txt", "corrections.json"]
 }
