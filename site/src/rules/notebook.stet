@@ -9,7 +9,7 @@ import ./notes { Note, Said, Topic }
 import ./spellings { Spellings }
 
 // These fields are how notes are written in members' browsers and files, so they can't change.
-// Everything else reads a notebook by `topics` and `said`, and changes it by `write`.
+// Other files read a notebook by `topics` and `said`, and change it by `write`.
 pub type Notebook {
   // A message's parent, or none if it starts a conversation.
   replies_to: Map<Spellings, Spellings?>,
